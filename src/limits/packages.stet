@@ -1,0 +1,35 @@
+// A delegation's secret limits. Code outside this folder can make a package, but can't read one.
+import server/store
+import ../refusal { Refusal }
+import ../terms { Days, Tonnes }
+
+pub const max_packages = 4
+
+// One kind of deal that a delegation would accept. Each range includes both of its ends.
+pub type Package {
+  internal min_catch: Tonnes,
+  internal max_catch: Tonnes,
+  internal min_season: Days,
+  internal max_season: Days,
+  internal min_share: Tonnes,
+} where min_catch <= max_catch and min_season <= max_season and min_share <= max_catch
+
+pub Package is store.Row
+pub Package is Equal
+
+pub type Packages = List<Package> where 1 <= it.size <= max_packages
+
+// Fails if no deal could lie within the package.
+pub fn Package.new(
+  total_catch: (Tonnes, Tonnes),
+  season: (Days, Days),
+  min_share: Tonnes,
+) -> Package {
+  (min_catch, max_catch) = total_catch
+  (min_season, max_season) = season
+  if min_catch > max_catch or min_season > max_season or min_share > max_catch {
+    fail Refusal.bad_package
+  }
+
+  Package { min_catch, max_catch, min_season, max_season, min_share }
+}

@@ -1,0 +1,69 @@
+// Reads the lines that a delegation sends. README.md describes them.
+import ./limits/packages { Package, Packages }
+import ./refusal { Refusal }
+import ./terms { Days, Tonnes }
+
+pub type Query = status
+pub type Command = submit(Packages)
+pub type Request = query(Query) | command(Command) | quit
+
+// Returns the token in a connection's first line.
+pub fn parse_hello(line: [u8]) -> Text {
+  text = line.utf8() else fail Refusal.bad_token
+  ["hello", token] = text.words().list() else fail Refusal.bad_token
+  token
+}
+
+pub fn parse_request(line: [u8]) -> Request {
+  text = line.utf8() else fail Refusal.unknown_command
+  (verb, rest) = split_first_word(text)
+  match verb {
+    "status" => without_arguments(rest, :query(:status))
+    "submit" => :command(:submit(parse_packages(rest)))
+    "quit" => without_arguments(rest, :quit)
+    else => fail Refusal.unknown_command
+  }
+}
+
+fn split_first_word(text: Str) -> (Str, Str) {
+  (word, rest) = text.trim().cut(' ')
+  (word, (rest else "").trim())
+}
+
+fn without_arguments(rest: Str, take request: Request) -> Request {
+  if not rest.is_empty() { fail Refusal.bad_syntax }
+  request
+}
+
+fn parse_packages(text: Str) -> Packages {
+  var parsed = List<Package>()
+  for part in text.split(';') { parsed.push(parse_package(part)) }
+  Packages.of(parsed) else fail Refusal.too_many_packages
+}
+
+fn parse_package(text: Str) -> Package {
+  ["catch", total_catch, "season", season, "share", share] =
+    text.words().list() else fail Refusal.bad_syntax
+  (min_catch, max_catch) = range_ends(total_catch)
+  (min_season, max_season) = range_ends(season)
+  Package(
+    (parse_tonnes(min_catch), parse_tonnes(max_catch)),
+    (parse_days(min_season), parse_days(max_season)),
+    parse_tonnes(share),
+  )
+}
+
+// A range is written as "60-90", or as "60" if it has just one value.
+fn range_ends(word: Str) -> (Str, Str) {
+  (low, high) = word.cut('-')
+  (low, high else low)
+}
+
+fn parse_tonnes(word: Str) -> Tonnes { Tonnes.of(parse_number(word)) else fail Refusal.bad_syntax }
+
+fn parse_days(word: Str) -> Days { Days.of(parse_number(word)) else fail Refusal.bad_syntax }
+
+fn parse_number(word: Str) -> Size {
+  digits = word.parse_digits(10) else fail Refusal.bad_syntax
+  Size.of(digits) else fail Refusal.bad_syntax
+}

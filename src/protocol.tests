@@ -1,0 +1,36 @@
+test "a submission has up to four packages, and a range may be a single value" {
+  expect parse_request(
+    "submit catch 900-1200 season 60-90 share 300;catch 5  season 0-366 share 0 "
+  ) == :command(:submit([Package((900, 1200), (60, 90), 300), Package((5, 5), (0, 366), 0)]))
+
+  one = "catch 1 season 1 share 1"
+  expect parse_request("submit {one}; {one}; {one}; {one}") is :command(_)
+  expect parse_request("submit {one}; {one}; {one}; {one}; {one}") fails :too_many_packages
+}
+
+test "a package that no deal could lie within is refused" {
+  package =
+    each("catch 9-8 season 1 share 1", "catch 9 season 2-1 share 1", "catch 1-9 season 1 share 10")
+  expect parse_request("submit {package}") fails :bad_package
+}
+
+test "wrong words and numbers are refused" {
+  line = each(
+    "submit",
+    "submit catch 9 season 1",
+    "submit catch 9 season 1 share 1;",
+    "submit catch 9 season 367 share 1",
+    "submit catch 1000000000001 season 1 share 1",
+    "submit catch 99999999999999999999 season 1 share 1",
+    "submit catch -9 season 1 share 1",
+    "submit catch 1-2-3 season 1 share 1",
+    "submit catch 9 season 1 share +1",
+    "status now",
+  )
+  expect parse_request(line) fails :bad_syntax
+}
+
+test "no line makes the parser panic" (line: List<u8>) {
+  _ = parse_hello(line) catch _ {}
+  _ = parse_request(line) catch _ {}
+}

@@ -1,0 +1,8 @@
+#!/usr/bin/env python3
+"""Takes the built relay through a short negotiation, on real sockets."""
+from support.relay import Relay
+
+with Relay(["faroes", "iceland"]) as relay:
+    iceland = relay.sign_in("iceland")
+    assert iceland.ask("submit catch 900-1200 season 60-90 share 500") == "ok"
+    assert iceland.ask("status") == "ok packages 1"

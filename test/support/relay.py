@@ -1,0 +1,51 @@
+"""Starts the built relay for a script, and plays its delegations."""
+import os
+import socket
+import subprocess
+
+PORT = int(os.environ["PORT"])
+
+
+def token_of(name):
+    return f"the-secret-token-of-{name}"
+
+
+class Delegation:
+    def __init__(self, connection):
+        self.connection = connection
+        self.lines = connection.makefile(encoding="utf-8")
+
+    def read_line(self):
+        line = self.lines.readline()
+        assert line.endswith("\n"), "the relay hung up"
+        return line[:-1]
+
+    def ask(self, request):
+        self.connection.sendall(f"{request}\n".encode())
+        return self.read_line()
+
+
+class Relay:
+    def __init__(self, names, *flags):
+        roster = ",".join(f"{name}:{token_of(name)}" for name in names)
+        self.process = subprocess.Popen(
+            [os.environ["PROGRAM"], "--listen", f"127.0.0.1:{PORT}", *flags],
+            env={**os.environ, "DELEGATIONS": roster},
+            stdout=subprocess.PIPE,
+        )
+
+    def __enter__(self):
+        assert self.process.stdout.readline().startswith(b"listening"), "the relay didn't start"
+        return self
+
+    def __exit__(self, *_):
+        self.process.terminate()
+        try:
+            assert self.process.wait(timeout=20) == 0, "the relay didn't stop cleanly"
+        finally:
+            self.process.kill()
+
+    def sign_in(self, name):
+        delegation = Delegation(socket.create_connection(("127.0.0.1", PORT), timeout=60))
+        assert delegation.ask(f"hello {token_of(name)}") == f"ok {name}"
+        return delegation
