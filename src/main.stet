@@ -1,4 +1,4 @@
-// DELEGATIONS=name:token,… relay --listen HOST:PORT [--data DIR]
+// DELEGATIONS=name:token,… relay --listen HOST:PORT [--revisions N] [--data DIR]
 //
 // A mediator's relay. It takes delegations' secret limits, and opens a private room when enough of
 // them could accept the same deal. README.md describes the protocol.
@@ -9,12 +9,14 @@ import tasks
 import server/config
 import server/listener
 import server/saved_state
+import ./policy { Policy }
 import ./state { database }
 import ./talk
 import ./terms { Name }
 
 data Options is cli.Cli {
   listen: net.Address,  // where delegations connect
+  revisions: Size = 6,  // how often each delegation may submit or propose, in all
   data: cli.File?,      // the folder that holds the talks (data by default)
 }
 
@@ -25,10 +27,11 @@ fn main() {
   options = cli.read<Options>("relay")
   tokens = config.tokens_from_env("DELEGATIONS")
   check_roster(tokens.names())
+  policy = Policy { revisions: options.revisions }
 
   data: Path = options.data?.path() else "data"
   with saved_state.Store = database.open_in(data) {
-    database.upkeep().run(() => serve(options.listen, tokens))
+    database.upkeep().run(() => serve(options.listen, tokens, policy))
   }
 }
 
@@ -38,13 +41,13 @@ fn check_roster(names: [Text]) {
   }
 }
 
-fn serve(address: net.Address, tokens: config.Tokens) {
+fn serve(address: net.Address, tokens: config.Tokens, policy: Policy) {
   has_listened = listener.serve(
     address.host,
     address.port,
     talk.options,
     port => Console.line("listening on {address.line_with_port(port)}"),
-    connection => talk.handle_connection(edit connection, tokens),
+    connection => talk.handle_connection(edit connection, tokens, policy),
     talk.send_goodbye,
   )
   if not has_listened { tasks.quit(1) }

@@ -1,4 +1,5 @@
 // These tests run the real main on a simulated network, disk and clock.
+import tasks
 import server/scenarios { checkpoint, close, power_loss, send_sigterm, start, write_bytes }
 
 with scenarios
@@ -11,7 +12,11 @@ fn roster(names: [Str]) -> Text {
 
 fn with_relay(scenario: fn()) {
   delegations = roster(["faroes", "greenland", "iceland", "norway"])
-  scenarios.run(main, settings: [delegations, "--listen", "127.0.0.1:8090"], scenario)
+  scenarios.run(
+    main,
+    settings: [delegations, "--listen", "127.0.0.1:8090", "--revisions", "3"],
+    scenario,
+  )
 }
 
 // Sends a line on the named connection, which stays open, and returns what arrives.
@@ -19,21 +24,50 @@ fn send(connection: Str, line: Str) -> Text {
   write_bytes(connection, "{line}\n", 1s).bytes().utf8_lossy().trim_end()
 }
 
-// Opens a connection that has the delegation's name.
-fn sign_in(name: Str) { expect send(name, "hello {token_of(name)}") == "ok {name}" }
+// Opens a connection, which has the delegation's name unless it's given another.
+fn sign_in(name: Str, connection: Str? = none) {
+  expect send(connection else name, "hello {token_of(name)}") == "ok {name}"
+}
 
 test "a submission belongs to its sender, and survives a power failure" {
   with_relay(() => {
     sign_in("iceland")
-    expect send("iceland", "submit catch 9 season 1 share 1; catch 7 season 1 share 2") == "ok"
+    expect send("iceland", "submit catch 9 season 1 share 1; catch 7 season 1 share 2")
+      == "ok revisions 2"
 
     power_loss()
     close("iceland")
     start([])
     sign_in("iceland")
     sign_in("norway")
-    expect send("iceland", "status") == "ok packages 2"
-    expect send("norway", "status") == "ok packages 0"
+    expect send("iceland", "status") == "ok packages 2 revisions 2"
+    expect send("norway", "status") == "ok packages 0 revisions 3"
+  })
+}
+
+test "revisions run out, and neither a retry nor a restart changes how many are left" {
+  with_relay(() => {
+    sign_in("iceland")
+    for (share, left) in [(1, 2), (1, 2), (2, 1), (3, 0), (3, 0)] {
+      expect send("iceland", "submit catch 9 season 1 share {share}") == "ok revisions {left}"
+    }
+
+    power_loss()
+    start([])
+    sign_in("iceland", "again")
+    expect send("again", "submit catch 9 season 1 share 4").starts_with("error no-revisions:")
+  })
+}
+
+test "connections that submit at once share one allowance" {
+  with_relay(() => {
+    for line in 0..5 { sign_in("iceland", "line {line}") }
+    replies = simulate(only: [], () => {
+      tasks.map_index(5, line => send("line {line}", "submit catch 9 season 1 share {line}"))
+    })
+
+    expect replies.filter(reply => reply.starts_with("ok")).sorted()
+      == ["ok revisions 0", "ok revisions 1", "ok revisions 2"]
   })
 }
 

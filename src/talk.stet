@@ -6,6 +6,7 @@ import server/config
 import server/listener
 import server/rules
 import ./commands
+import ./policy { Policy }
 import ./protocol { Request }
 import ./refusal { Refusal }
 import ./state { database }
@@ -18,7 +19,11 @@ pub const options: listener.Options = listener.Options {
   shutdown_timeout: 4s,
 }
 
-pub fn handle_connection(edit connection: listener.Connection, tokens: config.Tokens) {
+pub fn handle_connection(
+  edit connection: listener.Connection,
+  tokens: config.Tokens,
+  policy: Policy,
+) {
   connection.mark_idle()  // A shutdown doesn't wait for a connection that is between requests.
   hello = connection.read_line(max_line_size)
   name = sign_in(connection.socket, hello, tokens) catch reason {
@@ -29,7 +34,7 @@ pub fn handle_connection(edit connection: listener.Connection, tokens: config.To
   loop {
     connection.mark_idle()
     line = connection.read_line(max_line_size)
-    reply = respond(name, line)
+    reply = respond(policy, name, line)
     connection.send("{reply.text}\n")
     if reply.is_last { return }
   }
@@ -46,8 +51,8 @@ fn sign_in(socket: net.Conn, line: [u8], tokens: config.Tokens) -> Name {
 // If `is_last` is set, the connection ends after this reply.
 data Reply { text: Text, is_last: Bool = false }
 
-fn respond(name: Name, line: [u8]) -> Reply {
-  carry_out(name, protocol.parse_request(line)) catch e {
+fn respond(policy: Policy, name: Name, line: [u8]) -> Reply {
+  carry_out(policy, name, protocol.parse_request(line)) catch e {
     match e {
       Refusal(reason) => Reply { text: reason.line() }
       error.Error(failure) => {
@@ -58,13 +63,13 @@ fn respond(name: Name, line: [u8]) -> Reply {
   }
 }
 
-fn carry_out(name: Name, request: Request) -> Reply {
+fn carry_out(policy: Policy, name: Name, request: Request) -> Reply {
   match request {
-    :query(query) => Reply { text: commands.answer(database.state(), name, query) }
+    :query(query) => Reply { text: commands.answer(database.state(), policy, name, query) }
     :command(command) => Reply {
       text: database.change(
         rules.no_caller(),
-        (state, _) => commands.run(edit state, name, command),
+        (state, _) => commands.run(edit state, policy, name, command),
       ),
     }
     :quit => Reply { text: "ok", is_last: true }

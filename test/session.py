@@ -4,5 +4,5 @@ from support.relay import Relay
 
 with Relay(["faroes", "iceland"]) as relay:
     iceland = relay.sign_in("iceland")
-    assert iceland.ask("submit catch 900-1200 season 60-90 share 500") == "ok"
-    assert iceland.ask("status") == "ok packages 1"
+    assert iceland.ask("submit catch 900-1200 season 60-90 share 500") == "ok revisions 5"
+    assert iceland.ask("status") == "ok packages 1 revisions 5"

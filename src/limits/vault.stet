@@ -1,11 +1,21 @@
 // Keeps every delegation's packages. They go in, and never come out again, even for their owner.
+// Whatever lets a delegation test the others' packages costs it a revision.
 import server/store
+import ../refusal { Refusal }
 import ../terms { Name }
 import ./packages { Packages }
 
 data Filing { packages: Packages }
 
-pub type Vault { filings: store.Table<Name, Filing> = store.Table() }
+type Revision = submission
+
+pub type Vault {
+  filings: store.Table<Name, Filing> = store.Table(),
+
+  // Each revision is a row and not a count, so that a full store refuses all revisions alike. If it
+  // refused only those that found an overlap, that would be an answer that cost nothing.
+  revisions: store.Table<(Name, Int), Revision> = store.Table(),
+}
 
 pub Vault is store.Tables
 
@@ -13,7 +23,19 @@ pub fn Vault.new() -> Vault { Vault {} }
 
 pub fn Vault.package_count(self, name: Name) -> Size { @filings.get(name)?.packages.size else 0 }
 
-// Replaces a delegation's packages.
-pub fn Vault.submit(edit self, name: Name, packages: Packages) {
+pub fn Vault.revisions_used(self, name: Name) -> Int { @revisions.count_under(name) }
+
+fn Vault.spend_revision(edit self, name: Name, revision: Revision, allowance: Size) {
+  used = @revisions_used(name)
+  if used >= allowance { fail Refusal.no_revisions }
+  @revisions.insert((name, used + 1), revision)
+}
+
+// Replaces a delegation's packages, and returns whether they changed. Sending the same ones again
+// is free, so that it's safe to retry after a lost reply.
+pub fn Vault.submit(edit self, name: Name, packages: Packages, allowance: Size) -> Bool {
+  if @filings.get(name) is some(filing) and filing.packages == packages { return false }
+  @spend_revision(name, :submission, allowance)
   @filings.put(name, Filing { packages })
+  true
 }
