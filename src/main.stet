@@ -12,7 +12,7 @@ import server/saved_state
 import ./policy { Policy }
 import ./state { database }
 import ./talk
-import ./terms { Name }
+import ./terms { max_delegations, Name }
 
 data Options is cli.Cli {
   listen: net.Address,  // where delegations connect
@@ -36,6 +36,10 @@ fn main() {
 }
 
 fn check_roster(names: [Text]) {
+  if names.size > max_delegations {
+    fail config.exit_error(bad_setting, "DELEGATIONS may list at most {max_delegations} names")
+  }
+
   if names.any(name => Name.of(name) is none) {
     fail config.exit_error(bad_setting, "a name in DELEGATIONS has to be 1 to 32 of a-z, 0-9 and -")
   }

@@ -7,6 +7,7 @@ pub table Refusal   | code: Str           | advice: Str {
   bad_syntax        | "bad-syntax"        | "the command's words or numbers are wrong"
   bad_package       | "bad-package"       | "a range runs backward, or the share is more than the catch"
   too_many_packages | "too-many-packages" | "send at most four"
+  bad_shares        | "bad-shares"        | "give each party one share, and make them add up to the catch"
   no_revisions      | "no-revisions"      | "you have used all of your revisions"
 }
 

@@ -1,10 +1,48 @@
 // The vocabulary of a treaty. Nothing here is secret.
+import server/store
+import ./refusal { Refusal }
 
+pub const max_delegations = 64  // The largest fisheries commissions have about 50 members.
 pub const max_tonnes = 1_000_000_000_000
+pub const max_days = 366
 
 pub type Tonnes = Int where 0 <= it <= max_tonnes
-pub type Days = Int where 0 <= it <= 366
+pub type Days = Int where 0 <= it <= max_days
 
 // A delegation's name. It's a single word, so it can't pass for another part of a line.
 pub type Name = Text
   where 1 <= it.size <= 32 and it.bytes.all(byte => byte is 'a'..='z' | '0'..='9' | '-')
+
+pub data Share { holder: Name, tonnes: Tonnes }
+
+// A deal: the total catch, the season's length, and who gets how much of the catch.
+pub type Terms {
+  pub readonly total_catch: Tonnes,
+  pub readonly season: Days,
+  pub readonly shares: List<Share>,
+} where shares.size <= max_delegations
+  // **Shares.** They add up exactly to the catch, and nobody has two.
+  claim @shares.sum(share => share.tonnes) == @total_catch
+  claim every later in 0..@shares.size {
+    every earlier in 0..later { @shares[earlier].holder != @shares[later].holder }
+  }
+
+pub Terms is store.Row
+pub Terms is Equal
+
+// Fails unless the shares divide up the catch.
+pub fn Terms.new(total_catch: Tonnes, season: Days, shares: [Share]) -> Terms {
+  claim if succeeds {
+    result.total_catch == total_catch and result.season == season and result.shares == shares
+  }
+
+  if shares.size > max_delegations { fail Refusal.bad_shares }
+  if shares.sum(share => share.tonnes) != total_catch { fail Refusal.bad_shares }
+  for at, share in shares {
+    if shares[..at].any(earlier => earlier.holder == share.holder) { fail Refusal.bad_shares }
+  }
+
+  Terms { total_catch, season, shares: copy shares }
+}
+
+pub fn Terms.parties(self) -> List<Name> { @shares.map(share => share.holder) }

@@ -1,0 +1,7 @@
+fn share(holder: Name, tonnes: Tonnes) -> Share { Share { holder, tonnes } }
+
+test "shares have to add up exactly to the catch, with one for each party" {
+  expect Terms(10, 1, [share("a", 4), share("b", 6)]).parties() == ["a", "b"]
+  expect Terms(each(9, 11), 1, [share("a", 4), share("b", 6)]) fails :bad_shares
+  expect Terms(10, 1, [share("a", 4), share("b", 0), share("a", 6)]) fails :bad_shares
+}
