@@ -33,3 +33,11 @@ pub fn Package.new(
 
   Package { min_catch, max_catch, min_season, max_season, min_share }
 }
+
+internal fn Package.allows_catch(self, total_catch: Tonnes) -> Bool {
+  @min_catch <= total_catch <= @max_catch
+}
+
+internal fn Package.allows_season(self, season: Days) -> Bool {
+  @min_season <= season <= @max_season
+}

@@ -1,0 +1,98 @@
+import sim
+import ./packages { Package }
+
+fn bid(name: Name, total_catch: (Tonnes, Tonnes), season: (Days, Days), share: Tonnes) -> Bid {
+  Bid { name, package: Package(total_catch, season, share) }
+}
+
+fn names_of(groups: [List<Bid>]) -> List<Text> {
+  groups.map(group => group.map(bid => bid.name).join(" "))
+}
+
+test "overlapping ranges aren't enough if the shares don't fit" {
+  bids = [
+    bid("c", (0, 100), (1, 1), 30),
+    bid("b", (0, 100), (1, 1), 30),
+    bid("a", (0, 100), (1, 1), 41),
+  ]
+  expect groups_with("a", bids, 3) == []
+  expect names_of(groups_with("a", bids, 2)) == ["a b", "a c"]
+}
+
+test "a delegation counts once, however many of its packages fit" {
+  bids = [bid("a", (9, 9), (1, 1), 1), bid("a", (9, 9), (1, 1), 2), bid("b", (9, 9), (1, 1), 1)]
+  expect groups_with(each("a", "b"), bids, 3) == []
+}
+
+test "a newcomer that could join either of two blocs finds both" {
+  bids = [
+    bid("a", (10, 10), (1, 1), 1),
+    bid("b", (10, 10), (1, 1), 1),
+    bid("n", (10, 20), (1, 2), 1),
+    bid("x", (20, 20), (2, 2), 1),
+    bid("y", (20, 20), (2, 2), 1),
+    bid("z", (20, 20), (2, 2), 1),
+  ]
+  expect names_of(groups_with("n", bids, 3)) == ["n x y z", "a b n"]
+}
+
+const names: List<Name> = ["a", "b", "c", "d", "e"]
+
+fn random_bids() -> List<Bid> {
+  var bids = List<Bid>()
+  for name in names {
+    for _ in 0..=Sim.below(2) {
+      (min_catch, min_season) = (Sim.below(7), Sim.below(3))
+      max_catch = min_catch + Sim.below(6)
+      season = (min_season, min_season + Sim.below(3))
+      bids.push(bid(name, (min_catch, max_catch), season, Sim.below(min(max_catch, 4) + 1)))
+    }
+  }
+
+  bids
+}
+
+// A slow model, which tries every catch and season that `random_bids` could allow.
+fn could_agree(group: [Name], bids: [Bid]) -> Bool {
+  for total_catch in 0..12 {
+    for season in 0..5 {
+      needs = group.filter_map(
+        name => bids
+          .filter(
+            bid => bid.name == name
+              and bid.package.min_catch <= total_catch <= bid.package.max_catch
+              and bid.package.min_season <= season <= bid.package.max_season
+          )
+          .map(bid => bid.package.min_share)
+          .min()
+      )
+      if needs.size == group.size and needs.sum() <= total_catch { return true }
+    }
+  }
+
+  false
+}
+
+fn subsets_with_a() -> List<List<Name>> {
+  var subsets: List<List<Name>> = [["a"]]
+  for name in names[1..] { subsets += subsets.map(subset => subset + [name]) }
+  subsets
+}
+
+test "the search agrees with trying every group and every deal" (_seed: Int) {
+  (bids, quorum) = (random_bids(), 2 + Sim.below(3))
+  possible = subsets_with_a().filter(group => group.size >= quorum and could_agree(group, bids))
+  groups = groups_with("a", bids, quorum)
+  for group in groups { expect bids_are_met(group, bids) }
+
+  found = groups.map(group => group.map(bid => bid.name))
+  expect found.all(group => possible.has(group))
+  for name in names {
+    expect found.filter(group => group.has(name)).map(group => group.size).max()
+      == possible.filter(group => group.has(name)).map(group => group.size).max()
+  }
+}
+
+fn bids_are_met(group: [Bid], bids: [Bid]) -> Bool {
+  group.all(bid => bids.has(bid)) and could_agree(group.map(bid => bid.name), group)
+}
