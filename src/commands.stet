@@ -27,6 +27,9 @@ fn revisions_left(state: State, policy: Policy, name: Name) -> Int {
 }
 
 fn submit(edit state: State, policy: Policy, name: Name, packages: Packages) -> Text {
-  _ = state.vault.submit(name, packages, policy.revisions)
+  if state.vault.submit(name, packages, policy.revisions) {
+    for terms in state.vault.proposals_with(name, policy.quorum) { state.venue.convene(terms) }
+  }
+
   "ok revisions {revisions_left(state, policy, name)}"
 }

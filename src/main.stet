@@ -1,4 +1,4 @@
-// DELEGATIONS=name:token,… relay --listen HOST:PORT [--revisions N] [--data DIR]
+// DELEGATIONS=name:token,… relay --listen HOST:PORT --quorum N [--revisions N] [--data DIR]
 //
 // A mediator's relay. It takes delegations' secret limits, and opens a private room when enough of
 // them could accept the same deal. README.md describes the protocol.
@@ -9,13 +9,14 @@ import tasks
 import server/config
 import server/listener
 import server/saved_state
-import ./policy { Policy }
+import ./policy { Policy, Quorum }
 import ./state { database }
 import ./talk
 import ./terms { max_delegations, Name }
 
 data Options is cli.Cli {
   listen: net.Address,  // where delegations connect
+  quorum: Quorum,       // how many delegations it takes to open a room
   revisions: Size = 6,  // how often each delegation may submit or propose, in all
   data: cli.File?,      // the folder that holds the talks (data by default)
 }
@@ -26,8 +27,8 @@ fn main() {
   system.private_file_modes()  // so that this machine's other users can't read the limits
   options = cli.read<Options>("relay")
   tokens = config.tokens_from_env("DELEGATIONS")
-  check_roster(tokens.names())
-  policy = Policy { revisions: options.revisions }
+  check_roster(tokens.names(), options.quorum)
+  policy = Policy { quorum: options.quorum, revisions: options.revisions }
 
   data: Path = options.data?.path() else "data"
   with saved_state.Store = database.open_in(data) {
@@ -35,7 +36,11 @@ fn main() {
   }
 }
 
-fn check_roster(names: [Text]) {
+fn check_roster(names: [Text], quorum: Quorum) {
+  if names.size < quorum {
+    fail config.exit_error(bad_setting, "DELEGATIONS lists too few names for a quorum")
+  }
+
   if names.size > max_delegations {
     fail config.exit_error(bad_setting, "DELEGATIONS may list at most {max_delegations} names")
   }

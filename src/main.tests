@@ -14,7 +14,7 @@ fn with_relay(scenario: fn()) {
   delegations = roster(["faroes", "greenland", "iceland", "norway"])
   scenarios.run(
     main,
-    settings: [delegations, "--listen", "127.0.0.1:8090", "--revisions", "3"],
+    settings: [delegations, "--listen", "127.0.0.1:8090", "--quorum", "2", "--revisions", "3"],
     scenario,
   )
 }

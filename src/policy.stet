@@ -1,4 +1,10 @@
-// What the mediator chooses when starting the relay.
+// The mediator's choices.
+import ./terms
+
+// How many delegations it takes to open a room.
+pub type Quorum = Int where 2 <= it <= terms.max_delegations
+
 pub data Policy {
+  quorum: Quorum,
   revisions: Size,  // How often each delegation may test the others' limits, in all.
 }

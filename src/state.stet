@@ -2,8 +2,9 @@
 import server/saved_state
 import server/store
 import ./limits/vault { Vault }
+import ./venue { Venue }
 
-pub type State { pub vault: Vault = Vault.new() }
+pub type State { pub vault: Vault = Vault.new(), pub venue: Venue = Venue.new() }
 
 pub State is store.Tables
 

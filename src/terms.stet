@@ -46,3 +46,13 @@ pub fn Terms.new(total_catch: Tonnes, season: Days, shares: [Share]) -> Terms {
 }
 
 pub fn Terms.parties(self) -> List<Name> { @shares.map(share => share.holder) }
+
+pub fn Terms.share_of(self, name: Name) -> Tonnes? {
+  @shares.first_where(share => share.holder == name)?.tonnes
+}
+
+// Returns the terms as the protocol writes them.
+pub fn Terms.words(self) -> Text {
+  shares = @shares.map(share => "{share.holder}={share.tonnes}").join(" ")
+  "catch {@total_catch} season {@season} shares {shares}"
+}

@@ -2,7 +2,9 @@
 // Whatever lets a delegation test the others' packages costs it a revision.
 import server/store
 import ../refusal { Refusal }
-import ../terms { Name }
+import ../terms { Name, Terms }
+import ./drafts { Bid }
+import ./groups
 import ./packages { Packages }
 
 data Filing { packages: Packages }
@@ -38,4 +40,20 @@ pub fn Vault.submit(edit self, name: Name, packages: Packages, allowance: Size) 
   @spend_revision(name, :submission, allowance)
   @filings.put(name, Filing { packages })
   true
+}
+
+// Returns a text for each group of at least `quorum` that could strike a deal with a delegation.
+// Only call this when that delegation has paid for a submission.
+pub fn Vault.proposals_with(self, name: Name, quorum: Size) -> List<Terms> {
+  var bids = List<Bid>()
+  for (bidder, filing) in @filings.all().to_list() {
+    for package in filing.packages { bids.push(Bid { name: bidder, package }) }
+  }
+
+  var proposals = List<Terms>()
+  for group in groups.groups_with(name, bids, quorum) {
+    proposals.push(drafts.draw_up(group) else panic("the search only finds groups that overlap"))
+  }
+
+  proposals
 }

@@ -1,0 +1,69 @@
+const quorum_of_three = Policy { quorum: 3, revisions: 4 }
+
+// The relay without its disk and network.
+type Relay {
+  policy: Policy = quorum_of_three,
+  state: State = State {},
+  heard: Map<Name, Int> = Map(),
+}
+
+// Returns the reply, without a refusal's advice. As in the store, a refusal discards any edits.
+fn Relay.send(edit self, name: Name, line: Str) -> Text {
+  var draft = copy @state
+  reply = match protocol.parse_request(line) {
+    :query(query) => answer(draft, @policy, name, query)
+    :command(command) => run(edit draft, @policy, name, command)
+    :quit => "ok"
+  } catch reason {
+    return "error {reason.code}"
+  }
+
+  @state = draft
+  reply
+}
+
+fn Relay.submit(edit self, name: Name, packages: Str) {
+  expect @send(name, "submit {packages}").starts_with("ok")
+}
+
+// Returns a delegation's news since the last call, without the numbers at the start of each line.
+fn Relay.news(edit self, name: Name) -> List<Text> {
+  var lines = List<Text>()
+  edit heard = @heard.get_or_insert(name, 0)
+  while @state.venue.notice(name, heard + 1) is some(notice) {
+    heard += 1
+    lines.push(notice.line().trim_prefix("news {heard} "))
+  }
+
+  lines
+}
+
+test "a room opens when the last of a quorum submits, and not before" {
+  var relay = Relay {}
+  relay.submit("c", "catch 50-100 season 10-20 share 20")
+  relay.submit("a", "catch 1 season 1 share 1; catch 100-200 season 20-30 share 50")
+  relay.submit("d", "catch 100 season 20 share 81")
+  relay.submit("b", "catch 90-110 season 0-366 share 31")
+  for name in ["a", "b", "c", "d"] { expect relay.news(name) == [] }
+
+  relay.submit("b", "catch 90-110 season 0-366 share 30")
+  for name in ["a", "b", "c"] {
+    expect relay.news(name) == ["room 1 invited draft 1 catch 100 season 20 shares a=50 b=30 c=20"]
+  }
+
+  expect relay.news("d") == []
+}
+
+test "a group that's already in a room gets no other, but a larger group does" {
+  var relay = Relay {}
+  for name in ["a", "b", "c"] { relay.submit(name, "catch 90 season 5 share 20") }
+  expect relay.news("a").size == 1
+
+  relay.submit("a", "catch 90 season 5 share 0")
+  expect relay.news("a") == []
+
+  relay.submit("d", "catch 90 season 5 share 50")
+  text = "invited draft 1 catch 90 season 5 shares a=0 b=20 c=20 d=50"
+  expect relay.news("a") == ["room 2 {text}"]
+  expect relay.news("d") == ["room 1 {text}"]
+}

@@ -1,0 +1,75 @@
+// All of the rooms, and each delegation's news of them.
+//
+// A delegation numbers its rooms from 1, in the order that it was invited. That's its only way to
+// name one, so it can't even ask about a room to which it wasn't invited.
+import server/store
+import ./news { Event, Notice }
+import ./rooms { Room }
+import ./terms { Name, Terms }
+
+// These count across all delegations, so they mustn't leave this module.
+type RoomId = Int
+type EventId = Int
+
+data Seat { number: Int }
+data Entry { room: RoomId, event: Event }
+data Delivery { entry: EventId }
+
+pub type Venue {
+  rooms: store.Table<RoomId, Room> = store.Table(),
+  seats: store.Table<(Name, RoomId), Seat> = store.Table(),
+  entries: store.Table<EventId, Entry> = store.Table(),
+  inboxes: store.Table<(Name, Int), Delivery> = store.Table(),
+}
+
+pub Venue is store.Tables
+
+pub fn Venue.new() -> Venue { Venue {} }
+
+fn Venue.room_at(self, id: RoomId) -> Room { @rooms.get(id) else panic("no room is ever removed") }
+
+// ## Rooms
+
+// Opens a room for the parties to a text, unless they're all in an open one already. Each of them
+// knows of that room, so the missing invitation tells them nothing.
+pub fn Venue.convene(edit self, terms: Terms) {
+  parties = terms.parties()
+  if @are_in_one_room(parties) { return }
+
+  id = @rooms.size() + 1
+  @rooms.insert(id, Room(terms))
+  for name in parties {
+    @seats.insert((name, id), Seat { number: @seats.count_under(name) + 1 })
+  }
+
+  @announce(id, :invited(terms))
+}
+
+fn Venue.are_in_one_room(self, names: [Name]) -> Bool {
+  @seats.all().under(names[0]).keys().any(((_, id)) => {
+    if not names.all(name => @seats.has((name, id))) { return false }
+    room = @room_at(id)
+    room.status is :open and names.all(name => room.has(name))
+  })
+}
+
+// ## News
+
+// This is the only way into an inbox.
+fn Venue.announce(edit self, id: RoomId, take event: Event) {
+  entry = @entries.size() + 1
+  @entries.insert(entry, Entry { room: id, event })
+  for name in @room_at(id).terms.parties() {
+    @inboxes.insert((name, @news_count(name) + 1), Delivery { entry })
+  }
+}
+
+pub fn Venue.news_count(self, name: Name) -> Int { @inboxes.count_under(name) }
+
+// A delegation's news is numbered from 1.
+pub fn Venue.notice(self, name: Name, number: Int) -> Notice? {
+  delivery = try @inboxes.get((name, number))
+  entry = @entries.get(delivery.entry) else panic("no entry is ever removed")
+  seat = @seats.get((name, entry.room)) else panic("only a room's members get its news")
+  Notice { number, room: seat.number, event: entry.event }
+}
