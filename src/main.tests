@@ -1,6 +1,6 @@
 // These tests run the real main on a simulated network, disk and clock.
 import tasks
-import server/scenarios { checkpoint, close, power_loss, send_sigterm, start, write_bytes }
+import server/scenarios { checkpoint, close, power_loss, send_sigterm, start, wait, write_bytes }
 
 with scenarios
 
@@ -24,9 +24,13 @@ fn send(connection: Str, line: Str) -> Text {
   write_bytes(connection, "{line}\n", 1s).bytes().utf8_lossy().trim_end()
 }
 
+fn receive(connection: Str) -> Text {
+  write_bytes(connection, "", 1s).bytes().utf8_lossy().trim_end()
+}
+
 // Opens a connection, which has the delegation's name unless it's given another.
 fn sign_in(name: Str, connection: Str? = none) {
-  expect send(connection else name, "hello {token_of(name)}") == "ok {name}"
+  expect send(connection else name, "hello {token_of(name)}") == "ok {name} news 0"
 }
 
 test "a submission belongs to its sender, and survives a power failure" {
@@ -68,6 +72,78 @@ test "connections that submit at once share one allowance" {
 
     expect replies.filter(reply => reply.starts_with("ok")).sorted()
       == ["ok revisions 0", "ok revisions 1", "ok revisions 2"]
+  })
+}
+
+const invitation = "news 1 room 1 invited draft 1 catch 100 season 30 shares iceland=60 norway=40"
+
+// Signs in Iceland and Norway, and gets them into a room with that invitation.
+fn open_a_room() {
+  sign_in("iceland")
+  sign_in("norway")
+  expect send("iceland", "submit catch 80-100 season 30-50 share 60") == "ok revisions 2"
+  expect send("norway", "submit catch 90-150 season 10-30 share 40")
+    == "ok revisions 2\n{invitation}"
+  expect receive("iceland") == invitation
+}
+
+test "an invitation is pushed to those invited, and to nobody else however long they wait" {
+  with_relay(() => {
+    sign_in("faroes")
+    open_a_room()
+    wait(5m)
+    expect send("faroes", "status").starts_with("ok packages 0")
+    expect receive("faroes") == ""
+  })
+}
+
+test "news waits for a delegation, which can say how much it has already heard" {
+  with_relay(() => {
+    open_a_room()
+    power_loss()
+    start([])
+    hello = "hello {token_of("iceland")}"
+    expect send("from the start", hello) == "ok iceland news 1\n{invitation}"
+    expect send("up to date", "{hello} 1") == "ok iceland news 1"
+    expect send("ahead", "{hello} 2").starts_with("error no-news:")
+  })
+}
+
+test "delegations that submit at once get one room between them" {
+  with_relay(() => {
+    names = ["iceland", "norway"]
+    for name in names { sign_in(name) }
+    _ = simulate(only: [], () => {
+      tasks.map(names, name => send(name, "submit catch 2 season 1 share 1"))
+    })
+
+    for name in names {
+      expect send("{name} again", "hello {token_of(name)}").lines() == [
+        "ok {name} news 1",
+        "news 1 room 1 invited draft 1 catch 2 season 1 shares iceland=1 norway=1",
+      ]
+    }
+  })
+}
+
+test "whatever fails, an invitation is saved for all or none, and never without its revision" {
+  with_relay(() => {
+    sign_in("iceland")
+    sign_in("norway")
+    expect send("iceland", "submit catch 100 season 30 share 60") == "ok revisions 2"
+    reply = simulate(() => send("norway", "submit catch 100 season 30 share 40"))
+
+    iceland = send("iceland again", "hello {token_of("iceland")}")
+    norway = send("norway again", "hello {token_of("norway")}")
+    status = send("norway again", "status")
+    if iceland == "ok iceland news 0" {
+      expect norway == "ok norway news 0" and not reply.starts_with("ok")
+      expect status.starts_with("ok packages 0 revisions 3")
+    } else {
+      expect iceland == "ok iceland news 1\n{invitation}"
+      expect norway == "ok norway news 1\n{invitation}"
+      expect status.starts_with("ok packages 1 revisions 2")
+    }
   })
 }
 

@@ -7,11 +7,16 @@ pub type Query = status
 pub type Command = submit(Packages)
 pub type Request = query(Query) | command(Command) | quit
 
-// Returns the token in a connection's first line.
-pub fn parse_hello(line: [u8]) -> Text {
+// A connection's first line. `heard` is the number of the last news that the client already has.
+pub data Hello { token: Text, heard: Size }
+
+pub fn parse_hello(line: [u8]) -> Hello {
   text = line.utf8() else fail Refusal.bad_token
-  ["hello", token] = text.words().list() else fail Refusal.bad_token
-  token
+  match text.words().list() {
+    ["hello", token] => Hello { token, heard: 0 }
+    ["hello", token, heard] => Hello { token, heard: parse_number(heard) }
+    else => fail Refusal.bad_token
+  }
 }
 
 pub fn parse_request(line: [u8]) -> Request {

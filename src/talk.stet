@@ -1,4 +1,4 @@
-// Handles one connection. A command gets its reply only once its effects are on disk.
+// Handles one connection. Replies and news are sent only once what they report is on disk.
 import error
 import net
 import server/auth_throttle
@@ -25,27 +25,46 @@ pub fn handle_connection(
   policy: Policy,
 ) {
   connection.mark_idle()  // A shutdown doesn't wait for a connection that is between requests.
-  hello = connection.read_line(max_line_size)
-  name = sign_in(connection.socket, hello, tokens) catch reason {
+  first_line = connection.read_line(max_line_size)
+  Session { name, heard } = sign_in(connection.socket, first_line, tokens) catch reason {
     return connection.send("{reason.line()}\n")
   }
 
-  connection.send("ok {name}\n")
+  connection.send("ok {name} news {database.state().venue.news_count(name)}\n")
+
+  // A delegation may wait for days. TCP keepalive drops a dead one.
+  connection.idle_timeout = forever
+  var sent = heard
   loop {
+    while database.state().venue.notice(name, sent + 1) is some(notice) {
+      connection.send("{notice.line()}\n")
+      sent += 1
+    }
+
+    news = database.watch(state => state.venue.notice(name, sent + 1) is not none) catch _ {
+      fail listener.EndReason.aborted
+    }
+
     connection.mark_idle()
-    line = connection.read_line(max_line_size)
+    line = connection.read_line_or(max_line_size, news.key, () => news.is_due()) else continue
     reply = respond(policy, name, line)
     connection.send("{reply.text}\n")
     if reply.is_last { return }
   }
 }
 
-fn sign_in(socket: net.Conn, line: [u8], tokens: config.Tokens) -> Name {
-  match auth_throttle.verify_token_text(socket, protocol.parse_hello(line), tokens) {
-    :valid(name) => Name.of(name) else panic("main has checked the names")
+data Session { name: Name, heard: Size }
+
+fn sign_in(socket: net.Conn, line: [u8], tokens: config.Tokens) -> Session {
+  hello = protocol.parse_hello(line)
+  name = match auth_throttle.verify_token_text(socket, hello.token, tokens) {
+    :valid(owner) => Name.of(owner) else panic("main has checked the names")
     :invalid => fail Refusal.bad_token
     :try_later => fail Refusal.try_later
   }
+
+  if hello.heard > database.state().venue.news_count(name) { fail Refusal.no_news }
+  Session { name, heard: hello.heard }
 }
 
 // If `is_last` is set, the connection ends after this reply.

@@ -3,6 +3,9 @@
 from support.relay import Relay
 
 with Relay(["faroes", "iceland"], "--quorum", "2") as relay:
-    iceland = relay.sign_in("iceland")
+    faroes, iceland = relay.sign_in("faroes"), relay.sign_in("iceland")
     assert iceland.ask("submit catch 900-1200 season 60-90 share 500") == "ok revisions 5"
-    assert iceland.ask("status") == "ok packages 1 revisions 5"
+    assert faroes.ask("submit catch 600-900 season 30-60 share 400") == "ok revisions 5"
+    text = "draft 1 catch 900 season 60 shares faroes=400 iceland=500"
+    for delegation in (faroes, iceland):
+        assert delegation.next_news() == f"news 1 room 1 invited {text}"

@@ -1,4 +1,5 @@
 """Starts the built relay for a script, and plays its delegations."""
+import collections
 import os
 import socket
 import subprocess
@@ -14,6 +15,7 @@ class Delegation:
     def __init__(self, connection):
         self.connection = connection
         self.lines = connection.makefile(encoding="utf-8")
+        self.unread_news = collections.deque()
 
     def read_line(self):
         line = self.lines.readline()
@@ -21,8 +23,14 @@ class Delegation:
         return line[:-1]
 
     def ask(self, request):
+        """Returns the reply, and keeps any news that comes before it."""
         self.connection.sendall(f"{request}\n".encode())
-        return self.read_line()
+        while (line := self.read_line()).startswith("news "):
+            self.unread_news.append(line)
+        return line
+
+    def next_news(self):
+        return self.unread_news.popleft() if self.unread_news else self.read_line()
 
 
 class Relay:
@@ -47,5 +55,5 @@ class Relay:
 
     def sign_in(self, name):
         delegation = Delegation(socket.create_connection(("127.0.0.1", PORT), timeout=60))
-        assert delegation.ask(f"hello {token_of(name)}") == f"ok {name}"
+        assert delegation.ask(f"hello {token_of(name)}").startswith(f"ok {name} ")
         return delegation
