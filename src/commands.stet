@@ -10,7 +10,9 @@ pub fn answer(state: State, policy: Policy, name: Name, query: Query) -> Text {
   match query {
     :status => {
       packages = state.vault.package_count(name)
-      "ok packages {packages} revisions {revisions_left(state, policy, name)}"
+      revisions = revisions_left(state, policy, name)
+      messages = remaining(policy.messages, state.venue.messages_sent(name))
+      "ok packages {packages} revisions {revisions} messages {messages}"
     }
   }
 }
@@ -18,12 +20,18 @@ pub fn answer(state: State, policy: Policy, name: Name, query: Query) -> Text {
 pub fn run(edit state: State, policy: Policy, name: Name, command: Command) -> Text {
   match command {
     :submit(packages) => submit(edit state, policy, name, packages)
+    :say(room, message) => {
+      state.venue.say(name, room, message, policy.messages)
+      "ok"
+    }
   }
 }
 
-// The mediator may have lowered the allowance to less than was already used.
+// The mediator may have lowered an allowance to less than was already used.
+fn remaining(allowance: Size, used: Int) -> Int { max(allowance - used, 0) }
+
 fn revisions_left(state: State, policy: Policy, name: Name) -> Int {
-  max(policy.revisions - state.vault.revisions_used(name), 0)
+  remaining(policy.revisions, state.vault.revisions_used(name))
 }
 
 fn submit(edit state: State, policy: Policy, name: Name, packages: Packages) -> Text {

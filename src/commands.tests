@@ -1,4 +1,4 @@
-const quorum_of_three = Policy { quorum: 3, revisions: 4 }
+const quorum_of_three = Policy { quorum: 3, revisions: 4, messages: 2 }
 
 // The relay without its disk and network.
 type Relay {
@@ -66,4 +66,31 @@ test "a group that's already in a room gets no other, but a larger group does" {
   text = "invited draft 1 catch 90 season 5 shares a=0 b=20 c=20 d=50"
   expect relay.news("a") == ["room 2 {text}"]
   expect relay.news("d") == ["room 1 {text}"]
+}
+
+// Returns a relay in which a, b and c have read their invitations to a room. Each would take a
+// catch of 90 to 120, a season of 5 to 9 days and a share of 30.
+fn relay_with_a_room() -> Relay {
+  var relay = Relay {}
+  for name in ["a", "b", "c"] { relay.submit(name, "catch 90-120 season 5-9 share 30") }
+  for name in ["a", "b", "c"] { expect relay.news(name).size == 1 }
+  relay
+}
+
+test "a message reaches the whole room, until its sender's quota is used" {
+  var relay = relay_with_a_room()
+  expect relay.send("a", "say 1 Good morning") == "ok"
+  expect relay.send("a", "say 1 Shall we?") == "ok"
+  expect relay.send("a", "say 1 Well?") == "error no-messages"
+  expect relay.send("b", "say 1 Yes") == "ok"
+  for name in ["a", "b", "c"] {
+    expect relay.news(name)
+      == ["room 1 said a Good morning", "room 1 said a Shall we?", "room 1 said b Yes"]
+  }
+}
+
+test "an outsider gets the same refusal whether or not a room exists" {
+  var relay = if each(true, false) { relay_with_a_room() } else { Relay {} }
+  expect relay.send("d", each("say 0 hello", "say 1 hello")) == "error no-room"
+  expect relay.news("a") == []
 }

@@ -1,4 +1,4 @@
-// DELEGATIONS=name:token,… relay --listen HOST:PORT --quorum N [--revisions N] [--data DIR]
+// DELEGATIONS=name:token,… relay --listen HOST:PORT --quorum N [OPTION…]
 //
 // A mediator's relay. It takes delegations' secret limits, and opens a private room when enough of
 // them could accept the same deal. README.md describes the protocol.
@@ -15,10 +15,11 @@ import ./talk
 import ./terms { max_delegations, Name }
 
 data Options is cli.Cli {
-  listen: net.Address,  // where delegations connect
-  quorum: Quorum,       // how many delegations it takes to open a room
-  revisions: Size = 6,  // how often each delegation may submit or propose, in all
-  data: cli.File?,      // the folder that holds the talks (data by default)
+  listen: net.Address,     // where delegations connect
+  quorum: Quorum,          // how many delegations it takes to open a room
+  revisions: Size = 6,     // how often each delegation may submit or propose, in all
+  messages: Size = 2_000,  // how many messages each delegation may send, in all
+  data: cli.File?,         // the folder that holds the talks (data by default)
 }
 
 const bad_setting: u8 = 2  // The exit code, which is also the one for a bad flag.
@@ -28,7 +29,11 @@ fn main() {
   options = cli.read<Options>("relay")
   tokens = config.tokens_from_env("DELEGATIONS")
   check_roster(tokens.names(), options.quorum)
-  policy = Policy { quorum: options.quorum, revisions: options.revisions }
+  policy = Policy {
+    quorum: options.quorum,
+    revisions: options.revisions,
+    messages: options.messages,
+  }
 
   data: Path = options.data?.path() else "data"
   with saved_state.Store = database.open_in(data) {

@@ -44,8 +44,8 @@ test "a submission belongs to its sender, and survives a power failure" {
     start([])
     sign_in("iceland")
     sign_in("norway")
-    expect send("iceland", "status") == "ok packages 2 revisions 2"
-    expect send("norway", "status") == "ok packages 0 revisions 3"
+    expect send("iceland", "status") == "ok packages 2 revisions 2 messages 2000"
+    expect send("norway", "status") == "ok packages 0 revisions 3 messages 2000"
   })
 }
 
@@ -144,6 +144,19 @@ test "whatever fails, an invitation is saved for all or none, and never without 
       expect norway == "ok norway news 1\n{invitation}"
       expect status.starts_with("ok packages 1 revisions 2")
     }
+  })
+}
+
+test "members who speak at once all hear the same talks in the same order" {
+  with_relay(() => {
+    open_a_room()
+    names = ["iceland", "norway"]
+    heard = simulate(only: [], () => {
+      tasks.map(names, name => send(name, "say 1 one\nsay 1 two") + "\n" + receive(name))
+    })
+
+    talks = heard.map(text => text.lines().filter(line => line.starts_with("news ")))
+    expect talks[0].size == 4 and talks[0] == talks[1]
   })
 }
 

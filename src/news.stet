@@ -1,7 +1,11 @@
 // What happens in a room, and the line that tells a member about it.
-import ./terms { Terms }
+import ./terms { Name, Terms }
 
-pub type Event = invited(Terms)
+// With a control character, such as CR, a message could pass for a line from the relay.
+pub type Message = Text
+  where 1 <= it.size <= 1_000 and not it.chars.any(c => c.is_unsafe_to_print())
+
+pub type Event = invited(Terms) | said(Name, Message)
 
 // Both numbers are the reader's own. A count that others shared would show their activity.
 pub data Notice { number: Int, room: Int, event: Event }
@@ -9,6 +13,7 @@ pub data Notice { number: Int, room: Int, event: Event }
 pub fn Notice.line(self) -> Text {
   what = match @event {
     :invited(terms) => "invited draft 1 {terms.words()}"
+    :said(name, message) => "said {name} {message}"
   }
 
   "news {@number} room {@room} {what}"

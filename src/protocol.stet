@@ -1,10 +1,11 @@
 // Reads the lines that a delegation sends. README.md describes them.
 import ./limits/packages { Package, Packages }
+import ./news { Message }
 import ./refusal { Refusal }
 import ./terms { Days, Tonnes }
 
 pub type Query = status
-pub type Command = submit(Packages)
+pub type Command = submit(Packages) | say(room: Size, Message)
 pub type Request = query(Query) | command(Command) | quit
 
 // A connection's first line. `heard` is the number of the last news that the client already has.
@@ -25,6 +26,7 @@ pub fn parse_request(line: [u8]) -> Request {
   match verb {
     "status" => without_arguments(rest, :query(:status))
     "submit" => :command(:submit(parse_packages(rest)))
+    "say" => :command(parse_say(rest))
     "quit" => without_arguments(rest, :quit)
     else => fail Refusal.unknown_command
   }
@@ -38,6 +40,11 @@ fn split_first_word(text: Str) -> (Str, Str) {
 fn without_arguments(rest: Str, take request: Request) -> Request {
   if not rest.is_empty() { fail Refusal.bad_syntax }
   request
+}
+
+fn parse_say(text: Str) -> Command {
+  (room, message) = split_first_word(text)
+  :say(parse_number(room), Message.of(message) else fail Refusal.bad_message)
 }
 
 fn parse_packages(text: Str) -> Packages {

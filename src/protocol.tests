@@ -30,6 +30,14 @@ test "wrong words and numbers are refused" {
   expect parse_request(line) fails :bad_syntax
 }
 
+test "a message can't break its line, or be empty or too long" {
+  expect parse_request("say 2 Góðan  dag!") == :command(:say(2, "Góðan  dag!"))
+  expect parse_request("say 2 {"x".repeat(1_000)}") is :command(_)
+
+  message = each("", "a\rnews 9 room 1 closed", "a\u{1b}[2K", "a\u{2028}b", "x".repeat(1_001))
+  expect parse_request("say 2 {message}") fails :bad_message
+}
+
 test "no line makes the parser panic" (line: List<u8>) {
   _ = parse_hello(line) catch _ {}
   _ = parse_request(line) catch _ {}

@@ -10,6 +10,9 @@ pub table Refusal   | code: Str           | advice: Str {
   too_many_packages | "too-many-packages" | "send at most four"
   bad_shares        | "bad-shares"        | "give each party one share, and make them add up to the catch"
   no_revisions      | "no-revisions"      | "you have used all of your revisions"
+  bad_message       | "bad-message"       | "a message is 1 to 1,000 bytes, with no control characters"
+  no_messages       | "no-messages"       | "you have used all of your messages"
+  no_room           | "no-room"           | "you aren't in a room with that number"
 }
 
 pub fn Refusal.line(self) -> Text { "error {@code}: {@advice}" }

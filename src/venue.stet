@@ -3,7 +3,8 @@
 // A delegation numbers its rooms from 1, in the order that it was invited. That's its only way to
 // name one, so it can't even ask about a room to which it wasn't invited.
 import server/store
-import ./news { Event, Notice }
+import ./news { Event, Message, Notice }
+import ./refusal { Refusal }
 import ./rooms { Room }
 import ./terms { Name, Terms }
 
@@ -12,14 +13,24 @@ type RoomId = Int
 type EventId = Int
 
 data Seat { number: Int }
+data SeatIndexes { number: store.Index<(Name, Int)> }
+
+SeatIndexes is store.Indexes<(Name, RoomId), Seat> {
+  fn add_keys(edit self, key: (Name, RoomId), seat: Seat) {
+    @number.add_unique((key.0, seat.number))
+  }
+}
+
+data Speaker { messages_sent: Size }
 data Entry { room: RoomId, event: Event }
 data Delivery { entry: EventId }
 
 pub type Venue {
   rooms: store.Table<RoomId, Room> = store.Table(),
-  seats: store.Table<(Name, RoomId), Seat> = store.Table(),
+  seats: store.Table<(Name, RoomId), Seat, store.InMemory, SeatIndexes> = store.Table(),
   entries: store.Table<EventId, Entry> = store.Table(),
   inboxes: store.Table<(Name, Int), Delivery> = store.Table(),
+  speakers: store.Table<Name, Speaker> = store.Table(),
 }
 
 pub Venue is store.Tables
@@ -27,6 +38,13 @@ pub Venue is store.Tables
 pub fn Venue.new() -> Venue { Venue {} }
 
 fn Venue.room_at(self, id: RoomId) -> Room { @rooms.get(id) else panic("no room is ever removed") }
+
+// Every request about a room goes through this.
+fn Venue.find_room(self, name: Name, number: Size) -> RoomId {
+  ((_, id), _) = @seats.find(it => it.number, (name, number)) else fail Refusal.no_room
+  if not @room_at(id).has(name) { fail Refusal.no_room }
+  id
+}
 
 // ## Rooms
 
@@ -51,6 +69,19 @@ fn Venue.are_in_one_room(self, names: [Name]) -> Bool {
     room = @room_at(id)
     room.status is :open and names.all(name => room.has(name))
   })
+}
+
+// ## Talks
+
+pub fn Venue.messages_sent(self, name: Name) -> Size { @speakers.get(name)?.messages_sent else 0 }
+
+// The quota is the sender's. One on an inbox would show how busy its owner's other rooms were.
+pub fn Venue.say(edit self, name: Name, number: Size, message: Message, quota: Size) {
+  id = @find_room(name, number)
+  sent = @messages_sent(name)
+  if sent >= quota { fail Refusal.no_messages }
+  @speakers.put(name, Speaker { messages_sent: sent + 1 })
+  @announce(id, :said(name, message))
 }
 
 // ## News
