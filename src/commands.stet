@@ -14,6 +14,10 @@ pub fn answer(state: State, policy: Policy, name: Name, query: Query) -> Text {
       messages = remaining(policy.messages, state.venue.messages_sent(name))
       "ok packages {packages} revisions {revisions} messages {messages}"
     }
+    :show(room) => {
+      lines = state.venue.room(name, room).document()
+      "ok lines {lines.size}\n{lines.join("\n")}"
+    }
   }
 }
 
@@ -22,6 +26,10 @@ pub fn run(edit state: State, policy: Policy, name: Name, command: Command) -> T
     :submit(packages) => submit(edit state, policy, name, packages)
     :say(room, message) => {
       state.venue.say(name, room, message, policy.messages)
+      "ok"
+    }
+    :accept(room, draft) => {
+      state.venue.accept(name, room, draft)
       "ok"
     }
   }

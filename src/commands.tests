@@ -91,6 +91,33 @@ test "a message reaches the whole room, until its sender's quota is used" {
 
 test "an outsider gets the same refusal whether or not a room exists" {
   var relay = if each(true, false) { relay_with_a_room() } else { Relay {} }
-  expect relay.send("d", each("say 0 hello", "say 1 hello")) == "error no-room"
+  expect relay.send("d", each("say 0 hello", "say 1 hello", "show 1", "accept 1 draft 1"))
+    == "error no-room"
   expect relay.news("a") == []
+}
+
+test "a text is agreed when the last party accepts it, and accepting twice counts once" {
+  var relay = Relay {}
+  for name in ["a", "b", "c"] { relay.submit(name, "catch 3000 season 1 share 1000") }
+  _ = relay.news("a")
+  for name in ["b", "b", "a"] { expect relay.send(name, "accept 1 draft 1") == "ok" }
+  expect relay.send("c", "accept 1 draft 2") == "error stale-draft"
+  expect relay.news("a") == ["room 1 accepted b draft 1", "room 1 accepted a draft 1"]
+  expect relay.send("c", "show 1").lines() == [
+    "ok lines 7",
+    "Draft 1 (open), accepted by b, a",
+    "Article 1. The total catch shall be 3,000 tonnes.",
+    "Article 2. The season shall last 1 day.",
+    "Article 3. The catch shall be shared as follows:",
+    "  a: 1,000 tonnes",
+    "  b: 1,000 tonnes",
+    "  c: 1,000 tonnes",
+  ]
+
+  for _ in 0..2 { expect relay.send("c", "accept 1 draft 1") == "ok" }
+  expect relay.news("a") == [
+    "room 1 accepted c draft 1",
+    "room 1 agreed draft 1 catch 3000 season 1 shares a=1000 b=1000 c=1000",
+  ]
+  expect relay.send("a", "say 1 Wait") == "error room-over"
 }

@@ -5,7 +5,11 @@ import ./terms { Name, Terms }
 pub type Message = Text
   where 1 <= it.size <= 1_000 and not it.chars.any(c => c.is_unsafe_to_print())
 
-pub type Event = invited(Terms) | said(Name, Message)
+pub type Event =
+  | invited(Terms)
+  | said(Name, Message)
+  | accepted(Name, draft: Size)
+  | agreed(draft: Size, Terms)
 
 // Both numbers are the reader's own. A count that others shared would show their activity.
 pub data Notice { number: Int, room: Int, event: Event }
@@ -14,6 +18,8 @@ pub fn Notice.line(self) -> Text {
   what = match @event {
     :invited(terms) => "invited draft 1 {terms.words()}"
     :said(name, message) => "said {name} {message}"
+    :accepted(name, draft) => "accepted {name} draft {draft}"
+    :agreed(draft, terms) => "agreed draft {draft} {terms.words()}"
   }
 
   "news {@number} room {@room} {what}"

@@ -4,8 +4,8 @@ import ./news { Message }
 import ./refusal { Refusal }
 import ./terms { Days, Tonnes }
 
-pub type Query = status
-pub type Command = submit(Packages) | say(room: Size, Message)
+pub type Query = status | show(room: Size)
+pub type Command = submit(Packages) | say(room: Size, Message) | accept(room: Size, draft: Size)
 pub type Request = query(Query) | command(Command) | quit
 
 // A connection's first line. `heard` is the number of the last news that the client already has.
@@ -25,8 +25,10 @@ pub fn parse_request(line: [u8]) -> Request {
   (verb, rest) = split_first_word(text)
   match verb {
     "status" => without_arguments(rest, :query(:status))
+    "show" => :query(:show(parse_number(rest)))
     "submit" => :command(:submit(parse_packages(rest)))
     "say" => :command(parse_say(rest))
+    "accept" => :command(parse_accept(rest))
     "quit" => without_arguments(rest, :quit)
     else => fail Refusal.unknown_command
   }
@@ -45,6 +47,11 @@ fn without_arguments(rest: Str, take request: Request) -> Request {
 fn parse_say(text: Str) -> Command {
   (room, message) = split_first_word(text)
   :say(parse_number(room), Message.of(message) else fail Refusal.bad_message)
+}
+
+fn parse_accept(text: Str) -> Command {
+  [room, "draft", draft] = text.words().list() else fail Refusal.bad_syntax
+  :accept(parse_number(room), parse_number(draft))
 }
 
 fn parse_packages(text: Str) -> Packages {

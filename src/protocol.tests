@@ -26,6 +26,8 @@ test "wrong words and numbers are refused" {
     "submit catch 1-2-3 season 1 share 1",
     "submit catch 9 season 1 share +1",
     "status now",
+    "show",
+    "accept 1",
   )
   expect parse_request(line) fails :bad_syntax
 }

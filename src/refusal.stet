@@ -13,6 +13,8 @@ pub table Refusal   | code: Str           | advice: Str {
   bad_message       | "bad-message"       | "a message is 1 to 1,000 bytes, with no control characters"
   no_messages       | "no-messages"       | "you have used all of your messages"
   no_room           | "no-room"           | "you aren't in a room with that number"
+  room_over         | "room-over"         | "that room has agreed or closed"
+  stale_draft       | "stale-draft"       | "that isn't the room's current draft"
 }
 
 pub fn Refusal.line(self) -> Text { "error {@code}: {@advice}" }

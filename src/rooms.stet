@@ -1,14 +1,21 @@
 // One room, and the rules for changing it. Its members are the parties to its text.
 import server/store
+import ./refusal { Refusal }
 import ./terms { Name, Terms }
 
 pub type Status = open | agreed | closed
 
 pub type Room {
   pub readonly terms: Terms,
-  pub readonly draft: Size = 1,  // This counts the room's texts.
+  pub readonly draft: Size = 1,            // This counts the room's texts.
+  pub readonly accepted: List<Name> = [],  // Who has accepted this draft.
   pub readonly status: Status = :open,
 }
+  // **Agreement.** A room has agreed only if every party has accepted.
+  // allow(slow-guard): a room has at most `terms.max_delegations` members
+  claim if @status is :agreed {
+    every share in @terms.shares { @accepted.has(share.holder) }
+  }
 
 pub Room is store.Row
 pub Room is Equal
@@ -16,3 +23,37 @@ pub Room is Equal
 pub fn Room.new(terms: Terms) -> Room { Room { terms } }
 
 pub fn Room.has(self, name: Name) -> Bool { @terms.share_of(name) is not none }
+
+pub fn Room.check_open(self) {
+  if @status is not :open { fail Refusal.room_over }
+}
+
+// A member says which draft it means, since another may have replaced it on the way.
+fn Room.check_current(self, draft: Size) {
+  @check_open()
+  if draft != @draft { fail Refusal.stale_draft }
+}
+
+// Returns false if the member had already accepted this draft.
+pub fn Room.accept(edit self, name: Name, draft: Size) -> Bool {
+  if @status is not :closed and draft == @draft and @accepted.has(name) { return false }
+  @check_current(draft)
+  @accepted.push(name)
+  if @terms.shares.all(share => @accepted.has(share.holder)) { @status = :agreed }
+  true
+}
+
+// Returns the room's text in words, under a line that says how it stands.
+pub fn Room.document(self) -> List<Text> {
+  accepted = if @accepted.is_empty() { "nobody" } else { @accepted.join(", ") }
+  var lines: List<Text> = [
+    "Draft {@draft} ({@status.name}), accepted by {accepted}",
+    "Article 1. The total catch shall be {in_tonnes(@terms.total_catch)}.",
+    "Article 2. The season shall last {@terms.season.with_noun("day", "days")}.",
+    "Article 3. The catch shall be shared as follows:",
+  ]
+  for share in @terms.shares { lines.push("  {share.holder}: {in_tonnes(share.tonnes)}") }
+  lines
+}
+
+fn in_tonnes(tonnes: Int) -> Text { tonnes.with_noun("tonne", "tonnes") }

@@ -48,6 +48,8 @@ fn Venue.find_room(self, name: Name, number: Size) -> RoomId {
 
 // ## Rooms
 
+pub fn Venue.room(self, name: Name, number: Size) -> Room { @room_at(@find_room(name, number)) }
+
 // Opens a room for the parties to a text, unless they're all in an open one already. Each of them
 // knows of that room, so the missing invitation tells them nothing.
 pub fn Venue.convene(edit self, terms: Terms) {
@@ -78,10 +80,20 @@ pub fn Venue.messages_sent(self, name: Name) -> Size { @speakers.get(name)?.mess
 // The quota is the sender's. One on an inbox would show how busy its owner's other rooms were.
 pub fn Venue.say(edit self, name: Name, number: Size, message: Message, quota: Size) {
   id = @find_room(name, number)
+  @room_at(id).check_open()
   sent = @messages_sent(name)
   if sent >= quota { fail Refusal.no_messages }
   @speakers.put(name, Speaker { messages_sent: sent + 1 })
   @announce(id, :said(name, message))
+}
+
+pub fn Venue.accept(edit self, name: Name, number: Size, draft: Size) {
+  id = @find_room(name, number)
+  var room = @room_at(id)
+  if not room.accept(name, draft) { return }
+  @rooms.put(id, room)
+  @announce(id, :accepted(name, draft))
+  if room.status is :agreed { @announce(id, :agreed(draft, room.terms)) }
 }
 
 // ## News

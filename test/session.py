@@ -9,3 +9,11 @@ with Relay(["faroes", "iceland"], "--quorum", "2") as relay:
     text = "draft 1 catch 900 season 60 shares faroes=400 iceland=500"
     for delegation in (faroes, iceland):
         assert delegation.next_news() == f"news 1 room 1 invited {text}"
+
+    for delegation in (faroes, iceland):
+        assert delegation.ask("accept 1 draft 1") == "ok"
+    assert [faroes.next_news() for _ in range(3)] == [
+        "news 2 room 1 accepted faroes draft 1",
+        "news 3 room 1 accepted iceland draft 1",
+        f"news 4 room 1 agreed {text}",
+    ]
