@@ -4,7 +4,7 @@ import ./limits/packages { Packages }
 import ./policy { Policy }
 import ./protocol { Command, Query }
 import ./state { State }
-import ./terms { Name }
+import ./terms { Name, Terms }
 
 pub fn answer(state: State, policy: Policy, name: Name, query: Query) -> Text {
   match query {
@@ -32,6 +32,7 @@ pub fn run(edit state: State, policy: Policy, name: Name, command: Command) -> T
       state.venue.accept(name, room, draft)
       "ok"
     }
+    :amend(room, draft, terms) => amend(edit state, policy, name, room, draft, terms)
   }
 }
 
@@ -48,4 +49,20 @@ fn submit(edit state: State, policy: Policy, name: Name, packages: Packages) -> 
   }
 
   "ok revisions {revisions_left(state, policy, name)}"
+}
+
+// An amendment that's declined isn't a failure, since that would give its revision back. Its
+// proposer isn't told whose limit it broke, and the others aren't told at all.
+fn amend(
+  edit state: State,
+  policy: Policy,
+  name: Name,
+  room: Size,
+  draft: Size,
+  terms: Terms,
+) -> Text {
+  state.venue.room(name, room).check_amendment(draft, terms)
+  suits_all = state.vault.test_amendment(name, terms, policy.revisions)
+  if suits_all { state.venue.amend(name, room, draft, terms) }
+  "{if suits_all { "ok" } else { "declined" }} revisions {revisions_left(state, policy, name)}"
 }

@@ -121,3 +121,68 @@ test "a text is agreed when the last party accepts it, and accepting twice count
   ]
   expect relay.send("a", "say 1 Wait") == "error room-over"
 }
+
+test "an amendment that suits everyone replaces the text, and has to be accepted afresh" {
+  var relay = relay_with_a_room()
+  for name in ["a", "b"] { expect relay.send(name, "accept 1 draft 1") == "ok" }
+  _ = relay.news("b")
+
+  expect relay.send("c", "amend 1 draft 1 catch 120 season 9 shares c=60 a=30 b=30")
+    == "ok revisions 2"
+  expect relay.send("c", "accept 1 draft 1") == "error stale-draft"
+  expect relay.send("c", "accept 1 draft 2") == "ok"
+  expect relay.news("b") == [
+    "room 1 amended c draft 2 catch 120 season 9 shares a=30 b=30 c=60",
+    "room 1 accepted c draft 2",
+  ]
+}
+
+test "a declined amendment costs a revision, and doesn't say which limit it broke" {
+  var relay = relay_with_a_room()
+  relay.submit("a", "catch 0-500 season 0-99 share 0")
+  for (left, terms) in [
+    (1, "catch 121 season 9 shares a=61 b=30 c=30"),
+    (
+      0,
+      each("catch 120 season 4 shares a=60 b=30 c=30", "catch 120 season 9 shares a=61 b=30 c=29"),
+    ),
+  ] {
+    expect relay.send("a", "amend 1 draft 1 {terms}") == "declined revisions {left}"
+  }
+
+  for share in [29, 30] {
+    expect relay.send(
+      "a",
+      "amend 1 draft 1 catch 120 season 9 shares a={90 - share} b=30 c={share}",
+    ) == "error no-revisions"
+  }
+
+  expect relay.send("a", "submit catch 9 season 9 share 9") == "error no-revisions"
+  expect relay.news("b") == []
+}
+
+test "an amendment can't take its catch from one package and its season from another" {
+  var relay = Relay {}
+  relay.submit("a", "catch 3 season 1 share 1; catch 6 season 2 share 1")
+  for name in ["b", "c"] { relay.submit(name, "catch 3-6 season 1-2 share 1") }
+  expect relay.send("b", "amend 1 draft 1 catch 6 season 1 shares a=2 b=2 c=2")
+    == "declined revisions 2"
+}
+
+test "an amendment that tests nobody else's limits is refused for free" {
+  var relay = Relay {}
+  for name in ["a", "b", "c"] { relay.submit(name, "catch 90 season 5 share 30") }
+  for (request, code) in [
+    ("2 draft 1 catch 90 season 5 shares a=31 b=30 c=29", "no-room"),
+    ("1 draft 2 catch 90 season 5 shares a=31 b=30 c=29", "stale-draft"),
+    ("1 draft 1 catch 90 season 5 shares a=31 b=30 c=30", "bad-shares"),
+    ("1 draft 1 catch 90 season 5 shares a=45 b=45", "bad-shares"),
+    ("1 draft 1 catch 90 season 5 shares a=30 b=30 c=30 d=0", "bad-shares"),
+    ("1 draft 1 catch 90 season 5 shares a=30 b=30 c=30", "unchanged"),
+    ("1 draft 1 catch 90 season 5 shares a=29 b=31 c=30", "own-limits"),
+  ] {
+    expect relay.send("a", "amend {request}") == "error {code}"
+  }
+
+  expect relay.send("a", "status") == "ok packages 1 revisions 3 messages 2"
+}

@@ -1,6 +1,8 @@
 // These tests run the real main on a simulated network, disk and clock.
 import tasks
-import server/scenarios { checkpoint, close, power_loss, send_sigterm, start, wait, write_bytes }
+import server/scenarios {
+  checkpoint, close, power_loss, send_sigterm, set_disk_fault, start, wait, write_bytes,
+}
 
 with scenarios
 
@@ -157,6 +159,22 @@ test "members who speak at once all hear the same talks in the same order" {
 
     talks = heard.map(text => text.lines().filter(line => line.starts_with("news ")))
     expect talks[0].size == 4 and talks[0] == talks[1]
+  })
+}
+
+test "a full disk doesn't show for free whether an amendment would have passed" {
+  with_relay(() => {
+    sign_in("iceland")
+    sign_in("norway")
+    for name in ["iceland", "norway"] { _ = send(name, "submit catch 1000000 season 30 share 40") }
+    _ = receive("iceland")
+
+    set_disk_fault(:full)
+    share = each(39, 40)
+    amendment =
+      "amend 1 draft 1 catch 1000000 season 30 shares iceland={1_000_000 - share} norway={share}"
+    expect send("iceland", amendment) == "error down: that may or may not have been saved"
+    expect receive("norway") == ""
   })
 }
 

@@ -8,6 +8,7 @@ pub type Message = Text
 pub type Event =
   | invited(Terms)
   | said(Name, Message)
+  | amended(Name, draft: Size, Terms)
   | accepted(Name, draft: Size)
   | agreed(draft: Size, Terms)
 
@@ -18,6 +19,7 @@ pub fn Notice.line(self) -> Text {
   what = match @event {
     :invited(terms) => "invited draft 1 {terms.words()}"
     :said(name, message) => "said {name} {message}"
+    :amended(name, draft, terms) => "amended {name} draft {draft} {terms.words()}"
     :accepted(name, draft) => "accepted {name} draft {draft}"
     :agreed(draft, terms) => "agreed draft {draft} {terms.words()}"
   }

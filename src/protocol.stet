@@ -2,10 +2,16 @@
 import ./limits/packages { Package, Packages }
 import ./news { Message }
 import ./refusal { Refusal }
-import ./terms { Days, Tonnes }
+import ./terms { Days, Name, Share, Terms, Tonnes }
 
 pub type Query = status | show(room: Size)
-pub type Command = submit(Packages) | say(room: Size, Message) | accept(room: Size, draft: Size)
+
+pub type Command =
+  | submit(Packages)
+  | say(room: Size, Message)
+  | accept(room: Size, draft: Size)
+  | amend(room: Size, draft: Size, Terms)
+
 pub type Request = query(Query) | command(Command) | quit
 
 // A connection's first line. `heard` is the number of the last news that the client already has.
@@ -29,6 +35,7 @@ pub fn parse_request(line: [u8]) -> Request {
     "submit" => :command(:submit(parse_packages(rest)))
     "say" => :command(parse_say(rest))
     "accept" => :command(parse_accept(rest))
+    "amend" => :command(parse_amend(rest))
     "quit" => without_arguments(rest, :quit)
     else => fail Refusal.unknown_command
   }
@@ -52,6 +59,28 @@ fn parse_say(text: Str) -> Command {
 fn parse_accept(text: Str) -> Command {
   [room, "draft", draft] = text.words().list() else fail Refusal.bad_syntax
   :accept(parse_number(room), parse_number(draft))
+}
+
+fn parse_amend(text: Str) -> Command {
+  (head, shares) = text.cut_text(" shares ")
+  [room, "draft", draft, "catch", total_catch, "season", season] =
+    head.words().list() else fail Refusal.bad_syntax
+  terms = Terms(parse_tonnes(total_catch), parse_days(season), parse_shares(shares else ""))
+  :amend(parse_number(room), parse_number(draft), terms)
+}
+
+// Returns them in the order of their names, as a room's text has them.
+fn parse_shares(text: Str) -> List<Share> {
+  var shares = List<Share>()
+  for word in text.words() {
+    (holder, some(tonnes)) = word.cut('=') else fail Refusal.bad_syntax
+    shares.push(Share {
+      holder: Name.of(holder) else fail Refusal.bad_syntax,
+      tonnes: parse_tonnes(tonnes),
+    })
+  }
+
+  shares.sorted_by(share => share.holder[..])
 }
 
 fn parse_packages(text: Str) -> Packages {

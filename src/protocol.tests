@@ -27,6 +27,8 @@ test "wrong words and numbers are refused" {
     "submit catch 9 season 1 share +1",
     "status now",
     "show",
+    "amend 1 draft 1 catch 2 season 1 shares a b=2",
+    "amend 1 draft 1 catch 2 season 1 shares a=-1 b=3",
     "accept 1",
   )
   expect parse_request(line) fails :bad_syntax

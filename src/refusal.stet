@@ -15,6 +15,8 @@ pub table Refusal   | code: Str           | advice: Str {
   no_room           | "no-room"           | "you aren't in a room with that number"
   room_over         | "room-over"         | "that room has agreed or closed"
   stale_draft       | "stale-draft"       | "that isn't the room's current draft"
+  unchanged         | "unchanged"         | "that's the text already"
+  own_limits        | "own-limits"        | "that's outside your own packages"
 }
 
 pub fn Refusal.line(self) -> Text { "error {@code}: {@advice}" }

@@ -43,6 +43,20 @@ pub fn Room.accept(edit self, name: Name, draft: Size) -> Bool {
   true
 }
 
+// Makes the checks on an amendment that don't depend on anyone's limits.
+pub fn Room.check_amendment(self, draft: Size, terms: Terms) {
+  @check_current(draft)
+  if terms.parties() != @terms.parties() { fail Refusal.bad_shares }
+  if terms == @terms { fail Refusal.unchanged }
+}
+
+pub fn Room.amend(edit self, draft: Size, terms: Terms) {
+  @check_amendment(draft, terms)
+  @replace_text(terms)
+}
+
+fn Room.replace_text(edit self, terms: Terms) { self = Room { terms, draft: @draft + 1 } }
+
 // Returns the room's text in words, under a line that says how it stands.
 pub fn Room.document(self) -> List<Text> {
   accepted = if @accepted.is_empty() { "nobody" } else { @accepted.join(", ") }

@@ -96,6 +96,15 @@ pub fn Venue.accept(edit self, name: Name, number: Size, draft: Size) {
   if room.status is :agreed { @announce(id, :agreed(draft, room.terms)) }
 }
 
+// The terms must have passed `Vault.test_amendment`.
+pub fn Venue.amend(edit self, name: Name, number: Size, draft: Size, terms: Terms) {
+  id = @find_room(name, number)
+  var room = @room_at(id)
+  room.amend(draft, terms)
+  @rooms.put(id, room)
+  @announce(id, :amended(name, room.draft, room.terms))
+}
+
 // ## News
 
 // This is the only way into an inbox.

@@ -41,3 +41,7 @@ internal fn Package.allows_catch(self, total_catch: Tonnes) -> Bool {
 internal fn Package.allows_season(self, season: Days) -> Bool {
   @min_season <= season <= @max_season
 }
+
+internal fn Package.allows(self, total_catch: Tonnes, season: Days, share: Tonnes) -> Bool {
+  @allows_catch(total_catch) and @allows_season(season) and share >= @min_share
+}

@@ -2,14 +2,14 @@
 // Whatever lets a delegation test the others' packages costs it a revision.
 import server/store
 import ../refusal { Refusal }
-import ../terms { Name, Terms }
+import ../terms { Name, Share, Terms }
 import ./drafts { Bid }
 import ./groups
 import ./packages { Packages }
 
 data Filing { packages: Packages }
 
-type Revision = submission
+type Revision = submission | amendment
 
 pub type Vault {
   filings: store.Table<Name, Filing> = store.Table(),
@@ -56,4 +56,26 @@ pub fn Vault.proposals_with(self, name: Name, quorum: Size) -> List<Terms> {
   }
 
   proposals
+}
+
+fn Vault.admits_share(self, terms: Terms, share: Share) -> Bool {
+  filing = @filings.get(share.holder) else return false
+  filing.packages.any(package => package.allows(terms.total_catch, terms.season, share.tonnes))
+}
+
+// Returns whether the terms lie within one of this party's packages. Only tell that party.
+pub fn Vault.suits(self, name: Name, terms: Terms) -> Bool {
+  terms.shares.any(share => share.holder == name and @admits_share(terms, share))
+}
+
+fn Vault.suits_all(self, terms: Terms) -> Bool {
+  terms.shares.all(share => @admits_share(terms, share))
+}
+
+// Returns whether an amendment suits every party, and charges its proposer for the answer either
+// way. One that doesn't even suit the proposer is refused for free, without looking at the others.
+pub fn Vault.test_amendment(edit self, proposer: Name, terms: Terms, allowance: Size) -> Bool {
+  if not @suits(proposer, terms) { fail Refusal.own_limits }
+  @spend_revision(proposer, :amendment, allowance)
+  @suits_all(terms)
 }
