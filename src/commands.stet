@@ -33,6 +33,15 @@ pub fn run(edit state: State, policy: Policy, name: Name, command: Command) -> T
       "ok"
     }
     :amend(room, draft, terms) => amend(edit state, policy, name, room, draft, terms)
+    :leave(room) => {
+      state.venue.leave(name, room, policy.quorum)
+      "ok"
+    }
+    :withdraw => {
+      state.vault.withdraw(name)
+      leave_unsuitable_rooms(edit state, policy, name)
+      "ok"
+    }
   }
 }
 
@@ -45,10 +54,19 @@ fn revisions_left(state: State, policy: Policy, name: Name) -> Int {
 
 fn submit(edit state: State, policy: Policy, name: Name, packages: Packages) -> Text {
   if state.vault.submit(name, packages, policy.revisions) {
+    leave_unsuitable_rooms(edit state, policy, name)
     for terms in state.vault.proposals_with(name, policy.quorum) { state.venue.convene(terms) }
   }
 
   "ok revisions {revisions_left(state, policy, name)}"
+}
+
+// A delegation can't stay in a room whose text it would no longer accept. To the others, this looks
+// the same as if it had chosen to leave.
+fn leave_unsuitable_rooms(edit state: State, policy: Policy, name: Name) {
+  for (room, terms) in state.venue.open_rooms(name) {
+    if not state.vault.suits(name, terms) { state.venue.leave(name, room, policy.quorum) }
+  }
 }
 
 // An amendment that's declined isn't a failure, since that would give its revision back. Its

@@ -91,8 +91,10 @@ test "a message reaches the whole room, until its sender's quota is used" {
 
 test "an outsider gets the same refusal whether or not a room exists" {
   var relay = if each(true, false) { relay_with_a_room() } else { Relay {} }
-  expect relay.send("d", each("say 0 hello", "say 1 hello", "show 1", "accept 1 draft 1"))
-    == "error no-room"
+  expect relay.send(
+    "d",
+    each("say 0 hello", "say 1 hello", "show 1", "accept 1 draft 1", "leave 1"),
+  ) == "error no-room"
   expect relay.news("a") == []
 }
 
@@ -185,4 +187,56 @@ test "an amendment that tests nobody else's limits is refused for free" {
   }
 
   expect relay.send("a", "status") == "ok packages 1 revisions 3 messages 2"
+}
+
+test "after one leaves, a quorum goes on without it, and it hears no more" {
+  var relay = Relay {}
+  for name in ["a", "b", "c", "d"] { relay.submit(name, "catch 120 season 5 share 30") }
+  for name in ["a", "b", "c"] { expect relay.send(name, "accept 2 draft 1") == "ok" }
+  for name in ["a", "d"] { _ = relay.news(name) }
+
+  expect relay.send("d", each("leave 1", "withdraw", "submit catch 120 season 6 share 30"))
+    .starts_with("ok")
+  expect relay.send("b", "say 2 Good riddance") == "ok"
+  expect relay.news("a") == [
+    "room 2 left d",
+    "room 2 redrafted draft 2 catch 120 season 5 shares a=40 b=40 c=40",
+    "room 2 said b Good riddance",
+  ]
+  expect relay.send("a", "show 2").contains("Draft 2 (open), accepted by nobody")
+  expect relay.news("d") == ["room 1 left d"]
+  expect relay.send("d", "show 1") == "error no-room"
+}
+
+test "a room closes when it loses its quorum, and nobody can accept its text any more" {
+  var relay = relay_with_a_room()
+  for name in ["a", "b"] { expect relay.send(name, "accept 1 draft 1") == "ok" }
+  _ = relay.news("c")
+  expect relay.send("a", "leave 1") == "ok"
+  expect relay.news("c") == ["room 1 left a", "room 1 closed"]
+  expect relay.send(each("a", "c"), each("accept 1 draft 1", "leave 1", "say 1 Wait"))
+    == "error room-over"
+}
+
+test "a revision that rules out a room's text may open another room" {
+  var relay = Relay {}
+  for name in ["a", "b"] { relay.submit(name, "catch 90 season 5-6 share 30") }
+  relay.submit("c", "catch 90 season 5 share 30")
+  _ = relay.news("a")
+  relay.submit("c", "catch 90 season 6 share 30")
+  expect relay.news("a") == [
+    "room 1 left c",
+    "room 1 closed",
+    "room 2 invited draft 1 catch 90 season 6 shares a=30 b=30 c=30",
+  ]
+}
+
+test "withdrawing gives no revision back, and doesn't undo an agreement" {
+  var relay = relay_with_a_room()
+  for name in ["a", "b", "c"] { expect relay.send(name, "accept 1 draft 1") == "ok" }
+  agreed = relay.send("b", "show 1")
+  expect relay.send("a", "leave 1") == "error room-over"
+  expect relay.send("a", "withdraw") == "ok"
+  expect relay.send("a", "status") == "ok packages 0 revisions 3 messages 2"
+  expect relay.send("b", "show 1") == agreed
 }

@@ -9,6 +9,9 @@ pub type Event =
   | invited(Terms)
   | said(Name, Message)
   | amended(Name, draft: Size, Terms)
+  | left(Name)
+  | redrafted(draft: Size, Terms)
+  | closed
   | accepted(Name, draft: Size)
   | agreed(draft: Size, Terms)
 
@@ -20,6 +23,9 @@ pub fn Notice.line(self) -> Text {
     :invited(terms) => "invited draft 1 {terms.words()}"
     :said(name, message) => "said {name} {message}"
     :amended(name, draft, terms) => "amended {name} draft {draft} {terms.words()}"
+    :left(name) => "left {name}"
+    :redrafted(draft, terms) => "redrafted draft {draft} {terms.words()}"
+    :closed => "closed"
     :accepted(name, draft) => "accepted {name} draft {draft}"
     :agreed(draft, terms) => "agreed draft {draft} {terms.words()}"
   }

@@ -11,6 +11,8 @@ pub type Command =
   | say(room: Size, Message)
   | accept(room: Size, draft: Size)
   | amend(room: Size, draft: Size, Terms)
+  | leave(room: Size)
+  | withdraw
 
 pub type Request = query(Query) | command(Command) | quit
 
@@ -36,6 +38,8 @@ pub fn parse_request(line: [u8]) -> Request {
     "say" => :command(parse_say(rest))
     "accept" => :command(parse_accept(rest))
     "amend" => :command(parse_amend(rest))
+    "leave" => :command(:leave(parse_number(rest)))
+    "withdraw" => without_arguments(rest, :command(:withdraw))
     "quit" => without_arguments(rest, :quit)
     else => fail Refusal.unknown_command
   }

@@ -1,5 +1,6 @@
 // One room, and the rules for changing it. Its members are the parties to its text.
 import server/store
+import ./policy { Quorum }
 import ./refusal { Refusal }
 import ./terms { Name, Terms }
 
@@ -53,6 +54,12 @@ pub fn Room.check_amendment(self, draft: Size, terms: Terms) {
 pub fn Room.amend(edit self, draft: Size, terms: Terms) {
   @check_amendment(draft, terms)
   @replace_text(terms)
+}
+
+// The others go on with a new draft if they're still a quorum. Otherwise the room closes as it is.
+pub fn Room.leave(edit self, name: Name, quorum: Quorum) {
+  @check_open()
+  if @terms.shares.size > quorum { @replace_text(@terms.without(name)) } else { @status = :closed }
 }
 
 fn Room.replace_text(edit self, terms: Terms) { self = Room { terms, draft: @draft + 1 } }

@@ -51,6 +51,22 @@ pub fn Terms.share_of(self, name: Name) -> Tonnes? {
   @shares.first_where(share => share.holder == name)?.tonnes
 }
 
+// Returns these terms with one party's share split evenly among the others. Nobody's share falls,
+// so whoever could accept the old terms can accept these, and no limits have to be consulted.
+pub fn Terms.without(self, leaver: Name) -> Terms {
+  require @shares.size >= 2
+
+  at = @shares.find_where(share => share.holder == leaver) else panic("the leaver is a party")
+  var shares = copy @shares
+  freed = shares.remove(at).tonnes
+  (part, left_over) = (freed / shares.size, freed % shares.size)
+  for place, edit share in shares {
+    share.tonnes += part + if place < left_over { 1 } else { 0 }
+  }
+
+  Terms { total_catch: @total_catch, season: @season, shares }
+}
+
 // Returns the terms as the protocol writes them.
 pub fn Terms.words(self) -> Text {
   shares = @shares.map(share => "{share.holder}={share.tonnes}").join(" ")

@@ -4,6 +4,7 @@
 // name one, so it can't even ask about a room to which it wasn't invited.
 import server/store
 import ./news { Event, Message, Notice }
+import ./policy { Quorum }
 import ./refusal { Refusal }
 import ./rooms { Room }
 import ./terms { Name, Terms }
@@ -12,8 +13,9 @@ import ./terms { Name, Terms }
 type RoomId = Int
 type EventId = Int
 
-data Seat { number: Int }
-data SeatIndexes { number: store.Index<(Name, Int)> }
+// A seat is kept after its holder leaves, so that its number is never used again.
+data Seat { number: Size }
+data SeatIndexes { number: store.Index<(Name, Size)> }
 
 SeatIndexes is store.Indexes<(Name, RoomId), Seat> {
   fn add_keys(edit self, key: (Name, RoomId), seat: Seat) {
@@ -49,6 +51,14 @@ fn Venue.find_room(self, name: Name, number: Size) -> RoomId {
 // ## Rooms
 
 pub fn Venue.room(self, name: Name, number: Size) -> Room { @room_at(@find_room(name, number)) }
+
+// Returns the delegation's numbers for the open rooms that it's in, and their texts.
+pub fn Venue.open_rooms(self, name: Name) -> List<(Size, Terms)> {
+  @seats.all().under(name).to_list().filter_map((((_, id), seat)) => {
+    room = @room_at(id)
+    if room.status is :open and room.has(name) { (seat.number, room.terms) } else { none }
+  })
+}
 
 // Opens a room for the parties to a text, unless they're all in an open one already. Each of them
 // knows of that room, so the missing invitation tells them nothing.
@@ -103,6 +113,15 @@ pub fn Venue.amend(edit self, name: Name, number: Size, draft: Size, terms: Term
   room.amend(draft, terms)
   @rooms.put(id, room)
   @announce(id, :amended(name, room.draft, room.terms))
+}
+
+pub fn Venue.leave(edit self, name: Name, number: Size, quorum: Quorum) {
+  id = @find_room(name, number)
+  var room = @room_at(id)
+  room.leave(name, quorum)
+  @announce(id, :left(name))  // This comes first, so that the leaver hears it too.
+  @rooms.put(id, room)
+  @announce(id, if room.status is :closed { :closed } else { :redrafted(room.draft, room.terms) })
 }
 
 // ## News

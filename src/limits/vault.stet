@@ -42,6 +42,9 @@ pub fn Vault.submit(edit self, name: Name, packages: Packages, allowance: Size) 
   true
 }
 
+// This is free, since it tests nothing.
+pub fn Vault.withdraw(edit self, name: Name) { @filings.remove(name) }
+
 // Returns a text for each group of at least `quorum` that could strike a deal with a delegation.
 // Only call this when that delegation has paid for a submission.
 pub fn Vault.proposals_with(self, name: Name, quorum: Size) -> List<Terms> {
