@@ -5,3 +5,7 @@ limits src/main.stet
   may listen on $--listen
   may read $BACKUP_SENT
   may edit $--data, data
+
+  // These look at other delegations' limits without charging anyone a revision.
+  only src/state may use src/limits/vault.Vault.suits_all
+  only src/commands may use src/limits/vault.Vault.proposals_with

@@ -1,3 +1,5 @@
+import server/saved_state
+
 const quorum_of_three = Policy { quorum: 3, revisions: 4, messages: 2 }
 
 // The relay without its disk and network.
@@ -18,6 +20,9 @@ fn Relay.send(edit self, name: Name, line: Str) -> Text {
     return "error {reason.code}"
   }
 
+  var tx = saved_state.fake_tx("", Moment.epoch())
+  saved_state.run_rules(@state, draft, edit tx)
+  expect tx.broken_rule is none
   @state = draft
   reply
 }

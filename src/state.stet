@@ -11,5 +11,27 @@ pub State is store.Tables
 pub const database = saved_state.Database<State>.new()
 
 pub State is saved_state.Stored {
-  fn rules(_before: State, _after: State, edit _tx: saved_state.Tx) {}
+  // This runs after every change. If a rule is broken, nothing is saved and no news is sent.
+  fn rules(before: State, after: State, edit tx: saved_state.Tx) {
+    new_texts_fit = after.venue.all_live_texts(before.venue, terms => after.vault.suits_all(terms))
+    tx.guard_rule("a room's text lies within a package of each party", new_texts_fit)
+
+    old_texts_fit = after.vault.all_revisers(before.vault, name => {
+      after.venue.open_rooms(name).all(((_, terms)) => after.vault.suits(name, terms))
+    })
+
+    tx.guard_rule("nobody stays in a room whose text it has ruled out", old_texts_fit)
+
+    tx.guard_rule(
+      "news goes only to a room's members",
+      after.venue.is_news_for_members(before.venue),
+    )
+    tx.guard_rule(
+      "an agreed or closed room never changes",
+      after.venue.are_endings_final(before.venue),
+    )
+
+    is_paid_for = after.vault.are_submissions_paid_for(before.vault)
+    tx.guard_rule("a submission costs a revision, which is never given back", is_paid_for)
+  }
 }

@@ -144,3 +144,29 @@ pub fn Venue.notice(self, name: Name, number: Int) -> Notice? {
   seat = @seats.get((name, entry.room)) else panic("only a room's members get its news")
   Notice { number, room: seat.number, event: entry.event }
 }
+
+// ## For State.rules
+
+// Returns whether `rule` holds of the text of each room that has changed, unless it has closed.
+pub fn Venue.all_live_texts(self, before: Venue, rule: fn(Terms) -> Bool) -> Bool {
+  @rooms.all_changes(before.rooms, (_, _, changed) => {
+    changed is some(room) and (room.status is :closed or rule(room.terms))
+  })
+}
+
+pub fn Venue.are_endings_final(self, before: Venue) -> Bool {
+  @rooms.all_old_rows(before.rooms, room => room.status is :open)
+}
+
+// Someone who leaves during a change counts as a member for it.
+pub fn Venue.is_news_for_members(self, before: Venue) -> Bool {
+  @inboxes.all_changes(before.inboxes, ((name, _), _, changed) => {
+    delivery = changed else return false
+    entry = @entries.get(delivery.entry) else return false
+    @has_member(entry.room, name) or before.has_member(entry.room, name)
+  })
+}
+
+fn Venue.has_member(self, id: RoomId, name: Name) -> Bool {
+  @rooms.get(id) is some(room) and room.has(name)
+}

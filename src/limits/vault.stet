@@ -71,7 +71,8 @@ pub fn Vault.suits(self, name: Name, terms: Terms) -> Bool {
   terms.shares.any(share => share.holder == name and @admits_share(terms, share))
 }
 
-fn Vault.suits_all(self, terms: Terms) -> Bool {
+// This would be a free test of everyone's limits, so package.stet lets only State.rules call it.
+pub fn Vault.suits_all(self, terms: Terms) -> Bool {
   terms.shares.all(share => @admits_share(terms, share))
 }
 
@@ -81,4 +82,18 @@ pub fn Vault.test_amendment(edit self, proposer: Name, terms: Terms, allowance: 
   if not @suits(proposer, terms) { fail Refusal.own_limits }
   @spend_revision(proposer, :amendment, allowance)
   @suits_all(terms)
+}
+
+// ## For State.rules
+
+// Returns whether `rule` holds of each delegation whose packages have changed or gone.
+pub fn Vault.all_revisers(self, before: Vault, rule: fn(Name) -> Bool) -> Bool {
+  @filings.all_changes(before.filings, (name, _, _) => rule(name))
+}
+
+pub fn Vault.are_submissions_paid_for(self, before: Vault) -> Bool {
+  @revisions.all_old_rows(before.revisions, _ => false)
+    and @filings.all_changes(before.filings, (name, _, filing) => {
+      filing is none or @revisions_used(name) > before.revisions_used(name)
+    })
 }

@@ -1,0 +1,44 @@
+// These tests break the rules in `State.rules` on purpose, which the commands never do.
+import ./limits/packages { Package }
+import ./refusal
+import ./terms { Share, Terms, Tonnes }
+
+fn terms_with(share_of_a: Tonnes) -> Terms {
+  Terms(10, 1, [
+    Share { holder: "a", tonnes: share_of_a },
+    Share { holder: "b", tonnes: 10 - share_of_a },
+  ])
+}
+
+// Returns whether the rules allow this edit, when a and b each want 4 of 10 and have been
+// offered 5.
+fn is_allowed(make_edit: fn(edit State) fails refusal.Refusal) -> Bool {
+  var before = State {}
+  for name in ["a", "b"] {
+    _ = before.vault.submit(name, [Package((10, 10), (1, 1), 4)], 9)
+  }
+
+  before.venue.convene(terms_with(5))
+
+  var after = copy before, tx = saved_state.fake_tx("", Moment.epoch())
+  make_edit(edit after)
+  saved_state.run_rules(before, after, edit tx)
+  tx.broken_rule is none
+}
+
+test "a text can't go below a party's minimum share" {
+  expect is_allowed(state => state.venue.amend("a", 1, 1, terms_with(6)))
+  expect not is_allowed(state => state.venue.amend("a", 1, 1, terms_with(7)))
+}
+
+test "a party's packages can't move away from an open room's text" {
+  expect is_allowed(state => {
+    _ = state.vault.submit("a", [Package((10, 10), (1, 1), 5)], 9)
+  })
+
+  expect not is_allowed(state => {
+    _ = state.vault.submit("a", [Package((10, 10), (1, 1), 6)], 9)
+  })
+
+  expect not is_allowed(state => state.vault.withdraw("a"))
+}
