@@ -1,47 +1,4 @@
-import server/saved_state
-
-const quorum_of_three = Policy { quorum: 3, revisions: 4, messages: 2 }
-
-// The relay without its disk and network.
-type Relay {
-  policy: Policy = quorum_of_three,
-  state: State = State {},
-  heard: Map<Name, Int> = Map(),
-}
-
-// Returns the reply, without a refusal's advice. As in the store, a refusal discards any edits.
-fn Relay.send(edit self, name: Name, line: Str) -> Text {
-  var draft = copy @state
-  reply = match protocol.parse_request(line) {
-    :query(query) => answer(draft, @policy, name, query)
-    :command(command) => run(edit draft, @policy, name, command)
-    :quit => "ok"
-  } catch reason {
-    return "error {reason.code}"
-  }
-
-  var tx = saved_state.fake_tx("", Moment.epoch())
-  saved_state.run_rules(@state, draft, edit tx)
-  expect tx.broken_rule is none
-  @state = draft
-  reply
-}
-
-fn Relay.submit(edit self, name: Name, packages: Str) {
-  expect @send(name, "submit {packages}").starts_with("ok")
-}
-
-// Returns a delegation's news since the last call, without the numbers at the start of each line.
-fn Relay.news(edit self, name: Name) -> List<Text> {
-  var lines = List<Text>()
-  edit heard = @heard.get_or_insert(name, 0)
-  while @state.venue.notice(name, heard + 1) is some(notice) {
-    heard += 1
-    lines.push(notice.line().trim_prefix("news {heard} "))
-  }
-
-  lines
-}
+import ./helpers { Relay }
 
 test "a room opens when the last of a quorum submits, and not before" {
   var relay = Relay {}

@@ -178,6 +178,44 @@ test "a full disk doesn't show for free whether an amendment would have passed" 
   })
 }
 
+test "a limit isn't sent to anyone or logged, even from a line that's refused" {
+  with_relay(() => {
+    since = checkpoint()
+    for name in ["iceland", "norway"] { sign_in(name) }
+    package = "catch 111111111-777777777 season 1 share 33333333"
+    heard = [
+      send("iceland", "submit {package} and more"),
+      send("iceland", "submit {package}"),
+      send("norway", "submit catch 1-999999999 season 1 share 0"),
+      send("norway", "amend 1 draft 1 catch 9 season 1 shares iceland=0 norway=9"),
+      send("norway", "show 1"),
+      send("iceland", "status"),
+    ].join("\n")
+    expect heard.contains("invited") and heard.contains("declined")
+    for limit in ["111111111", "777777777", "33333333"] {
+      expect not heard.replace(",", "").contains(limit) and not since.was_logged(limit)
+    }
+  })
+}
+
+test "an acceptance that races an amendment never counts for the new text" {
+  with_relay(() => {
+    for name in ["iceland", "norway"] { sign_in(name) }
+    for name in ["iceland", "norway"] { _ = send(name, "submit catch 1000000 season 1 share 0") }
+    _ = simulate(
+      only: [],
+      () => tasks.all(
+        () => send("iceland", "accept 1 draft 1"),
+        () => send(
+          "norway",
+          "amend 1 draft 1 catch 1000000 season 1 shares iceland=0 norway=1000000\naccept 1 draft 2",
+        ),
+      ),
+    )
+    expect send("iceland", "show 1").contains("Draft 2 (open), accepted by norway\n")
+  })
+}
+
 test "a stranger is turned away, and the lines that follow aren't run" {
   with_relay(() => {
     for first_line in ["hello iceland", "hello", "status", ""] {

@@ -1,0 +1,179 @@
+// Random negotiations, judged only by the lines that the delegations send and receive.
+import sim
+import ./helpers { Relay }
+import ./policy { Policy }
+import ./terms { Name }
+
+const names: List<Name> = ["a", "b", "c", "d", "e"]
+const step_count = 60
+
+// A package, as the test remembers sending it.
+data Limits { min_catch: Int, max_catch: Int, min_season: Int, max_season: Int, min_share: Int }
+
+fn random_limits() -> Limits {
+  (min_catch, min_season) = (6 + Sim.below(6), Sim.below(3))
+  Limits {
+    min_catch,
+    max_catch: min_catch + Sim.below(9),
+    min_season,
+    max_season: min_season + Sim.below(4),
+    min_share: Sim.below(5),
+  }
+}
+
+fn Limits.words(self) -> Text {
+  "catch {@min_catch}-{@max_catch} season {@min_season}-{@max_season} share {@min_share}"
+}
+
+// A room's text, as a member reads it from its news.
+data Draft { number: Int, total_catch: Int, season: Int, shares: Map<Text, Int> }
+
+fn number_in(word: Str) -> Int { word.to_int() else panic("that isn't a number") }
+
+fn draft_in(line: Str) -> Draft? {
+  (head, shares) = line.cut_text(" shares ")
+  words = head.words().list()
+  ["draft", number, "catch", total_catch, "season", season] = words.last_items(6) else return none
+  var draft = Draft {
+    number: number_in(number),
+    total_catch: number_in(total_catch),
+    season: number_in(season),
+    shares: Map(),
+  }
+
+  for word in (try shares).words() {
+    (name, tonnes) = word.cut('=')
+    draft.shares[name] = number_in(try tonnes)
+  }
+
+  draft
+}
+
+// What one delegation knows of one room. `key` is the same for all members, whatever their numbers.
+data KnownRoom { key: Text, draft: Draft, accepted: Set<Text> = Set() }
+
+// A relay, with what each delegation has told it and heard from it.
+data World {
+  relay: Relay,
+  limits: Map<Text, List<Limits>> = Map(),
+  rooms: Map<Text, List<KnownRoom>> = Map.of(names, name => (name, [])),
+  transcripts: Map<Text, List<Text>> = Map.of(names, name => (name, [])),
+}
+
+// A request. `room` is a room's key, and stands for the sender's number for it.
+data Step {
+  sender: Name,
+  verb: Text,
+  room: Text? = none,
+  rest: Text = "",
+  limits: List<Limits> = [],
+}
+
+fn World.random_step(self) -> Step {
+  sender = names[Sim.below(names.size)]
+  rooms = @rooms[sender]
+  if rooms.is_empty() or Sim.below(6) == 0 {
+    if Sim.below(8) == 0 { return Step { sender, verb: "withdraw" } }
+    limits = List.filled_by(1 + Sim.below(2), _ => random_limits())
+    return Step { sender, verb: "submit", rest: limits.map(each => each.words()).join(";"), limits }
+  }
+
+  KnownRoom { key, draft, .. } = rooms[rooms.size - 1 - Sim.below(min(rooms.size, 3))]
+  match Sim.below(12) {
+    0 => Step { sender, verb: "leave", room: key }
+    1 => Step { sender, verb: "show", room: key }
+    2 => Step { sender, verb: "say", room: key, rest: "hello" }
+    3 => Step { sender, verb: "status" }
+    4..=6 => Step { sender, verb: "amend", room: key, rest: random_amendment(draft) }
+    else => Step { sender, verb: "accept", room: key, rest: "draft {draft.number}" }
+  }
+}
+
+fn random_amendment(draft: Draft) -> Text {
+  var shares = copy draft.shares
+  for _, edit tonnes in shares { tonnes = max(tonnes + Sim.below(3) - 1, 0) }
+  words = shares.map((name, tonnes) => "{name}={tonnes}").join(" ")
+  season = draft.season + Sim.below(2)
+  "draft {draft.number} catch {shares.values().sum()} season {season} shares {words}"
+}
+
+fn World.number_of(self, name: Str, key: Str) -> Int? {
+  try @rooms[name].find_where(room => room.key == key) + 1
+}
+
+fn World.take_step(edit self, time: Int, step: Step) {
+  room: Text = match step.room {
+    some(key) => "{@number_of(step.sender, key) else panic("the sender wasn't invited")}"
+    none => ""
+  }
+
+  reply = @relay.send(step.sender, "{step.verb} {room} {step.rest}")
+  @transcripts[step.sender].push(reply)
+  if (step.verb == "submit" or step.verb == "withdraw") and reply.starts_with("ok") {
+    @limits[step.sender] = step.limits
+  }
+
+  for name in names {
+    for line in @relay.news(name) { @hear(time, name, line) }
+  }
+}
+
+fn World.hear(edit self, time: Int, name: Str, line: Str) {
+  @transcripts[name].push("at {time}: {line}")
+  ["room", number, verb, ..] = line.words().list() else panic("that isn't news")
+  at = number_in(number) - 1
+  if verb == "accepted" { @rooms[name][at].accepted.add(line.words().list()[3]) }
+
+  draft = draft_in(line) else return
+  expect draft.shares.has(name) and draft.shares.size >= @relay.policy.quorum
+  expect draft.shares.values().sum() == draft.total_catch
+  expect @limits[name].any(limits => {
+    limits.min_catch <= draft.total_catch <= limits.max_catch
+      and limits.min_season <= draft.season <= limits.max_season
+      and limits.min_share <= draft.shares[name]
+  })
+
+  if verb == "invited" {
+    expect at == @rooms[name].size
+    @rooms[name].push(KnownRoom { key: "{time} {draft.shares.keys()}", draft })
+  } else if verb == "agreed" {
+    expect draft == @rooms[name][at].draft
+    expect @rooms[name][at].accepted == Set.of(draft.shares.keys())
+  } else {
+    @rooms[name][at] = KnownRoom { key: @rooms[name][at].key, draft }
+  }
+}
+
+fn new_world(quorum: policy.Quorum, revisions: Size) -> World {
+  World { relay: Relay { policy: Policy { quorum, revisions, messages: step_count } } }
+}
+
+test "every text suits all who are sent it, and is agreed only once all have accepted it" (
+  _seed: Int,
+) {
+  var world = new_world(2 + Sim.below(3), revisions: 5)
+  for time in 0..step_count { world.take_step(time, world.random_step()) }
+}
+
+// With this, one room's draws don't depend on how many were made for others.
+type Middling {}
+
+Middling is Random {
+  fn below(self, n: Int) -> Int { max(n / 2, 0) }
+  fn bytes(self, n: Int) -> List<u8> { List.filled(n, u8(0)) }
+}
+
+test "a delegation hears exactly the same if nothing ever happens in the rooms that it wasn't invited to" (
+  _seed: Int,
+) with Random = Middling {} {
+  var busy = new_world(2 + Sim.below(2), revisions: step_count)
+  var quiet = copy busy
+  for time in 0..step_count {
+    step = busy.random_step()
+    is_hidden = step.room is some(key) and busy.number_of("a", key) is none
+    busy.take_step(time, step)
+    if not is_hidden { quiet.take_step(time, step) }
+  }
+
+  expect busy.transcripts["a"] == quiet.transcripts["a"]
+}
