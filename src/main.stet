@@ -8,6 +8,7 @@ import system
 import tasks
 import server/config
 import server/listener
+import server/rules
 import server/saved_state
 import ./policy { Policy, Quorum }
 import ./state { database }
@@ -37,7 +38,10 @@ fn main() {
 
   data: Path = options.data?.path() else "data"
   with saved_state.Store = database.open_in(data) {
-    database.upkeep().run(() => serve(options.listen, tokens, policy))
+    database.upkeep().run(() => {
+      check_against_saved_talks(tokens, policy.quorum)
+      serve(options.listen, tokens, policy)
+    })
   }
 }
 
@@ -52,6 +56,29 @@ fn check_roster(names: [Text], quorum: Quorum) {
 
   if names.any(name => Name.of(name) is none) {
     fail config.exit_error(bad_setting, "a name in DELEGATIONS has to be 1 to 32 of a-z, 0-9 and -")
+  }
+}
+
+fn check_against_saved_talks(tokens: config.Tokens, quorum: Quorum) {
+  // Its packages would go on opening rooms that could never agree.
+  for name in database.state().vault.bidders() {
+    if not tokens.has(name) {
+      fail config.exit_error(
+        bad_setting,
+        "{name} has to withdraw before it's dropped from DELEGATIONS",
+      )
+    }
+  }
+
+  // The delegations gave their limits on the understanding that no smaller group could test them.
+  match database.state().quorum {
+    none => database.change(rules.no_caller(), (state, _) => { state.quorum = quorum })
+    some(saved) => if saved != quorum {
+      fail config.exit_error(
+        bad_setting,
+        "these talks began with --quorum {saved}, which can't change",
+      )
+    }
   }
 }
 

@@ -8,7 +8,7 @@ with scenarios
 
 fn token_of(name: Str) -> Text { "the-secret-token-of-{name}" }
 
-fn roster(names: [Str]) -> Text {
+fn roster(names: [Text]) -> Text {
   "DELEGATIONS={names.map(name => "{name}:{token_of(name)}").join(",")}"
 }
 
@@ -247,5 +247,21 @@ test "a shutdown doesn't wait for an idle delegation" {
     expect since.exit_codes() == [0]
     elapsed_ms = checkpoint().at - since.at
     expect elapsed_ms < 1000
+  })
+}
+
+test "the relay won't start with a roster or a quorum that doesn't suit its talks" {
+  with_relay(() => {
+    open_a_room()
+    send_sigterm()
+    (setting, quorum, complaint) = each(
+      (roster(["iceland", "norway", "Faroes"]), 2, "a name in DELEGATIONS"),
+      (roster(["iceland", "norway"]), 3, "too few names"),
+      (roster(List.filled_by(65, at => "state-{at}")), 2, "at most 64"),
+      (roster(["iceland", "faroes"]), 2, "has to withdraw"),
+      (roster(["iceland", "norway", "faroes"]), 3, "began with --quorum 2"),
+    )
+    result = scenarios.run_command("{setting} --listen 127.0.0.1:8090 --quorum {quorum}")
+    expect result.exit_code == 2 and result.stderr.contains(complaint)
   })
 }

@@ -2,9 +2,14 @@
 import server/saved_state
 import server/store
 import ./limits/vault { Vault }
+import ./policy { Quorum }
 import ./venue { Venue }
 
-pub type State { pub vault: Vault = Vault.new(), pub venue: Venue = Venue.new() }
+pub type State {
+  pub quorum: Quorum? = none,  // The one that the relay first started with.
+  pub vault: Vault = Vault.new(),
+  pub venue: Venue = Venue.new(),
+}
 
 pub State is store.Tables
 

@@ -23,6 +23,8 @@ pub Vault is store.Tables
 
 pub fn Vault.new() -> Vault { Vault {} }
 
+pub fn Vault.bidders(self) -> List<Name> { @filings.all().keys() }
+
 pub fn Vault.package_count(self, name: Name) -> Size { @filings.get(name)?.packages.size else 0 }
 
 pub fn Vault.revisions_used(self, name: Name) -> Int { @revisions.count_under(name) }
