@@ -1,4 +1,4 @@
-// DELEGATIONS=name:token,… relay --listen HOST:PORT --quorum N [OPTION…]
+// DELEGATIONS=name:token,… TLS_CERT=FILE TLS_KEY=FILE relay --listen HOST:PORT --quorum N
 //
 // A mediator's relay. It takes delegations' secret limits, and opens a private room when enough of
 // them could accept the same deal. README.md describes the protocol.
@@ -36,11 +36,13 @@ fn main() {
     messages: options.messages,
   }
 
+  identity = config.identity_from_settings("NO_TLS", "TLS_CERT", "TLS_KEY")
+
   data: Path = options.data?.path() else "data"
   with saved_state.Store = database.open_in(data) {
     database.upkeep().run(() => {
       check_against_saved_talks(tokens, policy.quorum)
-      serve(options.listen, tokens, policy)
+      serve(options.listen, talk.Setup { identity, tokens, policy })
     })
   }
 }
@@ -82,13 +84,13 @@ fn check_against_saved_talks(tokens: config.Tokens, quorum: Quorum) {
   }
 }
 
-fn serve(address: net.Address, tokens: config.Tokens, policy: Policy) {
+fn serve(address: net.Address, setup: talk.Setup) {
   has_listened = listener.serve(
     address.host,
     address.port,
     talk.options,
     port => Console.line("listening on {address.line_with_port(port)}"),
-    connection => talk.handle_connection(edit connection, tokens, policy),
+    connection => talk.handle_connection(edit connection, setup),
     talk.send_goodbye,
   )
   if not has_listened { tasks.quit(1) }

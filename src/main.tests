@@ -16,7 +16,16 @@ fn with_relay(scenario: fn()) {
   delegations = roster(["faroes", "greenland", "iceland", "norway"])
   scenarios.run(
     main,
-    settings: [delegations, "--listen", "127.0.0.1:8090", "--quorum", "2", "--revisions", "3"],
+    settings: [
+      delegations,
+      "NO_TLS=1",
+      "--listen",
+      "127.0.0.1:8090",
+      "--quorum",
+      "2",
+      "--revisions",
+      "3",
+    ],
     scenario,
   )
 }

@@ -1,6 +1,7 @@
 // Handles one connection. Replies and news are sent only once what they report is on disk.
 import error
 import net
+import tls
 import server/auth_throttle
 import server/config
 import server/listener
@@ -19,20 +20,28 @@ pub const options: listener.Options = listener.Options {
   shutdown_timeout: 4s,
 }
 
-pub fn handle_connection(
-  edit connection: listener.Connection,
-  tokens: config.Tokens,
-  policy: Policy,
-) {
+// `identity` is the relay's certificate, or none if the mediator has turned TLS off.
+pub data Setup { identity: tls.Identity?, tokens: config.Tokens, policy: Policy }
+
+pub fn handle_connection(edit connection: listener.Connection, setup: Setup) {
+  if setup.identity is some(identity) {
+    connection.start_tls(socket => Tls.accept(socket, identity, [], none) is :secured)
+  }
+
   connection.mark_idle()  // A shutdown doesn't wait for a connection that is between requests.
   first_line = connection.read_line(max_line_size)
-  Session { name, heard } = sign_in(connection.socket, first_line, tokens) catch reason {
+  Session { name, heard } = sign_in(connection.socket, first_line, setup.tokens) catch reason {
     return connection.send("{reason.line()}\n")
   }
 
   connection.send("ok {name} news {database.state().venue.news_count(name)}\n")
 
   // A delegation may wait for days. TCP keepalive drops a dead one.
+  converse(edit connection, setup.policy, name, heard)
+}
+
+// Sends a delegation its news and answers its requests, until the connection ends.
+fn converse(edit connection: listener.Connection, policy: Policy, name: Name, heard: Size) {
   connection.idle_timeout = forever
   var sent = heard
   loop {

@@ -1,8 +1,12 @@
 #!/usr/bin/env python3
-"""Takes the built relay through a short negotiation, on real sockets."""
-from support.relay import Relay
+"""Takes the built relay through a short negotiation, over TLS."""
+from support.relay import Relay, token_of
 
 with Relay(["faroes", "iceland"], "--quorum", "2") as relay:
+    with relay.connect() as plain:
+        plain.sendall(f"hello {token_of('faroes')}\n".encode())
+        assert not plain.recv(100).startswith(b"ok"), "the relay spoke without TLS"
+
     faroes, iceland = relay.sign_in("faroes"), relay.sign_in("iceland")
     assert iceland.ask("submit catch 900-1200 season 60-90 share 500") == "ok revisions 5"
     assert faroes.ask("submit catch 600-900 season 30-60 share 400") == "ok revisions 5"

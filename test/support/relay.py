@@ -2,6 +2,7 @@
 import collections
 import os
 import socket
+import ssl
 import subprocess
 
 PORT = int(os.environ["PORT"])
@@ -35,10 +36,17 @@ class Delegation:
 
 class Relay:
     def __init__(self, names, *flags):
+        subprocess.run(
+            "openssl req -x509 -newkey ec -pkeyopt ec_paramgen_curve:P-256 -nodes -days 1"
+            " -subj /CN=localhost -addext subjectAltName=DNS:localhost"
+            " -keyout key.pem -out cert.pem".split(),
+            check=True,
+            capture_output=True,
+        )
         roster = ",".join(f"{name}:{token_of(name)}" for name in names)
         self.process = subprocess.Popen(
             [os.environ["PROGRAM"], "--listen", f"127.0.0.1:{PORT}", *flags],
-            env={**os.environ, "DELEGATIONS": roster},
+            env={**os.environ, "DELEGATIONS": roster, "TLS_CERT": "cert.pem", "TLS_KEY": "key.pem"},
             stdout=subprocess.PIPE,
         )
 
@@ -53,7 +61,11 @@ class Relay:
         finally:
             self.process.kill()
 
+    def connect(self):
+        return socket.create_connection(("127.0.0.1", PORT), timeout=60)
+
     def sign_in(self, name):
-        delegation = Delegation(socket.create_connection(("127.0.0.1", PORT), timeout=60))
+        context = ssl.create_default_context(cafile="cert.pem")
+        delegation = Delegation(context.wrap_socket(self.connect(), server_hostname="localhost"))
         assert delegation.ask(f"hello {token_of(name)}").startswith(f"ok {name} ")
         return delegation
