@@ -5,47 +5,68 @@
 // seasons have to be tried, and at each, the largest group is the one that asks for least.
 import ../terms { Days, Name, Tonnes }
 import ./drafts { Bid }
+import ./packages { Package }
+
+// A bid whose delegation is numbered in the order of the names, so that it's quick to copy.
+data Ask { bidder: Size, package: Package }
 
 // Returns groups that include `newcomer`, largest first, each with one bid from each member in the
 // order of their names. Whoever could be in a quorum with the newcomer is in one of them, and it's
 // as large as any that the two could share.
-internal fn groups_with(newcomer: Name, all_bids: [Bid], quorum: Size) -> List<List<Bid>> {
-  bids = all_bids.sorted_by(bid => bid.package.min_share)
-  var largest = Map<Name, List<Bid>>()
-  for total_catch in Set.of(bids.map(bid => bid.package.max_catch)) {
-    willing = bids.filter(bid => bid.package.allows_catch(total_catch))
-    for season in Set.of(willing.map(bid => bid.package.min_season)) {
-      note_groups(edit largest, newcomer, lowest_bids(willing, season), total_catch)
+internal fn groups_with(newcomer: Name, bids: [Bid], quorum: Size) -> List<List<Bid>> {
+  names = Set.of(bids.map(bid => bid.name)).keys().sorted()
+  own_number = names.find(newcomer) else return []
+  asks = bids.sorted_by(bid => bid.package.min_share).map(bid => Ask {
+    bidder: names.find(bid.name) else panic("every bidder is in `names`"),
+    package: bid.package,
+  })
+
+  var largest = List.filled(names.size, List<Ask>())
+  for total_catch in Set.of(asks.map(ask => ask.package.max_catch)) {
+    willing = asks.filter(ask => ask.package.allows_catch(total_catch))
+    for season in Set.of(willing.map(ask => ask.package.min_season)) {
+      note_groups(edit largest, own_number, lowest_asks(willing, season, names.size), total_catch)
     }
   }
 
-  without_repeats(largest.entry_list().filter(entry => entry.value.size >= quorum))
+  // Any other order than the names' would show who asked for less than whom.
+  choose_groups(largest, quorum).map(group => {
+    group
+      .sorted_by(ask => ask.bidder)
+      .map(ask => Bid { name: names[ask.bidder], package: ask.package })
+  })
 }
 
-// Returns the first bid of each delegation that allows this season.
-fn lowest_bids(bids: [Bid], season: Days) -> List<Bid> {
-  var seen = Set<Name>()
-  bids.filter(bid => bid.package.allows_season(season) and seen.add(bid.name))
+// Returns the first ask of each delegation that allows this season.
+fn lowest_asks(asks: [Ask], season: Days, bidder_count: Size) -> List<Ask> {
+  var is_taken = List.filled(bidder_count, false), lowest = List<Ask>()
+  for ask in asks {
+    if is_taken[ask.bidder] or not ask.package.allows_season(season) { continue }
+    is_taken[ask.bidder] = true
+    lowest.push(ask)
+  }
+
+  lowest
 }
 
-// For each partner in `bids`, which go from the lowest share up, finds the largest group that fits
-// in this catch with it and the newcomer. Puts that in `largest` if it beats what's there.
+// For each partner in `asks`, which go from the lowest share up, finds the largest group that fits
+// in this catch with it and the newcomer. That becomes its place in `largest`, if it's the best
+// yet.
 fn note_groups(
-  edit largest: Map<Name, List<Bid>>,
-  newcomer: Name,
-  bids: [Bid],
+  edit largest: List<List<Ask>>,
+  newcomer: Size,
+  take asks: List<Ask>,
   total_catch: Tonnes,
 ) {
-  own = bids.first_where(bid => bid.name == newcomer) else return
-  others = bids.filter(bid => bid.name != newcomer)
+  own = asks.remove(asks.find_where(ask => ask.bidder == newcomer) else return)
   var running_totals = List<Int>()
-  for other in others {
-    running_totals.push((running_totals.last() else 0) + other.package.min_share)
+  for ask in asks {
+    running_totals.push((running_totals.last() else 0) + ask.package.min_share)
   }
 
   spare = total_catch - own.package.min_share
   fitting = running_totals.partition_point(total => total <= spare)
-  for at, partner in others {
+  for at, partner in asks {
     if partner.package.min_share > spare { break }
 
     // A partner who isn't among the lowest bidders takes the place of some who are.
@@ -57,23 +78,22 @@ fn note_groups(
     }
 
     size = kept + if is_among_lowest { 1 } else { 2 }
-    if size <= (largest.get(partner.name)?.size else 0) { continue }
+    if size <= largest[partner.bidder].size { continue }
 
-    var group = copy others[..kept]
+    var group = copy asks[..kept]
     group.push(own)
     if not is_among_lowest { group.push(partner) }
-    largest[partner.name] = group
+    largest[partner.bidder] = group
   }
 }
 
-// Leaves out a partner's group if the partner is already in one that's at least as large.
-fn without_repeats(by_partner: [MapEntry<Name, List<Bid>>]) -> List<List<Bid>> {
-  var groups = List<List<Bid>>()
-  for entry in by_partner.sorted_by(entry => (-entry.value.size, entry.key[..])) {
-    if groups.any(group => group.any(bid => bid.name == entry.key)) { continue }
-
-    // Any other order would show who asked for less than whom.
-    groups.push(entry.value.sorted_by(bid => bid.name[..]))
+// Takes each partner's group if it's a quorum, unless the partner is in one that's already taken.
+fn choose_groups(by_partner: [List<Ask>], quorum: Size) -> List<List<Ask>> {
+  var groups = List<List<Ask>>()
+  partners = List.filled_by(by_partner.size, partner => partner)
+  for partner in partners.sorted_by(partner => -by_partner[partner].size) {
+    is_placed = groups.any(group => group.any(ask => ask.bidder == partner))
+    if by_partner[partner].size >= quorum and not is_placed { groups.push(by_partner[partner]) }
   }
 
   groups
