@@ -37,6 +37,18 @@ fn Room.check_current(self, draft: Size) {
 
 // Returns false if the member had already accepted this draft.
 pub fn Room.accept(edit self, name: Name, draft: Size) -> Bool {
+  // An acceptance is only ever recorded for its sender, and for the draft that it names.
+  claim if succeeds and result {
+    old @status is :open
+      and draft == @draft
+      and @accepted == old @accepted + [name]
+      and (@status is :agreed) == every share in @terms.shares { @accepted.has(share.holder) }
+  } else {
+    identical(self, old self)
+  }
+
+  claim @terms == old @terms and @draft == old @draft
+
   if @status is not :closed and draft == @draft and @accepted.has(name) { return false }
   @check_current(draft)
   @accepted.push(name)
@@ -52,12 +64,25 @@ pub fn Room.check_amendment(self, draft: Size, terms: Terms) {
 }
 
 pub fn Room.amend(edit self, draft: Size, terms: Terms) {
+  // Only an open room's text can change, and a new text has a new number and no acceptances.
+  claim if succeeds {
+    old @status is :open and @terms == terms and @draft == old @draft + 1 and @accepted.is_empty()
+  } else {
+    identical(self, old self)
+  }
+
   @check_amendment(draft, terms)
   @replace_text(terms)
 }
 
 // The others go on with a new draft if they're still a quorum. Otherwise the room closes as it is.
 pub fn Room.leave(edit self, name: Name, quorum: Quorum) {
+  claim succeeds == (old @status is :open)
+  claim if fails { identical(self, old self) }
+  claim if succeeds and @status is not :closed {
+    @terms.shares.size >= quorum and @draft == old @draft + 1 and @accepted.is_empty()
+  }
+
   @check_open()
   if @terms.shares.size > quorum { @replace_text(@terms.without(name)) } else { @status = :closed }
 }

@@ -56,11 +56,22 @@ pub fn Terms.share_of(self, name: Name) -> Tonnes? {
 pub fn Terms.without(self, leaver: Name) -> Terms {
   require @shares.size >= 2
 
+  claim result.total_catch == @total_catch and result.season == @season
+  claim result.shares.size == @shares.size - 1
+  claim every share in result.shares {
+    share.holder != leaver and any earlier in @shares {
+      earlier.holder == share.holder and earlier.tonnes <= share.tonnes
+    }
+  }
+
   at = @shares.find_where(share => share.holder == leaver) else panic("the leaver is a party")
   var shares = copy @shares
   freed = shares.remove(at).tonnes
   (part, left_over) = (freed / shares.size, freed % shares.size)
   for place, edit share in shares {
+    invariant shares.sum(each => each.tonnes)
+      == @total_catch - freed + place * part + min(place, left_over)
+
     share.tonnes += part + if place < left_over { 1 } else { 0 }
   }
 

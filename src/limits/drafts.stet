@@ -4,7 +4,7 @@
 // limits away: from the middle of a range you can work out its other end, and if what's spare were
 // split evenly, your own part of it would tell you everyone's minimum share.
 import ../terms { Days, Name, Share, Terms, Tonnes }
-import ./packages { Package }
+import ./packages { lies_within, Package }
 
 // One package of one delegation.
 internal data Bid { name: Name, package: Package }
@@ -14,6 +14,15 @@ data Overlap { min_catch: Tonnes, max_catch: Tonnes, min_season: Days, max_seaso
   where min_catch <= max_catch and min_season <= max_season
 
 fn overlap_of(group: [Bid]) -> Overlap? {
+  claim if result is some(overlap) {
+    overlap.min_catch >= group.sum(bid => bid.package.min_share) and every bid in group {
+      bid.package.min_catch <= overlap.min_catch
+        and overlap.max_catch <= bid.package.max_catch
+        and bid.package.min_season <= overlap.min_season
+        and overlap.max_season <= bid.package.max_season
+    }
+  }
+
   var min_catch = try Tonnes.of(group.sum(bid => bid.package.min_share))
   var max_catch: Tonnes = terms.max_tonnes, min_season: Days = 0, max_season: Days = terms.max_days
   for bid in group {
@@ -31,6 +40,14 @@ fn overlap_of(group: [Bid]) -> Overlap? {
 internal fn draw_up(group: [Bid]) -> Terms? {
   require 1 <= group.size <= terms.max_delegations
 
+  // **Texts.** Each member of the group has a share, and the text lies within the package it bid.
+  claim if result is some(text) {
+    text.shares.size == group.size and every at in 0..group.size {
+      text.shares[at].holder == group[at].name
+        and lies_within(text.total_catch, text.season, text.shares[at].tonnes, group[at].package)
+    }
+  }
+
   overlap = try overlap_of(group)
   total_catch = Tonnes(between(overlap.min_catch, overlap.max_catch))
   season = Days(between(overlap.min_season, overlap.max_season))
@@ -45,6 +62,8 @@ internal fn draw_up(group: [Bid]) -> Terms? {
 
 fn between(low: Tonnes, high: Tonnes) -> Tonnes {
   require low <= high
+
+  claim low <= result <= high
 
   low + Random.below(high - low + 1)
 }

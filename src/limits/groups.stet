@@ -7,19 +7,26 @@ import ../terms { Days, Name, Tonnes }
 import ./drafts { Bid }
 import ./packages { Package }
 
-// A bid whose delegation is numbered in the order of the names, so that it's quick to copy.
-data Ask { bidder: Size, package: Package }
+// The bid at position `at`, in a form that's quick to copy. Bidders are numbered in name order.
+data Ask { at: Size, bidder: Size, package: Package }
 
 // Returns groups that include `newcomer`, largest first, each with one bid from each member in the
 // order of their names. Whoever could be in a quorum with the newcomer is in one of them, and it's
 // as large as any that the two could share.
 internal fn groups_with(newcomer: Name, bids: [Bid], quorum: Size) -> List<List<Bid>> {
+  claim every group in result {
+    group.size >= quorum and every bid in group { bids.has(bid) }
+  }
+
   names = Set.of(bids.map(bid => bid.name)).keys().sorted()
   own_number = names.find(newcomer) else return []
-  asks = bids.sorted_by(bid => bid.package.min_share).map(bid => Ask {
-    bidder: names.find(bid.name) else panic("every bidder is in `names`"),
-    package: bid.package,
+  var asks = List.filled_by(bids.size, at => Ask {
+    at,
+    bidder: names.find(bids[at].name) else panic("every bidder is in `names`"),
+    package: bids[at].package,
   })
+
+  asks.sort_by(ask => ask.package.min_share)
 
   var largest = List.filled(names.size, List<Ask>())
   for total_catch in Set.of(asks.map(ask => ask.package.max_catch)) {
@@ -29,12 +36,14 @@ internal fn groups_with(newcomer: Name, bids: [Bid], quorum: Size) -> List<List<
     }
   }
 
-  // Any other order than the names' would show who asked for less than whom.
-  choose_groups(largest, quorum).map(group => {
-    group
-      .sorted_by(ask => ask.bidder)
-      .map(ask => Bid { name: names[ask.bidder], package: ask.package })
-  })
+  choose_groups(largest, quorum).map(group => bids_of(group, bids))
+}
+
+// Puts them in the order of their names, since any other would show who asked for less than whom.
+fn bids_of(group: [Ask], bids: [Bid]) -> List<Bid> {
+  claim result.size == group.size and every bid in result { bids.has(bid) }
+
+  group.sorted_by(ask => ask.bidder).map(ask => bids[ask.at])
 }
 
 // Returns the first ask of each delegation that allows this season.
@@ -89,6 +98,8 @@ fn note_groups(
 
 // Takes each partner's group if it's a quorum, unless the partner is in one that's already taken.
 fn choose_groups(by_partner: [List<Ask>], quorum: Size) -> List<List<Ask>> {
+  claim every group in result { group.size >= quorum }
+
   var groups = List<List<Ask>>()
   partners = List.filled_by(by_partner.size, partner => partner)
   for partner in partners.sorted_by(partner => -by_partner[partner].size) {

@@ -34,6 +34,13 @@ pub fn Package.new(
   Package { min_catch, max_catch, min_season, max_season, min_share }
 }
 
+// What it means for a deal to lie within a package. Claims use this, and the code doesn't.
+internal spec fn lies_within(total_catch: Int, season: Int, share: Int, package: Package) -> Bool {
+  package.min_catch <= total_catch <= package.max_catch
+    and package.min_season <= season <= package.max_season
+    and package.min_share <= share
+}
+
 internal fn Package.allows_catch(self, total_catch: Tonnes) -> Bool {
   @min_catch <= total_catch <= @max_catch
 }

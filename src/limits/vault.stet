@@ -5,7 +5,7 @@ import ../refusal { Refusal }
 import ../terms { Name, Share, Terms }
 import ./drafts { Bid }
 import ./groups
-import ./packages { Packages }
+import ./packages { lies_within, Packages }
 
 data Filing { packages: Packages }
 
@@ -23,6 +23,13 @@ pub Vault is store.Tables
 
 pub fn Vault.new() -> Vault { Vault {} }
 
+// True if the terms lie within one of the packages that this share's holder has filed.
+spec fn Vault.covers(self, terms: Terms, share: Share) -> Bool {
+  @filings.row(share.holder) is some(filing) and any package in filing.packages {
+    lies_within(terms.total_catch, terms.season, share.tonnes, package)
+  }
+}
+
 pub fn Vault.bidders(self) -> List<Name> { @filings.all().keys() }
 
 pub fn Vault.package_count(self, name: Name) -> Size { @filings.get(name)?.packages.size else 0 }
@@ -38,6 +45,20 @@ fn Vault.spend_revision(edit self, name: Name, revision: Revision, allowance: Si
 // Replaces a delegation's packages, and returns whether they changed. Sending the same ones again
 // is free, so that it's safe to retry after a lost reply.
 pub fn Vault.submit(edit self, name: Name, packages: Packages, allowance: Size) -> Bool {
+  // **Revisions.** Packages only change at the cost of a revision, which has to be in the
+  // allowance.
+  spec used = old @revisions_used(name)
+  claim if succeeds and result {
+    used < allowance and @revisions_used(name) == used + 1
+  } else {
+    identical(self, old self)
+  }
+
+  claim if used < allowance { succeeds }
+  claim if succeeds {
+    @filings.row(name) is some(filing) and filing.packages == packages
+  }
+
   if @filings.get(name) is some(filing) and filing.packages == packages { return false }
   @spend_revision(name, :submission, allowance)
   @filings.put(name, Filing { packages })
@@ -50,17 +71,36 @@ pub fn Vault.withdraw(edit self, name: Name) { @filings.remove(name) }
 // Returns a text for each group of at least `quorum` that could strike a deal with a delegation.
 // Only call this when that delegation has paid for a submission.
 pub fn Vault.proposals_with(self, name: Name, quorum: Size) -> List<Terms> {
-  var bids = List<Bid>()
-  for (bidder, filing) in @filings.all().to_list() {
-    for package in filing.packages { bids.push(Bid { name: bidder, package }) }
+  // **Invitations.** Each text is for a quorum, and lies within a package of each of its parties.
+  claim every terms in result {
+    terms.shares.size >= quorum and every share in terms.shares { @covers(terms, share) }
   }
 
   var proposals = List<Terms>()
-  for group in groups.groups_with(name, bids, quorum) {
-    proposals.push(drafts.draw_up(group) else panic("the search only finds groups that overlap"))
+  for group in groups.groups_with(name, @all_bids(), quorum) { proposals.push(@draw_up(group)) }
+  proposals
+}
+
+spec fn Vault.has_bid(self, bid: Bid) -> Bool {
+  @filings.row(bid.name) is some(filing) and filing.packages.has(bid.package)
+}
+
+fn Vault.all_bids(self) -> List<Bid> {
+  claim every bid in result { @has_bid(bid) }
+
+  var bids = List<Bid>()
+  for (name, filing) in @filings.all().to_list() {
+    for package in filing.packages { bids.push(Bid { name, package }) }
   }
 
-  proposals
+  bids
+}
+
+fn Vault.draw_up(self, group: [Bid]) -> Terms {
+  proved require every bid in group { @has_bid(bid) }
+  claim result.shares.size == group.size and every share in result.shares { @covers(result, share) }
+
+  drafts.draw_up(group) else panic("the search only finds groups that overlap")
 }
 
 fn Vault.admits_share(self, terms: Terms, share: Share) -> Bool {
@@ -70,17 +110,31 @@ fn Vault.admits_share(self, terms: Terms, share: Share) -> Bool {
 
 // Returns whether the terms lie within one of this party's packages. Only tell that party.
 pub fn Vault.suits(self, name: Name, terms: Terms) -> Bool {
+  claim result == any share in terms.shares { share.holder == name and @covers(terms, share) }
+
   terms.shares.any(share => share.holder == name and @admits_share(terms, share))
 }
 
 // This would be a free test of everyone's limits, so package.stet lets only State.rules call it.
 pub fn Vault.suits_all(self, terms: Terms) -> Bool {
+  claim result == every share in terms.shares { @covers(terms, share) }
+
   terms.shares.all(share => @admits_share(terms, share))
 }
 
 // Returns whether an amendment suits every party, and charges its proposer for the answer either
 // way. One that doesn't even suit the proposer is refused for free, without looking at the others.
 pub fn Vault.test_amendment(edit self, proposer: Name, terms: Terms, allowance: Size) -> Bool {
+  // **Amendments.** One passes exactly if it lies within a package of each party.
+  claim if succeeds {
+    result == every share in terms.shares { (old self).covers(terms, share) }
+  }
+
+  // Every answer costs a revision, and whether there's an answer depends on nobody else's limits.
+  spec used = old @revisions_used(proposer)
+  claim if succeeds { @revisions_used(proposer) == used + 1 }
+  claim succeeds == (used < allowance and old @suits(proposer, terms))
+
   if not @suits(proposer, terms) { fail Refusal.own_limits }
   @spend_revision(proposer, :amendment, allowance)
   @suits_all(terms)
