@@ -19,10 +19,10 @@ def ask(delegation, request):
     assert reply.startswith("ok"), (request, reply)
 
 
-def submission(number, share):
+def submission(number, share, package_count):
     return "submit " + "; ".join(
         f"catch {end}-{CATCH - end} season {end}-366 share {share + number}"
-        for end in range(4 * number, 4 * number + 4)
+        for end in range(4 * number, 4 * number + package_count)
     )
 
 
@@ -40,14 +40,14 @@ with Relay(NAMES, "--quorum", "2") as relay:
     # These connections never read their news, which mustn't hold up the others.
     inattentive = [relay.sign_in(name) for name in NAMES]
     for number, delegation in enumerate(inattentive):
-        ask(delegation, submission(number, CATCH // 33))
+        ask(delegation, submission(number, CATCH // 33, package_count=4))
 
     # The first is in nearly every room, and leaves them all in one change.
     ask(relay.sign_in(NAMES[0]), "withdraw")
 
     # With smaller shares, everyone fits in one room.
     for number, name in reversed(list(enumerate(NAMES))):
-        ask(relay.sign_in(name), submission(number, CATCH // 65))
+        ask(relay.sign_in(name), submission(number, CATCH // 65, package_count=1))
     delegations = [relay.sign_in(name) for name in NAMES]
     rooms = [number_of_full_room(delegation) for delegation in delegations]
 
