@@ -9,3 +9,5 @@ limits src/main.stet
   // These look at other delegations' limits without charging anyone a revision.
   only src/state may use src/limits/vault.Vault.suits_all
   only src/commands may use src/limits/vault.Vault.proposals_with
+
+  nobody may use saved_state.Tx.skip_proof

@@ -27,16 +27,15 @@ pub State is saved_state.Stored {
 
     tx.guard_rule("nobody stays in a room whose text it has ruled out", old_texts_fit)
 
-    tx.guard_rule(
-      "news goes only to a room's members",
-      after.venue.is_news_for_members(before.venue),
-    )
-    tx.guard_rule(
-      "an agreed or closed room never changes",
-      after.venue.are_endings_final(before.venue),
-    )
+    is_private = after.venue.is_news_for_members(before.venue)
+    tx.guard_rule("news goes only to a room's members", is_private)
+
+    is_final = after.venue.are_endings_final(before.venue)
+    kept_final = tx.keeps_rule("an agreed or closed room never changes", is_final)
+    proved require kept_final
 
     is_paid_for = after.vault.are_submissions_paid_for(before.vault)
-    tx.guard_rule("a submission costs a revision, which is never given back", is_paid_for)
+    kept_paid_for = tx.keeps_rule("a submission costs a revision for good", is_paid_for)
+    proved require kept_paid_for
   }
 }
