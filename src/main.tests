@@ -74,6 +74,17 @@ test "revisions run out, and neither a retry nor a restart changes how many are 
   })
 }
 
+test "the mediator can raise or lower the allowance, and what was used still counts" {
+  with_relay(() => {
+    sign_in("iceland")
+    for share in 1..=3 { _ = send("iceland", "submit catch 9 season 1 share {share}") }
+    (allowance, left) = each((5, 2), (1, 0))
+    start(["--listen", "127.0.0.1:8090", "--quorum", "2", "--revisions", "{allowance}"])
+    sign_in("iceland", "again")
+    expect send("again", "status") == "ok packages 1 revisions {left} messages 2000"
+  })
+}
+
 test "connections that submit at once share one allowance" {
   with_relay(() => {
     for line in 0..5 { sign_in("iceland", "line {line}") }

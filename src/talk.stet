@@ -35,14 +35,12 @@ pub fn handle_connection(edit connection: listener.Connection, setup: Setup) {
   }
 
   connection.send("ok {name} news {database.state().venue.news_count(name)}\n")
-
-  // A delegation may wait for days. TCP keepalive drops a dead one.
   converse(edit connection, setup.policy, name, heard)
 }
 
 // Sends a delegation its news and answers its requests, until the connection ends.
 fn converse(edit connection: listener.Connection, policy: Policy, name: Name, heard: Size) {
-  connection.idle_timeout = forever
+  connection.idle_timeout = forever  // It may wait for days. TCP keepalive drops a dead one.
   var sent = heard
   loop {
     while database.state().venue.notice(name, sent + 1) is some(notice) {
