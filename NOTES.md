@@ -7,6 +7,9 @@
   never refills, because a refill would only make probing slow.
 - **Does an agreement take its parties out of the other talks?** No. Outsiders would notice them
   vanish, and so learn of the room. A delegation can sit in several rooms, and agree in several.
+- **Should the relay look for other groups when a room closes?** It doesn't, since an outsider's
+  sudden invitation would tell of the room. It looks only when someone submits, so a member who wants
+  another search has to spend a revision.
 
 ## Rules that must always hold
 1. I'm only invited to a room when a quorum of us could all accept the same deal.
@@ -17,4 +20,25 @@
 5. Nobody gets to test my limits more often than their allowance of revisions, however they
    reconnect and whenever the relay restarts.
 6. A text is agreed only when all of us have accepted that very text, and then it never changes.
-7. If a quorum of us could strike a deal, none of us is left without an invitation.
+7. When someone's packages let a quorum with me in it strike a deal, I'm invited to talk with them.
+
+## Other rules
+- A submission puts each possible partner in the largest group that it could share with the sender.
+  That may open several rooms, but not one for every possible group.
+- A group gets no new room while all of its members are in one open room. A larger group does, and
+  the smaller group's room stays open.
+- The first submission counts as a revision. Sending the same packages again, in the same order, is
+  free, and starts no search.
+- If new packages rule out an open room's text, their sender leaves that room. The others can't tell
+  that from a `leave`.
+- An amendment is refused for free if it's malformed, stale, unchanged, for other parties or outside
+  its proposer's own packages. It doesn't count as its proposer's acceptance.
+- The other members aren't told of a declined amendment.
+- An acceptance can only be taken back by leaving, or by an amendment that passes.
+- An agreed or closed room takes no more messages, but its last members can still `show` it. An
+  agreement stands even if a party later revises or withdraws.
+- Whoever leaves a room that goes on keeps its old news, but can no longer `show` it.
+- A delegation may have several connections. They share its allowances, and each gets all its news.
+- A restart may raise or lower `--revisions` and `--messages`, and what was used still counts.
+- The relay won't start if a delegation that has packages is missing from `DELEGATIONS`. To remove
+  one, give it a new token, and sign in with that to `withdraw`.
