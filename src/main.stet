@@ -18,7 +18,7 @@ import ./terms { max_delegations, Name }
 data Options is cli.Cli {
   listen: net.Address,     // where delegations connect
   quorum: Quorum,          // how many delegations it takes to open a room
-  revisions: Size = 6,     // how often each delegation may submit or propose, in all
+  revisions: Size = 6,     // how often each delegation may submit or amend, in all
   messages: Size = 2_000,  // how many messages each delegation may send, in all
   data: cli.File?,         // the folder that holds the talks (data by default)
 }
