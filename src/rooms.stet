@@ -80,7 +80,11 @@ pub fn Room.leave(edit self, name: Name, quorum: Quorum) {
   claim succeeds == (old @status is :open)
   claim if fails { identical(self, old self) }
   claim if succeeds and @status is not :closed {
-    @terms.shares.size >= quorum and @draft == old @draft + 1 and @accepted.is_empty()
+    old @terms.shares.size > quorum
+      and @terms == (old @terms).without(name)
+      and @terms.shares.size >= quorum
+      and @draft == old @draft + 1
+      and @accepted.is_empty()
   }
 
   @check_open()
