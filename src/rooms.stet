@@ -49,6 +49,11 @@ pub fn Room.accept(edit self, name: Name, draft: Size) -> Bool {
 
   claim @terms == old @terms and @draft == old @draft
 
+  // An acceptance of an open room's current draft always counts, and never closes the room.
+  claim if old @status is :open and draft == @draft {
+    succeeds and @accepted.has(name) and @status is not :closed
+  }
+
   if @status is not :closed and draft == @draft and @accepted.has(name) { return false }
   @check_current(draft)
   @accepted.push(name)
@@ -66,10 +71,17 @@ pub fn Room.check_amendment(self, draft: Size, terms: Terms) {
 pub fn Room.amend(edit self, draft: Size, terms: Terms) {
   // Only an open room's text can change, and a new text has a new number and no acceptances.
   claim if succeeds {
-    old @status is :open and @terms == terms and @draft == old @draft + 1 and @accepted.is_empty()
+    @status is :open and @terms == terms and @draft == old @draft + 1 and @accepted.is_empty()
   } else {
     identical(self, old self)
   }
+
+  // It has to be the current draft that's amended, and for the same parties.
+  claim succeeds
+    == (old @status is :open
+      and draft == old @draft
+      and terms.parties() == (old @terms).parties()
+      and terms != old @terms)
 
   @check_amendment(draft, terms)
   @replace_text(terms)
@@ -79,12 +91,27 @@ pub fn Room.amend(edit self, draft: Size, terms: Terms) {
 pub fn Room.leave(edit self, name: Name, quorum: Quorum) {
   claim succeeds == (old @status is :open)
   claim if fails { identical(self, old self) }
-  claim if succeeds and @status is not :closed {
-    old @terms.shares.size > quorum
-      and @terms == (old @terms).without(name)
-      and @terms.shares.size >= quorum
-      and @draft == old @draft + 1
-      and @accepted.is_empty()
+
+  // **Departures.** The room closes exactly if fewer than a quorum would remain.
+  claim if succeeds {
+    if old @terms.shares.size - 1 >= quorum {
+      @status is :open
+        and @terms == (old @terms).without(name)
+        and @terms.shares.size >= quorum
+        and @draft == old @draft + 1
+        and @accepted.is_empty()
+    } else {
+      @status is :closed
+        and @terms == old @terms
+        and @draft == old @draft
+        and @accepted == old @accepted
+    }
+  }
+
+  // Nobody else is put out of the room, or loses any of its share.
+  claim every share in old @terms.shares {
+    share.holder == name
+      or any kept in @terms.shares { kept.holder == share.holder and kept.tonnes >= share.tonnes }
   }
 
   @check_open()
