@@ -25,6 +25,10 @@ fn Limits.words(self) -> Text {
   "catch {@min_catch}-{@max_catch} season {@min_season}-{@max_season} share {@min_share}"
 }
 
+fn Limits.allows(self, total_catch: Int, season: Int) -> Bool {
+  @min_catch <= total_catch <= @max_catch and @min_season <= season <= @max_season
+}
+
 // A room's text, as a member reads it from its news.
 data Draft { number: Int, total_catch: Int, season: Int, shares: Map<Text, Int> }
 
@@ -50,12 +54,17 @@ fn draft_in(line: Str) -> Draft? {
 }
 
 // What one delegation knows of one room. `key` is the same for all members, whatever their numbers.
-data KnownRoom { key: Text, draft: Draft, accepted: Set<Text> = Set() }
+// `is_open` is false once the room has ended, or the delegation has left it.
+data KnownRoom { key: Text, draft: Draft, accepted: Set<Text> = Set(), is_open: Bool = true }
+
+fn KnownRoom.is_open_to(self, group: [Name]) -> Bool {
+  @is_open and group.all(name => @draft.shares.has(name))
+}
 
 // A relay, with what each delegation has told it and heard from it.
 data World {
   relay: Relay,
-  limits: Map<Text, List<Limits>> = Map(),
+  limits: Map<Text, List<Limits>> = Map.of(names, name => (name, [])),
   rooms: Map<Text, List<KnownRoom>> = Map.of(names, name => (name, [])),
   transcripts: Map<Text, List<Text>> = Map.of(names, name => (name, [])),
 }
@@ -69,13 +78,19 @@ data Step {
   limits: List<Limits> = [],
 }
 
+fn submission(sender: Name, limits: List<Limits>) -> Step {
+  Step { sender, verb: "submit", rest: limits.map(each => each.words()).join(";"), limits }
+}
+
 fn World.random_step(self) -> Step {
   sender = names[Sim.below(names.size)]
   rooms = @rooms[sender]
   if rooms.is_empty() or Sim.below(6) == 0 {
-    if Sim.below(8) == 0 { return Step { sender, verb: "withdraw" } }
-    limits = List.filled_by(1 + Sim.below(2), _ => random_limits())
-    return Step { sender, verb: "submit", rest: limits.map(each => each.words()).join(";"), limits }
+    return match Sim.below(8) {
+      0 => Step { sender, verb: "withdraw" }
+      1 if not @limits[sender].is_empty() => submission(sender, @limits[sender])
+      else => submission(sender, List.filled_by(1 + Sim.below(2), _ => random_limits()))
+    }
   }
 
   KnownRoom { key, draft, .. } = rooms[rooms.size - 1 - Sim.below(min(rooms.size, 3))]
@@ -118,20 +133,25 @@ fn World.take_step(edit self, time: Int, step: Step) {
   }
 }
 
+fn World.would_accept(self, name: Str, draft: Draft) -> Bool {
+  @limits[name].any(limits => {
+    limits.allows(draft.total_catch, draft.season) and limits.min_share <= draft.shares[name]
+  })
+}
+
 fn World.hear(edit self, time: Int, name: Str, line: Str) {
   @transcripts[name].push("at {time}: {line}")
   ["room", number, verb, ..] = line.words().list() else panic("that isn't news")
   at = number_in(number) - 1
   if verb == "accepted" { @rooms[name][at].accepted.add(line.words().list()[3]) }
+  if verb == "agreed" or verb == "closed" or line == "room {number} left {name}" {
+    @rooms[name][at].is_open = false
+  }
 
   draft = draft_in(line) else return
   expect draft.shares.has(name) and draft.shares.size >= @relay.policy.quorum
   expect draft.shares.values().sum() == draft.total_catch
-  expect @limits[name].any(limits => {
-    limits.min_catch <= draft.total_catch <= limits.max_catch
-      and limits.min_season <= draft.season <= limits.max_season
-      and limits.min_share <= draft.shares[name]
-  })
+  expect @would_accept(name, draft)
 
   if verb == "invited" {
     expect at == @rooms[name].size
@@ -152,8 +172,92 @@ test "every text suits all who are sent it, and is agreed only once all have acc
   _seed: Int,
 ) {
   var world = new_world(2 + Sim.below(3), revisions: 5)
-  for time in 0..step_count { world.take_step(time, world.random_step()) }
+  for time in 0..step_count {
+    world.take_step(time, world.random_step())
+    for name, rooms in world.rooms {
+      expect rooms.all(room => not room.is_open or world.would_accept(name, room.draft))
+    }
+  }
 }
+
+// ## Invitations
+
+// A slow model, which tries every catch and season that `random_limits` could allow.
+fn World.could_agree(self, group: [Name]) -> Bool {
+  for total_catch in 6..20 {
+    for season in 0..6 {
+      needs = group.filter_map(name => {
+        fitting = @limits[name].filter(limits => limits.allows(total_catch, season))
+        fitting.map(limits => limits.min_share).min()
+      })
+
+      if needs.size == group.size and needs.sum() <= total_catch { return true }
+    }
+  }
+
+  false
+}
+
+// Returns every quorum with this delegation in it that could strike a deal.
+fn World.quorums_with(self, name: Name) -> List<List<Name>> {
+  var groups: List<List<Name>> = [[name]]
+  for other in names.filter(other => other != name) {
+    groups += groups.map(group => group + [other]).filter(group => @could_agree(group))
+  }
+
+  groups.filter(group => group.size >= @relay.policy.quorum).map(group => group.sorted())
+}
+
+fn World.revisions_used(self, name: Name) -> Int { @relay.state.vault.revisions_used(name) }
+
+// Compares the rooms that a paid submission opened with trying every group. `known` is how many
+// rooms the sender had been invited to before it.
+fn World.check_invitations(self, sender: Name, known: Int) {
+  possible = @quorums_with(sender)
+  rooms = @rooms[sender]
+  for group in possible {
+    for partner in group {
+      expect @rooms[partner].any(room => {
+        room.is_open_to([sender, partner]) and room.draft.shares.size >= group.size
+      })
+    }
+  }
+
+  for at in known..rooms.size {
+    group = names.filter(name => rooms[at].draft.shares.has(name))
+    expect possible.has(group)
+    expect not rooms[..at].any(earlier => earlier.is_open_to(group))
+    expect group.any(
+      partner => possible.all(other => other.size <= group.size or not other.has(partner))
+    )
+  }
+}
+
+fn World.room_keys(self, invitees: [Name]) -> Set<Text> {
+  Set.of(invitees.flat_map(name => @rooms[name].map(room => room.key)))
+}
+
+test "a paid submission invites each partner to its largest group, and nothing else invites anyone" (
+  _seed: Int,
+) {
+  var world = new_world(2 + Sim.below(3), revisions: 8)
+  for time in 0..step_count {
+    step = world.random_step()
+    (keys, known) = (world.room_keys(names), world.rooms[step.sender].size)
+    used = world.revisions_used(step.sender)
+    world.take_step(time, step)
+
+    opened = world.room_keys(names).difference(keys)
+    if step.verb == "submit" and world.revisions_used(step.sender) > used {
+      expect world.room_keys([step.sender]).has_all(opened)
+      world.check_invitations(step.sender, known)
+    } else {
+      expect opened.is_empty()
+    }
+  }
+}
+
+// ## Secrets
 
 // With this, one room's draws don't depend on how many were made for others.
 type Middling {}
