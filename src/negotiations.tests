@@ -2,6 +2,7 @@
 import sim
 import ./helpers { Relay }
 import ./policy { Policy }
+import ./protocol
 import ./terms { Name }
 
 const names: List<Name> = ["a", "b", "c", "d", "e"]
@@ -271,13 +272,87 @@ test "a delegation hears exactly the same if nothing ever happens in the rooms t
   _seed: Int,
 ) with Random = Middling {} {
   var busy = new_world(2 + Sim.below(2), revisions: step_count)
-  var quiet = copy busy
+  var quiet_worlds = Map.of(names, watcher => (watcher, copy busy))
   for time in 0..step_count {
     step = busy.random_step()
-    is_hidden = step.room is some(key) and busy.number_of("a", key) is none
     busy.take_step(time, step)
-    if not is_hidden { quiet.take_step(time, step) }
+    for watcher, edit quiet in quiet_worlds {
+      is_hidden = step.room is some(key) and busy.number_of(watcher, key) is none
+      if not is_hidden { quiet.take_step(time, step) }
+    }
   }
 
-  expect busy.transcripts["a"] == quiet.transcripts["a"]
+  for watcher, quiet in quiet_worlds {
+    expect busy.transcripts[watcher] == quiet.transcripts[watcher]
+  }
+}
+
+// Changes a delegation's packages as this step would, but opens no room.
+fn World.revise_silently(edit self, step: Step) {
+  @limits[step.sender] = step.limits
+  if protocol.parse_request("{step.verb} {step.rest}") is :command(:submit(packages)) {
+    _ = @relay.state.vault.submit(step.sender, packages, step_count)
+  } else {
+    @relay.state.vault.withdraw(step.sender)
+  }
+}
+
+fn World.is_seated(self, name: Name, key: Str) -> Bool {
+  @rooms[name].any(room => room.key == key and room.is_open)
+}
+
+fn World.close_rooms_without(edit self, time: Int, watcher: Name) {
+  for sender in names {
+    for room in copy @rooms[sender] {
+      if room.is_open and not @is_seated(watcher, room.key) {
+        @take_step(time, Step { sender, verb: "leave", room: room.key })
+      }
+    }
+  }
+}
+
+// Returns the replies to every kind of request about each room number that could be in use.
+fn World.probe(edit self, name: Name, room_count: Int) -> List<Text> {
+  var replies = List<Text>()
+  for room in 0..=room_count + 1 {
+    for request in [
+      "show {room}",
+      "amend {room} draft 1 catch 9 season 1 shares a=4 b=5",
+      "accept {room} draft 1",
+      "say {room} hello",
+      "leave {room}",
+    ] {
+      replies.push(@relay.send(name, request))
+    }
+  }
+
+  replies + [@relay.send(name, "status")] + @relay.news(name)
+}
+
+// In the quiet world, a submission or a withdrawal that sends the watcher no news only changes the
+// packages. Any other room closes as soon as it opens without the watcher, or the watcher leaves.
+test "a delegation can't tell whether other rooms open at all, even by guessing their numbers" (
+  _seed: Int,
+) with Random = Middling {} {
+  watcher = sim.one_of(names)
+  var busy = new_world(2 + Sim.below(2), revisions: step_count)
+  var quiet = copy busy
+  for time in 0..step_count {
+    (step, heard) = (busy.random_step(), busy.transcripts[watcher].size)
+    is_elsewhere = step.room is some(key) and not busy.is_seated(watcher, key)
+    busy.take_step(time, step)
+    if is_elsewhere and step.sender != watcher { continue }
+
+    is_unnoticed = busy.transcripts[watcher].size == heard
+    if is_unnoticed and (step.verb == "submit" or step.verb == "withdraw") {
+      quiet.revise_silently(step)
+    } else {
+      quiet.take_step(time, step)
+      quiet.close_rooms_without(time, watcher)
+    }
+  }
+
+  expect busy.transcripts[watcher] == quiet.transcripts[watcher]
+  room_count = busy.room_keys(names).size
+  expect busy.probe(watcher, room_count) == quiet.probe(watcher, room_count)
 }
