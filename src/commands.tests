@@ -1,4 +1,5 @@
 import ./helpers { Relay }
+import ./policy { Policy }
 
 test "a room opens when the last of a quorum submits, and not before" {
   var relay = Relay {}
@@ -201,4 +202,14 @@ test "withdrawing gives no revision back, and doesn't undo an agreement" {
   expect relay.send("a", "withdraw") == "ok"
   expect relay.send("a", "status") == "ok packages 0 revisions 3 messages 2"
   expect relay.send("b", "show 1") == agreed
+}
+
+// The search used to try e's highest catch first, so a and b could tell from their text where it
+// lay.
+test "a delegation that can deal with nobody has no say in the text" {
+  var relay = Relay { policy: Policy { quorum: 2, revisions: 1, messages: 0 } }
+  relay.submit("e", "catch {each(10, 20)} season 300 share 0")
+  relay.submit("a", "catch 10 season 1 share 5; catch 20 season 1 share 15")
+  relay.submit("b", "catch 10-20 season 1 share 5")
+  expect relay.news("b") == ["room 1 invited draft 1 catch 20 season 1 shares a=15 b=5"]
 }

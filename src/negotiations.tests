@@ -356,3 +356,44 @@ test "a delegation can't tell whether other rooms open at all, even by guessing 
   room_count = busy.room_keys(names).size
   expect busy.probe(watcher, room_count) == quiet.probe(watcher, room_count)
 }
+
+const far_season = 50
+
+// Returns a submission whose possible deals don't depend on `unmatched` or `reach`. The first is a
+// package for a season that nobody else would take, and the second is how far the wider ranges go
+// beyond those of `random_limits`.
+fn Step.with_hidden_limits(self, unmatched: Limits, reach: Int) -> Step {
+  stretched = @limits.filter(limits => limits.min_season != far_season).map(limits => Limits {
+    min_catch: if limits.min_catch == 6 { 6 - reach } else { limits.min_catch },
+    max_catch: if limits.max_catch >= 14 { 19 + reach } else { limits.max_catch },
+    min_season: limits.min_season,
+    max_season: if limits.max_season >= 4 { 5 + reach } else { limits.max_season },
+    min_share: limits.min_share,
+  })
+
+  extra = Limits { ..unmatched, min_season: far_season, max_season: far_season + reach }
+  submission(@sender, stretched + [extra])
+}
+
+test "the others hear exactly the same if a delegation's limits differ only where no deal is possible" (
+  _seed: Int,
+) with Random = Middling {} {
+  owner = sim.one_of(names)
+  quorum = 2 + Sim.below(2)
+  var worlds = List.filled_by(2, _ => new_world(quorum, revisions: step_count))
+  unmatched = [random_limits(), random_limits()]
+  for time in 0..step_count {
+    step = worlds[0].random_step()
+    for at, edit world in worlds {
+      is_secret = step.sender == owner and step.verb == "submit"
+      world.take_step(
+        time,
+        if is_secret { step.with_hidden_limits(unmatched[at], 3 * at) } else { step },
+      )
+    }
+  }
+
+  for name in names.filter(name => name != owner) {
+    expect worlds[0].transcripts[name] == worlds[1].transcripts[name]
+  }
+}

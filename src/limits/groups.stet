@@ -3,6 +3,10 @@
 // If a group can accept any deal, it can accept one with the lowest of its maximum catches, which
 // leaves the most to share, and the highest of its minimum seasons. So only those catches and
 // seasons have to be tried, and at each, the largest group is the one that asks for least.
+//
+// A tie goes to the highest catch, and then to the shortest season. That order has to be fixed. If
+// it came from the bids, a package that's in no deal could decide who is invited, and on what
+// terms.
 import ../terms { Days, Name, Tonnes }
 import ./drafts { Bid }
 import ./packages { Package }
@@ -29,9 +33,9 @@ internal fn groups_with(newcomer: Name, bids: [Bid], quorum: Size) -> List<List<
   asks.sort_by(ask => ask.package.min_share)
 
   var largest = List.filled(names.size, List<Ask>())
-  for total_catch in Set.of(asks.map(ask => ask.package.max_catch)) {
+  for total_catch in reverse Set.of(asks.map(ask => ask.package.max_catch)).keys().sorted() {
     willing = asks.filter(ask => ask.package.allows_catch(total_catch))
-    for season in Set.of(willing.map(ask => ask.package.min_season)) {
+    for season in Set.of(willing.map(ask => ask.package.min_season)).keys().sorted() {
       note_groups(edit largest, own_number, lowest_asks(willing, season, names.size), total_catch)
     }
   }

@@ -96,3 +96,18 @@ test "the search agrees with trying every group and every deal" (_seed: Int) {
 fn bids_are_met(group: [Bid], bids: [Bid]) -> Bool {
   group.all(bid => bids.has(bid)) and could_agree(group.map(bid => bid.name), group)
 }
+
+fn is_in_a_quorum_with_a(bid: Bid, bids: [Bid], quorum: Size) -> Bool {
+  with_this_package = bids.filter(other => other.name != bid.name) + [bid]
+  subsets_with_a().any(group => {
+    group.size >= quorum and group.has(bid.name) and could_agree(group, with_this_package)
+  })
+}
+
+test "a package that's in no deal with the newcomer makes no difference to the search" (
+  _seed: Int,
+) {
+  (bids, quorum) = (random_bids(), 2 + Sim.below(3))
+  relevant = bids.filter(bid => is_in_a_quorum_with_a(bid, bids, quorum))
+  expect groups_with("a", bids, quorum) == groups_with("a", relevant, quorum)
+}
