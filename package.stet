@@ -7,7 +7,6 @@ limits src/main.stet
   may edit $--data, data
 
   // These look at other delegations' limits without charging anyone a revision.
-  only src/state may use src/limits/vault.Vault.suits_all
-  only src/commands may use src/limits/vault.Vault.proposals_with
+  only src/state may use src/limits/vault.Vault.suits, src/limits/vault.Vault.suits_all
 
   nobody may use saved_state.Tx.skip_proof

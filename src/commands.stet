@@ -1,6 +1,7 @@
 // Carries out a delegation's requests, and returns the replies. Nothing here waits. A command edits
 // a draft of the State, which is discarded if the command fails.
 import ./limits/packages { Packages }
+import ./limits/vault { Vault }
 import ./policy { Policy }
 import ./protocol { Command, Query }
 import ./state { State }
@@ -22,6 +23,20 @@ pub fn answer(state: State, policy: Policy, name: Name, query: Query) -> Text {
 }
 
 pub fn run(edit state: State, policy: Policy, name: Name, command: Command) -> Text {
+  // **Probing.** A command puts at most one question to the others' limits, in its sender's name.
+  claim Vault.submit.calls.size + Vault.test_amendment.calls.size <= 1
+  claim Vault.proposals_with.calls.size <= 1
+  claim before Vault.submit(_, sender, _, rules) { sender == name and rules == policy }
+  claim before Vault.test_amendment(_, sender, _, allowance) {
+    sender == name and allowance == policy.revisions
+  }
+
+  // Once it has an answer it can't fail, which would give the revision back.
+  spec used = old state.vault.charges(name)
+  claim if Vault.proposals_with called or Vault.test_amendment returned _ {
+    succeeds and used < policy.revisions and state.vault.charges(name) == used + 1
+  }
+
   match command {
     :submit(packages) => submit(edit state, policy, name, packages)
     :say(room, message) => {
@@ -39,7 +54,7 @@ pub fn run(edit state: State, policy: Policy, name: Name, command: Command) -> T
     }
     :withdraw => {
       state.vault.withdraw(name)
-      leave_unsuitable_rooms(edit state, policy, name)
+      state.venue.leave_rooms(name, policy.quorum, _ => true)
       "ok"
     }
   }
@@ -52,21 +67,15 @@ fn revisions_left(state: State, policy: Policy, name: Name) -> Int {
   remaining(policy.revisions, state.vault.revisions_used(name))
 }
 
-fn submit(edit state: State, policy: Policy, name: Name, packages: Packages) -> Text {
-  if state.vault.submit(name, packages, policy.revisions) {
-    leave_unsuitable_rooms(edit state, policy, name)
-    for terms in state.vault.proposals_with(name, policy.quorum) { state.venue.convene(terms) }
+fn submit(edit state: State, policy: Policy, name: Name, own: Packages) -> Text {
+  if state.vault.submit(name, own, policy) is some(proposals) {
+    // A delegation can't stay in a room whose text it would no longer accept. To the others, this
+    // looks the same as if it had chosen to leave.
+    state.venue.leave_rooms(name, policy.quorum, terms => not packages.admit(own, name, terms))
+    for terms in proposals { state.venue.convene(terms) }
   }
 
   "ok revisions {revisions_left(state, policy, name)}"
-}
-
-// A delegation can't stay in a room whose text it would no longer accept. To the others, this looks
-// the same as if it had chosen to leave.
-fn leave_unsuitable_rooms(edit state: State, policy: Policy, name: Name) {
-  for (room, terms) in state.venue.open_rooms(name) {
-    if not state.vault.suits(name, terms) { state.venue.leave(name, room, policy.quorum) }
-  }
 }
 
 // An amendment that's declined isn't a failure, since that would give its revision back. Its

@@ -10,10 +10,19 @@ import server/config
 import server/listener
 import server/rules
 import server/saved_state
+import ./commands
+import ./limits/vault { Vault }
 import ./policy { Policy, Quorum }
-import ./state { database }
+import ./state { database, State }
 import ./talk
 import ./terms { max_delegations, Name }
+
+// **Limits.** They're only consulted by the two calls that charge for it, and by the State's rules.
+// Only `commands.run` makes those calls, and its claims say that the charge stands.
+claim never uses Vault.all_bids except [Vault.submit]
+claim never uses Vault.admits_share except [Vault.test_amendment, State.rules]
+claim never uses Vault.submit except [commands.run]
+claim never uses Vault.test_amendment except [commands.run]
 
 data Options is cli.Cli {
   listen: net.Address,     // where delegations connect

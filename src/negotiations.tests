@@ -291,7 +291,7 @@ test "a delegation hears exactly the same if nothing ever happens in the rooms t
 fn World.revise_silently(edit self, step: Step) {
   @limits[step.sender] = step.limits
   if protocol.parse_request("{step.verb} {step.rest}") is :command(:submit(packages)) {
-    _ = @relay.state.vault.submit(step.sender, packages, step_count)
+    _ = @relay.state.vault.submit(step.sender, packages, @relay.policy)
   } else {
     @relay.state.vault.withdraw(step.sender)
   }

@@ -22,7 +22,7 @@ pub State is saved_state.Stored {
     tx.guard_rule("a room's text lies within a package of each party", new_texts_fit)
 
     old_texts_fit = after.vault.all_revisers(before.vault, name => {
-      after.venue.open_rooms(name).all(((_, terms)) => after.vault.suits(name, terms))
+      after.venue.all_open_texts(name, terms => after.vault.suits(name, terms))
     })
 
     tx.guard_rule("nobody stays in a room whose text it has ruled out", old_texts_fit)

@@ -1,7 +1,10 @@
 // These tests break the rules in `State.rules` on purpose, which the commands never do.
 import ./limits/packages { Package }
+import ./policy { Policy }
 import ./refusal
 import ./terms { Share, Terms, Tonnes }
+
+const lenient = Policy { quorum: 2, revisions: 9, messages: 9 }
 
 fn terms_with(share_of_a: Tonnes) -> Terms {
   Terms(10, 1, [
@@ -15,7 +18,7 @@ fn terms_with(share_of_a: Tonnes) -> Terms {
 fn is_allowed(make_edit: fn(edit State) fails refusal.Refusal) -> Bool {
   var before = State {}
   for name in ["a", "b"] {
-    _ = before.vault.submit(name, [Package((10, 10), (1, 1), 4)], 9)
+    _ = before.vault.submit(name, [Package((10, 10), (1, 1), 4)], lenient)
   }
 
   before.venue.convene(terms_with(5))
@@ -33,11 +36,11 @@ test "a text can't go below a party's minimum share" {
 
 test "a party's packages can't move away from an open room's text" {
   expect is_allowed(state => {
-    _ = state.vault.submit("a", [Package((10, 10), (1, 1), 5)], 9)
+    _ = state.vault.submit("a", [Package((10, 10), (1, 1), 5)], lenient)
   })
 
   expect not is_allowed(state => {
-    _ = state.vault.submit("a", [Package((10, 10), (1, 1), 6)], 9)
+    _ = state.vault.submit("a", [Package((10, 10), (1, 1), 6)], lenient)
   })
 
   expect not is_allowed(state => state.vault.withdraw("a"))

@@ -52,12 +52,9 @@ fn Venue.find_room(self, name: Name, number: Size) -> RoomId {
 
 pub fn Venue.room(self, name: Name, number: Size) -> Room { @room_at(@find_room(name, number)) }
 
-// Returns the delegation's numbers for the open rooms that it's in, and their texts.
-pub fn Venue.open_rooms(self, name: Name) -> List<(Size, Terms)> {
-  @seats.all().under(name).to_list().filter_map((((_, id), seat)) => {
-    room = @room_at(id)
-    if room.status is :open and room.has(name) { (seat.number, room.terms) } else { none }
-  })
+// Returns each room to which the delegation was ever invited.
+fn Venue.room_ids(self, name: Name) -> List<RoomId> {
+  @seats.all().under(name).keys().map(((_, id)) => id)
 }
 
 // Opens a room for the parties to a text, unless they're all in an open one already. Each of them
@@ -76,7 +73,7 @@ pub fn Venue.convene(edit self, terms: Terms) {
 }
 
 fn Venue.are_in_one_room(self, names: [Name]) -> Bool {
-  @seats.all().under(names[0]).keys().any(((_, id)) => {
+  @room_ids(names[0]).any(id => {
     if not names.all(name => @seats.has((name, id))) { return false }
     room = @room_at(id)
     room.status is :open and names.all(name => room.has(name))
@@ -116,7 +113,18 @@ pub fn Venue.amend(edit self, name: Name, number: Size, draft: Size, terms: Term
 }
 
 pub fn Venue.leave(edit self, name: Name, number: Size, quorum: Quorum) {
-  id = @find_room(name, number)
+  @unseat(name, @find_room(name, number), quorum)
+}
+
+// Takes a delegation out of each of its open rooms whose text it rejects.
+pub fn Venue.leave_rooms(edit self, name: Name, quorum: Quorum, rejects: pure fn(Terms) -> Bool) {
+  for id in @room_ids(name) {
+    room = @room_at(id)
+    if room.status is :open and room.has(name) and rejects(room.terms) { @unseat(name, id, quorum) }
+  }
+}
+
+fn Venue.unseat(edit self, name: Name, id: RoomId, quorum: Quorum) {
   var room = @room_at(id)
   room.leave(name, quorum)
   @announce(id, :left(name))  // This comes first, so that the leaver hears it too.
@@ -151,6 +159,14 @@ pub fn Venue.notice(self, name: Name, number: Int) -> Notice? {
 pub fn Venue.all_live_texts(self, before: Venue, rule: fn(Terms) -> Bool) -> Bool {
   @rooms.all_changes(before.rooms, (_, _, changed) => {
     changed is some(room) and (room.status is :closed or rule(room.terms))
+  })
+}
+
+// Returns whether `rule` holds of the text of each open room that the delegation is in.
+pub fn Venue.all_open_texts(self, name: Name, rule: fn(Terms) -> Bool) -> Bool {
+  @room_ids(name).all(id => {
+    room = @room_at(id)
+    room.status is not :open or not room.has(name) or rule(room.terms)
   })
 }
 

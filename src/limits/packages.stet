@@ -1,7 +1,7 @@
 // A delegation's secret limits. Code outside this folder can make a package, but can't read one.
 import server/store
 import ../refusal { Refusal }
-import ../terms { Days, Tonnes }
+import ../terms { Days, Name, Terms, Tonnes }
 
 pub const max_packages = 4
 
@@ -51,4 +51,17 @@ internal fn Package.allows_season(self, season: Days) -> Bool {
 
 internal fn Package.allows(self, total_catch: Tonnes, season: Days, share: Tonnes) -> Bool {
   @allows_catch(total_catch) and @allows_season(season) and share >= @min_share
+}
+
+// Returns whether the terms give this party a deal that lies within one of these packages. No
+// package comes out of the vault, so a caller can only ask about those that it was just sent.
+pub fn admit(packages: [Package], name: Name, terms: Terms) -> Bool {
+  claim result == any share in terms.shares {
+    share.holder == name and any package in packages {
+      lies_within(terms.total_catch, terms.season, share.tonnes, package)
+    }
+  }
+
+  tonnes = terms.share_of(name) else return false
+  packages.any(package => package.allows(terms.total_catch, terms.season, tonnes))
 }

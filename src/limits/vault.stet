@@ -1,6 +1,7 @@
 // Keeps every delegation's packages. They go in, and never come out again, even for their owner.
 // Whatever lets a delegation test the others' packages costs it a revision.
 import server/store
+import ../policy { Policy }
 import ../refusal { Refusal }
 import ../terms { Name, Share, Terms }
 import ./drafts { Bid }
@@ -34,7 +35,13 @@ pub fn Vault.bidders(self) -> List<Name> { @filings.all().keys() }
 
 pub fn Vault.package_count(self, name: Name) -> Size { @filings.get(name)?.packages.size else 0 }
 
-pub fn Vault.revisions_used(self, name: Name) -> Int { @revisions.count_under(name) }
+pub spec fn Vault.charges(self, name: Name) -> Int { @revisions.count_in(:under(name)) }
+
+pub fn Vault.revisions_used(self, name: Name) -> Int {
+  claim result == @charges(name)
+
+  @revisions.count_under(name)
+}
 
 fn Vault.spend_revision(edit self, name: Name, revision: Revision, allowance: Size) {
   used = @revisions_used(name)
@@ -42,36 +49,42 @@ fn Vault.spend_revision(edit self, name: Name, revision: Revision, allowance: Si
   @revisions.insert((name, used + 1), revision)
 }
 
-// Replaces a delegation's packages, and returns whether they changed. Sending the same ones again
-// is free, so that it's safe to retry after a lost reply.
-pub fn Vault.submit(edit self, name: Name, packages: Packages, allowance: Size) -> Bool {
-  // **Revisions.** Packages only change at the cost of a revision, which has to be in the
-  // allowance.
-  spec used = old @revisions_used(name)
-  claim if succeeds and result {
-    used < allowance and @revisions_used(name) == used + 1
+// Replaces a delegation's packages, and returns a text for each group that could now strike a deal
+// with it. Sending the same ones again is free, so that it's safe to retry after a lost reply. That
+// starts no search, and returns none.
+pub fn Vault.submit(edit self, name: Name, packages: Packages, policy: Policy) -> List<Terms>? {
+  // **Revisions.** Packages only change, and there's only a search, at the cost of a revision,
+  // which has to be in the allowance.
+  spec used = old @charges(name)
+  claim if succeeds and result is not none {
+    used < policy.revisions and @charges(name) == used + 1
   } else {
-    identical(self, old self)
+    identical(self, old self) and Vault.proposals_with never called
   }
 
-  claim if used < allowance { succeeds }
+  claim if used < policy.revisions { succeeds }
   claim if succeeds {
     @filings.row(name) is some(filing) and filing.packages == packages
   }
 
-  if @filings.get(name) is some(filing) and filing.packages == packages { return false }
-  @spend_revision(name, :submission, allowance)
+  // **Invitations.** Each text is for a quorum, and lies within a package of each of its parties.
+  claim if succeeds and result is some(proposals) {
+    every terms in proposals {
+      terms.shares.size >= policy.quorum and every share in terms.shares { @covers(terms, share) }
+    }
+  }
+
+  if @filings.get(name) is some(filing) and filing.packages == packages { return none }
+  @spend_revision(name, :submission, policy.revisions)
   @filings.put(name, Filing { packages })
-  true
+  @proposals_with(name, policy.quorum)
 }
 
 // This is free, since it tests nothing.
 pub fn Vault.withdraw(edit self, name: Name) { @filings.remove(name) }
 
 // Returns a text for each group of at least `quorum` that could strike a deal with a delegation.
-// Only call this when that delegation has paid for a submission.
-pub fn Vault.proposals_with(self, name: Name, quorum: Size) -> List<Terms> {
-  // **Invitations.** Each text is for a quorum, and lies within a package of each of its parties.
+fn Vault.proposals_with(self, name: Name, quorum: Size) -> List<Terms> {
   claim every terms in result {
     terms.shares.size >= quorum and every share in terms.shares { @covers(terms, share) }
   }
@@ -108,14 +121,14 @@ fn Vault.admits_share(self, terms: Terms, share: Share) -> Bool {
   filing.packages.any(package => package.allows(terms.total_catch, terms.season, share.tonnes))
 }
 
-// Returns whether the terms lie within one of this party's packages. Only tell that party.
+// Returns whether the terms lie within one of this party's packages. This and `suits_all` charge
+// nobody, so package.stet lets no other module call them, apart from State.rules.
 pub fn Vault.suits(self, name: Name, terms: Terms) -> Bool {
   claim result == any share in terms.shares { share.holder == name and @covers(terms, share) }
 
   terms.shares.any(share => share.holder == name and @admits_share(terms, share))
 }
 
-// This would be a free test of everyone's limits, so package.stet lets only State.rules call it.
 pub fn Vault.suits_all(self, terms: Terms) -> Bool {
   claim result == every share in terms.shares { @covers(terms, share) }
 
@@ -131,8 +144,8 @@ pub fn Vault.test_amendment(edit self, proposer: Name, terms: Terms, allowance: 
   }
 
   // Every answer costs a revision, and whether there's an answer depends on nobody else's limits.
-  spec used = old @revisions_used(proposer)
-  claim if succeeds { @revisions_used(proposer) == used + 1 }
+  spec used = old @charges(proposer)
+  claim if succeeds { @charges(proposer) == used + 1 }
   claim succeeds == (used < allowance and old @suits(proposer, terms))
 
   if not @suits(proposer, terms) { fail Refusal.own_limits }

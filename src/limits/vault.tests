@@ -3,7 +3,12 @@ import ./packages { Package }
 
 test "a free submission and a refund are caught" {
   var before = Vault.new()
-  _ = before.submit("a", [Package((1, 1), (1, 1), 1)], 9)
+  _ = before.submit("a", [Package((1, 1), (1, 1), 1)], Policy {
+    quorum: 2,
+    revisions: 9,
+    messages: 9,
+  })
+
   expect before.are_submissions_paid_for(Vault.new())
 
   var after = copy before
