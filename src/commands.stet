@@ -37,6 +37,10 @@ pub fn run(edit state: State, policy: Policy, name: Name, command: Command) -> T
     succeeds and used < policy.revisions and state.vault.charges(name) == used + 1
   }
 
+  // **Rooms.** Each open text still fits its parties' packages, and each room has a quorum.
+  claim if succeeds and old state.is_valid() { state.is_valid() }
+  claim if old state.venue.has_quorums(policy.quorum) { state.venue.has_quorums(policy.quorum) }
+
   match command {
     :submit(packages) => submit(edit state, policy, name, packages)
     :say(room, message) => {
@@ -68,11 +72,18 @@ fn revisions_left(state: State, policy: Policy, name: Name) -> Int {
 }
 
 fn submit(edit state: State, policy: Policy, name: Name, own: Packages) -> Text {
+  claim if succeeds and old state.is_valid() { state.is_valid() }
+  claim if old state.venue.has_quorums(policy.quorum) { state.venue.has_quorums(policy.quorum) }
+
   if state.vault.submit(name, own, policy) is some(proposals) {
     // A delegation can't stay in a room whose text it would no longer accept. To the others, this
     // looks the same as if it had chosen to leave.
     state.venue.leave_rooms(name, policy.quorum, terms => not packages.admit(own, name, terms))
-    for terms in proposals { state.venue.convene(terms) }
+    for terms in proposals {
+      invariant if old state.is_valid() { state.is_valid() }
+
+      state.venue.convene(terms)
+    }
   }
 
   "ok revisions {revisions_left(state, policy, name)}"

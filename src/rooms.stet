@@ -23,7 +23,20 @@ pub Room is Equal
 
 pub fn Room.new(terms: Terms) -> Room { Room { terms } }
 
-pub fn Room.has(self, name: Name) -> Bool { @terms.share_of(name) is not none }
+pub fn Room.has(self, name: Name) -> Bool {
+  claim result == any share in @terms.shares { share.holder == name }
+
+  @terms.share_of(name) is not none
+}
+
+pub fn Room.is_open_to(self, name: Name) -> Bool { @status is :open and @has(name) }
+
+// True if this could be an open room once a member has left it, at no cost to the others.
+pub spec fn Room.is_left_by(self, name: Name, was: Room) -> Bool {
+  was.status is :open
+    and @terms.is_no_worse_than(was.terms)
+    and (@status is :closed or (@status is :open and not @has(name)))
+}
 
 pub fn Room.check_open(self) {
   if @status is not :open { fail Refusal.room_over }
@@ -107,6 +120,8 @@ pub fn Room.leave(edit self, name: Name, quorum: Quorum) {
         and @accepted == old @accepted
     }
   }
+
+  claim if succeeds { @is_left_by(name, old self) }
 
   // Nobody else is put out of the room, or loses any of its share.
   claim every share in old @terms.shares {

@@ -13,6 +13,17 @@ pub type State {
 
 pub State is store.Tables
 
+// **Texts.** Each open room's text lies within a current package of each of its parties.
+pub spec fn State.is_valid(self) -> Bool {
+  @venue.is_valid() and every id: Int {
+    if @venue.room_row(id) is some(room) and room.status is :open {
+      every share in room.terms.shares { @vault.covers(room.terms, share) }
+    }
+  }
+}
+
+pub proof fn new_state_is_valid() { claim State {}.is_valid() }
+
 pub const database = saved_state.Database<State>.new()
 
 pub State is saved_state.Stored {
@@ -37,5 +48,11 @@ pub State is saved_state.Stored {
     is_paid_for = after.vault.are_submissions_paid_for(before.vault)
     kept_paid_for = tx.keeps_rule("a submission costs a revision for good", is_paid_for)
     proved require kept_paid_for
+
+    if not tx.skips_proof {
+      proved require if before.is_valid() { after.is_valid() }
+      proved require if before.is_valid() { new_texts_fit }
+      proved require if before.is_valid() { old_texts_fit }
+    }
   }
 }

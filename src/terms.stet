@@ -51,6 +51,13 @@ pub fn Terms.share_of(self, name: Name) -> Tonnes? {
   @shares.first_where(share => share.holder == name)?.tonnes
 }
 
+// True if each party had a share in the earlier terms too, and no more than it has in these.
+pub spec fn Terms.is_no_worse_than(self, earlier: Terms) -> Bool {
+  @total_catch == earlier.total_catch and @season == earlier.season and every share in @shares {
+    any was in earlier.shares { was.holder == share.holder and was.tonnes <= share.tonnes }
+  }
+}
+
 // Returns these terms with one party's share split evenly among the others. Nobody's share falls,
 // so whoever could accept the old terms can accept these, and no limits have to be consulted.
 pub fn Terms.without(self, leaver: Name) -> Terms {

@@ -39,6 +39,24 @@ pub Venue is store.Tables
 
 pub fn Venue.new() -> Venue { Venue {} }
 
+// Claims in other modules see the rooms through this.
+pub spec fn Venue.room_row(self, id: Int) -> Room? { @rooms.row(id) }
+
+// What the proofs rely on, and every change is proved to keep true: each member has a seat.
+pub spec fn Venue.is_valid(self) -> Bool {
+  every id: RoomId {
+    if @rooms.row(id) is some(room) {
+      every share in room.terms.shares { @seats.row((share.holder, id)) is not none }
+    }
+  }
+}
+
+pub spec fn Venue.has_quorums(self, quorum: Int) -> Bool {
+  every id: RoomId {
+    if @rooms.row(id) is some(room) { room.terms.shares.size >= quorum }
+  }
+}
+
 fn Venue.room_at(self, id: RoomId) -> Room { @rooms.get(id) else panic("no room is ever removed") }
 
 // Every request about a room goes through this.
@@ -54,22 +72,39 @@ pub fn Venue.room(self, name: Name, number: Size) -> Room { @room_at(@find_room(
 
 // Returns each room to which the delegation was ever invited.
 fn Venue.room_ids(self, name: Name) -> List<RoomId> {
+  claim every id: RoomId { result.has(id) == (@seats.row((name, id)) is not none) }
+
   @seats.all().under(name).keys().map(((_, id)) => id)
 }
 
 // Opens a room for the parties to a text, unless they're all in an open one already. Each of them
 // knows of that room, so the missing invitation tells them nothing.
 pub fn Venue.convene(edit self, terms: Terms) {
-  parties = terms.parties()
-  if @are_in_one_room(parties) { return }
+  claim if old @is_valid() { @is_valid() }
+  claim every id: RoomId {
+    identical(@rooms.row(id), old @rooms.row(id))
+      or (old @rooms.row(id) is none and @rooms.row(id) == Room(terms))
+  }
+
+  if @are_in_one_room(terms.parties()) { return }
 
   id = @rooms.size() + 1
   @rooms.insert(id, Room(terms))
-  for name in parties {
-    @seats.insert((name, id), Seat { number: @seats.count_under(name) + 1 })
+  @give_seats(id, terms)
+  @announce(id, :invited(terms))
+}
+
+fn Venue.give_seats(edit self, id: RoomId, terms: Terms) {
+  claim every share in terms.shares { @seats.row((share.holder, id)) is not none }
+  claim every key: (Name, RoomId) {
+    if old @seats.row(key) is some(seat) { @seats.row(key) == seat }
   }
 
-  @announce(id, :invited(terms))
+  for at, share in terms.shares {
+    invariant every seated in terms.shares[..at] { @seats.row((seated.holder, id)) is not none }
+
+    @seats.insert((share.holder, id), Seat { number: @seats.count_under(share.holder) + 1 })
+  }
 }
 
 fn Venue.are_in_one_room(self, names: [Name]) -> Bool {
@@ -118,13 +153,59 @@ pub fn Venue.leave(edit self, name: Name, number: Size, quorum: Quorum) {
 
 // Takes a delegation out of each of its open rooms whose text it rejects.
 pub fn Venue.leave_rooms(edit self, name: Name, quorum: Quorum, rejects: pure fn(Terms) -> Bool) {
-  for id in @room_ids(name) {
+  claim succeeds
+  claim if old @is_valid() { @is_valid() }
+  claim if old @has_quorums(quorum) { @has_quorums(quorum) }
+  claim every id: RoomId { @is_kept_or_left(old self, id, name) }
+
+  // It leaves every such room, and no other.
+  claim every id: RoomId {
+    if old @rooms.row(id) is some(was) and not (was.is_open_to(name) and rejects(was.terms)) {
+      identical(@rooms.row(id), some(was))
+    }
+  }
+
+  claim if old @is_valid() {
+    every id: RoomId {
+      if @rooms.row(id) is some(room) and room.is_open_to(name) { not rejects(room.terms) }
+    }
+  }
+
+  ids = @room_ids(name)
+  for at, id in ids {
+    invariant every any_id: RoomId { @is_kept_or_left(old self, any_id, name) }
+    invariant every any_id: RoomId {
+      if old @rooms.row(any_id) is some(was) and not (was.is_open_to(name) and rejects(was.terms)) {
+        identical(@rooms.row(any_id), some(was))
+      }
+    }
+
+    invariant every done in ids[..at] {
+      if @rooms.row(done) is some(room) and room.is_open_to(name) { not rejects(room.terms) }
+    }
+
     room = @room_at(id)
-    if room.status is :open and room.has(name) and rejects(room.terms) { @unseat(name, id, quorum) }
+    if room.is_open_to(name) and rejects(room.terms) { @unseat(name, id, quorum) }
   }
 }
 
+// True if the room is as it was, or this member has left it at no cost to the others.
+pub spec fn Venue.is_kept_or_left(self, before: Venue, id: Int, name: Name) -> Bool {
+  identical(@rooms.row(id), before.rooms.row(id))
+    or (before.rooms.row(id) is some(was)
+      and @rooms.row(id) is some(room)
+      and room.is_left_by(name, was))
+}
+
 fn Venue.unseat(edit self, name: Name, id: RoomId, quorum: Quorum) {
+  claim if old @is_valid() { @is_valid() }
+  claim if old @has_quorums(quorum) { @has_quorums(quorum) }
+  claim @rooms.differs_only_at(old @rooms, id) or identical(@rooms, old @rooms)
+  claim old @rooms.row(id) is some(was) and succeeds == (was.status is :open)
+  claim if succeeds {
+    old @rooms.row(id) is some(was) and @rooms.row(id) is some(room) and room.is_left_by(name, was)
+  }
+
   var room = @room_at(id)
   room.leave(name, quorum)
   @announce(id, :left(name))  // This comes first, so that the leaver hears it too.
@@ -166,7 +247,7 @@ pub fn Venue.all_live_texts(self, before: Venue, rule: fn(Terms) -> Bool) -> Boo
 pub fn Venue.all_open_texts(self, name: Name, rule: fn(Terms) -> Bool) -> Bool {
   @room_ids(name).all(id => {
     room = @room_at(id)
-    room.status is not :open or not room.has(name) or rule(room.terms)
+    not room.is_open_to(name) or rule(room.terms)
   })
 }
 

@@ -25,7 +25,7 @@ pub Vault is store.Tables
 pub fn Vault.new() -> Vault { Vault {} }
 
 // True if the terms lie within one of the packages that this share's holder has filed.
-spec fn Vault.covers(self, terms: Terms, share: Share) -> Bool {
+pub spec fn Vault.covers(self, terms: Terms, share: Share) -> Bool {
   @filings.row(share.holder) is some(filing) and any package in filing.packages {
     lies_within(terms.total_catch, terms.season, share.tonnes, package)
   }
@@ -66,6 +66,8 @@ pub fn Vault.submit(edit self, name: Name, packages: Packages, policy: Policy) -
   claim if succeeds {
     @filings.row(name) is some(filing) and filing.packages == packages
   }
+
+  claim @filings.differs_only_at(old @filings, name) or identical(self, old self)
 
   // **Invitations.** Each text is for a quorum, and lies within a package of each of its parties.
   claim if succeeds and result is some(proposals) {
