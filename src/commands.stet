@@ -72,6 +72,7 @@ fn revisions_left(state: State, policy: Policy, name: Name) -> Int {
 }
 
 fn submit(edit state: State, policy: Policy, name: Name, own: Packages) -> Text {
+  claim state.venue.has_only_told_members_of(old state.venue, state.venue)
   claim if succeeds and old state.is_valid() { state.is_valid() }
   claim if old state.venue.has_quorums(policy.quorum) { state.venue.has_quorums(policy.quorum) }
 
@@ -80,6 +81,7 @@ fn submit(edit state: State, policy: Policy, name: Name, own: Packages) -> Text 
     // looks the same as if it had chosen to leave.
     state.venue.leave_rooms(name, policy.quorum, terms => not packages.admit(own, name, terms))
     for terms in proposals {
+      invariant state.venue.has_only_told_members_of(old state.venue, state.venue)
       invariant if old state.is_valid() { state.is_valid() }
 
       state.venue.convene(terms)

@@ -53,6 +53,7 @@ pub State is saved_state.Stored {
       proved require if before.is_valid() { after.is_valid() }
       proved require if before.is_valid() { new_texts_fit }
       proved require if before.is_valid() { old_texts_fit }
+      proved require if before.is_valid() { is_private }
     }
   }
 }

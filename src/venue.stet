@@ -2,12 +2,14 @@
 //
 // A delegation numbers its rooms from 1, in the order that it was invited. That's its only way to
 // name one, so it can't even ask about a room to which it wasn't invited.
+part venue_claims
+
 import server/store
 import ./news { Event, Message, Notice }
 import ./policy { Quorum }
 import ./refusal { Refusal }
 import ./rooms { Room }
-import ./terms { Name, Terms }
+import ./terms { Name, Share, Terms }
 
 // These count across all delegations, so they mustn't leave this module.
 type RoomId = Int
@@ -39,28 +41,18 @@ pub Venue is store.Tables
 
 pub fn Venue.new() -> Venue { Venue {} }
 
-// Claims in other modules see the rooms through this.
-pub spec fn Venue.room_row(self, id: Int) -> Room? { @rooms.row(id) }
-
-// What the proofs rely on, and every change is proved to keep true: each member has a seat.
-pub spec fn Venue.is_valid(self) -> Bool {
-  every id: RoomId {
-    if @rooms.row(id) is some(room) {
-      every share in room.terms.shares { @seats.row((share.holder, id)) is not none }
-    }
-  }
-}
-
-pub spec fn Venue.has_quorums(self, quorum: Int) -> Bool {
-  every id: RoomId {
-    if @rooms.row(id) is some(room) { room.terms.shares.size >= quorum }
-  }
-}
-
 fn Venue.room_at(self, id: RoomId) -> Room { @rooms.get(id) else panic("no room is ever removed") }
 
 // Every request about a room goes through this.
 fn Venue.find_room(self, name: Name, number: Size) -> RoomId {
+  claim if @is_valid() {
+    if succeeds {
+      @id_of(name, number) == result and @has_member(result, name)
+    } else {
+      @room_seen(name, number) is none
+    }
+  }
+
   ((_, id), _) = @seats.find(it => it.number, (name, number)) else fail Refusal.no_room
   if not @room_at(id).has(name) { fail Refusal.no_room }
   id
@@ -81,6 +73,7 @@ fn Venue.room_ids(self, name: Name) -> List<RoomId> {
 // knows of that room, so the missing invitation tells them nothing.
 pub fn Venue.convene(edit self, terms: Terms) {
   claim if old @is_valid() { @is_valid() }
+  claim @has_only_told_members_of(old self, self)
   claim every id: RoomId {
     identical(@rooms.row(id), old @rooms.row(id))
       or (old @rooms.row(id) is none and @rooms.row(id) == Room(terms))
@@ -95,13 +88,10 @@ pub fn Venue.convene(edit self, terms: Terms) {
 }
 
 fn Venue.give_seats(edit self, id: RoomId, terms: Terms) {
-  claim every share in terms.shares { @seats.row((share.holder, id)) is not none }
-  claim every key: (Name, RoomId) {
-    if old @seats.row(key) is some(seat) { @seats.row(key) == seat }
-  }
+  claim every name: Name { @has_seated(old self, id, name, terms.shares) }
 
   for at, share in terms.shares {
-    invariant every seated in terms.shares[..at] { @seats.row((seated.holder, id)) is not none }
+    invariant every name: Name { @has_seated(old self, id, name, terms.shares[..at]) }
 
     @seats.insert((share.holder, id), Seat { number: @seats.count_under(share.holder) + 1 })
   }
@@ -157,6 +147,7 @@ pub fn Venue.leave_rooms(edit self, name: Name, quorum: Quorum, rejects: pure fn
   claim if old @is_valid() { @is_valid() }
   claim if old @has_quorums(quorum) { @has_quorums(quorum) }
   claim every id: RoomId { @is_kept_or_left(old self, id, name) }
+  claim @has_only_told_members_of(old self, old self)
 
   // It leaves every such room, and no other.
   claim every id: RoomId {
@@ -173,6 +164,7 @@ pub fn Venue.leave_rooms(edit self, name: Name, quorum: Quorum, rejects: pure fn
 
   ids = @room_ids(name)
   for at, id in ids {
+    invariant @has_only_told_members_of(old self, old self)
     invariant every any_id: RoomId { @is_kept_or_left(old self, any_id, name) }
     invariant every any_id: RoomId {
       if old @rooms.row(any_id) is some(was) and not (was.is_open_to(name) and rejects(was.terms)) {
@@ -189,17 +181,10 @@ pub fn Venue.leave_rooms(edit self, name: Name, quorum: Quorum, rejects: pure fn
   }
 }
 
-// True if the room is as it was, or this member has left it at no cost to the others.
-pub spec fn Venue.is_kept_or_left(self, before: Venue, id: Int, name: Name) -> Bool {
-  identical(@rooms.row(id), before.rooms.row(id))
-    or (before.rooms.row(id) is some(was)
-      and @rooms.row(id) is some(room)
-      and room.is_left_by(name, was))
-}
-
 fn Venue.unseat(edit self, name: Name, id: RoomId, quorum: Quorum) {
   claim if old @is_valid() { @is_valid() }
   claim if old @has_quorums(quorum) { @has_quorums(quorum) }
+  claim @has_only_told_members_of(old self, old self)
   claim @rooms.differs_only_at(old @rooms, id) or identical(@rooms, old @rooms)
   claim old @rooms.row(id) is some(was) and succeeds == (was.status is :open)
   claim if succeeds {
@@ -217,17 +202,52 @@ fn Venue.unseat(edit self, name: Name, id: RoomId, quorum: Quorum) {
 
 // This is the only way into an inbox.
 fn Venue.announce(edit self, id: RoomId, take event: Event) {
+  claim @has_only_told_members_of(old self, self)
+
+  // **News.** Each member gets it next, under its own numbers. Nobody else's news changes.
+  claim if old @is_valid() { @is_valid() }
+  claim every name: Name {
+    @inbox_size(name) == old @inbox_size(name) + if @has_member(id, name) { 1 } else { 0 }
+  }
+
+  claim if old @is_valid() {
+    every name: Name {
+      every number: Int {
+        if @has_member(id, name) and number == @inbox_size(name) {
+          @seats.row((name, id)) is some(seat)
+            and @heard(name, number) == Notice { number, room: seat.number, event: old event }
+        } else {
+          @heard(name, number) == old @heard(name, number)
+        }
+      }
+    }
+  }
+
   entry = @entries.size() + 1
   @entries.insert(entry, Entry { room: id, event })
-  for name in @room_at(id).terms.parties() {
-    @inboxes.insert((name, @news_count(name) + 1), Delivery { entry })
+  @deliver(entry, @room_at(id).terms)
+}
+
+fn Venue.deliver(edit self, entry: EventId, terms: Terms) {
+  claim every name: Name { @has_delivered(old self, entry, name, terms.shares) }
+
+  for at, share in terms.shares {
+    invariant every name: Name { @has_delivered(old self, entry, name, terms.shares[..at]) }
+
+    @inboxes.insert((share.holder, @news_count(share.holder) + 1), Delivery { entry })
   }
 }
 
-pub fn Venue.news_count(self, name: Name) -> Int { @inboxes.count_under(name) }
+pub fn Venue.news_count(self, name: Name) -> Int {
+  claim result == @inbox_size(name)
+
+  @inboxes.count_under(name)
+}
 
 // A delegation's news is numbered from 1.
 pub fn Venue.notice(self, name: Name, number: Int) -> Notice? {
+  claim result == @heard(name, number)
+
   delivery = try @inboxes.get((name, number))
   entry = @entries.get(delivery.entry) else panic("no entry is ever removed")
   seat = @seats.get((name, entry.room)) else panic("only a room's members get its news")
