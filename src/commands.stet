@@ -37,8 +37,8 @@ pub fn run(edit state: State, policy: Policy, name: Name, command: Command) -> T
     succeeds and used < policy.revisions and state.vault.charges(name) == used + 1
   }
 
-  // **Rooms.** Each open text still fits its parties' packages, and each room has a quorum.
-  claim if succeeds and old state.is_valid() { state.is_valid() }
+  // **Rules.** It keeps those in State.rules, and leaves no room short of a quorum.
+  claim if succeeds { state.keeps_rules(old state) }
   claim if old state.venue.has_quorums(policy.quorum) { state.venue.has_quorums(policy.quorum) }
 
   match command {
@@ -72,8 +72,7 @@ fn revisions_left(state: State, policy: Policy, name: Name) -> Int {
 }
 
 fn submit(edit state: State, policy: Policy, name: Name, own: Packages) -> Text {
-  claim state.venue.has_only_told_members_of(old state.venue, state.venue)
-  claim if succeeds and old state.is_valid() { state.is_valid() }
+  claim if succeeds { state.keeps_rules(old state) }
   claim if old state.venue.has_quorums(policy.quorum) { state.venue.has_quorums(policy.quorum) }
 
   if state.vault.submit(name, own, policy) is some(proposals) {
@@ -81,8 +80,7 @@ fn submit(edit state: State, policy: Policy, name: Name, own: Packages) -> Text 
     // looks the same as if it had chosen to leave.
     state.venue.leave_rooms(name, policy.quorum, terms => not packages.admit(own, name, terms))
     for terms in proposals {
-      invariant state.venue.has_only_told_members_of(old state.venue, state.venue)
-      invariant if old state.is_valid() { state.is_valid() }
+      invariant state.keeps_rules(old state)
 
       state.venue.convene(terms)
     }
@@ -101,6 +99,9 @@ fn amend(
   draft: Size,
   terms: Terms,
 ) -> Text {
+  claim if succeeds { state.keeps_rules(old state) }
+  claim if old state.venue.has_quorums(policy.quorum) { state.venue.has_quorums(policy.quorum) }
+
   state.venue.room(name, room).check_amendment(draft, terms)
   suits_all = state.vault.test_amendment(name, terms, policy.revisions)
   if suits_all { state.venue.amend(name, room, draft, terms) }

@@ -13,6 +13,7 @@ import server/saved_state
 import ./commands
 import ./limits/vault { Vault }
 import ./policy { Policy, Quorum }
+import ./secrecy
 import ./state { database, State }
 import ./talk
 import ./terms { max_delegations, Name }

@@ -31,13 +31,6 @@ pub fn Room.has(self, name: Name) -> Bool {
 
 pub fn Room.is_open_to(self, name: Name) -> Bool { @status is :open and @has(name) }
 
-// True if this could be an open room once a member has left it, at no cost to the others.
-pub spec fn Room.is_left_by(self, name: Name, was: Room) -> Bool {
-  was.status is :open
-    and @terms.is_no_worse_than(was.terms)
-    and (@status is :closed or (@status is :open and not @has(name)))
-}
-
 pub fn Room.check_open(self) {
   if @status is not :open { fail Refusal.room_over }
 }
@@ -83,11 +76,9 @@ pub fn Room.check_amendment(self, draft: Size, terms: Terms) {
 
 pub fn Room.amend(edit self, draft: Size, terms: Terms) {
   // Only an open room's text can change, and a new text has a new number and no acceptances.
-  claim if succeeds {
-    @status is :open and @terms == terms and @draft == old @draft + 1 and @accepted.is_empty()
-  } else {
-    identical(self, old self)
-  }
+  claim if succeeds { @is_redraft(terms, old self) } else { identical(self, old self) }
+
+  claim every name: Name { @has(name) == old @has(name) }
 
   // It has to be the current draft that's amended, and for the same parties.
   claim succeeds
@@ -108,16 +99,9 @@ pub fn Room.leave(edit self, name: Name, quorum: Quorum) {
   // **Departures.** The room closes exactly if fewer than a quorum would remain.
   claim if succeeds {
     if old @terms.shares.size - 1 >= quorum {
-      @status is :open
-        and @terms == (old @terms).without(name)
-        and @terms.shares.size >= quorum
-        and @draft == old @draft + 1
-        and @accepted.is_empty()
+      @is_redraft((old @terms).without(name), old self) and @terms.shares.size >= quorum
     } else {
-      @status is :closed
-        and @terms == old @terms
-        and @draft == old @draft
-        and @accepted == old @accepted
+      @is_closure_of(old self)
     }
   }
 
@@ -149,3 +133,28 @@ pub fn Room.document(self) -> List<Text> {
 }
 
 fn in_tonnes(tonnes: Int) -> Text { tonnes.with_noun("tonne", "tonnes") }
+
+// ## For claims
+
+pub spec fn Room.is_accepted_by(self, name: Name, was: Room) -> Bool {
+  is_unanimous = every share in @terms.shares { @accepted.has(share.holder) }
+  @terms == was.terms
+    and @draft == was.draft
+    and @accepted == was.accepted + [name]
+    and if is_unanimous { @status is :agreed } else { @status is :open }
+}
+
+pub spec fn Room.is_redraft(self, terms: Terms, was: Room) -> Bool {
+  @status is :open and @terms == terms and @draft == was.draft + 1 and @accepted.is_empty()
+}
+
+pub spec fn Room.is_closure_of(self, was: Room) -> Bool {
+  @status is :closed and @terms == was.terms and @draft == was.draft and @accepted == was.accepted
+}
+
+// True if this could be an open room once a member has left it, at no cost to the others.
+pub spec fn Room.is_left_by(self, name: Name, was: Room) -> Bool {
+  was.status is :open
+    and @terms.is_no_worse_than(was.terms)
+    and (@status is :closed or (@status is :open and not @has(name)))
+}

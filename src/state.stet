@@ -22,6 +22,25 @@ pub spec fn State.is_valid(self) -> Bool {
   }
 }
 
+// All that `rules` asks of a change, in a form that's easier to prove.
+pub spec fn State.keeps_rules(self, before: State) -> Bool {
+  @venue.keeps_endings(before.venue)
+    and @venue.has_only_told_members_of(before.venue, @venue)
+    and @vault.keeps_charges(before.vault)
+    and (not before.is_valid() or (@is_valid() and @changed_texts_fit(before)))
+}
+
+// True if each room that has changed, even by agreeing, has closed or has a text that fits.
+spec fn State.changed_texts_fit(self, before: State) -> Bool {
+  every id: Int {
+    if @venue.room_row(id) is some(room)
+        and room.status is not :closed
+        and not identical(some(room), before.venue.room_row(id)) {
+      every share in room.terms.shares { @vault.covers(room.terms, share) }
+    }
+  }
+}
+
 pub proof fn new_state_is_valid() { claim State {}.is_valid() }
 
 pub const database = saved_state.Database<State>.new()

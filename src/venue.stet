@@ -111,6 +111,11 @@ pub fn Venue.messages_sent(self, name: Name) -> Size { @speakers.get(name)?.mess
 
 // The quota is the sender's. One on an inbox would show how busy its owner's other rooms were.
 pub fn Venue.say(edit self, name: Name, number: Size, message: Message, quota: Size) {
+  claim if old @is_valid() { @is_valid() }
+  claim if succeeds and old @is_valid() {
+    @id_of(name, number) is some(id) and @shows_change(old self, id, [:said(name, message)])
+  }
+
   id = @find_room(name, number)
   @room_at(id).check_open()
   sent = @messages_sent(name)
@@ -120,24 +125,48 @@ pub fn Venue.say(edit self, name: Name, number: Size, message: Message, quota: S
 }
 
 pub fn Venue.accept(edit self, name: Name, number: Size, draft: Size) {
+  claim if old @is_valid() {
+    @is_valid()
+      and if old @refusal_to_accept(name, number, draft) is some(reason) {
+        fails reason and identical(self, old self)
+      } else {
+        succeeds and @shows_acceptance(old self, name, number, draft)
+      }
+  }
+
   id = @find_room(name, number)
   var room = @room_at(id)
   if not room.accept(name, draft) { return }
-  @rooms.put(id, room)
-  @announce(id, :accepted(name, draft))
-  if room.status is :agreed { @announce(id, :agreed(draft, room.terms)) }
+  agreement: Event? = if room.status is :agreed { :agreed(draft, room.terms) } else { none }
+  @change_room(id, room, :accepted(name, draft), agreement)
 }
 
 // The terms must have passed `Vault.test_amendment`.
 pub fn Venue.amend(edit self, name: Name, number: Size, draft: Size, terms: Terms) {
+  claim if old @is_valid() { @is_valid() }
+  claim if succeeds and old @is_valid() { @shows_amendment(old self, name, number, terms) }
+  claim if old @is_valid()
+      and old @room_seen(name, number) is some(was)
+      and was.check_amendment(draft, terms) succeeds {
+    succeeds
+  }
+
   id = @find_room(name, number)
   var room = @room_at(id)
   room.amend(draft, terms)
-  @rooms.put(id, room)
-  @announce(id, :amended(name, room.draft, room.terms))
+  @change_room(id, room, :amended(name, room.draft, room.terms), none)
 }
 
 pub fn Venue.leave(edit self, name: Name, number: Size, quorum: Quorum) {
+  claim if old @is_valid() {
+    @is_valid()
+      and if old @refusal_to_act(name, number) is some(reason) {
+        fails reason and identical(self, old self)
+      } else {
+        succeeds and @shows_leaving(old self, name, number, quorum)
+      }
+  }
+
   @unseat(name, @find_room(name, number), quorum)
 }
 
@@ -186,6 +215,7 @@ fn Venue.unseat(edit self, name: Name, id: RoomId, quorum: Quorum) {
   claim if old @has_quorums(quorum) { @has_quorums(quorum) }
   claim @has_only_told_members_of(old self, old self)
   claim @rooms.differs_only_at(old @rooms, id) or identical(@rooms, old @rooms)
+  claim if succeeds and old @is_valid() { @shows_departure(old self, name, id, quorum) }
   claim old @rooms.row(id) is some(was) and succeeds == (was.status is :open)
   claim if succeeds {
     old @rooms.row(id) is some(was) and @rooms.row(id) is some(room) and room.is_left_by(name, was)
@@ -193,9 +223,51 @@ fn Venue.unseat(edit self, name: Name, id: RoomId, quorum: Quorum) {
 
   var room = @room_at(id)
   room.leave(name, quorum)
-  @announce(id, :left(name))  // This comes first, so that the leaver hears it too.
+  outcome: Event = if room.status is :closed { :closed } else { :redrafted(room.draft, room.terms) }
+  @change_room(id, room, :left(name), outcome)
+}
+
+// Tells the members what one of them did, and saves the room. Any outcome is only told to those who
+// are still in it.
+fn Venue.change_room(edit self, id: RoomId, room: Room, event: Event, outcome: Event?) {
+  proved require @admits_nobody(id, room)
+  claim @rooms.differs_only_at(old @rooms, id) and identical(@rooms.row(id), some(room))
+  claim if old @is_valid() { @is_valid() }
+  claim @has_only_told_members_of(old self, old self)
+  claim if old @is_valid() {
+    @shows_change(old self, id, if outcome is some(next) { [event, next] } else { [event] })
+  }
+
+  @announce(id, event)
+  spec told = self
+  @save_room(id, room)
+  proof changes_add_up(old self, told, self, id, [event], [])
+  if outcome is some(next) {
+    spec saved = self
+    @announce(id, next)
+    proof changes_add_up(old self, saved, self, id, [event], [next])
+  }
+}
+
+fn Venue.save_room(edit self, id: RoomId, room: Room) {
+  proved require @admits_nobody(id, room)
+  claim @rooms.differs_only_at(old @rooms, id) and identical(@rooms.row(id), some(room))
+  claim if old @is_valid() { @is_valid() }
+  claim if old @is_valid() { @shows_change(old self, id, []) }
+
   @rooms.put(id, room)
-  @announce(id, if room.status is :closed { :closed } else { :redrafted(room.draft, room.terms) })
+  prove if old @is_valid() {
+    every watcher: Name {
+      if old @has_member(id, watcher) {
+        @seats.row((watcher, id)) is some(seat)
+          and @shows_room(old self, watcher, seat.number, room)
+      } else {
+        every number: Int {
+          @room_seen(watcher, number) == old @room_seen(watcher, number)
+        }
+      }
+    }
+  }
 }
 
 // ## News
@@ -206,22 +278,7 @@ fn Venue.announce(edit self, id: RoomId, take event: Event) {
 
   // **News.** Each member gets it next, under its own numbers. Nobody else's news changes.
   claim if old @is_valid() { @is_valid() }
-  claim every name: Name {
-    @inbox_size(name) == old @inbox_size(name) + if @has_member(id, name) { 1 } else { 0 }
-  }
-
-  claim if old @is_valid() {
-    every name: Name {
-      every number: Int {
-        if @has_member(id, name) and number == @inbox_size(name) {
-          @seats.row((name, id)) is some(seat)
-            and @heard(name, number) == Notice { number, room: seat.number, event: old event }
-        } else {
-          @heard(name, number) == old @heard(name, number)
-        }
-      }
-    }
-  }
+  claim if old @is_valid() { @shows_change(old self, id, [old event]) }
 
   entry = @entries.size() + 1
   @entries.insert(entry, Entry { room: id, event })

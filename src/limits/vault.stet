@@ -31,6 +31,11 @@ pub spec fn Vault.covers(self, terms: Terms, share: Share) -> Bool {
   }
 }
 
+// True if this delegation's own packages and revisions are the same in both.
+pub spec fn Vault.looks_the_same_to(self, other: Vault, name: Name) -> Bool {
+  @filings.row(name) == other.filings.row(name) and @charges(name) == other.charges(name)
+}
+
 pub fn Vault.bidders(self) -> List<Name> { @filings.all().keys() }
 
 pub fn Vault.package_count(self, name: Name) -> Size { @filings.get(name)?.packages.size else 0 }
@@ -67,6 +72,7 @@ pub fn Vault.submit(edit self, name: Name, packages: Packages, policy: Policy) -
     @filings.row(name) is some(filing) and filing.packages == packages
   }
 
+  claim @keeps_charges(old self)
   claim @filings.differs_only_at(old @filings, name) or identical(self, old self)
 
   // **Invitations.** Each text is for a quorum, and lies within a package of each of its parties.
@@ -148,6 +154,7 @@ pub fn Vault.test_amendment(edit self, proposer: Name, terms: Terms, allowance: 
   // Every answer costs a revision, and whether there's an answer depends on nobody else's limits.
   spec used = old @charges(proposer)
   claim if succeeds { @charges(proposer) == used + 1 }
+  claim @keeps_charges(old self)
   claim succeeds == (used < allowance and old @suits(proposer, terms))
 
   if not @suits(proposer, terms) { fail Refusal.own_limits }
@@ -160,6 +167,19 @@ pub fn Vault.test_amendment(edit self, proposer: Name, terms: Terms, allowance: 
 // Returns whether `rule` holds of each delegation whose packages have changed or gone.
 pub fn Vault.all_revisers(self, before: Vault, rule: fn(Name) -> Bool) -> Bool {
   @filings.all_changes(before.filings, (name, _, _) => rule(name))
+}
+
+// The same as `are_submissions_paid_for`, for claims.
+pub spec fn Vault.keeps_charges(self, before: Vault) -> Bool {
+  keeps_rows = every key: (Name, Int) {
+    before.revisions.row(key) is none or @revisions.row(key) == before.revisions.row(key)
+  }
+
+  keeps_rows and every name: Name {
+    @filings.row(name) is none
+      or identical(@filings.row(name), before.filings.row(name))
+      or @charges(name) > before.charges(name)
+  }
 }
 
 pub fn Vault.are_submissions_paid_for(self, before: Vault) -> Bool {
