@@ -6,6 +6,7 @@ import ./policy { Policy }
 import ./protocol { Command, Query }
 import ./state { State }
 import ./terms { Name, Terms }
+import ./venue { Act }
 
 pub fn answer(state: State, policy: Policy, name: Name, query: Query) -> Text {
   match query {
@@ -41,6 +42,18 @@ pub fn run(edit state: State, policy: Policy, name: Name, command: Command) -> T
   claim if succeeds { state.keeps_rules(old state) }
   claim if old state.venue.has_quorums(policy.quorum) { state.venue.has_quorums(policy.quorum) }
 
+  // **Rooms.** A command in a room does just what `Venue.shows_act` says, or nothing.
+  claim if old state.venue.is_valid() and act_of(command, policy) is some((room, act)) {
+    state.venue.is_valid()
+      and state.vault.only_differs_for(old state.vault, name)
+      and state.venue.speaks_only_for(old state.venue, name)
+      and if succeeds and is_acceptable(old state, act) {
+        state.venue.shows_act(old state.venue, name, room, act)
+      } else {
+        identical(state.venue, old state.venue)
+      }
+  }
+
   match command {
     :submit(packages) => submit(edit state, policy, name, packages)
     :say(room, message) => {
@@ -62,6 +75,23 @@ pub fn run(edit state: State, policy: Policy, name: Name, command: Command) -> T
       "ok"
     }
   }
+}
+
+// What a command asks of a room, and its sender's number for that room.
+pub spec fn act_of(command: Command, policy: Policy) -> (Size, Act)? {
+  match command {
+    :say(room, message) => (room, :say(message))
+    :accept(room, draft) => (room, :accept(draft))
+    :amend(room, _, terms) => (room, :amend(terms))
+    :leave(room) => (room, :leave(policy.quorum))
+    :submit(_) | :withdraw => none
+  }
+}
+
+// False only of an amendment that's outside some party's packages.
+pub spec fn is_acceptable(state: State, act: Act) -> Bool {
+  :amend(terms) = act else return true
+  every share in terms.shares { state.vault.covers(terms, share) }
 }
 
 // The mediator may have lowered an allowance to less than was already used.
@@ -101,6 +131,15 @@ fn amend(
 ) -> Text {
   claim if succeeds { state.keeps_rules(old state) }
   claim if old state.venue.has_quorums(policy.quorum) { state.venue.has_quorums(policy.quorum) }
+  claim state.vault.only_differs_for(old state.vault, name)
+  claim if old state.venue.is_valid() { state.venue.is_valid() }
+  claim if old state.venue.is_valid() {
+    if succeeds and every share in terms.shares { old state.vault.covers(terms, share) } {
+      state.venue.shows_act(old state.venue, name, room, :amend(terms))
+    } else {
+      identical(state.venue, old state.venue)
+    }
+  }
 
   state.venue.room(name, room).check_amendment(draft, terms)
   suits_all = state.vault.test_amendment(name, terms, policy.revisions)

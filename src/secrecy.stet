@@ -4,12 +4,13 @@
 // Each proof takes two states that look the same to one delegation, the watcher. They may differ in
 // everything else: the others' packages and allowances, and how many rooms there are without the
 // watcher, who is in them and what has happened there.
-import ./commands
+import ./commands { act_of, is_acceptable }
 import ./policy { Policy }
-import ./protocol { Query }
+import ./protocol { Command, Query }
 import ./refusal { Refusal }
 import ./state { State }
 import ./terms { Name }
+import ./venue { Run }
 
 spec fn look_alike(one: State, other: State, watcher: Name) -> Bool {
   one.venue.is_valid()
@@ -40,4 +41,106 @@ pub fn reads_the_same(
   ask(one, policy, watcher, query) == ask(other, policy, watcher, query)
     and one.venue.news_count(watcher) == other.venue.news_count(watcher)
     and one.venue.notice(watcher, number) == other.venue.notice(watcher, number)
+}
+
+fn run(edit state: State, policy: Policy, name: Name, command: Command) -> Outcome {
+  :replied(commands.run(edit state, policy, name, command) catch reason { return :refused(reason) })
+}
+
+// The watcher's own command in a room gets the same reply or refusal in both, and leaves them
+// looking alike. Whether an amendment suits everyone is the one thing that it pays to learn.
+pub fn own_command_ends_the_same(
+  edit one: State,
+  edit other: State,
+  policy: Policy,
+  watcher: Name,
+  command: Command,
+) -> ProofOnly<Bool> fails nothing {
+  proved require look_alike(one, other, watcher)
+  proved require act_of(command, policy) is some((_, act))
+    and is_acceptable(one, act) == is_acceptable(other, act)
+  claim result
+
+  first = run(edit one, policy, watcher, command)
+  second = run(edit other, policy, watcher, command)
+  prove first == second by { cases command }
+  prove one.vault.looks_the_same_to(other.vault, watcher) by { cases command }
+  prove one.venue.shows_the_same(other.venue, watcher) by {
+    if first is :replied(_)
+        and act_of(command, policy) is some((room, act))
+        and is_acceptable(old one, act) {
+      venue.an_act_looks_the_same(
+        Run { before: old one.venue, after: one.venue, number: room },
+        Run { before: old other.venue, after: other.venue, number: room },
+        watcher,
+        act,
+        watcher,
+      )
+    }
+  }
+
+  proof_only(first == second and look_alike(one, other, watcher))
+}
+
+// So does another member's command in the watcher's room, whatever that member's numbers for the
+// room are. It has to be carried out in both, since its sender may have used up an allowance in
+// one.
+pub fn a_partners_command_looks_the_same(
+  edit one: State,
+  edit other: State,
+  policy: Policy,
+  watcher: Name,
+  sender: Name,
+  command: Command,
+  twin: Command,
+) -> ProofOnly<Bool> fails nothing {
+  proved require look_alike(one, other, watcher) and sender != watcher
+  proved require act_of(command, policy) is some((room, act))
+    and act_of(twin, policy) is some((twin_room, twin_act))
+    and identical(act, twin_act)
+    and is_acceptable(one, act) == is_acceptable(other, act)
+    and one.venue.shared_number(sender, room, watcher) is some(own)
+    and other.venue.shared_number(sender, twin_room, watcher) == own
+  claim result
+
+  :replied(_) = run(edit one, policy, sender, command) else return proof_only(true)
+  :replied(_) = run(edit other, policy, sender, twin) else return proof_only(true)
+  prove one.venue.shows_the_same(other.venue, watcher) by {
+    if act_of(command, policy) is some((room, act))
+        and act_of(twin, policy) is some((twin_room, _))
+        and is_acceptable(old one, act) {
+      venue.an_act_looks_the_same(
+        Run { before: old one.venue, after: one.venue, number: room },
+        Run { before: old other.venue, after: other.venue, number: twin_room },
+        sender,
+        act,
+        watcher,
+      )
+    }
+  }
+
+  proof_only(look_alike(one, other, watcher))
+}
+
+// A command in a room that the watcher isn't in changes nothing that the watcher sees.
+pub fn a_command_elsewhere_is_unseen(
+  edit state: State,
+  policy: Policy,
+  watcher: Name,
+  sender: Name,
+  command: Command,
+) -> ProofOnly<Bool> fails nothing {
+  proved require state.venue.is_valid() and sender != watcher
+  proved require act_of(command, policy) is some((room, _))
+    and state.venue.shared_number(sender, room, watcher) is none
+  claim result
+
+  _ = run(edit state, policy, sender, command)
+  prove state.venue.shows_the_same(old state.venue, watcher) by {
+    if act_of(command, policy) is some((room, act)) {
+      venue.an_act_elsewhere_is_unseen(old state.venue, state.venue, sender, room, act, watcher)
+    }
+  }
+
+  proof_only(look_alike(state, old state, watcher))
 }

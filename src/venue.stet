@@ -112,9 +112,7 @@ pub fn Venue.messages_sent(self, name: Name) -> Size { @speakers.get(name)?.mess
 // The quota is the sender's. One on an inbox would show how busy its owner's other rooms were.
 pub fn Venue.say(edit self, name: Name, number: Size, message: Message, quota: Size) {
   claim if old @is_valid() { @is_valid() }
-  claim if succeeds and old @is_valid() {
-    @id_of(name, number) is some(id) and @shows_change(old self, id, [:said(name, message)])
-  }
+  claim if succeeds and old @is_valid() { @shows_act(old self, name, number, :say(message)) }
 
   id = @find_room(name, number)
   @room_at(id).check_open()
@@ -130,7 +128,7 @@ pub fn Venue.accept(edit self, name: Name, number: Size, draft: Size) {
       and if old @refusal_to_accept(name, number, draft) is some(reason) {
         fails reason and identical(self, old self)
       } else {
-        succeeds and @shows_acceptance(old self, name, number, draft)
+        succeeds and @shows_act(old self, name, number, :accept(draft))
       }
   }
 
@@ -144,7 +142,7 @@ pub fn Venue.accept(edit self, name: Name, number: Size, draft: Size) {
 // The terms must have passed `Vault.test_amendment`.
 pub fn Venue.amend(edit self, name: Name, number: Size, draft: Size, terms: Terms) {
   claim if old @is_valid() { @is_valid() }
-  claim if succeeds and old @is_valid() { @shows_amendment(old self, name, number, terms) }
+  claim if succeeds and old @is_valid() { @shows_act(old self, name, number, :amend(terms)) }
   claim if old @is_valid()
       and old @room_seen(name, number) is some(was)
       and was.check_amendment(draft, terms) succeeds {
@@ -163,7 +161,7 @@ pub fn Venue.leave(edit self, name: Name, number: Size, quorum: Quorum) {
       and if old @refusal_to_act(name, number) is some(reason) {
         fails reason and identical(self, old self)
       } else {
-        succeeds and @shows_leaving(old self, name, number, quorum)
+        succeeds and @shows_act(old self, name, number, :leave(quorum))
       }
   }
 
@@ -215,7 +213,7 @@ fn Venue.unseat(edit self, name: Name, id: RoomId, quorum: Quorum) {
   claim if old @has_quorums(quorum) { @has_quorums(quorum) }
   claim @has_only_told_members_of(old self, old self)
   claim @rooms.differs_only_at(old @rooms, id) or identical(@rooms, old @rooms)
-  claim if succeeds and old @is_valid() { @shows_departure(old self, name, id, quorum) }
+  claim if succeeds and old @is_valid() { @shows_act_in(old self, name, id, :leave(quorum)) }
   claim old @rooms.row(id) is some(was) and succeeds == (was.status is :open)
   claim if succeeds {
     old @rooms.row(id) is some(was) and @rooms.row(id) is some(room) and room.is_left_by(name, was)

@@ -117,7 +117,14 @@ pub spec fn Venue.looks_the_same_to(self, other: Venue, name: Name) -> Bool {
   @shows_the_same(other, name) and @speakers.row(name) == other.speakers.row(name)
 }
 
-spec fn Venue.shows_the_same(self, other: Venue, name: Name) -> Bool {
+// True if nobody else's count of messages has changed.
+pub spec fn Venue.speaks_only_for(self, before: Venue, name: Name) -> Bool {
+  every other: Name {
+    other == name or @speakers.row(other) == before.speakers.row(other)
+  }
+}
+
+pub spec fn Venue.shows_the_same(self, other: Venue, name: Name) -> Bool {
   @seat_count(name) == other.seat_count(name)
     and @inbox_size(name) == other.inbox_size(name)
     and (every number: Int {
@@ -246,36 +253,93 @@ spec fn Venue.refusal_to_accept(self, name: Name, number: Int, draft: Int) -> Re
   }
 }
 
-spec fn Venue.shows_acceptance(self, before: Venue, name: Name, number: Int, draft: Size) -> Bool {
-  id = before.id_of(name, number) else return false
-  (some(was), some(now)) = (before.rooms.row(id), @rooms.row(id)) else return false
-  if was.accepted.has(name) { return identical(self, before) }
-  now.is_accepted_by(name, was)
-    and if now.status is :agreed {
-      @shows_change(before, id, [:accepted(name, draft), :agreed(draft, now.terms)])
-    } else {
-      @shows_change(before, id, [:accepted(name, draft)])
-    }
+// A request about a room, without its sender's number for that room.
+pub type Act = say(Message) | accept(draft: Size) | amend(Terms) | leave(Quorum)
+
+// True if the act was carried out in the room that its sender has this number for.
+pub spec fn Venue.shows_act(self, before: Venue, sender: Name, number: Int, act: Act) -> Bool {
+  opaque
+  before.id_of(sender, number) is some(id)
+    and before.has_member(id, sender)
+    and @shows_act_in(before, sender, id, act)
 }
 
-spec fn Venue.shows_amendment(self, before: Venue, name: Name, number: Int, terms: Terms) -> Bool {
-  id = before.id_of(name, number) else return false
+spec fn Venue.shows_act_in(self, before: Venue, sender: Name, id: RoomId, act: Act) -> Bool {
   (some(was), some(now)) = (before.rooms.row(id), @rooms.row(id)) else return false
-  now.is_redraft(terms, was) and @shows_change(before, id, [:amended(name, now.draft, terms)])
+  if act is :accept(_) and was.accepted.has(sender) { return identical(self, before) }
+  is_outcome(now, was, sender, act) and @shows_change(before, id, events_of(now, sender, act))
 }
 
-spec fn Venue.shows_leaving(self, before: Venue, name: Name, number: Int, quorum: Int) -> Bool {
-  before.id_of(name, number) is some(id) and @shows_departure(before, name, id, quorum)
-}
-
-spec fn Venue.shows_departure(self, before: Venue, name: Name, id: RoomId, quorum: Int) -> Bool {
-  (some(was), some(now)) = (before.rooms.row(id), @rooms.row(id)) else return false
-  if was.terms.shares.size > quorum and was.terms.shares.size >= 2 {
-    now.is_redraft(was.terms.without(name), was)
-      and @shows_change(before, id, [:left(name), :redrafted(now.draft, now.terms)])
-  } else {
-    now.is_closure_of(was) and @shows_change(before, id, [:left(name), :closed])
+spec fn is_outcome(now: Room, was: Room, sender: Name, act: Act) -> Bool {
+  match act {
+    :say(_) => now == was
+    :accept(_) => now.is_accepted_by(sender, was)
+    :amend(terms) => now.is_redraft(terms, was)
+    :leave(quorum) if was.terms.shares.size > quorum =>
+      now.is_redraft(was.terms.without(sender), was)
+    :leave(_) => now.is_closure_of(was)
   }
+}
+
+spec fn events_of(now: Room, sender: Name, act: Act) -> [Event] {
+  match act {
+    :say(message) => [:said(sender, message)]
+    :accept(draft) if now.status is :agreed => [:accepted(sender, draft), :agreed(draft, now.terms)]
+    :accept(draft) => [:accepted(sender, draft)]
+    :amend(terms) => [:amended(sender, now.draft, terms)]
+    :leave(_) if now.status is :closed => [:left(sender), :closed]
+    :leave(_) => [:left(sender), :redrafted(now.draft, now.terms)]
+  }
+}
+
+pub proof fn an_act_elsewhere_is_unseen(
+  before: Venue,
+  after: Venue,
+  sender: Name,
+  number: Int,
+  act: Act,
+  watcher: Name,
+) {
+  claim if before.is_valid()
+      and after.shows_act(before, sender, number, act)
+      and before.shared_number(sender, number, watcher) is none {
+    after.shows_the_same(before, watcher)
+  }
+}
+
+// One venue's state before and after an act, and its sender's number for the room.
+pub spec data Run { before: Venue, after: Venue, number: Int }
+
+pub proof fn an_act_looks_the_same(one: Run, other: Run, sender: Name, act: Act, watcher: Name) {
+  require one.before.is_valid() and other.before.is_valid()
+  require one.before.shows_the_same(other.before, watcher)
+  require one.after.shows_act(one.before, sender, one.number, act)
+  require other.after.shows_act(other.before, sender, other.number, act)
+  require one.before.shared_number(sender, one.number, watcher) is some(own)
+    and other.before.shared_number(sender, other.number, watcher) == own
+  claim one.after.shows_the_same(other.after, watcher)
+
+  own = one.before.shared_number(sender, one.number, watcher) else return
+  id = one.before.id_of(sender, one.number) else return
+  other_id = other.before.id_of(sender, other.number) else return
+  prove one.after.shows_act_in(one.before, sender, id, act)
+  prove other.after.shows_act_in(other.before, sender, other_id, act)
+  was = one.before.rooms.row(id) else return
+  prove identical(one.before.room_seen(watcher, own), some(was))
+  prove identical(other.before.room_seen(watcher, own), other.before.rooms.row(other_id))
+  prove identical(other.before.rooms.row(other_id), some(was))
+  if act is :accept(_) and was.accepted.has(sender) { return }
+
+  now = one.after.rooms.row(id) else return
+  prove identical(other.after.rooms.row(other_id), some(now)) by { cases act }
+  events = events_of(now, sender, act)
+  count = if now.has(watcher) { events.size } else { min(events.size, 1) }
+  prove one.after.shows_change(one.before, id, events)
+  prove other.after.shows_change(other.before, other_id, events)
+  prove one.after.shows_room(one.before, watcher, own, now)
+    and one.after.shows_news(one.before, watcher, own, events, count)
+  prove other.after.shows_room(other.before, watcher, own, now)
+    and other.after.shows_news(other.before, watcher, own, events, count)
 }
 
 // ## Loops over a text's parties

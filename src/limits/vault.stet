@@ -33,7 +33,11 @@ pub spec fn Vault.covers(self, terms: Terms, share: Share) -> Bool {
 
 // True if this delegation's own packages and revisions are the same in both.
 pub spec fn Vault.looks_the_same_to(self, other: Vault, name: Name) -> Bool {
-  @filings.row(name) == other.filings.row(name) and @charges(name) == other.charges(name)
+  identical(@filings.row(name), other.filings.row(name)) and @charges(name) == other.charges(name)
+}
+
+pub spec fn Vault.only_differs_for(self, before: Vault, name: Name) -> Bool {
+  every other: Name { other == name or @looks_the_same_to(before, other) }
 }
 
 pub fn Vault.bidders(self) -> List<Name> { @filings.all().keys() }
@@ -67,13 +71,13 @@ pub fn Vault.submit(edit self, name: Name, packages: Packages, policy: Policy) -
     identical(self, old self) and Vault.proposals_with never called
   }
 
+  claim Vault.proposals_with.calls.size <= 1
   claim if used < policy.revisions { succeeds }
   claim if succeeds {
     @filings.row(name) is some(filing) and filing.packages == packages
   }
 
-  claim @keeps_charges(old self)
-  claim @filings.differs_only_at(old @filings, name) or identical(self, old self)
+  claim @keeps_charges(old self) and @only_differs_for(old self, name)
 
   // **Invitations.** Each text is for a quorum, and lies within a package of each of its parties.
   claim if succeeds and result is some(proposals) {
@@ -154,8 +158,17 @@ pub fn Vault.test_amendment(edit self, proposer: Name, terms: Terms, allowance: 
   // Every answer costs a revision, and whether there's an answer depends on nobody else's limits.
   spec used = old @charges(proposer)
   claim if succeeds { @charges(proposer) == used + 1 }
-  claim @keeps_charges(old self)
-  claim succeeds == (used < allowance and old @suits(proposer, terms))
+  claim if not any share in terms.shares {
+    share.holder == proposer and (old self).covers(terms, share)
+  } {
+    fails Refusal.own_limits and identical(self, old self)
+  } else if used >= allowance {
+    fails Refusal.no_revisions and identical(self, old self)
+  } else {
+    succeeds
+  }
+
+  claim @keeps_charges(old self) and @only_differs_for(old self, proposer)
 
   if not @suits(proposer, terms) { fail Refusal.own_limits }
   @spend_revision(proposer, :amendment, allowance)
