@@ -54,6 +54,17 @@ pub fn run(edit state: State, policy: Policy, name: Name, command: Command) -> T
       }
   }
 
+  // Any other only shows in its sender's open rooms, and in invitations.
+  claim if old state.venue.is_valid() and act_of(command, policy) is none {
+    state.venue.is_valid()
+      and state.vault.only_differs_for(old state.vault, name)
+      and state.venue.speaks_only_for(old state.venue, name)
+      and every watcher: Name {
+        old state.venue.meets(name, watcher)
+          or state.venue.shows_only_invitations(old state.venue, watcher)
+      }
+  }
+
   match command {
     :submit(packages) => submit(edit state, policy, name, packages)
     :say(room, message) => {
@@ -102,6 +113,15 @@ fn revisions_left(state: State, policy: Policy, name: Name) -> Int {
 }
 
 fn submit(edit state: State, policy: Policy, name: Name, own: Packages) -> Text {
+  claim if old state.venue.is_valid() {
+    state.venue.is_valid() and every watcher: Name {
+      old state.venue.meets(name, watcher)
+        or state.venue.shows_only_invitations(old state.venue, watcher)
+    }
+  }
+
+  claim state.vault.only_differs_for(old state.vault, name)
+  claim state.venue.speaks_only_for(old state.venue, name)
   claim if succeeds { state.keeps_rules(old state) }
   claim if old state.venue.has_quorums(policy.quorum) { state.venue.has_quorums(policy.quorum) }
 
@@ -111,6 +131,12 @@ fn submit(edit state: State, policy: Policy, name: Name, own: Packages) -> Text 
     state.venue.leave_rooms(name, policy.quorum, terms => not packages.admit(own, name, terms))
     for terms in proposals {
       invariant state.keeps_rules(old state)
+      invariant if old state.venue.is_valid() {
+        state.venue.is_valid() and every watcher: Name {
+          old state.venue.meets(name, watcher)
+            or state.venue.shows_only_invitations(old state.venue, watcher)
+        }
+      }
 
       state.venue.convene(terms)
     }

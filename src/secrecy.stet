@@ -9,7 +9,7 @@ import ./policy { Policy }
 import ./protocol { Command, Query }
 import ./refusal { Refusal }
 import ./state { State }
-import ./terms { Name }
+import ./terms { Name, Terms }
 import ./venue { Run }
 
 spec fn look_alike(one: State, other: State, watcher: Name) -> Bool {
@@ -143,4 +143,41 @@ pub fn a_command_elsewhere_is_unseen(
   }
 
   proof_only(look_alike(state, old state, watcher))
+}
+
+// Nor does a submission or a withdrawal by a delegation that shares no open room with the watcher,
+// unless it gets the watcher invited.
+pub fn a_strangers_command_is_unseen(
+  edit state: State,
+  policy: Policy,
+  watcher: Name,
+  sender: Name,
+  command: Command,
+) -> ProofOnly<Bool> fails nothing {
+  proved require state.venue.is_valid() and sender != watcher
+  proved require act_of(command, policy) is none and not state.venue.meets(sender, watcher)
+  claim result
+
+  _ = run(edit state, policy, sender, command)
+  proof_only(
+    state.venue.seat_count(watcher) > old state.venue.seat_count(watcher)
+      or look_alike(state, old state, watcher)
+  )
+}
+
+// A text that a search has found leaves the two looking alike, whether or not the watcher is a
+// party.
+pub fn an_invitation_looks_the_same(
+  edit one: State,
+  edit other: State,
+  watcher: Name,
+  terms: Terms,
+) -> ProofOnly<Bool> fails nothing {
+  proved require look_alike(one, other, watcher)
+  claim result
+
+  prove one.venue.sits_with_all(watcher, terms) == other.venue.sits_with_all(watcher, terms)
+  one.venue.convene(terms)
+  other.venue.convene(terms)
+  proof_only(look_alike(one, other, watcher))
 }

@@ -79,11 +79,30 @@ pub fn Venue.convene(edit self, terms: Terms) {
       or (old @rooms.row(id) is none and @rooms.row(id) == Room(terms))
   }
 
-  if @are_in_one_room(terms.parties()) { return }
+  // **Invitations.** Whether a party is invited depends only on its own rooms, and nobody else can
+  // tell. Either way, they all sit in one open room afterward.
+  claim if old @is_valid() {
+    every watcher: Name {
+      if terms.share_of(watcher) is not none and not old @sits_with_all(watcher, terms) {
+        @shows_invitation(old self, watcher, terms)
+      } else {
+        @shows_the_same(old self, watcher)
+      }
+    }
+  }
+
+  claim @has_open_room_for(terms)
+
+  if @are_in_one_room(terms) { return }
+
+  prove if @is_valid() {
+    every watcher: Name { not @sits_with_all(watcher, terms) }
+  }
 
   id = @rooms.size() + 1
   @rooms.insert(id, Room(terms))
   @give_seats(id, terms)
+  proof if old @is_valid() { only_parties_see_a_new_room(old self, self, id, terms) }
   @announce(id, :invited(terms))
 }
 
@@ -97,11 +116,14 @@ fn Venue.give_seats(edit self, id: RoomId, terms: Terms) {
   }
 }
 
-fn Venue.are_in_one_room(self, names: [Name]) -> Bool {
-  @room_ids(names[0]).any(id => {
-    if not names.all(name => @seats.has((name, id))) { return false }
+fn Venue.are_in_one_room(self, terms: Terms) -> Bool {
+  claim if result { @has_open_room_for(terms) }
+  claim if @is_valid() and @has_open_room_for(terms) { result }
+
+  @room_ids(terms.shares[0].holder).any(id => {
+    if not terms.shares.all(share => @seats.has((share.holder, id))) { return false }
     room = @room_at(id)
-    room.status is :open and names.all(name => room.has(name))
+    room.status is :open and terms.shares.all(share => room.has(share.holder))
   })
 }
 
@@ -176,6 +198,12 @@ pub fn Venue.leave_rooms(edit self, name: Name, quorum: Quorum, rejects: pure fn
   claim every id: RoomId { @is_kept_or_left(old self, id, name) }
   claim @has_only_told_members_of(old self, old self)
 
+  claim if old @is_valid() {
+    every watcher: Name {
+      old @meets(name, watcher) or @shows_the_same(old self, watcher)
+    }
+  }
+
   // It leaves every such room, and no other.
   claim every id: RoomId {
     if old @rooms.row(id) is some(was) and not (was.is_open_to(name) and rejects(was.terms)) {
@@ -192,6 +220,12 @@ pub fn Venue.leave_rooms(edit self, name: Name, quorum: Quorum, rejects: pure fn
   ids = @room_ids(name)
   for at, id in ids {
     invariant @has_only_told_members_of(old self, old self)
+    invariant if old @is_valid() {
+      every watcher: Name {
+        old @meets(name, watcher) or @shows_the_same(old self, watcher)
+      }
+    }
+
     invariant every any_id: RoomId { @is_kept_or_left(old self, any_id, name) }
     invariant every any_id: RoomId {
       if old @rooms.row(any_id) is some(was) and not (was.is_open_to(name) and rejects(was.terms)) {

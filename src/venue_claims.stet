@@ -342,6 +342,77 @@ pub proof fn an_act_looks_the_same(one: Run, other: Run, sender: Name, act: Act,
     and other.after.shows_news(other.before, watcher, own, events, count)
 }
 
+// ## Invitations
+
+spec fn is_open_to_all(room: Room, terms: Terms) -> Bool {
+  room.status is :open and every share in terms.shares { room.has(share.holder) }
+}
+
+pub spec fn Venue.has_open_room_for(self, terms: Terms) -> Bool {
+  any id: RoomId { @rooms.row(id) is some(room) and is_open_to_all(room, terms) }
+}
+
+// The same, as far as the watcher can see.
+pub spec fn Venue.sits_with_all(self, watcher: Name, terms: Terms) -> Bool {
+  any number: Int {
+    @room_seen(watcher, number) is some(room) and is_open_to_all(room, terms)
+  }
+}
+
+// True if the watcher has one more room, and one more item of news that invites it there.
+pub spec fn Venue.shows_invitation(self, before: Venue, watcher: Name, terms: Terms) -> Bool {
+  @seat_count(watcher) == before.seat_count(watcher) + 1
+    and @shows_room(before, watcher, @seat_count(watcher), Room(terms))
+    and @shows_news(before, watcher, @seat_count(watcher), [:invited(terms)], 1)
+}
+
+proof fn only_parties_see_a_new_room(before: Venue, after: Venue, id: RoomId, terms: Terms) {
+  require before.is_valid() and before.rooms.row(id) is none
+  require after.rooms.differs_only_at(before.rooms, id) and after.rooms.row(id) == Room(terms)
+  require every name: Name { after.has_seated(before, id, name, terms.shares) }
+  require identical(after.inboxes, before.inboxes) and identical(after.entries, before.entries)
+  claim after.is_valid()
+  claim every watcher: Name {
+    if terms.share_of(watcher) is not none {
+      after.shows_room(before, watcher, after.seat_count(watcher), Room(terms))
+    } else {
+      every number: Int {
+        identical(after.room_seen(watcher, number), before.room_seen(watcher, number))
+      }
+    }
+  }
+
+  claim every watcher: Name {
+    every number: Int {
+      after.heard(watcher, number) == before.heard(watcher, number)
+    }
+  }
+
+  prove every watcher: Name {
+    every number: Int {
+      if terms.share_of(watcher) is not none and number == after.seat_count(watcher) {
+        after.id_of(watcher, number) == id
+      } else {
+        after.id_of(watcher, number) == before.id_of(watcher, number)
+      }
+    }
+  } by {
+    prove after.has_seated(before, id, watcher, terms.shares)
+  }
+}
+
+// True if the watcher has been invited to another room, or else can't tell that anything happened.
+pub spec fn Venue.shows_only_invitations(self, before: Venue, watcher: Name) -> Bool {
+  @seat_count(watcher) > before.seat_count(watcher) or @shows_the_same(before, watcher)
+}
+
+// True if both are in some open room.
+pub spec fn Venue.meets(self, name: Name, other: Name) -> Bool {
+  any id: RoomId {
+    @rooms.row(id) is some(room) and room.is_open_to(name) and room.has(other)
+  }
+}
+
 // ## Loops over a text's parties
 
 // True if the delegation has one more seat, in this room, exactly if it holds one of these shares.
