@@ -38,6 +38,16 @@ pub fn run(edit state: State, policy: Policy, name: Name, command: Command) -> T
     succeeds and used < policy.revisions and state.vault.charges(name) == used + 1
   }
 
+  // **Invitations.** New packages are taken while the allowance lasts, and then everyone who could
+  // be in a quorum with their sender is in an open room with it.
+  claim if command is :submit(packages)
+      and not old state.vault.has_filed(name, packages)
+      and used < policy.revisions {
+    succeeds
+      and state.vault.has_filed(name, packages)
+      and state.seats_partners_of(name, policy.quorum)
+  }
+
   // **Rules.** It keeps those in State.rules, and leaves no room short of a quorum.
   claim if succeeds { state.keeps_rules(old state) }
   claim if old state.venue.has_quorums(policy.quorum) { state.venue.has_quorums(policy.quorum) }
@@ -113,6 +123,14 @@ fn revisions_left(state: State, policy: Policy, name: Name) -> Int {
 }
 
 fn submit(edit state: State, policy: Policy, name: Name, own: Packages) -> Text {
+  claim if succeeds and not old state.vault.has_filed(name, own) {
+    state.seats_partners_of(name, policy.quorum)
+  }
+
+  claim if old state.vault.charges(name) < policy.revisions {
+    succeeds and state.vault.has_filed(name, own)
+  }
+
   claim if old state.venue.is_valid() {
     state.venue.is_valid() and every watcher: Name {
       old state.venue.meets(name, watcher)
@@ -129,7 +147,8 @@ fn submit(edit state: State, policy: Policy, name: Name, own: Packages) -> Text 
     // A delegation can't stay in a room whose text it would no longer accept. To the others, this
     // looks the same as if it had chosen to leave.
     state.venue.leave_rooms(name, policy.quorum, terms => not packages.admit(own, name, terms))
-    for terms in proposals {
+    for at, terms in proposals {
+      invariant every done in proposals[..at] { state.venue.has_open_room_for(done) }
       invariant state.keeps_rules(old state)
       invariant if old state.venue.is_valid() {
         state.venue.is_valid() and every watcher: Name {

@@ -3,6 +3,7 @@ import server/saved_state
 import server/store
 import ./limits/vault { Vault }
 import ./policy { Quorum }
+import ./terms { Name, Terms }
 import ./venue { Venue }
 
 pub type State {
@@ -37,6 +38,18 @@ spec fn State.changed_texts_fit(self, before: State) -> Bool {
         and room.status is not :closed
         and not identical(some(room), before.venue.room_row(id)) {
       every share in room.terms.shares { @vault.covers(room.terms, share) }
+    }
+  }
+}
+
+// True if whoever could strike a deal in a quorum with this delegation is in an open room with it,
+// and that room has at least as many members as the deal has parties.
+pub spec fn State.seats_partners_of(self, name: Name, quorum: Int) -> Bool {
+  every deal: Terms {
+    if @vault.is_possible(deal, name, quorum) {
+      every share in deal.shares {
+        share.holder == name or @venue.seats_together(name, share.holder, deal.shares.size)
+      }
     }
   }
 }

@@ -51,6 +51,10 @@ pub fn Terms.share_of(self, name: Name) -> Tonnes? {
   @shares.first_where(share => share.holder == name)?.tonnes
 }
 
+pub spec fn Terms.has_party(self, name: Name) -> Bool {
+  any share in @shares { share.holder == name }
+}
+
 // True if each party had a share in the earlier terms too, and no more than it has in these.
 pub spec fn Terms.is_no_worse_than(self, earlier: Terms) -> Bool {
   @total_catch == earlier.total_catch and @season == earlier.season and every share in @shares {

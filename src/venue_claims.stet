@@ -352,7 +352,26 @@ pub spec fn Venue.has_open_room_for(self, terms: Terms) -> Bool {
   any id: RoomId { @rooms.row(id) is some(room) and is_open_to_all(room, terms) }
 }
 
-// The same, as far as the watcher can see.
+// True if both are in an open room that has at least this many members.
+pub spec fn Venue.seats_together(self, name: Name, partner: Name, size: Int) -> Bool {
+  any id: RoomId {
+    @rooms.row(id) is some(room)
+      and room.is_open_to(name)
+      and room.has(partner)
+      and room.terms.shares.size >= size
+  }
+}
+
+proof fn a_room_for_all_is_as_large(room: Room, terms: Terms) {
+  about is_open_to_all(room, terms)
+  claim if is_open_to_all(room, terms) { room.terms.shares.size >= terms.shares.size }
+
+  if is_open_to_all(room, terms) {
+    pigeonhole(terms.shares, share => share.holder, room.terms.shares.map(share => share.holder))
+  }
+}
+
+// True if the watcher can see an open room that all of the parties are in.
 pub spec fn Venue.sits_with_all(self, watcher: Name, terms: Terms) -> Bool {
   any number: Int {
     @room_seen(watcher, number) is some(room) and is_open_to_all(room, terms)

@@ -1,12 +1,12 @@
 // Keeps every delegation's packages. They go in, and never come out again, even for their owner.
 // Whatever lets a delegation test the others' packages costs it a revision.
 import server/store
-import ../policy { Policy }
+import ../policy { Policy, Quorum }
 import ../refusal { Refusal }
 import ../terms { Name, Share, Terms }
 import ./drafts { Bid }
 import ./groups
-import ./packages { lies_within, Packages }
+import ./packages { lies_within, Package, Packages }
 
 data Filing { packages: Packages }
 
@@ -44,6 +44,10 @@ pub fn Vault.bidders(self) -> List<Name> { @filings.all().keys() }
 
 pub fn Vault.package_count(self, name: Name) -> Size { @filings.get(name)?.packages.size else 0 }
 
+pub spec fn Vault.has_filed(self, name: Name, packages: Packages) -> Bool {
+  @filings.row(name) is some(filing) and filing.packages == packages
+}
+
 pub spec fn Vault.charges(self, name: Name) -> Int { @revisions.count_in(:under(name)) }
 
 pub fn Vault.revisions_used(self, name: Name) -> Int {
@@ -74,16 +78,16 @@ pub fn Vault.submit(edit self, name: Name, packages: Packages, policy: Policy) -
   claim Vault.proposals_with.calls.size <= 1
   claim if used < policy.revisions { succeeds }
   claim if succeeds {
-    @filings.row(name) is some(filing) and filing.packages == packages
+    @has_filed(name, packages) and (result is none) == old @has_filed(name, packages)
   }
 
   claim @keeps_charges(old self) and @only_differs_for(old self, name)
 
-  // **Invitations.** Each text is for a quorum, and lies within a package of each of its parties.
+  // **Invitations.** Each text is for a quorum with the sender in it, and lies within a package of
+  // each of its parties. Nobody who could be in such a quorum is left out.
   claim if succeeds and result is some(proposals) {
-    every terms in proposals {
-      terms.shares.size >= policy.quorum and every share in terms.shares { @covers(terms, share) }
-    }
+    @are_proposals(proposals, name, policy.quorum)
+      and @leave_nobody_out(proposals, name, policy.quorum)
   }
 
   if @filings.get(name) is some(filing) and filing.packages == packages { return none }
@@ -96,26 +100,76 @@ pub fn Vault.submit(edit self, name: Name, packages: Packages, policy: Policy) -
 pub fn Vault.withdraw(edit self, name: Name) { @filings.remove(name) }
 
 // Returns a text for each group of at least `quorum` that could strike a deal with a delegation.
-fn Vault.proposals_with(self, name: Name, quorum: Size) -> List<Terms> {
-  claim every terms in result {
-    terms.shares.size >= quorum and every share in terms.shares { @covers(terms, share) }
+fn Vault.proposals_with(self, name: Name, quorum: Quorum) -> List<Terms> {
+  claim @are_proposals(result, name, quorum) and @leave_nobody_out(result, name, quorum)
+
+  bids = @all_bids()
+  found = groups.groups_with(name, bids, quorum)
+  var proposals = List<Terms>()
+  for at, group in found {
+    invariant proposals.size == at and every done in 0..at { is_for(proposals[done], found[done]) }
+    invariant @are_proposals(proposals, name, quorum)
+
+    proposals.push(@draw_up(group))
   }
 
-  var proposals = List<Terms>()
-  for group in groups.groups_with(name, @all_bids(), quorum) { proposals.push(@draw_up(group)) }
+  prove every deal: Terms {
+    if @is_possible(deal, name, quorum) { groups.is_met_by(deal, bids) }
+  }
+
   proposals
+}
+
+// True if this is a deal for a quorum with this delegation in it, which all of them could accept.
+pub spec fn Vault.is_possible(self, deal: Terms, name: Name, quorum: Int) -> Bool {
+  deal.shares.size >= quorum
+    and deal.has_party(name)
+    and every share in deal.shares { @covers(deal, share) }
+}
+
+pub spec fn Vault.are_proposals(self, proposals: [Terms], name: Name, quorum: Int) -> Bool {
+  every terms in proposals { @is_possible(terms, name, quorum) }
+}
+
+// True if each partner in any possible deal is party to a proposal that's at least as large.
+pub spec fn Vault.leave_nobody_out(self, proposals: [Terms], name: Name, quorum: Int) -> Bool {
+  every deal: Terms {
+    if @is_possible(deal, name, quorum) {
+      every share in deal.shares {
+        share.holder == name or any terms in proposals {
+          terms.shares.size >= deal.shares.size and terms.has_party(share.holder)
+        }
+      }
+    }
+  }
+}
+
+spec fn is_for(terms: Terms, group: [Bid]) -> Bool {
+  terms.shares.size == group.size and every bid in group { terms.has_party(bid.name) }
 }
 
 spec fn Vault.has_bid(self, bid: Bid) -> Bool {
   @filings.row(bid.name) is some(filing) and filing.packages.has(bid.package)
 }
 
+spec fn has_bids_of(bids: [Bid], name: Name, packages: [Package]) -> Bool {
+  every package in packages {
+    any bid in bids { bid.name == name and bid.package == package }
+  }
+}
+
 fn Vault.all_bids(self) -> List<Bid> {
   claim every bid in result { @has_bid(bid) }
+  claim every name: Name {
+    if @filings.row(name) is some(filing) { has_bids_of(result, name, filing.packages) }
+  }
 
   var bids = List<Bid>()
-  for (name, filing) in @filings.all().to_list() {
-    for package in filing.packages { bids.push(Bid { name, package }) }
+  rows = @filings.all().to_list()
+  for at, (name, filing) in rows {
+    invariant every (earlier, filed) in rows[..at] { has_bids_of(bids, earlier, filed.packages) }
+
+    bids.append(filing.packages.map(package => Bid { name, package }))
   }
 
   bids
@@ -123,7 +177,7 @@ fn Vault.all_bids(self) -> List<Bid> {
 
 fn Vault.draw_up(self, group: [Bid]) -> Terms {
   proved require every bid in group { @has_bid(bid) }
-  claim result.shares.size == group.size and every share in result.shares { @covers(result, share) }
+  claim is_for(result, group) and every share in result.shares { @covers(result, share) }
 
   drafts.draw_up(group) else panic("the search only finds groups that overlap")
 }
