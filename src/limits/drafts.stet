@@ -4,16 +4,26 @@
 // limits away: from the middle of a range you can work out its other end, and if what's spare were
 // split evenly, your own part of it would tell you everyone's minimum share.
 import ../terms { Days, Name, Share, Terms, Tonnes }
-import ./packages { lies_within, Package }
+import ./packages { lies_within, overlaps, Package }
 
 // One package of one delegation.
 internal data Bid { name: Name, package: Package }
+
+// True if the bids are from different delegations, and some deal would meet them all.
+internal spec fn can_be_met(group: [Bid]) -> Bool {
+  opaque
+  group.all_distinct(bid => bid.name) and every bid in group {
+    group.sum(each => each.package.min_share) <= bid.package.max_catch
+      and every other in group { overlaps(bid.package, other.package) }
+  }
+}
 
 // The catches and seasons on which some bids can all be met.
 data Overlap { min_catch: Tonnes, max_catch: Tonnes, min_season: Days, max_season: Days }
   where min_catch <= max_catch and min_season <= max_season
 
 fn overlap_of(group: [Bid]) -> Overlap? {
+  claim if can_be_met(group) { result is not none }
   claim if result is some(overlap) {
     overlap.min_catch >= group.sum(bid => bid.package.min_share) and every bid in group {
       bid.package.min_catch <= overlap.min_catch
@@ -26,6 +36,16 @@ fn overlap_of(group: [Bid]) -> Overlap? {
   var min_catch = try Tonnes.of(group.sum(bid => bid.package.min_share))
   var max_catch: Tonnes = terms.max_tonnes, min_season: Days = 0, max_season: Days = terms.max_days
   for bid in group {
+    invariant if can_be_met(group) {
+      min_catch <= max_catch and min_season <= max_season and every other in group {
+        min_catch <= other.package.max_catch
+          and other.package.min_catch <= max_catch
+          and group.sum(each => each.package.min_share) <= max_catch
+          and min_season <= other.package.max_season
+          and other.package.min_season <= max_season
+      }
+    }
+
     min_catch = max(min_catch, bid.package.min_catch)
     max_catch = min(max_catch, bid.package.max_catch)
     min_season = max(min_season, bid.package.min_season)
@@ -39,6 +59,8 @@ fn overlap_of(group: [Bid]) -> Overlap? {
 // Returns none if no deal meets all of the bids. Each has to be from a different delegation.
 internal fn draw_up(group: [Bid]) -> Terms? {
   require 1 <= group.size <= terms.max_delegations
+
+  claim if can_be_met(group) { result is not none }
 
   // **Texts.** Each member of the group has a share, and the text lies within the package it bid.
   claim if result is some(text) {

@@ -10,8 +10,8 @@
 part groups_claims
 
 import ../terms { Days, Name, Terms, Tonnes }
-import ./drafts { Bid }
-import ./packages { lies_within, Package }
+import ./drafts { Bid, can_be_met }
+import ./packages { lies_within, overlaps, Package }
 
 // The bid at position `at`, in a form that's quick to copy. Bidders are numbered in name order.
 data Ask { at: Size, bidder: Size, package: Package }
@@ -25,6 +25,10 @@ internal fn groups_with(newcomer: Name, bids: [Bid], quorum: Size) -> List<List<
 
   claim if quorum > 0 {
     every group in result { has_bidder(group, newcomer) }
+  }
+
+  claim if quorum > 0 {
+    every group in result { can_be_met(group) }
   }
 
   // **Search.** Whoever could be in a quorum with the newcomer is in one of the groups, and it's as
@@ -42,6 +46,7 @@ internal fn groups_with(newcomer: Name, bids: [Bid], quorum: Size) -> List<List<
   }
 
   names = Set.of(bids.map(bid => bid.name)).keys().sorted()
+  prove every bid in bids { names.has(bid.name) }
   own_number = names.find(newcomer) else return []
   asks = asks_of(bids, names)
   largest = largest_groups(asks, own_number, names.size)
@@ -64,6 +69,12 @@ internal fn groups_with(newcomer: Name, bids: [Bid], quorum: Size) -> List<List<
       or (has_ask_of(group, own_number) and every ask in group { asks.has(ask) })
   }
 
+  prove every group in chosen {
+    group.is_empty() or (could_strike_a_deal(group) and are_their_bids(group, bids))
+  } by {
+    some_are_their_bids(group, asks, bids)
+  }
+
   prove every partner, best in largest {
     if best.size >= max(quorum, 1) {
       any group in groups {
@@ -84,6 +95,7 @@ internal fn groups_with(newcomer: Name, bids: [Bid], quorum: Size) -> List<List<
 // Returns them from the lowest share up.
 fn asks_of(bids: [Bid], names: [Name]) -> List<Ask> {
   claim is_ascending(result) and are_asks_of(result, bids, names)
+  claim are_their_bids(result, bids)
 
   var asks = List.filled_by(bids.size, at => Ask {
     at,
@@ -100,7 +112,18 @@ fn bids_of(group: [Ask], bids: [Bid]) -> List<Bid> {
   claim result.size == group.size and every bid in result { bids.has(bid) }
   claim every ask in group { ask.at < bids.size and result.has(bids[ask.at]) }
 
-  group.sorted_by(ask => ask.bidder).map(ask => bids[ask.at])
+  claim if could_strike_a_deal(group) and are_their_bids(group, bids) { can_be_met(result) }
+
+  by_name = group.sorted_by(ask => ask.bidder)
+  chosen = by_name.map(ask => bids[ask.at])
+  prove if are_their_bids(group, bids) {
+    chosen.sum(bid => bid.package.min_share) == asked(group)
+  } by {
+    prove every ask in by_name { ask.at < bids.size and bids[ask.at].package == ask.package }
+    prove chosen.sum(bid => bid.package.min_share) == asked(by_name)
+  }
+
+  chosen
 }
 
 // Returns the largest group that each bidder could share with the newcomer, or an empty one.
@@ -267,6 +290,7 @@ fn note_groups(
   total_catch: Tonnes,
 ) {
   proved require is_ascending(asks) and asks.all_distinct(ask => ask.bidder)
+  proved require all_overlap(asks) and every ask in asks { ask.package.allows_catch(total_catch) }
   claim has_grown(largest, old largest)
   claim every partner, group in largest {
     group == (old largest)[partner] or is_pairing(group, asks, newcomer, partner)
@@ -307,6 +331,12 @@ fn note_groups(
     var group = copy asks[..kept]
     group.push(own)
     if not is_among_lowest { group.push(partner) }
+    prove kept <= at or is_among_lowest
+    prove asked(asks[..kept]) + (if is_among_lowest { 0 } else { partner.package.min_share })
+      <= spare
+    prove asked(group) <= total_catch
+    prove group.all_distinct(ask => ask.bidder)
+    prove every ask in group { (old asks).has(ask) }
     prove is_pairing(group, old asks, newcomer, partner.bidder)
     largest[partner.bidder] = group
   }

@@ -29,6 +29,17 @@ spec fn are_asks_of(asks: [Ask], bids: [Bid], names: [Name]) -> Bool {
     }
 }
 
+// True if each ask has its bid's package, and no name has two numbers.
+spec fn are_their_bids(asks: [Ask], bids: [Bid]) -> Bool {
+  opaque
+  (every ask in asks { ask.at < bids.size and ask.package == bids[ask.at].package })
+    and every ask in asks {
+      every other in asks {
+        if bids[ask.at].name == bids[other.at].name { ask.bidder == other.bidder }
+      }
+    }
+}
+
 spec fn is_ascending(asks: [Ask]) -> Bool {
   every later in 0..asks.size {
     every earlier in 0..later {
@@ -89,8 +100,23 @@ spec fn has_ask_of(group: [Ask], bidder: Int) -> Bool {
   any ask in group { ask.bidder == bidder }
 }
 
+spec fn all_overlap(asks: [Ask]) -> Bool {
+  every ask in asks {
+    every other in asks { overlaps(ask.package, other.package) }
+  }
+}
+
+spec fn could_strike_a_deal(group: [Ask]) -> Bool {
+  opaque
+  group.all_distinct(ask => ask.bidder)
+    and all_overlap(group)
+    and every ask in group { asked(group) <= ask.package.max_catch }
+}
+
+// True if this is a group of some of the asks that could agree, with both of these bidders in it.
 spec fn is_pairing(group: [Ask], asks: [Ask], newcomer: Size, partner: Int) -> Bool {
-  has_ask_of(group, newcomer)
+  could_strike_a_deal(group)
+    and has_ask_of(group, newcomer)
     and has_ask_of(group, partner)
     and every ask in group { asks.has(ask) }
 }
@@ -146,6 +172,11 @@ spec fn is_placed(
 }
 
 // ## Lemmas
+
+proof fn some_are_their_bids(group: [Ask], asks: [Ask], bids: [Bid]) {
+  require are_their_bids(asks, bids) and every ask in group { asks.has(ask) }
+  claim are_their_bids(group, bids)
+}
 
 // No bidders ask for less than the same number of the lowest do.
 proof fn the_lowest_ask_least(parts: [Part], asks: [Ask]) {

@@ -41,6 +41,12 @@ internal spec fn lies_within(total_catch: Int, season: Int, share: Int, package:
     and package.min_share <= share
 }
 
+// True if they have a catch and a season in common.
+internal spec fn overlaps(one: Package, other: Package) -> Bool {
+  max(one.min_catch, other.min_catch) <= min(one.max_catch, other.max_catch)
+    and max(one.min_season, other.min_season) <= min(one.max_season, other.max_season)
+}
+
 internal fn Package.allows_catch(self, total_catch: Tonnes) -> Bool {
   @min_catch <= total_catch <= @max_catch
 }

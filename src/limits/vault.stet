@@ -4,7 +4,7 @@ import server/store
 import ../policy { Policy, Quorum }
 import ../refusal { Refusal }
 import ../terms { Name, Share, Terms }
-import ./drafts { Bid }
+import ./drafts { Bid, can_be_met }
 import ./groups
 import ./packages { lies_within, Package, Packages }
 
@@ -176,10 +176,14 @@ fn Vault.all_bids(self) -> List<Bid> {
 }
 
 fn Vault.draw_up(self, group: [Bid]) -> Terms {
-  proved require every bid in group { @has_bid(bid) }
+  proved require can_be_met(group) and every bid in group { @has_bid(bid) }
   claim is_for(result, group) and every share in result.shares { @covers(result, share) }
 
-  drafts.draw_up(group) else panic("the search only finds groups that overlap")
+  text = drafts.draw_up(group)
+
+  // A panic would give the revision back, and so be a free answer.
+  prove text is not none
+  text else panic("the search only finds groups that overlap")
 }
 
 fn Vault.admits_share(self, terms: Terms, share: Share) -> Bool {
