@@ -12,6 +12,7 @@ import ./protocol { Request }
 import ./refusal { Refusal }
 import ./state { database }
 import ./terms { Name }
+import ./venue { Venue }
 
 const max_line_size = 4_096
 
@@ -24,6 +25,15 @@ pub const options: listener.Options = listener.Options {
 pub data Setup { identity: tls.Identity?, tokens: config.Tokens, policy: Policy }
 
 pub fn handle_connection(edit connection: listener.Connection, setup: Setup) {
+  // **Sign-in.** Every request is made, and all news is read, in the name that signed in.
+  claim before carry_out(policy, sender, _) {
+    last sign_in returned session and session.name == sender and policy == setup.policy
+  }
+
+  claim before Venue.notice(_, reader, _) {
+    last sign_in returned session and session.name == reader
+  }
+
   if setup.identity is some(identity) {
     connection.start_tls(socket => Tls.accept(socket, identity, [], none) is :secured)
   }
@@ -90,13 +100,16 @@ fn respond(policy: Policy, name: Name, line: [u8]) -> Reply {
 }
 
 fn carry_out(policy: Policy, name: Name, request: Request) -> Reply {
+  claim before commands.answer(_, used, sender, _) { sender == name and used == policy }
+
   match request {
     :query(query) => Reply { text: commands.answer(database.state(), policy, name, query) }
     :command(command) => Reply {
-      text: database.change(
-        rules.no_caller(),
-        (state, _) => commands.run(edit state, policy, name, command),
-      ),
+      text: database.change(rules.no_caller(), (state, _) => {
+        claim before commands.run(_, used, sender, _) { sender == name and used == policy }
+
+        commands.run(edit state, policy, name, command)
+      }),
     }
     :quit => Reply { text: "ok", is_last: true }
   }
