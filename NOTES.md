@@ -1,6 +1,12 @@
 # Notes
 
 ## Open questions about the spec
+- **May the choice of groups hint at another room?** Today it can, which falls short of rule 4. Each
+  partner is placed only in its largest group with the sender. Suppose that A knows that it could
+  deal with B and the sender, and is invited to a room with the sender but to none with B. It can
+  infer that B was placed in a room without it, though not with whom or on what terms. Opening a
+  room for every possible group would stop that, but 64 delegations can form over 10^18 groups.
+  src/commands.tests has an example.
 - **How large is "large enough"?** The mediator says, with `--quorum`.
 - **What is a revision?** Both a change to one's packages and a counter-proposal in a room, since
   either tells its sender something about the others' limits. They come out of one allowance, which
@@ -24,7 +30,8 @@
 
 ## Other rules
 - A submission puts each possible partner in the largest group that it could share with the sender.
-  That may open several rooms, but not one for every possible group.
+  That may open several rooms, but not one for every possible group. Among groups of one size, it
+  prefers the highest catch, then the shortest season, then the lowest minimum shares.
 - A group gets no new room while all of its members are in one open room. A larger group does, and
   the smaller group's room stays open.
 - The first submission counts as a revision. Sending the same packages again, in the same order, is

@@ -213,3 +213,20 @@ test "a delegation that can deal with nobody has no say in the text" {
   relay.submit("b", "catch 10-20 season 1 share 5")
   expect relay.news("b") == ["room 1 invited draft 1 catch 20 season 1 shares a=15 b=5"]
 }
+
+// This is the first open question in NOTES.md. If a knew that a, b and n could deal, the missing
+// invitation would tell it that b has found other partners.
+test "a partner that's placed in a larger group isn't also offered a smaller one" {
+  var relay = Relay {}
+  relay.submit("a", "catch 100 season 1 share 5")
+  relay.submit("b", "catch 100 season 1-2 share 55")
+  relay.submit("c", "catch 100 season 1 share 45")
+  has_other_partners = each(false, true)
+  if has_other_partners {
+    for name in ["e", "f"] { relay.submit(name, "catch 100 season 2 share 10") }
+  }
+
+  relay.submit("n", "catch 100 season 1-2 share 10")
+  rooms_with_b = relay.news("a").map(line => line.contains(" b="))
+  expect rooms_with_b.sorted() == if has_other_partners { [false] } else { [false, true] }
+}
