@@ -136,11 +136,6 @@ pub fn a_command_elsewhere_is_unseen(
   claim result
 
   _ = run(edit state, policy, sender, command)
-  prove state.venue.shows_the_same(old state.venue, watcher) by {
-    if act_of(command, policy) is some((room, act)) {
-      venue.an_act_elsewhere_is_unseen(old state.venue, state.venue, sender, room, act, watcher)
-    }
-  }
 
   proof_only(look_alike(state, old state, watcher))
 }

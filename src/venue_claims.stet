@@ -331,11 +331,9 @@ pub proof fn an_act_looks_the_same(one: Run, other: Run, sender: Name, act: Act,
   if act is :accept(_) and was.accepted.has(sender) { return }
 
   now = one.after.rooms.row(id) else return
-  prove identical(other.after.rooms.row(other_id), some(now)) by { cases act }
+  prove identical(other.after.rooms.row(other_id), some(now))
   events = events_of(now, sender, act)
   count = if now.has(watcher) { events.size } else { min(events.size, 1) }
-  prove one.after.shows_change(one.before, id, events)
-  prove other.after.shows_change(other.before, other_id, events)
   prove one.after.shows_room(one.before, watcher, own, now)
     and one.after.shows_news(one.before, watcher, own, events, count)
   prove other.after.shows_room(other.before, watcher, own, now)

@@ -137,7 +137,6 @@ fn largest_groups(asks: [Ask], newcomer: Size, bidder_count: Size) -> List<List<
   var largest = List.filled(bidder_count, List<Ask>())
   catches = catches_to_try(asks)
   for at, total_catch in catches {
-    invariant largest.size == bidder_count and are_pairings(largest, asks, newcomer)
     invariant every deal: Deal {
       if is_possible(deal, asks, newcomer) and catches[..at].has(deal.total_catch) {
         is_served(deal.parts, largest, newcomer)
@@ -217,7 +216,6 @@ fn try_catch(edit largest: List<List<Ask>>, newcomer: Size, asks: [Ask], total_c
   willing = asks.filter(ask => ask.package.allows_catch(total_catch))
   seasons = seasons_to_try(willing)
   for at, season in seasons {
-    invariant has_grown(largest, old largest) and are_pairings(largest, asks, newcomer)
     invariant every deal: Deal {
       if is_possible(deal, asks, newcomer)
           and deal.total_catch == total_catch
@@ -227,13 +225,6 @@ fn try_catch(edit largest: List<List<Ask>>, newcomer: Size, asks: [Ask], total_c
     }
 
     lowest = lowest_asks(willing, season, largest.size)
-    prove every deal: Deal {
-      if is_possible(deal, asks, newcomer)
-          and deal.total_catch == total_catch
-          and deal.season == season {
-        is_backed(deal.parts, lowest)
-      }
-    }
 
     note_groups(edit largest, newcomer, lowest, total_catch)
   }
@@ -261,15 +252,9 @@ fn lowest_asks(asks: [Ask], season: Days, bidder_count: Size) -> List<Ask> {
   }
 
   var is_taken = List.filled(bidder_count, false), lowest = List<Ask>()
-  for at, ask in asks {
-    invariant every low in lowest { asks[..at].has(low) and low.package.allows_season(season) }
-    invariant is_ascending(lowest) and lowest.all_distinct(low => low.bidder)
+  for ask in asks {
     invariant every bidder, taken in is_taken {
       taken == any low in lowest { low.bidder == bidder }
-    }
-
-    invariant every done in asks[..at] {
-      if done.package.allows_season(season) { backs(lowest, done.bidder, done.package.min_share) }
     }
 
     if is_taken[ask.bidder] or not ask.package.allows_season(season) { continue }

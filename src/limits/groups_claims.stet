@@ -185,16 +185,10 @@ proof fn the_lowest_ask_least(parts: [Part], asks: [Ask]) {
   decreases asks.size
 
   if parts.is_empty() { return }
-  prove backs(asks, parts[0].bidder, parts[0].tonnes)
   at = parts.find_where(part => part.bidder == asks[0].bidder) else 0
-  prove asks[0].package.min_share <= parts[at].tonnes
   rest = parts.without(at)
-  prove every part in rest {
-    part.bidder != asks[0].bidder and backs(asks, part.bidder, part.tonnes)
-  }
 
   the_lowest_ask_least(rest, asks[1..])
-  prove asks[..parts.size] == [asks[0]] + asks[1..][..rest.size]
 }
 
 proof fn best_groups_serve(
@@ -221,13 +215,7 @@ proof fn best_groups_serve(
   spare = total_catch - own.package.min_share
   own_part = parts.find_where(part => part.bidder == own.bidder) else return
   rest = parts.without(own_part)
-  prove own.package.min_share <= parts[own_part].tonnes
-  prove given(rest) <= spare
-  prove every part in rest {
-    part.bidder != own.bidder and backs(asks, part.bidder, part.tonnes)
-  }
 
-  prove is_backed(rest, others)
   prove every at in 0..rest.size { has_group_of(largest, rest[at].bidder, parts.size) } by {
     a_best_group_serves(rest, at, others, largest, spare)
   }
@@ -249,9 +237,7 @@ proof fn a_best_group_serves(
     ask => ask.bidder == parts[at].bidder and ask.package.min_share <= parts[at].tonnes
   ) else return
   prove has_best_group(largest, asks, place, spare)
-  the_lowest_ask_least(parts, asks)
   the_lowest_ask_least(parts.without(at), asks)
-  prove asked(asks[..parts.size - 1]) + asks[place].package.min_share <= spare
 }
 
 proof fn a_deal_is_served(

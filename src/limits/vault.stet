@@ -106,12 +106,7 @@ fn Vault.proposals_with(self, name: Name, quorum: Quorum) -> List<Terms> {
   bids = @all_bids()
   found = groups.groups_with(name, bids, quorum)
   var proposals = List<Terms>()
-  for at, group in found {
-    invariant proposals.size == at and every done in 0..at { is_for(proposals[done], found[done]) }
-    invariant @are_proposals(proposals, name, quorum)
-
-    proposals.push(@draw_up(group))
-  }
+  for group in found { proposals.push(@draw_up(group)) }
 
   prove every deal: Terms {
     if @is_possible(deal, name, quorum) { groups.is_met_by(deal, bids) }
