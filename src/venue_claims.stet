@@ -292,21 +292,6 @@ spec fn events_of(now: Room, sender: Name, act: Act) -> [Event] {
   }
 }
 
-pub proof fn an_act_elsewhere_is_unseen(
-  before: Venue,
-  after: Venue,
-  sender: Name,
-  number: Int,
-  act: Act,
-  watcher: Name,
-) {
-  claim if before.is_valid()
-      and after.shows_act(before, sender, number, act)
-      and before.shared_number(sender, number, watcher) is none {
-    after.shows_the_same(before, watcher)
-  }
-}
-
 // One venue's state before and after an act, and its sender's number for the room.
 pub spec data Run { before: Venue, after: Venue, number: Int }
 

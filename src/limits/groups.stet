@@ -24,11 +24,7 @@ internal fn groups_with(newcomer: Name, bids: [Bid], quorum: Size) -> List<List<
   }
 
   claim if quorum > 0 {
-    every group in result { has_bidder(group, newcomer) }
-  }
-
-  claim if quorum > 0 {
-    every group in result { can_be_met(group) }
+    every group in result { has_bidder(group, newcomer) and can_be_met(group) }
   }
 
   // **Search.** Whoever could be in a quorum with the newcomer is in one of the groups, and it's as
@@ -50,45 +46,10 @@ internal fn groups_with(newcomer: Name, bids: [Bid], quorum: Size) -> List<List<
   own_number = names.find(newcomer) else return []
   asks = asks_of(bids, names)
   largest = largest_groups(asks, own_number, names.size)
-  prove every deal: Terms {
-    if deal.share_of(newcomer) is not none and is_met_by(deal, bids) {
-      every share in deal.shares {
-        share.holder == newcomer
-          or (names.find(share.holder) is some(partner)
-            and largest[partner].size >= deal.shares.size)
-      }
-    }
-  } by {
-    a_deal_is_served(deal, bids, names, asks, own_number, largest)
-  }
-
+  proof every_deal_is_served(bids, names, asks, own_number, largest)
   chosen = choose_groups(largest, quorum)
   groups = chosen.map(group => bids_of(group, bids))
-  prove every at, group in chosen { group.is_empty() or has_bidder(groups[at], newcomer) } by {
-    prove group.is_empty()
-      or (has_ask_of(group, own_number) and every ask in group { asks.has(ask) })
-  }
-
-  prove every group in chosen {
-    group.is_empty() or (could_strike_a_deal(group) and are_their_bids(group, bids))
-  } by {
-    some_are_their_bids(group, asks, bids)
-  }
-
-  prove every partner, best in largest {
-    if best.size >= max(quorum, 1) {
-      any group in groups {
-        group.size >= best.size and has_bidder(group, names[partner])
-      }
-    }
-  } by {
-    prove is_placed(partner, largest, chosen, quorum)
-    if chosen.find_where(group => group.size >= best.size and has_ask_of(group, partner))
-        is some(at) {
-      prove has_bidder(groups[at], names[partner])
-    }
-  }
-
+  proof groups_carry_over(bids, names, asks, own_number, largest, chosen, groups, quorum)
   groups
 }
 
@@ -110,9 +71,7 @@ fn asks_of(bids: [Bid], names: [Name]) -> List<Ask> {
 // Puts them in the order of their names, since any other would show who asked for less than whom.
 fn bids_of(group: [Ask], bids: [Bid]) -> List<Bid> {
   claim result.size == group.size and every bid in result { bids.has(bid) }
-  claim every ask in group { ask.at < bids.size and result.has(bids[ask.at]) }
-
-  claim if could_strike_a_deal(group) and are_their_bids(group, bids) { can_be_met(result) }
+  claim are_bids_for(result, group, bids)
 
   by_name = group.sorted_by(ask => ask.bidder)
   chosen = by_name.map(ask => bids[ask.at])
@@ -158,52 +117,25 @@ fn largest_groups(asks: [Ask], newcomer: Size, bidder_count: Size) -> List<List<
   largest
 }
 
+// Returns the maximum catches, highest first.
 fn catches_to_try(asks: [Ask]) -> List<Tonnes> {
-  claim every wanted: Tonnes {
-    if any ask in asks { ask.package.allows_catch(wanted) } {
-      any each in result { stands_in_for_catch(each, wanted, asks) }
-    }
-  }
+  claim are_enough_catches(result, asks)
 
   catches = Set.of(asks.map(ask => ask.package.max_catch)).keys().sorted().reversed()
-  prove every ask in asks { catches.has(ask.package.max_catch) }
-  prove every wanted: Tonnes {
-    if any ask in asks { ask.package.allows_catch(wanted) } {
-      any each in catches { stands_in_for_catch(each, wanted, asks) }
-    }
-  } by {
-    if asks.filter(ask => ask.package.allows_catch(wanted)).min_by(ask => ask.package.max_catch)
-        is some(tightest) {
-      prove stands_in_for_catch(tightest.package.max_catch, wanted, asks)
-    }
-  }
-
+  proof maximum_catches_suffice(catches, asks)
   catches
 }
 
+// Returns the minimum seasons, shortest first.
 fn seasons_to_try(asks: [Ask]) -> List<Days> {
-  claim every wanted: Days {
-    if any ask in asks { ask.package.allows_season(wanted) } {
-      any each in result { stands_in_for_season(each, wanted, asks) }
-    }
-  }
+  claim are_enough_seasons(result, asks)
 
   seasons = Set.of(asks.map(ask => ask.package.min_season)).keys().sorted()
-  prove every ask in asks { seasons.has(ask.package.min_season) }
-  prove every wanted: Days {
-    if any ask in asks { ask.package.allows_season(wanted) } {
-      any each in seasons { stands_in_for_season(each, wanted, asks) }
-    }
-  } by {
-    if asks.filter(ask => ask.package.allows_season(wanted)).max_by(ask => ask.package.min_season)
-        is some(tightest) {
-      prove stands_in_for_season(tightest.package.min_season, wanted, asks)
-    }
-  }
-
+  proof minimum_seasons_suffice(seasons, asks)
   seasons
 }
 
+// Notes the groups that this catch allows, in any season.
 fn try_catch(edit largest: List<List<Ask>>, newcomer: Size, asks: [Ask], total_catch: Tonnes) {
   proved require is_ascending(asks) and are_pairings(largest, asks, newcomer)
   claim has_grown(largest, old largest) and are_pairings(largest, asks, newcomer)
@@ -225,7 +157,6 @@ fn try_catch(edit largest: List<List<Ask>>, newcomer: Size, asks: [Ask], total_c
     }
 
     lowest = lowest_asks(willing, season, largest.size)
-
     note_groups(edit largest, newcomer, lowest, total_catch)
   }
 

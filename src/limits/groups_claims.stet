@@ -62,6 +62,22 @@ spec fn stands_in_for_season(tried: Days, wanted: Days, asks: [Ask]) -> Bool {
   }
 }
 
+spec fn are_enough_catches(tried: [Tonnes], asks: [Ask]) -> Bool {
+  every wanted: Tonnes {
+    if any ask in asks { ask.package.allows_catch(wanted) } {
+      any each in tried { stands_in_for_catch(each, wanted, asks) }
+    }
+  }
+}
+
+spec fn are_enough_seasons(tried: [Days], asks: [Ask]) -> Bool {
+  every wanted: Days {
+    if any ask in asks { ask.package.allows_season(wanted) } {
+      any each in tried { stands_in_for_season(each, wanted, asks) }
+    }
+  }
+}
+
 // ## Deals
 // These name bidders by their numbers, and may leave some of the catch unshared.
 
@@ -171,7 +187,47 @@ spec fn is_placed(
     or any group in groups { group.size >= own.size and has_ask_of(group, partner) }
 }
 
+spec fn are_bids_for(chosen: [Bid], group: [Ask], bids: [Bid]) -> Bool {
+  chosen.size == group.size
+    and (every ask in group { ask.at < bids.size and chosen.has(bids[ask.at]) })
+    and (not (could_strike_a_deal(group) and are_their_bids(group, bids)) or can_be_met(chosen))
+}
+
 // ## Lemmas
+
+// The lowest maximum that's no less than a catch does as well as that catch.
+proof fn maximum_catches_suffice(catches: [Tonnes], asks: [Ask]) {
+  require every ask in asks { catches.has(ask.package.max_catch) }
+  claim are_enough_catches(catches, asks)
+
+  prove every wanted: Tonnes {
+    if any ask in asks { ask.package.allows_catch(wanted) } {
+      any each in catches { stands_in_for_catch(each, wanted, asks) }
+    }
+  } by {
+    willing = asks.filter(ask => ask.package.allows_catch(wanted))
+    if willing.min_by(ask => ask.package.max_catch) is some(tightest) {
+      prove stands_in_for_catch(tightest.package.max_catch, wanted, asks)
+    }
+  }
+}
+
+// The highest minimum that's no more than a season does as well as that season.
+proof fn minimum_seasons_suffice(seasons: [Days], asks: [Ask]) {
+  require every ask in asks { seasons.has(ask.package.min_season) }
+  claim are_enough_seasons(seasons, asks)
+
+  prove every wanted: Days {
+    if any ask in asks { ask.package.allows_season(wanted) } {
+      any each in seasons { stands_in_for_season(each, wanted, asks) }
+    }
+  } by {
+    willing = asks.filter(ask => ask.package.allows_season(wanted))
+    if willing.max_by(ask => ask.package.min_season) is some(tightest) {
+      prove stands_in_for_season(tightest.package.min_season, wanted, asks)
+    }
+  }
+}
 
 proof fn some_are_their_bids(group: [Ask], asks: [Ask], bids: [Bid]) {
   require are_their_bids(asks, bids) and every ask in group { asks.has(ask) }
@@ -274,4 +330,88 @@ proof fn a_deal_is_served(
   prove given(parts) == terms.total_catch
   deal = Deal { total_catch: terms.total_catch, season: terms.season, parts }
   prove is_possible(deal, asks, newcomer)
+}
+
+proof fn every_deal_is_served(
+  bids: [Bid],
+  names: [Name],
+  asks: [Ask],
+  newcomer: Size,
+  largest: [List<Ask>],
+) {
+  require are_asks_of(asks, bids, names)
+  require newcomer < names.size and names.find(names[newcomer]) == newcomer
+  require every deal: Deal {
+    if is_possible(deal, asks, newcomer) { is_served(deal.parts, largest, newcomer) }
+  }
+
+  claim every deal: Terms {
+    if deal.share_of(names[newcomer]) is not none and is_met_by(deal, bids) {
+      every share in deal.shares {
+        share.holder == names[newcomer]
+          or (names.find(share.holder) is some(partner)
+            and has_group_of(largest, partner, deal.shares.size))
+      }
+    }
+  } by {
+    a_deal_is_served(deal, bids, names, asks, newcomer, largest)
+  }
+}
+
+// What's known of the chosen groups of asks is also true of their bids.
+proof fn groups_carry_over(
+  bids: [Bid],
+  names: [Name],
+  asks: [Ask],
+  newcomer: Size,
+  largest: [List<Ask>],
+  chosen: [List<Ask>],
+  groups: [List<Bid>],
+  quorum: Size,
+) {
+  require are_asks_of(asks, bids, names) and are_their_bids(asks, bids)
+  require newcomer < names.size
+    and largest.size == names.size
+    and are_pairings(largest, asks, newcomer)
+  require every group in chosen { largest.has(group) }
+  require every partner in 0..largest.size { is_placed(partner, largest, chosen, quorum) }
+  require groups.size == chosen.size
+    and every at, group in chosen { are_bids_for(groups[at], group, bids) }
+  claim every group in groups {
+    group.is_empty() or (has_bidder(group, names[newcomer]) and can_be_met(group))
+  }
+
+  claim every partner, best in largest {
+    if best.size >= max(quorum, 1) {
+      any group in groups {
+        group.size >= best.size and has_bidder(group, names[partner])
+      }
+    }
+  }
+
+  prove every at, group in chosen {
+    group.is_empty() or has_bidder(groups[at], names[newcomer])
+  } by {
+    prove group.is_empty() or (has_ask_of(group, newcomer) and every ask in group { asks.has(ask) })
+  }
+
+  prove every group in chosen {
+    group.is_empty() or (could_strike_a_deal(group) and are_their_bids(group, bids))
+  } by {
+    some_are_their_bids(group, asks, bids)
+  }
+
+  prove every partner, best in largest {
+    if best.size >= max(quorum, 1) {
+      any group in groups {
+        group.size >= best.size and has_bidder(group, names[partner])
+      }
+    }
+  } by {
+    prove is_placed(partner, largest, chosen, quorum)
+    if chosen.find_where(group => group.size >= best.size and has_ask_of(group, partner))
+        is some(at) {
+      prove has_bidder(groups[at], names[partner])
+    }
+  }
 }

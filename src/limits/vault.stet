@@ -1,5 +1,7 @@
 // Keeps every delegation's packages. They go in, and never come out again, even for their owner.
 // Whatever lets a delegation test the others' packages costs it a revision.
+part vault_claims
+
 import server/store
 import ../policy { Policy, Quorum }
 import ../refusal { Refusal }
@@ -24,31 +26,9 @@ pub Vault is store.Tables
 
 pub fn Vault.new() -> Vault { Vault {} }
 
-// True if the terms lie within one of the packages that this share's holder has filed.
-pub spec fn Vault.covers(self, terms: Terms, share: Share) -> Bool {
-  @filings.row(share.holder) is some(filing) and any package in filing.packages {
-    lies_within(terms.total_catch, terms.season, share.tonnes, package)
-  }
-}
-
-// True if this delegation's own packages and revisions are the same in both.
-pub spec fn Vault.looks_the_same_to(self, other: Vault, name: Name) -> Bool {
-  identical(@filings.row(name), other.filings.row(name)) and @charges(name) == other.charges(name)
-}
-
-pub spec fn Vault.only_differs_for(self, before: Vault, name: Name) -> Bool {
-  every other: Name { other == name or @looks_the_same_to(before, other) }
-}
-
 pub fn Vault.bidders(self) -> List<Name> { @filings.all().keys() }
 
 pub fn Vault.package_count(self, name: Name) -> Size { @filings.get(name)?.packages.size else 0 }
-
-pub spec fn Vault.has_filed(self, name: Name, packages: Packages) -> Bool {
-  @filings.row(name) is some(filing) and filing.packages == packages
-}
-
-pub spec fn Vault.charges(self, name: Name) -> Int { @revisions.count_in(:under(name)) }
 
 pub fn Vault.revisions_used(self, name: Name) -> Int {
   claim result == @charges(name)
@@ -113,44 +93,6 @@ fn Vault.proposals_with(self, name: Name, quorum: Quorum) -> List<Terms> {
   }
 
   proposals
-}
-
-// True if this is a deal for a quorum with this delegation in it, which all of them could accept.
-pub spec fn Vault.is_possible(self, deal: Terms, name: Name, quorum: Int) -> Bool {
-  deal.shares.size >= quorum
-    and deal.has_party(name)
-    and every share in deal.shares { @covers(deal, share) }
-}
-
-pub spec fn Vault.are_proposals(self, proposals: [Terms], name: Name, quorum: Int) -> Bool {
-  every terms in proposals { @is_possible(terms, name, quorum) }
-}
-
-// True if each partner in any possible deal is party to a proposal that's at least as large.
-pub spec fn Vault.leave_nobody_out(self, proposals: [Terms], name: Name, quorum: Int) -> Bool {
-  every deal: Terms {
-    if @is_possible(deal, name, quorum) {
-      every share in deal.shares {
-        share.holder == name or any terms in proposals {
-          terms.shares.size >= deal.shares.size and terms.has_party(share.holder)
-        }
-      }
-    }
-  }
-}
-
-spec fn is_for(terms: Terms, group: [Bid]) -> Bool {
-  terms.shares.size == group.size and every bid in group { terms.has_party(bid.name) }
-}
-
-spec fn Vault.has_bid(self, bid: Bid) -> Bool {
-  @filings.row(bid.name) is some(filing) and filing.packages.has(bid.package)
-}
-
-spec fn has_bids_of(bids: [Bid], name: Name, packages: [Package]) -> Bool {
-  every package in packages {
-    any bid in bids { bid.name == name and bid.package == package }
-  }
 }
 
 fn Vault.all_bids(self) -> List<Bid> {
@@ -233,19 +175,6 @@ pub fn Vault.test_amendment(edit self, proposer: Name, terms: Terms, allowance: 
 // Returns whether `rule` holds of each delegation whose packages have changed or gone.
 pub fn Vault.all_revisers(self, before: Vault, rule: fn(Name) -> Bool) -> Bool {
   @filings.all_changes(before.filings, (name, _, _) => rule(name))
-}
-
-// The same as `are_submissions_paid_for`, for claims.
-pub spec fn Vault.keeps_charges(self, before: Vault) -> Bool {
-  keeps_rows = every key: (Name, Int) {
-    before.revisions.row(key) is none or @revisions.row(key) == before.revisions.row(key)
-  }
-
-  keeps_rows and every name: Name {
-    @filings.row(name) is none
-      or identical(@filings.row(name), before.filings.row(name))
-      or @charges(name) > before.charges(name)
-  }
 }
 
 pub fn Vault.are_submissions_paid_for(self, before: Vault) -> Bool {

@@ -1,0 +1,78 @@
+// The terms in which claims describe the vault. None of this runs.
+part of vault
+
+// True if the terms lie within one of the packages that this share's holder has filed.
+pub spec fn Vault.covers(self, terms: Terms, share: Share) -> Bool {
+  @filings.row(share.holder) is some(filing) and any package in filing.packages {
+    lies_within(terms.total_catch, terms.season, share.tonnes, package)
+  }
+}
+
+// True if this delegation's own packages and revisions are the same in both.
+pub spec fn Vault.looks_the_same_to(self, other: Vault, name: Name) -> Bool {
+  identical(@filings.row(name), other.filings.row(name)) and @charges(name) == other.charges(name)
+}
+
+pub spec fn Vault.only_differs_for(self, before: Vault, name: Name) -> Bool {
+  every other: Name { other == name or @looks_the_same_to(before, other) }
+}
+
+pub spec fn Vault.has_filed(self, name: Name, packages: Packages) -> Bool {
+  @filings.row(name) is some(filing) and filing.packages == packages
+}
+
+// How many revisions the delegation has used.
+pub spec fn Vault.charges(self, name: Name) -> Int { @revisions.count_in(:under(name)) }
+
+// True if no revision was given back, and whoever has new packages has paid for them.
+pub spec fn Vault.keeps_charges(self, before: Vault) -> Bool {
+  keeps_rows = every key: (Name, Int) {
+    before.revisions.row(key) is none or @revisions.row(key) == before.revisions.row(key)
+  }
+
+  keeps_rows and every name: Name {
+    @filings.row(name) is none
+      or identical(@filings.row(name), before.filings.row(name))
+      or @charges(name) > before.charges(name)
+  }
+}
+
+// ## The search
+
+// True if this is a deal for a quorum with this delegation in it, which all of them could accept.
+pub spec fn Vault.is_possible(self, deal: Terms, name: Name, quorum: Int) -> Bool {
+  deal.shares.size >= quorum
+    and deal.has_party(name)
+    and every share in deal.shares { @covers(deal, share) }
+}
+
+pub spec fn Vault.are_proposals(self, proposals: [Terms], name: Name, quorum: Int) -> Bool {
+  every terms in proposals { @is_possible(terms, name, quorum) }
+}
+
+// True if each partner in any possible deal is party to a proposal that's at least as large.
+pub spec fn Vault.leave_nobody_out(self, proposals: [Terms], name: Name, quorum: Int) -> Bool {
+  every deal: Terms {
+    if @is_possible(deal, name, quorum) {
+      every share in deal.shares {
+        share.holder == name or any terms in proposals {
+          terms.shares.size >= deal.shares.size and terms.has_party(share.holder)
+        }
+      }
+    }
+  }
+}
+
+spec fn is_for(terms: Terms, group: [Bid]) -> Bool {
+  terms.shares.size == group.size and every bid in group { terms.has_party(bid.name) }
+}
+
+spec fn Vault.has_bid(self, bid: Bid) -> Bool {
+  @filings.row(bid.name) is some(filing) and filing.packages.has(bid.package)
+}
+
+spec fn has_bids_of(bids: [Bid], name: Name, packages: [Package]) -> Bool {
+  every package in packages {
+    any bid in bids { bid.name == name and bid.package == package }
+  }
+}
