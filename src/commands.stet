@@ -4,6 +4,7 @@ import ./limits/packages { Packages }
 import ./limits/vault { Vault }
 import ./policy { Policy }
 import ./protocol { Command, Query }
+import ./refusal { Refusal }
 import ./state { State }
 import ./terms { Name, Terms }
 import ./venue { Act }
@@ -123,12 +124,22 @@ fn revisions_left(state: State, policy: Policy, name: Name) -> Int {
 }
 
 fn submit(edit state: State, policy: Policy, name: Name, own: Packages) -> Text {
-  claim if succeeds and not old state.vault.has_filed(name, own) {
-    state.seats_partners_of(name, policy.quorum)
+  claim if old state.vault.has_filed(name, own) {
+    succeeds and identical(state, old state)
+  } else if old state.vault.charges(name) < policy.revisions {
+    succeeds
+      and state.vault.has_filed(name, own)
+      and state.vault.charges(name) == old state.vault.charges(name) + 1
+  } else {
+    fails Refusal.no_revisions and identical(state, old state)
   }
 
-  claim if old state.vault.charges(name) < policy.revisions {
-    succeeds and state.vault.has_filed(name, own)
+  claim if succeeds {
+    result == receipt(remaining(policy.revisions, state.vault.charges(name)))
+  }
+
+  claim if succeeds and not old state.vault.has_filed(name, own) {
+    state.seats_partners_of(name, policy.quorum)
   }
 
   claim if old state.venue.is_valid() {
@@ -161,8 +172,10 @@ fn submit(edit state: State, policy: Policy, name: Name, own: Packages) -> Text 
     }
   }
 
-  "ok revisions {revisions_left(state, policy, name)}"
+  receipt(revisions_left(state, policy, name))
 }
+
+fn receipt(revisions: Int) -> Text { "ok revisions {revisions}" }
 
 // An amendment that's declined isn't a failure, since that would give its revision back. Its
 // proposer isn't told whose limit it broke, and the others aren't told at all.

@@ -82,9 +82,28 @@ pub fn own_command_ends_the_same(
   proof_only(first == second and look_alike(one, other, watcher))
 }
 
-// So does another member's command in the watcher's room, whatever that member's numbers for the
-// room are. It has to be carried out in both, since its sender may have used up an allowance in
-// one.
+// Its submission or withdrawal gets the same reply or refusal too. So all that a search can tell it
+// is in the invitations.
+pub fn own_filing_is_answered_the_same(
+  edit one: State,
+  edit other: State,
+  policy: Policy,
+  watcher: Name,
+  command: Command,
+) -> Bool fails nothing {
+  proved require look_alike(one, other, watcher) and act_of(command, policy) is none
+  claim result
+
+  first = run(edit one, policy, watcher, command)
+  second = run(edit other, policy, watcher, command)
+  prove one.vault.charges(watcher) == other.vault.charges(watcher) by { cases command }
+  prove first == second by { cases command }
+  first == second
+}
+
+// Another member's command in the watcher's room leaves them looking alike, whatever that member's
+// numbers for the room are. It has to be carried out in both, since its sender may have used up an
+// allowance in one.
 pub fn a_partners_command_looks_the_same(
   edit one: State,
   edit other: State,
@@ -136,7 +155,6 @@ pub fn a_command_elsewhere_is_unseen(
   claim result
 
   _ = run(edit state, policy, sender, command)
-
   proof_only(look_alike(state, old state, watcher))
 }
 

@@ -56,7 +56,12 @@ pub fn Vault.submit(edit self, name: Name, packages: Packages, policy: Policy) -
   }
 
   claim Vault.proposals_with.calls.size <= 1
-  claim if used < policy.revisions { succeeds }
+  claim if used < policy.revisions or old @has_filed(name, packages) {
+    succeeds
+  } else {
+    fails Refusal.no_revisions
+  }
+
   claim if succeeds {
     @has_filed(name, packages) and (result is none) == old @has_filed(name, packages)
   }
