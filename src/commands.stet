@@ -65,6 +65,14 @@ pub fn run(edit state: State, policy: Policy, name: Name, command: Command) -> T
       }
   }
 
+  claim if act_of(command, policy) is some((_, act)) {
+    if succeeds and act is :amend(_) {
+      state.vault.has_charged(old state.vault, name)
+    } else {
+      identical(state.vault, old state.vault)
+    }
+  }
+
   // Any other only shows in its sender's open rooms, and in invitations.
   claim if old state.venue.is_valid() and act_of(command, policy) is none {
     state.venue.is_valid()
@@ -123,6 +131,11 @@ fn revisions_left(state: State, policy: Policy, name: Name) -> Int {
   remaining(policy.revisions, state.vault.revisions_used(name))
 }
 
+// The reply to a submission or an amendment.
+fn receipt(is_ok: Bool, revisions: Int) -> Text {
+  "{if is_ok { "ok" } else { "declined" }} revisions {revisions}"
+}
+
 fn submit(edit state: State, policy: Policy, name: Name, own: Packages) -> Text {
   claim if old state.vault.has_filed(name, own) {
     succeeds and identical(state, old state)
@@ -135,7 +148,7 @@ fn submit(edit state: State, policy: Policy, name: Name, own: Packages) -> Text 
   }
 
   claim if succeeds {
-    result == receipt(remaining(policy.revisions, state.vault.charges(name)))
+    result == receipt(true, remaining(policy.revisions, state.vault.charges(name)))
   }
 
   claim if succeeds and not old state.vault.has_filed(name, own) {
@@ -172,10 +185,8 @@ fn submit(edit state: State, policy: Policy, name: Name, own: Packages) -> Text 
     }
   }
 
-  receipt(revisions_left(state, policy, name))
+  receipt(true, revisions_left(state, policy, name))
 }
-
-fn receipt(revisions: Int) -> Text { "ok revisions {revisions}" }
 
 // An amendment that's declined isn't a failure, since that would give its revision back. Its
 // proposer isn't told whose limit it broke, and the others aren't told at all.
@@ -190,9 +201,20 @@ fn amend(
   claim if succeeds { state.keeps_rules(old state) }
   claim if old state.venue.has_quorums(policy.quorum) { state.venue.has_quorums(policy.quorum) }
   claim state.vault.only_differs_for(old state.vault, name)
+  claim if succeeds {
+    state.vault.has_charged(old state.vault, name)
+  } else {
+    identical(state.vault, old state.vault)
+  }
+
+  claim if succeeds {
+    left = remaining(policy.revisions, state.vault.charges(name))
+    result == receipt(is_acceptable(old state, :amend(terms)), left)
+  }
+
   claim if old state.venue.is_valid() { state.venue.is_valid() }
   claim if old state.venue.is_valid() {
-    if succeeds and every share in terms.shares { old state.vault.covers(terms, share) } {
+    if succeeds and is_acceptable(old state, :amend(terms)) {
       state.venue.shows_act(old state.venue, name, room, :amend(terms))
     } else {
       identical(state.venue, old state.venue)
@@ -202,5 +224,5 @@ fn amend(
   state.venue.room(name, room).check_amendment(draft, terms)
   suits_all = state.vault.test_amendment(name, terms, policy.revisions)
   if suits_all { state.venue.amend(name, room, draft, terms) }
-  "{if suits_all { "ok" } else { "declined" }} revisions {revisions_left(state, policy, name)}"
+  receipt(suits_all, revisions_left(state, policy, name))
 }

@@ -24,6 +24,11 @@ pub spec fn Vault.has_filed(self, name: Name, packages: Packages) -> Bool {
 // How many revisions the delegation has used.
 pub spec fn Vault.charges(self, name: Name) -> Int { @revisions.count_in(:under(name)) }
 
+// True if the delegation has paid one revision, and kept its packages.
+pub spec fn Vault.has_charged(self, before: Vault, name: Name) -> Bool {
+  @charges(name) == before.charges(name) + 1 and identical(@filings, before.filings)
+}
+
 // True if no revision was given back, and whoever has new packages has paid for them.
 pub spec fn Vault.keeps_charges(self, before: Vault) -> Bool {
   keeps_rows = every key: (Name, Int) {
