@@ -80,27 +80,56 @@ each revision narrows down the others' limits a little, and allies can pool what
 deals that fit, and isn't a midpoint or an even split. The relay doesn't disguise how long it takes
 to reply, which depends on its load.
 
+Who is invited says something too. A partner is only placed in its largest group with the sender, so
+a delegation that expected an invitation with that partner, and gets none, can infer that it's in
+another room. That's an open question in NOTES.md.
+
 ## How sure it is
-**Proved**
-- A text's shares add up exactly to its catch, and no party has two.
-- Each text that's drawn up for an invitation is for at least a quorum, and lies within a package of
-  each of its parties.
-- The test of an amendment passes exactly if it lies within a package of each party.
-- A leaver's departure keeps the catch and the season, and lowers nobody's share.
-- A delegation's packages are only replaced, and an amendment is only tested, at the cost of one
-  revision from within the allowance. No command gives a revision back.
-- A room is agreed only if every party has accepted. An acceptance only counts for the draft that it
-  names, and a new draft starts with none. No command changes an agreed or closed room.
+**Proved**, for requests that don't panic, and taking the store's word for its tables:
+- *Texts.* A text's shares add up exactly to its catch, and no party has two. Every room has at least
+  a quorum. An open room's text lies within a current package of each party, and so does an agreed
+  one at the moment that it's agreed. An amendment passes exactly if it does too.
+- *Invitations.* New packages are taken while the allowance lasts. Right afterward, anyone who could
+  strike a deal in a quorum with their sender is in an open room with it, which has at least as many
+  members as that deal has parties. Every text that the search proposes includes the sender.
+- *Departures.* A room closes exactly if fewer than a quorum would remain. Otherwise the others all
+  stay, with the same catch and season, and no less of a share.
+- *Agreement.* A room is agreed exactly when every party has accepted. An acceptance only counts for
+  its sender and for the draft that it names, and a new draft starts with none. No command changes an
+  agreed or closed room.
+- *Revisions.* A command makes at most one search or one test of an amendment. If it does, it's
+  charged to the sender from within the allowance, and can't then be refused. Packages are only
+  replaced at that cost, and no command gives a revision back.
+- *Replies.* The reply or refusal to a request depends only on its sender's own packages, allowances
+  and rooms. The one exception is whether an amendment suits everyone, which is paid for.
+- *News.* It goes to each member of a room and to nobody else, under the reader's own numbers. What a
+  member sees of a message, an acceptance, an amendment, a `leave` or an invitation to a given text
+  doesn't depend on any room that it isn't in. A submission or a withdrawal only shows to those who
+  share an open room with its sender, or who get invited.
+- *Sign-in.* Requests are made, and news is read, in the name that signed in.
 
-**Enforced by the compiler:** code outside src/limits/ can't read a package's numbers.
+src/secrecy.stet has the proofs about what a delegation can learn. Each covers one request, in two
+states that look alike to that delegation. They don't cover which groups and numbers the search
+chooses, the order of the news when one request touches several rooms, timing, or the fact that a
+partner can use up its allowances in another room.
 
-**Checked on every change, before anything is saved or sent:** each open room's text lies within a
-current package of each party, and news goes only to a room's members.
+**Enforced by the compiler:** code outside src/limits/ can't read a package's numbers. Only a
+submission can start a search. Only an amendment, and the checks below, can test a text against the
+saved packages.
+
+**Also checked on every change, before anything is saved or sent:** that texts fit the packages, news
+goes only to members, ended rooms don't change and submissions are paid for. The proofs start from an
+empty store, so these checks are what covers data that an earlier version saved.
 
 **Only tested**
-- That the search misses nobody who could be in a quorum, by comparing it with trying every group.
-- That a delegation hears exactly the same whatever happens in rooms to which it wasn't invited.
-- That no limit appears in a reply or the log, and that texts are drawn from all the deals that fit.
-- Reading and writing the lines, that each command is run for its sender with the mediator's
-  settings, sign-in, TLS, races, and recovery from crashes and a failing disk.
+- That over a whole negotiation, each delegation hears exactly the same whether or not other rooms
+  open, and whatever happens in them.
+- That the others hear exactly the same if a delegation's limits differ only where no deal is
+  possible, that no limit is logged, and that texts are drawn from all the deals that fit.
+- That each new room is some partner's largest group and wasn't already in one room, by comparing
+  the invitations with trying every group.
+- That no request panics, which would give its revision back. It's proved that each group that the
+  search finds has a deal to draw up.
+- Reading and writing the lines, the settings, tokens, TLS, races, and recovery from crashes and a
+  failing disk, including that revisions stay spent.
 - The largest conference, of 64 delegations, in which the slowest request took about 0.3 s.
