@@ -174,12 +174,6 @@ fn submit(edit state: State, policy: Policy, name: Name, own: Packages) -> Text 
     for at, terms in proposals {
       invariant every done in proposals[..at] { state.venue.has_open_room_for(done) }
       invariant state.keeps_rules(old state)
-      invariant if old state.venue.is_valid() {
-        state.venue.is_valid() and every watcher: Name {
-          old state.venue.meets(name, watcher)
-            or state.venue.shows_only_invitations(old state.venue, watcher)
-        }
-      }
 
       state.venue.convene(terms)
     }

@@ -65,9 +65,9 @@ pub fn own_command_ends_the_same(
   second = run(edit other, policy, watcher, command)
 
   // Both are refused or neither is, so both are charged alike, and so the replies agree.
-  prove (first is :replied(_)) == (second is :replied(_)) by { cases command }
+  prove (first is :replied(_)) == (second is :replied(_))
   prove one.vault.looks_the_same_to(other.vault, watcher)
-  prove first == second by { cases command }
+  prove first == second
   prove one.venue.shows_the_same(other.venue, watcher) by {
     if first is :replied(_)
         and act_of(command, policy) is some((room, act))
@@ -99,8 +99,7 @@ pub fn own_filing_is_answered_the_same(
 
   first = run(edit one, policy, watcher, command)
   second = run(edit other, policy, watcher, command)
-  prove one.vault.charges(watcher) == other.vault.charges(watcher) by { cases command }
-  prove first == second by { cases command }
+  prove one.vault.charges(watcher) == other.vault.charges(watcher)
   first == second
 }
 

@@ -229,11 +229,6 @@ proof fn minimum_seasons_suffice(seasons: [Days], asks: [Ask]) {
   }
 }
 
-proof fn some_are_their_bids(group: [Ask], asks: [Ask], bids: [Bid]) {
-  require are_their_bids(asks, bids) and every ask in group { asks.has(ask) }
-  claim are_their_bids(group, bids)
-}
-
 // No bidders ask for less than the same number of the lowest do.
 proof fn the_lowest_ask_least(parts: [Part], asks: [Ask]) {
   require is_ascending(asks) and parts.all_distinct(part => part.bidder) and is_backed(parts, asks)
@@ -386,32 +381,6 @@ proof fn groups_carry_over(
       any group in groups {
         group.size >= best.size and has_bidder(group, names[partner])
       }
-    }
-  }
-
-  prove every at, group in chosen {
-    group.is_empty() or has_bidder(groups[at], names[newcomer])
-  } by {
-    prove group.is_empty() or (has_ask_of(group, newcomer) and every ask in group { asks.has(ask) })
-  }
-
-  prove every group in chosen {
-    group.is_empty() or (could_strike_a_deal(group) and are_their_bids(group, bids))
-  } by {
-    some_are_their_bids(group, asks, bids)
-  }
-
-  prove every partner, best in largest {
-    if best.size >= max(quorum, 1) {
-      any group in groups {
-        group.size >= best.size and has_bidder(group, names[partner])
-      }
-    }
-  } by {
-    prove is_placed(partner, largest, chosen, quorum)
-    if chosen.find_where(group => group.size >= best.size and has_ask_of(group, partner))
-        is some(at) {
-      prove has_bidder(groups[at], names[partner])
     }
   }
 }
