@@ -113,9 +113,9 @@ states that look alike to that delegation. They don't cover which groups and num
 chooses, the order of the news when one request touches several rooms, timing, or the fact that a
 partner can use up its allowances in another room.
 
-**Enforced by the compiler:** code outside src/limits/ can't read a package's numbers. Only a
-submission can start a search. Only an amendment, and the checks below, can test a text against the
-saved packages.
+**Enforced by the compiler:** code outside src/limits/ can't read a package's numbers. It can only
+start a search by a submission, and only test a text against the saved packages by an amendment or
+in the checks below.
 
 **Also checked on every change, before anything is saved or sent:** that texts fit the packages, news
 goes only to members, ended rooms don't change and submissions are paid for. The proofs start from an
