@@ -154,6 +154,7 @@ test "whatever fails, an invitation is saved for all or none, and never without 
     sign_in("norway")
     expect send("iceland", "submit catch 100 season 30 share 60") == "ok revisions 2"
     reply = simulate(() => send("norway", "submit catch 100 season 30 share 40"))
+    wait(1m)  // A slow flush may still be under way, and mustn't land between the looks below.
 
     iceland = send("iceland again", "hello {token_of("iceland")}")
     norway = send("norway again", "hello {token_of("norway")}")
@@ -166,6 +167,21 @@ test "whatever fails, an invitation is saved for all or none, and never without 
       expect norway == "ok norway news 1\n{invitation}"
       expect status.starts_with("ok packages 1 revisions 2")
     }
+  })
+}
+
+test "an invitation waits for a slow disk, and reaches both even if its sender has gone" {
+  with_relay(() => {
+    for name in ["iceland", "norway"] { sign_in(name) }
+    expect send("iceland", "submit catch 100 season 30 share 60") == "ok revisions 2"
+    set_disk_fault(:slow(4s))
+    expect send("norway", "submit catch 100 season 30 share 40") == ""
+    close("norway")
+    sign_in("norway", "norway again")
+    expect receive("iceland") == ""
+
+    wait(10s)
+    for connection in ["iceland", "norway again"] { expect receive(connection) == invitation }
   })
 }
 
