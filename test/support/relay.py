@@ -64,8 +64,11 @@ class Relay:
     def connect(self):
         return socket.create_connection(("127.0.0.1", PORT), timeout=60)
 
-    def sign_in(self, name):
+    def dial(self):
         context = ssl.create_default_context(cafile="cert.pem")
-        delegation = Delegation(context.wrap_socket(self.connect(), server_hostname="localhost"))
+        return Delegation(context.wrap_socket(self.connect(), server_hostname="localhost"))
+
+    def sign_in(self, name):
+        delegation = self.dial()
         assert delegation.ask(f"hello {token_of(name)}").startswith(f"ok {name} ")
         return delegation
