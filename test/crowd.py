@@ -1,10 +1,10 @@
 #!/usr/bin/env python3
-"""Checks that no delegation can keep another out by holding connections open."""
+"""Checks that a delegation can dial in as usual, however many connections all the others hold."""
 import resource
 
 from support.relay import Relay, token_of
 
-NAMES = ["faroes", "iceland"]
+NAMES = [f"state-{number}" for number in range(64)]
 
 # The relay inherits this limit, which is a common default, and works out its slots from it.
 resource.setrlimit(resource.RLIMIT_NOFILE, (1024, 1024))
@@ -24,5 +24,6 @@ def hoard_connections(relay, name):
 
 
 with Relay(NAMES, "--quorum", "2") as relay:
-    held = hoard_connections(relay, "faroes")
-    assert hoard_connections(relay, "iceland"), f"{len(held)} connections shut iceland out"
+    hoards = [hoard_connections(relay, name) for name in NAMES]
+    counts = [len(held) for held in hoards]
+    assert min(counts) == max(counts) > 1, f"they got {min(counts)} to {max(counts)} connections"
