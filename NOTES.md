@@ -45,7 +45,8 @@
 - An agreed or closed room takes no more messages, but its last members can still `show` it. An
   agreement stands even if a party later revises or withdraws.
 - Whoever leaves a room that goes on keeps its old news, but can no longer `show` it.
-- A delegation may have several connections. They share its allowances, and each gets all its news.
+- A delegation may have six connections. They share its allowances, and each gets all its news. A
+  seventh is refused. One whose peer has vanished counts until TCP notices, which takes minutes.
 - A restart may raise or lower `--revisions` and `--messages`, and what was used still counts.
 - The relay won't start if a delegation that has packages is missing from `DELEGATIONS`. To remove
   one, give it a new token, and sign in with that to `withdraw`.

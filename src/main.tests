@@ -97,6 +97,25 @@ test "connections that submit at once share one allowance" {
   })
 }
 
+test "a delegation may have six connections, and gets one back however it ends" {
+  with_relay(() => {
+    for line in 0..6 { sign_in("iceland", "line {line}") }
+    seventh = write_bytes("seventh", "hello {token_of("iceland")}\nstatus\n", 1s)
+    expect seventh.bytes() == "error no-connections: close one of your other connections first\n"
+    expect seventh.is_closed()
+    sign_in("norway")
+
+    if each(true, false) {
+      close("line 0")
+    } else {
+      _ = write_bytes("line 0", each("quit\n", "x".repeat(5_000), "half a line"), 1s)
+    }
+
+    wait(2m)
+    sign_in("iceland")
+  })
+}
+
 const invitation = "news 1 room 1 invited draft 1 catch 100 season 30 shares iceland=60 norway=40"
 
 // Signs in Iceland and Norway, and gets them into a room with that invitation.

@@ -5,6 +5,7 @@ pub table Refusal   | code: Str           | advice: Str {
   bad_token         | "bad-token"         | "begin with hello and your token"
   try_later         | "try-later"         | "too many wrong tokens have come from your address"
   no_news           | "no-news"           | "you haven't had that much news"
+  no_connections    | "no-connections"    | "close one of your other connections first"
   bad_syntax        | "bad-syntax"        | "the command's words or numbers are wrong"
   bad_package       | "bad-package"       | "a range runs backward, or the share is more than the catch"
   too_many_packages | "too-many-packages" | "send at most four"

@@ -6,6 +6,7 @@ import server/auth_throttle
 import server/config
 import server/listener
 import server/rules
+import server/slots
 import ./commands
 import ./policy { Policy }
 import ./protocol { Request }
@@ -15,6 +16,10 @@ import ./terms { Name }
 import ./venue { Venue }
 
 const max_line_size = 4_096
+
+// With the usual 1,024 file descriptors, the listener has 448 slots. A full conference can't fill
+// them, so no delegation can keep another out.
+const connections_per_delegation = slots.Limit { name: "connections", max_per_key: 6 }
 
 pub const options: listener.Options = listener.Options {
   request_read_timeout: 60s,
@@ -44,8 +49,10 @@ pub fn handle_connection(edit connection: listener.Connection, setup: Setup) {
     return connection.send("{reason.line()}\n")
   }
 
-  connection.send("ok {name} news {database.state().venue.news_count(name)}\n")
-  converse(edit connection, setup.policy, name, heard)
+  slots.try_run(connections_per_delegation, name, () => {
+    connection.send("ok {name} news {database.state().venue.news_count(name)}\n")
+    converse(edit connection, setup.policy, name, heard)
+  }) else connection.send("{Refusal.no_connections.line()}\n")
 }
 
 // Sends a delegation its news and answers its requests, until the connection ends.
