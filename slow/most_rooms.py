@@ -1,0 +1,52 @@
+#!/usr/bin/env python3
+"""Checks that a delegation can withdraw from some 14,000 rooms at once. It takes about five minutes.
+
+After `stet build`, run it in an empty folder, with PROGRAM set to tmp/main's path and PORT to a free
+port."""
+import pathlib
+import random
+import sys
+import time
+
+sys.path.insert(0, str(pathlib.Path(__file__).resolve().parents[1] / "test"))
+from support.relay import Relay
+
+MODEST, *OTHERS = [f"delegation-{number:021}" for number in range(64)]
+CATCH = 10**12
+REVISIONS = 8
+
+
+def start_relay():
+    return Relay([MODEST, *OTHERS], "--quorum", "2", "--revisions", str(REVISIONS))
+
+
+random.seed(1)
+with start_relay() as relay:
+    # This one asks for nothing, so it's in every room.
+    assert relay.sign_in(MODEST).ask(f"submit catch {CATCH} season 1 share 0").startswith("ok")
+
+    # Half of the others fit, and each sender underbids them all. Shuffling them a little in each
+    # round makes every group a new one.
+    share = CATCH // 32
+    for _ in range(REVISIONS):
+        for first in range(0, len(OTHERS), 9):
+            for name in random.sample(OTHERS[first : first + 9], 9):
+                share -= 1
+                reply = relay.sign_in(name).ask(f"submit catch {CATCH} season 1 share {share}")
+                assert reply.startswith("ok"), reply
+
+    delegation = relay.sign_in(MODEST)
+    assert delegation.ask("status").startswith("ok packages 1")
+    room_count = len(delegation.unread_news)
+    assert room_count > 13_000, room_count
+
+    started = time.monotonic()
+    reply = delegation.ask("withdraw")
+    print(f"withdrawing from {room_count} rooms took {time.monotonic() - started:.1f} s")
+    assert reply == "ok", reply
+    assert delegation.ask("status").startswith("ok packages 0")
+    assert sum(" left " in line for line in delegation.unread_news) == room_count
+
+# A change of that size can be read back, too.
+with start_relay() as relay:
+    assert relay.sign_in(MODEST).ask("status").startswith("ok packages 0")
