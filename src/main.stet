@@ -35,6 +35,11 @@ data Options is cli.Cli {
 
 const bad_setting: u8 = 2  // The exit code, which is also the one for a bad flag.
 
+// A delegation leaves all of its rooms in one change. If that could be refused for its size, it
+// could never withdraw, and could stall the relay for free by trying again. The allowance of
+// revisions limits how many rooms there are.
+const store_options = saved_state.Options { max_change_bytes: system.no_limit }
+
 fn main() {
   system.private_file_modes()  // so that this machine's other users can't read the limits
   options = cli.read<Options>("relay")
@@ -49,7 +54,7 @@ fn main() {
   identity = config.identity_from_settings("NO_TLS", "TLS_CERT", "TLS_KEY")
 
   data: Path = options.data?.path() else "data"
-  with saved_state.Store = database.open_in(data) {
+  with saved_state.Store = database.open_in(data, store_options) {
     database.upkeep().run(() => {
       check_against_saved_talks(tokens, policy.quorum)
       serve(options.listen, talk.Setup { identity, tokens, policy })
