@@ -214,6 +214,23 @@ test "a delegation that can deal with nobody has no say in the text" {
   expect relay.news("b") == ["room 1 invited draft 1 catch 20 season 1 shares a=15 b=5"]
 }
 
+// If the greediest package that fitted always won, each revision would ask b four questions.
+test "a text doesn't show which of a delegation's other packages would have fitted" {
+  var catches = Set<Text>()
+  for _ in 0..100 {
+    var relay = Relay { policy: Policy { quorum: 2, revisions: 1, messages: 0 } }
+    relay.submit("b", "catch 600-1000 season 30 share 300")
+    ladder = [(1000, 800), (999, 600), (998, 400), (997, 200)]
+    relay.submit(
+      "a",
+      ladder.map(((total, share)) => "catch {total} season 30 share {share}").join(";"),
+    )
+    catches.add(relay.news("a")[0].words().list()[6])
+  }
+
+  expect catches.keys().sorted() == ["997", "998", "999"]
+}
+
 // This is the first open question in NOTES.md. If a knew that a, b and n could deal, the missing
 // invitation would tell it that b has found other partners.
 test "a partner that's placed in a larger group isn't also offered a smaller one" {
