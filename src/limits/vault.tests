@@ -1,6 +1,7 @@
-// These tests make edits that no method of Vault does, to see that its rule would catch them.
+import clock
 import ./packages { Package }
 
+// This makes edits that no method of Vault does, to see that its rule would catch them.
 test "a free submission and a refund are caught" {
   var before = Vault.new()
   _ = before.submit("a", [Package((1, 1), (1, 1), 1)], Policy {
@@ -19,4 +20,54 @@ test "a free submission and a refund are caught" {
   }
 
   expect not after.are_submissions_paid_for(before)
+}
+
+const highest_catch = 3
+const longest_season = 1
+
+fn random_range(limit: Int) -> (Int, Int) {
+  (one, other) = (Random.below(limit + 1), Random.below(limit + 1))
+  (min(one, other), max(one, other))
+}
+
+fn random_packages() -> Packages {
+  List.filled_by(1 + Random.below(packages.max_packages), _ => {
+    catches = random_range(highest_catch)
+    Package(catches, random_range(longest_season), Random.below(catches.1 + 1))
+  })
+}
+
+// Returns every text for these parties that `random_packages` could allow.
+fn all_texts(parties: [Name]) -> List<Terms> {
+  var splits: List<List<Share>> = [[]], texts = List<Terms>()
+  for holder in parties {
+    splits = splits.flat_map(shares => {
+      List.filled_by(highest_catch + 1, tonnes => shares + [Share { holder, tonnes }])
+    })
+  }
+
+  for shares in splits {
+    total_catch = shares.sum(share => share.tonnes)
+    for season in 0..=longest_season { texts.push(Terms(total_catch, season, shares)) }
+  }
+
+  texts
+}
+
+test "a first text may be any that suits its parties, so it rules out no other" (seed: u64)
+    with Random = clock.FakeRandom { seed } {
+  parties: List<Name> = if Random.below(2) == 0 { ["a", "b"] } else { ["a", "b", "c"] }
+  rules = Policy { quorum: parties.size, revisions: 1, messages: 0 }
+  var vault = Vault.new()
+  for name in parties { _ = vault.submit(name, random_packages(), rules) }
+
+  sender = parties[Random.below(parties.size)]
+  var unseen = all_texts(parties).filter(text => vault.suits_all(text))
+  for _ in 0..20_000 {
+    if unseen.is_empty() { break }
+    drawn = vault.proposals_with(sender, rules.quorum)
+    unseen.retain(text => not drawn.has(text))
+  }
+
+  expect unseen.map(text => text.words()) == []
 }
