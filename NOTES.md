@@ -32,6 +32,8 @@
 - A submission puts each possible partner in the largest group that it could share with the sender.
   That may open several rooms, but not one for every possible group. Among groups of one size, it
   prefers the highest catch, then the shortest season, then the lowest minimum shares.
+- A room's first text comes from one package of each member, chosen at random among those that leave
+  a deal for the group. A package's place in its submission, and its width, give it no preference.
 - A group gets no new room while all of its members are in one open room. A larger group does, and
   the smaller group's room stays open.
 - The first submission counts as a revision. Sending the same packages again, in the same order, is

@@ -1,3 +1,4 @@
+import clock
 import ./helpers { Relay }
 import ./policy { Policy }
 
@@ -206,12 +207,16 @@ test "withdrawing gives no revision back, and doesn't undo an agreement" {
 
 // The search used to try e's highest catch first, so a and b could tell from their text where it
 // lay.
-test "a delegation that can deal with nobody has no say in the text" {
-  var relay = Relay { policy: Policy { quorum: 2, revisions: 1, messages: 0 } }
-  relay.submit("e", "catch {each(10, 20)} season 300 share 0")
-  relay.submit("a", "catch 10 season 1 share 5; catch 20 season 1 share 15")
-  relay.submit("b", "catch 10-20 season 1 share 5")
-  expect relay.news("b") == ["room 1 invited draft 1 catch 20 season 1 shares a=15 b=5"]
+test "a delegation that can deal with nobody has no say in the text" (seed: u64) {
+  heard = [10, 20].map(highest => with Random = clock.FakeRandom { seed } {
+    var relay = Relay { policy: Policy { quorum: 2, revisions: 1, messages: 0 } }
+    relay.submit("e", "catch {highest} season 300 share 0")
+    relay.submit("a", "catch 10 season 1 share 5; catch 20 season 1 share 15")
+    relay.submit("b", "catch 10-20 season 1 share 5")
+    relay.news("b")
+  })
+
+  expect heard[0].size == 1 and heard[0] == heard[1]
 }
 
 // If the greediest package that fitted always won, each revision would ask b four questions.

@@ -6,6 +6,7 @@ import server/store
 import ../policy { Policy, Quorum }
 import ../refusal { Refusal }
 import ../terms { Name, Share, Terms }
+import ./choices
 import ./drafts { Bid, can_be_met }
 import ./groups
 import ./packages { lies_within, Package, Packages }
@@ -91,7 +92,7 @@ fn Vault.proposals_with(self, name: Name, quorum: Quorum) -> List<Terms> {
   bids = @all_bids()
   found = groups.groups_with(name, bids, quorum)
   var proposals = List<Terms>()
-  for group in found { proposals.push(@draw_up(group)) }
+  for group in found { proposals.push(@draw_up(choices.choose_bids(group, bids))) }
 
   prove every deal: Terms {
     if @is_possible(deal, name, quorum) { groups.is_met_by(deal, bids) }
