@@ -49,6 +49,24 @@ pub fn run(edit state: State, policy: Policy, name: Name, command: Command) -> T
       and state.seats_partners_of(name, policy.quorum)
   }
 
+  // **Withdrawals.** One is never refused, and leaves its sender no packages and no open rooms.
+  claim if command is :withdraw {
+    succeeds
+      and state.vault.package_count(name) == 0
+      and (not old state.venue.is_valid() or not state.venue.meets(name, name))
+  }
+
+  // **Talks.** A message or an amendment is only refused for a reason that its sender can see.
+  claim if old state.venue.is_valid() and command is :say(room, _) {
+    sent = old state.venue.messages_sent(name)
+    succeeds == (old state.venue.refusal_to_act(name, room) is none and sent < policy.messages)
+      and (fails or state.venue.messages_sent(name) == sent + 1)
+  }
+
+  claim if old state.venue.is_valid() and command is :amend(room, draft, terms) {
+    succeeds == (may_propose(old state, name, room, draft, terms) and used < policy.revisions)
+  }
+
   // **Rules.** It keeps those in State.rules, and leaves no room short of a quorum.
   claim if succeeds { state.keeps_rules(old state) }
   claim if old state.venue.has_quorums(policy.quorum) { state.venue.has_quorums(policy.quorum) }
@@ -118,6 +136,17 @@ pub spec fn act_of(command: Command, policy: Policy) -> (Size, Act)? {
   }
 }
 
+// True if these are new terms for an open room's current draft and parties, and suit their
+// proposer.
+spec fn may_propose(state: State, name: Name, room: Size, draft: Size, terms: Terms) -> Bool {
+  state.venue.room_seen(name, room) is some(seen)
+    and seen.status is :open
+    and seen.draft == draft
+    and seen.terms.parties() == terms.parties()
+    and seen.terms != terms
+    and any share in terms.shares { share.holder == name and state.vault.covers(terms, share) }
+}
+
 // False only of an amendment that's outside some party's packages.
 pub spec fn is_acceptable(state: State, act: Act) -> Bool {
   :amend(terms) = act else return true
@@ -153,6 +182,13 @@ fn submit(edit state: State, policy: Policy, name: Name, own: Packages) -> Text 
 
   claim if succeeds and not old state.vault.has_filed(name, own) {
     state.seats_partners_of(name, policy.quorum)
+  }
+
+  // It stays in each room whose text it would still accept.
+  claim every id: Int {
+    if old state.venue.room_row(id) is some(was) and packages.admit(own, name, was.terms) {
+      identical(state.venue.room_row(id), some(was))
+    }
   }
 
   claim if old state.venue.is_valid() {
@@ -204,6 +240,12 @@ fn amend(
   claim if succeeds {
     left = remaining(policy.revisions, state.vault.charges(name))
     result == receipt(is_acceptable(old state, :amend(terms)), left)
+  }
+
+  claim if old state.venue.is_valid() {
+    succeeds
+      == (may_propose(old state, name, room, draft, terms)
+        and old state.vault.charges(name) < policy.revisions)
   }
 
   claim if old state.venue.is_valid() { state.venue.is_valid() }

@@ -236,7 +236,7 @@ pub spec fn Venue.has_only_told_members_of(self, before: Venue, other: Venue) ->
 // ## What each request does
 // Each of these depends only on the one room, as its sender sees it.
 
-spec fn Venue.refusal_to_act(self, name: Name, number: Int) -> Refusal? {
+pub spec fn Venue.refusal_to_act(self, name: Name, number: Int) -> Refusal? {
   room = @room_seen(name, number) else return :no_room
   if room.status is :open { none } else { :room_over }
 }
