@@ -1,12 +1,30 @@
 # Notes
 
 ## Open questions about the spec
-- **May the choice of groups hint at another room?** Today it can, which falls short of rule 4. Each
+src/commands.tests has examples of the first three.
+- **May the texts give away minimum shares?** Today they do, which defeats the purpose of rules 3
+  and 5. The largest group that fits has almost nothing to spare, so each share in its text is close
+  to its holder's minimum, and invitations cost their readers nothing. Among 20 delegations and a catch
+  of about 1,000 tonnes, one that offered to take any deal read all 20 minimums for one revision. At a
+  million tonnes, it was typically within 0.02%. Who is in several rooms also shows who asked for
+  least. A text has to fit and add up, so a cure has to change who is invited. The relay could add a
+  secret margin to each minimum, and pick among groups at random. Then some groups that could just
+  strike a deal would get no room, against rule 7.
+- **May one delegation block every agreement?** Today it can. If it offers to take any deal, it's in
+  every largest group, so it hears all later talks, and none can agree unless it accepts or leaves.
+  The others can't get a room without it. Only the mediator can remove it. The alternatives are to
+  let a quorum go on without a member, or to let a submission name delegations that it won't meet.
+- **May invitations hint at another room?** Today they can, which falls short of rule 4. Each
   partner is placed only in its largest group with the sender. Suppose that A knows that it could
   deal with B and the sender, and is invited to a room with the sender but to none with B. It can
   infer that B was placed in a room without it, though not with whom or on what terms. Opening a
-  room for every possible group would stop that, but 64 delegations can form over 10^18 groups.
-  src/commands.tests has an example.
+  room for every possible group would stop that, but 64 delegations can form over 10^18 groups. Even
+  then, a sender who is invited with a whole quorum of others would know that they could deal without
+  it, and so have been invited before. Only matching everyone at once, at set times, would hide that.
+- **Does timing have to be hidden?** It isn't, which also falls short of rule 4. A request waits while
+  another is saved. On the same machine, an outsider that kept sending `withdraw` saw about 20 slow
+  replies while a private room sent 20 messages, and 0 to 2 while it was quiet. Sending all replies and
+  news on a fixed beat would hide most of that, at the cost of a delay on every request.
 - **How large is "large enough"?** The mediator says, with `--quorum`.
 - **What is a revision?** Both a change to one's packages and a counter-proposal in a room, since
   either tells its sender something about the others' limits. They come out of one allowance, which

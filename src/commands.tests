@@ -236,8 +236,11 @@ test "a text doesn't show which of a delegation's other packages would have fitt
   expect catches.keys().sorted() == ["997", "998", "999"]
 }
 
-// This is the first open question in NOTES.md. If a knew that a, b and n could deal, the missing
-// invitation would tell it that b has found other partners.
+// ## Open questions
+// These show what the relay does today where NOTES.md asks the owner whether it should.
+
+// If a knew that a, b and n could deal, the missing invitation would tell it that b has found other
+// partners.
 test "a partner that's placed in a larger group isn't also offered a smaller one" {
   var relay = Relay {}
   relay.submit("a", "catch 100 season 1 share 5")
@@ -251,4 +254,51 @@ test "a partner that's placed in a larger group isn't also offered a smaller one
   relay.submit("n", "catch 100 season 1-2 share 10")
   rooms_with_b = relay.news("a").map(line => line.contains(" b="))
   expect rooms_with_b.sorted() == if has_other_partners { [false] } else { [false, true] }
+}
+
+test "an invitation to more than a quorum shows that the others already have a room" {
+  var relay = relay_with_a_room()
+  relay.submit("d", "catch 120 season 5 share 30")
+  expect relay.news("d") == ["room 1 invited draft 1 catch 120 season 5 shares a=30 b=30 c=30 d=30"]
+}
+
+const any_deal = "catch 0-1000000000000 season 0-366 share 0"
+
+test "one revision shows a delegation that would take any deal every minimum share" {
+  var relay = Relay { policy: Policy { quorum: 10, revisions: 1, messages: 0 } }
+  relay.submit("spy", any_deal)
+  minimums = Map.of_pairs(List.filled_by(20, at => ("state-{at}", 50 + at * 17 % 45)))
+  for name, share in minimums {
+    relay.submit(name, "catch 700-1000 season 30-80 share {share}")
+  }
+
+  var lowest_seen = Map<Text, Int>()
+  for word in relay.news("spy").join(" ").words() {
+    (name, some(digits)) = word.cut('=') else continue
+    tonnes = digits.to_int() else panic("a share is a number")
+    lowest_seen[name] = min(tonnes, lowest_seen.get(name) else tonnes)
+  }
+
+  expect minimums.all((name, share) => lowest_seen[name] - share <= 1)
+}
+
+test "the partner that's in both of a sender's rooms is the one that asked for least" {
+  var relay = Relay {}
+  modest = each("a", "b", "c")
+  for name in ["a", "b", "c"] {
+    relay.submit(name, "catch 100 season 1 share {if name == modest { 39 } else { 40 }}")
+  }
+
+  relay.submit("n", "catch 100 season 1 share 0")
+  expect relay.news("n").map(line => line.contains(" {modest}=")) == [true, true]
+}
+
+test "the others can't get a room without a delegation that would take any deal" {
+  var relay = Relay { policy: Policy { quorum: 2, revisions: 2, messages: 0 } }
+  relay.submit("x", any_deal)
+  for name in ["a", "b"] { relay.submit(name, "catch 100 season 1 share 50") }
+  for name in ["a", "b"] { expect relay.send(name, "withdraw") == "ok" }
+  for name in ["a", "b"] { relay.submit(name, "catch 100 season 1 share 50") }
+  invitations = relay.news("b").filter(line => line.contains(" invited "))
+  expect invitations.map(line => line.contains(" x=")) == [true, true]
 }
