@@ -15,7 +15,7 @@ Build it with `stet build`, which writes tmp/main. Then give each delegation a t
 |-|-|
 | `DELEGATIONS` | Up to 64 of `name:token`. A name is 1 to 32 of `a-z`, `0-9` and `-` |
 | `TLS_CERT`, `TLS_KEY` | The relay's certificate and key. For plain TCP, set `NO_TLS=1` in their place |
-| `--quorum N` | How many delegations it takes to open a room. It can't change once talks have begun |
+| `--quorum N` | How many delegations it takes to open a room. It's fixed at the first start |
 | `--revisions N` | How often each delegation may submit or amend, in all (6) |
 | `--messages N` | How many messages each delegation may send, in all (2,000) |
 | `--data DIR` | Where everything is saved (`data`). It holds the limits unencrypted, so guard it |
@@ -74,32 +74,38 @@ After `error down` or no reply, a request may or may not have been saved. Sign i
 at `status` and your news.
 
 ## What a delegation can learn
-A text shows that its parties could accept it, and `declined` shows that one of them couldn't. So
-each revision narrows down the others' limits a little, and allies can pool what they learn. Keep
-`--revisions` low. To give away no more than that, a room's first text is drawn at random from the
-deals that fit, and isn't a midpoint or an even split. The relay doesn't disguise how long it takes
-to reply, which depends on its load.
+No limit is ever sent, but limits can be worked out. A text shows that its parties could accept it,
+and `declined` or a missing invitation shows that one of them couldn't. A room's first text is drawn
+at random from all of the deals that fit its group, so it isn't a midpoint or an even split. Even so,
+six revisions that are aimed at one partner can typically find its minimum share to within a
+thousandth of the catch, and allies can pool what they learn. Keep `--revisions` low.
 
-Who is invited says something too. A partner is only placed in its largest group with the sender, so
-a delegation that expected an invitation with that partner, and gets none, can infer that it's in
-another room. That's an open question in NOTES.md.
+**If the minimum shares don't all fit in the catch, the texts come very close to them,** and a
+delegation that's invited to many rooms can read them off without spending more revisions.
+
+Who is invited can show that another room exists, and how long replies take can show when one is
+busy. NOTES.md has these as open questions.
 
 ## How sure it is
 **Proved**, for requests that don't panic, and taking the store's word for its tables:
 - *Texts.* A text's shares add up exactly to its catch, and no party has two. Every room has at least
   a quorum. An open room's text lies within a current package of each party, and so does an agreed
-  one at the moment that it's agreed. An amendment passes exactly if it does too.
+  one at the moment that it's agreed.
+- *Talks.* A member's message to an open room is taken exactly while its allowance lasts. So is an
+  amendment to the current draft, if it changes the text, keeps the parties and suits its proposer.
+  It then passes exactly if it lies within a package of each party.
 - *Invitations.* New packages are taken while the allowance lasts. Right afterward, anyone who could
   strike a deal in a quorum with their sender is in an open room with it, which has at least as many
   members as that deal has parties. Every text that the search proposes includes the sender.
 - *Departures.* A room closes exactly if fewer than a quorum would remain. Otherwise the others all
-  stay, with the same catch and season, and no less of a share.
+  stay, with the same catch and season, and no less of a share. New packages never take their sender
+  out of a room whose text they allow. A withdrawal leaves it no packages and no open rooms.
 - *Agreement.* A room is agreed exactly when every party has accepted. An acceptance only counts for
   its sender and for the draft that it names, and a new draft starts with none. No command changes an
   agreed or closed room.
 - *Revisions.* A command makes at most one search or one test of an amendment. If it does, it's
-  charged to the sender from within the allowance, and can't then be refused. Packages are only
-  replaced at that cost, and no command gives a revision back.
+  charged to the sender from within the allowance, and only the store can then refuse it. Packages
+  are only replaced at that cost, and no command gives a revision back.
 - *Replies.* The reply or refusal to a request depends only on its sender's own packages, allowances
   and rooms. The one exception is whether an amendment suits everyone, which is paid for.
 - *News.* It goes to each member of a room and to nobody else, under the reader's own numbers. What a
@@ -110,8 +116,8 @@ another room. That's an open question in NOTES.md.
 
 src/secrecy.stet has the proofs about what a delegation can learn. Each covers one request, in two
 states that look alike to that delegation. They don't cover which groups and numbers the search
-chooses, the order of the news when one request touches several rooms, timing, or the fact that a
-partner can use up its allowances in another room.
+chooses, what a submission or a withdrawal shows to those who do hear of it, timing, or the fact that
+a partner can use up its allowances in another room.
 
 **Enforced by the compiler:** code outside src/limits/ can't read a package's numbers. It can only
 start a search by a submission, and only test a text against the saved packages by an amendment or
@@ -125,11 +131,16 @@ empty store, so these checks are what covers data that an earlier version saved.
 - That over a whole negotiation, each delegation hears exactly the same whether or not other rooms
   open, and whatever happens in them.
 - That the others hear exactly the same if a delegation's limits differ only where no deal is
-  possible, that no limit is logged, and that texts are drawn from all the deals that fit.
+  possible, that no limit is logged, and that texts are drawn from all the deals that fit, with no
+  package preferred.
 - That each new room is some partner's largest group and wasn't already in one room, by comparing
   the invitations with trying every group.
 - That no request panics, which would give its revision back. It's proved that each group that the
   search finds has a deal to draw up.
-- Reading and writing the lines, the settings, tokens, TLS, races, and recovery from crashes and a
-  failing disk, including that revisions stay spent.
-- The largest conference, of 64 delegations, in which the slowest request took about 0.3 s.
+- Reading and writing the lines, including the count of news in the reply to `hello`, the settings,
+  tokens, TLS, races, and recovery from crashes and a failing disk, including that revisions stay spent.
+- That no delegation can keep another out by holding connections, given 1,024 file descriptors.
+- The largest conference, of 64 delegations. After two revisions each, the slowest request took about
+  0.3 s. Rooms pile up with more, and other commands wait while a delegation leaves all of its own.
+  In the worst case found, that took 12 s after six revisions each, and 25 s after eight
+  (slow/most_rooms.py, which the gate doesn't run).
