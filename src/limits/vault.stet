@@ -92,7 +92,11 @@ fn Vault.proposals_with(self, name: Name, quorum: Quorum) -> List<Terms> {
   bids = @all_bids()
   found = groups.groups_with(name, bids, quorum)
   var proposals = List<Terms>()
-  for group in found { proposals.push(@draw_up(choices.choose_bids(group, bids))) }
+  for at, group in found {
+    invariant proposals.size == at and every done, text in proposals { is_for(text, found[done]) }
+
+    proposals.push(@draw_up(choices.choose_bids(group, bids)))
+  }
 
   prove every deal: Terms {
     if @is_possible(deal, name, quorum) { groups.is_met_by(deal, bids) }
