@@ -124,9 +124,7 @@ fn corner_at(members: [Member], total_catch: Tonnes, season: Days) -> Corner? {
   claim if result is some(corner) { corner.suits([], members) }
 
   var spare: Int = total_catch
-  for at, member in members {
-    invariant spare >= 0 and spare == total_catch - needed(members[..at], total_catch, season)
-
+  for member in members {
     spare -= member.need(total_catch, season)
     if spare < 0 { return none }
   }

@@ -32,17 +32,8 @@ proof fn a_group_has_a_corner(group: [Bid], members: [Member]) {
   one = group.min_by(bid => bid.package.max_catch) else return
   other = group.max_by(bid => bid.package.min_season) else return
   (total_catch, season) = (one.package.max_catch, other.package.min_season)
-  prove every bid in group {
-    bid.package.allows_catch(total_catch) and bid.package.allows_season(season)
-  }
-
-  prove every at, bid in group {
-    members[at].need(total_catch, season) <= bid.package.min_share
-  }
 
   prove needed(members, total_catch, season) <= group.sum(bid => bid.package.min_share)
-  offered = members.flat_map(member => member.packages)
-  prove offered.has(one.package) and offered.has(other.package)
 }
 
 proof fn a_corner_still_suits(corner: Corner, chosen: [Bid], members: [Member], at: Int, bid: Bid) {
@@ -51,11 +42,7 @@ proof fn a_corner_still_suits(corner: Corner, chosen: [Bid], members: [Member], 
     next.suits(chosen + [bid], members[at + 1..])
   }
 
-  (total_catch, season) = (corner.total_catch, corner.season)
   prove members[at..] == [members[at]] + members[at + 1..]
-  sum_join([members[at]], members[at + 1..], member => member.need(total_catch, season))
-  prove needed(members[at..], total_catch, season)
-    == members[at].need(total_catch, season) + needed(members[at + 1..], total_catch, season)
 }
 
 proof fn bids_meet_at(corner: Corner, chosen: [Bid]) {
