@@ -12,7 +12,7 @@ import server/rules
 import server/saved_state
 import ./commands
 import ./limits/vault { Vault }
-import ./policy { Policy, Quorum }
+import ./policy { MarginPercent, Policy, Quorum }
 import ./secrecy
 import ./state { database, State }
 import ./talk
@@ -26,11 +26,12 @@ claim never uses Vault.submit except [commands.run]
 claim never uses Vault.test_amendment except [commands.run]
 
 data Options is cli.Cli {
-  listen: net.Address,     // where delegations connect
-  quorum: Quorum,          // how many delegations it takes to open a room
-  revisions: Size = 6,     // how often each delegation may submit or amend, in all
-  messages: Size = 2_000,  // how many messages each delegation may send, in all
-  data: cli.File?,         // the folder that holds the talks (data by default)
+  listen: net.Address,        // where delegations connect
+  quorum: Quorum,             // how many delegations it takes to open a room
+  margin: MarginPercent = 5,  // the largest secret margin on a minimum share, in percent
+  revisions: Size = 6,        // how often each delegation may submit or amend, in all
+  messages: Size = 2_000,     // how many messages each delegation may send, in all
+  data: cli.File?,            // the folder that holds the talks (data by default)
 }
 
 const bad_setting: u8 = 2  // The exit code, which is also the one for a bad flag.
@@ -44,7 +45,7 @@ fn main() {
   system.private_file_modes()  // so that this machine's other users can't read the limits
   options = cli.read<Options>("relay")
   tokens = config.tokens_from_env("DELEGATIONS")
-  check_roster(tokens.names(), options.quorum)
+  names = check_roster(tokens.names(), options.quorum)
   policy = Policy {
     quorum: options.quorum,
     revisions: options.revisions,
@@ -56,13 +57,14 @@ fn main() {
   data: Path = options.data?.path() else "data"
   with saved_state.Store = database.open_in(data, store_options) {
     database.upkeep().run(() => {
-      check_against_saved_talks(tokens, policy.quorum)
+      check_against_saved_talks(tokens, options)
+      begin_talks(names, options)
       serve(options.listen, talk.Setup { identity, tokens, policy })
     })
   }
 }
 
-fn check_roster(names: [Text], quorum: Quorum) {
+fn check_roster(names: [Text], quorum: Quorum) -> List<Name> {
   if names.size < quorum {
     fail config.exit_error(bad_setting, "DELEGATIONS lists too few names for a quorum")
   }
@@ -71,12 +73,15 @@ fn check_roster(names: [Text], quorum: Quorum) {
     fail config.exit_error(bad_setting, "DELEGATIONS may list at most {max_delegations} names")
   }
 
-  if names.any(name => Name.of(name) is none) {
-    fail config.exit_error(bad_setting, "a name in DELEGATIONS has to be 1 to 32 of a-z, 0-9 and -")
-  }
+  names.map(
+    name => Name.of(name) else fail config.exit_error(
+      bad_setting,
+      "a name in DELEGATIONS has to be 1 to 32 of a-z, 0-9 and -",
+    )
+  )
 }
 
-fn check_against_saved_talks(tokens: config.Tokens, quorum: Quorum) {
+fn check_against_saved_talks(tokens: config.Tokens, options: Options) {
   // Its packages would go on opening rooms that could never agree.
   for name in database.state().vault.bidders() {
     if not tokens.has(name) {
@@ -88,15 +93,30 @@ fn check_against_saved_talks(tokens: config.Tokens, quorum: Quorum) {
   }
 
   // The delegations gave their limits on the understanding that no smaller group could test them.
-  match database.state().quorum {
-    none => database.change(rules.no_caller(), (state, _) => { state.quorum = quorum })
-    some(saved) => if saved != quorum {
-      fail config.exit_error(
-        bad_setting,
-        "these talks began with --quorum {saved}, which can't change",
-      )
-    }
+  if database.state().quorum is some(saved) and saved != options.quorum {
+    fail config.exit_error(
+      bad_setting,
+      "these talks began with --quorum {saved}, which can't change",
+    )
   }
+
+  // Their margins were drawn for this one, and are never drawn again.
+  if database.state().margin_percent is some(saved) and saved != options.margin {
+    fail config.exit_error(
+      bad_setting,
+      "these talks began with --margin {saved}, which can't change",
+    )
+  }
+}
+
+// Saves what's fixed from now on. After the first start, this only changes anything for a
+// delegation that's new.
+fn begin_talks(names: [Name], options: Options) {
+  database.change(rules.no_caller(), (state, _) => {
+    state.quorum = options.quorum
+    state.margin_percent = options.margin
+    state.vault.draw_margins(names, options.margin)
+  })
 }
 
 fn serve(address: net.Address, setup: talk.Setup) {

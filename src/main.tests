@@ -320,3 +320,26 @@ test "the relay won't start with a roster or a quorum that doesn't suit its talk
     expect result.exit_code == 2 and result.stderr.contains(complaint)
   })
 }
+
+test "the margin is from 0 to 50, and is fixed at the first start" {
+  with_relay(() => {
+    send_sigterm()
+    (flags, complaint) = each(
+      ("--margin 10", "began with --margin 5,"),
+      ("--margin 0", "began with --margin 5,"),
+      ("--margin 51 --data fresh", "--margin"),
+      ("--margin 2.5 --data fresh", "--margin"),
+    )
+    result = scenarios.run_command("--listen 127.0.0.1:8090 --quorum 2 {flags}")
+    expect result.exit_code == 2 and result.stderr.contains(complaint)
+  })
+}
+
+test "a restart with the same settings has nothing to save, so a full disk doesn't stop it" {
+  with_relay(() => {
+    send_sigterm()
+    set_disk_fault(:full, optional: true)
+    start([])
+    sign_in("iceland")
+  })
+}

@@ -2,12 +2,13 @@
 import server/saved_state
 import server/store
 import ./limits/vault { Vault }
-import ./policy { Quorum }
+import ./policy { MarginPercent, Quorum }
 import ./terms { Name, Terms }
 import ./venue { Venue }
 
 pub type State {
-  pub quorum: Quorum? = none,  // The one that the relay first started with.
+  pub quorum: Quorum? = none,                 // The one that the relay first started with.
+  pub margin_percent: MarginPercent? = none,  // Likewise.
   pub vault: Vault = Vault.new(),
   pub venue: Venue = Venue.new(),
 }
@@ -28,6 +29,7 @@ pub spec fn State.keeps_rules(self, before: State) -> Bool {
   @venue.keeps_endings(before.venue)
     and @venue.has_only_told_members_of(before.venue, @venue)
     and @vault.keeps_charges(before.vault)
+    and @vault.keeps_margins(before.vault)
     and (not before.is_valid() or (@is_valid() and @changed_texts_fit(before)))
 }
 
@@ -80,6 +82,10 @@ pub State is saved_state.Stored {
     is_paid_for = after.vault.are_submissions_paid_for(before.vault)
     kept_paid_for = tx.keeps_rule("a submission costs a revision for good", is_paid_for)
     proved require kept_paid_for
+
+    are_margins_kept = after.vault.are_margins_kept(before.vault)
+    kept_margins = tx.keeps_rule("a delegation's margin never changes", are_margins_kept)
+    proved require kept_margins
 
     if not tx.skips_proof {
       proved require if before.is_valid() { after.is_valid() }

@@ -3,12 +3,13 @@
 part vault_claims
 
 import server/store
-import ../policy { Policy, Quorum }
+import ../policy { MarginPercent, Policy, Quorum }
 import ../refusal { Refusal }
 import ../terms { Name, Share, Terms }
 import ./choices
 import ./drafts { Bid, can_be_met }
 import ./groups
+import ./margins { Margin }
 import ./packages { lies_within, Package, Packages }
 
 data Filing { packages: Packages }
@@ -21,6 +22,9 @@ pub type Vault {
   // Each revision is a row and not a count, so that a full store refuses all revisions alike. If it
   // refused only those that found an overlap, that would be an answer that cost nothing.
   revisions: store.Table<(Name, Int), Revision> = store.Table(),
+
+  // These outlast the filings. With a fresh margin, a few texts would close in on the minimum.
+  margins: store.Table<Name, Margin> = store.Table(),
 }
 
 pub Vault is store.Tables
@@ -35,6 +39,16 @@ pub fn Vault.revisions_used(self, name: Name) -> Int {
   claim result == @charges(name)
 
   @revisions.count_under(name)
+}
+
+// Gives a margin to each of these delegations that has none yet.
+pub fn Vault.draw_margins(edit self, names: [Name], percent: MarginPercent) {
+  claim @keeps_margins(old self) and every name in names { @margins.row(name) is not none }
+  claim identical(self, Vault { ..old self, margins: @margins })
+
+  for name in names {
+    if not @margins.has(name) { @margins.insert(name, Margin.draw(percent)) }
+  }
 }
 
 fn Vault.spend_revision(edit self, name: Name, revision: Revision, allowance: Size) {
@@ -192,4 +206,8 @@ pub fn Vault.are_submissions_paid_for(self, before: Vault) -> Bool {
     and @filings.all_changes(before.filings, (name, _, filing) => {
       filing is none or @revisions_used(name) > before.revisions_used(name)
     })
+}
+
+pub fn Vault.are_margins_kept(self, before: Vault) -> Bool {
+  @margins.all_old_rows(before.margins, _ => false)
 }

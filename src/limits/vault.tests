@@ -22,6 +22,18 @@ test "a free submission and a refund are caught" {
   expect not after.are_submissions_paid_for(before)
 }
 
+test "a delegation keeps its margin when others join, and a new or lost one is caught" {
+  var before = Vault.new()
+  before.draw_margins(["a", "b"], 50)
+
+  var after = copy before
+  after.draw_margins(["b", "c"], 50)
+  expect after.margins.size() == 3 and after.are_margins_kept(before)
+
+  if each(true, false) { after.margins.put("a", Margin.draw(0)) } else { after.margins.remove("a") }
+  expect not after.are_margins_kept(before)
+}
+
 const highest_catch = 3
 const longest_season = 1
 

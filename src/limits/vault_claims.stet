@@ -42,6 +42,13 @@ pub spec fn Vault.keeps_charges(self, before: Vault) -> Bool {
   }
 }
 
+// True if whoever had a margin still has the same one.
+pub spec fn Vault.keeps_margins(self, before: Vault) -> Bool {
+  every name: Name {
+    before.margins.row(name) is none or identical(@margins.row(name), before.margins.row(name))
+  }
+}
+
 // ## The search
 
 // True if this is a deal for a quorum with this delegation in it, which all of them could accept.
