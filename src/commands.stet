@@ -40,7 +40,7 @@ pub fn run(edit state: State, policy: Policy, name: Name, command: Command) -> T
   }
 
   // **Invitations.** New packages are taken while the allowance lasts, and then everyone who could
-  // be in a quorum with their sender is in an open room with it.
+  // be in a quorum with their sender, going by the guarded shares, is in an open room with it.
   claim if command is :submit(packages)
       and not old state.vault.has_filed(name, packages)
       and used < policy.revisions {

@@ -1,7 +1,8 @@
 // What the tests of commands share.
 import server/saved_state
 import ./commands
-import ./policy { Policy }
+import ./limits/vault { Vault }
+import ./policy { MarginPercent, Policy }
 import ./protocol
 import ./state { State }
 import ./terms { Name }
@@ -11,12 +12,14 @@ const quorum_of_three = Policy { quorum: 3, revisions: 4, messages: 2 }
 // The relay without its disk and network.
 pub data Relay {
   policy: Policy = quorum_of_three,
+  margin: MarginPercent = 0,
   state: State = State {},
   heard: Map<Name, Int> = Map(),
 }
 
 // Returns the reply, without a refusal's advice. As in the store, a refusal discards any edits.
 pub fn Relay.send(edit self, name: Name, line: Str) -> Text {
+  @state.vault.draw_margins([name], @margin)  // Main does this for all of them when it starts.
   var draft = copy @state
   reply = match protocol.parse_request(line) {
     :query(query) => commands.answer(draft, @policy, name, query)
@@ -47,4 +50,24 @@ pub fn Relay.news(edit self, name: Name) -> List<Text> {
   }
 
   lines
+}
+
+type Rigged { draw: Int }
+
+Rigged is Random {
+  fn below(self, n: Int) -> Int { @draw.clamp(0, max(n - 1, 0)) }
+  fn bytes(self, n: Int) -> List<u8> { List.filled(n, u8(0)) }
+}
+
+// Gives a delegation a margin that the test knows, of up to 500,000 millionths.
+pub fn give_margin(edit vault: Vault, name: Name, millionths: Int) {
+  with Random = Rigged { draw: millionths - 1 } {
+    vault.draw_margins([name], if millionths == 0 { 0 } else { 50 })
+  }
+}
+
+// A slow model of a guarded share.
+pub fn guarded(min_share: Int, millionths: Int) -> Int {
+  exact = min_share * (1_000_000 + millionths)
+  exact / 1_000_000 + if exact % 1_000_000 > 0 { 1 } else { 0 }
 }

@@ -1,6 +1,6 @@
 // Random negotiations, judged only by the lines that the delegations send and receive.
 import sim
-import ./helpers { Relay }
+import ./helpers { give_margin, guarded, Relay }
 import ./policy { Policy }
 import ./protocol
 import ./terms { Name }
@@ -62,9 +62,10 @@ fn KnownRoom.is_open_to(self, group: [Name]) -> Bool {
   @is_open and group.all(name => @draft.shares.has(name))
 }
 
-// A relay, with what each delegation has told it and heard from it.
+// A relay, with what each delegation has told it and heard from it. The margins are in millionths.
 data World {
   relay: Relay,
+  margins: Map<Name, Int>,
   limits: Map<Text, List<Limits>> = Map.of(names, name => (name, [])),
   rooms: Map<Text, List<KnownRoom>> = Map.of(names, name => (name, [])),
   transcripts: Map<Text, List<Text>> = Map.of(names, name => (name, [])),
@@ -166,7 +167,11 @@ fn World.hear(edit self, time: Int, name: Str, line: Str) {
 }
 
 fn new_world(quorum: policy.Quorum, revisions: Size) -> World {
-  World { relay: Relay { policy: Policy { quorum, revisions, messages: step_count } } }
+  has_margins = Sim.below(2) == 0
+  margins = Map.of(names, name => (name, if has_margins { 1 + Sim.below(500_000) } else { 0 }))
+  var relay = Relay { policy: Policy { quorum, revisions, messages: step_count } }
+  for name in names { give_margin(edit relay.state.vault, name, margins[name]) }
+  World { relay, margins }
 }
 
 test "every text suits all who are sent it, and is agreed only once all have accepted it" (
@@ -183,13 +188,13 @@ test "every text suits all who are sent it, and is agreed only once all have acc
 
 // ## Invitations
 
-// A slow model, which tries every catch and season that `random_limits` could allow.
+// A slow model of the search, which tries every catch and season that `random_limits` could allow.
 fn World.could_agree(self, group: [Name]) -> Bool {
   for total_catch in 6..20 {
     for season in 0..6 {
       needs = group.filter_map(name => {
         fitting = @limits[name].filter(limits => limits.allows(total_catch, season))
-        fitting.map(limits => limits.min_share).min()
+        fitting.map(limits => guarded(limits.min_share, @margins[name])).min()
       })
 
       if needs.size == group.size and needs.sum() <= total_catch { return true }
@@ -380,7 +385,7 @@ test "the others hear exactly the same if a delegation's limits differ only wher
 ) with Random = Middling {} {
   owner = sim.one_of(names)
   quorum = 2 + Sim.below(2)
-  var worlds = List.filled_by(2, _ => new_world(quorum, revisions: step_count))
+  var worlds = List.filled(2, new_world(quorum, revisions: step_count))
   unmatched = [random_limits(), random_limits()]
   for time in 0..step_count {
     step = worlds[0].random_step()

@@ -44,8 +44,8 @@ spec fn State.changed_texts_fit(self, before: State) -> Bool {
   }
 }
 
-// True if whoever could strike a deal in a quorum with this delegation is in an open room with it,
-// and that room has at least as many members as the deal has parties.
+// True if whoever could strike a deal in a quorum with this delegation, with a guarded share for
+// each party, is in an open room with it that has at least as many members as the deal has parties.
 pub spec fn State.seats_partners_of(self, name: Name, quorum: Int) -> Bool {
   every deal: Terms {
     if @vault.is_possible(deal, name, quorum) {

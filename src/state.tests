@@ -17,6 +17,7 @@ fn terms_with(share_of_a: Tonnes) -> Terms {
 // offered 5.
 fn is_allowed(make_edit: fn(edit State) fails refusal.Refusal) -> Bool {
   var before = State {}
+  before.vault.draw_margins(["a", "b"], 0)
   for name in ["a", "b"] {
     _ = before.vault.submit(name, [Package((10, 10), (1, 1), 4)], lenient)
   }

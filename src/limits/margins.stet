@@ -19,3 +19,9 @@ internal fn Margin.draw(percent: MarginPercent) -> Margin {
 
   Margin { millionths: if percent == 0 { 0 } else { 1 + Random.below(percent * one_percent) } }
 }
+
+// True if the share is at least the minimum plus this margin. Claims use this, and the code
+// doesn't.
+internal spec fn Margin.is_cleared_by(self, share: Int, min_share: Int) -> Bool {
+  share * 1_000_000 >= min_share * (1_000_000 + @millionths)
+}

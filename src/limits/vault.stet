@@ -84,7 +84,8 @@ pub fn Vault.submit(edit self, name: Name, packages: Packages, policy: Policy) -
   claim @keeps_charges(old self) and @only_differs_for(old self, name)
 
   // **Invitations.** Each text is for a quorum with the sender in it, and lies within a package of
-  // each of its parties. Nobody who could be in such a quorum is left out.
+  // each of its parties, at no less than its guarded share. Nobody who could be in such a quorum is
+  // left out.
   claim if succeeds and result is some(proposals) {
     @are_proposals(proposals, name, policy.quorum)
       and @leave_nobody_out(proposals, name, policy.quorum)

@@ -1,9 +1,11 @@
 import clock
+import ../helpers { give_margin, guarded }
 import ./packages { Package }
 
 // This makes edits that no method of Vault does, to see that its rule would catch them.
 test "a free submission and a refund are caught" {
   var before = Vault.new()
+  before.draw_margins(["a"], 0)
   _ = before.submit("a", [Package((1, 1), (1, 1), 1)], Policy {
     quorum: 2,
     revisions: 9,
@@ -71,6 +73,7 @@ test "a first text may be any that suits its parties, so it rules out no other" 
   parties: List<Name> = if Random.below(2) == 0 { ["a", "b"] } else { ["a", "b", "c"] }
   rules = Policy { quorum: parties.size, revisions: 1, messages: 0 }
   var vault = Vault.new()
+  vault.draw_margins(parties, 0)
   for name in parties { _ = vault.submit(name, random_packages(), rules) }
 
   sender = parties[Random.below(parties.size)]
@@ -82,4 +85,34 @@ test "a first text may be any that suits its parties, so it rules out no other" 
   }
 
   expect unseen.map(text => text.words()) == []
+}
+
+// The second vault is never told a real minimum, so its texts can't give one away.
+test "the search finds the same as if the guarded shares had been submitted, with no margins" (
+  seed: u64,
+) with Random = clock.FakeRandom { seed } {
+  rules = Policy { quorum: 2 + Random.below(2), revisions: 1, messages: 0 }
+  scale = [10, 1_000_000, terms.max_tonnes][Random.below(3)]
+  var real = Vault.new(), blind = Vault.new()
+  for name in ["a", "b", "c", "d", "e", "f"] {
+    millionths = 1 + Random.below(500_000)
+    give_margin(edit real, name, millionths)
+    give_margin(edit blind, name, 0)
+
+    var submitted = List<Package>(), raised = List<Package>()
+    for _ in 0..=Random.below(packages.max_packages) {
+      (catches, seasons) = (random_range(scale), random_range(longest_season))
+      min_share = Random.below(catches.1 / (1 + Random.below(4)) + 1)
+      submitted.push(Package(catches, seasons, min_share))
+      share = guarded(min_share, millionths)
+      if share <= catches.1 { raised.push(Package(catches, seasons, share)) }
+    }
+
+    found = with Random = clock.FakeRandom { seed } { real.submit(name, submitted, rules) }
+    expected = with Random = clock.FakeRandom { seed } {
+      if raised.is_empty() { some(List<Terms>()) } else { blind.submit(name, raised, rules) }
+    }
+
+    expect found == expected
+  }
 }

@@ -51,11 +51,22 @@ pub spec fn Vault.keeps_margins(self, before: Vault) -> Bool {
 
 // ## The search
 
-// True if this is a deal for a quorum with this delegation in it, which all of them could accept.
+// Like `covers`, but the share has to reach the package's guarded share, and not just its minimum.
+spec fn Vault.covers_with_margin(self, terms: Terms, share: Share) -> Bool {
+  @filings.row(share.holder) is some(filing)
+    and @margins.row(share.holder) is some(margin)
+    and any package in filing.packages {
+      lies_within(terms.total_catch, terms.season, share.tonnes, package)
+        and margin.is_cleared_by(share.tonnes, package.min_share)
+    }
+}
+
+// True if this is a deal for a quorum with this delegation in it, which all of them could accept,
+// and which gives each its guarded share.
 pub spec fn Vault.is_possible(self, deal: Terms, name: Name, quorum: Int) -> Bool {
   deal.shares.size >= quorum
     and deal.has_party(name)
-    and every share in deal.shares { @covers(deal, share) }
+    and every share in deal.shares { @covers_with_margin(deal, share) }
 }
 
 pub spec fn Vault.are_proposals(self, proposals: [Terms], name: Name, quorum: Int) -> Bool {
