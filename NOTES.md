@@ -1,15 +1,7 @@
 # Notes
 
 ## Open questions about the spec
-src/commands.tests has examples of the first three.
-- **May the texts give away minimum shares?** Today they do, which defeats the purpose of rules 3
-  and 5. The largest group that fits has almost nothing to spare, so each share in its text is close
-  to its holder's minimum, and invitations cost their readers nothing. Among 20 delegations and a catch
-  of about 1,000 tonnes, one that offered to take any deal read all 20 minimums for one revision. At a
-  million tonnes, it was typically within 0.02%. Who is in several rooms also shows who asked for
-  least. A text has to fit and add up, so a cure has to change who is invited. The relay could add a
-  secret margin to each minimum, and pick among groups at random. Then some groups that could just
-  strike a deal would get no room, against rule 7.
+src/commands.tests has examples of the first two.
 - **May one delegation block every agreement?** Today it can. If it offers to take any deal, it's in
   every largest group, so it hears all later talks, and none can agree unless it accepts or leaves.
   The others can't get a room without it. Only the mediator can remove it. The alternatives are to
@@ -44,20 +36,23 @@ src/commands.tests has examples of the first three.
 5. Nobody gets to test my limits more often than their allowance of revisions, however they
    reconnect and whenever the relay restarts.
 6. A text is agreed only when all of us have accepted that very text, and then it never changes.
-7. When someone's packages let a quorum with me in it strike a deal, I'm invited to talk with them.
+7. When someone's packages let a quorum with me in it strike a deal that gives each of us a guarded
+   share, I'm invited to talk with them.
+8. Which groups the search invites, and the texts that it draws, depend on my minimums only through
+   my guarded shares, and my margin never changes.
 
 ## Other rules
 - A submission puts each possible partner in the largest group that it could share with the sender.
   That may open several rooms, but not one for every possible group. Among groups of one size, it
-  prefers the highest catch, then the shortest season, then the lowest minimum shares.
+  prefers the highest catch, then the shortest season, then the lowest guarded shares.
 - A room's first text comes from one package of each member, chosen at random among those that leave
   a deal for the group. A package's place in its submission, and its width, give it no preference.
 - A group gets no new room while all of its members are in one open room. A larger group does, and
   the smaller group's room stays open.
 - The first submission counts as a revision. Sending the same packages again, in the same order, is
   free, and starts no search.
-- If new packages rule out an open room's text, their sender leaves that room. The others can't tell
-  that from a `leave`.
+- If new packages rule out an open room's text, by their real minimums, their sender leaves that room.
+  The others can't tell that from a `leave`.
 - An amendment is refused for free if it's malformed, stale, unchanged, for other parties or outside
   its proposer's own packages. It doesn't count as its proposer's acceptance.
 - The other members aren't told of a declined amendment.
@@ -68,5 +63,7 @@ src/commands.tests has examples of the first three.
 - A delegation may have six connections. They share its allowances, and each gets all its news. A
   seventh is refused. One whose peer has vanished counts until TCP notices, which takes minutes.
 - A restart may raise or lower `--revisions` and `--messages`, and what was used still counts.
+- A delegation gets its margin at the first start that lists it, and keeps it even if it's dropped
+  from `DELEGATIONS` and put back. A minimum share of 0 has a guarded share of 0.
 - The relay won't start if a delegation that has packages is missing from `DELEGATIONS`. To remove
   one, give it a new token, and sign in with that to `withdraw`.

@@ -16,6 +16,7 @@ Build it with `stet build`, which writes tmp/main. Then give each delegation a t
 | `DELEGATIONS` | Up to 64 of `name:token`. A name is 1 to 32 of `a-z`, `0-9` and `-` |
 | `TLS_CERT`, `TLS_KEY` | The relay's certificate and key. For plain TCP, set `NO_TLS=1` in their place |
 | `--quorum N` | How many delegations it takes to open a room. It's fixed at the first start |
+| `--margin P` | The most that a delegation's secret margin adds to its minimum shares, as a whole percentage from 0 to 50 (5). It's fixed at the first start |
 | `--revisions N` | How often each delegation may submit or amend, in all (6) |
 | `--messages N` | How many messages each delegation may send, in all (2,000) |
 | `--data DIR` | Where everything is saved (`data`). It holds the limits unencrypted, so guard it |
@@ -73,15 +74,34 @@ TEXT is `draft N catch C season S shares …`. Each delegation has its own numbe
 After `error down` or no reply, a request may or may not have been saved. Sign in again, and look
 at `status` and your news.
 
+## Margins
+Each delegation has one secret margin, drawn evenly from above 0 up to `--margin` percent, in steps of
+a millionth of the share. It's never shown, even to its owner, and never changes. A package's *guarded
+share* is its minimum plus that margin, rounded up to a tonne.
+
+The search goes by guarded shares, in choosing groups and packages and in drawing first texts. So **a
+deal with less than the margin to spare may get no room,** and a package whose guarded share is more
+than its highest catch is taken, but opens none. Everything else goes by the real minimums, so
+amendments can still bargain down to them. With `--margin 0` there are no margins.
+
+Data from before there were margins keeps its rooms as they are, and gets its margins at its next
+start. An older relay can't open it after that.
+
 ## What a delegation can learn
 No limit is ever sent, but limits can be worked out. A text shows that its parties could accept it,
 and `declined` or a missing invitation shows that one of them couldn't. A room's first text is drawn
-at random from all of the deals that fit its group, so it isn't a midpoint or an even split. Even so,
-six revisions that are aimed at one partner can typically find its minimum share to within a
-thousandth of the catch, and allies can pool what they learn. Keep `--revisions` low.
+at random from all of the deals that fit its group's guarded shares, so it isn't a midpoint or an
+even split. Even so:
 
-**If the minimum shares don't all fit in the catch, the texts come very close to them,** and a
-delegation that's invited to many rooms can read them off without spending more revisions.
+- **Texts can still show a guarded share, and so a minimum to within the margin.** If the shares
+  don't all fit in the catch, the texts come very close to them, and a delegation that's invited to
+  many rooms can read them off for one revision. A round minimum is then easy to guess. Six
+  submissions that are aimed at one partner can typically find its guarded share to within a
+  thousandth of the catch.
+- **Paid amendments can get closer,** since they test the real minimums, and allies can pool what they
+  learn. Keep `--revisions` low.
+- If your new packages rule out a room's text, you leave that room. So the rooms that you leave and
+  stay in can also say more of your new minimum than the margin would.
 
 Who is invited can show that another room exists, and how long replies take can show when one is
 busy. NOTES.md has these as open questions.
@@ -95,8 +115,12 @@ busy. NOTES.md has these as open questions.
   amendment to the current draft, if it changes the text, keeps the parties and suits its proposer.
   It then passes exactly if it lies within a package of each party.
 - *Invitations.* New packages are taken while the allowance lasts. Right afterward, anyone who could
-  strike a deal in a quorum with their sender is in an open room with it, which has at least as many
-  members as that deal has parties. Every text that the search proposes includes the sender.
+  strike a deal in a quorum with their sender, with a guarded share for each party, is in an open
+  room with it, which has at least as many members as that deal has parties. Every text that the
+  search proposes includes the sender, and gives each party at least a guarded share.
+- *Margins.* One is drawn within `--margin`, is only 0 if that is, and never changes. A guarded share
+  is exactly the minimum plus the margin, rounded up. The search is handed the packages with their
+  guarded shares in place of their minimums.
 - *Departures.* A room closes exactly if fewer than a quorum would remain. Otherwise the others all
   stay, with the same catch and season, and no less of a share. New packages never take their sender
   out of a room whose text they allow. A withdrawal leaves it no packages and no open rooms.
@@ -124,8 +148,8 @@ start a search by a submission, and only test a text against the saved packages 
 in the checks below.
 
 **Also checked on every change, before anything is saved or sent:** that texts fit the packages, news
-goes only to members, ended rooms don't change and submissions are paid for. The proofs start from an
-empty store, so these checks are what covers data that an earlier version saved.
+goes only to members, ended rooms and margins don't change, and submissions are paid for. The proofs
+start from an empty store, so these checks are what covers data that an earlier version saved.
 
 **Only tested**
 - That over a whole negotiation, each delegation hears exactly the same whether or not other rooms
@@ -133,6 +157,8 @@ empty store, so these checks are what covers data that an earlier version saved.
 - That the others hear exactly the same if a delegation's limits differ only where no deal is
   possible, that no limit is logged, and that texts are drawn from all the deals that fit, with no
   package preferred.
+- That the search finds the same groups and texts as one that's only told the guarded shares, that
+  margins are drawn evenly, and that each delegation has one before the relay listens.
 - That each new room is some partner's largest group and wasn't already in one room, by comparing
   the invitations with trying every group.
 - That no request panics, which would give its revision back. It's proved that each group that the

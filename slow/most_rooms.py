@@ -17,7 +17,8 @@ REVISIONS = 8
 
 
 def start_relay():
-    return Relay([MODEST, *OTHERS], "--quorum", "2", "--revisions", str(REVISIONS))
+    # Margins would outweigh the steps by which the senders underbid each other.
+    return Relay([MODEST, *OTHERS], "--quorum", "2", "--margin", "0", "--revisions", str(REVISIONS))
 
 
 random.seed(1)

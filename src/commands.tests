@@ -236,6 +236,53 @@ test "a text doesn't show which of a delegation's other packages would have fitt
   expect catches.keys().sorted() == ["997", "998", "999"]
 }
 
+// ## Margins
+
+const quorum_of_two = Policy { quorum: 2, revisions: 6, messages: 0 }
+const any_deal = "catch 0-1000000000000 season 0-366 share 0"
+
+test "a deal with nothing to spare only gets a room if there are no margins" {
+  var relay = Relay { policy: quorum_of_two, margin: each(5, 0) }
+  for name in ["a", "b"] {
+    expect relay.send(name, "submit catch 1000 season 30 share 500") == "ok revisions 5"
+  }
+
+  invitation = "room 1 invited draft 1 catch 1000 season 30 shares a=500 b=500"
+  for name in ["a", "b"] {
+    expect relay.news(name) == if relay.margin == 0 { [invitation] } else { [] }
+  }
+}
+
+test "a first text is above the minimums, and an amendment can bargain down to them" (_seed: Int) {
+  var relay = Relay { policy: quorum_of_two, margin: 10 }
+  relay.submit("a", "catch 1000 season 30 share 400")
+  relay.submit("b", "catch 1000 season 30 share 500")
+  expect relay.news("a").size == 1 and relay.news("b").size == 1
+  terms = relay.state.venue.room("a", 1).terms
+  expect terms.shares[0].tonnes >= 401 and terms.shares[1].tonnes >= 501
+
+  amendment = "amend 1 draft 1 catch 1000 season 30 shares"
+  expect relay.send("b", "{amendment} a=399 b=601") == "declined revisions 4"
+  expect relay.send("b", "{amendment} a=400 b=600") == "ok revisions 3"
+
+  // New packages only have to allow the text, too.
+  _ = relay.news("b")
+  relay.submit("a", "catch 1000 season 30-31 share 400")
+  expect relay.news("b") == []
+}
+
+test "a package whose guarded share is more than its catch is taken, but opens no room" {
+  var relay = Relay { policy: quorum_of_two, margin: 5 }
+  most = each(1, 100, 1_000_000_000_000)
+  relay.submit("x", any_deal)
+  expect relay.send("a", "submit catch {most} season 1 share {most}") == "ok revisions 5"
+  expect relay.send("a", "status") == "ok packages 1 revisions 5 messages 0"
+  expect relay.news("x") == []
+
+  relay.submit("a", "catch {most} season 1 share {most}; catch 2 season 2 share 1")
+  expect relay.news("x") == ["room 1 invited draft 1 catch 2 season 2 shares a=2 x=0"]
+}
+
 // ## Open questions
 // These show what the relay does today where NOTES.md asks the owner whether it should.
 
@@ -260,26 +307,6 @@ test "an invitation to more than a quorum shows that the others already have a r
   var relay = relay_with_a_room()
   relay.submit("d", "catch 120 season 5 share 30")
   expect relay.news("d") == ["room 1 invited draft 1 catch 120 season 5 shares a=30 b=30 c=30 d=30"]
-}
-
-const any_deal = "catch 0-1000000000000 season 0-366 share 0"
-
-test "one revision shows a delegation that would take any deal every minimum share" {
-  var relay = Relay { policy: Policy { quorum: 10, revisions: 1, messages: 0 } }
-  relay.submit("spy", any_deal)
-  minimums = Map.of_pairs(List.filled_by(20, at => ("state-{at}", 50 + at * 17 % 45)))
-  for name, share in minimums {
-    relay.submit(name, "catch 700-1000 season 30-80 share {share}")
-  }
-
-  var lowest_seen = Map<Text, Int>()
-  for word in relay.news("spy").join(" ").words() {
-    (name, some(digits)) = word.cut('=') else continue
-    tonnes = digits.to_int() else panic("a share is a number")
-    lowest_seen[name] = min(tonnes, lowest_seen.get(name) else tonnes)
-  }
-
-  expect minimums.all((name, share) => lowest_seen[name] - share <= 1)
 }
 
 test "the partner that's in both of a sender's rooms is the one that asked for least" {

@@ -12,23 +12,17 @@ fn roster(names: [Text]) -> Text {
   "DELEGATIONS={names.map(name => "{name}:{token_of(name)}").join(",")}"
 }
 
-fn with_relay(scenario: fn()) {
-  delegations = roster(["faroes", "greenland", "iceland", "norway"])
-  scenarios.run(
-    main,
-    settings: [
-      delegations,
-      "NO_TLS=1",
-      "--listen",
-      "127.0.0.1:8090",
-      "--quorum",
-      "2",
-      "--revisions",
-      "3",
-    ],
-    scenario,
-  )
+fn arguments(flags: Str) -> List<Text> {
+  "--listen 127.0.0.1:8090 --quorum 2 {flags}".words().map(word => "{word}")
 }
+
+fn with_flags(flags: Str, scenario: fn()) {
+  delegations = roster(["faroes", "greenland", "iceland", "norway"])
+  scenarios.run(main, settings: [delegations, "NO_TLS=1"] + arguments(flags), scenario)
+}
+
+// With no margins, a test can say exactly what a text will be.
+fn with_relay(scenario: fn()) { with_flags("--margin 0 --revisions 3", scenario) }
 
 // Sends a line on the named connection, which stays open, and returns what arrives.
 fn send(connection: Str, line: Str) -> Text {
@@ -79,7 +73,7 @@ test "the mediator can raise or lower the allowance, and what was used still cou
     sign_in("iceland")
     for share in 1..=3 { _ = send("iceland", "submit catch 9 season 1 share {share}") }
     (allowance, left) = each((5, 2), (1, 0))
-    start(["--listen", "127.0.0.1:8090", "--quorum", "2", "--revisions", "{allowance}"])
+    start(arguments("--margin 0 --revisions {allowance}"))
     sign_in("iceland", "again")
     expect send("again", "status") == "ok packages 1 revisions {left} messages 2000"
   })
@@ -322,7 +316,7 @@ test "the relay won't start with a roster or a quorum that doesn't suit its talk
 }
 
 test "the margin is from 0 to 50, and is fixed at the first start" {
-  with_relay(() => {
+  with_flags("", () => {
     send_sigterm()
     (flags, complaint) = each(
       ("--margin 10", "began with --margin 5,"),
@@ -341,5 +335,49 @@ test "a restart with the same settings has nothing to save, so a full disk doesn
     set_disk_fault(:full, optional: true)
     start([])
     sign_in("iceland")
+  })
+}
+
+// Returns the lowest catch at which Norway, asking for nothing, gets a room. It leaves each room
+// before it tries again.
+fn lowest_catch_with_a_room(connection: Str) -> Int {
+  _ = send(connection, "hello {token_of("norway")}")
+  var too_low = 399_999, enough = 600_001
+  while enough - too_low > 1 {
+    total_catch = (too_low + enough) / 2
+    reply = send(connection, "submit catch {total_catch} season 1 share 0")
+    expect reply.starts_with("ok")
+    if reply.cut_text(" room ").1 is some(rest) {
+      expect send(connection, "leave {rest.cut(' ').0}").starts_with("ok")
+      enough = total_catch
+    } else {
+      too_low = total_catch
+    }
+  }
+
+  expect send(connection, "withdraw") == "ok"
+  enough
+}
+
+test "a margin outlasts new packages, a withdrawal and a power failure" {
+  with_flags("--margin 50 --revisions 200", () => {
+    submission = "submit catch 400000-600000 season 1 share 400000"
+    sign_in("iceland")
+    expect send("iceland", submission) == "ok revisions 199"
+    guarded_share = lowest_catch_with_a_room("first")
+    expect 400_001 <= guarded_share <= 600_000
+
+    _ = receive("iceland")
+    expect send("iceland", "withdraw") == "ok"
+    expect send("iceland", submission) == "ok revisions 198"
+    expect lowest_catch_with_a_room("second") == guarded_share
+
+    power_loss()
+    start([])
+    expect lowest_catch_with_a_room("third") == guarded_share
+
+    send_sigterm()
+    refused = scenarios.run_command(arguments("--margin 10").join(" "))
+    expect refused.exit_code == 2 and refused.stderr.contains("began with --margin 50,")
   })
 }

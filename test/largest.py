@@ -36,7 +36,7 @@ def number_of_full_room(delegation):
     return read_until(delegation, lambda line: line.count("=") == len(NAMES)).split()[3]
 
 
-with Relay(NAMES, "--quorum", "2") as relay:
+with Relay(NAMES, "--quorum", "2", "--margin", "1") as relay:
     # These connections never read their news, which mustn't hold up the others.
     inattentive = [relay.sign_in(name) for name in NAMES]
     for number, delegation in enumerate(inattentive):

@@ -2,7 +2,7 @@
 """Takes the built relay through a short negotiation, over TLS."""
 from support.relay import Relay, token_of
 
-with Relay(["faroes", "iceland"], "--quorum", "2") as relay:
+with Relay(["faroes", "iceland"], "--quorum", "2", "--margin", "0") as relay:
     with relay.connect() as plain:
         plain.sendall(f"hello {token_of('faroes')}\n".encode())
         assert not plain.recv(100).startswith(b"ok"), "the relay spoke without TLS"

@@ -6,7 +6,7 @@
 import ../terms { Days, Name, Share, Terms, Tonnes }
 import ./packages { lies_within, overlaps, Package }
 
-// One package of one delegation.
+// One package of one delegation. Its `min_share` is the guarded share, and not the real minimum.
 internal data Bid { name: Name, package: Package }
 
 // True if the bids are from different delegations, and some deal would meet them all.

@@ -120,18 +120,21 @@ fn Vault.proposals_with(self, name: Name, quorum: Quorum) -> List<Terms> {
   proposals
 }
 
+// This is all that the search gets to see, and it has guarded shares in place of the minimums.
 fn Vault.all_bids(self) -> List<Bid> {
   claim every bid in result { @has_bid(bid) }
   claim every name: Name {
-    if @filings.row(name) is some(filing) { has_bids_of(result, name, filing.packages) }
+    if @filings.row(name) is some(filing) { @has_bids_of(result, name, filing.packages) }
   }
 
   var bids = List<Bid>()
   rows = @filings.all().to_list()
   for at, (name, filing) in rows {
-    invariant every (earlier, filed) in rows[..at] { has_bids_of(bids, earlier, filed.packages) }
+    invariant every (earlier, filed) in rows[..at] { @has_bids_of(bids, earlier, filed.packages) }
 
-    bids.append(filing.packages.map(package => Bid { name, package }))
+    margin = @margins.get(name) else panic("every delegation gets a margin when the relay starts")
+    guarded = filing.packages.filter_map(package => margin.guard(package))
+    bids.append(guarded.map(package => Bid { name, package }))
   }
 
   bids
@@ -139,7 +142,8 @@ fn Vault.all_bids(self) -> List<Bid> {
 
 fn Vault.draw_up(self, group: [Bid]) -> Terms {
   proved require can_be_met(group) and every bid in group { @has_bid(bid) }
-  claim is_for(result, group) and every share in result.shares { @covers(result, share) }
+  claim is_for(result, group)
+    and every share in result.shares { @covers_with_margin(result, share) }
 
   text = drafts.draw_up(group)
 

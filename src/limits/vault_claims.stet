@@ -91,11 +91,15 @@ spec fn is_for(terms: Terms, group: [Bid]) -> Bool {
 }
 
 spec fn Vault.has_bid(self, bid: Bid) -> Bool {
-  @filings.row(bid.name) is some(filing) and filing.packages.has(bid.package)
+  @filings.row(bid.name) is some(filing)
+    and @margins.row(bid.name) is some(margin)
+    and any package in filing.packages { margin.guard(package) == bid.package }
 }
 
-spec fn has_bids_of(bids: [Bid], name: Name, packages: [Package]) -> Bool {
-  every package in packages {
-    any bid in bids { bid.name == name and bid.package == package }
+spec fn Vault.has_bids_of(self, bids: [Bid], name: Name, packages: [Package]) -> Bool {
+  @margins.row(name) is some(margin) and every package in packages {
+    if margin.guard(package) is some(guarded) {
+      any bid in bids { bid.name == name and bid.package == guarded }
+    }
   }
 }
