@@ -381,3 +381,28 @@ test "a margin outlasts new packages, a withdrawal and a power failure" {
     expect refused.exit_code == 2 and refused.stderr.contains("began with --margin 50,")
   })
 }
+
+test "two delegations can agree without one that would take any deal, and it hears nothing of that" {
+  with_flags("--margin 0", () => {
+    for name in ["faroes", "iceland", "norway"] { sign_in(name) }
+    _ = send("faroes", "submit catch 0-1000000000000 season 0-366 share 0")
+    for name in ["iceland", "norway"] { _ = send(name, "submit catch 100 season 1 share 50") }
+    expect receive("iceland")
+      == "news 2 room 2 invited draft 1 catch 100 season 1 shares faroes=0 iceland=50 norway=50"
+
+    text = "draft 1 catch 100 season 1 shares iceland=50 norway=50"
+    expect send("iceland", "aside 2 without faroes")
+      == "ok revisions 4\nnews 3 room 3 invited {text}"
+    expect receive("norway") == "news 2 room 2 invited {text}"
+    expect send("iceland", "accept 3 draft 1").starts_with("ok\n")
+    expect send("norway", "accept 2 draft 1").ends_with("news 5 room 2 agreed {text}")
+
+    heard = receive("faroes")
+    expect heard.lines().map(line => line.contains(" invited ")) == [true, true]
+
+    power_loss()
+    start([])
+    expect send("again", "hello {token_of("faroes")}") == "ok faroes news 2\n{heard}"
+    expect send("again", "show 2").starts_with("ok lines 7\nDraft 1 (open), accepted by nobody\n")
+  })
+}
