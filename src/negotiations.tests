@@ -263,6 +263,54 @@ test "a paid submission invites each partner to its largest group, and nothing e
   }
 }
 
+// ## Holdouts
+
+fn aside_step(sender: Name, room: Text, left_out: [Name]) -> Step {
+  Step { sender, verb: "aside", room, rest: "without {left_out.join(" ")}" }
+}
+
+// Has some of an open room's members step aside and agree, while the rest do nothing.
+fn World.check_way_on(edit self, room: KnownRoom, willing: [Name], holdouts: [Name]) {
+  before = copy @transcripts
+  @take_step(step_count, aside_step(sim.one_of(willing), room.key, holdouts))
+  own = @rooms[willing[0]].first_where(each => {
+    each.is_open_to(willing) and each.draft.shares.size == willing.size
+  })
+
+  KnownRoom { key, draft, .. } = own else panic("they have no room of their own")
+  for sender in willing {
+    @take_step(step_count, Step { sender, verb: "accept", room: key, rest: "draft {draft.number}" })
+  }
+
+  for name in names {
+    if willing.has(name) {
+      expect @transcripts[name].last() is some(line) and line.contains(" agreed ")
+    } else {
+      expect @transcripts[name] == before[name]
+    }
+  }
+}
+
+test "any quorum of an open room can agree without its other members, and nobody else hears of it" (
+  _seed: Int,
+) {
+  var world = new_world(2 + Sim.below(2), revisions: step_count + 1)
+  for time in 0..step_count {
+    world.take_step(time, world.random_step())
+    rooms = world.rooms[sim.one_of(names)].filter(room => room.is_open)
+    if rooms.is_empty() { continue }
+
+    room = sim.one_of(rooms)
+    members = names.filter(name => room.draft.shares.has(name))
+    holdouts = members.filter(_ => Sim.below(3) == 0)
+    willing = members.filter(name => not holdouts.has(name))
+    if holdouts.is_empty() or willing.size < world.relay.policy.quorum { continue }
+
+    var trial = copy world
+    trial.check_way_on(room, willing, holdouts)
+  }
+}
+
 // ## Secrets
 
 // With this, one room's draws don't depend on how many were made for others.
