@@ -99,7 +99,7 @@ pub fn Room.leave(edit self, name: Name, quorum: Quorum) {
   // **Departures.** The room closes exactly if fewer than a quorum would remain.
   claim if succeeds {
     if old @terms.shares.size - 1 >= quorum {
-      @is_redraft((old @terms).without(name), old self) and @terms.shares.size >= quorum
+      @is_redraft((old @terms).without([name]), old self) and @terms.shares.size >= quorum
     } else {
       @is_closure_of(old self)
     }
@@ -114,7 +114,11 @@ pub fn Room.leave(edit self, name: Name, quorum: Quorum) {
   }
 
   @check_open()
-  if @terms.shares.size > quorum { @replace_text(@terms.without(name)) } else { @status = :closed }
+  if @terms.shares.size > quorum {
+    @replace_text(@terms.without([name]))
+  } else {
+    @status = :closed
+  }
 }
 
 fn Room.replace_text(edit self, terms: Terms) { self = Room { terms, draft: @draft + 1 } }

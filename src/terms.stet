@@ -62,22 +62,28 @@ pub spec fn Terms.is_no_worse_than(self, earlier: Terms) -> Bool {
   }
 }
 
-// Returns these terms with one party's share split evenly among the others. Nobody's share falls,
-// so whoever could accept the old terms can accept these, and no limits have to be consulted.
-pub fn Terms.without(self, leaver: Name) -> Terms {
-  require @shares.size >= 2
+// Returns these terms with some parties' shares added together, and split evenly among the others.
+// Nobody's share falls, so whoever could accept the old terms can accept these, and no limits have
+// to be consulted.
+pub fn Terms.without(self, leavers: [Name]) -> Terms {
+  require @shares.size > leavers.size
 
   claim result.total_catch == @total_catch and result.season == @season
-  claim result.shares.size == @shares.size - 1
+  claim result.shares.size == @shares.size - leavers.size
   claim every share in result.shares {
-    share.holder != leaver and any earlier in @shares {
+    not leavers.has(share.holder) and any earlier in @shares {
       earlier.holder == share.holder and earlier.tonnes <= share.tonnes
     }
   }
 
-  at = @shares.find_where(share => share.holder == leaver) else panic("the leaver is a party")
-  var shares = copy @shares
-  freed = shares.remove(at).tonnes
+  claim every share in @shares { leavers.has(share.holder) or result.has_party(share.holder) }
+
+  var shares = copy @shares, freed = 0
+  for leaver in leavers {
+    at = shares.find_where(share => share.holder == leaver) else panic("each leaver is a party")
+    freed += shares.remove(at).tonnes
+  }
+
   (part, left_over) = (freed / shares.size, freed % shares.size)
   for place, edit share in shares {
     invariant shares.sum(each => each.tonnes)

@@ -276,7 +276,7 @@ spec fn is_outcome(now: Room, was: Room, sender: Name, act: Act) -> Bool {
     :accept(_) => now.is_accepted_by(sender, was)
     :amend(terms) => now.is_redraft(terms, was)
     :leave(quorum) if was.terms.shares.size > quorum =>
-      now.is_redraft(was.terms.without(sender), was)
+      now.is_redraft(was.terms.without([sender]), was)
     :leave(_) => now.is_closure_of(was)
   }
 }
