@@ -1,11 +1,7 @@
 # Notes
 
 ## Open questions about the spec
-src/commands.tests has examples of the first two.
-- **May one delegation block every agreement?** Today it can. If it offers to take any deal, it's in
-  every largest group, so it hears all later talks, and none can agree unless it accepts or leaves.
-  The others can't get a room without it. Only the mediator can remove it. The alternatives are to
-  let a quorum go on without a member, or to let a submission name delegations that it won't meet.
+src/commands.tests has examples of the first.
 - **May invitations hint at another room?** Today they can, which falls short of rule 4. Each
   partner is placed only in its largest group with the sender. Suppose that A knows that it could
   deal with B and the sender, and is invited to a room with the sender but to none with B. It can
@@ -40,6 +36,7 @@ src/commands.tests has examples of the first two.
    share, I'm invited to talk with them.
 8. Which groups the search invites, and the texts that it draws, depend on my minimums only through
    my guarded shares, and my margin never changes.
+9. If others step aside without me, I'm told nothing of it.
 
 ## Other rules
 - A submission puts each possible partner in the largest group that it could share with the sender.
@@ -47,8 +44,8 @@ src/commands.tests has examples of the first two.
   prefers the highest catch, then the shortest season, then the lowest guarded shares.
 - A room's first text comes from one package of each member, chosen at random among those that leave
   a deal for the group. A package's place in its submission, and its width, give it no preference.
-- A group gets no new room while all of its members are in one open room. A larger group does, and
-  the smaller group's room stays open.
+- The search gives a group no new room while all of its members are in one open room. A larger group
+  gets one, and the smaller group's room stays open.
 - The first submission counts as a revision. Sending the same packages again, in the same order, is
   free, and starts no search.
 - If new packages rule out an open room's text, by their real minimums, their sender leaves that room.
@@ -56,6 +53,7 @@ src/commands.tests has examples of the first two.
 - An amendment is refused for free if it's malformed, stale, unchanged, for other parties or outside
   its proposer's own packages. It doesn't count as its proposer's acceptance.
 - The other members aren't told of a declined amendment.
+- In `aside`, as in `amend`, a word that couldn't be anyone's name, such as `Zed`, is `bad-syntax`.
 - An acceptance can only be taken back by leaving, or by an amendment that passes.
 - An agreed or closed room takes no more messages, but its last members can still `show` it. An
   agreement stands even if a party later revises or withdraws.

@@ -17,7 +17,7 @@ Build it with `stet build`, which writes tmp/main. Then give each delegation a t
 | `TLS_CERT`, `TLS_KEY` | The relay's certificate and key. For plain TCP, set `NO_TLS=1` in their place |
 | `--quorum N` | How many delegations it takes to open a room. It's fixed at the first start |
 | `--margin P` | The most that a delegation's secret margin adds to its minimum shares, as a whole percentage from 0 to 50 (5). It's fixed at the first start |
-| `--revisions N` | How often each delegation may submit or amend, in all (6) |
+| `--revisions N` | How often each delegation may submit, amend or step aside, in all (6) |
 | `--messages N` | How many messages each delegation may send, in all (2,000) |
 | `--data DIR` | Where everything is saved (`data`). It holds the limits unencrypted, so guard it |
 
@@ -62,6 +62,7 @@ both ends.
 | `say ROOM MESSAGE` | Sends up to 1,000 bytes to the room |
 | `amend ROOM draft N catch C season S shares NAME=TONNES …` | Replaces draft N if that suits everyone, and is otherwise `declined`, with no reason given. **Costs a revision either way** |
 | `accept ROOM draft N` | Accepts that draft. It's agreed once every member has |
+| `aside ROOM without NAME …` | Opens a new room for that open room's other members, as described below. **Costs a revision** |
 | `leave ROOM` | Leaves. If a quorum remains, they get a new draft with your share split evenly. If not, the room closes |
 | `quit` | Hangs up |
 
@@ -73,6 +74,21 @@ TEXT is `draft N catch C season S shares …`. Each delegation has its own numbe
 
 After `error down` or no reply, a request may or may not have been saved. Sign in again, and look
 at `status` and your news.
+
+## Stepping aside
+A member that stays silent blocks its room's agreement, and one that would take any deal is put in
+every room. `aside` lets a quorum go on without it. The new room's first text has the old room's
+current catch and season, with the named delegations' shares added together and split as `leave`
+splits one. Nobody has accepted it yet. The old room goes on as it was, and those left out hear
+nothing. The reply is `ok revisions N`, or else the first of these refusals, which are free:
+
+| Refusal | Why |
+|-|-|
+| `bad-syntax` | The line is malformed, or has no names |
+| `no-room`, `room-over` | You aren't in that room, or it has agreed or closed |
+| `bad-names` | A name is repeated, is your own or isn't a member's, or fewer than a quorum would remain |
+| `already-met` | An open room has exactly the remaining members |
+| `no-revisions` | You have none left |
 
 ## Margins
 Each delegation has one secret margin, drawn evenly from above 0 up to `--margin` percent, in steps of
@@ -124,6 +140,10 @@ busy. NOTES.md has these as open questions.
 - *Departures.* A room closes exactly if fewer than a quorum would remain. Otherwise the others all
   stay, with the same catch and season, and no less of a share. New packages never take their sender
   out of a room whose text they allow. A withdrawal leaves it no packages and no open rooms.
+- *Asides.* One is refused exactly for the reasons above that follow `bad-syntax`, in that order, and
+  then changes nothing. Otherwise it costs one revision, and invites just the remaining members, with
+  the same catch and season and no less of a share. It tests nobody's limits, and the old room
+  doesn't change. Nothing that those left out can read changes either.
 - *Agreement.* A room is agreed exactly when every party has accepted. An acceptance only counts for
   its sender and for the draft that it names, and a new draft starts with none. No command changes an
   agreed or closed room.
@@ -133,9 +153,9 @@ busy. NOTES.md has these as open questions.
 - *Replies.* The reply or refusal to a request depends only on its sender's own packages, allowances
   and rooms. The one exception is whether an amendment suits everyone, which is paid for.
 - *News.* It goes to each member of a room and to nobody else, under the reader's own numbers. What a
-  member sees of a message, an acceptance, an amendment, a `leave` or an invitation to a given text
-  doesn't depend on any room that it isn't in. A submission or a withdrawal only shows to those who
-  share an open room with its sender, or who get invited.
+  member sees of a message, an acceptance, an amendment, an `aside`, a `leave` or an invitation to a
+  given text doesn't depend on any room that it isn't in. A submission or a withdrawal only shows to
+  those who share an open room with its sender, or who get invited.
 - *Sign-in.* Requests are made, and news is read, in the name that signed in.
 
 src/secrecy.stet has the proofs about what a delegation can learn. Each covers one request, in two
@@ -161,6 +181,8 @@ start from an empty store, so these checks are what covers data that an earlier 
   margins are drawn evenly, and that each delegation has one before the relay listens.
 - That each new room is some partner's largest group and wasn't already in one room, by comparing
   the invitations with trying every group.
+- That any quorum of an open room can go on to agree without the rest, and that a freed share is
+  split evenly.
 - That no request panics, which would give its revision back. It's proved that each group that the
   search finds has a deal to draw up.
 - Reading and writing the lines, including the count of news in the reply to `hello`, the settings,

@@ -67,6 +67,17 @@ pub fn run(edit state: State, policy: Policy, name: Name, command: Command) -> T
     succeeds == (may_propose(old state, name, room, draft, terms) and used < policy.revisions)
   }
 
+  // **Asides.** Nor is stepping aside, which tests nobody's limits.
+  claim if old state.venue.is_valid() and command is :aside(room, left_out) {
+    succeeds
+      == (old state.venue.refusal_to_step_aside(name, room, left_out, policy.quorum) is none
+        and used < policy.revisions)
+  }
+
+  claim if command is :aside(_, _) {
+    Vault.submit never called and Vault.test_amendment never called
+  }
+
   // **Rules.** It keeps those in State.rules, and leaves no room short of a quorum.
   claim if succeeds { state.keeps_rules(old state) }
   claim if old state.venue.has_quorums(policy.quorum) { state.venue.has_quorums(policy.quorum) }
@@ -84,7 +95,7 @@ pub fn run(edit state: State, policy: Policy, name: Name, command: Command) -> T
   }
 
   claim if act_of(command, policy) is some((_, act)) {
-    if succeeds and act is :amend(_) {
+    if succeeds and act is :amend(_) | :aside(_) {
       state.vault.has_charged(old state.vault, name)
     } else {
       identical(state.vault, old state.vault)
@@ -113,6 +124,7 @@ pub fn run(edit state: State, policy: Policy, name: Name, command: Command) -> T
       "ok"
     }
     :amend(room, draft, terms) => amend(edit state, policy, name, room, draft, terms)
+    :aside(room, left_out) => step_aside(edit state, policy, name, room, left_out)
     :leave(room) => {
       state.venue.leave(name, room, policy.quorum)
       "ok"
@@ -131,6 +143,7 @@ pub spec fn act_of(command: Command, policy: Policy) -> (Size, Act)? {
     :say(room, message) => (room, :say(message))
     :accept(room, draft) => (room, :accept(draft))
     :amend(room, _, terms) => (room, :amend(terms))
+    :aside(room, left_out) => (room, :aside(left_out))
     :leave(room) => (room, :leave(policy.quorum))
     :submit(_) | :withdraw => none
   }
@@ -160,7 +173,7 @@ fn revisions_left(state: State, policy: Policy, name: Name) -> Int {
   remaining(policy.revisions, state.vault.revisions_used(name))
 }
 
-// The reply to a submission or an amendment.
+// The reply to a command that costs a revision.
 fn receipt(is_ok: Bool, revisions: Int) -> Text {
   "{if is_ok { "ok" } else { "declined" }} revisions {revisions}"
 }
@@ -261,4 +274,45 @@ fn amend(
   suits_all = state.vault.test_amendment(name, terms, policy.revisions)
   if suits_all { state.venue.amend(name, room, draft, terms) }
   receipt(suits_all, revisions_left(state, policy, name))
+}
+
+// Opens a room for some of a room's members. The old room goes on as it was.
+fn step_aside(
+  edit state: State,
+  policy: Policy,
+  name: Name,
+  room: Size,
+  left_out: List<Name>,
+) -> Text {
+  claim if succeeds { state.keeps_rules(old state) }
+  claim if old state.venue.has_quorums(policy.quorum) { state.venue.has_quorums(policy.quorum) }
+  claim state.vault.only_differs_for(old state.vault, name)
+  claim if succeeds {
+    state.vault.has_charged(old state.vault, name)
+      and result == receipt(true, remaining(policy.revisions, state.vault.charges(name)))
+  } else {
+    identical(state, old state)
+  }
+
+  claim if old state.venue.is_valid() {
+    if old state.venue.refusal_to_step_aside(name, room, left_out, policy.quorum) is some(reason) {
+      fails reason
+    } else if old state.vault.charges(name) >= policy.revisions {
+      fails Refusal.no_revisions
+    } else {
+      succeeds
+        and state.venue.is_valid()
+        and state.venue.shows_act(old state.venue, name, room, :aside(left_out))
+    }
+  }
+
+  terms = state.venue.text_aside(name, room, left_out, policy.quorum)
+  state.vault.charge_for_aside(name, policy.revisions)
+  state.venue.open_room(terms)
+  prove if old state.venue.is_valid() {
+    old state.venue.room_seen(name, room) is some(was)
+      and state.venue.shows_aside(old state.venue, was, left_out)
+  }
+
+  receipt(true, revisions_left(state, policy, name))
 }

@@ -57,7 +57,14 @@ test "an outsider gets the same refusal whether or not a room exists" {
   var relay = if each(true, false) { relay_with_a_room() } else { Relay {} }
   expect relay.send(
     "d",
-    each("say 0 hello", "say 1 hello", "show 1", "accept 1 draft 1", "leave 1"),
+    each(
+      "say 0 hello",
+      "say 1 hello",
+      "show 1",
+      "accept 1 draft 1",
+      "leave 1",
+      "aside 1 without a",
+    ),
   ) == "error no-room"
   expect relay.news("a") == []
 }
@@ -283,6 +290,100 @@ test "a package whose guarded share is more than its catch is taken, but opens n
   expect relay.news("x") == ["room 1 invited draft 1 catch 2 season 2 shares a=2 x=0"]
 }
 
+// ## Stepping aside
+
+// Returns a relay in which a has room 1 with b, room 2 with b and c, and room 3 with b, c and d.
+fn relay_with_three_rooms(revisions: Size = 6) -> Relay {
+  var relay = Relay { policy: Policy { ..quorum_of_two, revisions } }
+  for (name, share) in [("a", 20), ("b", 25), ("c", 30), ("d", 25)] {
+    relay.submit(name, "catch 100 season 1 share {share}")
+  }
+
+  expect relay.news("a").last()
+    == "room 3 invited draft 1 catch 100 season 1 shares a=20 b=25 c=30 d=25"
+  for name in ["b", "c", "d"] { _ = relay.news(name) }
+  relay
+}
+
+test "those who step aside split the others' shares, and the old room goes on as it was" {
+  var relay = relay_with_three_rooms()
+  old_room = relay.send("a", "show 3")
+  expect relay.send("a", "aside 3 without c b") == "ok revisions 4"
+
+  text = "invited draft 1 catch 100 season 1 shares a=48 d=52"
+  expect relay.news("a") == ["room 4 {text}"] and relay.news("d") == ["room 2 {text}"]
+  expect relay.news("b") == [] and relay.news("c") == []
+  expect relay.send("a", "show 3") == old_room
+  expect relay.send("d", "status") == "ok packages 1 revisions 5 messages 0"
+}
+
+test "a refusal to step aside is free, and comes before a lack of revisions" {
+  revisions = each(6, 2)
+  var relay = relay_with_three_rooms(revisions)
+  expect relay.send("a", "aside 3 without c b").starts_with("ok")
+  for (request, code) in [
+    ("3 without", "bad-syntax"),
+    ("9 without b", "no-room"),
+    ("3 without a", "bad-names"),
+    ("3 without b b", "bad-names"),
+    ("3 without zed", "bad-names"),
+    ("2 without d", "bad-names"),
+    ("3 without b c d", "bad-names"),
+    ("3 without b c", "already-met"),
+    ("3 without c d", "already-met"),
+  ] {
+    expect relay.send("a", "aside {request}") == "error {code}"
+  }
+
+  expect relay.send("a", "leave 1") == "ok"
+  expect relay.send("a", "aside 1 without b") == "error room-over"
+  expect relay.send("a", "status") == "ok packages 1 revisions {revisions - 2} messages 0"
+}
+
+test "stepping aside takes a revision, and without one nobody hears of it" {
+  var relay = Relay { policy: Policy { ..quorum_of_two, revisions: 1 } }
+  relay.submit("x", any_deal)
+  for name in ["a", "b"] { relay.submit(name, "catch 100 season 1 share 50") }
+  for name in ["a", "b", "x"] { _ = relay.news(name) }
+  expect relay.send("a", "aside 2 without x") == "error no-revisions"
+  for name in ["a", "b", "x"] { expect relay.news(name) == [] }
+}
+
+test "a room that has agreed or closed doesn't keep its members from meeting again" {
+  var relay = relay_with_three_rooms()
+  if each(true, false) {
+    for name in ["a", "b"] { expect relay.send(name, "accept 1 draft 1") == "ok" }
+  } else {
+    expect relay.send("b", "leave 1") == "ok"
+  }
+
+  expect relay.send("a", "aside 3 without c d") == "ok revisions 4"
+}
+
+test "a room to the side starts from the current text, with no acceptances, and is like any other" {
+  var relay = Relay { policy: quorum_of_two }
+  for name in ["d", "c", "b", "a"] { relay.submit(name, "catch 100-200 season 1-9 share 10") }
+  expect relay.send("a", "amend 1 draft 1 catch 150 season 7 shares a=10 b=20 c=100 d=20")
+    == "ok revisions 4"
+  expect relay.send("a", "accept 1 draft 2") == "ok"
+  _ = relay.news("a")
+
+  expect relay.send("a", "aside 1 without d") == "ok revisions 3"
+  expect relay.send("a", "show 2").contains("Draft 1 (open), accepted by nobody")
+  expect relay.send("a", "aside 2 without c") == "ok revisions 2"
+  expect relay.send("b", "withdraw") == "ok"
+  expect relay.news("a") == [
+    "room 2 invited draft 1 catch 150 season 7 shares a=17 b=27 c=106",
+    "room 3 invited draft 1 catch 150 season 7 shares a=70 b=80",
+    "room 1 left b",
+    "room 1 redrafted draft 3 catch 150 season 7 shares a=17 c=107 d=26",
+    "room 2 left b",
+    "room 2 redrafted draft 2 catch 150 season 7 shares a=31 c=119",
+    "room 3 left b",
+    "room 3 closed",
+  ]
+}
+
 // ## Open questions
 // These show what the relay does today where NOTES.md asks the owner whether it should.
 
@@ -320,7 +421,7 @@ test "the partner that's in both of a sender's rooms is the one that asked for l
   expect relay.news("n").map(line => line.contains(" {modest}=")) == [true, true]
 }
 
-test "the others can't get a room without a delegation that would take any deal" {
+test "the search puts a delegation that would take any deal in every room" {
   var relay = Relay { policy: Policy { quorum: 2, revisions: 2, messages: 0 } }
   relay.submit("x", any_deal)
   for name in ["a", "b"] { relay.submit(name, "catch 100 season 1 share 50") }

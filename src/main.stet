@@ -29,7 +29,7 @@ data Options is cli.Cli {
   listen: net.Address,        // where delegations connect
   quorum: Quorum,             // how many delegations it takes to open a room
   margin: MarginPercent = 5,  // the largest secret margin on a minimum share, in percent
-  revisions: Size = 6,        // how often each delegation may submit or amend, in all
+  revisions: Size = 6,        // how often each delegation may submit, amend or step aside, in all
   messages: Size = 2_000,     // how many messages each delegation may send, in all
   data: cli.File?,            // the folder that holds the talks (data by default)
 }

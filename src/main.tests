@@ -315,6 +315,24 @@ test "the relay won't start with a roster or a quorum that doesn't suit its talk
   })
 }
 
+test "members who step aside at once get one room between them, and only one of them pays" {
+  with_relay(() => {
+    names = ["faroes", "iceland", "norway"]
+    for name in names { sign_in(name) }
+    for name in names { _ = send(name, "submit catch 90 season 1 share 30") }
+    _ = receive("iceland")
+    heard = simulate(only: [], () => {
+      tasks.map([("iceland", 2), ("norway", 1)], ((name, room)) => {
+        send(name, "aside {room} without faroes") + "\n" + receive(name)
+      })
+    })
+
+    expect heard.all(text => text.count(" invited ") == 1)
+    expect heard.count(text => text.contains("ok revisions 1")) == 1
+    expect heard.count(text => text.contains("error already-met:")) == 1
+  })
+}
+
 test "the margin is from 0 to 50, and is fixed at the first start" {
   with_flags("", () => {
     send_sigterm()

@@ -284,7 +284,7 @@ fn World.check_way_on(edit self, room: KnownRoom, willing: [Name], holdouts: [Na
 
   for name in names {
     if willing.has(name) {
-      expect @transcripts[name].last() is some(line) and line.contains(" agreed ")
+      expect @transcripts[name][before[name].size..].any(line => line.contains(" agreed "))
     } else {
       expect @transcripts[name] == before[name]
     }

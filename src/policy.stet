@@ -11,6 +11,6 @@ pub type MarginPercent = Int where 0 <= it <= max_margin_percent
 
 pub data Policy {
   quorum: Quorum,
-  revisions: Size,  // How often each delegation may test the others' limits, in all.
+  revisions: Size,  // How often each delegation may submit, amend or step aside, in all.
   messages: Size,   // How many messages each delegation may send, in all.
 }

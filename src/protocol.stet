@@ -11,6 +11,7 @@ pub type Command =
   | say(room: Size, Message)
   | accept(room: Size, draft: Size)
   | amend(room: Size, draft: Size, Terms)
+  | aside(room: Size, left_out: List<Name>)
   | leave(room: Size)
   | withdraw
 
@@ -38,6 +39,7 @@ pub fn parse_request(line: [u8]) -> Request {
     "say" => :command(parse_say(rest))
     "accept" => :command(parse_accept(rest))
     "amend" => :command(parse_amend(rest))
+    "aside" => :command(parse_aside(rest))
     "leave" => :command(:leave(parse_number(rest)))
     "withdraw" => without_arguments(rest, :command(:withdraw))
     "quit" => without_arguments(rest, :quit)
@@ -78,13 +80,16 @@ fn parse_shares(text: Str) -> List<Share> {
   var shares = List<Share>()
   for word in text.words() {
     (holder, some(tonnes)) = word.cut('=') else fail Refusal.bad_syntax
-    shares.push(Share {
-      holder: Name.of(holder) else fail Refusal.bad_syntax,
-      tonnes: parse_tonnes(tonnes),
-    })
+    shares.push(Share { holder: parse_name(holder), tonnes: parse_tonnes(tonnes) })
   }
 
   shares.sorted_by(share => share.holder[..])
+}
+
+fn parse_aside(text: Str) -> Command {
+  words = text.words().list()
+  [room, "without", _, ..] = words else fail Refusal.bad_syntax
+  :aside(parse_number(room), words[2..].map(parse_name))
 }
 
 fn parse_packages(text: Str) -> Packages {
@@ -110,6 +115,8 @@ fn range_ends(word: Str) -> (Str, Str) {
   (low, high) = word.cut('-')
   (low, high else low)
 }
+
+fn parse_name(word: Str) -> Name { Name.of(word) else fail Refusal.bad_syntax }
 
 fn parse_tonnes(word: Str) -> Tonnes { Tonnes.of(parse_number(word)) else fail Refusal.bad_syntax }
 

@@ -30,6 +30,11 @@ test "wrong words and numbers are refused" {
     "amend 1 draft 1 catch 2 season 1 shares a b=2",
     "amend 1 draft 1 catch 2 season 1 shares a=-1 b=3",
     "accept 1",
+    "aside 1",
+    "aside 1 a b",
+    "aside 1 without",
+    "aside without a",
+    "aside 1 without a,b",
   )
   expect parse_request(line) fails :bad_syntax
 }

@@ -17,6 +17,8 @@ pub table Refusal   | code: Str           | advice: Str {
   room_over         | "room-over"         | "that room has agreed or closed"
   stale_draft       | "stale-draft"       | "that isn't the room's current draft"
   unchanged         | "unchanged"         | "that's the text already"
+  bad_names         | "bad-names"         | "name other members, once each, and leave a quorum"
+  already_met       | "already-met"       | "you already have an open room with just those members"
   own_limits        | "own-limits"        | "that's outside your own packages"
 }
 

@@ -121,6 +121,25 @@ pub fn Room.leave(edit self, name: Name, quorum: Quorum) {
   }
 }
 
+// Returns the first text of a new room, for the members that the sender doesn't leave out.
+pub fn Room.text_aside(self, sender: Name, left_out: [Name], quorum: Quorum) -> Terms {
+  claim if @status is not :open {
+    fails Refusal.room_over
+  } else if not @can_leave_out(sender, left_out, quorum) {
+    fails Refusal.bad_names
+  } else {
+    succeeds and identical(result, @terms.without(left_out))
+  }
+
+  @check_open()
+  for at, name in left_out {
+    if name == sender or not @has(name) or left_out[..at].has(name) { fail Refusal.bad_names }
+  }
+
+  if @terms.shares.size - left_out.size < quorum { fail Refusal.bad_names }
+  @terms.without(left_out)
+}
+
 fn Room.replace_text(edit self, terms: Terms) { self = Room { terms, draft: @draft + 1 } }
 
 // Returns the room's text in words, under a line that says how it stands.
@@ -161,4 +180,11 @@ pub spec fn Room.is_left_by(self, name: Name, was: Room) -> Bool {
   was.status is :open
     and @terms.is_no_worse_than(was.terms)
     and (@status is :closed or (@status is :open and not @has(name)))
+}
+
+// True if these are other members than the sender, each named once, and a quorum would remain.
+pub spec fn Room.can_leave_out(self, sender: Name, left_out: [Name], quorum: Int) -> Bool {
+  left_out.all_distinct(name => name)
+    and @terms.shares.size - left_out.size >= quorum
+    and every name in left_out { name != sender and @terms.has_party(name) }
 }

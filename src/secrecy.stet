@@ -156,6 +156,35 @@ pub fn a_command_elsewhere_is_unseen(
     and state.venue.shared_number(sender, room, watcher) is none
   claim result
 
+  outcome = run(edit state, policy, sender, command)
+  prove state.venue.shows_the_same(old state.venue, watcher) by {
+    if outcome is :replied(_)
+        and act_of(command, policy) is some((room, act))
+        and is_acceptable(old state, act) {
+      venue.an_act_elsewhere_is_unseen(
+        Run { before: old state.venue, after: state.venue, number: room },
+        sender,
+        act,
+        watcher,
+      )
+    }
+  }
+
+  proof_only(look_alike(state, old state, watcher))
+}
+
+// Nor does stepping aside without the watcher, even from a room that the watcher is in.
+pub fn an_aside_without_the_watcher_is_unseen(
+  edit state: State,
+  policy: Policy,
+  watcher: Name,
+  sender: Name,
+  command: Command,
+) -> ProofOnly<Bool> fails nothing {
+  proved require state.venue.is_valid() and sender != watcher
+  proved require command is :aside(_, left_out) and left_out.has(watcher)
+  claim result
+
   _ = run(edit state, policy, sender, command)
   proof_only(look_alike(state, old state, watcher))
 }

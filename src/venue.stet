@@ -99,6 +99,30 @@ pub fn Venue.convene(edit self, terms: Terms) {
     every watcher: Name { not @sits_with_all(watcher, terms) }
   }
 
+  @open_room(terms)
+}
+
+// Invites the parties to a text into a new room.
+pub fn Venue.open_room(edit self, terms: Terms) {
+  claim if old @is_valid() { @is_valid() }
+  claim @has_only_told_members_of(old self, self)
+  claim every id: RoomId {
+    identical(@rooms.row(id), old @rooms.row(id))
+      or (old @rooms.row(id) is none and @rooms.row(id) == Room(terms))
+  }
+
+  claim if old @is_valid() {
+    every watcher: Name {
+      if terms.has_party(watcher) {
+        @shows_invitation(old self, watcher, terms)
+      } else {
+        @shows_the_same(old self, watcher)
+      }
+    }
+  }
+
+  claim @has_open_room_for(terms)
+
   id = @rooms.size() + 1
   @rooms.insert(id, Room(terms))
   @give_seats(id, terms)
@@ -124,6 +148,45 @@ fn Venue.are_in_one_room(self, terms: Terms) -> Bool {
     if not terms.shares.all(share => @seats.has((share.holder, id))) { return false }
     room = @room_at(id)
     room.status is :open and terms.shares.all(share => room.has(share.holder))
+  })
+}
+
+// Makes the checks on stepping aside from a room, and returns the new room's first text.
+pub fn Venue.text_aside(self, name: Name, number: Size, left_out: [Name], quorum: Quorum) -> Terms {
+  claim if @is_valid() {
+    if @refusal_to_step_aside(name, number, left_out, quorum) is some(reason) {
+      fails reason
+    } else {
+      succeeds
+        and @room_seen(name, number) is some(room)
+        and identical(result, room.terms.without(left_out))
+        and every other: Name {
+          result.has_party(other) == (room.has(other) and not left_out.has(other))
+        }
+    }
+  }
+
+  // It's for a quorum of an open room, none of whom is worse off.
+  claim if succeeds {
+    result.shares.size >= quorum and any id: RoomId {
+      @rooms.row(id) is some(room) and room.status is :open and result.is_no_worse_than(room.terms)
+    }
+  }
+
+  terms = @room(name, number).text_aside(name, left_out, quorum)
+  if @has_room_of_just(name, terms) { fail Refusal.already_met }
+  terms
+}
+
+// Returns whether the delegation is in an open room whose members are exactly these parties.
+fn Venue.has_room_of_just(self, name: Name, terms: Terms) -> Bool {
+  claim if @is_valid() { result == @sits_with_just(name, terms) }
+
+  @room_ids(name).any(id => {
+    room = @room_at(id)
+    room.terms.shares.size == terms.shares.size
+      and room.is_open_to(name)
+      and terms.shares.all(share => room.has(share.holder))
   })
 }
 

@@ -234,7 +234,7 @@ pub spec fn Venue.has_only_told_members_of(self, before: Venue, other: Venue) ->
 }
 
 // ## What each request does
-// Each of these depends only on the one room, as its sender sees it.
+// Each of these depends only on its sender's rooms, as it sees them.
 
 pub spec fn Venue.refusal_to_act(self, name: Name, number: Int) -> Refusal? {
   room = @room_seen(name, number) else return :no_room
@@ -253,8 +253,27 @@ spec fn Venue.refusal_to_accept(self, name: Name, number: Int, draft: Int) -> Re
   }
 }
 
+pub spec fn Venue.refusal_to_step_aside(
+  self,
+  name: Name,
+  number: Int,
+  left_out: [Name],
+  quorum: Quorum,
+) -> Refusal? {
+  room = @room_seen(name, number) else return :no_room
+  if room.status is not :open {
+    :room_over
+  } else if not room.can_leave_out(name, left_out, quorum) {
+    :bad_names
+  } else if @sits_with_just(name, room.terms.without(left_out)) {
+    :already_met
+  } else {
+    none
+  }
+}
+
 // A request about a room, without its sender's number for that room.
-pub type Act = say(Message) | accept(draft: Size) | amend(Terms) | leave(Quorum)
+pub type Act = say(Message) | accept(draft: Size) | amend(Terms) | aside(List<Name>) | leave(Quorum)
 
 // True if the act was carried out in the room that its sender has this number for.
 pub spec fn Venue.shows_act(self, before: Venue, sender: Name, number: Int, act: Act) -> Bool {
@@ -267,12 +286,28 @@ pub spec fn Venue.shows_act(self, before: Venue, sender: Name, number: Int, act:
 spec fn Venue.shows_act_in(self, before: Venue, sender: Name, id: RoomId, act: Act) -> Bool {
   (some(was), some(now)) = (before.rooms.row(id), @rooms.row(id)) else return false
   if act is :accept(_) and was.accepted.has(sender) { return identical(self, before) }
-  is_outcome(now, was, sender, act) and @shows_change(before, id, events_of(now, sender, act))
+  is_outcome(now, was, sender, act) and match act {
+    :aside(left_out) => @shows_aside(before, was, left_out)
+    else => @shows_change(before, id, events_of(now, sender, act))
+  }
+}
+
+// True if the room's members who weren't left out have a new room, and nobody else can tell.
+pub spec fn Venue.shows_aside(self, before: Venue, room: Room, left_out: [Name]) -> Bool {
+  if room.terms.shares.size <= left_out.size { return false }
+  terms = room.terms.without(left_out)
+  every watcher: Name {
+    if room.has(watcher) and not left_out.has(watcher) {
+      @shows_invitation(before, watcher, terms)
+    } else {
+      @shows_the_same(before, watcher)
+    }
+  }
 }
 
 spec fn is_outcome(now: Room, was: Room, sender: Name, act: Act) -> Bool {
   match act {
-    :say(_) => now == was
+    :say(_) | :aside(_) => now == was
     :accept(_) => now.is_accepted_by(sender, was)
     :amend(terms) => now.is_redraft(terms, was)
     :leave(quorum) if was.terms.shares.size > quorum =>
@@ -287,6 +322,7 @@ spec fn events_of(now: Room, sender: Name, act: Act) -> [Event] {
     :accept(draft) if now.status is :agreed => [:accepted(sender, draft), :agreed(draft, now.terms)]
     :accept(draft) => [:accepted(sender, draft)]
     :amend(terms) => [:amended(sender, now.draft, terms)]
+    :aside(_) => []
     :leave(_) if now.status is :closed => [:left(sender), :closed]
     :leave(_) => [:left(sender), :redrafted(now.draft, now.terms)]
   }
@@ -314,6 +350,7 @@ pub proof fn an_act_looks_the_same(one: Run, other: Run, sender: Name, act: Act,
   prove identical(other.before.room_seen(watcher, own), other.before.rooms.row(other_id))
   prove identical(other.before.rooms.row(other_id), some(was))
   if act is :accept(_) and was.accepted.has(sender) { return }
+  if act is :aside(_) { return }
 
   now = one.after.rooms.row(id) else return
   prove identical(other.after.rooms.row(other_id), some(now))
@@ -323,6 +360,16 @@ pub proof fn an_act_looks_the_same(one: Run, other: Run, sender: Name, act: Act,
     and one.after.shows_news(one.before, watcher, own, events, count)
   prove other.after.shows_room(other.before, watcher, own, now)
     and other.after.shows_news(other.before, watcher, own, events, count)
+}
+
+pub proof fn an_act_elsewhere_is_unseen(run: Run, sender: Name, act: Act, watcher: Name) {
+  require run.before.is_valid() and run.after.shows_act(run.before, sender, run.number, act)
+  require run.before.shared_number(sender, run.number, watcher) is none
+  claim run.after.shows_the_same(run.before, watcher)
+
+  id = run.before.id_of(sender, run.number) else return
+  prove not run.before.has_member(id, watcher)
+  prove run.after.shows_act_in(run.before, sender, id, act)
 }
 
 // ## Invitations
@@ -358,6 +405,15 @@ proof fn a_room_for_all_is_as_large(room: Room, terms: Terms) {
 pub spec fn Venue.sits_with_all(self, watcher: Name, terms: Terms) -> Bool {
   any number: Int {
     @room_seen(watcher, number) is some(room) and is_open_to_all(room, terms)
+  }
+}
+
+// The same, for a room that has no other members.
+pub spec fn Venue.sits_with_just(self, watcher: Name, terms: Terms) -> Bool {
+  any number: Int {
+    @room_seen(watcher, number) is some(room)
+      and is_open_to_all(room, terms)
+      and room.terms.shares.size == terms.shares.size
   }
 }
 

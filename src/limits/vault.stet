@@ -14,7 +14,7 @@ import ./packages { lies_within, Package, Packages }
 
 data Filing { packages: Packages }
 
-type Revision = submission | amendment
+type Revision = submission | amendment | aside
 
 pub type Vault {
   filings: store.Table<Name, Filing> = store.Table(),
@@ -197,6 +197,19 @@ pub fn Vault.test_amendment(edit self, proposer: Name, terms: Terms, allowance: 
   if not @suits(proposer, terms) { fail Refusal.own_limits }
   @spend_revision(proposer, :amendment, allowance)
   @suits_all(terms)
+}
+
+// Stepping aside tests nothing, but it opens a room, and the allowance limits how many there are.
+pub fn Vault.charge_for_aside(edit self, name: Name, allowance: Size) {
+  claim if old @charges(name) < allowance {
+    succeeds and @has_charged(old self, name)
+  } else {
+    fails Refusal.no_revisions and identical(self, old self)
+  }
+
+  claim @keeps_charges(old self) and @only_differs_for(old self, name)
+
+  @spend_revision(name, :aside, allowance)
 }
 
 // ## For State.rules
