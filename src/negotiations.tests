@@ -78,10 +78,21 @@ data Step {
   room: Text? = none,
   rest: Text = "",
   limits: List<Limits> = [],
+  left_out: List<Name> = [],
 }
 
 fn submission(sender: Name, limits: List<Limits>) -> Step {
   Step { sender, verb: "submit", rest: limits.map(each => each.words()).join(";"), limits }
+}
+
+fn aside_step(sender: Name, room: Text, left_out: [Name]) -> Step {
+  Step {
+    sender,
+    verb: "aside",
+    room,
+    rest: "without {left_out.join(" ")}",
+    left_out: copy left_out,
+  }
 }
 
 fn World.random_step(self) -> Step {
@@ -96,12 +107,13 @@ fn World.random_step(self) -> Step {
   }
 
   KnownRoom { key, draft, .. } = rooms[rooms.size - 1 - Sim.below(min(rooms.size, 3))]
-  match Sim.below(12) {
+  match Sim.below(14) {
     0 => Step { sender, verb: "leave", room: key }
     1 => Step { sender, verb: "show", room: key }
     2 => Step { sender, verb: "say", room: key, rest: "hello" }
     3 => Step { sender, verb: "status" }
     4..=6 => Step { sender, verb: "amend", room: key, rest: random_amendment(draft) }
+    7 | 8 => aside_step(sender, key, List.filled_by(1 + Sim.below(4) / 3, _ => sim.one_of(names)))
     else => Step { sender, verb: "accept", room: key, rest: "draft {draft.number}" }
   }
 }
@@ -243,7 +255,28 @@ fn World.room_keys(self, invitees: [Name]) -> Set<Text> {
   Set.of(invitees.flat_map(name => @rooms[name].map(room => room.key)))
 }
 
-test "a paid submission invites each partner to its largest group, and nothing else invites anyone" (
+// A slow model, which returns the text of the room that this step should open, if any.
+fn World.text_aside(self, step: Step) -> Draft? {
+  rooms = @rooms[step.sender]
+  room = try rooms.first_where(each => each.key == step.room and each.is_open)
+  staying = names.filter(name => room.draft.shares.has(name) and not step.left_out.has(name))
+  is_refused = not staying.has(step.sender)
+    or staying.size + step.left_out.size != room.draft.shares.size
+    or staying.size < @relay.policy.quorum
+    or rooms.any(other => other.is_open_to(staying) and other.draft.shares.size == staying.size)
+    or @revisions_used(step.sender) == @relay.policy.revisions
+  if is_refused { return none }
+
+  var shares = Map<Text, Int>()
+  for name in staying { shares[name] = room.draft.shares[name] }
+  for tonne in 0..step.left_out.sum(name => room.draft.shares[name]) {
+    shares[staying[tonne % staying.size]] += 1
+  }
+
+  Draft { ..room.draft, number: 1, shares }
+}
+
+test "a paid submission invites each partner to its largest group, an aside invites those who stay, and nothing else invites anyone" (
   _seed: Int,
 ) {
   var world = new_world(2 + Sim.below(3), revisions: 8)
@@ -251,12 +284,19 @@ test "a paid submission invites each partner to its largest group, and nothing e
     step = world.random_step()
     (keys, known) = (world.room_keys(names), world.rooms[step.sender].size)
     used = world.revisions_used(step.sender)
+    aside = if step.verb == "aside" { world.text_aside(step) } else { none }
     world.take_step(time, step)
 
     opened = world.room_keys(names).difference(keys)
     if step.verb == "submit" and world.revisions_used(step.sender) > used {
       expect world.room_keys([step.sender]).has_all(opened)
       world.check_invitations(step.sender, known)
+    } else if aside is some(draft) {
+      expect opened.size == 1 and world.revisions_used(step.sender) == used + 1
+      for name in names {
+        invited_to = world.rooms[name].filter(room => opened.has(room.key)).map(room => room.draft)
+        expect invited_to == if draft.shares.has(name) { [draft] } else { [] }
+      }
     } else {
       expect opened.is_empty()
     }
@@ -264,10 +304,6 @@ test "a paid submission invites each partner to its largest group, and nothing e
 }
 
 // ## Holdouts
-
-fn aside_step(sender: Name, room: Text, left_out: [Name]) -> Step {
-  Step { sender, verb: "aside", room, rest: "without {left_out.join(" ")}" }
-}
 
 // Has some of an open room's members step aside and agree, while the rest do nothing.
 fn World.check_way_on(edit self, room: KnownRoom, willing: [Name], holdouts: [Name]) {
@@ -331,7 +367,8 @@ test "a delegation hears exactly the same if nothing ever happens in the rooms t
     busy.take_step(time, step)
     for watcher, edit quiet in quiet_worlds {
       is_hidden = step.room is some(key) and busy.number_of(watcher, key) is none
-      if not is_hidden { quiet.take_step(time, step) }
+      is_left_out = step.sender != watcher and step.left_out.has(watcher)
+      if not is_hidden and not is_left_out { quiet.take_step(time, step) }
     }
   }
 
@@ -373,6 +410,7 @@ fn World.probe(edit self, name: Name, room_count: Int) -> List<Text> {
       "amend {room} draft 1 catch 9 season 1 shares a=4 b=5",
       "accept {room} draft 1",
       "say {room} hello",
+      "aside {room} without c",
       "leave {room}",
     ] {
       replies.push(@relay.send(name, request))
