@@ -41,6 +41,14 @@ with start_relay() as relay:
     room_count = len(delegation.unread_news)
     assert room_count > 13_000, room_count
 
+    # Stepping aside looks through all of its sender's rooms.
+    newest = delegation.unread_news[-1].split()
+    started = time.monotonic()
+    reply = delegation.ask(f"aside {newest[3]} without {newest[-1].split('=')[0]}")
+    print(f"stepping aside from one of {room_count} rooms took {time.monotonic() - started:.2f} s")
+    assert reply == f"ok revisions {REVISIONS - 2}", reply
+    room_count += 1
+
     started = time.monotonic()
     reply = delegation.ask("withdraw")
     print(f"withdrawing from {room_count} rooms took {time.monotonic() - started:.1f} s")

@@ -51,6 +51,10 @@ with Relay(NAMES, "--quorum", "2", "--margin", "1") as relay:
     delegations = [relay.sign_in(name) for name in NAMES]
     rooms = [number_of_full_room(delegation) for delegation in delegations]
 
+    # The largest room to the side, and the most names.
+    for left_out in (NAMES[-1:], NAMES[2:]):
+        ask(delegations[0], f"aside {rooms[0]} without {' '.join(left_out)}")
+
     total = 64 * (CATCH // 65 + 64)
     shares = " ".join(f"{name}={total // 64}" for name in NAMES)
     ask(delegations[0], f"amend {rooms[0]} draft 1 catch {total} season 366 shares {shares}")
