@@ -15,8 +15,7 @@ pub Margin is store.Row
 pub Margin is Equal
 
 internal fn Margin.draw(percent: MarginPercent) -> Margin {
-  // **Margins.** One is never more than the mediator's, and is only 0 if that is.
-  claim (result.millionths == 0) == (percent == 0) and result.millionths <= percent * 10_000
+  claim result.is_within(percent)
 
   Margin { millionths: if percent == 0 { 0 } else { 1 + Random.below(percent * one_percent) } }
 }
@@ -43,8 +42,14 @@ internal fn Margin.guard(self, package: Package) -> Package? {
   if min_share > package.max_catch { none } else { Package { ..package, min_share } }
 }
 
-// True if the share is at least the minimum plus this margin. Claims use this, and the code
-// doesn't.
+// ## For claims
+
+// True if it's no more than the mediator's, and is only 0 if that is.
+internal spec fn Margin.is_within(self, percent: Int) -> Bool {
+  (@millionths == 0) == (percent == 0) and @millionths <= percent * 10_000
+}
+
+// True if the share is at least the minimum plus this margin.
 internal spec fn Margin.is_cleared_by(self, share: Int, min_share: Int) -> Bool {
   share * 1_000_000 >= min_share * (1_000_000 + @millionths)
 }

@@ -43,8 +43,14 @@ pub fn Vault.revisions_used(self, name: Name) -> Int {
 
 // Gives a margin to each of these delegations that has none yet.
 pub fn Vault.draw_margins(edit self, names: [Name], percent: MarginPercent) {
-  claim @keeps_margins(old self) and every name in names { @margins.row(name) is not none }
-  claim identical(self, Vault { ..old self, margins: @margins })
+  // **Margins.** Each keeps the one that it had, or gets one that's within the mediator's.
+  claim @keeps_margins(old self) and identical(self, Vault { ..old self, margins: @margins })
+  claim every name in names { @margins.row(name) is not none }
+  claim every name: Name {
+    if old @margins.row(name) is none and @margins.row(name) is some(margin) {
+      margin.is_within(percent)
+    }
+  }
 
   for name in names {
     if not @margins.has(name) { @margins.insert(name, Margin.draw(percent)) }
