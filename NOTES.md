@@ -1,34 +1,20 @@
 # Notes
 
 ## Open questions about the spec
-src/commands.tests has examples of the first.
-- **May invitations hint at another room?** Today they can, which falls short of rule 4. Each
-  partner is placed only in its largest group with the sender. Suppose that A knows that it could
-  deal with B and the sender, and is invited to a room with the sender but to none with B. It can
-  infer that B was placed in a room without it, though not with whom or on what terms. Opening a
-  room for every possible group would stop that, but 64 delegations can form over 10^18 groups. Even
-  then, a sender who is invited with a whole quorum of others would know that they could deal without
-  it, and so have been invited before. Only matching everyone at once, at set times, would hide that.
-- **Does timing have to be hidden?** It isn't, which also falls short of rule 4. A request waits while
-  another is saved. On the same machine, an outsider that kept sending `withdraw` saw about 20 slow
-  replies while a private room sent 20 messages, and 0 to 2 while it was quiet. Sending all replies and
-  news on a fixed beat would hide most of that, at the cost of a delay on every request.
-- **How large is "large enough"?** The mediator says, with `--quorum`.
-- **What is a revision?** Both a change to one's packages and a counter-proposal in a room, since
-  either tells its sender something about the others' limits. They come out of one allowance, which
-  never refills, because a refill would only make probing slow.
-- **Does an agreement take its parties out of the other talks?** No. Outsiders would notice them
-  vanish, and so learn of the room. A delegation can sit in several rooms, and agree in several.
-- **Should the relay look for other groups when a room closes?** It doesn't, since an outsider's
-  sudden invitation would tell of the room. It looks only when someone submits, so a member who wants
-  another search has to spend a revision.
+- **Should new packages keep their sender in a room by the real minimum, or by the guarded share?**
+  It's the real minimum, as for everything but the search. So a partner that shares many rooms with
+  the sender can bracket a raised minimum between the texts that it leaves and those that it keeps,
+  for free and more closely than the margin. Going by the guarded share would stop that, but any new
+  packages would then put their sender out of a room that had bargained down to its minimum.
+  src/commands.tests has an example.
 
 ## Rules that must always hold
 1. I'm only invited to a room when a quorum of us could all accept the same deal.
 2. Every text that's put to us lies within one package of each delegation that it names, and its
    shares add up exactly to the catch.
 3. Nobody is shown the limits that I submitted.
-4. I learn nothing about a room to which I'm not invited.
+4. I learn nothing about a room to which I'm not invited, with two limits. Who is invited with me can
+   hint that another room exists, and how long my replies take can hint that one is busy.
 5. Nobody gets to test my limits more often than their allowance of revisions, however they
    reconnect and whenever the relay restarts.
 6. A text is agreed only when all of us have accepted that very text, and then it never changes.
@@ -39,6 +25,11 @@ src/commands.tests has examples of the first.
 9. If others step aside without me, I'm told nothing of it.
 
 ## Other rules
+- The mediator sets the quorum.
+- Submissions, amendments and asides are all revisions. They share one allowance, which never refills.
+- A delegation can sit in several rooms, and agree in several. An agreement doesn't take it out of the
+  others.
+- The relay only searches when someone submits, and not when a room closes.
 - A submission puts each possible partner in the largest group that it could share with the sender.
   That may open several rooms, but not one for every possible group. Among groups of one size, it
   prefers the highest catch, then the shortest season, then the lowest guarded shares.

@@ -19,7 +19,7 @@ Build it with `stet build`, which writes tmp/main. Then give each delegation a t
 | `--margin P` | The most that a delegation's secret margin adds to its minimum shares, as a whole percentage from 0 to 50 (5). It's fixed at the first start |
 | `--revisions N` | How often each delegation may submit, amend or step aside, in all (6) |
 | `--messages N` | How many messages each delegation may send, in all (2,000) |
-| `--data DIR` | Where everything is saved (`data`). It holds the limits unencrypted, so guard it |
+| `--data DIR` | Where everything is saved (`data`). It holds the limits and margins unencrypted, so guard it |
 
 A delegation connects with any TLS client:
 
@@ -119,8 +119,12 @@ even split. Even so:
 - If your new packages rule out a room's text, you leave that room. So the rooms that you leave and
   stay in can also say more of your new minimum than the margin would.
 
-Who is invited can show that another room exists, and how long replies take can show when one is
-busy. NOTES.md has these as open questions.
+A delegation learns nothing about other rooms, with two limits:
+
+- **Invitations can hint that another room exists.** Each partner is placed only in its largest group
+  with the sender, so a missing invitation can show that a partner was placed elsewhere. An invitation
+  to more than a quorum shows that the others could already meet.
+- **Timing can hint that another room is busy,** since a request waits while another is saved.
 
 ## How sure it is
 **Proved**, for requests that don't panic, and taking the store's word for its tables:
@@ -163,9 +167,9 @@ states that look alike to that delegation. They don't cover which groups and num
 chooses, what a submission or a withdrawal shows to those who do hear of it, timing, or the fact that
 a partner can use up its allowances in another room.
 
-**Enforced by the compiler:** code outside src/limits/ can't read a package's numbers. It can only
-start a search by a submission, and only test a text against the saved packages by an amendment or
-in the checks below.
+**Enforced by the compiler:** code outside src/limits/ can't read a package's numbers or a margin.
+It can only start a search by a submission, and only test a text against the saved packages by an
+amendment or in the checks below.
 
 **Also checked on every change, before anything is saved or sent:** that texts fit the packages, news
 goes only to members, ended rooms and margins don't change, and submissions are paid for. The proofs
@@ -175,10 +179,11 @@ start from an empty store, so these checks are what covers data that an earlier 
 - That over a whole negotiation, each delegation hears exactly the same whether or not other rooms
   open, and whatever happens in them.
 - That the others hear exactly the same if a delegation's limits differ only where no deal is
-  possible, that no limit is logged, and that texts are drawn from all the deals that fit, with no
-  package preferred.
+  possible, that no limit is logged, and that texts are drawn from all the deals that fit the
+  guarded shares, with no package preferred.
 - That the search finds the same groups and texts as one that's only told the guarded shares, that
-  margins are drawn evenly, and that each delegation has one before the relay listens.
+  margins are drawn evenly, and that each delegation has one before the relay listens, even on
+  older data.
 - That each new room is some partner's largest group and wasn't already in one room, by comparing
   the invitations with trying every group.
 - That any quorum of an open room can go on to agree without the rest, and that a freed share is

@@ -384,8 +384,21 @@ test "a room to the side starts from the current text, with no acceptances, and 
   ]
 }
 
-// ## Open questions
-// These show what the relay does today where NOTES.md asks the owner whether it should.
+// ## Limits to secrecy
+// These show what a delegation can still work out.
+
+// NOTES.md asks the owner about this one.
+test "whether new packages keep their sender in a room goes by its real minimum" {
+  var relay = Relay { policy: quorum_of_two, margin: 10 }
+  for name in ["a", "b"] { relay.submit(name, "catch 1000 season 30-31 share 400") }
+  expect relay.send("b", "amend 1 draft 1 catch 1000 season 30 shares a=600 b=400")
+    .starts_with("ok")
+  _ = relay.news("b")
+
+  share = each(600, 601)
+  relay.submit("a", "catch 1000 season 30 share {share}")
+  expect relay.news("b") == if share == 600 { [] } else { ["room 1 left a", "room 1 closed"] }
+}
 
 // If a knew that a, b and n could deal, the missing invitation would tell it that b has found other
 // partners.
