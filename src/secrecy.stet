@@ -99,6 +99,8 @@ pub fn own_filing_is_answered_the_same(
 
   first = run(edit one, policy, watcher, command)
   second = run(edit other, policy, watcher, command)
+
+  // The reply only counts the revisions that are left.
   prove one.vault.charges(watcher) == other.vault.charges(watcher)
   first == second
 }

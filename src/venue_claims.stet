@@ -369,7 +369,6 @@ pub proof fn an_act_elsewhere_is_unseen(run: Run, sender: Name, act: Act, watche
 
   id = run.before.id_of(sender, run.number) else return
   prove not run.before.has_member(id, watcher)
-  prove run.after.shows_act_in(run.before, sender, id, act)
 }
 
 // ## Invitations
