@@ -1,12 +1,7 @@
 # Notes
 
 ## Open questions about the spec
-- **Should new packages keep their sender in a room by the real minimum, or by the guarded share?**
-  It's the real minimum, as for everything but the search. So a partner that shares many rooms with
-  the sender can bracket a raised minimum between the texts that it leaves and those that it keeps,
-  for free and more closely than the margin. Going by the guarded share would stop that, but any new
-  packages would then put their sender out of a room that had bargained down to its minimum.
-  src/commands.tests has an example.
+None.
 
 ## Rules that must always hold
 1. I'm only invited to a room when a quorum of us could all accept the same deal.
@@ -19,28 +14,34 @@
    reconnect and whenever the relay restarts.
 6. A text is agreed only when all of us have accepted that very text, and then it never changes.
 7. When someone's packages let a quorum with me in it strike a deal that gives each of us a guarded
-   share, I'm invited to talk with them.
+   share, I'm invited to talk with them. With rounds, I'm promised this instead: right after a round,
+   I'm in an open room at least as large as my best group, if I have one.
 8. Which groups the search invites, and the texts that it draws, depend on my minimums only through
    my guarded shares, and my margin never changes.
 9. If others step aside without me, I'm told nothing of it.
+10. Whether I submit first or last makes no difference to the groups that a round takes.
+11. The mediator is never shown limits, margins, messages, or a text that isn't agreed.
 
 ## Other rules
 - The mediator sets the quorum.
 - Submissions, amendments and asides are all revisions. They share one allowance, which never refills.
 - A delegation can sit in several rooms, and agree in several. An agreement doesn't take it out of the
   others.
-- The relay only searches when someone submits, and not when a room closes.
-- A submission puts each possible partner in the largest group that it could share with the sender.
-  That may open several rooms, but not one for every possible group. Among groups of one size, it
-  prefers the highest catch, then the shortest season, then the lowest guarded shares.
+- The relay only searches when someone submits, or with rounds when the mediator calls one, and not
+  when a room closes.
+- Without rounds, a submission puts each possible partner in the largest group that it could share
+  with the sender. That may open several rooms, but not one for every possible group.
+- Among groups of one size, the search prefers the highest catch, then the shortest season, then the
+  lowest guarded shares, and then earlier names.
 - A room's first text comes from one package of each member, chosen at random among those that leave
   a deal for the group. A package's place in its submission, and its width, give it no preference.
 - The search gives a group no new room while all of its members are in one open room. A larger group
   gets one, and the smaller group's room stays open.
 - The first submission counts as a revision. Sending the same packages again, in the same order, is
-  free, and starts no search.
+  free, and starts no search. With rounds it doesn't make their sender `new`, and nor does an amendment
+  or an aside.
 - If new packages rule out an open room's text, by their real minimums, their sender leaves that room.
-  The others can't tell that from a `leave`.
+  The others can't tell that from a `leave`. Otherwise it stays, even with less than its guarded share.
 - An amendment is refused for free if it's malformed, stale, unchanged, for other parties or outside
   its proposer's own packages. It doesn't count as its proposer's acceptance.
 - The other members aren't told of a declined amendment.
@@ -56,3 +57,8 @@
   from `DELEGATIONS` and put back. A minimum share of 0 has a guarded share of 0.
 - The relay won't start if a delegation that has packages is missing from `DELEGATIONS`. To remove
   one, give it a new token, and sign in with that to `withdraw`.
+- A round counts even if nobody is `new`. `call 0` is `wrong-round`.
+- `treaties` has a line for each room that agreed, even if two agreed the same text.
+- After `adjourn`, a malformed `submit` still gets `bad-syntax`, `bad-package` or `too-many-packages`.
+  `withdraw`, `status`, `show` and `roll` still work, and whoever was `new` stays so.
+- A delegation only hears of a round or of the adjournment if it's listed at the time.

@@ -387,7 +387,7 @@ test "a room to the side starts from the current text, with no acceptances, and 
 // ## Limits to secrecy
 // These show what a delegation can still work out.
 
-// NOTES.md asks the owner about this one.
+// README.md gives this one as a limit.
 test "whether new packages keep their sender in a room goes by its real minimum" {
   var relay = Relay { policy: quorum_of_two, margin: 10 }
   for name in ["a", "b"] { relay.submit(name, "catch 1000 season 30-31 share 400") }
