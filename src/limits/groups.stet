@@ -4,9 +4,9 @@
 // leaves the most to share, and the highest of its minimum seasons. So only those catches and
 // seasons have to be tried, and at each, the largest group is the one that asks for least.
 //
-// A tie goes to the highest catch, and then to the shortest season. That order has to be fixed. If
-// it came from the bids, a package that's in no deal could decide who is invited, and on what
-// terms.
+// A tie goes to the highest catch, the shortest season, the lowest shares, and then earlier names.
+// That order has to be fixed. If it came from the bids, a package that's in no deal could decide
+// who is invited, and on what terms.
 part groups_claims
 
 import ../terms { Days, Name, Terms, Tonnes }
@@ -16,25 +16,33 @@ import ./packages { lies_within, overlaps, Package }
 // The bid at position `at`, in a form that's quick to copy. Bidders are numbered in name order.
 data Ask { at: Size, bidder: Size, package: Package }
 
-// Returns groups that include `newcomer`, largest first, each with one bid from each member in the
+// Who has paid for a search: the sender of a submission, or all who are new in a round.
+internal type Newcomers = sender(Name) | round(List<Name>)
+
+internal fn Newcomers.has(self, name: Name) -> Bool {
+  match self {
+    :sender(sender) => name == sender
+    :round(names) => names.has(name)
+  }
+}
+
+// Returns groups that include a newcomer, largest first, each with one bid from each member in the
 // order of their names.
-internal fn groups_with(newcomer: Name, bids: [Bid], quorum: Size) -> List<List<Bid>> {
+internal fn groups_with(newcomers: Newcomers, bids: [Bid], quorum: Size) -> List<List<Bid>> {
   claim every group in result {
     group.size >= quorum and every bid in group { bids.has(bid) }
   }
 
   claim if quorum > 0 {
-    every group in result { has_bidder(group, newcomer) and can_be_met(group) }
+    every group in result { newcomers.are_in(group) and can_be_met(group) }
   }
 
-  // **Search.** Whoever could be in a quorum with the newcomer is in one of the groups, and it's as
-  // large as any that the two could share.
+  // **Search.** Whoever could be in a quorum with a newcomer in it is in one of the groups, and
+  // it's as large as any such quorum.
   claim every deal: Terms {
-    if deal.shares.size >= quorum
-        and deal.share_of(newcomer) is not none
-        and is_met_by(deal, bids) {
+    if deal.shares.size >= quorum and newcomers.are_party_to(deal) and is_met_by(deal, bids) {
       every share in deal.shares {
-        share.holder == newcomer or any group in result {
+        newcomers == :sender(share.holder) or any group in result {
           group.size >= deal.shares.size and has_bidder(group, share.holder)
         }
       }
@@ -43,17 +51,21 @@ internal fn groups_with(newcomer: Name, bids: [Bid], quorum: Size) -> List<List<
 
   names = Set.of(bids.map(bid => bid.name)).keys().sorted()
   prove every bid in bids { names.has(bid.name) }
-  own_number = names.find(newcomer) else return []
+  is_new = names.map(name => newcomers.has(name))
+  if not is_new.has(true) { return [] }
   asks = asks_of(bids, names)
-  largest = largest_groups(asks, own_number, names.size)
-  proof every_deal_is_served(bids, names, asks, own_number, largest)
+  var largest = largest_groups(asks, is_new)
+  proof every_deal_is_served(bids, names, asks, newcomers, is_new, largest)
+
+  // A sender is in each of its partners' groups, so it has no turn of its own.
+  if newcomers is :sender(name) and names.find(name) is some(sender) { largest[sender] = [] }
   chosen = choose_groups(largest, quorum)
   groups = chosen.map(group => bids_of(group, bids))
-  proof groups_carry_over(bids, names, asks, own_number, largest, chosen, groups, quorum)
+  proof groups_carry_over(bids, names, asks, newcomers, is_new, largest, chosen, groups, quorum)
   groups
 }
 
-// Returns them from the lowest share up.
+// Returns them from the lowest share up, and by name among equal shares.
 fn asks_of(bids: [Bid], names: [Name]) -> List<Ask> {
   claim is_ascending(result) and are_asks_of(result, bids, names)
   claim are_their_bids(result, bids)
@@ -64,7 +76,7 @@ fn asks_of(bids: [Bid], names: [Name]) -> List<Ask> {
     package: bids[at].package,
   })
 
-  asks.sort_by(ask => ask.package.min_share)
+  asks.sort_by(ask => (ask.package.min_share, ask.bidder))
   asks
 }
 
@@ -85,32 +97,32 @@ fn bids_of(group: [Ask], bids: [Bid]) -> List<Bid> {
   chosen
 }
 
-// Returns the largest group that each bidder could share with the newcomer, or an empty one.
-fn largest_groups(asks: [Ask], newcomer: Size, bidder_count: Size) -> List<List<Ask>> {
+// Returns the largest group with a newcomer that each bidder could be in, or an empty one.
+fn largest_groups(asks: [Ask], is_new: [Bool]) -> List<List<Ask>> {
   proved require is_ascending(asks)
-  claim result.size == bidder_count and are_pairings(result, asks, newcomer)
+  claim result.size == is_new.size and are_pairings(result, asks, is_new)
   claim every deal: Deal {
-    if is_possible(deal, asks, newcomer) { is_served(deal.parts, result, newcomer) }
+    if is_possible(deal, asks, is_new) { is_served(deal.parts, result) }
   }
 
-  var largest = List.filled(bidder_count, List<Ask>())
+  var largest = List.filled(is_new.size, List<Ask>())
   catches = catches_to_try(asks)
   for at, total_catch in catches {
     invariant every deal: Deal {
-      if is_possible(deal, asks, newcomer) and catches[..at].has(deal.total_catch) {
-        is_served(deal.parts, largest, newcomer)
+      if is_possible(deal, asks, is_new) and catches[..at].has(deal.total_catch) {
+        is_served(deal.parts, largest)
       }
     }
 
-    try_catch(edit largest, newcomer, asks, total_catch)
+    try_catch(edit largest, is_new, asks, total_catch)
   }
 
   prove every deal: Deal {
-    if is_possible(deal, asks, newcomer) { is_served(deal.parts, largest, newcomer) }
+    if is_possible(deal, asks, is_new) { is_served(deal.parts, largest) }
   } by {
     if catches.first_where(each => stands_in_for_catch(each, deal.total_catch, asks))
         is some(higher) {
-      prove is_possible(Deal { ..deal, total_catch: higher }, asks, newcomer)
+      prove is_possible(Deal { ..deal, total_catch: higher }, asks, is_new)
     }
   }
 
@@ -136,12 +148,12 @@ fn seasons_to_try(asks: [Ask]) -> List<Days> {
 }
 
 // Notes the groups that this catch allows, in any season.
-fn try_catch(edit largest: List<List<Ask>>, newcomer: Size, asks: [Ask], total_catch: Tonnes) {
-  proved require is_ascending(asks) and are_pairings(largest, asks, newcomer)
-  claim has_grown(largest, old largest) and are_pairings(largest, asks, newcomer)
+fn try_catch(edit largest: List<List<Ask>>, is_new: [Bool], asks: [Ask], total_catch: Tonnes) {
+  proved require is_ascending(asks) and are_pairings(largest, asks, is_new)
+  claim has_grown(largest, old largest) and are_pairings(largest, asks, is_new)
   claim every deal: Deal {
-    if is_possible(deal, asks, newcomer) and deal.total_catch == total_catch {
-      is_served(deal.parts, largest, newcomer)
+    if is_possible(deal, asks, is_new) and deal.total_catch == total_catch {
+      is_served(deal.parts, largest)
     }
   }
 
@@ -149,26 +161,26 @@ fn try_catch(edit largest: List<List<Ask>>, newcomer: Size, asks: [Ask], total_c
   seasons = seasons_to_try(willing)
   for at, season in seasons {
     invariant every deal: Deal {
-      if is_possible(deal, asks, newcomer)
+      if is_possible(deal, asks, is_new)
           and deal.total_catch == total_catch
           and seasons[..at].has(deal.season) {
-        is_served(deal.parts, largest, newcomer)
+        is_served(deal.parts, largest)
       }
     }
 
     lowest = lowest_asks(willing, season, largest.size)
-    note_groups(edit largest, newcomer, lowest, total_catch)
+    note_groups(edit largest, is_new, lowest, total_catch)
   }
 
   prove every deal: Deal {
-    if is_possible(deal, asks, newcomer) and deal.total_catch == total_catch {
-      is_served(deal.parts, largest, newcomer)
+    if is_possible(deal, asks, is_new) and deal.total_catch == total_catch {
+      is_served(deal.parts, largest)
     }
   } by {
     prove any ask in willing { ask.package.allows_season(deal.season) }
     if seasons.first_where(each => stands_in_for_season(each, deal.season, willing))
         is some(shorter) {
-      prove is_possible(Deal { ..deal, season: shorter }, asks, newcomer)
+      prove is_possible(Deal { ..deal, season: shorter }, asks, is_new)
     }
   }
 }
@@ -196,82 +208,108 @@ fn lowest_asks(asks: [Ask], season: Days, bidder_count: Size) -> List<Ask> {
   lowest
 }
 
-// For each partner in `asks`, which go from the lowest share up, finds the largest group that fits
-// in this catch with it and the newcomer. That becomes its place in `largest`, if it's the best
-// yet.
-fn note_groups(
-  edit largest: List<List<Ask>>,
-  newcomer: Size,
-  take asks: List<Ask>,
-  total_catch: Tonnes,
-) {
+// For each bidder in `asks`, which go from the lowest share up, finds the largest group that fits
+// in this catch with it and a newcomer. That becomes its place in `largest`, if it's the best yet.
+fn note_groups(edit largest: List<List<Ask>>, is_new: [Bool], asks: [Ask], total_catch: Tonnes) {
   proved require is_ascending(asks) and asks.all_distinct(ask => ask.bidder)
   proved require all_overlap(asks) and every ask in asks { ask.package.allows_catch(total_catch) }
   claim has_grown(largest, old largest)
-  claim every partner, group in largest {
-    group == (old largest)[partner] or is_pairing(group, asks, newcomer, partner)
+  claim every bidder, group in largest {
+    group == (old largest)[bidder] or is_pairing(group, asks, is_new, bidder)
   }
 
   claim every parts: List<Part> {
-    if fits(parts, newcomer, total_catch) and is_backed(parts, asks) {
-      is_served(parts, largest, newcomer)
-    }
+    if fits(parts, is_new, total_catch) and is_backed(parts, asks) { is_served(parts, largest) }
   }
 
-  own_place = asks.find_where(ask => ask.bidder == newcomer) else return
-  own = asks.remove(own_place)
+  lowest_new = asks.find_where(ask => is_new[ask.bidder]) else return
   totals = running_totals(asks)
-  spare = total_catch - own.package.min_share
-  fitting = count_within(totals, spare)
-  for at, partner in asks {
+  fitting = count_within(totals, total_catch)
+  for at, ask in asks {
     invariant has_grown(largest, old largest)
     invariant every bidder, group in largest {
-      group == (old largest)[bidder] or is_pairing(group, old asks, newcomer, bidder)
+      group == (old largest)[bidder] or is_pairing(group, asks, is_new, bidder)
     }
 
-    invariant every done in 0..at { has_best_group(largest, asks, done, spare) }
-
-    if partner.package.min_share > spare { break }
-
-    // A partner who isn't among the lowest bidders takes the place of some who are.
-    is_among_lowest = at < fitting
-    kept = if is_among_lowest {
-      fitting
-    } else {
-      count_within(totals, spare - partner.package.min_share)
+    invariant every done in asks[..at] {
+      done.bidder < largest.size
+        and is_unbeaten(largest[done.bidder].size, done.bidder, asks, is_new, total_catch)
     }
 
-    size = kept + if is_among_lowest { 1 } else { 2 }
-    if size <= largest[partner.bidder].size { continue }
+    proof no_group_beats_the_lowest(fitting, ask.bidder, asks, is_new, total_catch)
+    if largest[ask.bidder].size >= fitting { continue }
 
-    var group = copy asks[..kept]
-    group.push(own)
-    if not is_among_lowest { group.push(partner) }
-    prove kept <= at or is_among_lowest
-    prove asked(asks[..kept]) + (if is_among_lowest { 0 } else { partner.package.min_share })
-      <= spare
-    prove asked(group) <= total_catch
-    prove group.all_distinct(ask => ask.bidder)
-    prove every ask in group { (old asks).has(ask) }
-    prove is_pairing(group, old asks, newcomer, partner.bidder)
-    largest[partner.bidder] = group
-  }
-
-  prove every at in 0..asks.size { has_best_group(largest, asks, at, spare) }
-  prove every parts: List<Part> {
-    if fits(parts, newcomer, total_catch) and is_backed(parts, old asks) {
-      is_served(parts, largest, newcomer)
+    newcomer = if is_new[ask.bidder] { at } else { lowest_new }
+    found = largest_lineup(asks, totals, min(at, newcomer), max(at, newcomer), total_catch)
+    proof no_group_beats_a_lineup(found?.size() else 0, at, newcomer, asks, is_new, total_catch)
+    if found is some(lineup) and lineup.size() > largest[ask.bidder].size {
+      group = lineup.group(asks)
+      prove is_pairing(group, asks, is_new, ask.bidder)
+      largest[ask.bidder] = group
     }
-  } by {
-    best_groups_serve(parts, old asks, own_place, largest, total_catch)
   }
 }
 
-fn running_totals(asks: [Ask]) -> List<Int> {
-  claim result.size == asks.size and every at, total in result { total == asked(asks[..at + 1]) }
-  claim every later in 0..result.size {
-    every earlier in 0..later { result[earlier] <= result[later] }
+// A group, as the `lowest` few of some asks, and the places of up to two more.
+data Lineup { lowest: Size, one: Size? = none, other: Size? = none }
+
+fn Lineup.size(self) -> Int {
+  @lowest + (if @one is none { 0 } else { 1 }) + (if @other is none { 0 } else { 1 })
+}
+
+fn Lineup.group(self, asks: [Ask]) -> List<Ask> {
+  proved require @is_of(asks) and asks.all_distinct(ask => ask.bidder)
+  claim result.size == @size() and asked(result) == @asked(asks)
+  claim result.all_distinct(ask => ask.bidder) and every ask in result { asks.has(ask) }
+  claim every at, ask in asks {
+    if @has(at) { result.has(ask) }
   }
+
+  var group = copy asks[..@lowest]
+  if @one is some(at) { group.push(asks[at]) }
+  if @other is some(at) { group.push(asks[at]) }
+  group
+}
+
+// Returns the largest group that fits in the catch with the asks at these places, which may be the
+// same. If either isn't among the lowest, it takes the place of some that are.
+fn largest_lineup(
+  asks: [Ask],
+  totals: [Int],
+  low: Size,
+  high: Size,
+  total_catch: Tonnes,
+) -> Lineup? {
+  proved require low <= high < asks.size and are_totals_of(totals, asks)
+  claim if result is some(lineup) {
+    lineup.is_of(asks)
+      and lineup.has(low)
+      and lineup.has(high)
+      and lineup.asked(asks) <= total_catch
+  }
+
+  claim every size: Int {
+    if has_room_for(size, low, high, asks, total_catch) {
+      result is some(lineup) and lineup.size() >= size
+    }
+  }
+
+  var spare: Int = total_catch
+  var lowest = count_within(totals, spare)
+  if high < lowest { return Lineup { lowest } }
+
+  spare -= asks[high].package.min_share
+  if spare < 0 { return none }
+  lowest = count_within(totals, spare)
+  if low < lowest or low == high { return Lineup { lowest, one: high } }
+
+  spare -= asks[low].package.min_share
+  if spare < 0 { return none }
+  Lineup { lowest: count_within(totals, spare), one: high, other: low }
+}
+
+fn running_totals(asks: [Ask]) -> List<Int> {
+  claim are_totals_of(result, asks)
 
   var totals = List<Int>()
   for ask in asks { totals.push((totals.last() else 0) + ask.package.min_share) }

@@ -16,6 +16,18 @@ internal spec fn has_bidder(group: [Bid], name: Name) -> Bool {
   any bid in group { bid.name == name }
 }
 
+internal spec fn Newcomers.are_in(self, group: [Bid]) -> Bool {
+  any bid in group { @has(bid.name) }
+}
+
+internal spec fn Newcomers.are_party_to(self, deal: Terms) -> Bool {
+  any share in deal.shares { @has(share.holder) }
+}
+
+spec fn Newcomers.are_marked_in(self, is_new: [Bool], names: [Name]) -> Bool {
+  is_new.size == names.size and every bidder, name in names { is_new[bidder] == @has(name) }
+}
+
 // ## Asks
 
 spec fn are_asks_of(asks: [Ask], bids: [Bid], names: [Name]) -> Bool {
@@ -49,6 +61,12 @@ spec fn is_ascending(asks: [Ask]) -> Bool {
 }
 
 spec fn asked(asks: [Ask]) -> Int { asks.sum(ask => ask.package.min_share) }
+
+spec fn are_totals_of(totals: [Int], asks: [Ask]) -> Bool {
+  totals.size == asks.size and every later, total in totals {
+    total == asked(asks[..later + 1]) and every earlier in 0..later { totals[earlier] <= total }
+  }
+}
 
 spec fn stands_in_for_catch(tried: Tonnes, wanted: Tonnes, asks: [Ask]) -> Bool {
   tried >= wanted and every ask in asks {
@@ -86,14 +104,14 @@ data Deal { total_catch: Tonnes, season: Days, parts: List<Part> }
 
 spec fn given(parts: [Part]) -> Int { parts.sum(part => part.tonnes) }
 
-spec fn fits(parts: [Part], newcomer: Size, total_catch: Tonnes) -> Bool {
+spec fn fits(parts: [Part], is_new: [Bool], total_catch: Tonnes) -> Bool {
   parts.all_distinct(part => part.bidder)
     and given(parts) <= total_catch
-    and any part in parts { part.bidder == newcomer }
+    and any part in parts { is_new.get(part.bidder) == true }
 }
 
-spec fn is_possible(deal: Deal, asks: [Ask], newcomer: Size) -> Bool {
-  fits(deal.parts, newcomer, deal.total_catch) and every part in deal.parts {
+spec fn is_possible(deal: Deal, asks: [Ask], is_new: [Bool]) -> Bool {
+  fits(deal.parts, is_new, deal.total_catch) and every part in deal.parts {
     any ask in asks {
       ask.bidder == part.bidder
         and lies_within(deal.total_catch, deal.season, part.tonnes, ask.package)
@@ -129,18 +147,16 @@ spec fn could_strike_a_deal(group: [Ask]) -> Bool {
     and every ask in group { asked(group) <= ask.package.max_catch }
 }
 
-// True if this is a group of some of the asks that could agree, with both of these bidders in it.
-spec fn is_pairing(group: [Ask], asks: [Ask], newcomer: Size, partner: Int) -> Bool {
+// True if this is a group of some of the asks that could agree, with a newcomer and this bidder.
+spec fn is_pairing(group: [Ask], asks: [Ask], is_new: [Bool], partner: Int) -> Bool {
   could_strike_a_deal(group)
-    and has_ask_of(group, newcomer)
+    and (any ask in group { is_new.get(ask.bidder) == true })
     and has_ask_of(group, partner)
     and every ask in group { asks.has(ask) }
 }
 
-spec fn are_pairings(largest: [List<Ask>], asks: [Ask], newcomer: Size) -> Bool {
-  every partner, group in largest {
-    group.is_empty() or is_pairing(group, asks, newcomer, partner)
-  }
+spec fn are_pairings(largest: [List<Ask>], asks: [Ask], is_new: [Bool]) -> Bool {
+  every partner, group in largest { group.is_empty() or is_pairing(group, asks, is_new, partner) }
 }
 
 spec fn has_grown(largest: [List<Ask>], before: [List<Ask>]) -> Bool {
@@ -152,27 +168,50 @@ spec fn has_group_of(largest: [List<Ask>], partner: Size, size: Int) -> Bool {
   partner < largest.size and largest[partner].size >= size
 }
 
-// True if each partner in a deal has a group that's at least as large as the deal's.
-spec fn is_served(parts: [Part], largest: [List<Ask>], newcomer: Size) -> Bool {
-  every part in parts {
-    part.bidder == newcomer or has_group_of(largest, part.bidder, parts.size)
+// True if each party to a deal has a group that's at least as large as the deal's.
+spec fn is_served(parts: [Part], largest: [List<Ask>]) -> Bool {
+  every part in parts { has_group_of(largest, part.bidder, parts.size) }
+}
+
+// True if no deal on these asks, with a newcomer and this bidder, has more parties than `size`.
+spec fn is_unbeaten(
+  size: Int,
+  bidder: Size,
+  asks: [Ask],
+  is_new: [Bool],
+  total_catch: Tonnes,
+) -> Bool {
+  every parts: List<Part> {
+    if fits(parts, is_new, total_catch) and is_backed(parts, asks) {
+      every part in parts { part.bidder != bidder or parts.size <= size }
+    }
   }
 }
 
-// True if the partner at this place has as large a group as any run of the lowest asks could give
-// it.
-spec fn has_best_group(largest: [List<Ask>], asks: [Ask], at: Int, spare: Int) -> Bool {
-  partner = asks.get(at) else return true
-  every count in 0..=asks.size {
-    if at < count {
-      asked(asks[..count]) > spare
-        or partner.package.min_share > spare
-        or has_group_of(largest, partner.bidder, count + 1)
-    } else {
-      asked(asks[..count]) + partner.package.min_share > spare
-        or has_group_of(largest, partner.bidder, count + 2)
-    }
-  }
+spec fn Lineup.has(self, at: Int) -> Bool { at < @lowest or @one == at or @other == at }
+
+spec fn Lineup.is_of(self, asks: [Ask]) -> Bool {
+  @lowest <= asks.size
+    and (if @one is some(at) { @lowest <= at < asks.size })
+    and (if @other is some(at) { @lowest <= at < asks.size and @one != at })
+}
+
+spec fn Lineup.asked(self, asks: [Ask]) -> Int {
+  asked(asks.first_items(@lowest))
+    + (if @one is some(at) { share_at(asks, at) } else { 0 })
+    + (if @other is some(at) { share_at(asks, at) } else { 0 })
+}
+
+spec fn share_at(asks: [Ask], at: Int) -> Int { asks.get(at)?.package.min_share else 0 }
+
+// What has to be true of the lowest asks, if a group of this size fits with the two at these
+// places.
+spec fn has_room_for(size: Int, low: Int, high: Int, asks: [Ask], total_catch: Int) -> Bool {
+  spare = total_catch - share_at(asks, high)
+  1 <= size <= asks.size
+    and asked(asks[..size]) <= total_catch
+    and asked(asks[..size - 1]) <= spare
+    and (low == high or (size >= 2 and asked(asks[..size - 2]) <= spare - share_at(asks, low)))
 }
 
 spec fn is_placed(
@@ -242,53 +281,85 @@ proof fn the_lowest_ask_least(parts: [Part], asks: [Ask]) {
   the_lowest_ask_least(rest, asks[1..])
 }
 
-proof fn best_groups_serve(
-  parts: [Part],
+proof fn no_group_beats_the_lowest(
+  fitting: Size,
+  bidder: Size,
   asks: [Ask],
-  own_place: Int,
-  largest: [List<Ask>],
+  is_new: [Bool],
   total_catch: Tonnes,
 ) {
-  require 0 <= own_place < asks.size and is_ascending(asks) and asks.all_distinct(ask => ask.bidder)
-  require fits(parts, asks[own_place].bidder, total_catch) and is_backed(parts, asks)
-  require every at in 0..asks.size - 1 {
-    has_best_group(
-      largest,
-      asks.without(own_place),
-      at,
-      total_catch - asks[own_place].package.min_share,
-    )
-  }
+  require is_ascending(asks)
+  require every at in fitting..asks.size { asked(asks[..at + 1]) > total_catch }
+  claim is_unbeaten(fitting, bidder, asks, is_new, total_catch)
 
-  claim is_served(parts, largest, asks[own_place].bidder)
-
-  (own, others) = (asks[own_place], asks.without(own_place))
-  spare = total_catch - own.package.min_share
-  own_part = parts.find_where(part => part.bidder == own.bidder) else return
-  rest = parts.without(own_part)
-
-  prove every at in 0..rest.size { has_group_of(largest, rest[at].bidder, parts.size) } by {
-    a_best_group_serves(rest, at, others, largest, spare)
+  prove every parts: List<Part> {
+    if fits(parts, is_new, total_catch) and is_backed(parts, asks) { parts.size <= fitting }
+  } by {
+    the_lowest_ask_least(parts, asks)
   }
 }
 
-proof fn a_best_group_serves(
-  parts: [Part],
-  at: Int,
-  asks: [Ask],
-  largest: [List<Ask>],
-  spare: Int,
-) {
-  require is_ascending(asks) and parts.all_distinct(part => part.bidder) and is_backed(parts, asks)
-  require 0 <= at < parts.size and given(parts) <= spare
-  require every place in 0..asks.size { has_best_group(largest, asks, place, spare) }
-  claim has_group_of(largest, parts[at].bidder, parts.size + 1)
+// A bidder that isn't new does best with the newcomer that asks for least.
+spec fn is_best_newcomer(newcomer: Size, at: Size, asks: [Ask], is_new: [Bool]) -> Bool {
+  at < asks.size
+    and newcomer < asks.size
+    and (newcomer == at
+      or (is_new.get(asks[at].bidder) != true
+        and every ask in asks[..newcomer] { is_new.get(ask.bidder) != true }))
+}
 
-  place = asks.find_where(
-    ask => ask.bidder == parts[at].bidder and ask.package.min_share <= parts[at].tonnes
-  ) else return
-  prove has_best_group(largest, asks, place, spare)
-  the_lowest_ask_least(parts.without(at), asks)
+proof fn no_group_beats_a_lineup(
+  best: Int,
+  at: Size,
+  newcomer: Size,
+  asks: [Ask],
+  is_new: [Bool],
+  total_catch: Tonnes,
+) {
+  require is_ascending(asks) and asks.all_distinct(ask => ask.bidder)
+  require is_best_newcomer(newcomer, at, asks, is_new)
+  require every size: Int {
+    if has_room_for(size, min(at, newcomer), max(at, newcomer), asks, total_catch) { size <= best }
+  }
+
+  claim is_unbeaten(best, asks[at].bidder, asks, is_new, total_catch)
+
+  prove every parts: List<Part> {
+    if fits(parts, is_new, total_catch)
+        and is_backed(parts, asks)
+        and any part in parts { part.bidder == asks[at].bidder } {
+      parts.size <= best
+    }
+  } by {
+    a_deal_has_room(parts, at, newcomer, asks, is_new, total_catch)
+  }
+}
+
+proof fn a_deal_has_room(
+  parts: [Part],
+  at: Size,
+  newcomer: Size,
+  asks: [Ask],
+  is_new: [Bool],
+  total_catch: Tonnes,
+) {
+  require is_ascending(asks) and asks.all_distinct(ask => ask.bidder)
+  require is_best_newcomer(newcomer, at, asks, is_new)
+  require fits(parts, is_new, total_catch) and is_backed(parts, asks)
+  require any part in parts { part.bidder == asks[at].bidder }
+  claim has_room_for(parts.size, min(at, newcomer), max(at, newcomer), asks, total_catch)
+
+  own = parts.find_where(part => part.bidder == asks[at].bidder) else return
+  others = parts.without(own)
+  prove share_at(asks, at) <= parts[own].tonnes
+  the_lowest_ask_least(parts, asks)
+  the_lowest_ask_least(others, asks)
+  if newcomer == at { return }
+
+  new = parts.find_where(part => is_new.get(part.bidder) == true) else return
+  prove share_at(asks, newcomer) <= parts[new].tonnes
+  the_lowest_ask_least(parts.without(new), asks)
+  the_lowest_ask_least(others.without(if new < own { new } else { new - 1 }), asks)
 }
 
 proof fn a_deal_is_served(
@@ -296,21 +367,18 @@ proof fn a_deal_is_served(
   bids: [Bid],
   names: [Name],
   asks: [Ask],
-  newcomer: Size,
+  newcomers: Newcomers,
+  is_new: [Bool],
   largest: [List<Ask>],
 ) {
   require are_asks_of(asks, bids, names) and is_met_by(terms, bids)
-  require newcomer < names.size
-    and names.find(names[newcomer]) == newcomer
-    and terms.share_of(names[newcomer]) is not none
+  require newcomers.are_marked_in(is_new, names) and newcomers.are_party_to(terms)
   require every deal: Deal {
-    if is_possible(deal, asks, newcomer) { is_served(deal.parts, largest, newcomer) }
+    if is_possible(deal, asks, is_new) { is_served(deal.parts, largest) }
   }
 
   claim every share in terms.shares {
-    share.holder == names[newcomer]
-      or (names.find(share.holder) is some(partner)
-        and has_group_of(largest, partner, terms.shares.size))
+    names.find(share.holder) is some(partner) and has_group_of(largest, partner, terms.shares.size)
   }
 
   prove every share in terms.shares { names.has(share.holder) }
@@ -324,32 +392,31 @@ proof fn a_deal_is_served(
   prove parts.all_distinct(part => part.bidder)
   prove given(parts) == terms.total_catch
   deal = Deal { total_catch: terms.total_catch, season: terms.season, parts }
-  prove is_possible(deal, asks, newcomer)
+  prove is_possible(deal, asks, is_new)
 }
 
 proof fn every_deal_is_served(
   bids: [Bid],
   names: [Name],
   asks: [Ask],
-  newcomer: Size,
+  newcomers: Newcomers,
+  is_new: [Bool],
   largest: [List<Ask>],
 ) {
-  require are_asks_of(asks, bids, names)
-  require newcomer < names.size and names.find(names[newcomer]) == newcomer
+  require are_asks_of(asks, bids, names) and newcomers.are_marked_in(is_new, names)
   require every deal: Deal {
-    if is_possible(deal, asks, newcomer) { is_served(deal.parts, largest, newcomer) }
+    if is_possible(deal, asks, is_new) { is_served(deal.parts, largest) }
   }
 
   claim every deal: Terms {
-    if deal.share_of(names[newcomer]) is not none and is_met_by(deal, bids) {
+    if newcomers.are_party_to(deal) and is_met_by(deal, bids) {
       every share in deal.shares {
-        share.holder == names[newcomer]
-          or (names.find(share.holder) is some(partner)
-            and has_group_of(largest, partner, deal.shares.size))
+        names.find(share.holder) is some(partner)
+          and has_group_of(largest, partner, deal.shares.size)
       }
     }
   } by {
-    a_deal_is_served(deal, bids, names, asks, newcomer, largest)
+    a_deal_is_served(deal, bids, names, asks, newcomers, is_new, largest)
   }
 }
 
@@ -358,22 +425,23 @@ proof fn groups_carry_over(
   bids: [Bid],
   names: [Name],
   asks: [Ask],
-  newcomer: Size,
+  newcomers: Newcomers,
+  is_new: [Bool],
   largest: [List<Ask>],
   chosen: [List<Ask>],
   groups: [List<Bid>],
   quorum: Size,
 ) {
   require are_asks_of(asks, bids, names) and are_their_bids(asks, bids)
-  require newcomer < names.size
+  require newcomers.are_marked_in(is_new, names)
     and largest.size == names.size
-    and are_pairings(largest, asks, newcomer)
+    and are_pairings(largest, asks, is_new)
   require every group in chosen { largest.has(group) }
   require every partner in 0..largest.size { is_placed(partner, largest, chosen, quorum) }
   require groups.size == chosen.size
     and every at, group in chosen { are_bids_for(groups[at], group, bids) }
   claim every group in groups {
-    group.is_empty() or (has_bidder(group, names[newcomer]) and can_be_met(group))
+    group.is_empty() or (newcomers.are_in(group) and can_be_met(group))
   }
 
   claim every partner, best in largest {

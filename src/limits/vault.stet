@@ -111,7 +111,7 @@ fn Vault.proposals_with(self, name: Name, quorum: Quorum) -> List<Terms> {
   claim @are_proposals(result, name, quorum) and @leave_nobody_out(result, name, quorum)
 
   bids = @all_bids()
-  found = groups.groups_with(name, bids, quorum)
+  found = groups.groups_with(:sender(name), bids, quorum)
   var proposals = List<Terms>()
   for at, group in found {
     invariant proposals.size == at and every done, text in proposals { is_for(text, found[done]) }
