@@ -13,6 +13,7 @@ import server/saved_state
 import ./commands
 import ./limits/vault { Vault }
 import ./policy { MarginPercent, Policy, Quorum }
+import ./rounds { Rounds }
 import ./secrecy
 import ./state { database, State }
 import ./talk
@@ -26,12 +27,13 @@ claim never uses Vault.submit except [commands.run]
 claim never uses Vault.test_amendment except [commands.run]
 
 data Options is cli.Cli {
-  listen: net.Address,        // where delegations connect
-  quorum: Quorum,             // how many delegations it takes to open a room
+  listen: net.Address,  // where delegations connect
+  quorum: Quorum,  // how many delegations it takes to open a room
   margin: MarginPercent = 5,  // the largest secret margin on a minimum share, in percent
-  revisions: Size = 6,        // how often each delegation may submit, amend or step aside, in all
-  messages: Size = 2_000,     // how many messages each delegation may send, in all
-  data: cli.File?,            // the folder that holds the talks (data by default)
+  revisions: Size = 6,  // how often each delegation may submit, amend or step aside, in all
+  messages: Size = 2_000,  // how many messages each delegation may send, in all
+  rounds: Bool = false,  // match only in rounds, which the holder of the token in MEDIATOR calls
+  data: cli.File?,  // the folder that holds the talks (data by default)
 }
 
 const bad_setting: u8 = 2  // The exit code, which is also the one for a bad flag.
@@ -46,6 +48,7 @@ fn main() {
   options = cli.read<Options>("relay")
   tokens = config.tokens_from_env("DELEGATIONS")
   names = check_roster(tokens.names(), options.quorum)
+  mediator: talk.MediatorToken? = if options.rounds { read_mediator(tokens) } else { none }
   policy = Policy {
     quorum: options.quorum,
     revisions: options.revisions,
@@ -59,7 +62,7 @@ fn main() {
     database.upkeep().run(() => {
       check_against_saved_talks(tokens, options)
       begin_talks(names, options)
-      serve(options.listen, talk.Setup { identity, tokens, policy })
+      serve(options.listen, talk.Setup { identity, tokens, mediator, policy })
     })
   }
 }
@@ -79,6 +82,19 @@ fn check_roster(names: [Text], quorum: Quorum) -> List<Name> {
       "a name in DELEGATIONS has to be 1 to 32 of a-z, 0-9 and -",
     )
   )
+}
+
+fn read_mediator(delegations: config.Tokens) -> talk.MediatorToken {
+  if delegations.has("mediator") {
+    fail config.exit_error(bad_setting, "with --rounds, no delegation may be named mediator")
+  }
+
+  tokens = config.token_from_env("MEDIATOR", "mediator")
+  if tokens.overlaps(delegations) {
+    fail config.exit_error(bad_setting, "the token in MEDIATOR can't be a delegation's")
+  }
+
+  talk.MediatorToken { hash: config.secret_hash("MEDIATOR"), tokens }
 }
 
 fn check_against_saved_talks(tokens: config.Tokens, options: Options) {
@@ -107,6 +123,15 @@ fn check_against_saved_talks(tokens: config.Tokens, options: Options) {
       "these talks began with --margin {saved}, which can't change",
     )
   }
+
+  // Every first start has saved a quorum, even from before there were rounds.
+  had_rounds = database.state().rounds is not none
+  if database.state().quorum is not none and had_rounds != options.rounds {
+    fail config.exit_error(
+      bad_setting,
+      "these talks began {if had_rounds { "with" } else { "without" }} --rounds, which can't change",
+    )
+  }
 }
 
 // Saves what's fixed from now on. After the first start, this only changes anything for a
@@ -115,6 +140,7 @@ fn begin_talks(names: [Name], options: Options) {
   database.change(rules.no_caller(), (state, _) => {
     state.quorum = options.quorum
     state.margin_percent = options.margin
+    if options.rounds and state.rounds is none { state.rounds = Rounds() }
     state.vault.draw_margins(names, options.margin)
   })
 }

@@ -424,3 +424,74 @@ test "two delegations can agree without one that would take any deal, and it hea
     expect send("again", "show 2").starts_with("ok lines 7\nDraft 1 (open), accepted by nobody\n")
   })
 }
+
+// ## Rounds
+
+const letters: List<Text> = ["a", "b", "c", "d"]
+const mediator_setting: Text = "MEDIATOR={token_of("mediator")}"
+
+fn with_mediator(names: [Text], flags: Str, scenario: fn()) {
+  settings = [roster(names), mediator_setting, "NO_TLS=1"] + arguments(flags)
+  scenarios.run(main, settings: settings, scenario)
+}
+
+fn with_rounds(scenario: fn()) {
+  with_mediator(letters.reversed(), "--rounds --margin 0", () => {
+    for name in letters + ["mediator"] { sign_in(name) }
+    scenario()
+  })
+}
+
+test "the mediator has six connections, no news and none of a delegation's requests" {
+  with_rounds(() => {
+    for request in ["status", "show 1", "withdraw", "submit", "submit catch 1 season 1 share 1"] {
+      expect send("mediator", request).starts_with("error unknown-command:")
+    }
+
+    hello = "hello {token_of("mediator")}"
+    expect send("ahead", "{hello} 1").starts_with("error no-news:")
+    for line in 1..6 { sign_in("mediator", "line {line}") }
+    expect send("seventh", hello).starts_with("error no-connections:")
+
+    quit = write_bytes("mediator", "quit\n", 1s)
+    expect quit.bytes() == "ok\n" and quit.is_closed()
+  })
+}
+
+test "rounds need a mediator that's no delegation, and talks that began with them" {
+  with_relay(() => {
+    send_sigterm()
+    (settings, flags, complaint) = each(
+      ("", "--data fresh", "MEDIATOR"),
+      ("MEDIATOR=", "--data fresh", "MEDIATOR"),
+      ("MEDIATOR={token_of("iceland")}", "--data fresh", "can't be a delegation's"),
+      ("{mediator_setting} {roster(["a", "mediator"])}", "--data fresh", "be named mediator"),
+      (mediator_setting, "", "began without --rounds"),
+    )
+    result =
+      scenarios.run_command("{settings} {arguments("--margin 0 --rounds {flags}").join(" ")}")
+    expect result.exit_code == 2 and result.stderr.contains(complaint)
+  })
+}
+
+test "talks that began with rounds can't go on without them" {
+  with_rounds(() => {
+    send_sigterm()
+    result = scenarios.run_command(arguments("--margin 0").join(" "))
+    expect result.exit_code == 2 and result.stderr.contains("began with --rounds")
+  })
+}
+
+test "without rounds, the mediator's token is nobody's" {
+  with_mediator(letters, "", () => {
+    expect send("mediator", "hello {token_of("mediator")}").starts_with("error bad-token:")
+  })
+}
+
+test "without rounds, a delegation named mediator is like any other" {
+  with_mediator(["a", "mediator"], "", () => {
+    sign_in("mediator")
+    expect send("mediator", "status") == "ok packages 0 revisions 6 messages 2000"
+    expect send("mediator", "roll").starts_with("error unknown-command:")
+  })
+}

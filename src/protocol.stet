@@ -1,4 +1,4 @@
-// Reads the lines that a delegation sends. README.md describes them.
+// Reads the lines that a delegation or the mediator sends. README.md describes them.
 import ./limits/packages { Package, Packages }
 import ./news { Message }
 import ./refusal { Refusal }
@@ -16,6 +16,8 @@ pub type Command =
   | withdraw
 
 pub type Request = query(Query) | command(Command) | quit
+
+pub type MediatorRequest = | quit
 
 // A connection's first line. `heard` is the number of the last news that the client already has.
 pub data Hello { token: Text, heard: Size }
@@ -47,12 +49,21 @@ pub fn parse_request(line: [u8]) -> Request {
   }
 }
 
+pub fn parse_mediator_request(line: [u8]) -> MediatorRequest {
+  text = line.utf8() else fail Refusal.unknown_command
+  (verb, rest) = split_first_word(text)
+  match verb {
+    "quit" => without_arguments(rest, :quit)
+    else => fail Refusal.unknown_command
+  }
+}
+
 fn split_first_word(text: Str) -> (Str, Str) {
   (word, rest) = text.trim().cut(' ')
   (word, (rest else "").trim())
 }
 
-fn without_arguments(rest: Str, take request: Request) -> Request {
+fn without_arguments<R>(rest: Str, take request: R) -> R {
   if not rest.is_empty() { fail Refusal.bad_syntax }
   request
 }

@@ -50,4 +50,5 @@ test "a message can't break its line, or be empty or too long" {
 test "no line makes the parser panic" (line: List<u8>) {
   _ = parse_hello(line) catch _ {}
   _ = parse_request(line) catch _ {}
+  _ = parse_mediator_request(line) catch _ {}
 }

@@ -3,12 +3,14 @@ import server/saved_state
 import server/store
 import ./limits/vault { Vault }
 import ./policy { MarginPercent, Quorum }
+import ./rounds { Rounds }
 import ./terms { Name, Terms }
 import ./venue { Venue }
 
 pub type State {
   pub quorum: Quorum? = none,                 // The one that the relay first started with.
   pub margin_percent: MarginPercent? = none,  // Likewise.
+  pub rounds: Rounds? = none,                 // This is none if it first started without --rounds.
   pub vault: Vault = Vault.new(),
   pub venue: Venue = Venue.new(),
 }

@@ -1,6 +1,7 @@
 // Handles one connection. Replies and news are sent only once what they report is on disk.
 import error
 import net
+import sha256
 import tls
 import server/auth_throttle
 import server/config
@@ -9,7 +10,7 @@ import server/rules
 import server/slots
 import ./commands
 import ./policy { Policy }
-import ./protocol { Request }
+import ./protocol { MediatorRequest, Request }
 import ./refusal { Refusal }
 import ./state { database }
 import ./terms { Name }
@@ -26,14 +27,28 @@ pub const options: listener.Options = listener.Options {
   shutdown_timeout: 4s,
 }
 
+// Both fields hold just the mediator's token.
+pub data MediatorToken { hash: [u8; 32], tokens: config.Tokens }
+
 // `identity` is the relay's certificate, or none if the mediator has turned TLS off.
-pub data Setup { identity: tls.Identity?, tokens: config.Tokens, policy: Policy }
+// `mediator` is none without rounds.
+pub data Setup {
+  identity: tls.Identity?,
+  tokens: config.Tokens,
+  mediator: MediatorToken?,
+  policy: Policy,
+}
 
 pub fn handle_connection(edit connection: listener.Connection, setup: Setup) {
   // **Sign-in.** Every request is made, and all news is read, in the name that signed in.
   claim before carry_out(policy, sender, _) {
-    last sign_in returned session and session.name == sender and policy == setup.policy
+    last sign_in returned session
+      and session.name == sender
+      and session.role is :delegation
+      and policy == setup.policy
   }
+
+  claim before preside { last sign_in returned session and session.role is :mediator }
 
   claim before Venue.notice(_, reader, _) {
     last sign_in returned session and session.name == reader
@@ -45,20 +60,23 @@ pub fn handle_connection(edit connection: listener.Connection, setup: Setup) {
 
   connection.mark_idle()  // A shutdown doesn't wait for a connection that is between requests.
   first_line = connection.read_line(max_line_size)
-  Session { name, heard } = sign_in(connection.socket, first_line, setup.tokens) catch reason {
+  session = sign_in(connection.socket, first_line, setup) catch reason {
     return connection.send("{reason.line()}\n")
   }
 
+  name = session.name
   slots.try_run(connections_per_delegation, name, () => {
     connection.send("ok {name} news {database.state().venue.news_count(name)}\n")
-    converse(edit connection, setup.policy, name, heard)
+    converse(edit connection, setup, session)
   }) else connection.send("{Refusal.no_connections.line()}\n")
 }
 
-// Sends a delegation its news and answers its requests, until the connection ends.
-fn converse(edit connection: listener.Connection, policy: Policy, name: Name, heard: Size) {
+// Sends a delegation its news and answers its requests, until the connection ends. The mediator has
+// no news, since its name is no delegation's.
+fn converse(edit connection: listener.Connection, setup: Setup, session: Session) {
   connection.idle_timeout = forever  // It may wait for days. TCP keepalive drops a dead one.
-  var sent = heard
+  name = session.name
+  var sent = session.heard
   loop {
     while database.state().venue.notice(name, sent + 1) is some(notice) {
       connection.send("{notice.line()}\n")
@@ -71,16 +89,26 @@ fn converse(edit connection: listener.Connection, policy: Policy, name: Name, he
 
     connection.mark_idle()
     line = connection.read_line_or(max_line_size, news.key, () => news.is_due()) else continue
-    reply = respond(policy, name, line)
+    reply = respond(setup, session, line)
     connection.send("{reply.text}\n")
     if reply.is_last { return }
   }
 }
 
-data Session { name: Name, heard: Size }
+type Role = delegation | mediator
 
-fn sign_in(socket: net.Conn, line: [u8], tokens: config.Tokens) -> Session {
+data Session { name: Name, role: Role, heard: Size }
+
+fn sign_in(socket: net.Conn, line: [u8], setup: Setup) -> Session {
   hello = protocol.parse_hello(line)
+
+  // Trying one table and then the other would count a right token as a wrong try.
+  var role: Role = :delegation, tokens = setup.tokens
+  if setup.mediator is some(mediator)
+      and sha256.constant_time_eq(sha256.sha256(hello.token), mediator.hash) {
+    (role, tokens) = (:mediator, mediator.tokens)
+  }
+
   name = match auth_throttle.verify_token_text(socket, hello.token, tokens) {
     :valid(owner) => Name.of(owner) else panic("main has checked the names")
     :invalid => fail Refusal.bad_token
@@ -88,14 +116,17 @@ fn sign_in(socket: net.Conn, line: [u8], tokens: config.Tokens) -> Session {
   }
 
   if hello.heard > database.state().venue.news_count(name) { fail Refusal.no_news }
-  Session { name, heard: hello.heard }
+  Session { name, role, heard: hello.heard }
 }
 
 // If `is_last` is set, the connection ends after this reply.
 data Reply { text: Text, is_last: Bool = false }
 
-fn respond(policy: Policy, name: Name, line: [u8]) -> Reply {
-  carry_out(policy, name, protocol.parse_request(line)) catch e {
+fn respond(setup: Setup, session: Session, line: [u8]) -> Reply {
+  match session.role {
+    :delegation => carry_out(setup.policy, session.name, protocol.parse_request(line))
+    :mediator => preside(protocol.parse_mediator_request(line))
+  } catch e {
     match e {
       Refusal(reason) => Reply { text: reason.line() }
       error.Error(failure) => {
@@ -118,6 +149,12 @@ fn carry_out(policy: Policy, name: Name, request: Request) -> Reply {
         commands.run(edit state, policy, name, command)
       }),
     }
+    :quit => Reply { text: "ok", is_last: true }
+  }
+}
+
+fn preside(request: MediatorRequest) -> Reply {
+  match request {
     :quit => Reply { text: "ok", is_last: true }
   }
 }
