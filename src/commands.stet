@@ -39,15 +39,18 @@ pub fn run(edit state: State, policy: Policy, name: Name, command: Command) -> T
     succeeds and used < policy.revisions and state.vault.charges(name) == used + 1
   }
 
-  // **Invitations.** New packages are taken while the allowance lasts, and then everyone who could
-  // be in a quorum with their sender, going by the guarded shares, is in an open room with it.
+  // **Invitations.** New packages are taken while the allowance lasts. Without rounds, everyone who
+  // could be in a quorum with their sender, going by the guarded shares, is then in an open room
+  // with it.
   claim if command is :submit(packages)
       and not old state.vault.has_filed(name, packages)
       and used < policy.revisions {
-    succeeds
-      and state.vault.has_filed(name, packages)
-      and state.seats_partners_of(name, policy.quorum)
+    succeeds and state.vault.has_filed(name, packages) and state.has_taken_up(name, policy.quorum)
   }
+
+  // **Rounds.** With them, no delegation starts a search, or moves the talks on.
+  claim if old state.rounds is not none { Vault.proposals_with never called }
+  claim state.rounds == old state.rounds
 
   // **Withdrawals.** One is never refused, and leaves its sender no packages and no open rooms.
   claim if command is :withdraw {
@@ -194,7 +197,7 @@ fn submit(edit state: State, policy: Policy, name: Name, own: Packages) -> Text 
   }
 
   claim if succeeds and not old state.vault.has_filed(name, own) {
-    state.seats_partners_of(name, policy.quorum)
+    state.has_taken_up(name, policy.quorum)
   }
 
   // It stays in each room whose text it would still accept.
@@ -216,7 +219,7 @@ fn submit(edit state: State, policy: Policy, name: Name, own: Packages) -> Text 
   claim if succeeds { state.keeps_rules(old state) }
   claim if old state.venue.has_quorums(policy.quorum) { state.venue.has_quorums(policy.quorum) }
 
-  if state.vault.submit(name, own, policy) is some(proposals) {
+  if state.vault.submit(name, own, policy, state.rounds?.next()) is some(proposals) {
     // A delegation can't stay in a room whose text it would no longer accept. To the others, this
     // looks the same as if it had chosen to leave.
     state.venue.leave_rooms(name, policy.quorum, terms => not packages.admit(own, name, terms))

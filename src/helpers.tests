@@ -1,5 +1,6 @@
 // What the tests of commands share.
 import server/saved_state
+import ./chair
 import ./commands
 import ./limits/vault { Vault }
 import ./policy { MarginPercent, Policy }
@@ -13,6 +14,7 @@ const quorum_of_three = Policy { quorum: 3, revisions: 4, messages: 2 }
 pub data Relay {
   policy: Policy = quorum_of_three,
   margin: MarginPercent = 0,
+  roster: List<Name> = [],  // Only the mediator's requests use this.
   state: State = State {},
   heard: Map<Name, Int> = Map(),
 }
@@ -29,11 +31,29 @@ pub fn Relay.send(edit self, name: Name, line: Str) -> Text {
     return "error {reason.code}"
   }
 
+  @save(draft)
+  reply
+}
+
+// The same, for the mediator.
+pub fn Relay.preside(edit self, line: Str) -> Text {
+  draft = copy @state
+  reply: Text = match protocol.parse_mediator_request(line) {
+    :roll => chair.roll(draft, @roster)
+    :quit => "ok"
+  } catch reason {
+    return "error {reason.code}"
+  }
+
+  @save(draft)
+  reply
+}
+
+fn Relay.save(edit self, take draft: State) {
   var tx = saved_state.fake_tx("", Moment.epoch())
   saved_state.run_rules(@state, draft, edit tx)
   expect tx.broken_rule is none
   @state = draft
-  reply
 }
 
 pub fn Relay.submit(edit self, name: Name, packages: Str) {

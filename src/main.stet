@@ -62,7 +62,7 @@ fn main() {
     database.upkeep().run(() => {
       check_against_saved_talks(tokens, options)
       begin_talks(names, options)
-      serve(options.listen, talk.Setup { identity, tokens, mediator, policy })
+      serve(options.listen, talk.Setup { identity, tokens, roster: names, mediator, policy })
     })
   }
 }

@@ -495,3 +495,15 @@ test "without rounds, a delegation named mediator is like any other" {
     expect send("mediator", "roll").starts_with("error unknown-command:")
   })
 }
+
+test "the roll has each listed delegation once, in name order" {
+  listed = "{roster(["b", "a-1", "aa", "a", "9"])},b:another-secret-token"
+  scenarios.run(
+    main,
+    settings: [listed, mediator_setting, "NO_TLS=1"] + arguments("--rounds"),
+    () => {
+      sign_in("mediator")
+      expect send("mediator", "roll") == "ok round 0 9=none a=none a-1=none aa=none b=none"
+    },
+  )
+}

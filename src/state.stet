@@ -48,7 +48,7 @@ spec fn State.changed_texts_fit(self, before: State) -> Bool {
 
 // True if whoever could strike a deal in a quorum with this delegation, with a guarded share for
 // each party, is in an open room with it that has at least as many members as the deal has parties.
-pub spec fn State.seats_partners_of(self, name: Name, quorum: Int) -> Bool {
+spec fn State.seats_partners_of(self, name: Name, quorum: Int) -> Bool {
   every deal: Terms {
     if @vault.is_possible(deal, name, quorum) {
       every share in deal.shares {
@@ -56,6 +56,12 @@ pub spec fn State.seats_partners_of(self, name: Name, quorum: Int) -> Bool {
       }
     }
   }
+}
+
+// True if this delegation's new packages have been matched, or will be in the next round.
+pub spec fn State.has_taken_up(self, name: Name, quorum: Int) -> Bool {
+  so_far = @rounds else return @seats_partners_of(name, quorum)
+  @vault.stance(name, so_far.next()) is :new
 }
 
 pub proof fn new_state_is_valid() { claim State {}.is_valid() }

@@ -8,6 +8,7 @@ import server/config
 import server/listener
 import server/rules
 import server/slots
+import ./chair
 import ./commands
 import ./policy { Policy }
 import ./protocol { MediatorRequest, Request }
@@ -35,6 +36,7 @@ pub data MediatorToken { hash: [u8; 32], tokens: config.Tokens }
 pub data Setup {
   identity: tls.Identity?,
   tokens: config.Tokens,
+  roster: List<Name>,
   mediator: MediatorToken?,
   policy: Policy,
 }
@@ -125,7 +127,7 @@ data Reply { text: Text, is_last: Bool = false }
 fn respond(setup: Setup, session: Session, line: [u8]) -> Reply {
   match session.role {
     :delegation => carry_out(setup.policy, session.name, protocol.parse_request(line))
-    :mediator => preside(protocol.parse_mediator_request(line))
+    :mediator => preside(setup, protocol.parse_mediator_request(line))
   } catch e {
     match e {
       Refusal(reason) => Reply { text: reason.line() }
@@ -153,8 +155,9 @@ fn carry_out(policy: Policy, name: Name, request: Request) -> Reply {
   }
 }
 
-fn preside(request: MediatorRequest) -> Reply {
+fn preside(setup: Setup, request: MediatorRequest) -> Reply {
   match request {
+    :roll => Reply { text: chair.roll(database.state(), setup.roster) }
     :quit => Reply { text: "ok", is_last: true }
   }
 }

@@ -5,6 +5,7 @@ part vault_claims
 import server/store
 import ../policy { MarginPercent, Policy, Quorum }
 import ../refusal { Refusal }
+import ../rounds { Stance }
 import ../terms { Name, Share, Terms }
 import ./choices
 import ./drafts { Bid, can_be_met }
@@ -12,7 +13,8 @@ import ./groups
 import ./margins { Margin }
 import ./packages { lies_within, Package, Packages }
 
-data Filing { packages: Packages }
+// `round` is the one that they were submitted for, if the talks have rounds.
+data Filing { packages: Packages, round: Int? = none }
 
 type Revision = submission | amendment | aside
 
@@ -34,6 +36,12 @@ pub fn Vault.new() -> Vault { Vault {} }
 pub fn Vault.bidders(self) -> List<Name> { @filings.all().keys() }
 
 pub fn Vault.package_count(self, name: Name) -> Size { @filings.get(name)?.packages.size else 0 }
+
+// Returns how a delegation stands ahead of this round.
+pub fn Vault.stance(self, name: Name, round: Int) -> Stance {
+  filing = @filings.get(name) else return :absent
+  if filing.round == round { :new } else { :standing }
+}
 
 pub fn Vault.revisions_used(self, name: Name) -> Int {
   claim result == @charges(name)
@@ -64,9 +72,15 @@ fn Vault.spend_revision(edit self, name: Name, revision: Revision, allowance: Si
 }
 
 // Replaces a delegation's packages, and returns a text for each group that could now strike a deal
-// with it. Sending the same ones again is free, so that it's safe to retry after a lost reply. That
-// starts no search, and returns none.
-pub fn Vault.submit(edit self, name: Name, packages: Packages, policy: Policy) -> List<Terms>? {
+// with it, unless they're to wait for a round. Sending the same ones again is free, so that it's
+// safe to retry after a lost reply. That starts no search, and returns none.
+pub fn Vault.submit(
+  edit self,
+  name: Name,
+  packages: Packages,
+  policy: Policy,
+  round: Int? = none,
+) -> List<Terms>? {
   // **Revisions.** Packages only change, and there's only a search, at the cost of a revision,
   // which has to be in the allowance.
   spec used = old @charges(name)
@@ -94,13 +108,19 @@ pub fn Vault.submit(edit self, name: Name, packages: Packages, policy: Policy) -
   // left out.
   claim if succeeds and result is some(proposals) {
     @are_proposals(proposals, name, policy.quorum)
-      and @leave_nobody_out(proposals, name, policy.quorum)
+      and if round is some(number) {
+        proposals.is_empty() and @stance(name, number) is :new
+      } else {
+        @leave_nobody_out(proposals, name, policy.quorum)
+      }
   }
+
+  claim if round is not none { Vault.proposals_with never called }
 
   if @filings.get(name) is some(filing) and filing.packages == packages { return none }
   @spend_revision(name, :submission, policy.revisions)
-  @filings.put(name, Filing { packages })
-  @proposals_with(name, policy.quorum)
+  @filings.put(name, Filing { packages, round })
+  if round is none { @proposals_with(name, policy.quorum) } else { List<Terms>() }
 }
 
 // This is free, since it tests nothing.
