@@ -1,7 +1,8 @@
 import ./helpers { Relay }
 import ./policy { Policy }
+import ./terms { Name }
 
-const names: List<Name> = ["a", "b", "c", "d"]
+const names: Roster = ["a", "b", "c", "d"]
 
 fn relay_with_rounds() -> Relay {
   Relay {

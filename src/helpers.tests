@@ -6,7 +6,7 @@ import ./limits/vault { Vault }
 import ./policy { MarginPercent, Policy }
 import ./protocol
 import ./state { State }
-import ./terms { Name }
+import ./terms { Name, Roster }
 
 const quorum_of_three = Policy { quorum: 3, revisions: 4, messages: 2 }
 
@@ -14,7 +14,7 @@ const quorum_of_three = Policy { quorum: 3, revisions: 4, messages: 2 }
 pub data Relay {
   policy: Policy = quorum_of_three,
   margin: MarginPercent = 0,
-  roster: List<Name> = [],  // Only the mediator's requests use this.
+  roster: Roster = [],  // Only the mediator's requests use this.
   state: State = State {},
   heard: Map<Name, Int> = Map(),
 }

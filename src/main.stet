@@ -17,7 +17,7 @@ import ./rounds { Rounds }
 import ./secrecy
 import ./state { database, State }
 import ./talk
-import ./terms { max_delegations, Name }
+import ./terms { max_delegations, Name, Roster }
 
 // **Limits.** They're only consulted by the two calls that charge for it, and by the State's rules.
 // Only `commands.run` makes those calls, and its claims say that the charge stands.
@@ -67,7 +67,7 @@ fn main() {
   }
 }
 
-fn check_roster(names: [Text], quorum: Quorum) -> List<Name> {
+fn check_roster(names: [Text], quorum: Quorum) -> Roster {
   if names.size < quorum {
     fail config.exit_error(bad_setting, "DELEGATIONS lists too few names for a quorum")
   }

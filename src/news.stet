@@ -1,9 +1,12 @@
-// What happens in a room, and the line that tells a member about it.
+// What happens in the talks, and the line that tells a delegation about it.
 import ./terms { Name, Terms }
 
 // With a control character, such as CR, a message could pass for a line from the relay.
 pub type Message = Text
   where 1 <= it.size <= 1_000 and not it.chars.any(c => c.is_unsafe_to_print())
+
+// News for everyone, which is about no room.
+pub type Bulletin = | round_called(Size)
 
 pub type Event =
   | invited(Terms)
@@ -14,9 +17,10 @@ pub type Event =
   | closed
   | accepted(Name, draft: Size)
   | agreed(draft: Size, Terms)
+  | bulletin(Bulletin)
 
 // Both numbers are the reader's own. A count that others shared would show their activity.
-pub data Notice { number: Int, room: Int, event: Event }
+pub data Notice { number: Int, room: Int?, event: Event }
 
 pub fn Notice.line(self) -> Text {
   what = match @event {
@@ -28,7 +32,8 @@ pub fn Notice.line(self) -> Text {
     :closed => "closed"
     :accepted(name, draft) => "accepted {name} draft {draft}"
     :agreed(draft, terms) => "agreed draft {draft} {terms.words()}"
+    :bulletin(:round_called(round)) => "round {round} called"
   }
 
-  "news {@number} room {@room} {what}"
+  if @room is some(room) { "news {@number} room {room} {what}" } else { "news {@number} {what}" }
 }

@@ -81,7 +81,7 @@ pub State is saved_state.Stored {
     tx.guard_rule("nobody stays in a room whose text it has ruled out", old_texts_fit)
 
     is_private = after.venue.is_news_for_members(before.venue)
-    tx.guard_rule("news goes only to a room's members", is_private)
+    tx.guard_rule("a room's news goes only to its members", is_private)
 
     is_final = after.venue.are_endings_final(before.venue)
     kept_final = tx.keeps_rule("an agreed or closed room never changes", is_final)

@@ -14,7 +14,7 @@ import ./policy { Policy }
 import ./protocol { MediatorRequest, Request }
 import ./refusal { Refusal }
 import ./state { database }
-import ./terms { Name }
+import ./terms { Name, Roster }
 import ./venue { Venue }
 
 const max_line_size = 4_096
@@ -36,7 +36,7 @@ pub data MediatorToken { hash: [u8; 32], tokens: config.Tokens }
 pub data Setup {
   identity: tls.Identity?,
   tokens: config.Tokens,
-  roster: List<Name>,
+  roster: Roster,
   mediator: MediatorToken?,
   policy: Policy,
 }

@@ -13,6 +13,12 @@ pub type Days = Int where 0 <= it <= max_days
 pub type Name = Text
   where 1 <= it.size <= 32 and it.bytes.all(byte => byte is 'a'..='z' | '0'..='9' | '-')
 
+// The listed delegations, once each and in name order.
+pub type Roster = List<Name>
+  where every later in 0..it.size {
+    every earlier in 0..later { it[earlier] < it[later] }
+  }
+
 pub data Share { holder: Name, tonnes: Tonnes }
 
 // A deal: the total catch, the season's length, and who gets how much of the catch.

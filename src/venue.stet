@@ -5,11 +5,11 @@
 part venue_claims
 
 import server/store
-import ./news { Event, Message, Notice }
+import ./news { Bulletin, Event, Message, Notice }
 import ./policy { Quorum }
 import ./refusal { Refusal }
 import ./rooms { Room }
-import ./terms { Name, Share, Terms }
+import ./terms { Name, Roster, Share, Terms }
 
 // These count across all delegations, so they mustn't leave this module.
 type RoomId = Int
@@ -26,7 +26,7 @@ SeatIndexes is store.Indexes<(Name, RoomId), Seat> {
 }
 
 data Speaker { messages_sent: Size }
-data Entry { room: RoomId, event: Event }
+data Entry { room: RoomId?, event: Event }  // A bulletin has no room.
 data Delivery { entry: EventId }
 
 pub type Venue {
@@ -367,7 +367,7 @@ fn Venue.save_room(edit self, id: RoomId, room: Room) {
 
 // ## News
 
-// This is the only way into an inbox.
+// This and `broadcast` are the only ways into an inbox.
 fn Venue.announce(edit self, id: RoomId, take event: Event) {
   claim @has_only_told_members_of(old self, self)
 
@@ -381,13 +381,47 @@ fn Venue.announce(edit self, id: RoomId, take event: Event) {
 }
 
 fn Venue.deliver(edit self, entry: EventId, terms: Terms) {
-  claim every name: Name { @has_delivered(old self, entry, name, terms.shares) }
+  claim every name: Name { @has_delivered(old self, entry, name, terms.has_party(name)) }
 
   for at, share in terms.shares {
-    invariant every name: Name { @has_delivered(old self, entry, name, terms.shares[..at]) }
+    invariant every name: Name {
+      @has_delivered(old self, entry, name, any done in terms.shares[..at] { done.holder == name })
+    }
 
-    @inboxes.insert((share.holder, @news_count(share.holder) + 1), Delivery { entry })
+    @add_to_inbox(share.holder, entry)
   }
+}
+
+pub fn Venue.broadcast(edit self, roster: Roster, bulletin: Bulletin) {
+  claim @has_only_told_members_of(old self, self)
+
+  // **Bulletins.** Each listed delegation gets it next. Nobody else's news changes.
+  claim if old @is_valid() { @is_valid() }
+  claim if old @is_valid() {
+    every watcher: Name {
+      @shows_news(
+        old self,
+        watcher,
+        none,
+        [:bulletin(bulletin)],
+        if roster.has(watcher) { 1 } else { 0 },
+      )
+    }
+  }
+
+  entry = @entries.size() + 1
+  @entries.insert(entry, Entry { room: none, event: :bulletin(bulletin) })
+  for at, reader in roster {
+    invariant every name: Name {
+      @has_delivered(old self, entry, name, roster[..at].has(name))
+    }
+
+    @add_to_inbox(reader, entry)
+  }
+}
+
+fn Venue.add_to_inbox(edit self, name: Name, entry: EventId) {
+  @inboxes.insert((name, @news_count(name) + 1), Delivery { entry })
 }
 
 pub fn Venue.news_count(self, name: Name) -> Int {
@@ -402,7 +436,8 @@ pub fn Venue.notice(self, name: Name, number: Int) -> Notice? {
 
   delivery = try @inboxes.get((name, number))
   entry = @entries.get(delivery.entry) else panic("no entry is ever removed")
-  seat = @seats.get((name, entry.room)) else panic("only a room's members get its news")
+  id = entry.room else return Notice { number, room: none, event: entry.event }
+  seat = @seats.get((name, id)) else panic("only a room's members get its news")
   Notice { number, room: seat.number, event: entry.event }
 }
 
@@ -432,7 +467,8 @@ pub fn Venue.is_news_for_members(self, before: Venue) -> Bool {
   @inboxes.all_changes(before.inboxes, ((name, _), _, changed) => {
     delivery = changed else return false
     entry = @entries.get(delivery.entry) else return false
-    @has_member(entry.room, name) or before.has_member(entry.room, name)
+    id = entry.room else return entry.event is :bulletin(_)
+    @has_member(id, name) or before.has_member(id, name)
   })
 }
 

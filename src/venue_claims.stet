@@ -30,7 +30,8 @@ spec fn Venue.news_is_readable(self) -> Bool {
   every name: Name {
     every number: Int {
       if @inboxes.row((name, number)) is some(delivery) {
-        @entries.row(delivery.entry) is some(entry) and @seats.row((name, entry.room)) is not none
+        @entries.row(delivery.entry) is some(entry)
+          and if entry.room is some(id) { @seats.row((name, id)) is not none }
       }
     }
   }
@@ -108,7 +109,8 @@ pub spec fn Venue.room_seen(self, name: Name, number: Int) -> Room? {
 pub spec fn Venue.heard(self, name: Name, number: Int) -> Notice? {
   delivery = try @inboxes.row((name, number))
   entry = try @entries.row(delivery.entry)
-  seat = try @seats.row((name, entry.room))
+  id = entry.room else return Notice { number, room: none, event: entry.event }
+  seat = try @seats.row((name, id))
   Notice { number, room: seat.number, event: entry.event }
 }
 
@@ -199,7 +201,7 @@ spec fn Venue.shows_news(
   self,
   before: Venue,
   watcher: Name,
-  own: Int,
+  own: Int?,
   events: [Event],
   count: Int,
 ) -> Bool {
@@ -216,8 +218,8 @@ spec fn Venue.shows_news(
   }
 }
 
-// True if old news is as it was, and the rest is about a room that its reader is in, either in
-// `before` or in `other`.
+// True if old news is as it was, and the rest is a bulletin or about a room that its reader is in,
+// either in `before` or in `other`.
 pub spec fn Venue.has_only_told_members_of(self, before: Venue, other: Venue) -> Bool {
   keeps_entries = every entry: EventId {
     before.entries.row(entry) is none or identical(@entries.row(entry), before.entries.row(entry))
@@ -228,7 +230,11 @@ pub spec fn Venue.has_only_told_members_of(self, before: Venue, other: Venue) ->
       @inboxes.row((name, number)) == before.inboxes.row((name, number))
         or (@inboxes.row((name, number)) is some(delivery)
           and @entries.row(delivery.entry) is some(entry)
-          and (other.has_member(entry.room, name) or before.has_member(entry.room, name)))
+          and if entry.room is some(id) {
+            other.has_member(id, name) or before.has_member(id, name)
+          } else {
+            entry.event is :bulletin(_)
+          })
     }
   }
 }
@@ -485,18 +491,17 @@ spec fn Venue.has_seated(self, before: Venue, id: RoomId, name: Name, shares: [S
     }
 }
 
-// The same for its inbox.
+// True if the delegation has one more item of news, which is this entry, exactly if it's a reader.
 spec fn Venue.has_delivered(
   self,
   before: Venue,
   entry: EventId,
   name: Name,
-  shares: [Share],
+  is_reader: Bool,
 ) -> Bool {
-  is_party = any share in shares { share.holder == name }
-  @inbox_size(name) == before.inbox_size(name) + (if is_party { 1 } else { 0 })
+  @inbox_size(name) == before.inbox_size(name) + (if is_reader { 1 } else { 0 })
     and every number: Int {
-      if is_party and number == @inbox_size(name) {
+      if is_reader and number == @inbox_size(name) {
         @inboxes.row((name, number)) == Delivery { entry }
       } else {
         @inboxes.row((name, number)) == before.inboxes.row((name, number))
