@@ -9,4 +9,7 @@ limits src/main.stet
   // These look at other delegations' limits without charging anyone a revision.
   only src/state may use src/limits/vault.Vault.suits, src/limits/vault.Vault.suits_all
 
+  // These would tell a delegation of rooms that it isn't in.
+  only src/chair may use src/venue.Venue.room_count
+
   nobody may use saved_state.Tx.skip_proof

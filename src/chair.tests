@@ -29,3 +29,50 @@ test "the roll doesn't show that a margin has put a package out of reach" {
   _ = relay.ask_for("a", each(1, 100))
   expect relay.preside("roll") == "ok round 0 a=new b=none c=none d=none"
 }
+
+fn invitation(room: Int, shares: Str) -> Text {
+  "room {room} invited draft 1 catch 100 season 1 shares {shares}"
+}
+
+test "a round seats everyone who fits, in whatever order they submitted, and only once" {
+  var relay = relay_with_rounds()
+  var waiting: List<(Name, Int)> = [("a", 20), ("b", 25), ("c", 30), ("d", 25)]
+  for at in [each(0..4), each(0..3), each(0..2), 0] {
+    (name, share) = waiting.remove(at)
+    _ = relay.ask_for(name, share)
+  }
+
+  expect relay.preside("call 1") == "ok round 1 rooms 1"
+  for name in names {
+    expect relay.news(name) == ["round 1 called", invitation(1, "a=20 b=25 c=30 d=25")]
+  }
+
+  expect relay.ask_for("a", 10) == "ok revisions 4"
+  expect relay.preside("call 2") == "ok round 2 rooms 0"
+  for name in names { expect relay.news(name) == ["round 2 called"] }
+}
+
+test "a round goes by guarded shares" (_seed: Int) {
+  var relay = Relay { ..relay_with_rounds(), margin: 5 }
+  for name in ["a", "b"] { _ = relay.ask_for(name, 50) }
+  expect relay.preside("call 1") == "ok round 1 rooms 0"
+
+  _ = relay.ask_for("a", 40)
+  expect relay.preside("call 2") == "ok round 2 rooms 1"
+  [a, b] = relay.state.venue.room("a", 1).terms.shares else panic("only two have submitted")
+  expect a.tonnes >= 41 and b.tonnes >= 51
+}
+
+test "only new packages make a delegation new, and they take it out of a room at once" {
+  var relay = relay_with_rounds()
+  for name in names { relay.submit(name, "catch 100-1000000000 season 1 share 25") }
+  expect relay.preside("call 1") == "ok round 1 rooms 1"
+  expect relay.send("a", "amend 1 draft 1 catch 100 season 1 shares a=25 b=25 c=25 d=25")
+    == "ok revisions 4"
+  expect relay.send("b", "aside 1 without c d") == "ok revisions 4"
+  _ = relay.news("c")
+
+  expect relay.ask_for("c", 26) == "ok revisions 4"
+  expect relay.news("c") == ["room 1 left c"]
+  expect relay.preside("roll") == "ok round 1 a=standing b=standing c=new d=standing"
+}

@@ -37,9 +37,10 @@ pub fn Relay.send(edit self, name: Name, line: Str) -> Text {
 
 // The same, for the mediator.
 pub fn Relay.preside(edit self, line: Str) -> Text {
-  draft = copy @state
+  var draft = copy @state
   reply: Text = match protocol.parse_mediator_request(line) {
     :roll => chair.roll(draft, @roster)
+    :call(round) => chair.call_round(edit draft, @policy.quorum, @roster, round)
     :quit => "ok"
   } catch reason {
     return "error {reason.code}"

@@ -10,6 +10,7 @@ import server/config
 import server/listener
 import server/rules
 import server/saved_state
+import ./chair
 import ./commands
 import ./limits/vault { Vault }
 import ./policy { MarginPercent, Policy, Quorum }
@@ -19,9 +20,10 @@ import ./state { database, State }
 import ./talk
 import ./terms { max_delegations, Name, Roster }
 
-// **Limits.** They're only consulted by the two calls that charge for it, and by the State's rules.
-// Only `commands.run` makes those calls, and its claims say that the charge stands.
-claim never uses Vault.all_bids except [Vault.submit]
+// **Limits.** They're only consulted by the two calls that charge for it, by a round, and by the
+// State's rules. Only `commands.run` makes those two calls, and its claims say that the charge
+// stands. A round's claims say that each of its rooms has a member that has paid for it.
+claim never uses Vault.all_bids except [Vault.submit, chair.call_round]
 claim never uses Vault.admits_share except [Vault.test_amendment, State.rules]
 claim never uses Vault.submit except [commands.run]
 claim never uses Vault.test_amendment except [commands.run]

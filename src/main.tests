@@ -507,3 +507,71 @@ test "the roll has each listed delegation once, in name order" {
     },
   )
 }
+
+fn ask_for(name: Str, share: Int) -> Text { send(name, "submit catch 100 season 1 share {share}") }
+
+// Cuts the power, and signs everyone in again, with their old news read.
+fn restart_rounds() {
+  power_loss()
+  for name in letters + ["mediator"] { close(name) }
+  start([])
+  for name in letters {
+    expect send(name, "hello {token_of(name)}").starts_with("ok {name} ")
+  }
+
+  sign_in("mediator")
+}
+
+const even_split = "invited draft 1 catch 100 season 1 shares a=50 b=50"
+
+fn hold_first_round() {
+  for name in ["a", "b"] { expect ask_for(name, 50) == "ok revisions 5" }
+  expect receive("a") == ""
+  expect send("mediator", "roll") == "ok round 0 a=new b=new c=none d=none"
+  expect send("mediator", "call 1") == "ok round 1 rooms 1"
+  for name in ["a", "b"] {
+    expect receive(name) == "news 1 round 1 called\nnews 2 room 1 {even_split}"
+  }
+
+  for name in ["c", "d"] { expect receive(name) == "news 1 round 1 called" }
+}
+
+test "a round leaves the new standing, even after a retry or a restart" {
+  with_rounds(() => {
+    hold_first_round()
+    roll = "ok round 1 a=standing b=standing c=none d=none"
+    expect send("mediator", "roll") == roll
+    expect ask_for("a", 50) == "ok revisions 5"
+    expect send("mediator", "roll") == roll
+    restart_rounds()
+    expect send("mediator", "roll") == roll
+  })
+}
+
+test "rounds come in order, and only seat a group that has a new member" {
+  with_rounds(() => {
+    hold_first_round()
+    expect send("mediator", "call").starts_with("error bad-syntax:")
+    for round in [0, 1, 3] {
+      expect send("mediator", "call {round}").starts_with("error wrong-round:")
+    }
+
+    expect send("b", "leave 1").ends_with("news 4 room 1 closed")
+    expect ask_for("c", 90) == "ok revisions 5" and ask_for("d", 50) == "ok revisions 5"
+    expect send("d", "withdraw") == "ok"
+    roll = "ok round 1 a=standing b=standing c=new d=none"
+    expect send("mediator", "roll") == roll
+    restart_rounds()
+    expect send("mediator", "roll") == roll
+
+    expect send("mediator", "call 2") == "ok round 2 rooms 0"
+    for name in ["a", "b"] { expect receive(name) == "news 5 round 2 called" }
+    for name in ["c", "d"] { expect receive(name) == "news 2 round 2 called" }
+
+    expect send("b", "submit catch 100 season 1-2 share 50") == "ok revisions 4"
+    expect send("mediator", "call 3") == "ok round 3 rooms 1"
+    for name in ["a", "b"] {
+      expect receive(name) == "news 6 round 3 called\nnews 7 room 2 {even_split}"
+    }
+  })
+}

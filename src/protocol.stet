@@ -17,7 +17,7 @@ pub type Command =
 
 pub type Request = query(Query) | command(Command) | quit
 
-pub type MediatorRequest = roll | quit
+pub type MediatorRequest = roll | call(round: Size) | quit
 
 // A connection's first line. `heard` is the number of the last news that the client already has.
 pub data Hello { token: Text, heard: Size }
@@ -54,6 +54,7 @@ pub fn parse_mediator_request(line: [u8]) -> MediatorRequest {
   (verb, rest) = split_first_word(text)
   match verb {
     "roll" => without_arguments(rest, :roll)
+    "call" => :call(parse_number(rest))
     "quit" => without_arguments(rest, :quit)
     else => fail Refusal.unknown_command
   }

@@ -20,6 +20,7 @@ pub table Refusal   | code: Str           | advice: Str {
   bad_names         | "bad-names"         | "name other members, once each, and leave a quorum"
   already_met       | "already-met"       | "you already have an open room with just those members"
   own_limits        | "own-limits"        | "that's outside your own packages"
+  wrong_round       | "wrong-round"       | "that isn't the next round"
 }
 
 pub fn Refusal.line(self) -> Text { "error {@code}: {@advice}" }

@@ -32,7 +32,14 @@ pub spec fn State.keeps_rules(self, before: State) -> Bool {
     and @venue.has_only_told_members_of(before.venue, @venue)
     and @vault.keeps_charges(before.vault)
     and @vault.keeps_margins(before.vault)
+    and @keeps_rounds(before)
     and (not before.is_valid() or (@is_valid() and @changed_texts_fit(before)))
+}
+
+// If a round could be held again, one revision would pay for two searches.
+fn State.keeps_rounds(self, before: State) -> Bool {
+  was = before.rounds else return true
+  @rounds is some(now) and now.called >= was.called
 }
 
 // True if each room that has changed, even by agreeing, has closed or has a text that fits.
@@ -94,6 +101,9 @@ pub State is saved_state.Stored {
     are_margins_kept = after.vault.are_margins_kept(before.vault)
     kept_margins = tx.keeps_rule("a delegation's margin never changes", are_margins_kept)
     proved require kept_margins
+
+    kept_rounds = tx.keeps_rule("the rounds never go back", after.keeps_rounds(before))
+    proved require kept_rounds
 
     if not tx.skips_proof {
       proved require if before.is_valid() { after.is_valid() }

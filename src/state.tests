@@ -46,3 +46,14 @@ test "a party's packages can't move away from an open room's text" {
 
   expect not is_allowed(state => state.vault.withdraw("a"))
 }
+
+test "a round can't be taken back" {
+  var tx = saved_state.fake_tx("", Moment.epoch())
+  earlier: Rounds? = each(none, Rounds())
+  saved_state.run_rules(
+    State { rounds: Rounds().after_call(1) },
+    State { rounds: earlier },
+    edit tx,
+  )
+  expect tx.broken_rule is not none
+}

@@ -158,6 +158,11 @@ fn carry_out(policy: Policy, name: Name, request: Request) -> Reply {
 fn preside(setup: Setup, request: MediatorRequest) -> Reply {
   match request {
     :roll => Reply { text: chair.roll(database.state(), setup.roster) }
+    :call(round) => Reply {
+      text: database.change(rules.no_caller(), (state, _) => {
+        chair.call_round(edit state, setup.policy.quorum, setup.roster, round)
+      }),
+    }
     :quit => Reply { text: "ok", is_last: true }
   }
 }

@@ -62,6 +62,9 @@ fn Venue.find_room(self, name: Name, number: Size) -> RoomId {
 
 pub fn Venue.room(self, name: Name, number: Size) -> Room { @room_at(@find_room(name, number)) }
 
+// This counts across all delegations, so package.stet keeps it for the mediator's requests.
+pub fn Venue.room_count(self) -> Size { @rooms.size() }
+
 // Returns each room to which the delegation was ever invited.
 fn Venue.room_ids(self, name: Name) -> List<RoomId> {
   claim every id: RoomId { result.has(id) == (@seats.row((name, id)) is not none) }

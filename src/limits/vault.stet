@@ -9,7 +9,7 @@ import ../rounds { Stance }
 import ../terms { Name, Share, Terms }
 import ./choices
 import ./drafts { Bid, can_be_met }
-import ./groups
+import ./groups { Newcomers }
 import ./margins { Margin }
 import ./packages { lies_within, Package, Packages }
 
@@ -120,18 +120,39 @@ pub fn Vault.submit(
   if @filings.get(name) is some(filing) and filing.packages == packages { return none }
   @spend_revision(name, :submission, policy.revisions)
   @filings.put(name, Filing { packages, round })
-  if round is none { @proposals_with(name, policy.quorum) } else { List<Terms>() }
+  if round is none { @proposals_with(:sender(name), policy.quorum) } else { List<Terms>() }
 }
 
 // This is free, since it tests nothing.
 pub fn Vault.withdraw(edit self, name: Name) { @filings.remove(name) }
 
-// Returns a text for each group of at least `quorum` that could strike a deal with a delegation.
-fn Vault.proposals_with(self, name: Name, quorum: Quorum) -> List<Terms> {
-  claim @are_proposals(result, name, quorum) and @leave_nobody_out(result, name, quorum)
+// Returns a text for each group that a round takes. Those who are new in it have paid for this.
+pub fn Vault.proposals_for_round(self, round: Int, quorum: Quorum) -> List<Terms> {
+  claim every terms in result { @counts_in_round(terms, round, quorum) }
+  claim every deal: Terms {
+    if @counts_in_round(deal, round, quorum) {
+      every share in deal.shares { has_place_for(result, share.holder, deal.shares.size) }
+    }
+  }
+
+  newcomers = @bidders().filter(name => @stance(name, round) is :new)
+  prove every name: Name { newcomers.has(name) == (@stance(name, round) is :new) }
+  @proposals_with(:round(newcomers), quorum)
+}
+
+// Returns texts for groups of at least `quorum`, with a newcomer in each, that could strike a deal.
+fn Vault.proposals_with(self, newcomers: Newcomers, quorum: Quorum) -> List<Terms> {
+  claim every terms in result { @is_deal(terms, quorum) and newcomers.are_party_to(terms) }
+  claim every deal: Terms {
+    if @is_deal(deal, quorum) and newcomers.are_party_to(deal) {
+      every share in deal.shares {
+        newcomers == :sender(share.holder) or has_place_for(result, share.holder, deal.shares.size)
+      }
+    }
+  }
 
   bids = @all_bids()
-  found = groups.groups_with(:sender(name), bids, quorum)
+  found = groups.groups_with(newcomers, bids, quorum)
   var proposals = List<Terms>()
   for at, group in found {
     invariant proposals.size == at and every done, text in proposals { is_for(text, found[done]) }
@@ -140,7 +161,7 @@ fn Vault.proposals_with(self, name: Name, quorum: Quorum) -> List<Terms> {
   }
 
   prove every deal: Terms {
-    if @is_possible(deal, name, quorum) { groups.is_met_by(deal, bids) }
+    if @is_deal(deal, quorum) { groups.is_met_by(deal, bids) }
   }
 
   proposals

@@ -80,7 +80,7 @@ test "a first text may be any that suits its parties, so it rules out no other" 
   var unseen = all_texts(parties).filter(text => vault.suits_all(text))
   for _ in 0..20_000 {
     if unseen.is_empty() { break }
-    drawn = vault.proposals_with(sender, rules.quorum)
+    drawn = vault.proposals_with(:sender(sender), rules.quorum)
     unseen.retain(text => not drawn.has(text))
   }
 

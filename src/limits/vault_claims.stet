@@ -61,12 +61,24 @@ spec fn Vault.covers_with_margin(self, terms: Terms, share: Share) -> Bool {
     }
 }
 
-// True if this is a deal for a quorum with this delegation in it, which all of them could accept,
-// and which gives each its guarded share.
+// True if this is a deal for a quorum, which all of them could accept, and which gives each its
+// guarded share.
+spec fn Vault.is_deal(self, deal: Terms, quorum: Int) -> Bool {
+  deal.shares.size >= quorum and every share in deal.shares { @covers_with_margin(deal, share) }
+}
+
+// The same, with this delegation in it.
 pub spec fn Vault.is_possible(self, deal: Terms, name: Name, quorum: Int) -> Bool {
-  deal.shares.size >= quorum
-    and deal.has_party(name)
-    and every share in deal.shares { @covers_with_margin(deal, share) }
+  @is_deal(deal, quorum) and deal.has_party(name)
+}
+
+// The same, with a party that's new in this round.
+pub spec fn Vault.counts_in_round(self, deal: Terms, round: Int, quorum: Int) -> Bool {
+  @is_deal(deal, quorum) and any share in deal.shares { @stance(share.holder, round) is :new }
+}
+
+spec fn has_place_for(proposals: [Terms], name: Name, size: Int) -> Bool {
+  any terms in proposals { terms.shares.size >= size and terms.has_party(name) }
 }
 
 pub spec fn Vault.are_proposals(self, proposals: [Terms], name: Name, quorum: Int) -> Bool {
@@ -78,9 +90,7 @@ pub spec fn Vault.leave_nobody_out(self, proposals: [Terms], name: Name, quorum:
   every deal: Terms {
     if @is_possible(deal, name, quorum) {
       every share in deal.shares {
-        share.holder == name or any terms in proposals {
-          terms.shares.size >= deal.shares.size and terms.has_party(share.holder)
-        }
+        share.holder == name or has_place_for(proposals, share.holder, deal.shares.size)
       }
     }
   }
