@@ -10,6 +10,6 @@ limits src/main.stet
   only src/state may use src/limits/vault.Vault.suits, src/limits/vault.Vault.suits_all
 
   // These would tell a delegation of rooms that it isn't in.
-  only src/chair may use src/venue.Venue.room_count
+  only src/chair may use src/venue.Venue.room_count, src/venue.Venue.treaties
 
   nobody may use saved_state.Tx.skip_proof

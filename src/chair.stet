@@ -16,6 +16,13 @@ pub fn roll(state: State, roster: Roster) -> Text {
   "ok round {so_far.called} {stances.join(" ")}"
 }
 
+pub fn treaties(state: State) -> Text {
+  agreed = state.venue.treaties()
+  var reply = "ok lines {agreed.size}"
+  for terms in agreed { reply.add("\n{terms.words()}") }
+  reply
+}
+
 pub fn call_round(edit state: State, quorum: Quorum, roster: Roster, round: Size) -> Text {
   // **Rounds.** Only the next one can be held, and it's one search.
   claim if old state.rounds is some(was) and round == was.called + 1 {

@@ -76,3 +76,24 @@ test "only new packages make a delegation new, and they take it out of a room at
   expect relay.news("c") == ["room 1 left c"]
   expect relay.preside("roll") == "ok round 1 a=standing b=standing c=new d=standing"
 }
+
+test "treaties are listed as they were agreed, in that order, and no other text is" {
+  var relay = relay_with_rounds()
+  relay.submit("a", "catch 100-1000000000 season 1-3 share 40")
+  for at, name in names[1..] {
+    relay.submit(name, "catch 100-1000000000 season {at + 1} share 60")
+  }
+
+  expect relay.preside("call 1") == "ok round 1 rooms 3"
+
+  texts = [1, 2, 3].map(season => "catch 100 season {season} shares a=40 {names[season]}=60")
+  for at, text in texts {
+    expect relay.send("a", "amend {at + 1} draft 1 {text}").starts_with("ok")
+    expect relay.send("a", "accept {at + 1} draft 2") == "ok"
+  }
+
+  expect relay.send("c", "leave 1") == "ok"
+  expect relay.preside("treaties") == "ok lines 0"
+  for name in ["d", "b", "d"] { expect relay.send(name, "accept 1 draft 2") == "ok" }
+  expect relay.preside("treaties").lines() == ["ok lines 2", texts[2], texts[0]]
+}

@@ -40,6 +40,7 @@ pub fn Relay.preside(edit self, line: Str) -> Text {
   var draft = copy @state
   reply: Text = match protocol.parse_mediator_request(line) {
     :roll => chair.roll(draft, @roster)
+    :treaties => chair.treaties(draft)
     :call(round) => chair.call_round(edit draft, @policy.quorum, @roster, round)
     :quit => "ok"
   } catch reason {

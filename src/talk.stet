@@ -158,6 +158,7 @@ fn carry_out(policy: Policy, name: Name, request: Request) -> Reply {
 fn preside(setup: Setup, request: MediatorRequest) -> Reply {
   match request {
     :roll => Reply { text: chair.roll(database.state(), setup.roster) }
+    :treaties => Reply { text: chair.treaties(database.state()) }
     :call(round) => Reply {
       text: database.change(rules.no_caller(), (state, _) => {
         chair.call_round(edit state, setup.policy.quorum, setup.roster, round)

@@ -328,7 +328,11 @@ fn Venue.unseat(edit self, name: Name, id: RoomId, quorum: Quorum) {
 // Tells the members what one of them did, and saves the room. Any outcome is only told to those who
 // are still in it.
 fn Venue.change_room(edit self, id: RoomId, room: Room, event: Event, outcome: Event?) {
-  proved require @admits_nobody(id, room)
+  proved require @can_become(id, room) and event is not :agreed(_, _)
+  proved require if outcome is some(:agreed(_, terms)) {
+    room.status is :agreed and room.terms == terms
+  }
+
   claim @rooms.differs_only_at(old @rooms, id) and identical(@rooms.row(id), some(room))
   claim if old @is_valid() { @is_valid() }
   claim @has_only_told_members_of(old self, old self)
@@ -348,7 +352,7 @@ fn Venue.change_room(edit self, id: RoomId, room: Room, event: Event, outcome: E
 }
 
 fn Venue.save_room(edit self, id: RoomId, room: Room) {
-  proved require @admits_nobody(id, room)
+  proved require @can_become(id, room)
   claim @rooms.differs_only_at(old @rooms, id) and identical(@rooms.row(id), some(room))
   claim if old @is_valid() { @is_valid() }
   claim if old @is_valid() { @shows_change(old self, id, []) }
@@ -372,6 +376,7 @@ fn Venue.save_room(edit self, id: RoomId, room: Room) {
 
 // This and `broadcast` are the only ways into an inbox.
 fn Venue.announce(edit self, id: RoomId, take event: Event) {
+  proved require if event is :agreed(_, terms) { @has_agreed(id, terms) }
   claim @has_only_told_members_of(old self, self)
 
   // **News.** Each member gets it next, under its own numbers. Nobody else's news changes.
@@ -442,6 +447,23 @@ pub fn Venue.notice(self, name: Name, number: Int) -> Notice? {
   id = entry.room else return Notice { number, room: none, event: entry.event }
   seat = @seats.get((name, id)) else panic("only a room's members get its news")
   Notice { number, room: seat.number, event: entry.event }
+}
+
+// Returns every agreed text, in the order agreed. This is only for the mediator's requests, too.
+pub fn Venue.treaties(self) -> List<Terms> {
+  // **Treaties.** Each is the text of a room that has agreed.
+  claim if @is_valid() {
+    every terms in result {
+      any id: RoomId { @has_agreed(id, terms) }
+    }
+  }
+
+  var agreed = List<Terms>()
+  for row in @entries.all() {
+    if row.value().event is :agreed(_, terms) { agreed.push(terms) }
+  }
+
+  agreed
 }
 
 // ## For State.rules

@@ -3,7 +3,7 @@ part of venue
 
 // What the proofs rely on. Every change is proved to keep it true.
 pub spec fn Venue.is_valid(self) -> Bool {
-  @members_have_seats() and @seats_are_numbered() and @news_is_readable()
+  @members_have_seats() and @seats_are_numbered() and @news_is_readable() and @agreements_are_real()
 }
 
 spec fn Venue.members_have_seats(self) -> Bool {
@@ -37,7 +37,19 @@ spec fn Venue.news_is_readable(self) -> Bool {
   }
 }
 
+spec fn Venue.agreements_are_real(self) -> Bool {
+  every key: EventId {
+    if @entries.row(key) is some(entry) and entry.event is :agreed(_, terms) {
+      entry.room is some(id) and @has_agreed(id, terms)
+    }
+  }
+}
+
 // ## Rooms
+
+spec fn Venue.has_agreed(self, id: RoomId, terms: Terms) -> Bool {
+  @rooms.row(id) is some(room) and room.status is :agreed and room.terms == terms
+}
 
 pub spec fn Venue.room_row(self, id: Int) -> Room? { @rooms.row(id) }
 
@@ -64,9 +76,9 @@ pub spec fn Venue.is_kept_or_left(self, before: Venue, id: Int, name: Name) -> B
       and room.is_left_by(name, was))
 }
 
-// True if putting this in a room's place would let nobody join it.
-spec fn Venue.admits_nobody(self, id: RoomId, room: Room) -> Bool {
-  @rooms.row(id) is some(was) and every name: Name {
+// True if the room is open, and putting this in its place would let nobody join it.
+spec fn Venue.can_become(self, id: RoomId, room: Room) -> Bool {
+  @rooms.row(id) is some(was) and was.status is :open and every name: Name {
     if room.has(name) { was.has(name) }
   }
 }
