@@ -25,7 +25,9 @@ pub fn treaties(state: State) -> Text {
 
 pub fn call_round(edit state: State, quorum: Quorum, roster: Roster, round: Size) -> Text {
   // **Rounds.** Only the next one can be held, and it's one search.
-  claim if old state.rounds is some(was) and round == was.called + 1 {
+  claim if old state.is_adjourned() {
+    fails Refusal.talks_over and identical(state, old state)
+  } else if old state.rounds is some(was) and round == was.called + 1 {
     succeeds and state.rounds?.called == round
   } else {
     fails Refusal.wrong_round and identical(state, old state)
@@ -72,4 +74,23 @@ spec fn only_adds_rooms_that_count(state: State, before: State, round: Int, quor
         and state.venue.room_row(id) is some(room)
         and before.vault.counts_in_round(room.terms, round, quorum))
   }
+}
+
+pub fn adjourn(edit state: State, roster: Roster) -> Text {
+  // **Adjournment.** Every open room closes, and no other changes. A second one does nothing.
+  claim state.is_adjourned() and identical(state.vault, old state.vault)
+  claim if old state.is_adjourned() {
+    identical(state, old state)
+  } else {
+    state.venue.has_no_open_room()
+  }
+
+  claim every id: Int { state.venue.is_kept_or_closed(old state.venue, id) }
+  claim state.keeps_rules(old state)
+
+  if state.is_adjourned() { return "ok" }
+  state.rounds = rounds_of(state).adjourned()
+  state.venue.close_rooms()
+  state.venue.broadcast(roster, :adjourned)
+  "ok"
 }

@@ -97,3 +97,22 @@ test "treaties are listed as they were agreed, in that order, and no other text 
   for name in ["d", "b", "d"] { expect relay.send(name, "accept 1 draft 2") == "ok" }
   expect relay.preside("treaties").lines() == ["ok lines 2", texts[2], texts[0]]
 }
+
+test "after an adjournment, no submission is taken, but a delegation can still withdraw" {
+  var relay = relay_with_rounds()
+  for share in 1..=6 { _ = relay.ask_for("a", share) }
+  expect relay.preside("adjourn") == "ok"
+  expect relay.ask_for("a", each(6, 7)) == "error talks-over"
+  expect relay.send("a", "submit catch 100") == "error bad-syntax"
+  expect relay.ask_for("a", 101) == "error bad-package"
+  expect relay.preside("roll") == "ok round 0 a=new b=none c=none d=none"
+  expect relay.send("a", "withdraw") == "ok"
+}
+
+test "a call is refused for its syntax, then for an adjournment, and then for its number" {
+  var relay = relay_with_rounds()
+  expect relay.preside("call 2") == "error wrong-round"
+  expect relay.preside("adjourn") == "ok"
+  expect relay.preside("call {each(1, 2)}") == "error talks-over"
+  expect relay.preside("call one") == "error bad-syntax"
+}

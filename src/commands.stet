@@ -44,13 +44,23 @@ pub fn run(edit state: State, policy: Policy, name: Name, command: Command) -> T
   // with it.
   claim if command is :submit(packages)
       and not old state.vault.has_filed(name, packages)
-      and used < policy.revisions {
+      and used < policy.revisions
+      and not old state.is_adjourned() {
     succeeds and state.vault.has_filed(name, packages) and state.has_taken_up(name, policy.quorum)
   }
 
   // **Rounds.** With them, no delegation starts a search, or moves the talks on.
   claim if old state.rounds is not none { Vault.proposals_with never called }
   claim state.rounds == old state.rounds
+
+  // **Adjournment.** After it, a submission is refused for free, and no command opens a room.
+  claim if old state.is_adjourned() and command is :submit(_) {
+    fails Refusal.talks_over and identical(state, old state)
+  }
+
+  claim if old state.is_adjourned() and old state.venue.has_no_open_room() {
+    state.venue.has_no_open_room()
+  }
 
   // **Withdrawals.** One is never refused, and leaves its sender no packages and no open rooms.
   claim if command is :withdraw {
@@ -182,7 +192,9 @@ fn receipt(is_ok: Bool, revisions: Int) -> Text {
 }
 
 fn submit(edit state: State, policy: Policy, name: Name, own: Packages) -> Text {
-  claim if old state.vault.has_filed(name, own) {
+  claim if old state.is_adjourned() {
+    fails Refusal.talks_over and identical(state, old state)
+  } else if old state.vault.has_filed(name, own) {
     succeeds and identical(state, old state)
   } else if old state.vault.charges(name) < policy.revisions {
     succeeds
@@ -219,6 +231,7 @@ fn submit(edit state: State, policy: Policy, name: Name, own: Packages) -> Text 
   claim if succeeds { state.keeps_rules(old state) }
   claim if old state.venue.has_quorums(policy.quorum) { state.venue.has_quorums(policy.quorum) }
 
+  if state.is_adjourned() { fail Refusal.talks_over }
   if state.vault.submit(name, own, policy, state.rounds?.next()) is some(proposals) {
     // A delegation can't stay in a room whose text it would no longer accept. To the others, this
     // looks the same as if it had chosen to leave.

@@ -42,6 +42,7 @@ pub fn Relay.preside(edit self, line: Str) -> Text {
     :roll => chair.roll(draft, @roster)
     :treaties => chair.treaties(draft)
     :call(round) => chair.call_round(edit draft, @policy.quorum, @roster, round)
+    :adjourn => chair.adjourn(edit draft, @roster)
     :quit => "ok"
   } catch reason {
     return "error {reason.code}"

@@ -575,3 +575,66 @@ test "rounds come in order, and only seat a group that has a new member" {
     }
   })
 }
+
+test "a delegation has none of the mediator's requests" {
+  with_rounds(() => {
+    for request in ["roll", "call 1", "treaties", "adjourn"] {
+      expect send("a", request).starts_with("error unknown-command:")
+    }
+  })
+}
+
+const with_b = "invited draft 1 catch 100 season 1 shares a=40 b=60"
+const with_c = "invited draft 1 catch 100 season 1 shares a=40 c=60"
+
+// What a, b, c and d hear of a round, after `ask_for_two_rooms`.
+const news_of_two_rooms: List<Text> = [
+  "news 1 round 1 called\nnews 2 room 1 {with_b}\nnews 3 room 2 {with_c}",
+  "news 1 round 1 called\nnews 2 room 1 {with_b}",
+  "news 1 round 1 called\nnews 2 room 1 {with_c}",
+  "news 1 round 1 called",
+]
+
+fn ask_for_two_rooms() {
+  for (name, share) in [("d", 70), ("c", 60), ("b", 60), ("a", 40)] {
+    expect ask_for(name, share) == "ok revisions 5"
+  }
+}
+
+fn open_two_rooms() {
+  ask_for_two_rooms()
+  expect send("mediator", "call 1") == "ok round 1 rooms 2"
+  expect letters.map(name => receive(name)) == news_of_two_rooms
+}
+
+test "an adjournment closes the open rooms for good, and agreements stand" {
+  with_rounds(() => {
+    open_two_rooms()
+    for room in [1, 2] {
+      expect send("a", "accept {room} draft 1").starts_with("ok\n")
+    }
+
+    expect send("mediator", "treaties") == "ok lines 0"
+    expect send("c", "accept 1 draft 1").contains(" agreed ")
+    treaties = "ok lines 1\ncatch 100 season 1 shares a=40 c=60"
+    expect send("mediator", "treaties") == treaties
+
+    for name in letters { _ = receive(name) }
+    expect send("mediator", "adjourn") == "ok"
+    expect letters.map(name => receive(name)) == [
+      "news 8 room 1 closed\nnews 9 adjourned",
+      "news 4 room 1 closed\nnews 5 adjourned",
+      "news 6 adjourned",
+      "news 2 adjourned",
+    ]
+
+    restart_rounds()
+    expect send("b", "accept 1 draft 1").starts_with("error room-over:")
+    for share in [70, 10] { expect ask_for("d", share).starts_with("error talks-over:") }
+    expect send("d", "status") == "ok packages 1 revisions 5 messages 2000"
+    expect send("mediator", "call 2").starts_with("error talks-over:")
+    expect send("mediator", "adjourn") == "ok"
+    for name in letters { expect receive(name) == "" }
+    expect send("mediator", "treaties") == treaties
+  })
+}

@@ -6,7 +6,7 @@ pub type Message = Text
   where 1 <= it.size <= 1_000 and not it.chars.any(c => c.is_unsafe_to_print())
 
 // News for everyone, which is about no room.
-pub type Bulletin = | round_called(Size)
+pub type Bulletin = round_called(Size) | adjourned
 
 pub type Event =
   | invited(Terms)
@@ -33,6 +33,7 @@ pub fn Notice.line(self) -> Text {
     :accepted(name, draft) => "accepted {name} draft {draft}"
     :agreed(draft, terms) => "agreed draft {draft} {terms.words()}"
     :bulletin(:round_called(round)) => "round {round} called"
+    :bulletin(:adjourned) => "adjourned"
   }
 
   if @room is some(room) { "news {@number} room {room} {what}" } else { "news {@number} {what}" }

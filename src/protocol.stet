@@ -17,7 +17,7 @@ pub type Command =
 
 pub type Request = query(Query) | command(Command) | quit
 
-pub type MediatorRequest = roll | call(round: Size) | treaties | quit
+pub type MediatorRequest = roll | call(round: Size) | treaties | adjourn | quit
 
 // A connection's first line. `heard` is the number of the last news that the client already has.
 pub data Hello { token: Text, heard: Size }
@@ -56,6 +56,7 @@ pub fn parse_mediator_request(line: [u8]) -> MediatorRequest {
     "roll" => without_arguments(rest, :roll)
     "call" => :call(parse_number(rest))
     "treaties" => without_arguments(rest, :treaties)
+    "adjourn" => without_arguments(rest, :adjourn)
     "quit" => without_arguments(rest, :quit)
     else => fail Refusal.unknown_command
   }

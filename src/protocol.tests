@@ -52,3 +52,9 @@ test "no line makes the parser panic" (line: List<u8>) {
   _ = parse_request(line) catch _ {}
   _ = parse_mediator_request(line) catch _ {}
 }
+
+test "the mediator's requests take no spare words, and are unknown to a delegation either way" {
+  line = each("call", "call -1", "call 1 2", "roll 1", "treaties 1", "adjourn now")
+  expect parse_mediator_request(line) fails :bad_syntax
+  expect parse_request(line) fails :unknown_command
+}

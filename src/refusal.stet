@@ -21,6 +21,7 @@ pub table Refusal   | code: Str           | advice: Str {
   already_met       | "already-met"       | "you already have an open room with just those members"
   own_limits        | "own-limits"        | "that's outside your own packages"
   wrong_round       | "wrong-round"       | "that isn't the next round"
+  talks_over        | "talks-over"        | "the mediator has adjourned the talks"
 }
 
 pub fn Refusal.line(self) -> Text { "error {@code}: {@advice}" }

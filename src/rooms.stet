@@ -114,11 +114,13 @@ pub fn Room.leave(edit self, name: Name, quorum: Quorum) {
   }
 
   @check_open()
-  if @terms.shares.size > quorum {
-    @replace_text(@terms.without([name]))
-  } else {
-    @status = :closed
-  }
+  if @terms.shares.size > quorum { @replace_text(@terms.without([name])) } else { @close() }
+}
+
+pub fn Room.close(edit self) {
+  require @status is :open
+
+  @status = :closed
 }
 
 // Returns the first text of a new room, for the members that the sender doesn't leave out.

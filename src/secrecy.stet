@@ -17,6 +17,7 @@ spec fn look_alike(one: State, other: State, watcher: Name) -> Bool {
     and other.venue.is_valid()
     and one.venue.looks_the_same_to(other.venue, watcher)
     and one.vault.looks_the_same_to(other.vault, watcher)
+    and one.rounds == other.rounds
 }
 
 type Outcome = replied(Text) | refused(Refusal)

@@ -17,6 +17,8 @@ pub type State {
 
 pub State is store.Tables
 
+pub fn State.is_adjourned(self) -> Bool { @rounds is some(so_far) and so_far.is_adjourned }
+
 // **Texts.** Each open room's text lies within a current package of each of its parties.
 pub spec fn State.is_valid(self) -> Bool {
   @venue.is_valid() and every id: Int {
@@ -39,7 +41,7 @@ pub spec fn State.keeps_rules(self, before: State) -> Bool {
 // If a round could be held again, one revision would pay for two searches.
 fn State.keeps_rounds(self, before: State) -> Bool {
   was = before.rounds else return true
-  @rounds is some(now) and now.called >= was.called
+  @rounds is some(now) and if was.is_adjourned { now == was } else { now.called >= was.called }
 }
 
 // True if each room that has changed, even by agreeing, has closed or has a text that fits.
@@ -102,7 +104,7 @@ pub State is saved_state.Stored {
     kept_margins = tx.keeps_rule("a delegation's margin never changes", are_margins_kept)
     proved require kept_margins
 
-    kept_rounds = tx.keeps_rule("the rounds never go back", after.keeps_rounds(before))
+    kept_rounds = tx.keeps_rule("no round or adjournment is undone", after.keeps_rounds(before))
     proved require kept_rounds
 
     if not tx.skips_proof {

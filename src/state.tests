@@ -47,13 +47,10 @@ test "a party's packages can't move away from an open room's text" {
   expect not is_allowed(state => state.vault.withdraw("a"))
 }
 
-test "a round can't be taken back" {
+test "a round or an adjournment can't be taken back" {
+  first = Rounds().after_call(1)
+  before = State { rounds: each(first.after_call(2), first.adjourned()) }
   var tx = saved_state.fake_tx("", Moment.epoch())
-  earlier: Rounds? = each(none, Rounds())
-  saved_state.run_rules(
-    State { rounds: Rounds().after_call(1) },
-    State { rounds: earlier },
-    edit tx,
-  )
+  saved_state.run_rules(before, State { rounds: each(none, some(first)) }, edit tx)
   expect tx.broken_rule is not none
 }

@@ -164,6 +164,11 @@ fn preside(setup: Setup, request: MediatorRequest) -> Reply {
         chair.call_round(edit state, setup.policy.quorum, setup.roster, round)
       }),
     }
+    :adjourn => Reply {
+      text: database.change(rules.no_caller(), (state, _) => {
+        chair.adjourn(edit state, setup.roster)
+      }),
+    }
     :quit => Reply { text: "ok", is_last: true }
   }
 }

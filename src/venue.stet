@@ -325,7 +325,26 @@ fn Venue.unseat(edit self, name: Name, id: RoomId, quorum: Quorum) {
   @change_room(id, room, :left(name), outcome)
 }
 
-// Tells the members what one of them did, and saves the room. Any outcome is only told to those who
+// Closes every open room, oldest first, which is the order of each member's own numbers.
+pub fn Venue.close_rooms(edit self) {
+  claim if old @is_valid() { @is_valid() }
+  claim @has_only_told_members_of(old self, old self)
+  claim @has_no_open_room() and every id: RoomId { @is_kept_or_closed(old self, id) }
+
+  ids = @rooms.all().keys()
+  for at, id in ids {
+    invariant @has_only_told_members_of(old self, old self)
+    invariant every any_id: RoomId { @is_kept_or_closed(old self, any_id) }
+    invariant every done in ids[..at] { @rooms.row(done)?.status != :open }
+
+    var room = @room_at(id)
+    if room.status is not :open { continue }
+    room.close()
+    @change_room(id, room, :closed, none)
+  }
+}
+
+// Tells the members what has happened, and saves the room. Any outcome is only told to those who
 // are still in it.
 fn Venue.change_room(edit self, id: RoomId, room: Room, event: Event, outcome: Event?) {
   proved require @can_become(id, room) and event is not :agreed(_, _)

@@ -76,6 +76,21 @@ pub spec fn Venue.is_kept_or_left(self, before: Venue, id: Int, name: Name) -> B
       and room.is_left_by(name, was))
 }
 
+// True if the room is as it was, or was open and has only closed.
+pub spec fn Venue.is_kept_or_closed(self, before: Venue, id: Int) -> Bool {
+  identical(@rooms.row(id), before.rooms.row(id))
+    or (before.rooms.row(id) is some(was)
+      and was.status is :open
+      and @rooms.row(id) is some(room)
+      and room.is_closure_of(was))
+}
+
+pub spec fn Venue.has_no_open_room(self) -> Bool {
+  every id: RoomId {
+    if @rooms.row(id) is some(room) { room.status is not :open }
+  }
+}
+
 // True if the room is open, and putting this in its place would let nobody join it.
 spec fn Venue.can_become(self, id: RoomId, room: Room) -> Bool {
   @rooms.row(id) is some(was) and was.status is :open and every name: Name {
