@@ -638,3 +638,86 @@ test "an adjournment closes the open rooms for good, and agreements stand" {
     expect send("mediator", "treaties") == treaties
   })
 }
+
+// Returns each delegation's news from the start, as a new connection gets it.
+fn saved_news() -> List<Text> {
+  letters.map(name => {
+    (greeting, news) = send("{name} again", "hello {token_of(name)}").cut('\n')
+    expect greeting.starts_with("ok {name} ")
+    "{news else ""}"
+  })
+}
+
+test "whatever fails, a round is saved whole or not at all" {
+  with_rounds(() => {
+    ask_for_two_rooms()
+    reply = simulate(() => send("mediator", "call 1"))
+    wait(1m)
+
+    sign_in("mediator", "mediator again")
+    roll = send("mediator again", "roll")
+    if roll == "ok round 0 a=new b=new c=new d=new" {
+      expect saved_news() == ["", "", "", ""] and not reply.starts_with("ok")
+    } else {
+      expect roll == "ok round 1 a=standing b=standing c=standing d=standing"
+      expect saved_news() == news_of_two_rooms
+    }
+  })
+}
+
+test "whatever fails, an adjournment is saved whole or not at all" {
+  with_rounds(() => {
+    open_two_rooms()
+    reply = simulate(() => send("mediator", "adjourn"))
+    wait(1m)
+
+    sign_in("mediator", "mediator again")
+    if send("mediator again", "call 9").starts_with("error talks-over:") {
+      counts = saved_news().map(news => (news.count(" closed"), news.count(" adjourned")))
+      expect counts == [(2, 1), (1, 1), (1, 1), (0, 1)]
+    } else {
+      expect saved_news() == news_of_two_rooms and not reply.starts_with("ok")
+    }
+  })
+}
+
+test "calls at once hold one round, and a submission that races them is in it or is still new" {
+  with_rounds(() => {
+    sign_in("mediator", "deputy")
+    _ = ask_for("a", 50)
+    (one, other, _) = simulate(only: [], () => {
+      tasks.all(
+        () => send("mediator", "call 1"),
+        () => send("deputy", "call 1"),
+        () => ask_for("b", 50),
+      )
+    })
+
+    replies = [one, other].sorted()
+    expect replies[0].starts_with("error wrong-round:")
+    (rooms, stance) = if saved_news()[1].contains(even_split) {
+      (1, "standing")
+    } else {
+      (0, "new")
+    }
+
+    expect replies[1] == "ok round 1 rooms {rooms}"
+    expect send("mediator", "roll") == "ok round 1 a=standing b={stance} c=none d=none"
+  })
+}
+
+test "a last acceptance that races an adjournment makes a treaty or is refused" {
+  with_rounds(() => {
+    hold_first_round()
+    _ = send("a", "accept 1 draft 1")
+    _ = receive("b")
+    (reply, _) = simulate(only: [], () => {
+      tasks.all(() => send("b", "accept 1 draft 1"), () => send("mediator", "adjourn"))
+    })
+
+    is_agreed = reply.starts_with("ok\n")
+    expect reply.contains("error room-over:") != is_agreed
+    expect receive("a").contains(" closed") != is_agreed
+    expect send("mediator", "treaties").lines().size == if is_agreed { 2 } else { 1 }
+  })
+}
