@@ -3,6 +3,7 @@ import sim
 import ./helpers { give_margin, guarded, Relay }
 import ./policy { Policy }
 import ./protocol
+import ./rounds { Rounds }
 import ./terms { Name }
 
 const names: List<Name> = ["a", "b", "c", "d", "e"]
@@ -69,6 +70,7 @@ data World {
   limits: Map<Text, List<Limits>> = Map.of(names, name => (name, [])),
   rooms: Map<Text, List<KnownRoom>> = Map.of(names, name => (name, [])),
   transcripts: Map<Text, List<Text>> = Map.of(names, name => (name, [])),
+  treaties: Map<Text, Text> = Map(),  // The agreed texts, by their rooms' keys.
 }
 
 // A request. `room` is a room's key, and stands for the sender's number for it.
@@ -96,6 +98,11 @@ fn aside_step(sender: Name, room: Text, left_out: [Name]) -> Step {
 }
 
 fn World.random_step(self) -> Step {
+  if @relay.state.rounds is some(so_far) and Sim.below(6) == 0 {
+    if Sim.below(20) == 0 { return Step { sender: "mediator", verb: "adjourn" } }
+    return Step { sender: "mediator", verb: "call", rest: "{so_far.next()}" }
+  }
+
   sender = names[Sim.below(names.size)]
   rooms = @rooms[sender]
   if rooms.is_empty() or Sim.below(6) == 0 {
@@ -136,8 +143,14 @@ fn World.take_step(edit self, time: Int, step: Step) {
     none => ""
   }
 
-  reply = @relay.send(step.sender, "{step.verb} {room} {step.rest}")
-  @transcripts[step.sender].push(reply)
+  request = "{step.verb} {room} {step.rest}"
+  reply = if step.sender == "mediator" {
+    @relay.preside(request)
+  } else {
+    @relay.send(step.sender, request)
+  }
+
+  @transcripts.get_or_insert(step.sender, []).push(reply)
   if (step.verb == "submit" or step.verb == "withdraw") and reply.starts_with("ok") {
     @limits[step.sender] = step.limits
   }
@@ -155,6 +168,7 @@ fn World.would_accept(self, name: Str, draft: Draft) -> Bool {
 
 fn World.hear(edit self, time: Int, name: Str, line: Str) {
   @transcripts[name].push("at {time}: {line}")
+  if line.words().list() is ["round", _, "called"] | ["adjourned"] { return }
   ["room", number, verb, ..] = line.words().list() else panic("that isn't news")
   at = number_in(number) - 1
   if verb == "accepted" { @rooms[name][at].accepted.add(line.words().list()[3]) }
@@ -173,23 +187,25 @@ fn World.hear(edit self, time: Int, name: Str, line: Str) {
   } else if verb == "agreed" {
     expect draft == @rooms[name][at].draft
     expect @rooms[name][at].accepted == Set.of(draft.shares.keys())
+    @treaties[@rooms[name][at].key] = line.words().list()[5..].join(" ")
   } else {
     @rooms[name][at] = KnownRoom { key: @rooms[name][at].key, draft }
   }
 }
 
-fn new_world(quorum: policy.Quorum, revisions: Size) -> World {
+fn new_world(quorum: policy.Quorum, revisions: Size, has_rounds: Bool) -> World {
   has_margins = Sim.below(2) == 0
   margins = Map.of(names, name => (name, if has_margins { 1 + Sim.below(500_000) } else { 0 }))
   var relay = Relay { policy: Policy { quorum, revisions, messages: step_count } }
   for name in names { give_margin(edit relay.state.vault, name, margins[name]) }
+  if has_rounds { (relay.roster, relay.state.rounds) = (names, Rounds()) }
   World { relay, margins }
 }
 
 test "every text suits all who are sent it, and is agreed only once all have accepted it" (
   _seed: Int,
 ) {
-  var world = new_world(2 + Sim.below(3), revisions: 5)
+  var world = new_world(2 + Sim.below(3), revisions: 5, has_rounds: each(false, true))
   for time in 0..step_count {
     world.take_step(time, world.random_step())
     for name, rooms in world.rooms {
@@ -279,7 +295,7 @@ fn World.text_aside(self, step: Step) -> Draft? {
 test "a paid submission invites each partner to its largest group, an aside invites those who stay, and nothing else invites anyone" (
   _seed: Int,
 ) {
-  var world = new_world(2 + Sim.below(3), revisions: 8)
+  var world = new_world(2 + Sim.below(3), revisions: 8, has_rounds: false)
   for time in 0..step_count {
     step = world.random_step()
     (keys, known) = (world.room_keys(names), world.rooms[step.sender].size)
@@ -300,6 +316,87 @@ test "a paid submission invites each partner to its largest group, an aside invi
     } else {
       expect opened.is_empty()
     }
+  }
+}
+
+// ## Rounds
+
+// Compares the rooms that a round opened with trying every group.
+fn World.check_round(self, newcomers: Set<Name>, opened: Set<Text>) {
+  for name in names {
+    counting = @quorums_with(name).filter(group => group.any(member => newcomers.has(member)))
+    rooms = @rooms[name]
+    for group in counting {
+      expect rooms.any(room => room.is_open and room.draft.shares.size >= group.size)
+    }
+
+    for at, room in rooms {
+      if not opened.has(room.key) { continue }
+      group = names.filter(member => room.draft.shares.has(member))
+      expect counting.has(group) and not rooms[..at].any(earlier => earlier.is_open_to(group))
+    }
+  }
+}
+
+fn World.expected_roll(self, round: Int, newcomers: Set<Name>) -> Text {
+  stances = names.map(name => {
+    stance = if newcomers.has(name) { "new" } else { "standing" }
+    "{name}={if @limits[name].is_empty() { "none" } else { stance }}"
+  })
+
+  "ok round {round} {stances.join(" ")}"
+}
+
+test "each round seats everyone as well as it could, and the mediator sees only the roll, a count and the treaties" (
+  _seed: Int,
+) {
+  var world = new_world(2 + Sim.below(3), revisions: 8, has_rounds: true)
+  var newcomers = Set<Name>(), round = 0
+  for time in 0..step_count {
+    step = world.random_step()
+    (keys, used) = (world.room_keys(names), world.revisions_used(step.sender))
+    world.take_step(time, step)
+
+    opened = world.room_keys(names).difference(keys)
+    if step.verb == "call" and not world.relay.state.is_adjourned() {
+      round += 1
+      expect world.transcripts["mediator"].last() == "ok round {round} rooms {opened.size}"
+      world.check_round(newcomers, opened)
+      newcomers = Set()
+    } else if step.verb != "aside" {
+      expect opened.is_empty()
+    }
+
+    if step.verb == "submit" and world.revisions_used(step.sender) > used {
+      newcomers.add(step.sender)
+    }
+
+    expect world.relay.preside("roll") == world.expected_roll(round, newcomers)
+    expect world.relay.preside("treaties")
+      == (["ok lines {world.treaties.size}"] + world.treaties.values()).join("\n")
+  }
+
+  expect world.relay.news("mediator") == []
+}
+
+test "at an adjournment, each delegation hears just its own open rooms close, in order" (
+  _seed: Int,
+) {
+  var world = new_world(2 + Sim.below(2), revisions: 8, has_rounds: true)
+  for time in 0..step_count {
+    step = world.random_step()
+    if step.verb == "adjourn" { break }
+    world.take_step(time, step)
+  }
+
+  expect world.relay.preside("adjourn") == "ok"
+  for name in names {
+    var expected = List<Text>()
+    for at, room in world.rooms[name] {
+      if room.is_open { expected.push("room {at + 1} closed") }
+    }
+
+    expect world.relay.news(name) == expected + ["adjourned"]
   }
 }
 
@@ -330,7 +427,7 @@ fn World.check_way_on(edit self, room: KnownRoom, willing: [Name], holdouts: [Na
 test "any quorum of an open room can agree without its other members, and nobody else hears of it" (
   _seed: Int,
 ) {
-  var world = new_world(2 + Sim.below(2), revisions: step_count + 1)
+  var world = new_world(2 + Sim.below(2), revisions: step_count + 1, has_rounds: each(false, true))
   for time in 0..step_count {
     world.take_step(time, world.random_step())
     rooms = world.rooms[sim.one_of(names)].filter(room => room.is_open)
@@ -360,7 +457,7 @@ Middling is Random {
 test "a delegation hears exactly the same if nothing ever happens in the rooms that it wasn't invited to" (
   _seed: Int,
 ) with Random = Middling {} {
-  var busy = new_world(2 + Sim.below(2), revisions: step_count)
+  var busy = new_world(2 + Sim.below(2), revisions: step_count, has_rounds: each(false, true))
   var quiet_worlds = Map.of(names, watcher => (watcher, copy busy))
   for time in 0..step_count {
     step = busy.random_step()
@@ -381,7 +478,7 @@ test "a delegation hears exactly the same if nothing ever happens in the rooms t
 fn World.revise_silently(edit self, step: Step) {
   @limits[step.sender] = step.limits
   if protocol.parse_request("{step.verb} {step.rest}") is :command(:submit(packages)) {
-    _ = @relay.state.vault.submit(step.sender, packages, @relay.policy)
+    _ = @relay.state.vault.submit(step.sender, packages, @relay.policy, @relay.state.rounds?.next())
   } else {
     @relay.state.vault.withdraw(step.sender)
   }
@@ -426,7 +523,7 @@ test "a delegation can't tell whether other rooms open at all, even by guessing 
   _seed: Int,
 ) with Random = Middling {} {
   watcher = sim.one_of(names)
-  var busy = new_world(2 + Sim.below(2), revisions: step_count)
+  var busy = new_world(2 + Sim.below(2), revisions: step_count, has_rounds: each(false, true))
   var quiet = copy busy
   for time in 0..step_count {
     (step, heard) = (busy.random_step(), busy.transcripts[watcher].size)
@@ -471,7 +568,8 @@ test "the others hear exactly the same if a delegation's limits differ only wher
 ) with Random = Middling {} {
   owner = sim.one_of(names)
   quorum = 2 + Sim.below(2)
-  var worlds = List.filled(2, new_world(quorum, revisions: step_count))
+  var worlds =
+    List.filled(2, new_world(quorum, revisions: step_count, has_rounds: each(false, true)))
   unmatched = [random_limits(), random_limits()]
   for time in 0..step_count {
     step = worlds[0].random_step()
