@@ -1,5 +1,5 @@
 #!/usr/bin/env python3
-"""Starts the built relay on data from before there were margins.
+"""Starts the built relay on data from before there were margins or rounds.
 
 It was saved with --quorum 2. In it, a and b have each sent `submit catch 1000 season 30 share 500`,
 and a has accepted their room's text."""
@@ -11,9 +11,15 @@ from support.relay import Relay
 shutil.unpack_archive(pathlib.Path(__file__).parent / "support" / "before_margins.tar.gz")
 
 
-def start_relay():
-    return Relay(["a", "b", "c"], "--quorum", "2", "--margin", "20")
+def start_relay(*flags):
+    return Relay(["a", "b", "c"], "--quorum", "2", "--margin", "20", *flags)
 
+
+refused = start_relay("--rounds").process
+try:
+    assert refused.wait(timeout=60) == 2, "older talks can't take up rounds"
+finally:
+    refused.kill()
 
 with start_relay() as relay:
     b, c = relay.sign_in("b"), relay.sign_in("c")

@@ -44,9 +44,10 @@ class Relay:
             capture_output=True,
         )
         roster = ",".join(f"{name}:{token_of(name)}" for name in names)
+        tokens = {"DELEGATIONS": roster, "MEDIATOR": token_of("mediator")}
         self.process = subprocess.Popen(
             [os.environ["PROGRAM"], "--listen", f"127.0.0.1:{PORT}", *flags],
-            env={**os.environ, "DELEGATIONS": roster, "TLS_CERT": "cert.pem", "TLS_KEY": "key.pem"},
+            env={**os.environ, **tokens, "TLS_CERT": "cert.pem", "TLS_KEY": "key.pem"},
             stdout=subprocess.PIPE,
         )
 
