@@ -161,6 +161,8 @@ fn preside(setup: Setup, request: MediatorRequest) -> Reply {
     :treaties => Reply { text: chair.treaties(database.state()) }
     :call(round) => Reply {
       text: database.change(rules.no_caller(), (state, _) => {
+        claim before chair.call_round(_, quorum, _, _) { quorum == setup.policy.quorum }
+
         chair.call_round(edit state, setup.policy.quorum, setup.roster, round)
       }),
     }

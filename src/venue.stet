@@ -285,6 +285,7 @@ pub fn Venue.leave_rooms(edit self, name: Name, quorum: Quorum, rejects: pure fn
 
   ids = @room_ids(name)
   for at, id in ids {
+    invariant if old @is_valid() { @is_valid() }
     invariant @has_only_told_members_of(old self, old self)
     invariant if old @is_valid() {
       every watcher: Name {
@@ -304,7 +305,13 @@ pub fn Venue.leave_rooms(edit self, name: Name, quorum: Quorum, rejects: pure fn
     }
 
     room = @room_at(id)
-    if room.is_open_to(name) and rejects(room.terms) { @unseat(name, id, quorum) }
+    if not (room.is_open_to(name) and rejects(room.terms)) { continue }
+    prove identical(old @rooms.row(id), some(room))
+    prove every watcher: Name {
+      if @has_member(id, watcher) { old @meets(name, watcher) }
+    }
+
+    @unseat(name, id, quorum)
   }
 }
 
@@ -314,6 +321,12 @@ fn Venue.unseat(edit self, name: Name, id: RoomId, quorum: Quorum) {
   claim @has_only_told_members_of(old self, old self)
   claim @rooms.differs_only_at(old @rooms, id) or identical(@rooms, old @rooms)
   claim if succeeds and old @is_valid() { @shows_act_in(old self, name, id, :leave(quorum)) }
+  claim if old @is_valid() {
+    every watcher: Name {
+      old @has_member(id, watcher) or @shows_the_same(old self, watcher)
+    }
+  }
+
   claim old @rooms.row(id) is some(was) and succeeds == (was.status is :open)
   claim if succeeds {
     old @rooms.row(id) is some(was) and @rooms.row(id) is some(room) and room.is_left_by(name, was)
@@ -479,6 +492,13 @@ pub fn Venue.treaties(self) -> List<Terms> {
 
   var agreed = List<Terms>()
   for row in @entries.all() {
+    invariant every key, entry in _rest.rows_left() { identical(@entries.row(key), some(entry)) }
+    invariant if @is_valid() {
+      every terms in agreed {
+        any id: RoomId { @has_agreed(id, terms) }
+      }
+    }
+
     if row.value().event is :agreed(_, terms) { agreed.push(terms) }
   }
 
