@@ -721,3 +721,16 @@ test "a last acceptance that races an adjournment makes a treaty or is refused" 
     expect send("mediator", "treaties").lines().size == if is_agreed { 2 } else { 1 }
   })
 }
+
+test "a delegation that's listed later joins the roll, and only hears of later rounds" {
+  with_rounds(() => {
+    hold_first_round()
+    power_loss()
+    start([roster(["a", "b", "e"])])
+    sign_in("e")
+    sign_in("mediator", "mediator again")
+    expect send("mediator again", "roll") == "ok round 1 a=standing b=standing e=none"
+    expect send("mediator again", "call 2") == "ok round 2 rooms 0"
+    expect receive("e") == "news 1 round 2 called"
+  })
+}
