@@ -17,6 +17,8 @@ Build it with `stet build`, which writes tmp/main. Then give each delegation a t
 | `TLS_CERT`, `TLS_KEY` | The relay's certificate and key. For plain TCP, set `NO_TLS=1` in their place |
 | `--quorum N` | How many delegations it takes to open a room. It's fixed at the first start |
 | `--margin P` | The most that a delegation's secret margin adds to its minimum shares, as a whole percentage from 0 to 50 (5). It's fixed at the first start |
+| `--rounds` | The mediator chairs the talks in rounds, as described below. It's fixed at the first start, and older data has no rounds |
+| `MEDIATOR` | With `--rounds`, the mediator's token. It can't be a delegation's, and no delegation may be named `mediator` |
 | `--revisions N` | How often each delegation may submit, amend or step aside, in all (6) |
 | `--messages N` | How many messages each delegation may send, in all (2,000) |
 | `--data DIR` | Where everything is saved (`data`). It holds the limits and margins unencrypted, so guard it |
@@ -75,6 +77,39 @@ TEXT is `draft N catch C season S shares …`. Each delegation has its own numbe
 After `error down` or no reply, a request may or may not have been saved. Sign in again, and look
 at `status` and your news.
 
+## Rounds
+Without `--rounds`, each submission is matched as it arrives. With it, a submission costs the same,
+and still takes its sender out of rooms that it rules out, but isn't matched until the mediator calls
+a round. A delegation is `none` if it has no packages, `new` if it has paid for a submission since the
+last round, and otherwise `standing`.
+
+The mediator signs in by `hello`, may have six connections, and gets no news. Apart from `quit`, its
+requests and the delegations' are `unknown-command` to each other.
+
+| Request | What it does |
+|-|-|
+| `roll` | Replies `ok round N a=new b=none …`, with the last round called or 0, and each listed delegation in name order |
+| `call N` | Holds the next round, numbered from 1, and replies `ok round N rooms R`, counting the rooms that it opened. Its refusals, in order, are `bad-syntax`, `talks-over` and `wrong-round` |
+| `treaties` | Replies `ok lines N`, and then `catch C season S shares …` for each agreed text, in the order agreed |
+| `adjourn` | Ends the talks for good, and replies `ok` |
+
+In a round, each listed delegation first hears `news NUMBER round N called`. Then everyone is matched
+at once, by guarded shares, and whoever was `new` becomes `standing`. Earlier rooms go on as they were.
+
+1. A delegation's *best group* is the largest that it could be in, of at least a quorum and with a
+   `new` member. A tie goes to the highest catch, the shortest season, the lowest guarded shares, and
+   then earlier names.
+2. The delegations take turns by the size of their best groups, largest first, and then by name. Each
+   one's best group is taken, unless it's in a group that this round has already taken.
+3. Each group taken gets a room, in that order, unless all its members are in one open room.
+
+At an adjournment, every open room closes, and agreements stand. Each listed delegation hears `closed`
+for its own rooms, in order, and then `news NUMBER adjourned`. After that, a well-formed `submit` or
+`call` is refused for free with `talks-over`, and another `adjourn` tells nobody. So it's safe to send
+`call N` or `adjourn` again after a lost reply.
+
+A relay from before there were rounds can't open data that has them.
+
 ## Stepping aside
 A member that stays silent blocks its room's agreement, and one that would take any deal is put in
 every room. `aside` lets a quorum go on without it. The new room's first text has the old room's
@@ -123,8 +158,12 @@ A delegation learns nothing about other rooms, with two limits:
 
 - **Invitations can hint that another room exists.** Each partner is placed only in its largest group
   with the sender, so a missing invitation can show that a partner was placed elsewhere. An invitation
-  to more than a quorum shows that the others could already meet.
+  to more than a quorum shows that the others could already meet. The same goes for the best groups of
+  a round.
 - **Timing can hint that another room is busy,** since a request waits while another is saved.
+
+The mediator is never shown limits, margins, messages, or a text that isn't agreed. It does learn who
+has submitted and how many rooms each round opens, which can show that some delegations could deal.
 
 ## How sure it is
 **Proved**, for requests that don't panic, and taking the store's word for its tables:
@@ -134,10 +173,17 @@ A delegation learns nothing about other rooms, with two limits:
 - *Talks.* A member's message to an open room is taken exactly while its allowance lasts. So is an
   amendment to the current draft, if it changes the text, keeps the parties and suits its proposer.
   It then passes exactly if it lies within a package of each party.
-- *Invitations.* New packages are taken while the allowance lasts. Right afterward, anyone who could
-  strike a deal in a quorum with their sender, with a guarded share for each party, is in an open
-  room with it, which has at least as many members as that deal has parties. Every text that the
-  search proposes includes the sender, and gives each party at least a guarded share.
+- *Invitations.* New packages are taken while the allowance and the talks last. Without rounds, anyone
+  who could strike a deal in a quorum with their sender, with a guarded share for each party, is then
+  in an open room with it, which has at least as many members as that deal has parties. Every text
+  that this search proposes includes the sender, and gives each party at least a guarded share.
+- *Rounds.* With them, a paid submission makes its sender `new`, and starts no search. A `call` is
+  taken exactly if it names the next round and the talks aren't over, and no round is held twice.
+  Right afterward, each delegation is in an open room at least as large as its best group. Each new
+  room has a `new` member and a guarded share for each party, and earlier rooms don't change.
+- *Adjournment.* It closes every open room, changes no other, and is never undone. A second one changes
+  nothing. After it, a submission or a `call` is refused and changes nothing, and no room opens.
+- *Treaties.* Each text that's gathered for `treaties` is the text of a room that has agreed.
 - *Margins.* One is drawn within `--margin`, is only 0 if that is, and never changes. A guarded share
   is exactly the minimum plus the margin, rounded up. The search is handed the packages with their
   guarded shares in place of their minimums.
@@ -154,26 +200,29 @@ A delegation learns nothing about other rooms, with two limits:
 - *Revisions.* A command makes at most one search or one test of an amendment. If it does, it's
   charged to the sender from within the allowance, and only the store can then refuse it. Packages
   are only replaced at that cost, and no command gives a revision back.
-- *Replies.* The reply or refusal to a request depends only on its sender's own packages, allowances
-  and rooms. The one exception is whether an amendment suits everyone, which is paid for.
-- *News.* It goes to each member of a room and to nobody else, under the reader's own numbers. What a
-  member sees of a message, an acceptance, an amendment, an `aside`, a `leave` or an invitation to a
-  given text doesn't depend on any room that it isn't in. A submission or a withdrawal only shows to
-  those who share an open room with its sender, or who get invited.
-- *Sign-in.* Requests are made, and news is read, in the name that signed in.
+- *Replies.* The reply or refusal to a delegation's request depends only on its own packages,
+  allowances and rooms, and on the rounds and adjournment that everyone is told of. The one exception
+  is whether an amendment suits everyone, which is paid for.
+- *News.* A room's news goes to each of its members and to nobody else, under the reader's own
+  numbers. What a member sees of a message, an acceptance, an amendment, an `aside`, a `leave` or an
+  invitation to a given text doesn't depend on any room that it isn't in. A submission or a
+  withdrawal only shows to those who share an open room with its sender, or who get invited.
+- *Sign-in.* Requests are made, and news is read, in the name and the role that signed in.
 
 src/secrecy.stet has the proofs about what a delegation can learn. Each covers one request, in two
 states that look alike to that delegation. They don't cover which groups and numbers the search
-chooses, what a submission or a withdrawal shows to those who do hear of it, timing, or the fact that
-a partner can use up its allowances in another room.
+chooses, what a submission or a withdrawal shows to those who do hear of it, what a whole round or
+adjournment shows, timing, or the fact that a partner can use up its allowances in another room.
 
 **Enforced by the compiler:** code outside src/limits/ can't read a package's numbers or a margin.
-It can only start a search by a submission, and only test a text against the saved packages by an
-amendment or in the checks below.
+It can only start a search by a submission or a round, and only test a text against the saved packages
+by an amendment or in the checks below. Only the mediator's requests can ask for the count of all
+rooms, or for the list of treaties.
 
-**Also checked on every change, before anything is saved or sent:** that texts fit the packages, news
-goes only to members, ended rooms and margins don't change, and submissions are paid for. The proofs
-start from an empty store, so these checks are what covers data that an earlier version saved.
+**Also checked on every change, before anything is saved or sent:** that texts fit the packages, a
+room's news goes only to members, ended rooms and margins don't change, no round or adjournment is
+undone, and submissions are paid for. The proofs start from an empty store, so these checks are what
+covers data that an earlier version saved.
 
 **Only tested**
 - That over a whole negotiation, each delegation hears exactly the same whether or not other rooms
@@ -186,6 +235,11 @@ start from an empty store, so these checks are what covers data that an earlier 
   older data.
 - That each new room is some partner's largest group and wasn't already in one room, by comparing
   the invitations with trying every group.
+- That a round takes exactly the groups described above, in that order, whoever submitted first, and
+  leaves the `new` standing. That everyone listed hears of it first, and hears just its own rooms
+  close at an adjournment, in order. That either is saved whole or not at all.
+- That the mediator gets no news, and that its replies hold exactly the roll, the count of new rooms,
+  and every treaty in order.
 - That any quorum of an open room can go on to agree without the rest, and that a freed share is
   split evenly.
 - That no request panics, which would give its revision back. It's proved that each group that the
@@ -196,4 +250,5 @@ start from an empty store, so these checks are what covers data that an earlier 
 - The largest conference, of 64 delegations. After two revisions each, the slowest request took about
   0.3 s. Rooms pile up with more, and other commands wait while a delegation leaves all of its own.
   In the worst case found, that took 12 s after six revisions each, and 25 s after eight
-  (slow/most_rooms.py, which the gate doesn't run).
+  (slow/most_rooms.py, which the gate doesn't run). A round of 64 took about 0.2 s, or up to 1.4 s
+  among 14,000 open rooms, and adjourning those took 7 s (slow/most_rounds.py).
