@@ -294,11 +294,6 @@ pub fn Venue.leave_rooms(edit self, name: Name, quorum: Quorum, rejects: pure fn
     }
 
     invariant every any_id: RoomId { @is_kept_or_left(old self, any_id, name) }
-    invariant every any_id: RoomId {
-      if old @rooms.row(any_id) is some(was) and not (was.is_open_to(name) and rejects(was.terms)) {
-        identical(@rooms.row(any_id), some(was))
-      }
-    }
 
     invariant every done in ids[..at] {
       if @rooms.row(done) is some(room) and room.is_open_to(name) { not rejects(room.terms) }
@@ -307,9 +302,6 @@ pub fn Venue.leave_rooms(edit self, name: Name, quorum: Quorum, rejects: pure fn
     room = @room_at(id)
     if not (room.is_open_to(name) and rejects(room.terms)) { continue }
     prove identical(old @rooms.row(id), some(room))
-    prove every watcher: Name {
-      if @has_member(id, watcher) { old @meets(name, watcher) }
-    }
 
     @unseat(name, id, quorum)
   }
@@ -346,7 +338,6 @@ pub fn Venue.close_rooms(edit self) {
 
   ids = @rooms.all().keys()
   for at, id in ids {
-    invariant @has_only_told_members_of(old self, old self)
     invariant every any_id: RoomId { @is_kept_or_closed(old self, any_id) }
     invariant every done in ids[..at] { @rooms.row(done)?.status != :open }
 
@@ -493,11 +484,6 @@ pub fn Venue.treaties(self) -> List<Terms> {
   var agreed = List<Terms>()
   for row in @entries.all() {
     invariant every key, entry in _rest.rows_left() { identical(@entries.row(key), some(entry)) }
-    invariant if @is_valid() {
-      every terms in agreed {
-        any id: RoomId { @has_agreed(id, terms) }
-      }
-    }
 
     if row.value().event is :agreed(_, terms) { agreed.push(terms) }
   }

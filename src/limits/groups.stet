@@ -226,6 +226,7 @@ fn note_groups(edit largest: List<List<Ask>>, is_new: [Bool], asks: [Ask], total
   totals = running_totals(asks)
   fitting = count_within(totals, total_catch)
   for at, ask in asks {
+    // Groups only grow, each new one could agree, and those done so far can't do better here.
     invariant has_grown(largest, old largest)
     invariant every bidder, group in largest {
       group == (old largest)[bidder] or is_pairing(group, asks, is_new, bidder)

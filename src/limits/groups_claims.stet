@@ -351,12 +351,13 @@ proof fn a_deal_has_room(
 
   own = parts.find_where(part => part.bidder == asks[at].bidder) else return
   others = parts.without(own)
-  prove share_at(asks, at) <= parts[own].tonnes
   the_lowest_ask_least(parts, asks)
   the_lowest_ask_least(others, asks)
   if newcomer == at { return }
 
   new = parts.find_where(part => is_new.get(part.bidder) == true) else return
+
+  // Whichever newcomer the deal has, it gets no less than the lowest newcomer asks for.
   prove share_at(asks, newcomer) <= parts[new].tonnes
   the_lowest_ask_least(parts.without(new), asks)
   the_lowest_ask_least(others.without(if new < own { new } else { new - 1 }), asks)
