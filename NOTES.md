@@ -1,7 +1,14 @@
 # Notes
 
 ## Open questions about the spec
-None.
+- **Should an agreement also close a room that its parties share with someone who isn't a party?** The
+  ticket on leftover rooms says that the parties' other open rooms close, but such a room stays open.
+  A `closed` with nobody leaving would tell the outsider that its partners had agreed without it, which
+  breaks rule 4, and rule 9 after an `aside`. Taking the parties out of the room would show that too.
+  The price is that the room can still agree, so a delegation can still be a party to several treaties.
+  In the ticket's story of six delegations, that happens if the smaller rooms agree first. A party
+  that doesn't want that has to `leave` those rooms or `withdraw`, since its acceptances there still
+  count. Closing them would take an exception to rules 4 and 9.
 
 ## Rules that must always hold
 1. I'm only invited to a room when a quorum of us could all accept the same deal.
@@ -21,12 +28,15 @@ None.
 9. If others step aside without me, I'm told nothing of it.
 10. Whether I submit first or last makes no difference to the groups that a round takes.
 11. The mediator is never shown limits, margins, messages, or a text that isn't agreed.
+12. Once we've agreed a text, no other room that was open among us can go on to agree. A room is among
+    us if all of its members are parties to that text.
+13. A new agreement never undoes an earlier one.
 
 ## Other rules
 - The mediator sets the quorum.
 - Submissions, amendments and asides are all revisions. They share one allowance, which never refills.
-- A delegation can sit in several rooms, and agree in several. An agreement doesn't take it out of the
-  others.
+- Which rooms an agreement closes goes by who is in each room at that moment. Whoever has left the room
+  that agrees is an outsider to it, like one that was never invited.
 - The relay only searches when someone submits, or with rounds when the mediator calls one, and not
   when a room closes.
 - Without rounds, a submission puts each possible partner in the largest group that it could share
