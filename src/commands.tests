@@ -384,6 +384,51 @@ test "a room to the side starts from the current text, with no acceptances, and 
   ]
 }
 
+// ## Leftover rooms
+
+// NOTES.md has this as an open question.
+test "a room with an outsider in it shows nothing of an agreement, and can still agree" {
+  var relay = relay_with_three_rooms()
+  shown = relay.send("d", "show 1")
+  for (name, room) in [("a", 2), ("b", 2), ("c", 1)] {
+    expect relay.send(name, "accept {room} draft 1") == "ok"
+  }
+
+  expect relay.news("a").filter(line => line.ends_with(" closed")) == ["room 1 closed"]
+  expect relay.news("d") == [] and relay.send("d", "show 1") == shown
+
+  for (name, room) in [("a", 3), ("b", 3), ("c", 2), ("d", 1)] {
+    expect relay.send(name, "accept {room} draft 1") == "ok"
+  }
+
+  for room in [2, 3] {
+    expect relay.send("a", "show {room}").contains("Draft 1 (agreed)")
+  }
+}
+
+test "which rooms are leftovers goes by who is in them when the text is agreed" {
+  var relay = relay_with_three_rooms()
+  expect relay.send("c", "leave 2") == "ok"
+  has_left_both = each(false, true)
+  if has_left_both { expect relay.send("c", "leave 1") == "ok" }
+  _ = relay.news("c")
+
+  for (name, room) in [("a", 3), ("b", 3), ("d", 1)] {
+    expect relay.send(name, "accept {room} draft 2") == "ok"
+  }
+
+  expect relay.news("a").filter(line => line.ends_with(" closed"))
+    == if has_left_both { ["room 1 closed", "room 2 closed"] } else { ["room 1 closed"] }
+  expect relay.news("c") == []
+}
+
+test "a leftover room may be newer than the one that agrees, and have all of its parties" {
+  var relay = relay_with_three_rooms()
+  expect relay.send("c", "leave 1") == "ok"
+  for name in ["a", "b"] { expect relay.send(name, "accept 1 draft 1") == "ok" }
+  expect relay.news("a").filter(line => line.ends_with(" closed")) == ["room 2 closed"]
+}
+
 // ## Limits to secrecy
 // These show what a delegation can still work out.
 

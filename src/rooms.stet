@@ -31,6 +31,11 @@ pub fn Room.has(self, name: Name) -> Bool {
 
 pub fn Room.is_open_to(self, name: Name) -> Bool { @status is :open and @has(name) }
 
+// Returns whether the room is open, and all of its members are parties to the treaty.
+pub fn Room.is_leftover_of(self, treaty: Terms) -> Bool {
+  @status is :open and @terms.shares.all(share => treaty.share_of(share.holder) is not none)
+}
+
 pub fn Room.check_open(self) {
   if @status is not :open { fail Refusal.room_over }
 }

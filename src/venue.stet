@@ -225,6 +225,13 @@ pub fn Venue.accept(edit self, name: Name, number: Size, draft: Size) {
   if not room.accept(name, draft) { return }
   agreement: Event? = if room.status is :agreed { :agreed(draft, room.terms) } else { none }
   @change_room(id, room, :accepted(name, draft), agreement)
+  if room.status is :agreed { @close_leftovers(room.terms) }
+}
+
+// Closes the rooms that are still open among a treaty's parties. A room with anyone else in it has
+// to stay open, or that member would learn of a room that it isn't in.
+fn Venue.close_leftovers(edit self, treaty: Terms) {
+  @close_each(@rooms.all().keys().filter(id => @room_at(id).is_leftover_of(treaty)))
 }
 
 // The terms must have passed `Vault.test_amendment`.
@@ -330,13 +337,18 @@ fn Venue.unseat(edit self, name: Name, id: RoomId, quorum: Quorum) {
   @change_room(id, room, :left(name), outcome)
 }
 
-// Closes every open room, oldest first, which is the order of each member's own numbers.
+// Closes every open room.
 pub fn Venue.close_rooms(edit self) {
   claim if old @is_valid() { @is_valid() }
   claim @has_only_told_members_of(old self, old self)
   claim @has_no_open_room() and every id: RoomId { @is_kept_or_closed(old self, id) }
 
-  ids = @rooms.all().keys()
+  @close_each(@rooms.all().keys())
+}
+
+// Closes those of these rooms that are open. The order of their ids is also the order of each
+// member's own numbers.
+fn Venue.close_each(edit self, ids: [RoomId]) {
   for at, id in ids {
     invariant every any_id: RoomId { @is_kept_or_closed(old self, any_id) }
     invariant every done in ids[..at] { @rooms.row(done)?.status != :open }
