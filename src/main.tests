@@ -881,3 +881,40 @@ test "with rounds, an agreement closes a leftover room, and the roll stays as it
     for name in ["a", "b"] { expect receive(name) == "news 10 adjourned" }
   })
 }
+
+test "whatever fails, an agreement and its closings are saved whole or not at all" {
+  with_letters(() => {
+    for name in letters { _ = ask_for(name, 25) }
+    accept_all([("a", 3), ("b", 3), ("c", 2)])
+    reply = simulate(() => send("d", "accept 1 draft 1"))
+    wait(1m)
+
+    counts = saved_news().map(news => (news.count(" agreed "), news.count(" closed")))
+    standings = [1, 2, 3].map(room => "{send("a again", "show {room}").words().list()[5]}")
+    if standings[2] == "(agreed)," {
+      expect standings[..2] == ["(closed),", "(closed),"]
+      expect counts == [(1, 2), (1, 2), (1, 1), (1, 0)]
+    } else {
+      expect standings == ["(open),", "(open),", "(open),"]
+      expect counts == List.filled(4, (0, 0)) and not reply.starts_with("ok")
+    }
+  })
+}
+
+test "when last acceptances race, a smaller room agrees first or not at all" {
+  with_letters(() => {
+    open_rooms_of_two_and_three()
+    accept_all([("a", 1), ("a", 2), ("b", 2)])
+    (reply, _) = simulate(only: [], () => {
+      tasks.all(() => send("b", "accept 1 draft 1"), () => send("c", "accept 1 draft 1"))
+    })
+
+    endings = news_from("a", 6).filter(line => not line.contains(" accepted "))
+    if reply.contains("error room-over:") {
+      expect endings == ["news 7 room 2 {agreed_by_three}", "news 8 room 1 closed"]
+    } else {
+      expect reply.starts_with("ok\n") and endings[0].starts_with("news 7 room 1 agreed ")
+      expect endings[1..] == ["news 9 room 2 {agreed_by_three}"]
+    }
+  })
+}

@@ -400,6 +400,53 @@ test "at an adjournment, each delegation hears just its own open rooms close, in
   }
 }
 
+// ## Leftover rooms
+
+// A slow model of what a delegation hears after this room's `agreed`.
+fn World.expected_closings(self, name: Name, agreed: KnownRoom) -> List<Text> {
+  var lines = List<Text>()
+  for at, room in @rooms[name] {
+    is_among_parties = room.draft.shares.all((member, _) => agreed.draft.shares.has(member))
+    if room.is_open and room.key != agreed.key and is_among_parties {
+      lines.push("room {at + 1} closed")
+    }
+  }
+
+  lines
+}
+
+// Has an open room agree, in a copy of the relay.
+fn World.check_agreement(self, room: KnownRoom) {
+  var relay = copy @relay
+  parties = names.filter(name => room.draft.shares.has(name))
+  for name in parties + parties {
+    number = @number_of(name, room.key) else panic("each party was invited")
+    expect relay.send(name, "accept {number} draft {room.draft.number}") == "ok"
+  }
+
+  for name in names {
+    heard = relay.news(name)
+    if parties.has(name) {
+      acceptances = parties.size - room.accepted.size
+      expect heard[acceptances].contains(" agreed ")
+      expect heard[acceptances + 1..] == @expected_closings(name, room)
+    } else {
+      expect heard == []
+    }
+  }
+}
+
+test "whichever room agrees, just the rooms among its parties close, and nobody else hears of it" (
+  _seed: Int,
+) {
+  var world = new_world(2 + Sim.below(2), revisions: 8, has_rounds: each(false, true))
+  for time in 0..step_count {
+    world.take_step(time, world.random_step())
+    rooms = world.rooms[sim.one_of(names)].filter(room => room.is_open)
+    if not rooms.is_empty() { world.check_agreement(sim.one_of(rooms)) }
+  }
+}
+
 // ## Holdouts
 
 // Has some of an open room's members step aside and agree, while the rest do nothing.
