@@ -33,8 +33,9 @@ with Relay(NAMES, "--quorum", "2", "--rounds") as relay:
 
     # The last round seated everyone in one room.
     for delegation in delegations:
-        assert delegation.ask("status").startswith("ok")
-    invitations = [delegation.unread_news[-1] for delegation in delegations]
+        while not delegation.next_news().endswith(" round 6 called"):
+            pass
+    invitations = [delegation.next_news() for delegation in delegations]
     for delegation, invitation in zip(delegations, invitations):
         assert delegation.ask(f"accept {invitation.split()[3]} draft 1") == "ok"
 
