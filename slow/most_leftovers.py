@@ -1,0 +1,72 @@
+#!/usr/bin/env python3
+"""Checks that an agreement can close some 14,000 rooms at once. Run it like most_rooms.py."""
+import pathlib
+import random
+import sys
+import time
+
+sys.path.insert(0, str(pathlib.Path(__file__).resolve().parents[1] / "test"))
+from support.relay import Relay
+
+NAMES = [f"delegation-{number:021}" for number in range(64)]
+MODEST, *OTHERS = NAMES
+CATCH = 10**12
+REVISIONS = 9
+
+
+def start_relay():
+    return Relay(NAMES, "--quorum", "2", "--margin", "0", "--revisions", str(REVISIONS))
+
+
+def ask_for(relay, name, share):
+    reply = relay.sign_in(name).ask(f"submit catch {CATCH} season 1 share {share}")
+    assert reply.startswith("ok"), reply
+
+
+def news_of(delegation):
+    assert delegation.ask("status").startswith("ok")
+    return delegation.unread_news
+
+
+def newest_room(delegation):
+    return sum(" invited " in line for line in news_of(delegation))
+
+
+def agree_in_newest_room(relay, parties):
+    for name in parties:
+        delegation = relay.sign_in(name)
+        room = newest_room(delegation)
+        started = time.monotonic()
+        assert delegation.ask(f"accept {room} draft 1") == "ok"
+    print(f"the last of {len(parties)} acceptances took {time.monotonic() - started:.3f} s")
+
+
+random.seed(1)
+with start_relay() as relay:
+    # These are the submissions of most_rooms.py.
+    ask_for(relay, MODEST, 0)
+    share = CATCH // 32
+    for _ in range(REVISIONS - 1):
+        for first in range(0, len(OTHERS), 9):
+            for name in random.sample(OTHERS[first : first + 9], 9):
+                share -= 1
+                ask_for(relay, name, share)
+
+    # Two step aside and agree, which closes hardly anything.
+    modest = relay.sign_in(MODEST)
+    members = [word.split("=")[0] for word in news_of(modest)[-1].split() if "=" in word]
+    left_out = " ".join(members[2:])
+    assert modest.ask(f"aside {newest_room(modest)} without {left_out}").startswith("ok")
+    agree_in_newest_room(relay, members[:2])
+
+    # Asking for less rules out no text, and gets everyone into one room.
+    for name in OTHERS:
+        ask_for(relay, name, 0)
+    agree_in_newest_room(relay, NAMES)
+
+# A change of that size can be read back, too.
+with start_relay() as relay:
+    modest = relay.sign_in(MODEST)
+    closed = sum(line.endswith(" closed") for line in news_of(modest))
+    print(f"{closed} rooms closed")
+    assert closed == newest_room(modest) - 2 > 13_000
