@@ -91,6 +91,12 @@ pub fn run(edit state: State, policy: Policy, name: Name, command: Command) -> T
     Vault.submit never called and Vault.test_amendment never called
   }
 
+  // **Leftovers.** An agreement leaves no room open among its parties. No acceptance touches a room
+  // that has anyone else in it, and one that makes no new agreement touches no other room at all.
+  claim if succeeds and old state.venue.is_valid() and command is :accept(room, _) {
+    state.venue.has_closed_just_leftovers(old state.venue, name, room)
+  }
+
   // **Rules.** It keeps those in State.rules, and leaves no room short of a quorum.
   claim if succeeds { state.keeps_rules(old state) }
   claim if old state.venue.has_quorums(policy.quorum) { state.venue.has_quorums(policy.quorum) }

@@ -33,6 +33,9 @@ pub fn Room.is_open_to(self, name: Name) -> Bool { @status is :open and @has(nam
 
 // Returns whether the room is open, and all of its members are parties to the treaty.
 pub fn Room.is_leftover_of(self, treaty: Terms) -> Bool {
+  claim result
+    == (@status is :open and every share in @terms.shares { treaty.has_party(share.holder) })
+
   @status is :open and @terms.shares.all(share => treaty.share_of(share.holder) is not none)
 }
 

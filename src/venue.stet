@@ -220,6 +220,8 @@ pub fn Venue.accept(edit self, name: Name, number: Size, draft: Size) {
       }
   }
 
+  claim if succeeds and old @is_valid() { @has_closed_just_leftovers(old self, name, number) }
+
   id = @find_room(name, number)
   var room = @room_at(id)
   if not room.accept(name, draft) { return }
@@ -231,7 +233,34 @@ pub fn Venue.accept(edit self, name: Name, number: Size, draft: Size) {
 // Closes the rooms that are still open among a treaty's parties. A room with anyone else in it has
 // to stay open, or that member would learn of a room that it isn't in.
 fn Venue.close_leftovers(edit self, treaty: Terms) {
-  @close_each(@rooms.all().keys().filter(id => @room_at(id).is_leftover_of(treaty)))
+  claim if old @is_valid() { @is_valid() and @shows_leftovers_closed(old self, treaty) }
+  claim @has_only_told_members_of(old self, old self)
+  claim every id: RoomId {
+    if old @rooms.row(id) is some(was) and was.is_leftover_of(treaty) {
+      @rooms.row(id) is some(room) and room.is_closure_of(was)
+    } else {
+      identical(@rooms.row(id), old @rooms.row(id))
+    }
+  }
+
+  ids = @rooms.all().keys().filter(id => @room_at(id).is_leftover_of(treaty))
+  prove @are_leftovers(ids, treaty)
+  @close_each(ids)
+  prove every watcher: Name {
+    if old @is_valid() {
+      @shows_closings(
+        old self,
+        watcher,
+        (old self).leftovers_seen(watcher, treaty, old @seat_count(watcher)),
+      )
+    }
+  } by {
+    leftovers_come_in_order(old self, watcher, ids, treaty)
+  }
+
+  prove every watcher: Name {
+    if not treaty.has_party(watcher) { (old self).open_numbers(watcher, ids).is_empty() }
+  }
 }
 
 // The terms must have passed `Vault.test_amendment`.
@@ -349,15 +378,79 @@ pub fn Venue.close_rooms(edit self) {
 // Closes those of these rooms that are open. The order of their ids is also the order of each
 // member's own numbers.
 fn Venue.close_each(edit self, ids: [RoomId]) {
+  proved require is_rising(ids)
+  claim @has_only_told_members_of(old self, old self)
+  claim every id: RoomId { @is_kept_or_closed(old self, id) }
+  claim every id: RoomId {
+    if ids.has(id) {
+      @rooms.row(id)?.status != :open
+    } else {
+      identical(@rooms.row(id), old @rooms.row(id))
+    }
+  }
+
+  claim if old @is_valid() {
+    @is_valid() and every watcher: Name {
+      @shows_closings(old self, watcher, old @open_numbers(watcher, ids))
+    }
+  }
+
   for at, id in ids {
     invariant every any_id: RoomId { @is_kept_or_closed(old self, any_id) }
     invariant every done in ids[..at] { @rooms.row(done)?.status != :open }
+    invariant every any_id: RoomId {
+      ids[..at].has(any_id) or identical(@rooms.row(any_id), old @rooms.row(any_id))
+    }
 
-    var room = @room_at(id)
-    if room.status is not :open { continue }
-    room.close()
-    @change_room(id, room, :closed, none)
+    invariant if old @is_valid() { @is_valid() }
+    invariant if old @is_valid() {
+      every watcher: Name {
+        @shows_closings(old self, watcher, (old self).open_numbers(watcher, ids[..at]))
+      }
+    }
+
+    spec so_far = self
+    prove identical(@rooms.row(id), old @rooms.row(id))
+    @close_if_open(id)
+    prove every watcher: Name {
+      if old @is_valid() {
+        @shows_closings(old self, watcher, (old self).open_numbers(watcher, ids[..at + 1]))
+      }
+    } by {
+      prove so_far.open_number(watcher, id) == (old self).open_number(watcher, id)
+      prove identical(ids[..at + 1][..at], ids[..at])
+      if so_far.open_number(watcher, id) is some(own) {
+        closings_add_up(
+          old self,
+          so_far,
+          self,
+          watcher,
+          (old self).open_numbers(watcher, ids[..at]),
+          own,
+        )
+      }
+    }
   }
+}
+
+fn Venue.close_if_open(edit self, id: RoomId) {
+  claim @has_only_told_members_of(old self, old self)
+  claim @rooms.differs_only_at(old @rooms, id) or identical(@rooms, old @rooms)
+  claim @is_kept_or_closed(old self, id) and @rooms.row(id)?.status != :open
+  claim if old @is_valid() {
+    @is_valid() and every watcher: Name {
+      if old @open_number(watcher, id) is some(own) {
+        @shows_closings(old self, watcher, [own])
+      } else {
+        @shows_the_same(old self, watcher)
+      }
+    }
+  }
+
+  var room = @room_at(id)
+  if room.status is not :open { return }
+  room.close()
+  @change_room(id, room, :closed, none)
 }
 
 // Tells the members what has happened, and saves the room. Any outcome is only told to those who

@@ -3,7 +3,11 @@ part of venue
 
 // What the proofs rely on. Every change is proved to keep it true.
 pub spec fn Venue.is_valid(self) -> Bool {
-  @members_have_seats() and @seats_are_numbered() and @news_is_readable() and @agreements_are_real()
+  @members_have_seats()
+    and @seats_are_numbered()
+    and @seats_are_in_order()
+    and @news_is_readable()
+    and @agreements_are_real()
 }
 
 spec fn Venue.members_have_seats(self) -> Bool {
@@ -21,6 +25,30 @@ spec fn Venue.seats_are_numbered(self) -> Bool {
         @rooms.row(id) is not none
           and seat.number <= @seat_count(name)
           and @id_of(name, seat.number) == id
+      }
+    }
+  }
+}
+
+// A later room has a higher id, and a higher number for each of its members.
+spec fn Venue.seats_are_in_order(self) -> Bool {
+  numbers_rise_with_ids(@seats)
+    and every id: RoomId { @rooms.row(id) is none or id <= @rooms.count_in(:all) }
+}
+
+spec fn numbers_rise_with_ids(
+  seats: store.Table<(Name, RoomId), Seat, store.InMemory, SeatIndexes>,
+) -> Bool {
+  opaque
+
+  every name: Name {
+    every id: RoomId {
+      every later: RoomId {
+        if id < later
+            and seats.row((name, id)) is some(seat)
+            and seats.row((name, later)) is some(next) {
+          seat.number < next.number
+        }
       }
     }
   }
@@ -321,6 +349,8 @@ spec fn Venue.shows_act_in(self, before: Venue, sender: Name, id: RoomId, act: A
   if act is :accept(_) and was.accepted.has(sender) { return identical(self, before) }
   is_outcome(now, was, sender, act) and match act {
     :aside(left_out) => @shows_aside(before, was, left_out)
+    :accept(_) if now.status is :agreed =>
+      @shows_agreement(before, id, events_of(now, sender, act), now.terms)
     else => @shows_change(before, id, events_of(now, sender, act))
   }
 }
@@ -388,6 +418,11 @@ pub proof fn an_act_looks_the_same(one: Run, other: Run, sender: Name, act: Act,
   now = one.after.rooms.row(id) else return
   prove identical(other.after.rooms.row(other_id), some(now))
   events = events_of(now, sender, act)
+  if act is :accept(_) and now.status is :agreed {
+    an_agreement_looks_the_same(one, other, id, other_id, events, now, watcher)
+    return
+  }
+
   count = if now.has(watcher) { events.size } else { min(events.size, 1) }
   prove one.after.shows_room(one.before, watcher, own, now)
     and one.after.shows_news(one.before, watcher, own, events, count)
@@ -402,6 +437,237 @@ pub proof fn an_act_elsewhere_is_unseen(run: Run, sender: Name, act: Act, watche
 
   id = run.before.id_of(sender, run.number) else return
   prove not run.before.has_member(id, watcher)
+}
+
+// ## Leftover rooms
+
+// True if the sender's room has just agreed, and each other room that was open among its parties
+// has closed. Any other room has to be as it was.
+pub spec fn Venue.has_closed_just_leftovers(
+  self,
+  before: Venue,
+  sender: Name,
+  number: Int,
+) -> Bool {
+  id = before.id_of(sender, number) else return false
+  (some(was), some(now)) = (before.rooms.row(id), @rooms.row(id)) else return false
+  has_just_agreed = was.status is :open and now.status is :agreed
+  every other: RoomId {
+    other == id
+      or if has_just_agreed
+          and before.rooms.row(other) is some(room)
+          and room.is_leftover_of(now.terms) {
+            @rooms.row(other) is some(closed) and closed.is_closure_of(room)
+          } else {
+            identical(@rooms.row(other), before.rooms.row(other))
+          }
+  }
+}
+
+// True if a room's members have heard these events, and then its treaty's leftovers have closed.
+spec fn Venue.shows_agreement(
+  self,
+  before: Venue,
+  id: RoomId,
+  events: [Event],
+  treaty: Terms,
+) -> Bool {
+  any agreed: Venue {
+    agreed.shows_change(before, id, events)
+      and identical(agreed.rooms.row(id), @rooms.row(id))
+      and @shows_leftovers_closed(agreed, treaty)
+  }
+}
+
+// True if each party has seen its own leftover rooms close, and nobody else can tell.
+spec fn Venue.shows_leftovers_closed(self, before: Venue, treaty: Terms) -> Bool {
+  every watcher: Name {
+    if treaty.has_party(watcher) {
+      @shows_closings(
+        before,
+        watcher,
+        before.leftovers_seen(watcher, treaty, before.seat_count(watcher)),
+      )
+    } else {
+      @shows_the_same(before, watcher)
+    }
+  }
+}
+
+// True if just the watcher's rooms with these numbers have closed, and it has heard so in this
+// order.
+spec fn Venue.shows_closings(self, before: Venue, watcher: Name, closed: [Int]) -> Bool {
+  size = before.inbox_size(watcher)
+  shows_rooms = every own: Int {
+    if closed.has(own) {
+      before.room_seen(watcher, own) is some(was)
+        and @room_seen(watcher, own) is some(now)
+        and now.is_closure_of(was)
+    } else {
+      identical(@room_seen(watcher, own), before.room_seen(watcher, own))
+    }
+  }
+
+  shows_rooms
+    and @seat_count(watcher) == before.seat_count(watcher)
+    and @inbox_size(watcher) == size + closed.size
+    and every number: Int {
+      if closed.get(number - size - 1) is some(own) {
+        @heard(watcher, number) is some(notice)
+          and notice.number == number
+          and notice.room == own
+          and notice.event is :closed
+      } else {
+        @heard(watcher, number) == before.heard(watcher, number)
+      }
+    }
+}
+
+// The watcher's numbers for the treaty's leftovers, up to `last`, going only by what it can see.
+spec fn Venue.leftovers_seen(self, watcher: Name, treaty: Terms, last: Int) -> [Int] {
+  decreases last + 1
+  claim is_rising(result) and every own in result { own <= last }
+  claim every own: Int {
+    result.has(own) == (0 <= own <= last and @sees_leftover(watcher, own, treaty))
+  }
+
+  if last < 0 { return [] }
+  earlier = @leftovers_seen(watcher, treaty, last - 1)
+  if @sees_leftover(watcher, last, treaty) { earlier + [last] } else { earlier }
+}
+
+spec fn Venue.sees_leftover(self, watcher: Name, own: Int, treaty: Terms) -> Bool {
+  @room_seen(watcher, own) is some(room) and room.is_leftover_of(treaty)
+}
+
+// The watcher's numbers for those of these rooms that are open to it.
+spec fn Venue.open_numbers(self, watcher: Name, ids: [RoomId]) -> [Int] {
+  claim every own in result {
+    any id in ids { @open_number(watcher, id) == own }
+  }
+
+  claim every id in ids {
+    if @open_number(watcher, id) is some(own) { result.has(own) }
+  }
+
+  last = ids.last() else return []
+  earlier = @open_numbers(watcher, ids[..ids.size - 1])
+  if @open_number(watcher, last) is some(own) { earlier + [own] } else { earlier }
+}
+
+spec fn Venue.open_number(self, watcher: Name, id: RoomId) -> Int? {
+  (room, seat) = (try @rooms.row(id), try @seats.row((watcher, id)))
+  if room.is_open_to(watcher) { seat.number } else { none }
+}
+
+spec fn is_rising(numbers: [Int]) -> Bool {
+  every later in 0..numbers.size {
+    every earlier in 0..later { numbers[earlier] < numbers[later] }
+  }
+}
+
+// True if these are the treaty's leftovers, oldest first.
+spec fn Venue.are_leftovers(self, ids: [RoomId], treaty: Terms) -> Bool {
+  is_rising(ids) and every id: RoomId {
+    ids.has(id) == (@rooms.row(id) is some(room) and room.is_leftover_of(treaty))
+  }
+}
+
+proof fn open_numbers_rise(venue: Venue, watcher: Name, ids: [RoomId]) {
+  require numbers_rise_with_ids(venue.seats) and is_rising(ids)
+  claim is_rising(venue.open_numbers(watcher, ids))
+
+  if not ids.is_empty() { open_numbers_rise(venue, watcher, ids[..ids.size - 1]) }
+}
+
+// Going by id, each member's leftovers come in the order of its own numbers.
+proof fn leftovers_come_in_order(venue: Venue, watcher: Name, ids: [RoomId], treaty: Terms) {
+  require venue.is_valid() and venue.are_leftovers(ids, treaty)
+  claim identical(
+    venue.open_numbers(watcher, ids),
+    venue.leftovers_seen(watcher, treaty, venue.seat_count(watcher)),
+  )
+
+  numbers = venue.open_numbers(watcher, ids)
+  seen = venue.leftovers_seen(watcher, treaty, venue.seat_count(watcher))
+  open_numbers_rise(venue, watcher, ids)
+  prove every own in numbers { seen.has(own) }
+  prove every own in seen { numbers.has(own) } by {
+    prove seen.has(own)
+    prove venue.sees_leftover(watcher, own, treaty)
+    if venue.id_of(watcher, own) is some(id) {
+      prove ids.has(id)
+      prove venue.open_number(watcher, id) == own
+    }
+  }
+
+  same_members_sorted(numbers, seen, (a, b) => a < b)
+}
+
+proof fn closings_add_up(
+  before: Venue,
+  between: Venue,
+  after: Venue,
+  watcher: Name,
+  closed: [Int],
+  own: Int,
+) {
+  require between.shows_closings(before, watcher, closed)
+  require after.shows_closings(between, watcher, [own])
+  claim after.shows_closings(before, watcher, closed + [own])
+}
+
+proof fn leftovers_look_the_same(
+  one: Venue,
+  other: Venue,
+  watcher: Name,
+  treaty: Terms,
+  last: Int,
+) {
+  require one.shows_the_same(other, watcher)
+  decreases last + 1
+  claim identical(
+    one.leftovers_seen(watcher, treaty, last),
+    other.leftovers_seen(watcher, treaty, last),
+  )
+
+  if last >= 0 {
+    leftovers_look_the_same(one, other, watcher, treaty, last - 1)
+  }
+}
+
+proof fn an_agreement_looks_the_same(
+  one: Run,
+  other: Run,
+  id: RoomId,
+  other_id: RoomId,
+  events: [Event],
+  now: Room,
+  watcher: Name,
+) {
+  require one.before.shows_the_same(other.before, watcher) and now.has(watcher)
+  require one.before.has_member(id, watcher) and other.before.has_member(other_id, watcher)
+  require one.before.seats.row((watcher, id)) == other.before.seats.row((watcher, other_id))
+  require one.after.rooms.row(id) == now and other.after.rooms.row(other_id) == now
+  require one.after.shows_agreement(one.before, id, events, now.terms)
+  require other.after.shows_agreement(other.before, other_id, events, now.terms)
+  claim one.after.shows_the_same(other.after, watcher)
+
+  prove every agreed: Venue {
+    every twin: Venue {
+      if agreed.shows_change(one.before, id, events)
+          and twin.shows_change(other.before, other_id, events)
+          and agreed.rooms.row(id) == now
+          and twin.rooms.row(other_id) == now
+          and one.after.shows_leftovers_closed(agreed, now.terms)
+          and other.after.shows_leftovers_closed(twin, now.terms) {
+        one.after.shows_the_same(other.after, watcher)
+      }
+    }
+  } by {
+    prove agreed.shows_the_same(twin, watcher)
+    leftovers_look_the_same(agreed, twin, watcher, now.terms, agreed.seat_count(watcher))
+  }
 }
 
 // ## Invitations
@@ -456,8 +722,16 @@ pub spec fn Venue.shows_invitation(self, before: Venue, watcher: Name, terms: Te
     and @shows_news(before, watcher, @seat_count(watcher), [:invited(terms)], 1)
 }
 
+proof fn new_seats_come_last(before: Venue, after: Venue, id: RoomId, terms: Terms) {
+  require before.seats_are_numbered() and before.seats_are_in_order()
+  require id > before.rooms.count_in(:all)
+  require every name: Name { after.has_seated(before, id, name, terms.shares) }
+  claim numbers_rise_with_ids(after.seats)
+}
+
 proof fn only_parties_see_a_new_room(before: Venue, after: Venue, id: RoomId, terms: Terms) {
   require before.is_valid() and before.rooms.row(id) is none
+  require id == before.rooms.count_in(:all) + 1 and id == after.rooms.count_in(:all)
   require after.rooms.differs_only_at(before.rooms, id) and after.rooms.row(id) == Room(terms)
   require every name: Name { after.has_seated(before, id, name, terms.shares) }
   require identical(after.inboxes, before.inboxes) and identical(after.entries, before.entries)
@@ -489,6 +763,8 @@ proof fn only_parties_see_a_new_room(before: Venue, after: Venue, id: RoomId, te
   } by {
     prove after.has_seated(before, id, watcher, terms.shares)
   }
+
+  new_seats_come_last(before, after, id, terms)
 }
 
 // True if the watcher has been invited to another room, or else can't tell that anything happened.
