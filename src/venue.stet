@@ -227,7 +227,15 @@ pub fn Venue.accept(edit self, name: Name, number: Size, draft: Size) {
   if not room.accept(name, draft) { return }
   agreement: Event? = if room.status is :agreed { :agreed(draft, room.terms) } else { none }
   @change_room(id, room, :accepted(name, draft), agreement)
-  if room.status is :agreed { @close_leftovers(room.terms) }
+  if room.status is not :agreed { return }
+
+  spec agreed = self
+  @close_leftovers(room.terms)
+
+  // An agreement is a change to one room, and then the closings.
+  spec events = events_of(room, name, :accept(draft))
+  prove if old @is_valid() { agreed.shows_change(old self, id, events) }
+  prove if old @is_valid() { @shows_agreement(old self, id, events, room.terms) }
 }
 
 // Closes the rooms that are still open among a treaty's parties. A room with anyone else in it has

@@ -665,6 +665,7 @@ proof fn an_agreement_looks_the_same(
       }
     }
   } by {
+    // The two look alike just before the closings, so the watcher has the same leftovers in both.
     prove agreed.shows_the_same(twin, watcher)
     leftovers_look_the_same(agreed, twin, watcher, now.terms, agreed.seat_count(watcher))
   }
