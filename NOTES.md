@@ -37,6 +37,7 @@
 - Submissions, amendments and asides are all revisions. They share one allowance, which never refills.
 - Which rooms an agreement closes goes by who is in each room at that moment. Whoever has left the room
   that agrees is an outsider to it, like one that was never invited.
+- Rule 12 doesn't reach back. A room that an agreement left open under an older relay can still agree.
 - The relay only searches when someone submits, or with rounds when the mediator calls one, and not
   when a room closes.
 - Without rounds, a submission puts each possible partner in the largest group that it could share

@@ -63,7 +63,7 @@ both ends.
 | `show ROOM` | Replies `ok lines N`, and then the text as articles, with who has accepted it |
 | `say ROOM MESSAGE` | Sends up to 1,000 bytes to the room |
 | `amend ROOM draft N catch C season S shares NAME=TONNES …` | Replaces draft N if that suits everyone, and is otherwise `declined`, with no reason given. **Costs a revision either way** |
-| `accept ROOM draft N` | Accepts that draft. It's agreed once every member has |
+| `accept ROOM draft N` | Accepts that draft. It's agreed once every member has, and then the leftover rooms close, as described below |
 | `aside ROOM without NAME …` | Opens a new room for that open room's other members, as described below. **Costs a revision** |
 | `leave ROOM` | Leaves. If a quorum remains, they get a new draft with your share split evenly. If not, the room closes |
 | `quit` | Hangs up |
@@ -76,6 +76,22 @@ TEXT is `draft N catch C season S shares …`. Each delegation has its own numbe
 
 After `error down` or no reply, a request may or may not have been saved. Sign in again, and look
 at `status` and your news.
+
+## Leftover rooms
+When a room agrees, **each other open room closes if all of its members are parties to that agreement,**
+with or without rounds. Each party hears `accepted` and `agreed`, and then `closed` for each of its own
+rooms that closes, in the order of its numbers. Nobody is said to have left. Such a room keeps its text
+and its acceptances. Its members can still `show` it, and their other requests to it get `room-over`.
+
+**A room with anyone else in it stays open, and can still agree.** Closing it would tell that member of
+a room that it isn't in, or that the others had stepped aside. So a delegation can still be a party to
+several treaties. If you don't want another, `leave` those rooms or `withdraw`, since any acceptances
+that you gave there still count.
+
+The closings are saved with the agreement, whole or not at all. They cost no revision, start no search,
+and leave the packages, the `roll` and earlier agreements as they are. They only happen at the moment of
+agreement. Accepting an agreed draft again closes nothing, nor does a start on older data, and rooms
+that open later go on as usual.
 
 ## Rounds
 Without `--rounds`, each submission is matched as it arrives. With it, a submission costs the same,
@@ -115,7 +131,8 @@ A member that stays silent blocks its room's agreement, and one that would take 
 every room. `aside` lets a quorum go on without it. The new room's first text has the old room's
 current catch and season, with the named delegations' shares added together and split as `leave`
 splits one. Nobody has accepted it yet. The old room goes on as it was, and those left out hear
-nothing. The reply is `ok revisions N`, or else the first of these refusals, which are free:
+nothing, even if the new room agrees. The reply is `ok revisions N`, or else the first of these
+refusals, which are free:
 
 | Refusal | Why |
 |-|-|
@@ -160,7 +177,8 @@ A delegation learns nothing about other rooms, with two limits:
   with the sender, so a missing invitation can show that a partner was placed elsewhere. An invitation
   to more than a quorum shows that the others could already meet. The same goes for the best groups of
   a round.
-- **Timing can hint that another room is busy,** since a request waits while another is saved.
+- **Timing can hint that another room is busy,** since a request waits while another is saved. A last
+  acceptance also takes longer the more rooms there are, and the more of them it closes.
 
 The mediator is never shown limits, margins, messages, or a text that isn't agreed. It does learn who
 has submitted and how many rooms each round opens, which can show that some delegations could deal.
@@ -187,8 +205,8 @@ has submitted and how many rooms each round opens, which can show that some dele
 - *Margins.* One is drawn within `--margin`, is only 0 if that is, and never changes. A guarded share
   is exactly the minimum plus the margin, rounded up. The search is handed the packages with their
   guarded shares in place of their minimums.
-- *Departures.* A room closes exactly if fewer than a quorum would remain. Otherwise the others all
-  stay, with the same catch and season, and no less of a share. New packages never take their sender
+- *Departures.* One closes its room exactly if fewer than a quorum would remain. Otherwise the others
+  all stay, with the same catch and season, and no less of a share. New packages never take their sender
   out of a room whose text they allow. A withdrawal leaves it no packages and no open rooms.
 - *Asides.* One is refused exactly for the reasons above that follow `bad-syntax`, in that order, and
   then changes nothing. Otherwise it costs one revision, and invites just the remaining members, with
@@ -197,6 +215,10 @@ has submitted and how many rooms each round opens, which can show that some dele
 - *Agreement.* A room is agreed exactly when every party has accepted. An acceptance only counts for
   its sender and for the draft that it names, and a new draft starts with none. No command changes an
   agreed or closed room.
+- *Leftovers.* A new agreement closes exactly the open rooms whose members are all its parties, and they
+  keep their texts and acceptances. After the agreement, each party hears just its own close, in the
+  order of its numbers, and nothing that another delegation can read changes. Any other acceptance
+  changes no room but its own. No acceptance changes anyone's packages or revisions, or starts a search.
 - *Revisions.* A command makes at most one search or one test of an amendment. If it does, it's
   charged to the sender from within the allowance, and only the store can then refuse it. Packages
   are only replaced at that cost, and no command gives a revision back.
@@ -238,6 +260,8 @@ covers data that an earlier version saved.
 - That a round takes exactly the groups described above, in that order, whoever submitted first, and
   leaves the `new` standing. That everyone listed hears of it first, and hears just its own rooms
   close at an adjournment, in order. That either is saved whole or not at all.
+- That an agreement and its closings are saved whole or not at all, and that a start on older data
+  closes nothing.
 - That the mediator gets no news, and that its replies hold exactly the roll, the count of new rooms,
   and every treaty in order.
 - That any quorum of an open room can go on to agree without the rest, and that a freed share is
@@ -251,4 +275,5 @@ covers data that an earlier version saved.
   0.3 s. Rooms pile up with more, and other commands wait while a delegation leaves all of its own.
   In the worst case found, that took 12 s after six revisions each, and 25 s after eight
   (slow/most_rooms.py, which the gate doesn't run). A round of 64 took about 0.2 s, or up to 1.4 s
-  among 14,000 open rooms, and adjourning those took 7 s (slow/most_rounds.py).
+  among 14,000 open rooms, and adjourning those took 7 s (slow/most_rounds.py). An agreement among that
+  many took 0.02 s if it closed few, and 17 s if it closed them all (slow/most_leftovers.py).
