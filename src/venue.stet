@@ -232,9 +232,10 @@ pub fn Venue.accept(edit self, name: Name, number: Size, draft: Size) {
   spec agreed = self
   @close_leftovers(room.terms)
 
-  // An agreement is a change to one room, and then the closings.
   spec events = events_of(room, name, :accept(draft))
   prove if old @is_valid() { agreed.shows_change(old self, id, events) }
+
+  // An agreement is that change to one room, and then the closings.
   prove if old @is_valid() { @shows_agreement(old self, id, events, room.terms) }
 }
 
