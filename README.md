@@ -166,6 +166,7 @@ even split. Even so:
   many rooms can read them off for one revision. A round minimum is then easy to guess. Six
   submissions that are aimed at one partner can typically find its guarded share to within a
   thousandth of the catch.
+- **Catches and seasons have no margin,** so a few submissions can find the exact end of a partner's range.
 - **Paid amendments can get closer,** since they test the real minimums, and allies can pool what they
   learn. Keep `--revisions` low.
 - If your new packages rule out a room's text, you leave that room. So the rooms that you leave and
@@ -184,67 +185,78 @@ The mediator is never shown limits, margins, messages, or a text that isn't agre
 has submitted and how many rooms each round opens, which can show that some delegations could deal.
 
 ## How sure it is
-**Proved**, for requests that don't panic, and taking the store's word for its tables:
+**Proved.** The proofs trust the store, and are about requests that don't panic and that it manages to
+save. A request that it can't save costs nothing, so **on a nearly full disk, a delegation can test
+others' limits for free** (REVIEWS.md).
 - *Texts.* A text's shares add up exactly to its catch, and no party has two. Every room has at least
   a quorum. An open room's text lies within a current package of each party, and so does an agreed
   one at the moment that it's agreed.
-- *Talks.* A member's message to an open room is taken exactly while its allowance lasts. So is an
-  amendment to the current draft, if it changes the text, keeps the parties and suits its proposer.
-  It then passes exactly if it lies within a package of each party.
-- *Invitations.* New packages are taken while the allowance and the talks last. Without rounds, anyone
-  who could strike a deal in a quorum with their sender, with a guarded share for each party, is then
-  in an open room with it, which has at least as many members as that deal has parties. Every text
-  that this search proposes includes the sender, and gives each party at least a guarded share.
-- *Rounds.* With them, a paid submission makes its sender `new`, and starts no search. A `call` is
+- *Talks.* A member's message to an open room is taken if it has messages left, and not otherwise. Its
+  amendment is taken if it has revisions left, and the amendment names the current draft, changes the
+  text, keeps the parties and suits its own packages. That amendment passes exactly if it lies within a
+  package of each party.
+- *Invitations.* New packages are taken while their sender has revisions left and the talks aren't over.
+  Without rounds, if a quorum that includes the sender could strike a deal with a guarded share for each,
+  then each of the others is in an open room with the sender, at least as large as that group. Every text
+  that the search proposes includes the sender, and gives each party at least its guarded share. That a
+  submission opens no rooms but these is only tested.
+- *Rounds.* With rounds, a paid submission makes its sender `new`, and starts no search. A `call` is
   taken exactly if it names the next round and the talks aren't over, and no round is held twice.
   Right afterward, each delegation is in an open room at least as large as its best group. Each new
   room has a `new` member and a guarded share for each party, and earlier rooms don't change.
 - *Adjournment.* It closes every open room, changes no other, and is never undone. A second one changes
   nothing. After it, a submission or a `call` is refused and changes nothing, and no room opens.
-- *Treaties.* Each text that's gathered for `treaties` is the text of a room that has agreed.
-- *Margins.* One is drawn within `--margin`, is only 0 if that is, and never changes. A guarded share
+- *Treaties.* `treaties` only gathers texts that rooms have agreed. That it misses none is only tested.
+- *Margins.* A margin is at most `--margin`, is only 0 if `--margin` is, and never changes. A guarded share
   is exactly the minimum plus the margin, rounded up. The search is handed the packages with their
   guarded shares in place of their minimums.
-- *Departures.* One closes its room exactly if fewer than a quorum would remain. Otherwise the others
-  all stay, with the same catch and season, and no less of a share. New packages never take their sender
-  out of a room whose text they allow. A withdrawal leaves it no packages and no open rooms.
-- *Asides.* One is refused exactly for the reasons above that follow `bad-syntax`, in that order, and
-  then changes nothing. Otherwise it costs one revision, and invites just the remaining members, with
-  the same catch and season and no less of a share. It tests nobody's limits, and the old room
-  doesn't change. Nothing that those left out can read changes either.
+- *Departures.* When a member leaves, its room closes exactly if fewer than a quorum would remain.
+  Otherwise the others all stay, with the same catch and season, and no less of a share. That's proved
+  for `leave`. When the member goes by `withdraw` or by new packages, it's only tested that a quorum keeps
+  its room. New packages never take their sender out of a room whose text they allow. A delegation that
+  withdraws has no packages and no open rooms.
+- *Asides.* A well-formed `aside` is refused exactly for the reasons in the table above, in that order,
+  and then changes nothing. Otherwise it costs one revision, and invites just the remaining members, with
+  the same catch and season and no less of a share. It tests nobody's limits, the old room doesn't
+  change, and those left out see no change at all.
 - *Agreement.* A room is agreed exactly when every party has accepted. An acceptance only counts for
-  its sender and for the draft that it names, and a new draft starts with none. No command changes an
+  its sender and for the draft that it names, and a new draft starts with none. No request changes an
   agreed or closed room.
-- *Leftovers.* A new agreement closes exactly the open rooms whose members are all its parties, and they
-  keep their texts and acceptances. After the agreement, each party hears just its own close, in the
-  order of its numbers, and nothing that another delegation can read changes. Any other acceptance
-  changes no room but its own. No acceptance changes anyone's packages or revisions, or starts a search.
-- *Revisions.* A command makes at most one search or one test of an amendment. If it does, it's
-  charged to the sender from within the allowance, and only the store can then refuse it. Packages
-  are only replaced at that cost, and no command gives a revision back.
+- *Leftovers.* A new agreement closes each open room whose members are all parties to it, and no other
+  room. Those rooms keep their texts and acceptances. After `agreed`, each party hears `closed` for just
+  its own rooms, in the order of its room numbers. A delegation that isn't a party sees no change at all.
+  An acceptance that makes no new agreement changes no other room. No acceptance changes anyone's packages
+  or revisions, or starts a search.
+- *Revisions.* A delegation's request makes at most one search or one test of an amendment. If it makes
+  either, its sender had a revision left, and pays it whatever the answer. Packages are only replaced at
+  that cost, and no request gives a revision back.
 - *Replies.* The reply or refusal to a delegation's request depends only on its own packages,
   allowances and rooms, and on the rounds and adjournment that everyone is told of. The one exception
   is whether an amendment suits everyone, which is paid for.
-- *News.* A room's news goes to each of its members and to nobody else, under the reader's own
-  numbers. What a member sees of a message, an acceptance, an amendment, an `aside`, a `leave` or an
-  invitation to a given text doesn't depend on any room that it isn't in. A submission or a
-  withdrawal only shows to those who share an open room with its sender, or who get invited.
-- *Sign-in.* Requests are made, and news is read, in the name and the role that signed in.
+- *News.* A room's news is saved for each of its members and for nobody else, under the reader's own
+  numbers. Sending it is only tested. What a member sees of a message, an acceptance, an amendment, an
+  `aside`, a `leave` or an invitation to a given text doesn't depend on any room that it isn't in.
+  Another delegation only sees a submission or a withdrawal if it shares an open room with the sender,
+  or gets invited. The mediator can see either in the `roll`.
+- *Sign-in.* A connection's requests are made, and its news is read, in the name and the role that it
+  signed in with. That a token gives the right name and role is only tested.
 
-src/secrecy.stet has the proofs about what a delegation can learn. Each covers one request, in two
-states that look alike to that delegation. They don't cover which groups and numbers the search
-chooses, what a submission or a withdrawal shows to those who do hear of it, what a whole round or
-adjournment shows, timing, or the fact that a partner can use up its allowances in another room.
+src/secrecy.stet has the proofs about what a delegation can learn. Each is about a single request, and
+shows that what's hidden from the delegation makes no difference to what it sees. They don't cover:
+- which groups the search chooses, and which numbers it draws
+- what a submission or a withdrawal shows to those who do hear of it
+- what a whole round or adjournment shows
+- timing, or the fact that a partner can use up its allowances in another room
 
-**Enforced by the compiler:** code outside src/limits/ can't read a package's numbers or a margin.
-It can only start a search by a submission or a round, and only test a text against the saved packages
-by an amendment or in the checks below. Only the mediator's requests can ask for the count of all
-rooms, or for the list of treaties.
+**Enforced by the compiler:** once a submission has been parsed, code outside src/limits/ can't read its
+numbers, and it can never read a margin. It can only start a search by a submission or a round, and only
+test a text against the saved packages by an amendment or in the checks below. Only the mediator's
+requests can ask for the count of all rooms, or for the list of treaties.
 
 **Also checked on every change, before anything is saved or sent:** that texts fit the packages, a
 room's news goes only to members, ended rooms and margins don't change, no round or adjournment is
-undone, and submissions are paid for. The proofs start from an empty store, so these checks are what
-covers data that an earlier version saved.
+undone, and submissions are paid for. The proofs start from an empty store, so data that an earlier
+version saved has only these checks and the tests.
 
 **Only tested**
 - That over a whole negotiation, each delegation hears exactly the same whether or not other rooms
@@ -259,7 +271,7 @@ covers data that an earlier version saved.
   the invitations with trying every group.
 - That a round takes exactly the groups described above, in that order, whoever submitted first, and
   leaves the `new` standing. That everyone listed hears of it first, and hears just its own rooms
-  close at an adjournment, in order. That either is saved whole or not at all.
+  close at an adjournment, in order. That a round or an adjournment is saved whole or not at all.
 - That an agreement and its closings are saved whole or not at all, and that a start on older data
   closes nothing.
 - That the mediator gets no news, and that its replies hold exactly the roll, the count of new rooms,
@@ -269,7 +281,8 @@ covers data that an earlier version saved.
 - That no request panics, which would give its revision back. It's proved that each group that the
   search finds has a deal to draw up.
 - Reading and writing the lines, including the count of news in the reply to `hello`, the settings,
-  tokens, TLS, races, and recovery from crashes and a failing disk, including that revisions stay spent.
+  tokens, TLS, races, and recovery from crashes and a failing disk, including that saved revisions
+  stay spent.
 - That no delegation can keep another out by holding connections, given 1,024 file descriptors.
 - The largest conference, of 64 delegations. After two revisions each, the slowest request took about
   0.3 s. Rooms pile up with more, and other commands wait while a delegation leaves all of its own.
