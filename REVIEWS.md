@@ -59,3 +59,57 @@ I saw each of these. None breaks a rule as NOTES.md words it, but each could hur
 - 128,000 messages of 1,000 bytes in a room of 64. That took under 300 MB, 6 s to restart and 2 s to replay.
 
 All of this was over plain TCP.
+
+## 2027-01-08, a second look, at e35895d
+One bug, which is another way to break rule 5 when the disk is full. I found none on a healthy disk.
+
+### Bug: on a completely full disk, the time that `error down` takes gives free answers
+The bug above needs a narrow range of free space, and goes by the reply. This one works with no space at
+all, where every reply is the same, so making the replies alike wouldn't end it.
+
+**Input.** Start with `--quorum 2`, TLS and 50 delegations.
+1. 48 of them send `submit catch 1000 season 1-366 share 10`.
+2. b sends `submit catch 1000 season 60-S share 10`, where S is a secret from 60 to 180.
+3. a sends `submit catch 1000 season 1 share 0`, which puts it in a room with everyone but b.
+4. The disk fills. I stood in for that with `prlimit --pid PID --fsize=0:`.
+5. a sends `submit catch 1000 season 1 share 0; catch 1000 season N share 0` and times the reply, signing
+   in again after each. It takes the median of 15 tries each for N, 60 and 181, sees which of those two N
+   is closer to, and so halves the range.
+
+**Right answer.** a learns nothing of b's limits from requests that it doesn't pay for. SPEC.md says that
+nobody can cheaply probe another's limits, and rule 5 allows a five more tests. The timing that rule 4
+allows is only about busy rooms, and README.md only warns of a nearly full disk.
+
+**What it did.** Every reply was `error down` and cost nothing, but came about 0.3 ms later if N suited b.
+a found S exactly in 10 of 10 tries, each with about 300 requests in half a minute. It still had five
+revisions, and b heard nothing.
+
+It needs a large conference. With 20 delegations, a found S exactly in one of five tries, and to within
+five days in three more. With two, neither submissions nor amendments found anything. This was over
+loopback, so a real network would take more requests. I didn't try a real full disk.
+
+### For the owner to decide
+1. **Removing a delegation as NOTES.md says shows its talks to whoever does it.** I gave a a new token, and
+   signed in with that to `withdraw`. The relay replayed all of a's news, with b's private message and a
+   text that wasn't agreed. That's likely to be the mediator, who by rule 11 is never shown those. Only
+   `hello TOKEN N` avoids it, and the reply that gives N is followed by the news.
+2. **Under a memory limit, a delegation in very many rooms can't withdraw.** 64 delegations submitted as in
+   slow/most_rooms.py, but five times each, which left one in some 8,000 rooms. The relay then used 70 MB,
+   but that one's `withdraw` took it to 320 MB. With `STET_MEMORY=256M`, each try ran for 7 s, saved nothing
+   and ended in a reset with no reply. With `512M` it worked. README.md doesn't say how much memory to allow.
+
+### What else I tried, and found right
+- 962 random negotiations over TLS, with 220,000 requests, against a model that tries every group. They had
+  five to ten delegations with names such as `-`, `10` and `news`, margins of 1%, 5% and 50%, and catches up
+  to 10^12. Their 7,000 restarts changed the roster and the allowances. Every reply and item of news matched,
+  though a reply can come just ahead of the news of another's earlier change.
+- 245 of those began on a build from before margins, rounds or closings, and went through each later one.
+  Builds from before margins or rounds refused data that had them, and left it usable.
+- TLS 1.2 and 1.3: README.md's client, news in the middle of a record or a line, 5,000 requests at once,
+  half-closes, a corrupt record, plain text, and killing the TLS helper.
+- With 1,024 file descriptors, 600 stalled or silent TLS connections, and 1,300 that quit without reading
+  their news. Another delegation always got in.
+- Four connections watching an amendment that couldn't be saved. None of 32,000 replies showed its draft.
+- A reset during a long change, which didn't get its revision back, and SIGTERM, SIGINT and SIGHUP during
+  one, which saved none of it.
+- The data removed, moved or replaced while in use, which soon gave `error down`, and 24 odd settings.
