@@ -1,6 +1,7 @@
 """Starts the built relay for a script, and plays its delegations."""
 import collections
 import os
+import resource
 import socket
 import ssl
 import subprocess
@@ -61,6 +62,10 @@ class Relay:
             assert self.process.wait(timeout=20) == 0, "the relay didn't stop cleanly"
         finally:
             self.process.kill()
+
+    def limit_files(self, size):
+        """Stands in for a full disk, by letting it write no file beyond this many bytes."""
+        resource.prlimit(self.process.pid, resource.RLIMIT_FSIZE, (size, size))
 
     def connect(self):
         return socket.create_connection(("127.0.0.1", PORT), timeout=60)
