@@ -7,9 +7,11 @@ import server/auth_throttle
 import server/config
 import server/listener
 import server/rules
+import server/saved_state { Database }
 import server/slots
 import ./chair
 import ./commands
+import ./limits/vault { Vault }
 import ./policy { Policy }
 import ./protocol { MediatorRequest, Request }
 import ./refusal { Refusal }
@@ -141,6 +143,11 @@ fn respond(setup: Setup, session: Session, line: [u8]) -> Reply {
 
 fn carry_out(policy: Policy, name: Name, request: Request) -> Reply {
   claim before commands.answer(_, used, sender, _) { sender == name and used == policy }
+
+  // **Probing.** The others' limits are only looked at once the request has something on disk. A
+  // charge that's saved along with the answer would be lost if the answer couldn't be saved.
+  claim before Vault.proposals_with { Database.change returned _ }
+  claim before Vault.test_amendment { Database.change returned _ }
 
   match request {
     :query(query) => Reply { text: commands.answer(database.state(), policy, name, query) }

@@ -1,6 +1,7 @@
 #!/usr/bin/env python3
 """Sends a request that suits b, and one that doesn't, to two copies of the same data with the same
 room left to save. Either both cost a revision, or neither shows anything."""
+import itertools
 import pathlib
 import shutil
 
@@ -31,7 +32,8 @@ def prepare(margin, shares):
 
 def log_size(data):
     """The store's log is in one of two files, and is padded with zeros."""
-    return max(len(path.read_bytes().rstrip(b"\0")) for path in pathlib.Path(data).glob("state.[01]"))
+    logs = pathlib.Path(data).glob("state.[01]")
+    return max(len(log.read_bytes().rstrip(b"\0")) for log in logs)
 
 
 def send_to_copy(margin, room, request):
@@ -70,18 +72,23 @@ def submit(room, share):
         return reply, int(revisions)
 
 
-def check(send, room, revisions, replies):
-    outcomes = [send(room, 70), send(room, 71)]
-    is_free = outcomes == [(DOWN, revisions)] * 2
-    is_paid = all(
-        outcome in [(DOWN, revisions - 1), (reply, revisions - 1)]
-        for outcome, reply in zip(outcomes, replies)
-    )
-    assert is_free or is_paid, (room, outcomes)
+def check_every_room(send, revisions, replies):
+    """Tries from no room to plenty, in steps that are smaller than any change."""
+    for room in itertools.count(0, 24):
+        outcomes = [send(room, 70), send(room, 71)]
+        if outcomes == [(reply, revisions - 1) for reply in replies]:
+            return
+
+        is_free = outcomes == [(DOWN, revisions)] * 2
+        is_paid = all(
+            outcome in [(DOWN, revisions - 1), (reply, revisions - 1)]
+            for outcome, reply in zip(outcomes, replies)
+        )
+        assert (is_free or is_paid) and room < 1000, (room, outcomes)
 
 
 prepare("5", [("b", 30), ("a", 0)])
-check(amend, 100, 5, ["ok revisions 4", "declined revisions 4"])
+check_every_room(amend, 5, ["ok revisions 4", "declined revisions 4"])
 
 prepare("0", [("b", 30)])
-check(submit, 150, 6, ["ok revisions 5", "ok revisions 5"])
+check_every_room(submit, 6, ["ok revisions 5", "ok revisions 5"])
