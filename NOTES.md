@@ -17,8 +17,8 @@
 3. Nobody is shown the limits that I submitted.
 4. I learn nothing about a room to which I'm not invited, with two limits. Who is invited with me can
    hint that another room exists, and how long my replies take can hint that one is busy.
-5. Nobody gets to test my limits more often than their allowance of revisions, however they
-   reconnect and whenever the relay restarts.
+5. Nobody gets to test my limits without paying a revision, or more often than their allowance. That
+   holds however they reconnect, whenever the relay restarts, and even when it can't save.
 6. A text is agreed only when all of us have accepted that very text, and then it never changes.
 7. When someone's packages let a quorum with me in it strike a deal that gives each of us a guarded
    share, I'm invited to talk with them. With rounds, I'm promised this instead: right after a round,
@@ -56,6 +56,10 @@
 - An amendment is refused for free if it's malformed, stale, unchanged, for other parties or outside
   its proposer's own packages. It doesn't count as its proposer's acceptance.
 - The other members aren't told of a declined amendment.
+- An amendment that a partner's request overtakes after its hold is refused for free, as if it had come
+  later. If that refusal can't be saved, it gets `error down` and costs its revision.
+- With rounds, a submission needs no hold, since it starts no search. It's saved whole or not at all.
+- A delegation's other requests wait while one of its submissions or amendments is being saved.
 - In `aside`, as in `amend`, a word that couldn't be anyone's name, such as `Zed`, is `bad-syntax`.
 - An acceptance can only be taken back by leaving, or by an amendment that passes.
 - An agreed or closed room takes no more messages, but its last members can still `show` it. An

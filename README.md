@@ -74,8 +74,19 @@ TEXT is `draft N catch C season S shares …`. Each delegation has its own numbe
     invited TEXT    said NAME MESSAGE    amended NAME TEXT    accepted NAME draft N
     agreed TEXT     left NAME            redrafted TEXT       closed
 
+## When the relay can't save
 After `error down` or no reply, a request may or may not have been saved. Sign in again, and look
 at `status` and your news.
+
+The relay puts a *hold* on a revision, and saves that, before it searches or tests an amendment. So a
+request that costs nothing shows nothing of the others' limits, whether disk or memory stops its save.
+
+**A submission or an amendment that gets `error down`, or no reply, may cost its one revision and do
+nothing else.** You then keep your old packages and rooms, and nobody hears anything. Sending it again
+is a new request, which costs another. The mediator can make up for that afterward, by restarting with
+a higher `--revisions`. That raises everyone's allowance.
+
+A relay from before there were holds can't open data that has had one.
 
 ## Leftover rooms
 When a room agrees, **each other open room closes if all of its members are parties to that agreement,**
@@ -185,9 +196,8 @@ The mediator is never shown limits, margins, messages, or a text that isn't agre
 has submitted and how many rooms each round opens, which can show that some delegations could deal.
 
 ## How sure it is
-**Proved.** The proofs trust the store, and are about requests that don't panic and that it manages to
-save. A request that it can't save costs nothing, so **on a nearly full disk, a delegation can test
-others' limits for free** (REVIEWS.md).
+**Proved.** The proofs trust the store. Apart from *Holds*, they're about requests that don't panic and
+that it manages to save.
 - *Texts.* A text's shares add up exactly to its catch, and no party has two. Every room has at least
   a quorum. An open room's text lies within a current package of each party, and so does an agreed
   one at the moment that it's agreed.
@@ -229,7 +239,11 @@ others' limits for free** (REVIEWS.md).
   or revisions, or starts a search.
 - *Revisions.* A delegation's request makes at most one search or one test of an amendment. If it makes
   either, its sender had a revision left, and pays it whatever the answer. Packages are only replaced at
-  that cost, and no request gives a revision back.
+  that cost, and no request gives back a revision that an earlier one used.
+- *Holds.* A delegation's request only searches, or tests an amendment, after the store has saved a
+  hold on one of its revisions. Whether a submission or an amendment gets a hold, and its reply if it
+  doesn't, depend on nobody else's limits. A request releases no more than the hold that it made, and
+  if it has searched or tested, it pays that revision in the same change.
 - *Replies.* The reply or refusal to a delegation's request depends only on its own packages,
   allowances and rooms, and on the rounds and adjournment that everyone is told of. The one exception
   is whether an amendment suits everyone, which is paid for.
@@ -256,7 +270,8 @@ requests can ask for the count of all rooms, or for the list of treaties.
 **Also checked on every change, before anything is saved or sent:** that texts fit the packages, a
 room's news goes only to members, ended rooms and margins don't change, no round or adjournment is
 undone, and submissions are paid for. The proofs start from an empty store, so data that an earlier
-version saved has only these checks and the tests.
+version saved has only these checks and the tests. The check on texts reads their parties' packages even for a
+free request, but only for a text that's already known to fit.
 
 **Only tested**
 - That over a whole negotiation, each delegation hears exactly the same whether or not other rooms
@@ -278,8 +293,11 @@ version saved has only these checks and the tests.
   and every treaty in order.
 - That any quorum of an open room can go on to agree without the rest, and that a freed share is
   split evenly.
-- That no request panics, which would give its revision back. It's proved that each group that the
-  search finds has a deal to draw up.
+- That with any amount of room on the disk, a request that suits a partner costs the same as one that
+  doesn't, and that on a full disk it takes no longer. A file size limit stands in for the disk.
+- That a request that fails after its hold does nothing else, that a refusal is free even if the room
+  changed during the hold, and that a delegation's other connections never see a hold.
+- That no request panics. It's proved that each group that the search finds has a deal to draw up.
 - Reading and writing the lines, including the count of news in the reply to `hello`, the settings,
   tokens, TLS, races, and recovery from crashes and a failing disk, including that saved revisions
   stay spent.

@@ -24,6 +24,78 @@ pub fn answer(state: State, policy: Policy, name: Name, query: Query) -> Text {
   }
 }
 
+// Carries out a command and returns its reply, unless it would test the others' limits. Then it
+// only holds a revision and returns none, and `finish` does the rest once that's on disk.
+pub fn begin(edit state: State, policy: Policy, name: Name, command: Command) -> Text? {
+  // **Holds.** Nobody else's packages are looked at yet.
+  claim Vault.proposals_with never called and Vault.test_amendment never called
+  claim before Vault.admits_share(_, _, share) { share.holder == name }
+  claim before run(_, used, sender, _) { sender == name and used == policy }
+  claim if succeeds and result is none {
+    old state.vault.charges(name) < policy.revisions
+      and state.vault.has_charged(old state.vault, name)
+      and identical(state, State { ..old state, vault: state.vault })
+  }
+
+  // A submission or an amendment is taken just when `run` would take it.
+  spec has_revisions = old state.vault.charges(name) < policy.revisions
+  claim if command is :submit(_) and has_revisions and not old state.is_adjourned() { succeeds }
+  claim if old state.venue.is_valid() and command is :amend(room, draft, terms) {
+    if old state.venue.room_seen(name, room) is some(seen) {
+      if seen.status is not :open {
+        fails Refusal.room_over
+      } else if seen.draft != draft {
+        fails Refusal.stale_draft
+      } else if seen.terms.parties() != terms.parties() {
+        fails Refusal.bad_shares
+      } else if seen.terms == terms {
+        fails Refusal.unchanged
+      } else if not may_propose(old state, name, room, draft, terms) {
+        fails Refusal.own_limits
+      } else if not has_revisions {
+        fails Refusal.no_revisions
+      } else {
+        succeeds and result is none
+      }
+    } else {
+      fails Refusal.no_room
+    }
+  }
+
+  claim if succeeds { state.keeps_rules(old state) }
+
+  match command {
+    :submit(packages) if state.rounds is none => {
+      if state.vault.hold_for_submission(name, packages, policy.revisions) { return none }
+    }
+    :amend(room, draft, terms) => {
+      state.venue.room(name, room).check_amendment(draft, terms)
+      state.vault.hold_for_amendment(name, terms, policy.revisions)
+      return none
+    }
+    else => {}
+  }
+
+  run(edit state, policy, name, command)
+}
+
+// Carries out a command that `begin` has held a revision for, and puts its charge in the hold's
+// place. A partner may have changed the room meanwhile. That refusal is free like any other, so
+// it's a reply and not a failure, which would leave the hold.
+pub fn finish(edit state: State, policy: Policy, name: Name, command: Command) -> Text {
+  // **Holds.** The revision is only given back if nothing was asked of the others' limits.
+  claim if Vault.proposals_with called or Vault.test_amendment returned _ {
+    state.vault.charges(name) == old state.vault.charges(name)
+  }
+
+  claim run.calls.size == 1
+  claim before run(_, used, sender, _) { sender == name and used == policy }
+  claim state.keeps_rules(old state)
+
+  state.vault.release_hold(name)
+  run(edit state, policy, name, command) catch reason { reason.line() }
+}
+
 pub fn run(edit state: State, policy: Policy, name: Name, command: Command) -> Text {
   // **Probing.** A command puts at most one question to the others' limits, in its sender's name.
   claim Vault.submit.calls.size + Vault.test_amendment.calls.size <= 1
@@ -33,7 +105,7 @@ pub fn run(edit state: State, policy: Policy, name: Name, command: Command) -> T
     sender == name and allowance == policy.revisions
   }
 
-  // Once it has an answer it can't fail, which would give the revision back.
+  // Once it has an answer it can't be refused, which would give the revision back.
   spec used = old state.vault.charges(name)
   claim if Vault.proposals_with called or Vault.test_amendment returned _ {
     succeeds and used < policy.revisions and state.vault.charges(name) == used + 1
@@ -98,7 +170,7 @@ pub fn run(edit state: State, policy: Policy, name: Name, command: Command) -> T
   }
 
   // **Rules.** It keeps those in State.rules, and leaves no room short of a quorum.
-  claim if succeeds { state.keeps_rules(old state) }
+  claim if succeeds { state.keeps_rules(old state) } else { identical(state, old state) }
   claim if old state.venue.has_quorums(policy.quorum) { state.venue.has_quorums(policy.quorum) }
 
   // **Rooms.** A command in a room does just what `Venue.shows_act` says, or nothing.
@@ -170,7 +242,7 @@ pub spec fn act_of(command: Command, policy: Policy) -> (Size, Act)? {
 
 // True if these are new terms for an open room's current draft and parties, and suit their
 // proposer.
-spec fn may_propose(state: State, name: Name, room: Size, draft: Size, terms: Terms) -> Bool {
+pub spec fn may_propose(state: State, name: Name, room: Size, draft: Size, terms: Terms) -> Bool {
   state.venue.room_seen(name, room) is some(seen)
     and seen.status is :open
     and seen.draft == draft

@@ -429,6 +429,32 @@ test "a leftover room may be newer than the one that agrees, and have all of its
   expect relay.news("a").filter(line => line.ends_with(" closed")) == ["room 2 closed"]
 }
 
+// ## Holds
+
+const amendment_by_a = "amend 1 draft 1 catch 119 season 9 shares a=59 b=30 c=30"
+
+test "an amendment that a partner overtakes gets back its own hold, and not one that was lost" {
+  var relay = relay_with_a_room()
+  for _ in 0..2 { expect relay.begin("a", amendment_by_a) is none }
+  expect relay.send("a", "status") == "ok packages 1 revisions 1 messages 2"
+
+  (request, code) = each(
+    ("amend 1 draft 1 catch 118 season 9 shares a=30 b=58 c=30", "stale-draft"),
+    ("withdraw", "room-over"),
+  )
+  expect relay.send("b", request).starts_with("ok")
+  expect relay.finish("a", amendment_by_a) == "error {code}"
+  expect relay.send("a", "status") == "ok packages 1 revisions 2 messages 2"
+}
+
+test "holds that are never finished use up the allowance, and tell nobody anything" {
+  var relay = relay_with_a_room()
+  requests = [amendment_by_a, "submit catch 1 season 1 share 1"]
+  for _ in 0..3 { expect relay.begin("a", requests[each(0, 1)]) is none }
+  for request in requests { expect relay.send("a", request) == "error no-revisions" }
+  for name in ["a", "b", "c"] { expect relay.news(name) == [] }
+}
+
 // ## Limits to secrecy
 // These show what a delegation can still work out.
 

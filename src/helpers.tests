@@ -21,11 +21,16 @@ pub data Relay {
 
 // Returns the reply, without a refusal's advice. As in the store, a refusal discards any edits.
 pub fn Relay.send(edit self, name: Name, line: Str) -> Text {
+  @begin(name, line) else @finish(name, line)
+}
+
+// Returns none if the request has only got as far as its hold.
+pub fn Relay.begin(edit self, name: Name, line: Str) -> Text? {
   @state.vault.draw_margins([name], @margin)  // Main does this for all of them when it starts.
   var draft = copy @state
-  reply = match protocol.parse_request(line) {
+  reply: Text? = match protocol.parse_request(line) {
     :query(query) => commands.answer(draft, @policy, name, query)
-    :command(command) => commands.run(edit draft, @policy, name, command)
+    :command(command) => commands.begin(edit draft, @policy, name, command)
     :quit => "ok"
   } catch reason {
     return "error {reason.code}"
@@ -35,7 +40,15 @@ pub fn Relay.send(edit self, name: Name, line: Str) -> Text {
   reply
 }
 
-// The same, for the mediator.
+pub fn Relay.finish(edit self, name: Name, line: Str) -> Text {
+  :command(command) = protocol.parse_request(line) else panic("only a command gets a hold")
+  var draft = copy @state
+  reply = commands.finish(edit draft, @policy, name, command)
+  @save(draft)
+  reply.cut(':').0
+}
+
+// Like `send`, for the mediator.
 pub fn Relay.preside(edit self, line: Str) -> Text {
   var draft = copy @state
   reply: Text = match protocol.parse_mediator_request(line) {

@@ -21,12 +21,24 @@ import ./talk
 import ./terms { max_delegations, Name, Roster }
 
 // **Limits.** They're only consulted by the two calls that charge for it, by a round, and by the
-// State's rules. Only `commands.run` makes those two calls, and its claims say that the charge
-// stands. A round's claims say that each of its rooms has a member that has paid for it.
+// State's rules, apart from a proposer's own. Only `commands.run` makes those two calls, and its
+// claims say that the charge stands. A round's claims say that each of its rooms has a member that
+// has paid for it.
 claim never uses Vault.all_bids except [Vault.submit, chair.call_round]
-claim never uses Vault.admits_share except [Vault.test_amendment, State.rules]
+
+claim never uses Vault.admits_share except [
+  Vault.test_amendment,
+  Vault.hold_for_amendment,
+  State.rules,
+]
+
 claim never uses Vault.submit except [commands.run]
 claim never uses Vault.test_amendment except [commands.run]
+
+// **Holds.** Every command goes through `talk.save`, whose claims say that it's paid for first.
+claim never uses commands.run except [talk.save]
+claim never uses Vault.release_hold except [talk.save_finish]
+claim never uses talk.save_finish except [talk.save]
 
 data Options is cli.Cli {
   listen: net.Address,  // where delegations connect

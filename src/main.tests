@@ -174,7 +174,7 @@ test "whatever fails, an invitation is saved for all or none, and never without 
     status = send("norway again", "status")
     if iceland == "ok iceland news 0" {
       expect norway == "ok norway news 0" and not reply.starts_with("ok")
-      expect status.starts_with("ok packages 0 revisions 3")
+      expect [2, 3].any(left => status == "ok packages 0 revisions {left} messages 2000")
     } else {
       expect iceland == "ok iceland news 1\n{invitation}"
       expect norway == "ok norway news 1\n{invitation}"
@@ -915,6 +915,108 @@ test "when last acceptances race, a smaller room agrees first or not at all" {
     } else {
       expect reply.starts_with("ok\n") and endings[0].starts_with("news 7 room 1 agreed ")
       expect endings[1..] == ["news 9 room 2 {agreed_by_three}"]
+    }
+  })
+}
+
+// ## Holds
+
+const down = "error down: that may or may not have been saved"
+
+fn amendment_for_b(share: Int) -> Text {
+  "amend 1 draft 1 catch 100 season 1 shares a={100 - share} b={share}"
+}
+
+// Gets a and b into a room. Its text gives b just 30, which a would let rise to 70.
+fn open_a_room_for_amendments() {
+  for (name, share) in [("b", 30), ("a", 70)] { _ = ask_for(name, share) }
+  _ = send("a", "submit catch 100 season 1 share 30")
+  _ = send("b", "submit catch 100 season 1-2 share 30")
+  for name in ["a", "b"] { expect news_from(name, 1).size == 1 and receive(name) == "" }
+}
+
+test "a request that fails after its hold costs a revision, and does nothing else" {
+  with_letters(() => {
+    open_a_room_for_amendments()
+    shown = send("a", "show 1")
+    request = each(
+      "submit catch 100 season 2 share 70",
+      "submit catch 100 season 2 share 71",
+      amendment_for_b(31),
+      amendment_for_b(29),
+    )
+
+    set_disk_fault(:error_after(1))
+    expect send("a", request) == down
+    set_disk_fault(:ok)
+    restart_letters()
+
+    expect send("a", "status") == "ok packages 1 revisions 3 messages 2000"
+    expect send("a", "submit catch 100 season 1 share 30") == "ok revisions 3"
+    expect send("a", "show 1") == shown
+    for name in ["a", "b"] { expect news_from(name, 2) == [] }
+    expect send("a", request).lines()[0].ends_with(" revisions 2")
+  })
+}
+
+test "free refusals and the same packages again stay free on a full disk" {
+  with_letters(() => {
+    open_a_room_for_amendments()
+    set_disk_fault(:full, optional: true)
+    expect send("a", amendment_for_b(71)).starts_with("error own-limits:")
+    expect send("a", amendment_for_b(30)).starts_with("error unchanged:")
+    expect send("a", "submit catch 100 season 1 share 30") == "ok revisions 4"
+  })
+}
+
+test "six amendments at once get one answer for the last revision" {
+  scenarios.run(
+    main,
+    settings: [roster(letters), "NO_TLS=1"] + arguments("--margin 0 --revisions 2"),
+    () => {
+      for name in ["a", "b"] { sign_in(name) }
+      for (name, share) in [("b", 30), ("a", 0)] { _ = ask_for(name, share) }
+      for line in 1..6 { _ = send("a {line}", "hello {token_of("a")}") }
+      replies = simulate(only: [], () => {
+        tasks.map(["a", "a 1", "a 2", "a 3", "a 4", "a 5"], line => send(line, amendment_for_b(29)))
+      })
+
+      expect replies.count(reply => reply == "declined revisions 0") == 1
+      expect replies.count(reply => reply.starts_with("error no-revisions:")) == 5
+      expect ask_for("a", 0) == "ok revisions 0"
+    },
+  )
+}
+
+test "a delegation's other connections never see its hold" {
+  with_flags("--margin 0 --revisions 1", () => {
+    for line in 0..3 { sign_in("iceland", "line {line}") }
+    (one, other, status) = simulate(only: [], () => {
+      tasks.all(
+        () => ask_for("line 0", 30),
+        () => ask_for("line 1", 30),
+        () => send("line 2", "status"),
+      )
+    })
+
+    expect one == "ok revisions 0" and other == "ok revisions 0"
+    expect status == "ok packages 0 revisions 1 messages 2000"
+      or status == "ok packages 1 revisions 0 messages 2000"
+  })
+}
+
+test "when two members amend at once, the later one is refused for free" {
+  with_letters(() => {
+    open_a_room_for_amendments()
+    names = ["a", "b"]
+    heard = simulate(only: [], () => tasks.map(names, name => send(name, amendment_for_b(50))))
+
+    winner = heard.find_where(text => text.contains("ok revisions 3")) else panic("neither passed")
+    expect heard[1 - winner].contains("error stale-draft:")
+    for at, name in names {
+      _ = receive(name)
+      left = if at == winner { 3 } else { 4 }
+      expect send(name, "status") == "ok packages 1 revisions {left} messages 2000"
     }
   })
 }

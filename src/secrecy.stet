@@ -106,6 +106,37 @@ pub fn own_filing_is_answered_the_same(
   first == second
 }
 
+fn begin(edit state: State, policy: Policy, name: Name, command: Command) -> Outcome? {
+  reply = commands.begin(edit state, policy, name, command) catch reason { return :refused(reason) }
+  :replied(try reply)
+}
+
+// Whether its submission or amendment gets a hold is the same in both, and so is the reply or
+// refusal if it doesn't. So nothing that it sees before it has paid depends on the others' limits.
+pub fn own_hold_is_taken_the_same(
+  edit one: State,
+  edit other: State,
+  policy: Policy,
+  watcher: Name,
+  command: Command,
+) -> ProofOnly<Bool> fails nothing {
+  proved require look_alike(one, other, watcher) and command is :submit(_) | :amend(_, _, _)
+  claim result
+
+  prove if command is :amend(room, draft, terms) {
+    identical(one.venue.room_seen(watcher, room), other.venue.room_seen(watcher, room))
+      and commands.may_propose(one, watcher, room, draft, terms)
+        == commands.may_propose(other, watcher, room, draft, terms)
+  }
+
+  first = begin(edit one, policy, watcher, command)
+  second = begin(edit other, policy, watcher, command)
+  prove (first is none) == (second is none)
+  prove if command is :submit(_) { first == second }
+  prove if command is :amend(_, _, _) { first == second }
+  proof_only(first == second and (first is not none or look_alike(one, other, watcher)))
+}
+
 // Another member's command in the watcher's room leaves them looking alike, whatever that member's
 // numbers for the room are. It has to be carried out in both, since its sender may have used up an
 // allowance in one.

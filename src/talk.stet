@@ -7,13 +7,12 @@ import server/auth_throttle
 import server/config
 import server/listener
 import server/rules
-import server/saved_state { Database }
 import server/slots
 import ./chair
 import ./commands
 import ./limits/vault { Vault }
 import ./policy { Policy }
-import ./protocol { MediatorRequest, Request }
+import ./protocol { Command, MediatorRequest, Request }
 import ./refusal { Refusal }
 import ./state { database }
 import ./terms { Name, Roster }
@@ -23,7 +22,8 @@ const max_line_size = 4_096
 
 // With the usual 1,024 file descriptors, the listener has 448 slots. A full conference can't fill
 // them, so no delegation can keep another out.
-const connections_per_delegation = slots.Limit { name: "connections", max_per_key: 6 }
+const max_connections = 6
+const connections_per_delegation = slots.Limit { name: "connections", max_per_key: max_connections }
 
 pub const options: listener.Options = listener.Options {
   request_read_timeout: 60s,
@@ -128,7 +128,10 @@ data Reply { text: Text, is_last: Bool = false }
 
 fn respond(setup: Setup, session: Session, line: [u8]) -> Reply {
   match session.role {
-    :delegation => carry_out(setup.policy, session.name, protocol.parse_request(line))
+    :delegation => {
+      request = protocol.parse_request(line)
+      in_turn(session.name, request, () => carry_out(setup.policy, session.name, request))
+    }
     :mediator => preside(setup, protocol.parse_mediator_request(line))
   } catch e {
     match e {
@@ -141,25 +144,54 @@ fn respond(setup: Setup, session: Session, line: [u8]) -> Reply {
   }
 }
 
+// A submission or an amendment may take two changes, and its sender's other connections mustn't see
+// its hold. So it takes all of the delegation's turns, where any other request takes one.
+fn in_turn(name: Name, request: Request, work: fn() -> Reply fails Refusal | error.Error) -> Reply {
+  turns = if request is :command(:submit(_) | :amend(_, _, _)) { max_connections } else { 1 }
+  slots.run_when_free_by_size("turns of {name}", turns, max_connections, forever, work)
+    else fail error.new(503, "the relay is stopping")
+}
+
 fn carry_out(policy: Policy, name: Name, request: Request) -> Reply {
   claim before commands.answer(_, used, sender, _) { sender == name and used == policy }
-
-  // **Probing.** The others' limits are only looked at once the request has something on disk. A
-  // charge that's saved along with the answer would be lost if the answer couldn't be saved.
-  claim before Vault.proposals_with { Database.change returned _ }
-  claim before Vault.test_amendment { Database.change returned _ }
+  claim before commands.run(_, used, sender, _) { sender == name and used == policy }
 
   match request {
     :query(query) => Reply { text: commands.answer(database.state(), policy, name, query) }
-    :command(command) => Reply {
-      text: database.change(rules.no_caller(), (state, _) => {
-        claim before commands.run(_, used, sender, _) { sender == name and used == policy }
-
-        commands.run(edit state, policy, name, command)
-      }),
-    }
+    :command(command) => Reply { text: save(policy, name, command) }
     :quit => Reply { text: "ok", is_last: true }
   }
+}
+
+fn save(policy: Policy, name: Name, command: Command) -> Text {
+  // **Probing.** The others' limits are only looked at once the request's hold is on disk. A charge
+  // that's saved along with the answer would be lost if the answer couldn't be saved.
+  claim before Vault.proposals_with { save_beginning(policy, name, command) returned none }
+  claim before Vault.test_amendment { save_beginning(policy, name, command) returned none }
+
+  // That hold is the only one that it can release.
+  claim before save_finish(used, sender, _) { save_beginning(used, sender, _) returned none }
+  claim save_finish.calls.size <= 1
+
+  save_beginning(policy, name, command) else save_finish(policy, name, command)
+}
+
+fn save_beginning(policy: Policy, name: Name, command: Command) -> Text? {
+  // Neither of these is ever called.
+  claim before Vault.proposals_with { false }
+  claim before Vault.test_amendment { false }
+
+  database.change(
+    rules.no_caller(),
+    (state, _) => commands.begin(edit state, policy, name, command),
+  )
+}
+
+fn save_finish(policy: Policy, name: Name, command: Command) -> Text {
+  database.change(
+    rules.no_caller(),
+    (state, _) => commands.finish(edit state, policy, name, command),
+  )
 }
 
 fn preside(setup: Setup, request: MediatorRequest) -> Reply {

@@ -59,7 +59,7 @@ internal fn choose_bids(group: [Bid], bids: [Bid]) -> List<Bid> {
 }
 
 fn one_of(possible: [Package]) -> Package {
-  // A panic would give the revision back, and so be a free answer.
+  // A panic would cost the sender its revision, and its invitations.
   proved require possible.size > 0
 
   possible[Random.below(possible.size)]

@@ -20,10 +20,11 @@ type Revision = submission | amendment | aside
 
 pub type Vault {
   filings: store.Table<Name, Filing> = store.Table(),
-
-  // Each revision is a row and not a count, so that a full store refuses all revisions alike. If it
-  // refused only those that found an overlap, that would be an answer that cost nothing.
   revisions: store.Table<(Name, Int), Revision> = store.Table(),
+
+  // Revisions that are taken in advance of a search or a test, and count as used. If the request is
+  // never finished, its hold stays for good.
+  holds: store.Table<(Name, Int), Revision> = store.Table(),
 
   // These outlast the filings. With a fresh margin, a few texts would close in on the minimum.
   margins: store.Table<Name, Margin> = store.Table(),
@@ -46,7 +47,7 @@ pub fn Vault.stance(self, name: Name, round: Int) -> Stance {
 pub fn Vault.revisions_used(self, name: Name) -> Int {
   claim result == @charges(name)
 
-  @revisions.count_under(name)
+  @revisions.count_under(name) + @holds.count_under(name)
 }
 
 // Gives a margin to each of these delegations that has none yet.
@@ -66,9 +67,48 @@ pub fn Vault.draw_margins(edit self, names: [Name], percent: MarginPercent) {
 }
 
 fn Vault.spend_revision(edit self, name: Name, revision: Revision, allowance: Size) {
-  used = @revisions_used(name)
-  if used >= allowance { fail Refusal.no_revisions }
-  @revisions.insert((name, used + 1), revision)
+  if @revisions_used(name) >= allowance { fail Refusal.no_revisions }
+  @revisions.insert((name, @revisions.count_under(name) + 1), revision)
+}
+
+fn Vault.hold_revision(edit self, name: Name, revision: Revision, allowance: Size) {
+  claim if old @charges(name) < allowance {
+    succeeds and @has_charged(old self, name)
+  } else {
+    fails Refusal.no_revisions and identical(self, old self)
+  }
+
+  claim @keeps_charges(old self) and @only_differs_for(old self, name)
+
+  if @revisions_used(name) >= allowance { fail Refusal.no_revisions }
+  @holds.insert((name, @holds.count_under(name) + 1), revision)
+}
+
+// Returns false, and holds nothing, if these are the delegation's packages already.
+pub fn Vault.hold_for_submission(
+  edit self,
+  name: Name,
+  packages: Packages,
+  allowance: Size,
+) -> Bool {
+  if @filings.get(name) is some(filing) and filing.packages == packages { return false }
+  @hold_revision(name, :submission, allowance)
+  true
+}
+
+pub fn Vault.hold_for_amendment(edit self, proposer: Name, terms: Terms, allowance: Size) {
+  if not @suits(proposer, terms) { fail Refusal.own_limits }
+  @hold_revision(proposer, :amendment, allowance)
+}
+
+// Gives back the delegation's newest hold.
+pub fn Vault.release_hold(edit self, name: Name) {
+  claim @charges(name) == old @charges(name) - 1 and @only_differs_for(old self, name)
+  claim identical(self, Vault { ..old self, holds: @holds })
+
+  newest = (name, @holds.count_under(name))
+  if not @holds.has(newest) { panic("a request only releases the hold that it has saved") }
+  @holds.remove(newest)
 }
 
 // Replaces a delegation's packages, and returns a text for each group that could now strike a deal
@@ -194,7 +234,7 @@ fn Vault.draw_up(self, group: [Bid]) -> Terms {
 
   text = drafts.draw_up(group)
 
-  // A panic would give the revision back, and so be a free answer.
+  // A panic would cost the sender its revision, and its invitations.
   prove text is not none
   text else panic("the search only finds groups that overlap")
 }
@@ -269,7 +309,7 @@ pub fn Vault.all_revisers(self, before: Vault, rule: fn(Name) -> Bool) -> Bool {
 pub fn Vault.are_submissions_paid_for(self, before: Vault) -> Bool {
   @revisions.all_old_rows(before.revisions, _ => false)
     and @filings.all_changes(before.filings, (name, _, filing) => {
-      filing is none or @revisions_used(name) > before.revisions_used(name)
+      filing is none or @revisions.count_under(name) > before.revisions.count_under(name)
     })
 }
 

@@ -21,15 +21,17 @@ pub spec fn Vault.has_filed(self, name: Name, packages: Packages) -> Bool {
   @filings.row(name) is some(filing) and filing.packages == packages
 }
 
-// How many revisions the delegation has used.
-pub spec fn Vault.charges(self, name: Name) -> Int { @revisions.count_in(:under(name)) }
+// How many revisions the delegation has used, with those that are held.
+pub spec fn Vault.charges(self, name: Name) -> Int { @spent(name) + @holds.count_in(:under(name)) }
+
+spec fn Vault.spent(self, name: Name) -> Int { @revisions.count_in(:under(name)) }
 
 // True if the delegation has paid one revision, and kept its packages.
 pub spec fn Vault.has_charged(self, before: Vault, name: Name) -> Bool {
   @charges(name) == before.charges(name) + 1 and identical(@filings, before.filings)
 }
 
-// True if no revision was given back, and whoever has new packages has paid for them.
+// True if no spent revision was given back, and whoever has new packages has spent one on them.
 pub spec fn Vault.keeps_charges(self, before: Vault) -> Bool {
   keeps_rows = every key: (Name, Int) {
     before.revisions.row(key) is none or @revisions.row(key) == before.revisions.row(key)
@@ -38,7 +40,7 @@ pub spec fn Vault.keeps_charges(self, before: Vault) -> Bool {
   keeps_rows and every name: Name {
     @filings.row(name) is none
       or identical(@filings.row(name), before.filings.row(name))
-      or @charges(name) > before.charges(name)
+      or @spent(name) > before.spent(name)
   }
 }
 
