@@ -1020,3 +1020,80 @@ test "when two members amend at once, the later one is refused for free" {
     }
   })
 }
+
+// ## Removal
+
+fn restart_with(names: [Text], flags: Str) {
+  start([roster(names)] + arguments("--margin 0 {flags}"))
+}
+
+fn status_of(name: Str) -> Text {
+  _ = send("{name} again", "hello {token_of(name)}")
+  send("{name} again", "status")
+}
+
+fn talk_in_private() {
+  open_rooms_of_two_and_three()
+  _ = receive("b")
+  expect send("b", "say 1 Between us") == "ok\nnews 3 room 1 said b Between us"
+}
+
+test "removing a delegation withdraws it once, and shows nobody its talks" {
+  with_letters(() => {
+    talk_in_private()
+    since = checkpoint()
+    redrafted = "redrafted draft 2 catch 100 season 1 shares b=45 c=55"
+    for _ in 0..2 {
+      restart_with(["b", "c"], "--remove a")
+      expect news_from("b", 4) == [
+        "news 4 room 1 left a",
+        "news 5 room 1 closed",
+        "news 6 room 2 left a",
+        "news 7 room 2 {redrafted}",
+      ]
+      expect news_from("c", 2) == ["news 2 room 1 left a", "news 3 room 1 {redrafted}"]
+    }
+
+    for text in ["Between us", "draft", "a=30"] {
+      expect not since.was_logged(text) and not since.output().contains(text)
+    }
+
+    restart_with(["a", "b", "c"], "")
+    expect status_of("a") == "ok packages 0 revisions 5 messages 2000"
+  })
+}
+
+test "a start that's refused for its settings removes nobody" {
+  with_letters(() => {
+    talk_in_private()
+    send_sigterm()
+    (names, flags, complaint) = each(
+      ("a b c", "--margin 0 --remove a", "still lists"),
+      ("a b c", "--margin 0 --remove Zed", "--remove"),
+      ("b c", "--margin 0 --remove d", "a has to withdraw"),
+      ("b d", "--margin 0 --remove a", "c has to withdraw"),
+      ("b c", "--margin 5 --remove a", "began with --margin 0"),
+      ("b c", "--margin 0 --rounds --remove a", "began without --rounds"),
+    )
+    listed = roster(names.words().map(name => "{name}"))
+    result = scenarios.run_command("{listed} {mediator_setting} {arguments(flags).join(" ")}")
+    expect result.exit_code == 2 and result.stderr.contains(complaint)
+
+    restart_with(letters, "")
+    expect status_of("a") == "ok packages 1 revisions 5 messages 2000"
+    expect news_from("b", 4) == []
+  })
+}
+
+test "a treaty stands when one of its parties is removed" {
+  with_rounds(() => {
+    hold_first_round()
+    accept_all([("a", 1), ("b", 1)])
+    restart_with(["b", "c"], "--rounds --remove a")
+    expect news_from("b", 6) == []
+    close("mediator")
+    sign_in("mediator")
+    expect send("mediator", "roll") == "ok round 1 b=standing c=none"
+    expect send("mediator", "treaties") == "ok lines 1\ncatch 100 season 1 shares a=50 b=50"
+  })
+}
