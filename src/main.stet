@@ -19,6 +19,7 @@ import ./secrecy
 import ./state { database, State }
 import ./talk
 import ./terms { max_delegations, Name, Roster }
+import ./venue { Venue }
 
 // **Limits.** They're only consulted by the two calls that charge for it, by a round, and by the
 // State's rules, apart from a proposer's own. Only `commands.run` makes those two calls, and its
@@ -39,6 +40,10 @@ claim never uses Vault.test_amendment except [commands.run]
 claim never uses commands.run except [talk.save]
 claim never uses Vault.release_hold except [talk.save_finish]
 claim never uses talk.save_finish except [talk.save]
+
+// **Talks.** News and texts are only read for a connection, in the name that it signed in with.
+claim never uses Venue.notice except [talk.handle_connection]
+claim never uses commands.answer except [talk.handle_connection]
 
 data Options is cli.Cli {
   listen: net.Address,  // where delegations connect

@@ -1097,3 +1097,45 @@ test "a treaty stands when one of its parties is removed" {
     expect send("mediator", "treaties") == "ok lines 1\ncatch 100 season 1 shares a=50 b=50"
   })
 }
+
+// A step is a sender, a kind of request and a number for it.
+type Small = Int where 0 <= it <= 3
+type Steps = List<(Small, Small, Small)> where it.size <= 6
+
+// Holds some talks on fresh data, and returns each delegation's news once the leaver has gone.
+fn news_after_departure(leaver: Text, steps: Steps, is_removed: Bool) -> List<List<Text>> {
+  data = "--data {is_removed}"
+  restart_with(letters, data)
+  for name in letters { _ = send("{name} {data}", "hello {token_of(name)}") }
+
+  // With a catch of 0, no text is left to chance.
+  for name in letters[..3] { _ = send("{name} {data}", "submit catch 0 season 0 share 0") }
+  for (sender, kind, number) in steps {
+    requests = [
+      "submit catch 0 season {number / 2} share 0",
+      "accept {number} draft 1",
+      "aside {number} without c",
+      "say {number} Between us",
+    ]
+    _ = send("{letters[sender]} {data}", requests[kind])
+  }
+
+  if is_removed {
+    since = checkpoint()
+    restart_with(letters.filter(name => name != leaver), "{data} --remove {leaver}")
+    expect since.output().lines() == ["listening on 127.0.0.1:8090"]
+    for text in ["Between us", "draft", "room"] { expect not since.was_logged(text) }
+  } else {
+    _ = send("{leaver} {data}", "withdraw")
+  }
+
+  restart_with(letters, data)
+  letters.map(name => news_from(name, 1))
+}
+
+test "after any talks, a removal looks just like a withdrawal" (leaver: Small, steps: Steps) {
+  with_letters(() => {
+    expect news_after_departure(letters[leaver], steps, is_removed: true)
+      == news_after_departure(letters[leaver], steps, is_removed: false)
+  })
+}
