@@ -31,6 +31,7 @@
 12. Once we've agreed a text, no other room that was open among us can go on to agree. A room is among
     us if all of its members are parties to that text.
 13. A new agreement never undoes an earlier one.
+14. Removing me shows nobody my talks, and looks to my partners just like my withdrawal.
 
 ## Other rules
 - The mediator sets the quorum.
@@ -70,8 +71,7 @@
 - A restart may raise or lower `--revisions` and `--messages`, and what was used still counts.
 - A delegation gets its margin at the first start that lists it, and keeps it even if it's dropped
   from `DELEGATIONS` and put back. A minimum share of 0 has a guarded share of 0.
-- The relay won't start if a delegation that has packages is missing from `DELEGATIONS`. To remove
-  one, give it a new token, and sign in with that to `withdraw`.
+- Of several `--remove` flags, only the last counts, as with any other flag.
 - A round counts even if nobody is `new`. `call 0` is `wrong-round`.
 - `treaties` has a line for each room that agreed, even if two agreed the same text.
 - After `adjourn`, a malformed `submit` still gets `bad-syntax`, `bad-package` or `too-many-packages`.

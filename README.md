@@ -21,6 +21,7 @@ Build it with `stet build`, which writes tmp/main. Then give each delegation a t
 | `MEDIATOR` | With `--rounds`, the mediator's token. It can't be a delegation's, and no delegation may be named `mediator` |
 | `--revisions N` | How often each delegation may submit, amend or step aside, in all (6) |
 | `--messages N` | How many messages each delegation may send, in all (2,000) |
+| `--remove NAME` | Withdraws one delegation that's no longer in `DELEGATIONS`, as described below |
 | `--data DIR` | Where everything is saved (`data`). It holds the limits and margins unencrypted, so guard it |
 
 A delegation connects with any TLS client:
@@ -87,6 +88,16 @@ is a new request, which costs another. The mediator can make up for that afterwa
 a higher `--revisions`. That raises everyone's allowance.
 
 A relay from before there were holds can't open data that has had one.
+
+## Removing a delegation
+The relay won't start if a delegation that has packages is missing from `DELEGATIONS`. To remove one,
+take it out of that list, and start with `--remove NAME`. Before it listens, the relay withdraws that
+delegation, just as its own `withdraw` would, and prints nothing of its talks. If it has no packages,
+nothing happens, so it's safe to start that way again. If it's listed again later, it has its old news,
+and what it had used of its allowances still counts.
+
+A name that's still listed, or that couldn't be a name, stops the start with exit code 2. A start
+that's refused for its settings, or that can't have its address, removes nobody.
 
 ## Leftover rooms
 When a room agrees, **each other open room closes if all of its members are parties to that agreement,**
@@ -265,7 +276,8 @@ shows that what's hidden from the delegation makes no difference to what it sees
 **Enforced by the compiler:** once a submission has been parsed, code outside src/limits/ can't read its
 numbers, and it can never read a margin. It can only start a search by a submission or a round, and only
 test a text against the saved packages by an amendment or in the checks below. Only the mediator's
-requests can ask for the count of all rooms, or for the list of treaties.
+requests can ask for the count of all rooms, or for the list of treaties. News and the replies to `show`
+are only read for a connection, so a removal can't print them.
 
 **Also checked on every change, before anything is saved or sent:** that texts fit the packages, a
 room's news goes only to members, ended rooms and margins don't change, no round or adjournment is
@@ -297,6 +309,7 @@ free request, but only for a text that's already known to fit.
   doesn't, and that on a full disk it takes no longer. A file size limit stands in for the disk.
 - That a request that fails after its hold does nothing else, that a refusal is free even if the room
   changed during the hold, and that a delegation's other connections never see a hold.
+- That `--remove` gives everyone the same news as a withdrawal, and that a refused start removes nobody.
 - That no request panics. It's proved that each group that the search finds has a deal to draw up.
 - Reading and writing the lines, including the count of news in the reply to `hello`, the settings,
   tokens, TLS, races, and recovery from crashes and a failing disk, including that saved revisions

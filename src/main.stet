@@ -14,6 +14,7 @@ import ./chair
 import ./commands
 import ./limits/vault { Vault }
 import ./policy { MarginPercent, Policy, Quorum }
+import ./refusal { Refusal }
 import ./rounds { Rounds }
 import ./secrecy
 import ./state { database, State }
@@ -52,6 +53,7 @@ data Options is cli.Cli {
   revisions: Size = 6,  // how often each delegation may submit, amend or step aside, in all
   messages: Size = 2_000,  // how many messages each delegation may send, in all
   rounds: Bool = false,  // match only in rounds, which the holder of the token in MEDIATOR calls
+  remove: Name?,  // a delegation that's no longer in DELEGATIONS, to withdraw before listening
   data: cli.File?,  // the folder that holds the talks (data by default)
 }
 
@@ -67,6 +69,10 @@ fn main() {
   options = cli.read<Options>("relay")
   tokens = config.tokens_from_env("DELEGATIONS")
   names = check_roster(tokens.names(), options.quorum)
+  if options.remove is some(leaver) and tokens.has(leaver) {
+    fail config.exit_error(bad_setting, "--remove names a delegation that DELEGATIONS still lists")
+  }
+
   mediator: talk.MediatorToken? = if options.rounds { read_mediator(tokens) } else { none }
   policy = Policy {
     quorum: options.quorum,
@@ -81,6 +87,7 @@ fn main() {
     database.upkeep().run(() => {
       check_against_saved_talks(tokens, options)
       begin_talks(names, options)
+      if options.remove is some(leaver) { remove(leaver, policy, options.listen) }
       serve(options.listen, talk.Setup { identity, tokens, roster: names, mediator, policy })
     })
   }
@@ -119,10 +126,10 @@ fn read_mediator(delegations: config.Tokens) -> talk.MediatorToken {
 fn check_against_saved_talks(tokens: config.Tokens, options: Options) {
   // Its packages would go on opening rooms that could never agree.
   for name in database.state().vault.bidders() {
-    if not tokens.has(name) {
+    if not tokens.has(name) and options.remove != name {
       fail config.exit_error(
         bad_setting,
-        "{name} has to withdraw before it's dropped from DELEGATIONS",
+        "{name} has to withdraw before it's dropped from DELEGATIONS, or be named in --remove",
       )
     }
   }
@@ -162,6 +169,12 @@ fn begin_talks(names: [Name], options: Options) {
     if options.rounds and state.rounds is none { state.rounds = Rounds() }
     state.vault.draw_margins(names, options.margin)
   })
+}
+
+// Withdraws a delegation on its behalf.
+fn remove(name: Name, policy: Policy, address: net.Address) {
+  config.reserve_port(address.host, address.port)  // A start with a wrong address removes nobody.
+  _ = talk.save(policy, name, :withdraw) catch Refusal(_) { panic("a withdrawal is never refused") }
 }
 
 fn serve(address: net.Address, setup: talk.Setup) {

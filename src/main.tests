@@ -1070,8 +1070,8 @@ test "a start that's refused for its settings removes nobody" {
     (names, flags, complaint) = each(
       ("a b c", "--margin 0 --remove a", "still lists"),
       ("a b c", "--margin 0 --remove Zed", "--remove"),
-      ("b c", "--margin 0 --remove d", "a has to withdraw"),
-      ("b d", "--margin 0 --remove a", "c has to withdraw"),
+      ("b c", "--margin 0 --remove d", `"a" has to withdraw`),
+      ("b d", "--margin 0 --remove a", `"c" has to withdraw`),
       ("b c", "--margin 5 --remove a", "began with --margin 0"),
       ("b c", "--margin 0 --rounds --remove a", "began without --rounds"),
     )

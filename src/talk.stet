@@ -163,7 +163,8 @@ fn carry_out(policy: Policy, name: Name, request: Request) -> Reply {
   }
 }
 
-fn save(policy: Policy, name: Name, command: Command) -> Text {
+// Carries out a command, and returns its reply once it's on disk.
+pub fn save(policy: Policy, name: Name, command: Command) -> Text {
   // **Probing.** The others' limits are only looked at once the request's hold is on disk. A charge
   // that's saved along with the answer would be lost if the answer couldn't be saved.
   claim before Vault.proposals_with { save_beginning(policy, name, command) returned none }
