@@ -1139,3 +1139,32 @@ test "after any talks, a removal looks just like a withdrawal" (leaver: Small, s
       == news_after_departure(letters[leaver], steps, is_removed: false)
   })
 }
+
+// ## Tokens
+
+// Returns the settings for a start with rounds, in which this is a's token or the mediator's.
+fn settings_with_token(owner: Str, token: Str) -> List<Text> {
+  if owner == "mediator" { return [roster(["a", "b"]), "MEDIATOR={token}"] }
+  ["DELEGATIONS=b:{token_of("b")},a:{token}", mediator_setting]
+}
+
+test "a token with a space, or of over 4,000 bytes, stops the start and isn't shown" {
+  with_rounds(() => {
+    send_sigterm()
+    (owner, setting) = each(("a", "DELEGATIONS"), ("mediator", "MEDIATOR"))
+    token = each("correct horse battery staple", "x".repeat(4_001))
+    since = checkpoint()
+    start(settings_with_token(owner, token))
+    expect since.exit_codes() == [2] and since.was_logged("error: ") and since.was_logged(setting)
+    for part in ["horse", "xxxx"] { expect not since.was_logged(part) }
+    expect since.output() == ""
+  })
+}
+
+test "a token of 4,000 bytes can sign in" {
+  with_rounds(() => {
+    (owner, token) = (each("a", "mediator"), "x".repeat(4_000))
+    start(settings_with_token(owner, token))
+    expect send("new", "hello {token} 0") == "ok {owner} news 0"
+  })
+}
