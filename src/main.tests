@@ -1,4 +1,5 @@
 // These tests run the real main on a simulated network, disk and clock.
+import json
 import tasks
 import server/scenarios {
   checkpoint, close, power_loss, send_sigterm, set_disk_fault, start, wait, write_bytes,
@@ -1166,5 +1167,48 @@ test "a token of 4,000 bytes can sign in" {
     (owner, token) = (each("a", "mediator"), "x".repeat(4_000))
     start(settings_with_token(owner, token))
     expect send("new", "hello {token} 0") == "ok {owner} news 0"
+  })
+}
+
+const token_pieces: List<Text> = [
+  "x",
+  "7",
+  " ",
+  "\t",
+  "\n",
+  "\r",
+  "é",
+  "\u{a0}",
+  ":",
+  ",",
+  "\"",
+  "\\",
+  "\{",
+  "x".repeat(1_995),
+]
+
+type TokenPiece = Int where 0 <= it < 14
+type TokenPieces = List<TokenPiece> where it.size <= 5
+type TokenPlace = in_list | in_json | for_mediator
+
+test "every token that the relay starts with can sign in" (pieces: TokenPieces, place: TokenPlace) {
+  token = "begin-{pieces.map(piece => token_pieces[piece]).join("")}-end"
+  owner = if place is :for_mediator { "mediator" } else { "a" }
+  var settings = settings_with_token(owner, token)
+  if place is :in_json {
+    settings[0] = "DELEGATIONS={json.object().put(token, "a").put(token_of("b"), "b").finish()}"
+  }
+
+  with_rounds(() => {
+    send_sigterm()
+    since = checkpoint()
+    start(settings)
+    if since.exit_codes() == [2] {
+      expect token.size > 4_000
+        or token.bytes.any(byte => byte is ' ' | '\t' | '\n' | '\r')
+        or (place is :in_list and (token.contains(",") or token.contains("\"")))
+    } else {
+      expect send("new", "hello {token} 0") == "ok {owner} news 0"
+    }
   })
 }
