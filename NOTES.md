@@ -32,6 +32,7 @@
     us if all of its members are parties to that text.
 13. A new agreement never undoes an earlier one.
 14. Removing me shows nobody my talks, and looks to my partners just like my withdrawal.
+15. Every token that the relay starts with can sign in.
 
 ## Other rules
 - The mediator sets the quorum.

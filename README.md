@@ -24,6 +24,9 @@ Build it with `stet build`, which writes tmp/main. Then give each delegation a t
 | `--remove NAME` | Withdraws one delegation that's no longer in `DELEGATIONS`, as described below |
 | `--data DIR` | Where everything is saved (`data`). It holds the limits and margins unencrypted, so guard it |
 
+A token that has a space, or is over 4,000 bytes, stops the start with exit code 2. The message names
+the setting, and never shows the token.
+
 A delegation connects with any TLS client:
 
     openssl s_client -quiet -verify_return_error -CAfile tmp/cert.pem -connect localhost:7400
@@ -310,6 +313,7 @@ free request, but only for a text that's already known to fit.
 - That a request that fails after its hold does nothing else, that a refusal is free even if the room
   changed during the hold, and that a delegation's other connections never see a hold.
 - That `--remove` gives everyone the same news as a withdrawal, and that a refused start removes nobody.
+- That every token that the relay starts with can sign in.
 - That no request panics. It's proved that each group that the search finds has a deal to draw up.
 - Reading and writing the lines, including the count of news in the reply to `hello`, the settings,
   tokens, TLS, races, and recovery from crashes and a failing disk, including that saved revisions

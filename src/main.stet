@@ -3,7 +3,9 @@
 // A mediator's relay. It takes delegations' secret limits, and opens a private room when enough of
 // them could accept the same deal. README.md describes the protocol.
 import cli
+import json
 import net
+import settings
 import system
 import tasks
 import server/config
@@ -14,6 +16,7 @@ import ./chair
 import ./commands
 import ./limits/vault { Vault }
 import ./policy { MarginPercent, Policy, Quorum }
+import ./protocol { max_token_size }
 import ./refusal { Refusal }
 import ./rounds { Rounds }
 import ./secrecy
@@ -67,7 +70,7 @@ const store_options = saved_state.Options { max_change_bytes: system.no_limit }
 fn main() {
   system.private_file_modes()  // so that this machine's other users can't read the limits
   options = cli.read<Options>("relay")
-  tokens = config.tokens_from_env("DELEGATIONS")
+  tokens = read_delegations()
   names = check_roster(tokens.names(), options.quorum)
   if options.remove is some(leaver) and tokens.has(leaver) {
     fail config.exit_error(bad_setting, "--remove names a delegation that DELEGATIONS still lists")
@@ -90,6 +93,33 @@ fn main() {
       if options.remove is some(leaver) { remove(leaver, policy, options.listen) }
       serve(options.listen, talk.Setup { identity, tokens, roster: names, mediator, policy })
     })
+  }
+}
+
+fn read_delegations() -> config.Tokens {
+  tokens = config.tokens_from_env("DELEGATIONS")
+  for token in listed_tokens(secret_text("DELEGATIONS")) { check_token("DELEGATIONS", token) }
+  tokens
+}
+
+// A config.Tokens only keeps hashes, so this finds the tokens again in a setting that it has taken.
+// That's either `name:token,…` or a JSON object of tokens and their names.
+fn listed_tokens(setting: Str) -> List<Text> {
+  listing = json.parse(setting) catch _ {
+    return setting.split(',').map(pair => "{pair.cut(':').1 else pair}")
+  }
+
+  listing.root().entries().map(member => "{member.name}")
+}
+
+fn secret_text(setting: Literal) -> Text {
+  secret = settings.secret(setting) else panic("config has already read this setting")
+  copy Str(secret.expose())
+}
+
+fn check_token(setting: Literal, token: Str) {
+  if not protocol.is_token(token) {
+    fail config.invalid(setting, "a token can't have a space, or over {max_token_size} bytes")
   }
 }
 
@@ -120,7 +150,9 @@ fn read_mediator(delegations: config.Tokens) -> talk.MediatorToken {
     fail config.exit_error(bad_setting, "the token in MEDIATOR can't be a delegation's")
   }
 
-  talk.MediatorToken { hash: config.secret_hash("MEDIATOR"), tokens }
+  hash = config.secret_hash("MEDIATOR")
+  check_token("MEDIATOR", secret_text("MEDIATOR"))
+  talk.MediatorToken { hash, tokens }
 }
 
 fn check_against_saved_talks(tokens: config.Tokens, options: Options) {

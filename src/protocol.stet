@@ -22,6 +22,14 @@ pub type MediatorRequest = roll | call(round: Size) | treaties | adjourn | quit
 // A connection's first line. `heard` is the number of the last news that the client already has.
 pub data Hello { token: Text, heard: Size }
 
+// This leaves room in a line for the rest of a `hello`.
+pub const max_token_size = 4_000
+
+// Returns whether a `hello` can carry this token.
+pub fn is_token(token: Str) -> Bool {
+  token.size <= max_token_size and not token.bytes.any(byte => byte.is_space())
+}
+
 pub fn parse_hello(line: [u8]) -> Hello {
   text = line.utf8() else fail Refusal.bad_token
   match text.words().list() {
