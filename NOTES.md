@@ -1,14 +1,7 @@
 # Notes
 
 ## Open questions about the spec
-- **Should an agreement also close a room that its parties share with someone who isn't a party?** The
-  ticket on leftover rooms says that the parties' other open rooms close, but such a room stays open.
-  A `closed` with nobody leaving would tell the outsider that its partners had agreed without it, which
-  breaks rule 4, and rule 9 after an `aside`. Taking the parties out of the room would show that too.
-  The price is that the room can still agree, so a delegation can still be a party to several treaties.
-  In the ticket's story of six delegations, that happens if the smaller rooms agree first. A party
-  that doesn't want that has to `leave` those rooms or `withdraw`, since its acceptances there still
-  count. Closing them would take an exception to rules 4 and 9.
+None.
 
 ## Rules that must always hold
 1. I'm only invited to a room when a quorum of us could all accept the same deal.
@@ -29,7 +22,8 @@
 10. Whether I submit first or last makes no difference to the groups that a round takes.
 11. The mediator is never shown limits, margins, messages, or a text that isn't agreed.
 12. Once we've agreed a text, no other room that was open among us can go on to agree. A room is among
-    us if all of its members are parties to that text.
+    us if all of its members are parties to that text. Any other stays open, since rules 4 and 9 get no
+    exception.
 13. A new agreement never undoes an earlier one.
 14. Removing me shows nobody my talks, and looks to my partners just like my withdrawal.
 15. Every token that the relay starts with can sign in.

@@ -386,7 +386,6 @@ test "a room to the side starts from the current text, with no acceptances, and 
 
 // ## Leftover rooms
 
-// NOTES.md has this as an open question.
 test "a room with an outsider in it shows nothing of an agreement, and can still agree" {
   var relay = relay_with_three_rooms()
   shown = relay.send("d", "show 1")
