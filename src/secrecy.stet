@@ -133,7 +133,6 @@ pub fn own_hold_is_taken_the_same(
   second = begin(edit other, policy, watcher, command)
   prove (first is none) == (second is none)
   prove if command is :submit(_) { first == second }
-  prove if command is :amend(_, _, _) { first == second }
   proof_only(first == second and (first is not none or look_alike(one, other, watcher)))
 }
 

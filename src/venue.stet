@@ -233,6 +233,8 @@ pub fn Venue.accept(edit self, name: Name, number: Size, draft: Size) {
   @close_leftovers(room.terms)
 
   spec events = events_of(room, name, :accept(draft))
+
+  // Before the closings, only the room that agreed had changed.
   prove if old @is_valid() { agreed.shows_change(old self, id, events) }
 
   // An agreement is that change to one room, and then the closings.

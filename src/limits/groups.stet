@@ -226,12 +226,15 @@ fn note_groups(edit largest: List<List<Ask>>, is_new: [Bool], asks: [Ask], total
   totals = running_totals(asks)
   fitting = count_within(totals, total_catch)
   for at, ask in asks {
-    // Groups only grow, each new one could agree, and those done so far can't do better here.
+    // Groups only grow.
     invariant has_grown(largest, old largest)
+
+    // Each new one could agree.
     invariant every bidder, group in largest {
       group == (old largest)[bidder] or is_pairing(group, asks, is_new, bidder)
     }
 
+    // Those done so far can't do better here.
     invariant every done in asks[..at] {
       done.bidder < largest.size
         and is_unbeaten(largest[done.bidder].size, done.bidder, asks, is_new, total_catch)
