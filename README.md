@@ -53,6 +53,30 @@ draft 2. Iceland's lines are marked `>`. The first draft's numbers are random.
     news 5 room 1 accepted faroes draft 2
     news 6 room 1 agreed draft 2 catch 1000 season 80 shares faroes=400 iceland=600
 
+## Memory
+The relay keeps everything in memory, and `STET_MEMORY` limits that. The default is the container's
+limit, or the machine's memory. **`STET_MEMORY=2G` is enough for the largest conference,** with the
+default allowances, to withdraw, adjourn or close its leftovers.
+
+That was measured with 64 delegations in 10,200 open rooms, the most found for six revisions
+each. They had sent all of their messages at full length, and all but one had accepted in every room
+(slow/most_memory.py). News is never dropped, so more rounds of departures and acceptances would add to this.
+
+| What happened next | Time | Peak memory |
+|-|-|-|
+| An agreement closed every other room | 11 s | 0.9 GB |
+| The mediator adjourned | 11 s | 0.9 GB |
+| The delegation that was in every room withdrew | 30 s | 1.0 GB |
+| The other 63 then withdrew in turn | up to 12 s each | 1.2 GB |
+| The relay started with `--remove` for the one in every room | 52 s, with the start | 0.9 GB |
+
+The relay only lets a change use about three quarters of the limit, so the first three all failed with `1G`.
+**With too little, such a request saves nothing.** It may hold up the others for as long as it would have
+taken, and then its connection is reset with no reply. Its rooms stay open, and a start with `--remove`
+exits with code 1 and removes nobody. Restart with a higher limit, and try again. Once the data alone
+takes three quarters of the limit, requests that add to it get `error down`, and if it takes the whole
+limit, the relay can't accept connections.
+
 ## The protocol
 A request is one line of up to 4,096 bytes. Its reply begins with `ok`, `declined` or `error CODE:`.
 Catches and shares are whole tonnes, up to 10^12, and seasons are days, up to 366. Ranges include
@@ -90,7 +114,7 @@ nothing else.** You then keep your old packages and rooms, and nobody hears anyt
 is a new request, which costs another. The mediator can make up for that afterward, by restarting with
 a higher `--revisions`. That raises everyone's allowance.
 
-A relay from before there were holds can't open data that has had one.
+A relay from before there were holds can't open data in which a request was left at its hold.
 
 ## Removing a delegation
 The relay won't start if a delegation that has packages is missing from `DELEGATIONS`. To remove one,
@@ -320,8 +344,9 @@ free request, but only for a text that's already known to fit.
   stay spent.
 - That no delegation can keep another out by holding connections, given 1,024 file descriptors.
 - The largest conference, of 64 delegations. After two revisions each, the slowest request took about
-  0.3 s. Rooms pile up with more, and other commands wait while a delegation leaves all of its own.
-  In the worst case found, that took 12 s after six revisions each, and 25 s after eight
-  (slow/most_rooms.py, which the gate doesn't run). A round of 64 took about 0.2 s, or up to 1.4 s
-  among 14,000 open rooms, and adjourning those took 7 s (slow/most_rounds.py). An agreement among that
-  many took 0.02 s if it closed few, and 17 s if it closed them all (slow/most_leftovers.py).
+  0.9 s. Rooms pile up with more, and other commands wait while a delegation leaves all of its own.
+  In the worst case found, that took 30 s after six revisions each (slow/most_memory.py), and 37 s after
+  eight (slow/most_rooms.py). A round of 64 took about 0.4 s, or up to 2.3 s among 14,000 open rooms,
+  and adjourning those took 16 to 17 s (slow/most_rounds.py). An agreement among that many took 0.02 s if
+  it closed few, and 18 s if it closed them all (slow/most_leftovers.py). These times can double on a busy
+  machine. The gate doesn't run the scripts in slow/.

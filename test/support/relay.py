@@ -31,6 +31,10 @@ class Delegation:
             self.unread_news.append(line)
         return line
 
+    def close(self):
+        self.lines.close()
+        self.connection.close()
+
     def next_news(self):
         return self.unread_news.popleft() if self.unread_news else self.read_line()
 
