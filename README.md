@@ -235,7 +235,7 @@ has submitted and how many rooms each round opens, which can show that some dele
 
 ## How sure it is
 **Proved.** The proofs trust the store. Apart from *Holds*, they're about requests that don't panic and
-that it manages to save.
+that it manages to save. For a request with a hold, they go by how things stand once that's been saved.
 - *Texts.* A text's shares add up exactly to its catch, and no party has two. Every room has at least
   a quorum. An open room's text lies within a current package of each party, and so does an agreed
   one at the moment that it's agreed.

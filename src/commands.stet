@@ -30,14 +30,27 @@ pub fn begin(edit state: State, policy: Policy, name: Name, command: Command) ->
   // **Holds.** Nobody else's packages are looked at yet.
   claim Vault.proposals_with never called and Vault.test_amendment never called
   claim before Vault.admits_share(_, _, share) { share.holder == name }
-  claim before run(_, used, sender, _) { sender == name and used == policy }
   claim if succeeds and result is none {
     old state.vault.charges(name) < policy.revisions
       and state.vault.has_charged(old state.vault, name)
       and identical(state, State { ..old state, vault: state.vault })
   }
 
-  // A submission or an amendment is taken just when `run` would take it.
+  // Any reply is `run`'s, and a command that needs no hold is left to it.
+  claim if command is not :amend(_, _, _)
+      and (command is not :submit(_) or old state.rounds is not none) {
+    run.calls.size == 1 and (fails or result is not none) and succeeds == (run returned _)
+  }
+
+  claim before run(_, used, sender, given) {
+    sender == name and used == policy and identical(given, command)
+  }
+
+  claim if succeeds and result is some(reply) {
+    any run returned same { same == reply }
+  }
+
+  // A hold is only refused for a reason that its sender can see.
   spec has_revisions = old state.vault.charges(name) < policy.revisions
   claim if command is :submit(_) and has_revisions and not old state.is_adjourned() { succeeds }
   claim if old state.venue.is_valid() and command is :amend(room, draft, terms) {
@@ -88,8 +101,14 @@ pub fn finish(edit state: State, policy: Policy, name: Name, command: Command) -
     state.vault.charges(name) == old state.vault.charges(name)
   }
 
-  claim run.calls.size == 1
-  claim before run(_, used, sender, _) { sender == name and used == policy }
+  claim state.vault.charges(name) >= old state.vault.charges(name) - 1
+
+  // Apart from that, it's just `run`.
+  claim run.calls.size == 1 and every run returned reply { result == reply }
+  claim before run(_, used, sender, given) {
+    sender == name and used == policy and identical(given, command)
+  }
+
   claim state.keeps_rules(old state)
 
   state.vault.release_hold(name)
