@@ -1,39 +1,36 @@
 # Notes
 
-## Open questions about the spec
-None.
-
 ## Rules that must always hold
 1. I'm only invited to a room when a quorum of us could all accept the same deal.
 2. Every text that's put to us lies within one package of each delegation that it names, and its
    shares add up exactly to the catch.
-3. Nobody is shown the limits that I submitted.
-4. I learn nothing about a room to which I'm not invited, with two limits. Who is invited with me can
-   hint that another room exists, and how long my replies take can hint that one is busy.
+3. Nobody is shown the limits that I submitted. Nor is the mediator shown margins, messages, or a text
+   that isn't agreed.
+4. I learn nothing about a room to which I'm not invited, even one that others open by stepping aside
+   without me. There are two limits. Who is invited with me can hint that another room exists, and how
+   long my replies take can hint that one is busy.
 5. Nobody gets to test my limits without paying a revision, or more often than their allowance. That
    holds however they reconnect, whenever the relay restarts, and even when it can't save.
-6. A text is agreed only when all of us have accepted that very text, and then it never changes.
+6. A text is agreed only when all of us have accepted that very text. After that it never changes, and
+   no later agreement undoes it.
 7. When someone's packages let a quorum with me in it strike a deal that gives each of us a guarded
    share, I'm invited to talk with them. With rounds, I'm promised this instead: right after a round,
    I'm in an open room at least as large as my best group, if I have one.
 8. Which groups the search invites, and the texts that it draws, depend on my minimums only through
    my guarded shares, and my margin never changes.
-9. If others step aside without me, I'm told nothing of it.
-10. Whether I submit first or last makes no difference to the groups that a round takes.
-11. The mediator is never shown limits, margins, messages, or a text that isn't agreed.
-12. Once we've agreed a text, no other room that was open among us can go on to agree. A room is among
-    us if all of its members are parties to that text. Any other stays open, since rules 4 and 9 get no
+9. Whether I submit first or last makes no difference to the groups that a round takes.
+10. Once we've agreed a text, no other room that was open among us can go on to agree. A room is among
+    us if all of its members are parties to that text. Any other stays open, since rule 4 gets no
     exception.
-13. A new agreement never undoes an earlier one.
-14. Removing me shows nobody my talks, and looks to my partners just like my withdrawal.
-15. Every token that the relay starts with can sign in.
+11. Removing me shows nobody my talks, and looks to my partners just like my withdrawal.
+12. Every token that the relay starts with can sign in.
 
 ## Other rules
 - The mediator sets the quorum.
 - Submissions, amendments and asides are all revisions. They share one allowance, which never refills.
 - Which rooms an agreement closes goes by who is in each room at that moment. Whoever has left the room
   that agrees is an outsider to it, like one that was never invited.
-- Rule 12 doesn't reach back. A room that an agreement left open under an older relay can still agree.
+- Rule 10 doesn't reach back. A room that an agreement left open under an older relay can still agree.
 - The relay only searches when someone submits, or with rounds when the mediator calls one, and not
   when a room closes.
 - Without rounds, a submission puts each possible partner in the largest group that it could share
