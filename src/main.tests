@@ -7,6 +7,8 @@ import server/scenarios {
 
 with scenarios
 
+const letters: List<Text> = ["a", "b", "c", "d"]
+
 fn token_of(name: Str) -> Text { "the-secret-token-of-{name}" }
 
 fn roster(names: [Text]) -> Text {
@@ -18,8 +20,7 @@ fn arguments(flags: Str) -> List<Text> {
 }
 
 fn with_flags(flags: Str, scenario: fn()) {
-  delegations = roster(["faroes", "greenland", "iceland", "norway"])
-  scenarios.run(main, settings: [delegations, "NO_TLS=1"] + arguments(flags), scenario)
+  scenarios.run(main, settings: [roster(letters), "NO_TLS=1"] + arguments(flags), scenario)
 }
 
 // With no margins, a test can say exactly what a text will be.
@@ -41,48 +42,48 @@ fn sign_in(name: Str, connection: Str? = none) {
 
 test "a submission belongs to its sender, and survives a power failure" {
   with_relay(() => {
-    sign_in("iceland")
-    expect send("iceland", "submit catch 9 season 1 share 1; catch 7 season 1 share 2")
+    sign_in("a")
+    expect send("a", "submit catch 9 season 1 share 1; catch 7 season 1 share 2")
       == "ok revisions 2"
 
     power_loss()
-    close("iceland")
+    close("a")
     start([])
-    sign_in("iceland")
-    sign_in("norway")
-    expect send("iceland", "status") == "ok packages 2 revisions 2 messages 2000"
-    expect send("norway", "status") == "ok packages 0 revisions 3 messages 2000"
+    sign_in("a")
+    sign_in("b")
+    expect send("a", "status") == "ok packages 2 revisions 2 messages 2000"
+    expect send("b", "status") == "ok packages 0 revisions 3 messages 2000"
   })
 }
 
 test "revisions run out, and neither a retry nor a restart changes how many are left" {
   with_relay(() => {
-    sign_in("iceland")
+    sign_in("a")
     for (share, left) in [(1, 2), (1, 2), (2, 1), (3, 0), (3, 0)] {
-      expect send("iceland", "submit catch 9 season 1 share {share}") == "ok revisions {left}"
+      expect send("a", "submit catch 9 season 1 share {share}") == "ok revisions {left}"
     }
 
     power_loss()
     start([])
-    sign_in("iceland", "again")
+    sign_in("a", "again")
     expect send("again", "submit catch 9 season 1 share 4").starts_with("error no-revisions:")
   })
 }
 
 test "the mediator can raise or lower the allowance, and what was used still counts" {
   with_relay(() => {
-    sign_in("iceland")
-    for share in 1..=3 { _ = send("iceland", "submit catch 9 season 1 share {share}") }
+    sign_in("a")
+    for share in 1..=3 { _ = send("a", "submit catch 9 season 1 share {share}") }
     (allowance, left) = each((5, 2), (1, 0))
     start(arguments("--margin 0 --revisions {allowance}"))
-    sign_in("iceland", "again")
+    sign_in("a", "again")
     expect send("again", "status") == "ok packages 1 revisions {left} messages 2000"
   })
 }
 
 test "connections that submit at once share one allowance" {
   with_relay(() => {
-    for line in 0..5 { sign_in("iceland", "line {line}") }
+    for line in 0..5 { sign_in("a", "line {line}") }
     replies = simulate(only: [], () => {
       tasks.map_index(5, line => send("line {line}", "submit catch 9 season 1 share {line}"))
     })
@@ -94,11 +95,11 @@ test "connections that submit at once share one allowance" {
 
 test "a delegation may have six connections, and gets one back however it ends" {
   with_relay(() => {
-    for line in 0..6 { sign_in("iceland", "line {line}") }
-    seventh = write_bytes("seventh", "hello {token_of("iceland")}\nstatus\n", 1s)
+    for line in 0..6 { sign_in("a", "line {line}") }
+    seventh = write_bytes("seventh", "hello {token_of("a")}\nstatus\n", 1s)
     expect seventh.bytes() == "error no-connections: close one of your other connections first\n"
     expect seventh.is_closed()
-    sign_in("norway")
+    sign_in("b")
 
     if each(true, false) {
       close("line 0")
@@ -107,29 +108,28 @@ test "a delegation may have six connections, and gets one back however it ends" 
     }
 
     wait(2m)
-    sign_in("iceland")
+    sign_in("a")
   })
 }
 
-const invitation = "news 1 room 1 invited draft 1 catch 100 season 30 shares iceland=60 norway=40"
+const invitation = "news 1 room 1 invited draft 1 catch 100 season 30 shares a=60 b=40"
 
-// Signs in Iceland and Norway, and gets them into a room with that invitation.
+// Signs in a and b, and gets them into a room with that invitation.
 fn open_a_room() {
-  sign_in("iceland")
-  sign_in("norway")
-  expect send("iceland", "submit catch 80-100 season 30-50 share 60") == "ok revisions 2"
-  expect send("norway", "submit catch 90-150 season 10-30 share 40")
-    == "ok revisions 2\n{invitation}"
-  expect receive("iceland") == invitation
+  sign_in("a")
+  sign_in("b")
+  expect send("a", "submit catch 80-100 season 30-50 share 60") == "ok revisions 2"
+  expect send("b", "submit catch 90-150 season 10-30 share 40") == "ok revisions 2\n{invitation}"
+  expect receive("a") == invitation
 }
 
 test "an invitation is pushed to those invited, and to nobody else however long they wait" {
   with_relay(() => {
-    sign_in("faroes")
+    sign_in("c")
     open_a_room()
     wait(5m)
-    expect send("faroes", "status").starts_with("ok packages 0")
-    expect receive("faroes") == ""
+    expect send("c", "status").starts_with("ok packages 0")
+    expect receive("c") == ""
   })
 }
 
@@ -138,47 +138,45 @@ test "news waits for a delegation, which can say how much it has already heard" 
     open_a_room()
     power_loss()
     start([])
-    hello = "hello {token_of("iceland")}"
-    expect send("from the start", hello) == "ok iceland news 1\n{invitation}"
-    expect send("up to date", "{hello} 1") == "ok iceland news 1"
+    hello = "hello {token_of("a")}"
+    expect send("from the start", hello) == "ok a news 1\n{invitation}"
+    expect send("up to date", "{hello} 1") == "ok a news 1"
     expect send("ahead", "{hello} 2").starts_with("error no-news:")
   })
 }
 
 test "delegations that submit at once get one room between them" {
   with_relay(() => {
-    names = ["iceland", "norway"]
+    names = ["a", "b"]
     for name in names { sign_in(name) }
     _ = simulate(only: [], () => {
       tasks.map(names, name => send(name, "submit catch 2 season 1 share 1"))
     })
 
     for name in names {
-      expect send("{name} again", "hello {token_of(name)}").lines() == [
-        "ok {name} news 1",
-        "news 1 room 1 invited draft 1 catch 2 season 1 shares iceland=1 norway=1",
-      ]
+      expect send("{name} again", "hello {token_of(name)}").lines()
+        == ["ok {name} news 1", "news 1 room 1 invited draft 1 catch 2 season 1 shares a=1 b=1"]
     }
   })
 }
 
 test "whatever fails, an invitation is saved for all or none, and never without its revision" {
   with_relay(() => {
-    sign_in("iceland")
-    sign_in("norway")
-    expect send("iceland", "submit catch 100 season 30 share 60") == "ok revisions 2"
-    reply = simulate(() => send("norway", "submit catch 100 season 30 share 40"))
+    sign_in("a")
+    sign_in("b")
+    expect send("a", "submit catch 100 season 30 share 60") == "ok revisions 2"
+    reply = simulate(() => send("b", "submit catch 100 season 30 share 40"))
     wait(1m)  // A slow flush may still be under way, and mustn't land between the looks below.
 
-    iceland = send("iceland again", "hello {token_of("iceland")}")
-    norway = send("norway again", "hello {token_of("norway")}")
-    status = send("norway again", "status")
-    if iceland == "ok iceland news 0" {
-      expect norway == "ok norway news 0" and not reply.starts_with("ok")
+    a = send("a again", "hello {token_of("a")}")
+    b = send("b again", "hello {token_of("b")}")
+    status = send("b again", "status")
+    if a == "ok a news 0" {
+      expect b == "ok b news 0" and not reply.starts_with("ok")
       expect [2, 3].any(left => status == "ok packages 0 revisions {left} messages 2000")
     } else {
-      expect iceland == "ok iceland news 1\n{invitation}"
-      expect norway == "ok norway news 1\n{invitation}"
+      expect a == "ok a news 1\n{invitation}"
+      expect b == "ok b news 1\n{invitation}"
       expect status.starts_with("ok packages 1 revisions 2")
     }
   })
@@ -186,23 +184,23 @@ test "whatever fails, an invitation is saved for all or none, and never without 
 
 test "an invitation waits for a slow disk, and reaches both even if its sender has gone" {
   with_relay(() => {
-    for name in ["iceland", "norway"] { sign_in(name) }
-    expect send("iceland", "submit catch 100 season 30 share 60") == "ok revisions 2"
+    for name in ["a", "b"] { sign_in(name) }
+    expect send("a", "submit catch 100 season 30 share 60") == "ok revisions 2"
     set_disk_fault(:slow(4s))
-    expect send("norway", "submit catch 100 season 30 share 40") == ""
-    close("norway")
-    sign_in("norway", "norway again")
-    expect receive("iceland") == ""
+    expect send("b", "submit catch 100 season 30 share 40") == ""
+    close("b")
+    sign_in("b", "b again")
+    expect receive("a") == ""
 
     wait(10s)
-    for connection in ["iceland", "norway again"] { expect receive(connection) == invitation }
+    for connection in ["a", "b again"] { expect receive(connection) == invitation }
   })
 }
 
 test "members who speak at once all hear the same talks in the same order" {
   with_relay(() => {
     open_a_room()
-    names = ["iceland", "norway"]
+    names = ["a", "b"]
     heard = simulate(only: [], () => {
       tasks.map(names, name => send(name, "say 1 one\nsay 1 two") + "\n" + receive(name))
     })
@@ -214,32 +212,31 @@ test "members who speak at once all hear the same talks in the same order" {
 
 test "a full disk doesn't show for free whether an amendment would have passed" {
   with_relay(() => {
-    sign_in("iceland")
-    sign_in("norway")
-    for name in ["iceland", "norway"] { _ = send(name, "submit catch 1000000 season 30 share 40") }
-    _ = receive("iceland")
+    sign_in("a")
+    sign_in("b")
+    for name in ["a", "b"] { _ = send(name, "submit catch 1000000 season 30 share 40") }
+    _ = receive("a")
 
     set_disk_fault(:full)
     share = each(39, 40)
-    amendment =
-      "amend 1 draft 1 catch 1000000 season 30 shares iceland={1_000_000 - share} norway={share}"
-    expect send("iceland", amendment) == "error down: that may or may not have been saved"
-    expect receive("norway") == ""
+    amendment = "amend 1 draft 1 catch 1000000 season 30 shares a={1_000_000 - share} b={share}"
+    expect send("a", amendment) == "error down: that may or may not have been saved"
+    expect receive("b") == ""
   })
 }
 
 test "a limit isn't sent to anyone or logged, even from a line that's refused" {
   with_relay(() => {
     since = checkpoint()
-    for name in ["iceland", "norway"] { sign_in(name) }
+    for name in ["a", "b"] { sign_in(name) }
     package = "catch 111111111-777777777 season 1 share 33333333"
     heard = [
-      send("iceland", "submit {package} and more"),
-      send("iceland", "submit {package}"),
-      send("norway", "submit catch 1-999999999 season 1 share 0"),
-      send("norway", "amend 1 draft 1 catch 9 season 1 shares iceland=0 norway=9"),
-      send("norway", "show 1"),
-      send("iceland", "status"),
+      send("a", "submit {package} and more"),
+      send("a", "submit {package}"),
+      send("b", "submit catch 1-999999999 season 1 share 0"),
+      send("b", "amend 1 draft 1 catch 9 season 1 shares a=0 b=9"),
+      send("b", "show 1"),
+      send("a", "status"),
     ].join("\n")
     expect heard.contains("invited") and heard.contains("declined")
     for limit in ["111111111", "777777777", "33333333"] {
@@ -250,25 +247,25 @@ test "a limit isn't sent to anyone or logged, even from a line that's refused" {
 
 test "an acceptance that races an amendment never counts for the new text" {
   with_relay(() => {
-    for name in ["iceland", "norway"] { sign_in(name) }
-    for name in ["iceland", "norway"] { _ = send(name, "submit catch 1000000 season 1 share 0") }
+    for name in ["a", "b"] { sign_in(name) }
+    for name in ["a", "b"] { _ = send(name, "submit catch 1000000 season 1 share 0") }
     _ = simulate(
       only: [],
       () => tasks.all(
-        () => send("iceland", "accept 1 draft 1"),
+        () => send("a", "accept 1 draft 1"),
         () => send(
-          "norway",
-          "amend 1 draft 1 catch 1000000 season 1 shares iceland=0 norway=1000000\naccept 1 draft 2",
+          "b",
+          "amend 1 draft 1 catch 1000000 season 1 shares a=0 b=1000000\naccept 1 draft 2",
         ),
       ),
     )
-    expect send("iceland", "show 1").contains("Draft 2 (open), accepted by norway\n")
+    expect send("a", "show 1").contains("Draft 2 (open), accepted by b\n")
   })
 }
 
 test "a stranger is turned away, and the lines that follow aren't run" {
   with_relay(() => {
-    for first_line in ["hello iceland", "hello", "status", ""] {
+    for first_line in ["hello a", "hello", "status", ""] {
       reply = write_bytes("stranger {first_line}", "{first_line}\nstatus\n", 1s)
       expect reply.bytes() == "error bad-token: begin with hello and your token\n"
       expect reply.is_closed()
@@ -278,20 +275,20 @@ test "a stranger is turned away, and the lines that follow aren't run" {
 
 test "a typing mistake leaves the connection open, and quit or an endless line closes it" {
   with_relay(() => {
-    sign_in("iceland")
-    expect send("iceland", "stats").starts_with("error unknown-command:")
-    quit = write_bytes("iceland", "quit\nstatus\n", 1s)
+    sign_in("a")
+    expect send("a", "stats").starts_with("error unknown-command:")
+    quit = write_bytes("a", "quit\nstatus\n", 1s)
     expect quit.bytes() == "ok\n" and quit.is_closed()
 
-    sign_in("norway")
-    endless = write_bytes("norway", "x".repeat(5_000), 1s)
+    sign_in("b")
+    endless = write_bytes("b", "x".repeat(5_000), 1s)
     expect endless.bytes().starts_with("error too-long:") and endless.is_closed()
   })
 }
 
 test "a shutdown doesn't wait for an idle delegation" {
   with_relay(() => {
-    sign_in("iceland")
+    sign_in("a")
     since = checkpoint()
     send_sigterm()
     expect since.exit_codes() == [0]
@@ -305,11 +302,11 @@ test "the relay won't start with a roster or a quorum that doesn't suit its talk
     open_a_room()
     send_sigterm()
     (setting, quorum, complaint) = each(
-      (roster(["iceland", "norway", "Faroes"]), 2, "a name in DELEGATIONS"),
-      (roster(["iceland", "norway"]), 3, "too few names"),
+      (roster(["a", "b", "Zed"]), 2, "a name in DELEGATIONS"),
+      (roster(["a", "b"]), 3, "too few names"),
       (roster(List.filled_by(65, at => "state-{at}")), 2, "at most 64"),
-      (roster(["iceland", "faroes"]), 2, "has to withdraw"),
-      (roster(["iceland", "norway", "faroes"]), 3, "began with --quorum 2"),
+      (roster(["a", "c"]), 2, "has to withdraw"),
+      (roster(["a", "b", "c"]), 3, "began with --quorum 2"),
     )
     result = scenarios.run_command("{setting} --listen 127.0.0.1:8090 --quorum {quorum}")
     expect result.exit_code == 2 and result.stderr.contains(complaint)
@@ -318,13 +315,13 @@ test "the relay won't start with a roster or a quorum that doesn't suit its talk
 
 test "members who step aside at once get one room between them, and only one of them pays" {
   with_relay(() => {
-    names = ["faroes", "iceland", "norway"]
+    names = ["c", "a", "b"]
     for name in names { sign_in(name) }
     for name in names { _ = send(name, "submit catch 90 season 1 share 30") }
-    _ = receive("iceland")
+    _ = receive("a")
     heard = simulate(only: [], () => {
-      tasks.map([("iceland", 2), ("norway", 1)], ((name, room)) => {
-        send(name, "aside {room} without faroes") + "\n" + receive(name)
+      tasks.map([("a", 2), ("b", 1)], ((name, room)) => {
+        send(name, "aside {room} without c") + "\n" + receive(name)
       })
     })
 
@@ -353,14 +350,14 @@ test "a restart with the same settings has nothing to save, so a full disk doesn
     send_sigterm()
     set_disk_fault(:full, optional: true)
     start([])
-    sign_in("iceland")
+    sign_in("a")
   })
 }
 
-// Returns the lowest catch at which Norway, asking for nothing, gets a room. It leaves each room
+// Returns the lowest catch at which b, asking for nothing, gets a room. It leaves each room
 // before it tries again.
 fn lowest_catch_with_a_room(connection: Str) -> Int {
-  _ = send(connection, "hello {token_of("norway")}")
+  _ = send(connection, "hello {token_of("b")}")
   var too_low = 399_999, enough = 600_001
   while enough - too_low > 1 {
     total_catch = (too_low + enough) / 2
@@ -381,14 +378,14 @@ fn lowest_catch_with_a_room(connection: Str) -> Int {
 test "a margin outlasts new packages, a withdrawal and a power failure" {
   with_flags("--margin 50 --revisions 200", () => {
     submission = "submit catch 400000-600000 season 1 share 400000"
-    sign_in("iceland")
-    expect send("iceland", submission) == "ok revisions 199"
+    sign_in("a")
+    expect send("a", submission) == "ok revisions 199"
     guarded_share = lowest_catch_with_a_room("first")
     expect 400_001 <= guarded_share <= 600_000
 
-    _ = receive("iceland")
-    expect send("iceland", "withdraw") == "ok"
-    expect send("iceland", submission) == "ok revisions 198"
+    _ = receive("a")
+    expect send("a", "withdraw") == "ok"
+    expect send("a", submission) == "ok revisions 198"
     expect lowest_catch_with_a_room("second") == guarded_share
 
     power_loss()
@@ -403,32 +400,29 @@ test "a margin outlasts new packages, a withdrawal and a power failure" {
 
 test "two delegations can agree without one that would take any deal, and it hears nothing of that" {
   with_flags("--margin 0", () => {
-    for name in ["faroes", "iceland", "norway"] { sign_in(name) }
-    _ = send("faroes", "submit catch 0-1000000000000 season 0-366 share 0")
-    for name in ["iceland", "norway"] { _ = send(name, "submit catch 100 season 1 share 50") }
-    expect receive("iceland")
-      == "news 2 room 2 invited draft 1 catch 100 season 1 shares faroes=0 iceland=50 norway=50"
+    for name in ["c", "a", "b"] { sign_in(name) }
+    _ = send("c", "submit catch 0-1000000000000 season 0-366 share 0")
+    for name in ["a", "b"] { _ = send(name, "submit catch 100 season 1 share 50") }
+    expect receive("a") == "news 2 room 2 invited draft 1 catch 100 season 1 shares a=50 b=50 c=0"
 
-    text = "draft 1 catch 100 season 1 shares iceland=50 norway=50"
-    expect send("iceland", "aside 2 without faroes")
-      == "ok revisions 4\nnews 3 room 3 invited {text}"
-    expect receive("norway") == "news 2 room 2 invited {text}"
-    expect send("iceland", "accept 3 draft 1").starts_with("ok\n")
-    expect send("norway", "accept 2 draft 1").ends_with("news 5 room 2 agreed {text}")
+    text = "draft 1 catch 100 season 1 shares a=50 b=50"
+    expect send("a", "aside 2 without c") == "ok revisions 4\nnews 3 room 3 invited {text}"
+    expect receive("b") == "news 2 room 2 invited {text}"
+    expect send("a", "accept 3 draft 1").starts_with("ok\n")
+    expect send("b", "accept 2 draft 1").ends_with("news 5 room 2 agreed {text}")
 
-    heard = receive("faroes")
+    heard = receive("c")
     expect heard.lines().map(line => line.contains(" invited ")) == [true, true]
 
     power_loss()
     start([])
-    expect send("again", "hello {token_of("faroes")}") == "ok faroes news 2\n{heard}"
+    expect send("again", "hello {token_of("c")}") == "ok c news 2\n{heard}"
     expect send("again", "show 2").starts_with("ok lines 7\nDraft 1 (open), accepted by nobody\n")
   })
 }
 
 // ## Rounds
 
-const letters: List<Text> = ["a", "b", "c", "d"]
 const mediator_setting: Text = "MEDIATOR={token_of("mediator")}"
 
 fn with_mediator(names: [Text], flags: Str, scenario: fn()) {
@@ -465,7 +459,7 @@ test "rounds need a mediator that's no delegation, and talks that began with the
     (settings, flags, complaint) = each(
       ("", "--data fresh", "MEDIATOR"),
       ("MEDIATOR=", "--data fresh", "MEDIATOR"),
-      ("MEDIATOR={token_of("iceland")}", "--data fresh", "can't be a delegation's"),
+      ("MEDIATOR={token_of("a")}", "--data fresh", "can't be a delegation's"),
       ("{mediator_setting} {roster(["a", "mediator"])}", "--data fresh", "be named mediator"),
       (mediator_setting, "", "began without --rounds"),
     )
@@ -991,7 +985,7 @@ test "six amendments at once get one answer for the last revision" {
 
 test "a delegation's other connections never see its hold" {
   with_flags("--margin 0 --revisions 1", () => {
-    for line in 0..3 { sign_in("iceland", "line {line}") }
+    for line in 0..3 { sign_in("a", "line {line}") }
     (one, other, status) = simulate(only: [], () => {
       tasks.all(
         () => ask_for("line 0", 30),
