@@ -35,10 +35,31 @@ fn receive(connection: Str) -> Text {
   write_bytes(connection, "", 1s).bytes().utf8_lossy().trim_end()
 }
 
-// Opens a connection, which has the delegation's name unless it's given another.
+// Opens a connection for a delegation that has no news, or for the mediator. The connection has its
+// owner's name unless it's given another.
 fn sign_in(name: Str, connection: Str? = none) {
   expect send(connection else name, "hello {token_of(name)}") == "ok {name} news 0"
 }
+
+// Signs in afresh, in place of any connection of that name, and returns the news after `heard`.
+fn rejoin(name: Str, connection: Str? = none, heard: Int = 0) -> List<Text> {
+  _ = write_bytes(connection else name, "", 1ms)  // A scene can only close one that it has used.
+  close(connection else name)
+  reply = send(connection else name, "hello {token_of(name)} {heard}")
+  news = reply.lines()[1..].map(line => "{line}")
+  expect reply.lines()[0] == "ok {name} news {heard + news.size}"
+  news
+}
+
+// Returns a delegation's saved news from this number on, and leaves its connections as they are.
+fn news_from(name: Str, number: Int) -> List<Text> {
+  news = rejoin(name, "reader", number - 1)
+  close("reader")
+  news
+}
+
+// The same for each of the letters, from the start.
+fn all_news() -> List<Text> { letters.map(name => news_from(name, 1).join("\n")) }
 
 test "a submission belongs to its sender, and survives a power failure" {
   with_relay(() => {
@@ -65,8 +86,8 @@ test "revisions run out, and neither a retry nor a restart changes how many are 
 
     power_loss()
     start([])
-    sign_in("a", "again")
-    expect send("again", "submit catch 9 season 1 share 4").starts_with("error no-revisions:")
+    expect rejoin("a") == []
+    expect send("a", "submit catch 9 season 1 share 4").starts_with("error no-revisions:")
   })
 }
 
@@ -76,8 +97,8 @@ test "the mediator can raise or lower the allowance, and what was used still cou
     for share in 1..=3 { _ = send("a", "submit catch 9 season 1 share {share}") }
     (allowance, left) = each((5, 2), (1, 0))
     start(arguments("--margin 0 --revisions {allowance}"))
-    sign_in("a", "again")
-    expect send("again", "status") == "ok packages 1 revisions {left} messages 2000"
+    expect rejoin("a") == []
+    expect send("a", "status") == "ok packages 1 revisions {left} messages 2000"
   })
 }
 
@@ -154,8 +175,7 @@ test "delegations that submit at once get one room between them" {
     })
 
     for name in names {
-      expect send("{name} again", "hello {token_of(name)}").lines()
-        == ["ok {name} news 1", "news 1 room 1 invited draft 1 catch 2 season 1 shares a=1 b=1"]
+      expect news_from(name, 1) == ["news 1 room 1 invited draft 1 catch 2 season 1 shares a=1 b=1"]
     }
   })
 }
@@ -168,15 +188,13 @@ test "whatever fails, an invitation is saved for all or none, and never without 
     reply = simulate(() => send("b", "submit catch 100 season 30 share 40"))
     wait(1m)  // A slow flush may still be under way, and mustn't land between the looks below.
 
-    a = send("a again", "hello {token_of("a")}")
-    b = send("b again", "hello {token_of("b")}")
-    status = send("b again", "status")
-    if a == "ok a news 0" {
-      expect b == "ok b news 0" and not reply.starts_with("ok")
+    news = [rejoin("a"), rejoin("b")]
+    status = send("b", "status")
+    if news[0].is_empty() {
+      expect news[1].is_empty() and not reply.starts_with("ok")
       expect [2, 3].any(left => status == "ok packages 0 revisions {left} messages 2000")
     } else {
-      expect a == "ok a news 1\n{invitation}"
-      expect b == "ok b news 1\n{invitation}"
+      expect news == [[invitation], [invitation]]
       expect status.starts_with("ok packages 1 revisions 2")
     }
   })
@@ -356,22 +374,22 @@ test "a restart with the same settings has nothing to save, so a full disk doesn
 
 // Returns the lowest catch at which b, asking for nothing, gets a room. It leaves each room
 // before it tries again.
-fn lowest_catch_with_a_room(connection: Str) -> Int {
-  _ = send(connection, "hello {token_of("b")}")
+fn lowest_catch_with_a_room() -> Int {
+  _ = rejoin("b")
   var too_low = 399_999, enough = 600_001
   while enough - too_low > 1 {
     total_catch = (too_low + enough) / 2
-    reply = send(connection, "submit catch {total_catch} season 1 share 0")
+    reply = send("b", "submit catch {total_catch} season 1 share 0")
     expect reply.starts_with("ok")
     if reply.cut_text(" room ").1 is some(rest) {
-      expect send(connection, "leave {rest.cut(' ').0}").starts_with("ok")
+      expect send("b", "leave {rest.cut(' ').0}").starts_with("ok")
       enough = total_catch
     } else {
       too_low = total_catch
     }
   }
 
-  expect send(connection, "withdraw") == "ok"
+  expect send("b", "withdraw") == "ok"
   enough
 }
 
@@ -380,17 +398,17 @@ test "a margin outlasts new packages, a withdrawal and a power failure" {
     submission = "submit catch 400000-600000 season 1 share 400000"
     sign_in("a")
     expect send("a", submission) == "ok revisions 199"
-    guarded_share = lowest_catch_with_a_room("first")
+    guarded_share = lowest_catch_with_a_room()
     expect 400_001 <= guarded_share <= 600_000
 
     _ = receive("a")
     expect send("a", "withdraw") == "ok"
     expect send("a", submission) == "ok revisions 198"
-    expect lowest_catch_with_a_room("second") == guarded_share
+    expect lowest_catch_with_a_room() == guarded_share
 
     power_loss()
     start([])
-    expect lowest_catch_with_a_room("third") == guarded_share
+    expect lowest_catch_with_a_room() == guarded_share
 
     send_sigterm()
     refused = scenarios.run_command(arguments("--margin 10").join(" "))
@@ -416,8 +434,8 @@ test "two delegations can agree without one that would take any deal, and it hea
 
     power_loss()
     start([])
-    expect send("again", "hello {token_of("c")}") == "ok c news 2\n{heard}"
-    expect send("again", "show 2").starts_with("ok lines 7\nDraft 1 (open), accepted by nobody\n")
+    expect rejoin("c").join("\n") == heard
+    expect send("c", "show 2").starts_with("ok lines 7\nDraft 1 (open), accepted by nobody\n")
   })
 }
 
@@ -508,17 +526,13 @@ fn ask_for(name: Str, share: Int) -> Text { send(name, "submit catch 100 season 
 // Cuts the power, and signs the delegations in again, with their old news read.
 fn restart_letters() {
   power_loss()
-  for name in letters { close(name) }
   start([])
-  for name in letters {
-    expect send(name, "hello {token_of(name)}").starts_with("ok {name} ")
-  }
+  for name in letters { _ = rejoin(name) }
 }
 
 fn restart_rounds() {
   restart_letters()
-  close("mediator")
-  sign_in("mediator")
+  expect rejoin("mediator") == []
 }
 
 const even_split = "invited draft 1 catch 100 season 1 shares a=50 b=50"
@@ -638,28 +652,19 @@ test "an adjournment closes the open rooms for good, and agreements stand" {
   })
 }
 
-// Returns each delegation's news from the start, as a new connection gets it.
-fn saved_news() -> List<Text> {
-  letters.map(name => {
-    (greeting, news) = send("{name} again", "hello {token_of(name)}").cut('\n')
-    expect greeting.starts_with("ok {name} ")
-    "{news else ""}"
-  })
-}
-
 test "whatever fails, a round is saved whole or not at all" {
   with_rounds(() => {
     ask_for_two_rooms()
     reply = simulate(() => send("mediator", "call 1"))
     wait(1m)
 
-    sign_in("mediator", "mediator again")
-    roll = send("mediator again", "roll")
+    expect rejoin("mediator") == []
+    roll = send("mediator", "roll")
     if roll == "ok round 0 a=new b=new c=new d=new" {
-      expect saved_news() == ["", "", "", ""] and not reply.starts_with("ok")
+      expect all_news() == ["", "", "", ""] and not reply.starts_with("ok")
     } else {
       expect roll == "ok round 1 a=standing b=standing c=standing d=standing"
-      expect saved_news() == news_of_two_rooms
+      expect all_news() == news_of_two_rooms
     }
   })
 }
@@ -670,12 +675,12 @@ test "whatever fails, an adjournment is saved whole or not at all" {
     reply = simulate(() => send("mediator", "adjourn"))
     wait(1m)
 
-    sign_in("mediator", "mediator again")
-    if send("mediator again", "call 9").starts_with("error talks-over:") {
-      counts = saved_news().map(news => (news.count(" closed"), news.count(" adjourned")))
+    expect rejoin("mediator") == []
+    if send("mediator", "call 9").starts_with("error talks-over:") {
+      counts = all_news().map(news => (news.count(" closed"), news.count(" adjourned")))
       expect counts == [(2, 1), (1, 1), (1, 1), (0, 1)]
     } else {
-      expect saved_news() == news_of_two_rooms and not reply.starts_with("ok")
+      expect all_news() == news_of_two_rooms and not reply.starts_with("ok")
     }
   })
 }
@@ -694,11 +699,7 @@ test "calls at once hold one round, and a submission that races them is in it or
 
     replies = [one, other].sorted()
     expect replies[0].starts_with("error wrong-round:")
-    (rooms, stance) = if saved_news()[1].contains(even_split) {
-      (1, "standing")
-    } else {
-      (0, "new")
-    }
+    (rooms, stance) = if all_news()[1].contains(even_split) { (1, "standing") } else { (0, "new") }
 
     expect replies[1] == "ok round 1 rooms {rooms}"
     expect send("mediator", "roll") == "ok round 1 a=standing b={stance} c=none d=none"
@@ -727,9 +728,9 @@ test "a delegation that's listed later joins the roll, and only hears of later r
     power_loss()
     start([roster(["a", "b", "e"])])
     sign_in("e")
-    sign_in("mediator", "mediator again")
-    expect send("mediator again", "roll") == "ok round 1 a=standing b=standing e=none"
-    expect send("mediator again", "call 2") == "ok round 2 rooms 0"
+    expect rejoin("mediator") == []
+    expect send("mediator", "roll") == "ok round 1 a=standing b=standing e=none"
+    expect send("mediator", "call 2") == "ok round 2 rooms 0"
     expect receive("e") == "news 1 round 2 called"
   })
 }
@@ -751,14 +752,6 @@ fn accept_all(seats: [(Str, Int)]) {
   }
 
   for (name, _) in seats { _ = receive(name) }
-}
-
-// Returns a delegation's news from this number on, as a new connection gets it.
-fn news_from(name: Str, number: Int) -> List<Text> {
-  reply = send("reader", "hello {token_of(name)} {number - 1}")
-  close("reader")
-  expect reply.starts_with("ok {name} ")
-  reply.lines()[1..].map(line => "{line}")
 }
 
 const room_of_three: List<(Str, Int)> = [("a", 2), ("b", 2), ("c", 1)]
@@ -884,8 +877,9 @@ test "whatever fails, an agreement and its closings are saved whole or not at al
     reply = simulate(() => send("d", "accept 1 draft 1"))
     wait(1m)
 
-    counts = saved_news().map(news => (news.count(" agreed "), news.count(" closed")))
-    standings = [1, 2, 3].map(room => "{send("a again", "show {room}").words().list()[5]}")
+    counts = all_news().map(news => (news.count(" agreed "), news.count(" closed")))
+    _ = rejoin("a")
+    standings = [1, 2, 3].map(room => "{send("a", "show {room}").words().list()[5]}")
     if standings[2] == "(agreed)," {
       expect standings[..2] == ["(closed),", "(closed),"]
       expect counts == [(1, 2), (1, 2), (1, 1), (1, 0)]
@@ -971,7 +965,7 @@ test "six amendments at once get one answer for the last revision" {
     () => {
       for name in ["a", "b"] { sign_in(name) }
       for (name, share) in [("b", 30), ("a", 0)] { _ = ask_for(name, share) }
-      for line in 1..6 { _ = send("a {line}", "hello {token_of("a")}") }
+      for line in 1..6 { _ = rejoin("a", "a {line}") }
       replies = simulate(only: [], () => {
         tasks.map(["a", "a 1", "a 2", "a 3", "a 4", "a 5"], line => send(line, amendment_for_b(29)))
       })
@@ -1022,11 +1016,6 @@ fn restart_with(names: [Text], flags: Str) {
   start([roster(names)] + arguments("--margin 0 {flags}"))
 }
 
-fn status_of(name: Str) -> Text {
-  _ = send("{name} again", "hello {token_of(name)}")
-  send("{name} again", "status")
-}
-
 fn talk_in_private() {
   open_rooms_of_two_and_three()
   _ = receive("b")
@@ -1054,7 +1043,8 @@ test "removing a delegation withdraws it once, and shows nobody its talks" {
     }
 
     restart_with(["a", "b", "c"], "")
-    expect status_of("a") == "ok packages 0 revisions 5 messages 2000"
+    _ = rejoin("a")
+    expect send("a", "status") == "ok packages 0 revisions 5 messages 2000"
   })
 }
 
@@ -1075,7 +1065,8 @@ test "a start that's refused for its settings removes nobody" {
     expect result.exit_code == 2 and result.stderr.contains(complaint)
 
     restart_with(letters, "")
-    expect status_of("a") == "ok packages 1 revisions 5 messages 2000"
+    _ = rejoin("a")
+    expect send("a", "status") == "ok packages 1 revisions 5 messages 2000"
     expect news_from("b", 4) == []
   })
 }
@@ -1086,8 +1077,7 @@ test "a treaty stands when one of its parties is removed" {
     accept_all([("a", 1), ("b", 1)])
     restart_with(["b", "c"], "--rounds --remove a")
     expect news_from("b", 6) == []
-    close("mediator")
-    sign_in("mediator")
+    expect rejoin("mediator") == []
     expect send("mediator", "roll") == "ok round 1 b=standing c=none"
     expect send("mediator", "treaties") == "ok lines 1\ncatch 100 season 1 shares a=50 b=50"
   })
@@ -1101,10 +1091,10 @@ type Steps = List<(Small, Small, Small)> where it.size <= 6
 fn news_after_departure(leaver: Text, steps: Steps, is_removed: Bool) -> List<List<Text>> {
   data = "--data {is_removed}"
   restart_with(letters, data)
-  for name in letters { _ = send("{name} {data}", "hello {token_of(name)}") }
+  for name in letters { expect rejoin(name) == [] }
 
   // With a catch of 0, no text is left to chance.
-  for name in letters[..3] { _ = send("{name} {data}", "submit catch 0 season 0 share 0") }
+  for name in letters[..3] { _ = send(name, "submit catch 0 season 0 share 0") }
   for (sender, kind, number) in steps {
     requests = [
       "submit catch 0 season {number / 2} share 0",
@@ -1112,7 +1102,7 @@ fn news_after_departure(leaver: Text, steps: Steps, is_removed: Bool) -> List<Li
       "aside {number} without c",
       "say {number} Between us",
     ]
-    _ = send("{letters[sender]} {data}", requests[kind])
+    _ = send(letters[sender], requests[kind])
   }
 
   if is_removed {
@@ -1121,7 +1111,7 @@ fn news_after_departure(leaver: Text, steps: Steps, is_removed: Bool) -> List<Li
     expect since.output().lines() == ["listening on 127.0.0.1:8090"]
     for text in ["Between us", "draft", "room"] { expect not since.was_logged(text) }
   } else {
-    _ = send("{leaver} {data}", "withdraw")
+    _ = send(leaver, "withdraw")
   }
 
   restart_with(letters, data)
