@@ -1,5 +1,6 @@
 // These tests run the real main on a simulated network, disk and clock.
 import json
+import shlex
 import tasks
 import server/scenarios {
   checkpoint, close, power_loss, send_sigterm, set_disk_fault, start, wait, write_bytes,
@@ -15,16 +16,58 @@ fn roster(names: [Text]) -> Text {
   "DELEGATIONS={names.map(name => "{name}:{token_of(name)}").join(",")}"
 }
 
-fn arguments(flags: Str) -> List<Text> {
-  "--listen 127.0.0.1:8090 --quorum 2 {flags}".words().map(word => "{word}")
+const mediator_setting: Text = "MEDIATOR={token_of("mediator")}"
+
+// How the relay is started. A variable in `variables` takes the place of any other of its name.
+data Start {
+  names: List<Text> = letters,
+  quorum: Int = 2,
+  margin: Int? = 0,  // With no margins, a test can say exactly what a text will be.
+  flags: Text = "",
+  variables: List<Text> = [],
 }
 
-fn with_flags(flags: Str, scenario: fn()) {
-  scenarios.run(main, settings: [roster(letters), "NO_TLS=1"] + arguments(flags), scenario)
+// The names are listed backward, so that no test takes their order for name order.
+const in_rounds = Start {
+  names: letters.reversed(),
+  flags: "--rounds",
+  variables: [mediator_setting],
 }
 
-// With no margins, a test can say exactly what a text will be.
-fn with_relay(scenario: fn()) { with_flags("--margin 0 --revisions 3", scenario) }
+fn Start.settings(self) -> List<Text> {
+  margin = @margin.map(percent => "--margin {percent}") else ""
+  flags = "--listen 127.0.0.1:8090 --quorum {@quorum} {margin} {@flags}"
+  [roster(@names), "NO_TLS=1"] + @variables + flags.words().map(word => "{word}")
+}
+
+fn Start.has_mediator(self) -> Bool { @flags.contains("--rounds") }
+
+// Starts the relay on fresh data, and runs the scene once everyone has signed in.
+fn with_relay(how: Start = Start {}, scene: fn()) {
+  scenarios.run(main, settings: how.settings(), () => {
+    for name in how.names { sign_in(name) }
+    if how.has_mediator() { sign_in("mediator") }
+    scene()
+  })
+}
+
+// Stops the relay if it's running, and starts it again on the same disk. Everyone signs in again,
+// and reads its old news.
+fn restart(how: Start = Start {}) {
+  start(how.settings())
+  for name in how.names { _ = rejoin(name) }
+  if how.has_mediator() { expect rejoin("mediator") == [] }
+}
+
+// Stops the relay if it's running, and checks that it won't start this way. Its message has to have
+// the complaint in it, and none of the secrets.
+fn expect_refusal(how: Start, complaint: Str, secrets: [Str] = []) {
+  if scenarios.program_is_running() { send_sigterm() }
+  result = scenarios.run_command(shlex.join(how.settings()))
+  expect result.exit_code == 2 and result.stdout == ""
+  expect result.stderr.contains("error: ") and result.stderr.contains(complaint)
+  for secret in secrets { expect not result.stderr.contains(secret) }
+}
 
 // Sends a line on the named connection, which stays open, and returns what arrives.
 fn send(connection: Str, line: Str) -> Text {
@@ -63,47 +106,44 @@ fn all_news() -> List<Text> { letters.map(name => news_from(name, 1).join("\n"))
 
 test "a submission belongs to its sender, and survives a power failure" {
   with_relay(() => {
-    sign_in("a")
     expect send("a", "submit catch 9 season 1 share 1; catch 7 season 1 share 2")
-      == "ok revisions 2"
+      == "ok revisions 5"
 
     power_loss()
-    close("a")
-    start([])
-    sign_in("a")
-    sign_in("b")
-    expect send("a", "status") == "ok packages 2 revisions 2 messages 2000"
-    expect send("b", "status") == "ok packages 0 revisions 3 messages 2000"
+    restart()
+    expect all_news() == ["", "", "", ""]
+    expect send("a", "status") == "ok packages 2 revisions 5 messages 2000"
+    expect send("b", "status") == "ok packages 0 revisions 6 messages 2000"
   })
 }
 
+const three_revisions = Start { flags: "--revisions 3" }
+
 test "revisions run out, and neither a retry nor a restart changes how many are left" {
-  with_relay(() => {
-    sign_in("a")
+  with_relay(three_revisions, () => {
     for (share, left) in [(1, 2), (1, 2), (2, 1), (3, 0), (3, 0)] {
       expect send("a", "submit catch 9 season 1 share {share}") == "ok revisions {left}"
     }
 
     power_loss()
-    start([])
-    expect rejoin("a") == []
+    restart(three_revisions)
+    expect news_from("a", 1) == []
     expect send("a", "submit catch 9 season 1 share 4").starts_with("error no-revisions:")
   })
 }
 
 test "the mediator can raise or lower the allowance, and what was used still counts" {
-  with_relay(() => {
-    sign_in("a")
+  with_relay(three_revisions, () => {
     for share in 1..=3 { _ = send("a", "submit catch 9 season 1 share {share}") }
     (allowance, left) = each((5, 2), (1, 0))
-    start(arguments("--margin 0 --revisions {allowance}"))
-    expect rejoin("a") == []
+    restart(Start { flags: "--revisions {allowance}" })
+    expect news_from("a", 1) == []
     expect send("a", "status") == "ok packages 1 revisions {left} messages 2000"
   })
 }
 
 test "connections that submit at once share one allowance" {
-  with_relay(() => {
+  with_relay(three_revisions, () => {
     for line in 0..5 { sign_in("a", "line {line}") }
     replies = simulate(only: [], () => {
       tasks.map_index(5, line => send("line {line}", "submit catch 9 season 1 share {line}"))
@@ -116,37 +156,34 @@ test "connections that submit at once share one allowance" {
 
 test "a delegation may have six connections, and gets one back however it ends" {
   with_relay(() => {
-    for line in 0..6 { sign_in("a", "line {line}") }
+    for line in 1..6 { sign_in("a", "line {line}") }
     seventh = write_bytes("seventh", "hello {token_of("a")}\nstatus\n", 1s)
     expect seventh.bytes() == "error no-connections: close one of your other connections first\n"
     expect seventh.is_closed()
-    sign_in("b")
+    sign_in("b", "another of b's")
 
     if each(true, false) {
-      close("line 0")
+      close("a")
     } else {
-      _ = write_bytes("line 0", each("quit\n", "x".repeat(5_000), "half a line"), 1s)
+      _ = write_bytes("a", each("quit\n", "x".repeat(5_000), "half a line"), 1s)
     }
 
     wait(2m)
-    sign_in("a")
+    sign_in("a", "line 6")
   })
 }
 
 const invitation = "news 1 room 1 invited draft 1 catch 100 season 30 shares a=60 b=40"
 
-// Signs in a and b, and gets them into a room with that invitation.
+// Gets a and b into a room with that invitation.
 fn open_a_room() {
-  sign_in("a")
-  sign_in("b")
-  expect send("a", "submit catch 80-100 season 30-50 share 60") == "ok revisions 2"
-  expect send("b", "submit catch 90-150 season 10-30 share 40") == "ok revisions 2\n{invitation}"
+  expect send("a", "submit catch 80-100 season 30-50 share 60") == "ok revisions 5"
+  expect send("b", "submit catch 90-150 season 10-30 share 40") == "ok revisions 5\n{invitation}"
   expect receive("a") == invitation
 }
 
 test "an invitation is pushed to those invited, and to nobody else however long they wait" {
   with_relay(() => {
-    sign_in("c")
     open_a_room()
     wait(5m)
     expect send("c", "status").starts_with("ok packages 0")
@@ -158,7 +195,7 @@ test "news waits for a delegation, which can say how much it has already heard" 
   with_relay(() => {
     open_a_room()
     power_loss()
-    start([])
+    restart()
     hello = "hello {token_of("a")}"
     expect send("from the start", hello) == "ok a news 1\n{invitation}"
     expect send("up to date", "{hello} 1") == "ok a news 1"
@@ -169,7 +206,6 @@ test "news waits for a delegation, which can say how much it has already heard" 
 test "delegations that submit at once get one room between them" {
   with_relay(() => {
     names = ["a", "b"]
-    for name in names { sign_in(name) }
     _ = simulate(only: [], () => {
       tasks.map(names, name => send(name, "submit catch 2 season 1 share 1"))
     })
@@ -182,9 +218,7 @@ test "delegations that submit at once get one room between them" {
 
 test "whatever fails, an invitation is saved for all or none, and never without its revision" {
   with_relay(() => {
-    sign_in("a")
-    sign_in("b")
-    expect send("a", "submit catch 100 season 30 share 60") == "ok revisions 2"
+    expect send("a", "submit catch 100 season 30 share 60") == "ok revisions 5"
     reply = simulate(() => send("b", "submit catch 100 season 30 share 40"))
     wait(1m)  // A slow flush may still be under way, and mustn't land between the looks below.
 
@@ -192,18 +226,17 @@ test "whatever fails, an invitation is saved for all or none, and never without 
     status = send("b", "status")
     if news[0].is_empty() {
       expect news[1].is_empty() and not reply.starts_with("ok")
-      expect [2, 3].any(left => status == "ok packages 0 revisions {left} messages 2000")
+      expect [5, 6].any(left => status == "ok packages 0 revisions {left} messages 2000")
     } else {
       expect news == [[invitation], [invitation]]
-      expect status.starts_with("ok packages 1 revisions 2")
+      expect status.starts_with("ok packages 1 revisions 5")
     }
   })
 }
 
 test "an invitation waits for a slow disk, and reaches both even if its sender has gone" {
   with_relay(() => {
-    for name in ["a", "b"] { sign_in(name) }
-    expect send("a", "submit catch 100 season 30 share 60") == "ok revisions 2"
+    expect send("a", "submit catch 100 season 30 share 60") == "ok revisions 5"
     set_disk_fault(:slow(4s))
     expect send("b", "submit catch 100 season 30 share 40") == ""
     close("b")
@@ -230,8 +263,6 @@ test "members who speak at once all hear the same talks in the same order" {
 
 test "a full disk doesn't show for free whether an amendment would have passed" {
   with_relay(() => {
-    sign_in("a")
-    sign_in("b")
     for name in ["a", "b"] { _ = send(name, "submit catch 1000000 season 30 share 40") }
     _ = receive("a")
 
@@ -246,7 +277,6 @@ test "a full disk doesn't show for free whether an amendment would have passed" 
 test "a limit isn't sent to anyone or logged, even from a line that's refused" {
   with_relay(() => {
     since = checkpoint()
-    for name in ["a", "b"] { sign_in(name) }
     package = "catch 111111111-777777777 season 1 share 33333333"
     heard = [
       send("a", "submit {package} and more"),
@@ -265,7 +295,6 @@ test "a limit isn't sent to anyone or logged, even from a line that's refused" {
 
 test "an acceptance that races an amendment never counts for the new text" {
   with_relay(() => {
-    for name in ["a", "b"] { sign_in(name) }
     for name in ["a", "b"] { _ = send(name, "submit catch 1000000 season 1 share 0") }
     _ = simulate(
       only: [],
@@ -293,12 +322,10 @@ test "a stranger is turned away, and the lines that follow aren't run" {
 
 test "a typing mistake leaves the connection open, and quit or an endless line closes it" {
   with_relay(() => {
-    sign_in("a")
     expect send("a", "stats").starts_with("error unknown-command:")
     quit = write_bytes("a", "quit\nstatus\n", 1s)
     expect quit.bytes() == "ok\n" and quit.is_closed()
 
-    sign_in("b")
     endless = write_bytes("b", "x".repeat(5_000), 1s)
     expect endless.bytes().starts_with("error too-long:") and endless.is_closed()
   })
@@ -306,7 +333,6 @@ test "a typing mistake leaves the connection open, and quit or an endless line c
 
 test "a shutdown doesn't wait for an idle delegation" {
   with_relay(() => {
-    sign_in("a")
     since = checkpoint()
     send_sigterm()
     expect since.exit_codes() == [0]
@@ -318,23 +344,22 @@ test "a shutdown doesn't wait for an idle delegation" {
 test "the relay won't start with a roster or a quorum that doesn't suit its talks" {
   with_relay(() => {
     open_a_room()
-    send_sigterm()
-    (setting, quorum, complaint) = each(
-      (roster(["a", "b", "Zed"]), 2, "a name in DELEGATIONS"),
-      (roster(["a", "b"]), 3, "too few names"),
-      (roster(List.filled_by(65, at => "state-{at}")), 2, "at most 64"),
-      (roster(["a", "c"]), 2, "has to withdraw"),
-      (roster(["a", "b", "c"]), 3, "began with --quorum 2"),
+    (how, complaint) = each(
+      (Start { names: ["a", "b", "Zed"] }, "a name in DELEGATIONS"),
+      (Start { names: ["a", "b"], quorum: 3 }, "too few names"),
+      (Start { names: List.filled_by(65, at => "state-{at}") }, "at most 64"),
+      (Start { names: ["a", "c"] }, "has to withdraw"),
+      (Start { quorum: 3 }, "began with --quorum 2"),
     )
-    result = scenarios.run_command("{setting} --listen 127.0.0.1:8090 --quorum {quorum}")
-    expect result.exit_code == 2 and result.stderr.contains(complaint)
+
+    // The margin is wrong too, but these complaints come first.
+    expect_refusal(Start { ..how, margin: 5 }, complaint)
   })
 }
 
 test "members who step aside at once get one room between them, and only one of them pays" {
   with_relay(() => {
     names = ["c", "a", "b"]
-    for name in names { sign_in(name) }
     for name in names { _ = send(name, "submit catch 90 season 1 share 30") }
     _ = receive("a")
     heard = simulate(only: [], () => {
@@ -344,22 +369,20 @@ test "members who step aside at once get one room between them, and only one of 
     })
 
     expect heard.all(text => text.count(" invited ") == 1)
-    expect heard.count(text => text.contains("ok revisions 1")) == 1
+    expect heard.count(text => text.contains("ok revisions 4")) == 1
     expect heard.count(text => text.contains("error already-met:")) == 1
   })
 }
 
 test "the margin is from 0 to 50, and is fixed at the first start" {
-  with_flags("", () => {
-    send_sigterm()
-    (flags, complaint) = each(
-      ("--margin 10", "began with --margin 5,"),
-      ("--margin 0", "began with --margin 5,"),
-      ("--margin 51 --data fresh", "--margin"),
-      ("--margin 2.5 --data fresh", "--margin"),
+  with_relay(Start { margin: none }, () => {
+    (how, complaint) = each(
+      (Start { margin: 10 }, "began with --margin 5,"),
+      (Start { margin: 0 }, "began with --margin 5,"),
+      (Start { margin: 51, flags: "--data fresh" }, "--margin"),
+      (Start { margin: none, flags: "--margin 2.5 --data fresh" }, "--margin"),
     )
-    result = scenarios.run_command("--listen 127.0.0.1:8090 --quorum 2 {flags}")
-    expect result.exit_code == 2 and result.stderr.contains(complaint)
+    expect_refusal(how, complaint)
   })
 }
 
@@ -367,15 +390,14 @@ test "a restart with the same settings has nothing to save, so a full disk doesn
   with_relay(() => {
     send_sigterm()
     set_disk_fault(:full, optional: true)
-    start([])
-    sign_in("a")
+    restart()
+    expect news_from("a", 1) == []
   })
 }
 
 // Returns the lowest catch at which b, asking for nothing, gets a room. It leaves each room
 // before it tries again.
 fn lowest_catch_with_a_room() -> Int {
-  _ = rejoin("b")
   var too_low = 399_999, enough = 600_001
   while enough - too_low > 1 {
     total_catch = (too_low + enough) / 2
@@ -394,9 +416,9 @@ fn lowest_catch_with_a_room() -> Int {
 }
 
 test "a margin outlasts new packages, a withdrawal and a power failure" {
-  with_flags("--margin 50 --revisions 200", () => {
+  how = Start { margin: 50, flags: "--revisions 200" }
+  with_relay(how, () => {
     submission = "submit catch 400000-600000 season 1 share 400000"
-    sign_in("a")
     expect send("a", submission) == "ok revisions 199"
     guarded_share = lowest_catch_with_a_room()
     expect 400_001 <= guarded_share <= 600_000
@@ -407,18 +429,15 @@ test "a margin outlasts new packages, a withdrawal and a power failure" {
     expect lowest_catch_with_a_room() == guarded_share
 
     power_loss()
-    start([])
+    restart(how)
     expect lowest_catch_with_a_room() == guarded_share
 
-    send_sigterm()
-    refused = scenarios.run_command(arguments("--margin 10").join(" "))
-    expect refused.exit_code == 2 and refused.stderr.contains("began with --margin 50,")
+    expect_refusal(Start { margin: 10 }, "began with --margin 50,")
   })
 }
 
 test "two delegations can agree without one that would take any deal, and it hears nothing of that" {
-  with_flags("--margin 0", () => {
-    for name in ["c", "a", "b"] { sign_in(name) }
+  with_relay(() => {
     _ = send("c", "submit catch 0-1000000000000 season 0-366 share 0")
     for name in ["a", "b"] { _ = send(name, "submit catch 100 season 1 share 50") }
     expect receive("a") == "news 2 room 2 invited draft 1 catch 100 season 1 shares a=50 b=50 c=0"
@@ -433,30 +452,16 @@ test "two delegations can agree without one that would take any deal, and it hea
     expect heard.lines().map(line => line.contains(" invited ")) == [true, true]
 
     power_loss()
-    start([])
-    expect rejoin("c").join("\n") == heard
+    restart()
+    expect news_from("c", 1).join("\n") == heard
     expect send("c", "show 2").starts_with("ok lines 7\nDraft 1 (open), accepted by nobody\n")
   })
 }
 
 // ## Rounds
 
-const mediator_setting: Text = "MEDIATOR={token_of("mediator")}"
-
-fn with_mediator(names: [Text], flags: Str, scenario: fn()) {
-  settings = [roster(names), mediator_setting, "NO_TLS=1"] + arguments(flags)
-  scenarios.run(main, settings: settings, scenario)
-}
-
-fn with_rounds(scenario: fn()) {
-  with_mediator(letters.reversed(), "--rounds --margin 0", () => {
-    for name in letters + ["mediator"] { sign_in(name) }
-    scenario()
-  })
-}
-
 test "the mediator has six connections, no news and none of a delegation's requests" {
-  with_rounds(() => {
+  with_relay(in_rounds, () => {
     for request in ["status", "show 1", "withdraw", "submit", "submit catch 1 season 1 share 1"] {
       expect send("mediator", request).starts_with("error unknown-command:")
     }
@@ -473,67 +478,47 @@ test "the mediator has six connections, no news and none of a delegation's reque
 
 test "rounds need a mediator that's no delegation, and talks that began with them" {
   with_relay(() => {
-    send_sigterm()
-    (settings, flags, complaint) = each(
-      ("", "--data fresh", "MEDIATOR"),
-      ("MEDIATOR=", "--data fresh", "MEDIATOR"),
-      ("MEDIATOR={token_of("a")}", "--data fresh", "can't be a delegation's"),
-      ("{mediator_setting} {roster(["a", "mediator"])}", "--data fresh", "be named mediator"),
-      (mediator_setting, "", "began without --rounds"),
+    (variables, data, complaint): (List<Text>, Text, Text) = each(
+      ([], "fresh", "MEDIATOR"),
+      (["MEDIATOR="], "fresh", "MEDIATOR"),
+      (["MEDIATOR={token_of("a")}"], "fresh", "can't be a delegation's"),
+      ([mediator_setting, roster(["a", "mediator"])], "fresh", "be named mediator"),
+      ([mediator_setting], "data", "began without --rounds"),
     )
-    result =
-      scenarios.run_command("{settings} {arguments("--margin 0 --rounds {flags}").join(" ")}")
-    expect result.exit_code == 2 and result.stderr.contains(complaint)
+    expect_refusal(Start { flags: "--rounds --data {data}", variables }, complaint)
   })
 }
 
 test "talks that began with rounds can't go on without them" {
-  with_rounds(() => {
-    send_sigterm()
-    result = scenarios.run_command(arguments("--margin 0").join(" "))
-    expect result.exit_code == 2 and result.stderr.contains("began with --rounds")
-  })
+  with_relay(in_rounds, () => { expect_refusal(Start {}, "began with --rounds") })
 }
 
 test "without rounds, the mediator's token is nobody's" {
-  with_mediator(letters, "", () => {
+  with_relay(Start { margin: none, variables: [mediator_setting] }, () => {
     expect send("mediator", "hello {token_of("mediator")}").starts_with("error bad-token:")
   })
 }
 
 test "without rounds, a delegation named mediator is like any other" {
-  with_mediator(["a", "mediator"], "", () => {
-    sign_in("mediator")
-    expect send("mediator", "status") == "ok packages 0 revisions 6 messages 2000"
-    expect send("mediator", "roll").starts_with("error unknown-command:")
-  })
-}
-
-test "the roll has each listed delegation once, in name order" {
-  listed = "{roster(["b", "a-1", "aa", "a", "9"])},b:another-secret-token"
-  scenarios.run(
-    main,
-    settings: [listed, mediator_setting, "NO_TLS=1"] + arguments("--rounds"),
+  with_relay(
+    Start { names: ["a", "mediator"], margin: none, variables: [mediator_setting] },
     () => {
-      sign_in("mediator")
-      expect send("mediator", "roll") == "ok round 0 9=none a=none a-1=none aa=none b=none"
+      expect send("mediator", "status") == "ok packages 0 revisions 6 messages 2000"
+      expect send("mediator", "roll").starts_with("error unknown-command:")
     },
   )
 }
 
+test "the roll has each listed delegation once, in name order" {
+  names: List<Text> = ["b", "a-1", "aa", "a", "9"]
+  variables: List<Text> = ["{roster(names)},b:another-secret-token", mediator_setting]
+  with_relay(Start { names, margin: none, flags: "--rounds", variables }, () => {
+    expect send("deputy", "hello another-secret-token") == "ok b news 0"
+    expect send("mediator", "roll") == "ok round 0 9=none a=none a-1=none aa=none b=none"
+  })
+}
+
 fn ask_for(name: Str, share: Int) -> Text { send(name, "submit catch 100 season 1 share {share}") }
-
-// Cuts the power, and signs the delegations in again, with their old news read.
-fn restart_letters() {
-  power_loss()
-  start([])
-  for name in letters { _ = rejoin(name) }
-}
-
-fn restart_rounds() {
-  restart_letters()
-  expect rejoin("mediator") == []
-}
 
 const even_split = "invited draft 1 catch 100 season 1 shares a=50 b=50"
 
@@ -550,19 +535,20 @@ fn hold_first_round() {
 }
 
 test "a round leaves the new standing, even after a retry or a restart" {
-  with_rounds(() => {
+  with_relay(in_rounds, () => {
     hold_first_round()
     roll = "ok round 1 a=standing b=standing c=none d=none"
     expect send("mediator", "roll") == roll
     expect ask_for("a", 50) == "ok revisions 5"
     expect send("mediator", "roll") == roll
-    restart_rounds()
+    power_loss()
+    restart(in_rounds)
     expect send("mediator", "roll") == roll
   })
 }
 
 test "rounds come in order, and only seat a group that has a new member" {
-  with_rounds(() => {
+  with_relay(in_rounds, () => {
     hold_first_round()
     expect send("mediator", "call").starts_with("error bad-syntax:")
     for round in [0, 1, 3] {
@@ -574,7 +560,8 @@ test "rounds come in order, and only seat a group that has a new member" {
     expect send("d", "withdraw") == "ok"
     roll = "ok round 1 a=standing b=standing c=new d=none"
     expect send("mediator", "roll") == roll
-    restart_rounds()
+    power_loss()
+    restart(in_rounds)
     expect send("mediator", "roll") == roll
 
     expect send("mediator", "call 2") == "ok round 2 rooms 0"
@@ -590,7 +577,7 @@ test "rounds come in order, and only seat a group that has a new member" {
 }
 
 test "a delegation has none of the mediator's requests" {
-  with_rounds(() => {
+  with_relay(in_rounds, () => {
     for request in ["roll", "call 1", "treaties", "adjourn"] {
       expect send("a", request).starts_with("error unknown-command:")
     }
@@ -621,7 +608,7 @@ fn open_two_rooms() {
 }
 
 test "an adjournment closes the open rooms for good, and agreements stand" {
-  with_rounds(() => {
+  with_relay(in_rounds, () => {
     open_two_rooms()
     for room in [1, 2] {
       expect send("a", "accept {room} draft 1").starts_with("ok\n")
@@ -641,7 +628,8 @@ test "an adjournment closes the open rooms for good, and agreements stand" {
       "news 2 adjourned",
     ]
 
-    restart_rounds()
+    power_loss()
+    restart(in_rounds)
     expect send("b", "accept 1 draft 1").starts_with("error room-over:")
     for share in [70, 10] { expect ask_for("d", share).starts_with("error talks-over:") }
     expect send("d", "status") == "ok packages 1 revisions 5 messages 2000"
@@ -653,7 +641,7 @@ test "an adjournment closes the open rooms for good, and agreements stand" {
 }
 
 test "whatever fails, a round is saved whole or not at all" {
-  with_rounds(() => {
+  with_relay(in_rounds, () => {
     ask_for_two_rooms()
     reply = simulate(() => send("mediator", "call 1"))
     wait(1m)
@@ -670,7 +658,7 @@ test "whatever fails, a round is saved whole or not at all" {
 }
 
 test "whatever fails, an adjournment is saved whole or not at all" {
-  with_rounds(() => {
+  with_relay(in_rounds, () => {
     open_two_rooms()
     reply = simulate(() => send("mediator", "adjourn"))
     wait(1m)
@@ -686,7 +674,7 @@ test "whatever fails, an adjournment is saved whole or not at all" {
 }
 
 test "calls at once hold one round, and a submission that races them is in it or is still new" {
-  with_rounds(() => {
+  with_relay(in_rounds, () => {
     sign_in("mediator", "deputy")
     _ = ask_for("a", 50)
     (one, other, _) = simulate(only: [], () => {
@@ -707,7 +695,7 @@ test "calls at once hold one round, and a submission that races them is in it or
 }
 
 test "a last acceptance that races an adjournment makes a treaty or is refused" {
-  with_rounds(() => {
+  with_relay(in_rounds, () => {
     hold_first_round()
     _ = send("a", "accept 1 draft 1")
     _ = receive("b")
@@ -723,12 +711,10 @@ test "a last acceptance that races an adjournment makes a treaty or is refused" 
 }
 
 test "a delegation that's listed later joins the roll, and only hears of later rounds" {
-  with_rounds(() => {
+  with_relay(in_rounds, () => {
     hold_first_round()
     power_loss()
-    start([roster(["a", "b", "e"])])
-    sign_in("e")
-    expect rejoin("mediator") == []
+    restart(Start { ..in_rounds, names: ["a", "b", "e"] })
     expect send("mediator", "roll") == "ok round 1 a=standing b=standing e=none"
     expect send("mediator", "call 2") == "ok round 2 rooms 0"
     expect receive("e") == "news 1 round 2 called"
@@ -736,13 +722,6 @@ test "a delegation that's listed later joins the roll, and only hears of later r
 }
 
 // ## Leftover rooms
-
-fn with_letters(scenario: fn()) {
-  scenarios.run(main, settings: [roster(letters), "NO_TLS=1"] + arguments("--margin 0"), () => {
-    for name in letters { sign_in(name) }
-    scenario()
-  })
-}
 
 // Has each delegation accept the first draft in the room that it has this number for.
 fn accept_all(seats: [(Str, Int)]) {
@@ -762,7 +741,7 @@ fn open_rooms_of_two_and_three() {
 }
 
 test "an agreement closes a smaller room for free, and only that room's members hear of it" {
-  with_letters(() => {
+  with_relay(() => {
     open_rooms_of_two_and_three()
     accept_all(room_of_three)
     for name in ["a", "b"] {
@@ -779,13 +758,16 @@ test "an agreement closes a smaller room for free, and only that room's members 
 }
 
 test "a leftover room keeps its text and its acceptances, and stays closed after a restart" {
-  with_letters(() => {
+  with_relay(() => {
     open_rooms_of_two_and_three()
     accept_all([("a", 1)])
     shown = send("a", "show 1")
     expect shown.starts_with("ok lines 6\nDraft 1 (open), accepted by a\n")
     accept_all(room_of_three)
-    if each(false, true) { restart_letters() }
+    if each(false, true) {
+      power_loss()
+      restart()
+    }
 
     for request in ["accept 1 draft 1", "say 1 hello", "leave 1", "aside 1 without a"] {
       expect send("b", request).starts_with("error room-over:")
@@ -798,7 +780,7 @@ test "a leftover room keeps its text and its acceptances, and stays closed after
 }
 
 test "each party hears its leftover rooms close in the order of its own numbers" {
-  with_letters(() => {
+  with_relay(() => {
     for name in letters { _ = ask_for(name, 25) }
     accept_all([("a", 3), ("b", 3), ("c", 2), ("d", 1)])
     agreed = "agreed draft 1 catch 100 season 1 shares a=25 b=25 c=25 d=25"
@@ -813,7 +795,7 @@ test "each party hears its leftover rooms close in the order of its own numbers"
 }
 
 test "a room that opens after an agreement outlasts another acceptance of it, and a restart" {
-  with_letters(() => {
+  with_relay(() => {
     open_rooms_of_two_and_three()
     accept_all(room_of_three)
     expect send("c", "withdraw") == "ok"
@@ -823,13 +805,14 @@ test "a room that opens after an agreement outlasts another acceptance of it, an
     expect send("a", "accept 2 draft 1") == "ok"
     for name in letters { expect receive(name) == "" }
     expect send("b", "say 3 hello") == "ok\nnews 9 room 3 said b hello"
-    restart_letters()
+    power_loss()
+    restart()
     expect send("b", "say 3 hello") == "ok\nnews 10 room 3 said b hello"
   })
 }
 
 test "a new agreement leaves an earlier one standing" {
-  with_letters(() => {
+  with_relay(() => {
     for name in ["a", "b"] { _ = ask_for(name, 30) }
     accept_all([("a", 1), ("b", 1)])
     _ = ask_for("c", 40)
@@ -840,7 +823,7 @@ test "a new agreement leaves an earlier one standing" {
 }
 
 test "an agreement leaves other delegations' rooms alone" {
-  with_letters(() => {
+  with_relay(() => {
     for name in ["a", "b"] { _ = ask_for(name, 50) }
     for name in ["c", "d"] { _ = send(name, "submit catch 100 season 2 share 50") }
     accept_all([("a", 1), ("b", 1)])
@@ -855,7 +838,7 @@ test "an agreement leaves other delegations' rooms alone" {
 }
 
 test "with rounds, an agreement closes a leftover room, and the roll stays as it is" {
-  with_rounds(() => {
+  with_relay(in_rounds, () => {
     for name in ["a", "b"] { _ = ask_for(name, 30) }
     expect send("mediator", "call 1") == "ok round 1 rooms 1"
     _ = ask_for("c", 40)
@@ -871,7 +854,7 @@ test "with rounds, an agreement closes a leftover room, and the roll stays as it
 }
 
 test "whatever fails, an agreement and its closings are saved whole or not at all" {
-  with_letters(() => {
+  with_relay(() => {
     for name in letters { _ = ask_for(name, 25) }
     accept_all([("a", 3), ("b", 3), ("c", 2)])
     reply = simulate(() => send("d", "accept 1 draft 1"))
@@ -891,7 +874,7 @@ test "whatever fails, an agreement and its closings are saved whole or not at al
 }
 
 test "when last acceptances race, a smaller room agrees first or not at all" {
-  with_letters(() => {
+  with_relay(() => {
     open_rooms_of_two_and_three()
     accept_all([("a", 1), ("a", 2), ("b", 2)])
     (reply, _) = simulate(only: [], () => {
@@ -925,7 +908,7 @@ fn open_a_room_for_amendments() {
 }
 
 test "a request that fails after its hold costs a revision, and does nothing else" {
-  with_letters(() => {
+  with_relay(() => {
     open_a_room_for_amendments()
     shown = send("a", "show 1")
     request = each(
@@ -938,7 +921,8 @@ test "a request that fails after its hold costs a revision, and does nothing els
     set_disk_fault(:error_after(1))
     expect send("a", request) == down
     set_disk_fault(:ok)
-    restart_letters()
+    power_loss()
+    restart()
 
     expect send("a", "status") == "ok packages 1 revisions 3 messages 2000"
     expect send("a", "submit catch 100 season 1 share 30") == "ok revisions 3"
@@ -949,7 +933,7 @@ test "a request that fails after its hold costs a revision, and does nothing els
 }
 
 test "free refusals and the same packages again stay free on a full disk" {
-  with_letters(() => {
+  with_relay(() => {
     open_a_room_for_amendments()
     set_disk_fault(:full, optional: true)
     expect send("a", amendment_for_b(71)).starts_with("error own-limits:")
@@ -959,26 +943,21 @@ test "free refusals and the same packages again stay free on a full disk" {
 }
 
 test "six amendments at once get one answer for the last revision" {
-  scenarios.run(
-    main,
-    settings: [roster(letters), "NO_TLS=1"] + arguments("--margin 0 --revisions 2"),
-    () => {
-      for name in ["a", "b"] { sign_in(name) }
-      for (name, share) in [("b", 30), ("a", 0)] { _ = ask_for(name, share) }
-      for line in 1..6 { _ = rejoin("a", "a {line}") }
-      replies = simulate(only: [], () => {
-        tasks.map(["a", "a 1", "a 2", "a 3", "a 4", "a 5"], line => send(line, amendment_for_b(29)))
-      })
+  with_relay(Start { flags: "--revisions 2" }, () => {
+    for (name, share) in [("b", 30), ("a", 0)] { _ = ask_for(name, share) }
+    for line in 1..6 { _ = rejoin("a", "a {line}") }
+    replies = simulate(only: [], () => {
+      tasks.map(["a", "a 1", "a 2", "a 3", "a 4", "a 5"], line => send(line, amendment_for_b(29)))
+    })
 
-      expect replies.count(reply => reply == "declined revisions 0") == 1
-      expect replies.count(reply => reply.starts_with("error no-revisions:")) == 5
-      expect ask_for("a", 0) == "ok revisions 0"
-    },
-  )
+    expect replies.count(reply => reply == "declined revisions 0") == 1
+    expect replies.count(reply => reply.starts_with("error no-revisions:")) == 5
+    expect ask_for("a", 0) == "ok revisions 0"
+  })
 }
 
 test "a delegation's other connections never see its hold" {
-  with_flags("--margin 0 --revisions 1", () => {
+  with_relay(Start { flags: "--revisions 1" }, () => {
     for line in 0..3 { sign_in("a", "line {line}") }
     (one, other, status) = simulate(only: [], () => {
       tasks.all(
@@ -995,7 +974,7 @@ test "a delegation's other connections never see its hold" {
 }
 
 test "when two members amend at once, the later one is refused for free" {
-  with_letters(() => {
+  with_relay(() => {
     open_a_room_for_amendments()
     names = ["a", "b"]
     heard = simulate(only: [], () => tasks.map(names, name => send(name, amendment_for_b(50))))
@@ -1012,10 +991,6 @@ test "when two members amend at once, the later one is refused for free" {
 
 // ## Removal
 
-fn restart_with(names: [Text], flags: Str) {
-  start([roster(names)] + arguments("--margin 0 {flags}"))
-}
-
 fn talk_in_private() {
   open_rooms_of_two_and_three()
   _ = receive("b")
@@ -1023,12 +998,12 @@ fn talk_in_private() {
 }
 
 test "removing a delegation withdraws it once, and shows nobody its talks" {
-  with_letters(() => {
+  with_relay(() => {
     talk_in_private()
     since = checkpoint()
     redrafted = "redrafted draft 2 catch 100 season 1 shares b=45 c=55"
     for _ in 0..2 {
-      restart_with(["b", "c"], "--remove a")
+      restart(Start { names: ["b", "c"], flags: "--remove a" })
       expect news_from("b", 4) == [
         "news 4 room 1 left a",
         "news 5 room 1 closed",
@@ -1042,42 +1017,37 @@ test "removing a delegation withdraws it once, and shows nobody its talks" {
       expect not since.was_logged(text) and not since.output().contains(text)
     }
 
-    restart_with(["a", "b", "c"], "")
-    _ = rejoin("a")
+    restart()
     expect send("a", "status") == "ok packages 0 revisions 5 messages 2000"
   })
 }
 
 test "a start that's refused for its settings removes nobody" {
-  with_letters(() => {
+  with_relay(() => {
     talk_in_private()
-    send_sigterm()
-    (names, flags, complaint) = each(
-      ("a b c", "--margin 0 --remove a", "still lists"),
-      ("a b c", "--margin 0 --remove Zed", "--remove"),
-      ("b c", "--margin 0 --remove d", `"a" has to withdraw`),
-      ("b d", "--margin 0 --remove a", `"c" has to withdraw`),
-      ("b c", "--margin 5 --remove a", "began with --margin 0"),
-      ("b c", "--margin 0 --rounds --remove a", "began without --rounds"),
+    without_a = Start { names: ["b", "c"], flags: "--remove a", variables: [mediator_setting] }
+    (how, complaint) = each(
+      (Start { ..without_a, names: ["a", "b", "c"] }, "still lists"),
+      (Start { ..without_a, names: ["a", "b", "c"], flags: "--remove Zed" }, "--remove"),
+      (Start { ..without_a, flags: "--remove d" }, `"a" has to withdraw`),
+      (Start { ..without_a, names: ["b", "d"] }, `"c" has to withdraw`),
+      (Start { ..without_a, margin: 5 }, "began with --margin 0"),
+      (Start { ..without_a, flags: "--rounds --remove a" }, "began without --rounds"),
     )
-    listed = roster(names.words().map(name => "{name}"))
-    result = scenarios.run_command("{listed} {mediator_setting} {arguments(flags).join(" ")}")
-    expect result.exit_code == 2 and result.stderr.contains(complaint)
+    expect_refusal(how, complaint)
 
-    restart_with(letters, "")
-    _ = rejoin("a")
+    restart()
     expect send("a", "status") == "ok packages 1 revisions 5 messages 2000"
     expect news_from("b", 4) == []
   })
 }
 
 test "a treaty stands when one of its parties is removed" {
-  with_rounds(() => {
+  with_relay(in_rounds, () => {
     hold_first_round()
     accept_all([("a", 1), ("b", 1)])
-    restart_with(["b", "c"], "--rounds --remove a")
+    restart(Start { ..in_rounds, names: ["b", "c"], flags: "--rounds --remove a" })
     expect news_from("b", 6) == []
-    expect rejoin("mediator") == []
     expect send("mediator", "roll") == "ok round 1 b=standing c=none"
     expect send("mediator", "treaties") == "ok lines 1\ncatch 100 season 1 shares a=50 b=50"
   })
@@ -1090,8 +1060,7 @@ type Steps = List<(Small, Small, Small)> where it.size <= 6
 // Holds some talks on fresh data, and returns each delegation's news once the leaver has gone.
 fn news_after_departure(leaver: Text, steps: Steps, is_removed: Bool) -> List<List<Text>> {
   data = "--data {is_removed}"
-  restart_with(letters, data)
-  for name in letters { expect rejoin(name) == [] }
+  restart(Start { flags: data })
 
   // With a catch of 0, no text is left to chance.
   for name in letters[..3] { _ = send(name, "submit catch 0 season 0 share 0") }
@@ -1107,19 +1076,23 @@ fn news_after_departure(leaver: Text, steps: Steps, is_removed: Bool) -> List<Li
 
   if is_removed {
     since = checkpoint()
-    restart_with(letters.filter(name => name != leaver), "{data} --remove {leaver}")
+    restart(Start {
+      names: letters.filter(name => name != leaver),
+      flags: "{data} --remove {leaver}",
+    })
+
     expect since.output().lines() == ["listening on 127.0.0.1:8090"]
     for text in ["Between us", "draft", "room"] { expect not since.was_logged(text) }
   } else {
     _ = send(leaver, "withdraw")
   }
 
-  restart_with(letters, data)
+  restart(Start { flags: data })
   letters.map(name => news_from(name, 1))
 }
 
 test "after any talks, a removal looks just like a withdrawal" (leaver: Small, steps: Steps) {
-  with_letters(() => {
+  with_relay(() => {
     expect news_after_departure(letters[leaver], steps, is_removed: true)
       == news_after_departure(letters[leaver], steps, is_removed: false)
   })
@@ -1127,29 +1100,29 @@ test "after any talks, a removal looks just like a withdrawal" (leaver: Small, s
 
 // ## Tokens
 
-// Returns the settings for a start with rounds, in which this is a's token or the mediator's.
-fn settings_with_token(owner: Str, token: Str) -> List<Text> {
-  if owner == "mediator" { return [roster(["a", "b"]), "MEDIATOR={token}"] }
-  ["DELEGATIONS=b:{token_of("b")},a:{token}", mediator_setting]
+// Returns a start with rounds, in which this is a's token or the mediator's.
+fn start_with_token(owner: Str, token: Str) -> Start {
+  variable = if owner == "mediator" {
+    "MEDIATOR={token}"
+  } else {
+    "DELEGATIONS=b:{token_of("b")},a:{token}"
+  }
+
+  Start { ..in_rounds, variables: [mediator_setting, variable] }
 }
 
 test "a token with a space, or of over 4,000 bytes, stops the start and isn't shown" {
-  with_rounds(() => {
-    send_sigterm()
+  with_relay(in_rounds, () => {
     (owner, setting) = each(("a", "DELEGATIONS"), ("mediator", "MEDIATOR"))
     token = each("correct horse battery staple", "x".repeat(4_001))
-    since = checkpoint()
-    start(settings_with_token(owner, token))
-    expect since.exit_codes() == [2] and since.was_logged("error: ") and since.was_logged(setting)
-    for part in ["horse", "xxxx"] { expect not since.was_logged(part) }
-    expect since.output() == ""
+    expect_refusal(start_with_token(owner, token), setting, secrets: ["horse", "xxxx"])
   })
 }
 
 test "a token of 4,000 bytes can sign in" {
-  with_rounds(() => {
+  with_relay(in_rounds, () => {
     (owner, token) = (each("a", "mediator"), "x".repeat(4_000))
-    start(settings_with_token(owner, token))
+    start(start_with_token(owner, token).settings())
     expect send("new", "hello {token} 0") == "ok {owner} news 0"
   })
 }
@@ -1178,15 +1151,16 @@ type TokenPlace = in_list | in_json | for_mediator
 test "every token that the relay starts with can sign in" (pieces: TokenPieces, place: TokenPlace) {
   token = "begin-{pieces.map(piece => token_pieces[piece]).join("")}-end"
   owner = if place is :for_mediator { "mediator" } else { "a" }
-  var settings = settings_with_token(owner, token)
+  var how = start_with_token(owner, token)
   if place is :in_json {
-    settings[0] = "DELEGATIONS={json.object().put(token, "a").put(token_of("b"), "b").finish()}"
+    how.variables[1] =
+      "DELEGATIONS={json.object().put(token, "a").put(token_of("b"), "b").finish()}"
   }
 
-  with_rounds(() => {
+  with_relay(in_rounds, () => {
     send_sigterm()
     since = checkpoint()
-    start(settings)
+    start(how.settings())
     if since.exit_codes() == [2] {
       expect token.size > 4_000
         or token.bytes.any(byte => byte is ' ' | '\t' | '\n' | '\r')
