@@ -1,5 +1,4 @@
 // These tests run the real main on a simulated network, disk and clock.
-import json
 import shlex
 import tasks
 import server/scenarios {
@@ -8,18 +7,20 @@ import server/scenarios {
 
 with scenarios
 
-const letters: List<Text> = ["a", "b", "c", "d"]
+// ## Starting the relay
 
-fn token_of(name: Str) -> Text { "the-secret-token-of-{name}" }
+pub const letters: List<Text> = ["a", "b", "c", "d"]
 
-fn roster(names: [Text]) -> Text {
+pub fn token_of(name: Str) -> Text { "the-secret-token-of-{name}" }
+
+pub fn roster(names: [Text]) -> Text {
   "DELEGATIONS={names.map(name => "{name}:{token_of(name)}").join(",")}"
 }
 
-const mediator_setting: Text = "MEDIATOR={token_of("mediator")}"
+pub const mediator_setting: Text = "MEDIATOR={token_of("mediator")}"
 
 // How the relay is started. A variable in `variables` takes the place of any other of its name.
-data Start {
+pub data Start {
   names: List<Text> = letters,
   quorum: Int = 2,
   margin: Int? = 0,  // With no margins, a test can say exactly what a text will be.
@@ -28,13 +29,13 @@ data Start {
 }
 
 // The names are listed backward, so that no test takes their order for name order.
-const in_rounds = Start {
+pub const in_rounds = Start {
   names: letters.reversed(),
   flags: "--rounds",
   variables: [mediator_setting],
 }
 
-fn Start.settings(self) -> List<Text> {
+pub fn Start.settings(self) -> List<Text> {
   margin = @margin.map(percent => "--margin {percent}") else ""
   flags = "--listen 127.0.0.1:8090 --quorum {@quorum} {margin} {@flags}"
   [roster(@names), "NO_TLS=1"] + @variables + flags.words().map(word => "{word}")
@@ -43,7 +44,7 @@ fn Start.settings(self) -> List<Text> {
 fn Start.has_mediator(self) -> Bool { @flags.contains("--rounds") }
 
 // Starts the relay on fresh data, and runs the scene once everyone has signed in.
-fn with_relay(how: Start = Start {}, scene: fn()) {
+pub fn with_relay(how: Start = Start {}, scene: fn()) {
   scenarios.run(main, settings: how.settings(), () => {
     for name in how.names { sign_in(name) }
     if how.has_mediator() { sign_in("mediator") }
@@ -53,7 +54,7 @@ fn with_relay(how: Start = Start {}, scene: fn()) {
 
 // Stops the relay if it's running, and starts it again on the same disk. Everyone signs in again,
 // and reads its old news.
-fn restart(how: Start = Start {}) {
+pub fn restart(how: Start = Start {}) {
   start(how.settings())
   for name in how.names { _ = rejoin(name) }
   if how.has_mediator() { expect rejoin("mediator") == [] }
@@ -61,7 +62,7 @@ fn restart(how: Start = Start {}) {
 
 // Stops the relay if it's running, and checks that it won't start this way. Its message has to have
 // the complaint in it, and none of the secrets.
-fn expect_refusal(how: Start, complaint: Str, secrets: [Str] = []) {
+pub fn expect_refusal(how: Start, complaint: Str, secrets: [Str] = []) {
   if scenarios.program_is_running() { send_sigterm() }
   result = scenarios.run_command(shlex.join(how.settings()))
   expect result.exit_code == 2 and result.stdout == ""
@@ -69,23 +70,25 @@ fn expect_refusal(how: Start, complaint: Str, secrets: [Str] = []) {
   for secret in secrets { expect not result.stderr.contains(secret) }
 }
 
+// ## Connections
+
 // Sends a line on the named connection, which stays open, and returns what arrives.
-fn send(connection: Str, line: Str) -> Text {
+pub fn send(connection: Str, line: Str) -> Text {
   write_bytes(connection, "{line}\n", 1s).bytes().utf8_lossy().trim_end()
 }
 
-fn receive(connection: Str) -> Text {
+pub fn receive(connection: Str) -> Text {
   write_bytes(connection, "", 1s).bytes().utf8_lossy().trim_end()
 }
 
 // Opens a connection for a delegation that has no news, or for the mediator. The connection has its
 // owner's name unless it's given another.
-fn sign_in(name: Str, connection: Str? = none) {
+pub fn sign_in(name: Str, connection: Str? = none) {
   expect send(connection else name, "hello {token_of(name)}") == "ok {name} news 0"
 }
 
 // Signs in afresh, in place of any connection of that name, and returns the news after `heard`.
-fn rejoin(name: Str, connection: Str? = none, heard: Int = 0) -> List<Text> {
+pub fn rejoin(name: Str, connection: Str? = none, heard: Int = 0) -> List<Text> {
   _ = write_bytes(connection else name, "", 1ms)  // A scene can only close one that it has used.
   close(connection else name)
   reply = send(connection else name, "hello {token_of(name)} {heard}")
@@ -95,14 +98,61 @@ fn rejoin(name: Str, connection: Str? = none, heard: Int = 0) -> List<Text> {
 }
 
 // Returns a delegation's saved news from this number on, and leaves its connections as they are.
-fn news_from(name: Str, number: Int) -> List<Text> {
+pub fn news_from(name: Str, number: Int) -> List<Text> {
   news = rejoin(name, "reader", number - 1)
   close("reader")
   news
 }
 
 // The same for each of the letters, from the start.
-fn all_news() -> List<Text> { letters.map(name => news_from(name, 1).join("\n")) }
+pub fn all_news() -> List<Text> { letters.map(name => news_from(name, 1).join("\n")) }
+
+// ## Steps that several subjects take
+
+pub fn ask_for(name: Str, share: Int) -> Text {
+  send(name, "submit catch 100 season 1 share {share}")
+}
+
+// Has each delegation accept the first draft in the room that it has this number for.
+pub fn accept_all(seats: [(Str, Int)]) {
+  for (name, room) in seats {
+    _ = receive(name)
+    expect send(name, "accept {room} draft 1").starts_with("ok\n")
+  }
+
+  for (name, _) in seats { _ = receive(name) }
+}
+
+pub const invitation = "news 1 room 1 invited draft 1 catch 100 season 30 shares a=60 b=40"
+
+// Gets a and b into a room with that invitation.
+pub fn open_a_room() {
+  expect send("a", "submit catch 80-100 season 30-50 share 60") == "ok revisions 5"
+  expect send("b", "submit catch 90-150 season 10-30 share 40") == "ok revisions 5\n{invitation}"
+  expect receive("a") == invitation
+}
+
+// Gets a and b into a room, and then into another with c.
+pub fn open_rooms_of_two_and_three() {
+  for (name, share) in [("a", 30), ("b", 30), ("c", 40)] { _ = ask_for(name, share) }
+}
+
+pub const even_split = "invited draft 1 catch 100 season 1 shares a=50 b=50"
+
+// With rounds, gets a and b into a room with that text.
+pub fn hold_first_round() {
+  for name in ["a", "b"] { expect ask_for(name, 50) == "ok revisions 5" }
+  expect receive("a") == ""
+  expect send("mediator", "roll") == "ok round 0 a=new b=new c=none d=none"
+  expect send("mediator", "call 1") == "ok round 1 rooms 1"
+  for name in ["a", "b"] {
+    expect receive(name) == "news 1 round 1 called\nnews 2 room 1 {even_split}"
+  }
+
+  for name in ["c", "d"] { expect receive(name) == "news 1 round 1 called" }
+}
+
+// ## Tests
 
 test "a submission belongs to its sender, and survives a power failure" {
   with_relay(() => {
@@ -154,52 +204,12 @@ test "connections that submit at once share one allowance" {
   })
 }
 
-test "a delegation may have six connections, and gets one back however it ends" {
-  with_relay(() => {
-    for line in 1..6 { sign_in("a", "line {line}") }
-    seventh = write_bytes("seventh", "hello {token_of("a")}\nstatus\n", 1s)
-    expect seventh.bytes() == "error no-connections: close one of your other connections first\n"
-    expect seventh.is_closed()
-    sign_in("b", "another of b's")
-
-    if each(true, false) {
-      close("a")
-    } else {
-      _ = write_bytes("a", each("quit\n", "x".repeat(5_000), "half a line"), 1s)
-    }
-
-    wait(2m)
-    sign_in("a", "line 6")
-  })
-}
-
-const invitation = "news 1 room 1 invited draft 1 catch 100 season 30 shares a=60 b=40"
-
-// Gets a and b into a room with that invitation.
-fn open_a_room() {
-  expect send("a", "submit catch 80-100 season 30-50 share 60") == "ok revisions 5"
-  expect send("b", "submit catch 90-150 season 10-30 share 40") == "ok revisions 5\n{invitation}"
-  expect receive("a") == invitation
-}
-
 test "an invitation is pushed to those invited, and to nobody else however long they wait" {
   with_relay(() => {
     open_a_room()
     wait(5m)
     expect send("c", "status").starts_with("ok packages 0")
     expect receive("c") == ""
-  })
-}
-
-test "news waits for a delegation, which can say how much it has already heard" {
-  with_relay(() => {
-    open_a_room()
-    power_loss()
-    restart()
-    hello = "hello {token_of("a")}"
-    expect send("from the start", hello) == "ok a news 1\n{invitation}"
-    expect send("up to date", "{hello} 1") == "ok a news 1"
-    expect send("ahead", "{hello} 2").starts_with("error no-news:")
   })
 }
 
@@ -310,53 +320,6 @@ test "an acceptance that races an amendment never counts for the new text" {
   })
 }
 
-test "a stranger is turned away, and the lines that follow aren't run" {
-  with_relay(() => {
-    for first_line in ["hello a", "hello", "status", ""] {
-      reply = write_bytes("stranger {first_line}", "{first_line}\nstatus\n", 1s)
-      expect reply.bytes() == "error bad-token: begin with hello and your token\n"
-      expect reply.is_closed()
-    }
-  })
-}
-
-test "a typing mistake leaves the connection open, and quit or an endless line closes it" {
-  with_relay(() => {
-    expect send("a", "stats").starts_with("error unknown-command:")
-    quit = write_bytes("a", "quit\nstatus\n", 1s)
-    expect quit.bytes() == "ok\n" and quit.is_closed()
-
-    endless = write_bytes("b", "x".repeat(5_000), 1s)
-    expect endless.bytes().starts_with("error too-long:") and endless.is_closed()
-  })
-}
-
-test "a shutdown doesn't wait for an idle delegation" {
-  with_relay(() => {
-    since = checkpoint()
-    send_sigterm()
-    expect since.exit_codes() == [0]
-    elapsed_ms = checkpoint().at - since.at
-    expect elapsed_ms < 1000
-  })
-}
-
-test "the relay won't start with a roster or a quorum that doesn't suit its talks" {
-  with_relay(() => {
-    open_a_room()
-    (how, complaint) = each(
-      (Start { names: ["a", "b", "Zed"] }, "a name in DELEGATIONS"),
-      (Start { names: ["a", "b"], quorum: 3 }, "too few names"),
-      (Start { names: List.filled_by(65, at => "state-{at}") }, "at most 64"),
-      (Start { names: ["a", "c"] }, "has to withdraw"),
-      (Start { quorum: 3 }, "began with --quorum 2"),
-    )
-
-    // The margin is wrong too, but these complaints come first.
-    expect_refusal(Start { ..how, margin: 5 }, complaint)
-  })
-}
-
 test "members who step aside at once get one room between them, and only one of them pays" {
   with_relay(() => {
     names = ["c", "a", "b"]
@@ -371,27 +334,6 @@ test "members who step aside at once get one room between them, and only one of 
     expect heard.all(text => text.count(" invited ") == 1)
     expect heard.count(text => text.contains("ok revisions 4")) == 1
     expect heard.count(text => text.contains("error already-met:")) == 1
-  })
-}
-
-test "the margin is from 0 to 50, and is fixed at the first start" {
-  with_relay(Start { margin: none }, () => {
-    (how, complaint) = each(
-      (Start { margin: 10 }, "began with --margin 5,"),
-      (Start { margin: 0 }, "began with --margin 5,"),
-      (Start { margin: 51, flags: "--data fresh" }, "--margin"),
-      (Start { margin: none, flags: "--margin 2.5 --data fresh" }, "--margin"),
-    )
-    expect_refusal(how, complaint)
-  })
-}
-
-test "a restart with the same settings has nothing to save, so a full disk doesn't stop it" {
-  with_relay(() => {
-    send_sigterm()
-    set_disk_fault(:full, optional: true)
-    restart()
-    expect news_from("a", 1) == []
   })
 }
 
@@ -460,55 +402,6 @@ test "two delegations can agree without one that would take any deal, and it hea
 
 // ## Rounds
 
-test "the mediator has six connections, no news and none of a delegation's requests" {
-  with_relay(in_rounds, () => {
-    for request in ["status", "show 1", "withdraw", "submit", "submit catch 1 season 1 share 1"] {
-      expect send("mediator", request).starts_with("error unknown-command:")
-    }
-
-    hello = "hello {token_of("mediator")}"
-    expect send("ahead", "{hello} 1").starts_with("error no-news:")
-    for line in 1..6 { sign_in("mediator", "line {line}") }
-    expect send("seventh", hello).starts_with("error no-connections:")
-
-    quit = write_bytes("mediator", "quit\n", 1s)
-    expect quit.bytes() == "ok\n" and quit.is_closed()
-  })
-}
-
-test "rounds need a mediator that's no delegation, and talks that began with them" {
-  with_relay(() => {
-    (variables, data, complaint): (List<Text>, Text, Text) = each(
-      ([], "fresh", "MEDIATOR"),
-      (["MEDIATOR="], "fresh", "MEDIATOR"),
-      (["MEDIATOR={token_of("a")}"], "fresh", "can't be a delegation's"),
-      ([mediator_setting, roster(["a", "mediator"])], "fresh", "be named mediator"),
-      ([mediator_setting], "data", "began without --rounds"),
-    )
-    expect_refusal(Start { flags: "--rounds --data {data}", variables }, complaint)
-  })
-}
-
-test "talks that began with rounds can't go on without them" {
-  with_relay(in_rounds, () => { expect_refusal(Start {}, "began with --rounds") })
-}
-
-test "without rounds, the mediator's token is nobody's" {
-  with_relay(Start { margin: none, variables: [mediator_setting] }, () => {
-    expect send("mediator", "hello {token_of("mediator")}").starts_with("error bad-token:")
-  })
-}
-
-test "without rounds, a delegation named mediator is like any other" {
-  with_relay(
-    Start { names: ["a", "mediator"], margin: none, variables: [mediator_setting] },
-    () => {
-      expect send("mediator", "status") == "ok packages 0 revisions 6 messages 2000"
-      expect send("mediator", "roll").starts_with("error unknown-command:")
-    },
-  )
-}
-
 test "the roll has each listed delegation once, in name order" {
   names: List<Text> = ["b", "a-1", "aa", "a", "9"]
   variables: List<Text> = ["{roster(names)},b:another-secret-token", mediator_setting]
@@ -516,22 +409,6 @@ test "the roll has each listed delegation once, in name order" {
     expect send("deputy", "hello another-secret-token") == "ok b news 0"
     expect send("mediator", "roll") == "ok round 0 9=none a=none a-1=none aa=none b=none"
   })
-}
-
-fn ask_for(name: Str, share: Int) -> Text { send(name, "submit catch 100 season 1 share {share}") }
-
-const even_split = "invited draft 1 catch 100 season 1 shares a=50 b=50"
-
-fn hold_first_round() {
-  for name in ["a", "b"] { expect ask_for(name, 50) == "ok revisions 5" }
-  expect receive("a") == ""
-  expect send("mediator", "roll") == "ok round 0 a=new b=new c=none d=none"
-  expect send("mediator", "call 1") == "ok round 1 rooms 1"
-  for name in ["a", "b"] {
-    expect receive(name) == "news 1 round 1 called\nnews 2 room 1 {even_split}"
-  }
-
-  for name in ["c", "d"] { expect receive(name) == "news 1 round 1 called" }
 }
 
 test "a round leaves the new standing, even after a retry or a restart" {
@@ -572,14 +449,6 @@ test "rounds come in order, and only seat a group that has a new member" {
     expect send("mediator", "call 3") == "ok round 3 rooms 1"
     for name in ["a", "b"] {
       expect receive(name) == "news 6 round 3 called\nnews 7 room 2 {even_split}"
-    }
-  })
-}
-
-test "a delegation has none of the mediator's requests" {
-  with_relay(in_rounds, () => {
-    for request in ["roll", "call 1", "treaties", "adjourn"] {
-      expect send("a", request).starts_with("error unknown-command:")
     }
   })
 }
@@ -723,22 +592,8 @@ test "a delegation that's listed later joins the roll, and only hears of later r
 
 // ## Leftover rooms
 
-// Has each delegation accept the first draft in the room that it has this number for.
-fn accept_all(seats: [(Str, Int)]) {
-  for (name, room) in seats {
-    _ = receive(name)
-    expect send(name, "accept {room} draft 1").starts_with("ok\n")
-  }
-
-  for (name, _) in seats { _ = receive(name) }
-}
-
 const room_of_three: List<(Str, Int)> = [("a", 2), ("b", 2), ("c", 1)]
 const agreed_by_three = "agreed draft 1 catch 100 season 1 shares a=30 b=30 c=40"
-
-fn open_rooms_of_two_and_three() {
-  for (name, share) in [("a", 30), ("b", 30), ("c", 40)] { _ = ask_for(name, share) }
-}
 
 test "an agreement closes a smaller room for free, and only that room's members hear of it" {
   with_relay(() => {
@@ -1095,78 +950,5 @@ test "after any talks, a removal looks just like a withdrawal" (leaver: Small, s
   with_relay(() => {
     expect news_after_departure(letters[leaver], steps, is_removed: true)
       == news_after_departure(letters[leaver], steps, is_removed: false)
-  })
-}
-
-// ## Tokens
-
-// Returns a start with rounds, in which this is a's token or the mediator's.
-fn start_with_token(owner: Str, token: Str) -> Start {
-  variable = if owner == "mediator" {
-    "MEDIATOR={token}"
-  } else {
-    "DELEGATIONS=b:{token_of("b")},a:{token}"
-  }
-
-  Start { ..in_rounds, variables: [mediator_setting, variable] }
-}
-
-test "a token with a space, or of over 4,000 bytes, stops the start and isn't shown" {
-  with_relay(in_rounds, () => {
-    (owner, setting) = each(("a", "DELEGATIONS"), ("mediator", "MEDIATOR"))
-    token = each("correct horse battery staple", "x".repeat(4_001))
-    expect_refusal(start_with_token(owner, token), setting, secrets: ["horse", "xxxx"])
-  })
-}
-
-test "a token of 4,000 bytes can sign in" {
-  with_relay(in_rounds, () => {
-    (owner, token) = (each("a", "mediator"), "x".repeat(4_000))
-    start(start_with_token(owner, token).settings())
-    expect send("new", "hello {token} 0") == "ok {owner} news 0"
-  })
-}
-
-const token_pieces: List<Text> = [
-  "x",
-  "7",
-  " ",
-  "\t",
-  "\n",
-  "\r",
-  "é",
-  "\u{a0}",
-  ":",
-  ",",
-  "\"",
-  "\\",
-  "\{",
-  "x".repeat(1_995),
-]
-
-type TokenPiece = Int where 0 <= it < 14
-type TokenPieces = List<TokenPiece> where it.size <= 5
-type TokenPlace = in_list | in_json | for_mediator
-
-test "every token that the relay starts with can sign in" (pieces: TokenPieces, place: TokenPlace) {
-  token = "begin-{pieces.map(piece => token_pieces[piece]).join("")}-end"
-  owner = if place is :for_mediator { "mediator" } else { "a" }
-  var how = start_with_token(owner, token)
-  if place is :in_json {
-    how.variables[1] =
-      "DELEGATIONS={json.object().put(token, "a").put(token_of("b"), "b").finish()}"
-  }
-
-  with_relay(in_rounds, () => {
-    send_sigterm()
-    since = checkpoint()
-    start(how.settings())
-    if since.exit_codes() == [2] {
-      expect token.size > 4_000
-        or token.bytes.any(byte => byte is ' ' | '\t' | '\n' | '\r')
-        or (place is :in_list and (token.contains(",") or token.contains("\"")))
-    } else {
-      expect send("new", "hello {token} 0") == "ok {owner} news 0"
-    }
   })
 }
