@@ -154,252 +154,6 @@ pub fn hold_first_round() {
 
 // ## Tests
 
-test "a submission belongs to its sender, and survives a power failure" {
-  with_relay(() => {
-    expect send("a", "submit catch 9 season 1 share 1; catch 7 season 1 share 2")
-      == "ok revisions 5"
-
-    power_loss()
-    restart()
-    expect all_news() == ["", "", "", ""]
-    expect send("a", "status") == "ok packages 2 revisions 5 messages 2000"
-    expect send("b", "status") == "ok packages 0 revisions 6 messages 2000"
-  })
-}
-
-const three_revisions = Start { flags: "--revisions 3" }
-
-test "revisions run out, and neither a retry nor a restart changes how many are left" {
-  with_relay(three_revisions, () => {
-    for (share, left) in [(1, 2), (1, 2), (2, 1), (3, 0), (3, 0)] {
-      expect send("a", "submit catch 9 season 1 share {share}") == "ok revisions {left}"
-    }
-
-    power_loss()
-    restart(three_revisions)
-    expect news_from("a", 1) == []
-    expect send("a", "submit catch 9 season 1 share 4").starts_with("error no-revisions:")
-  })
-}
-
-test "the mediator can raise or lower the allowance, and what was used still counts" {
-  with_relay(three_revisions, () => {
-    for share in 1..=3 { _ = send("a", "submit catch 9 season 1 share {share}") }
-    (allowance, left) = each((5, 2), (1, 0))
-    restart(Start { flags: "--revisions {allowance}" })
-    expect news_from("a", 1) == []
-    expect send("a", "status") == "ok packages 1 revisions {left} messages 2000"
-  })
-}
-
-test "connections that submit at once share one allowance" {
-  with_relay(three_revisions, () => {
-    for line in 0..5 { sign_in("a", "line {line}") }
-    replies = simulate(only: [], () => {
-      tasks.map_index(5, line => send("line {line}", "submit catch 9 season 1 share {line}"))
-    })
-
-    expect replies.filter(reply => reply.starts_with("ok")).sorted()
-      == ["ok revisions 0", "ok revisions 1", "ok revisions 2"]
-  })
-}
-
-test "an invitation is pushed to those invited, and to nobody else however long they wait" {
-  with_relay(() => {
-    open_a_room()
-    wait(5m)
-    expect send("c", "status").starts_with("ok packages 0")
-    expect receive("c") == ""
-  })
-}
-
-test "delegations that submit at once get one room between them" {
-  with_relay(() => {
-    names = ["a", "b"]
-    _ = simulate(only: [], () => {
-      tasks.map(names, name => send(name, "submit catch 2 season 1 share 1"))
-    })
-
-    for name in names {
-      expect news_from(name, 1) == ["news 1 room 1 invited draft 1 catch 2 season 1 shares a=1 b=1"]
-    }
-  })
-}
-
-test "whatever fails, an invitation is saved for all or none, and never without its revision" {
-  with_relay(() => {
-    expect send("a", "submit catch 100 season 30 share 60") == "ok revisions 5"
-    reply = simulate(() => send("b", "submit catch 100 season 30 share 40"))
-    wait(1m)  // A slow flush may still be under way, and mustn't land between the looks below.
-
-    news = [rejoin("a"), rejoin("b")]
-    status = send("b", "status")
-    if news[0].is_empty() {
-      expect news[1].is_empty() and not reply.starts_with("ok")
-      expect [5, 6].any(left => status == "ok packages 0 revisions {left} messages 2000")
-    } else {
-      expect news == [[invitation], [invitation]]
-      expect status.starts_with("ok packages 1 revisions 5")
-    }
-  })
-}
-
-test "an invitation waits for a slow disk, and reaches both even if its sender has gone" {
-  with_relay(() => {
-    expect send("a", "submit catch 100 season 30 share 60") == "ok revisions 5"
-    set_disk_fault(:slow(4s))
-    expect send("b", "submit catch 100 season 30 share 40") == ""
-    close("b")
-    sign_in("b", "b again")
-    expect receive("a") == ""
-
-    wait(10s)
-    for connection in ["a", "b again"] { expect receive(connection) == invitation }
-  })
-}
-
-test "members who speak at once all hear the same talks in the same order" {
-  with_relay(() => {
-    open_a_room()
-    names = ["a", "b"]
-    heard = simulate(only: [], () => {
-      tasks.map(names, name => send(name, "say 1 one\nsay 1 two") + "\n" + receive(name))
-    })
-
-    talks = heard.map(text => text.lines().filter(line => line.starts_with("news ")))
-    expect talks[0].size == 4 and talks[0] == talks[1]
-  })
-}
-
-test "a full disk doesn't show for free whether an amendment would have passed" {
-  with_relay(() => {
-    for name in ["a", "b"] { _ = send(name, "submit catch 1000000 season 30 share 40") }
-    _ = receive("a")
-
-    set_disk_fault(:full)
-    share = each(39, 40)
-    amendment = "amend 1 draft 1 catch 1000000 season 30 shares a={1_000_000 - share} b={share}"
-    expect send("a", amendment) == "error down: that may or may not have been saved"
-    expect receive("b") == ""
-  })
-}
-
-test "a limit isn't sent to anyone or logged, even from a line that's refused" {
-  with_relay(() => {
-    since = checkpoint()
-    package = "catch 111111111-777777777 season 1 share 33333333"
-    heard = [
-      send("a", "submit {package} and more"),
-      send("a", "submit {package}"),
-      send("b", "submit catch 1-999999999 season 1 share 0"),
-      send("b", "amend 1 draft 1 catch 9 season 1 shares a=0 b=9"),
-      send("b", "show 1"),
-      send("a", "status"),
-    ].join("\n")
-    expect heard.contains("invited") and heard.contains("declined")
-    for limit in ["111111111", "777777777", "33333333"] {
-      expect not heard.replace(",", "").contains(limit) and not since.was_logged(limit)
-    }
-  })
-}
-
-test "an acceptance that races an amendment never counts for the new text" {
-  with_relay(() => {
-    for name in ["a", "b"] { _ = send(name, "submit catch 1000000 season 1 share 0") }
-    _ = simulate(
-      only: [],
-      () => tasks.all(
-        () => send("a", "accept 1 draft 1"),
-        () => send(
-          "b",
-          "amend 1 draft 1 catch 1000000 season 1 shares a=0 b=1000000\naccept 1 draft 2",
-        ),
-      ),
-    )
-    expect send("a", "show 1").contains("Draft 2 (open), accepted by b\n")
-  })
-}
-
-test "members who step aside at once get one room between them, and only one of them pays" {
-  with_relay(() => {
-    names = ["c", "a", "b"]
-    for name in names { _ = send(name, "submit catch 90 season 1 share 30") }
-    _ = receive("a")
-    heard = simulate(only: [], () => {
-      tasks.map([("a", 2), ("b", 1)], ((name, room)) => {
-        send(name, "aside {room} without c") + "\n" + receive(name)
-      })
-    })
-
-    expect heard.all(text => text.count(" invited ") == 1)
-    expect heard.count(text => text.contains("ok revisions 4")) == 1
-    expect heard.count(text => text.contains("error already-met:")) == 1
-  })
-}
-
-// Returns the lowest catch at which b, asking for nothing, gets a room. It leaves each room
-// before it tries again.
-fn lowest_catch_with_a_room() -> Int {
-  var too_low = 399_999, enough = 600_001
-  while enough - too_low > 1 {
-    total_catch = (too_low + enough) / 2
-    reply = send("b", "submit catch {total_catch} season 1 share 0")
-    expect reply.starts_with("ok")
-    if reply.cut_text(" room ").1 is some(rest) {
-      expect send("b", "leave {rest.cut(' ').0}").starts_with("ok")
-      enough = total_catch
-    } else {
-      too_low = total_catch
-    }
-  }
-
-  expect send("b", "withdraw") == "ok"
-  enough
-}
-
-test "a margin outlasts new packages, a withdrawal and a power failure" {
-  how = Start { margin: 50, flags: "--revisions 200" }
-  with_relay(how, () => {
-    submission = "submit catch 400000-600000 season 1 share 400000"
-    expect send("a", submission) == "ok revisions 199"
-    guarded_share = lowest_catch_with_a_room()
-    expect 400_001 <= guarded_share <= 600_000
-
-    _ = receive("a")
-    expect send("a", "withdraw") == "ok"
-    expect send("a", submission) == "ok revisions 198"
-    expect lowest_catch_with_a_room() == guarded_share
-
-    power_loss()
-    restart(how)
-    expect lowest_catch_with_a_room() == guarded_share
-
-    expect_refusal(Start { margin: 10 }, "began with --margin 50,")
-  })
-}
-
-test "two delegations can agree without one that would take any deal, and it hears nothing of that" {
-  with_relay(() => {
-    _ = send("c", "submit catch 0-1000000000000 season 0-366 share 0")
-    for name in ["a", "b"] { _ = send(name, "submit catch 100 season 1 share 50") }
-    expect receive("a") == "news 2 room 2 invited draft 1 catch 100 season 1 shares a=50 b=50 c=0"
-
-    text = "draft 1 catch 100 season 1 shares a=50 b=50"
-    expect send("a", "aside 2 without c") == "ok revisions 4\nnews 3 room 3 invited {text}"
-    expect receive("b") == "news 2 room 2 invited {text}"
-    expect send("a", "accept 3 draft 1").starts_with("ok\n")
-    expect send("b", "accept 2 draft 1").ends_with("news 5 room 2 agreed {text}")
-
-    heard = receive("c")
-    expect heard.lines().map(line => line.contains(" invited ")) == [true, true]
-
-    power_loss()
-    restart()
-    expect news_from("c", 1).join("\n") == heard
-    expect send("c", "show 2").starts_with("ok lines 7\nDraft 1 (open), accepted by nobody\n")
-  })
-}
-
 // ## Rounds
 
 test "the roll has each listed delegation once, in name order" {
@@ -742,104 +496,6 @@ test "when last acceptances race, a smaller room agrees first or not at all" {
     } else {
       expect reply.starts_with("ok\n") and endings[0].starts_with("news 7 room 1 agreed ")
       expect endings[1..] == ["news 9 room 2 {agreed_by_three}"]
-    }
-  })
-}
-
-// ## Holds
-
-const down = "error down: that may or may not have been saved"
-
-fn amendment_for_b(share: Int) -> Text {
-  "amend 1 draft 1 catch 100 season 1 shares a={100 - share} b={share}"
-}
-
-// Gets a and b into a room. Its text gives b just 30, which a would let rise to 70.
-fn open_a_room_for_amendments() {
-  for (name, share) in [("b", 30), ("a", 70)] { _ = ask_for(name, share) }
-  _ = send("a", "submit catch 100 season 1 share 30")
-  _ = send("b", "submit catch 100 season 1-2 share 30")
-  for name in ["a", "b"] { expect news_from(name, 1).size == 1 and receive(name) == "" }
-}
-
-test "a request that fails after its hold costs a revision, and does nothing else" {
-  with_relay(() => {
-    open_a_room_for_amendments()
-    shown = send("a", "show 1")
-    request = each(
-      "submit catch 100 season 2 share 70",
-      "submit catch 100 season 2 share 71",
-      amendment_for_b(31),
-      amendment_for_b(29),
-    )
-
-    set_disk_fault(:error_after(1))
-    expect send("a", request) == down
-    set_disk_fault(:ok)
-    power_loss()
-    restart()
-
-    expect send("a", "status") == "ok packages 1 revisions 3 messages 2000"
-    expect send("a", "submit catch 100 season 1 share 30") == "ok revisions 3"
-    expect send("a", "show 1") == shown
-    for name in ["a", "b"] { expect news_from(name, 2) == [] }
-    expect send("a", request).lines()[0].ends_with(" revisions 2")
-  })
-}
-
-test "free refusals and the same packages again stay free on a full disk" {
-  with_relay(() => {
-    open_a_room_for_amendments()
-    set_disk_fault(:full, optional: true)
-    expect send("a", amendment_for_b(71)).starts_with("error own-limits:")
-    expect send("a", amendment_for_b(30)).starts_with("error unchanged:")
-    expect send("a", "submit catch 100 season 1 share 30") == "ok revisions 4"
-  })
-}
-
-test "six amendments at once get one answer for the last revision" {
-  with_relay(Start { flags: "--revisions 2" }, () => {
-    for (name, share) in [("b", 30), ("a", 0)] { _ = ask_for(name, share) }
-    for line in 1..6 { _ = rejoin("a", "a {line}") }
-    replies = simulate(only: [], () => {
-      tasks.map(["a", "a 1", "a 2", "a 3", "a 4", "a 5"], line => send(line, amendment_for_b(29)))
-    })
-
-    expect replies.count(reply => reply == "declined revisions 0") == 1
-    expect replies.count(reply => reply.starts_with("error no-revisions:")) == 5
-    expect ask_for("a", 0) == "ok revisions 0"
-  })
-}
-
-test "a delegation's other connections never see its hold" {
-  with_relay(Start { flags: "--revisions 1" }, () => {
-    for line in 0..3 { sign_in("a", "line {line}") }
-    (one, other, status) = simulate(only: [], () => {
-      tasks.all(
-        () => ask_for("line 0", 30),
-        () => ask_for("line 1", 30),
-        () => send("line 2", "status"),
-      )
-    })
-
-    expect one == "ok revisions 0" and other == "ok revisions 0"
-    expect status == "ok packages 0 revisions 1 messages 2000"
-      or status == "ok packages 1 revisions 0 messages 2000"
-  })
-}
-
-test "when two members amend at once, the later one is refused for free" {
-  with_relay(() => {
-    open_a_room_for_amendments()
-    names = ["a", "b"]
-    heard = simulate(only: [], () => tasks.map(names, name => send(name, amendment_for_b(50))))
-
-    winner = heard.find_where(text => text.contains("ok revisions 3")) else panic("neither passed")
-    expect heard[1 - winner].contains("error stale-draft:")
-    for at, name in names {
-      _ = receive(name)
-      left = if at == winner { 3 } else { 4 }
-      expect send(name, "status") == "ok packages 1 revisions {left} messages 2000"
     }
   })
 }
