@@ -1,8 +1,8 @@
 // Signing in, what each role may ask, and how a connection ends.
 import server/scenarios { checkpoint, close, power_loss, send_sigterm, wait, write_bytes }
 import ../main {
-  in_rounds, invitation, mediator_setting, open_a_room, restart, send, sign_in, Start, token_of,
-  with_relay,
+  ask_for, in_rounds, invitation, mediator_setting, open_a_room, receive, restart, send, sign_in,
+  Start, token_of, with_relay,
 }
 
 with scenarios
@@ -44,6 +44,26 @@ test "a typing mistake leaves the connection open, and quit or an endless line c
 
     endless = write_bytes("b", "x".repeat(5_000), 1s)
     expect endless.bytes().starts_with("error too-long:") and endless.is_closed()
+  })
+}
+
+test "a line may end with CR LF, and its words have to be in lower case" {
+  with_relay(() => {
+    expect send("crlf", "hello {token_of("a")}\r") == "ok a news 0"
+    expect send("crlf", "submit catch 100 season 1 share 50\r") == "ok revisions 5"
+    _ = ask_for("b", 50)
+    _ = receive("crlf")
+    expect send("crlf", "say 1 hello\r").starts_with("ok\n")
+    expect write_bytes("b", "", 1s).bytes() == "news 2 room 1 said a hello\n"
+
+    for (line, code) in [
+      ("", "unknown-command"),
+      ("STATUS", "unknown-command"),
+      ("aside 1 without Zed", "bad-syntax"),
+      ("aside 1 without zed", "bad-names"),
+    ] {
+      expect send("crlf", "{line}\r").starts_with("error {code}:")
+    }
   })
 }
 

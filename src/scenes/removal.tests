@@ -1,8 +1,8 @@
 // Removing a delegation with --remove.
 import server/scenarios { checkpoint }
 import ../main {
-  accept_all, expect_refusal, hold_first_round, in_rounds, letters, mediator_setting, news_from,
-  open_rooms_of_two_and_three, receive, restart, send, Start, with_relay,
+  accept_all, ask_for, expect_refusal, hold_first_round, in_rounds, letters, mediator_setting,
+  news_from, open_rooms_of_two_and_three, receive, restart, send, Start, with_relay,
 }
 
 with scenarios
@@ -55,6 +55,28 @@ test "a start that's refused for its settings removes nobody" {
     restart()
     expect send("a", "status") == "ok packages 1 revisions 5 messages 2000"
     expect news_from("b", 4) == []
+  })
+}
+
+test "a removal that would leave too few names for a quorum removes nobody" {
+  pair = Start { names: ["a", "b"] }
+  with_relay(pair, () => {
+    _ = ask_for("a", 50)
+    expect_refusal(Start { names: ["b"], flags: "--remove a" }, "too few names")
+    restart(pair)
+    expect send("a", "status") == "ok packages 1 revisions 5 messages 2000"
+  })
+}
+
+test "only the last --remove counts, and it can name a delegation that begins with a dash" {
+  with_x = Start { names: ["a", "b", "c", "-x"] }
+  with_relay(with_x, () => {
+    _ = ask_for("-x", 50)
+    without_x = Start { names: ["a", "b", "c"], flags: "--remove=-x --remove d" }
+    expect_refusal(without_x, `"-x" has to withdraw`)
+    restart(Start { ..without_x, flags: "--remove d --remove=-x" })
+    restart(with_x)
+    expect send("-x", "status") == "ok packages 0 revisions 5 messages 2000"
   })
 }
 

@@ -20,6 +20,17 @@ test "a submission belongs to its sender, and survives a power failure" {
   })
 }
 
+test "the same packages are free however they're written, but not reordered or after a withdrawal" {
+  with_relay(() => {
+    (first, second) = ("catch 100 season 1 share 10", "catch 200 season 2 share 20")
+    expect send("a", "submit {first}; {second}") == "ok revisions 5"
+    expect send("a", "submit catch 100-100 season 1-1 share 10; {second}") == "ok revisions 5"
+    expect send("a", "submit {second}; {first}") == "ok revisions 4"
+    expect send("a", "withdraw") == "ok"
+    expect send("a", "submit {second}; {first}") == "ok revisions 3"
+  })
+}
+
 const three_revisions = Start { flags: "--revisions 3" }
 
 test "revisions run out, and neither a retry nor a restart changes how many are left" {

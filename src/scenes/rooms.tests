@@ -2,7 +2,8 @@
 import tasks
 import server/scenarios { close, power_loss, set_disk_fault, wait }
 import ../main {
-  invitation, news_from, open_a_room, receive, rejoin, restart, send, sign_in, with_relay,
+  ask_for, invitation, news_from, open_a_room, open_rooms_of_two_and_three, receive, rejoin,
+  restart, send, sign_in, Start, with_relay,
 }
 
 with scenarios
@@ -90,6 +91,37 @@ test "an acceptance that races an amendment never counts for the new text" {
       ),
     )
     expect send("a", "show 1").contains("Draft 2 (open), accepted by b\n")
+  })
+}
+
+test "the mediator can lower or raise the quota of messages, and those that were sent still count" {
+  with_relay(() => {
+    for name in ["a", "b"] { _ = ask_for(name, 50) }
+    _ = receive("a")
+    for message in ["one", "two"] { expect send("a", "say 1 {message}").starts_with("ok\n") }
+
+    restart(Start { flags: "--messages 1" })
+    expect send("a", "status") == "ok packages 1 revisions 5 messages 0"
+    expect send("a", "say 1 three").starts_with("error no-messages:")
+    expect send("b", "status") == "ok packages 1 revisions 5 messages 1"
+
+    restart(Start { flags: "--messages 3" })
+    expect send("a", "status") == "ok packages 1 revisions 5 messages 1"
+    expect send("a", "say 1 three").starts_with("ok\n")
+  })
+}
+
+test "a leaver keeps its news, and can show a room that it closed but not one that goes on" {
+  with_relay(() => {
+    open_rooms_of_two_and_three()
+    _ = receive("a")
+    for room in [1, 2] { expect send("a", "leave {room}").starts_with("ok\n") }
+    expect send("a", "show 1").starts_with("ok lines 6\nDraft 1 (closed), accepted by nobody\n")
+    expect send("a", "show 2").starts_with("error no-room:")
+
+    restart()
+    expect news_from("a", 3)
+      == ["news 3 room 1 left a", "news 4 room 1 closed", "news 5 room 2 left a"]
   })
 }
 

@@ -2,8 +2,8 @@
 import tasks
 import server/scenarios { power_loss, wait }
 import ../main {
-  all_news, ask_for, even_split, hold_first_round, in_rounds, letters, mediator_setting, receive,
-  rejoin, restart, roster, send, sign_in, Start, with_relay,
+  accept_all, all_news, ask_for, even_split, hold_first_round, in_rounds, letters, mediator_setting,
+  receive, rejoin, restart, roster, send, sign_in, Start, with_relay,
 }
 
 with scenarios
@@ -193,5 +193,33 @@ test "a delegation that's listed later joins the roll, and only hears of later r
     expect send("mediator", "roll") == "ok round 1 a=standing b=standing e=none"
     expect send("mediator", "call 2") == "ok round 2 rooms 0"
     expect receive("e") == "news 1 round 2 called"
+  })
+}
+
+test "a delegation that isn't listed at a round or an adjournment never hears of it" {
+  with_relay(in_rounds, () => {
+    expect send("mediator", "call 1") == "ok round 1 rooms 0"
+    restart(Start { ..in_rounds, names: ["a", "b"] })
+    expect send("mediator", "call 2") == "ok round 2 rooms 0"
+    expect send("mediator", "adjourn") == "ok"
+
+    restart(in_rounds)
+    expect rejoin("c") == ["news 1 round 1 called"]
+    expect ask_for("c", 50).starts_with("error talks-over:")
+    expect send("mediator", "adjourn") == "ok"
+    expect receive("c") == ""
+  })
+}
+
+test "a text that two rooms have agreed is two treaties" {
+  with_relay(in_rounds, () => {
+    hold_first_round()
+    accept_all([("a", 1), ("b", 1)])
+    expect send("a", "submit catch 100 season 1-2 share 50") == "ok revisions 4"
+    expect send("mediator", "call 2") == "ok round 2 rooms 1"
+    accept_all([("a", 2), ("b", 2)])
+
+    treaty = "catch 100 season 1 shares a=50 b=50"
+    expect send("mediator", "treaties") == "ok lines 2\n{treaty}\n{treaty}"
   })
 }
