@@ -32,7 +32,7 @@ pub spec fn State.is_valid(self) -> Bool {
 pub spec fn State.keeps_rules(self, before: State) -> Bool {
   @venue.keeps_endings(before.venue)
     and @venue.has_only_told_members_of(before.venue, @venue)
-    and @vault.keeps_charges(before.vault)
+    and @vault.keeps_spent_revisions(before.vault)
     and @vault.keeps_margins(before.vault)
     and @keeps_rounds(before)
     and (not before.is_valid() or (@is_valid() and @changed_texts_fit(before)))

@@ -44,12 +44,6 @@ pub fn Vault.stance(self, name: Name, round: Int) -> Stance {
   if filing.round == round { :new } else { :standing }
 }
 
-pub fn Vault.revisions_used(self, name: Name) -> Int {
-  claim result == @charges(name)
-
-  @revisions.count_under(name) + @holds.count_under(name)
-}
-
 // Gives a margin to each of these delegations that has none yet.
 pub fn Vault.draw_margins(edit self, names: [Name], percent: MarginPercent) {
   // **Margins.** Each keeps the one that it had, or gets one that's within the mediator's.
@@ -66,8 +60,37 @@ pub fn Vault.draw_margins(edit self, names: [Name], percent: MarginPercent) {
   }
 }
 
-fn Vault.spend_revision(edit self, name: Name, revision: Revision, allowance: Size) {
+// ## Paying
+//
+// A search or a test is paid for in two changes. The first only holds a revision, so that the
+// charge is on disk before there's any answer. The second releases that hold, spends the revision
+// and gets the answer.
+//
+// Both make the same checks, by the three functions below. The first makes them so that a free
+// request never gets a hold, which would cost a revision if the second change were lost. The second
+// makes them so that it's safe by itself, since an aside and a submission for a round have no hold.
+
+fn Vault.check_allowance(self, name: Name, allowance: Size) {
   if @revisions_used(name) >= allowance { fail Refusal.no_revisions }
+}
+
+fn Vault.is_resubmission(self, name: Name, packages: Packages) -> Bool {
+  @filings.get(name) is some(filing) and filing.packages == packages
+}
+
+// This looks at nobody else's limits, so its refusal is free.
+fn Vault.check_own_limits(self, proposer: Name, terms: Terms) {
+  if not @suits(proposer, terms) { fail Refusal.own_limits }
+}
+
+pub fn Vault.revisions_used(self, name: Name) -> Int {
+  claim result == @charges(name)
+
+  @revisions.count_under(name) + @holds.count_under(name)
+}
+
+fn Vault.spend_revision(edit self, name: Name, revision: Revision, allowance: Size) {
+  @check_allowance(name, allowance)
   @revisions.insert((name, @revisions.count_under(name) + 1), revision)
 }
 
@@ -78,26 +101,27 @@ fn Vault.hold_revision(edit self, name: Name, revision: Revision, allowance: Siz
     fails Refusal.no_revisions and identical(self, old self)
   }
 
-  claim @keeps_charges(old self) and @only_differs_for(old self, name)
+  claim @keeps_spent_revisions(old self) and @only_differs_for(old self, name)
 
-  if @revisions_used(name) >= allowance { fail Refusal.no_revisions }
+  @check_allowance(name, allowance)
   @holds.insert((name, @holds.count_under(name) + 1), revision)
 }
 
-// Returns false, and holds nothing, if these are the delegation's packages already.
+// Comes before `submit`. Returns false, and holds nothing, if that will be free.
 pub fn Vault.hold_for_submission(
   edit self,
   name: Name,
   packages: Packages,
   allowance: Size,
 ) -> Bool {
-  if @filings.get(name) is some(filing) and filing.packages == packages { return false }
+  if @is_resubmission(name, packages) { return false }
   @hold_revision(name, :submission, allowance)
   true
 }
 
+// Comes before `test_amendment`.
 pub fn Vault.hold_for_amendment(edit self, proposer: Name, terms: Terms, allowance: Size) {
-  if not @suits(proposer, terms) { fail Refusal.own_limits }
+  @check_own_limits(proposer, terms)
   @hold_revision(proposer, :amendment, allowance)
 }
 
@@ -110,6 +134,21 @@ pub fn Vault.release_hold(edit self, name: Name) {
   if not @holds.has(newest) { panic("a request only releases the hold that it has saved") }
   @holds.remove(newest)
 }
+
+// Stepping aside tests nothing, but it opens a room, and the allowance limits how many there are.
+pub fn Vault.charge_for_aside(edit self, name: Name, allowance: Size) {
+  claim if old @charges(name) < allowance {
+    succeeds and @has_charged(old self, name)
+  } else {
+    fails Refusal.no_revisions and identical(self, old self)
+  }
+
+  claim @keeps_spent_revisions(old self) and @only_differs_for(old self, name)
+
+  @spend_revision(name, :aside, allowance)
+}
+
+// ## Submissions and the search
 
 // Replaces a delegation's packages, and returns a text for each group that could now strike a deal
 // with it, unless they're to wait for a round. Sending the same ones again is free, so that it's
@@ -141,7 +180,7 @@ pub fn Vault.submit(
     @has_filed(name, packages) and (result is none) == old @has_filed(name, packages)
   }
 
-  claim @keeps_charges(old self) and @only_differs_for(old self, name)
+  claim @keeps_spent_revisions(old self) and @only_differs_for(old self, name)
 
   // **Invitations.** Each text is for a quorum with the sender in it, and lies within a package of
   // each of its parties, at no less than its guarded share. Nobody who could be in such a quorum is
@@ -157,7 +196,7 @@ pub fn Vault.submit(
 
   claim if round is not none { Vault.proposals_with never called }
 
-  if @filings.get(name) is some(filing) and filing.packages == packages { return none }
+  if @is_resubmission(name, packages) { return none }
   @spend_revision(name, :submission, policy.revisions)
   @filings.put(name, Filing { packages, round })
   if round is none { @proposals_with(:sender(name), policy.quorum) } else { List<Terms>() }
@@ -239,6 +278,8 @@ fn Vault.draw_up(self, group: [Bid]) -> Terms {
   text else panic("the search only finds groups that overlap")
 }
 
+// ## Testing a text
+
 fn Vault.admits_share(self, terms: Terms, share: Share) -> Bool {
   filing = @filings.get(share.holder) else return false
   filing.packages.any(package => package.allows(terms.total_catch, terms.season, share.tonnes))
@@ -279,24 +320,11 @@ pub fn Vault.test_amendment(edit self, proposer: Name, terms: Terms, allowance: 
     succeeds
   }
 
-  claim @keeps_charges(old self) and @only_differs_for(old self, proposer)
+  claim @keeps_spent_revisions(old self) and @only_differs_for(old self, proposer)
 
-  if not @suits(proposer, terms) { fail Refusal.own_limits }
+  @check_own_limits(proposer, terms)
   @spend_revision(proposer, :amendment, allowance)
   @suits_all(terms)
-}
-
-// Stepping aside tests nothing, but it opens a room, and the allowance limits how many there are.
-pub fn Vault.charge_for_aside(edit self, name: Name, allowance: Size) {
-  claim if old @charges(name) < allowance {
-    succeeds and @has_charged(old self, name)
-  } else {
-    fails Refusal.no_revisions and identical(self, old self)
-  }
-
-  claim @keeps_charges(old self) and @only_differs_for(old self, name)
-
-  @spend_revision(name, :aside, allowance)
 }
 
 // ## For State.rules

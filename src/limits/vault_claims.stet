@@ -32,7 +32,7 @@ pub spec fn Vault.has_charged(self, before: Vault, name: Name) -> Bool {
 }
 
 // True if no spent revision was given back, and whoever has new packages has spent one on them.
-pub spec fn Vault.keeps_charges(self, before: Vault) -> Bool {
+pub spec fn Vault.keeps_spent_revisions(self, before: Vault) -> Bool {
   keeps_rows = every key: (Name, Int) {
     before.revisions.row(key) is none or @revisions.row(key) == before.revisions.row(key)
   }
