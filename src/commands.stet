@@ -24,6 +24,20 @@ pub fn answer(state: State, policy: Policy, name: Name, query: Query) -> Text {
   }
 }
 
+// What a command would ask of the others' limits.
+type Probe = search(read Packages) | amendment(room: Size, draft: Size, read Terms)
+
+// Only these commands can get a hold.
+fn probe_of(command: Command) -> Probe? {
+  match command {
+    :submit(packages) => :search(packages)
+    :amend(room, draft, terms) => :amendment(room, draft, terms)
+    :say(_, _) | :accept(_, _) | :aside(_, _) | :leave(_) | :withdraw => none
+  }
+}
+
+pub fn may_get_hold(command: Command) -> Bool { probe_of(command) is not none }
+
 // Carries out a command and returns its reply, unless it would test the others' limits. Then it
 // only holds a revision and returns none, and `finish` does the rest once that's on disk.
 pub fn begin(edit state: State, policy: Policy, name: Name, command: Command) -> Text? {
@@ -77,16 +91,18 @@ pub fn begin(edit state: State, policy: Policy, name: Name, command: Command) ->
 
   claim if succeeds { state.keeps_rules(old state) }
 
-  match command {
-    :submit(packages) if state.rounds is none => {
-      if state.vault.hold_for_submission(name, packages, policy.revisions) { return none }
+  match probe_of(command) {
+    some(:search(packages)) => {
+      is_held = state.rounds is none  // With rounds, the search waits for the mediator's call.
+        and state.vault.hold_for_submission(name, packages, policy.revisions)
+      if is_held { return none }
     }
-    :amend(room, draft, terms) => {
+    some(:amendment(room, draft, terms)) => {
       state.venue.room(name, room).check_amendment(draft, terms)
       state.vault.hold_for_amendment(name, terms, policy.revisions)
       return none
     }
-    else => {}
+    none => {}
   }
 
   run(edit state, policy, name, command)

@@ -144,10 +144,11 @@ fn respond(setup: Setup, session: Session, line: [u8]) -> Reply {
   }
 }
 
-// A submission or an amendment may take two changes, and its sender's other connections mustn't see
-// its hold. So it takes all of the delegation's turns, where any other request takes one.
+// A command that gets a hold takes two changes, and its sender's other connections mustn't see the
+// hold between them. So it takes all of the delegation's turns, where any other request takes one.
 fn in_turn(name: Name, request: Request, work: fn() -> Reply fails Refusal | error.Error) -> Reply {
-  turns = if request is :command(:submit(_) | :amend(_, _, _)) { max_connections } else { 1 }
+  may_get_hold = request is :command(command) and commands.may_get_hold(command)
+  turns = if may_get_hold { max_connections } else { 1 }
   slots.run_when_free_by_size("turns of {name}", turns, max_connections, forever, work)
     else fail error.new(503, "the relay is stopping")
 }
