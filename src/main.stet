@@ -19,6 +19,7 @@ import ./policy { MarginPercent, Policy, Quorum }
 import ./protocol { max_token_size }
 import ./refusal { Refusal }
 import ./rounds { Rounds }
+import ./saving
 import ./secrecy
 import ./state { database, State }
 import ./talk
@@ -40,10 +41,10 @@ claim never uses Vault.admits_share except [
 claim never uses Vault.submit except [commands.run]
 claim never uses Vault.test_amendment except [commands.run]
 
-// **Holds.** Every command goes through `talk.save`, whose claims say that it's paid for first.
-claim never uses commands.run except [talk.save]
-claim never uses Vault.release_hold except [talk.save_finish]
-claim never uses talk.save_finish except [talk.save]
+// **Holds.** Every command goes through `saving.save`, whose claims say that it's paid for first.
+claim never uses commands.run except [saving.save]
+claim never uses Vault.release_hold except [saving.save_finish]
+claim never uses saving.save_finish except [saving.save]
 
 // **Talks.** News and texts are only read for a connection, in the name that it signed in with.
 claim never uses Venue.notice except [talk.handle_connection]
@@ -206,7 +207,9 @@ fn begin_talks(names: [Name], options: Options) {
 // Withdraws a delegation on its behalf.
 fn remove(name: Name, policy: Policy, address: net.Address) {
   config.reserve_port(address.host, address.port)  // A start with a wrong address removes nobody.
-  _ = talk.save(policy, name, :withdraw) catch Refusal(_) { panic("a withdrawal is never refused") }
+  _ = saving.save(policy, name, :withdraw) catch Refusal(_) {
+    panic("a withdrawal is never refused")
+  }
 }
 
 fn serve(address: net.Address, setup: talk.Setup) {
