@@ -57,7 +57,7 @@ internal fn groups_with(newcomers: Newcomers, bids: [Bid], quorum: Size) -> List
   var largest = largest_groups(asks, is_new)
   proof every_deal_is_served(bids, names, asks, newcomers, is_new, largest)
 
-  // A sender is in each of its partners' groups, so it has no turn of its own.
+  // A sender is in every other bidder's group, so it has no turn of its own.
   if newcomers is :sender(name) and names.find(name) is some(sender) { largest[sender] = [] }
   chosen = choose_groups(largest, quorum)
   groups = chosen.map(group => bids_of(group, bids))
@@ -100,7 +100,7 @@ fn bids_of(group: [Ask], bids: [Bid]) -> List<Bid> {
 // Returns the largest group with a newcomer that each bidder could be in, or an empty one.
 fn largest_groups(asks: [Ask], is_new: [Bool]) -> List<List<Ask>> {
   proved require is_ascending(asks)
-  claim result.size == is_new.size and are_pairings(result, asks, is_new)
+  claim result.size == is_new.size and are_groups_by_bidder(result, asks, is_new)
   claim every deal: Deal {
     if is_possible(deal, asks, is_new) { is_served(deal.parts, result) }
   }
@@ -149,8 +149,8 @@ fn seasons_to_try(asks: [Ask]) -> List<Days> {
 
 // Notes the groups that this catch allows, in any season.
 fn try_catch(edit largest: List<List<Ask>>, is_new: [Bool], asks: [Ask], total_catch: Tonnes) {
-  proved require is_ascending(asks) and are_pairings(largest, asks, is_new)
-  claim has_grown(largest, old largest) and are_pairings(largest, asks, is_new)
+  proved require is_ascending(asks) and are_groups_by_bidder(largest, asks, is_new)
+  claim has_grown(largest, old largest) and are_groups_by_bidder(largest, asks, is_new)
   claim every deal: Deal {
     if is_possible(deal, asks, is_new) and deal.total_catch == total_catch {
       is_served(deal.parts, largest)
@@ -215,7 +215,7 @@ fn note_groups(edit largest: List<List<Ask>>, is_new: [Bool], asks: [Ask], total
   proved require all_overlap(asks) and every ask in asks { ask.package.allows_catch(total_catch) }
   claim has_grown(largest, old largest)
   claim every bidder, group in largest {
-    group == (old largest)[bidder] or is_pairing(group, asks, is_new, bidder)
+    group == (old largest)[bidder] or is_group_for(group, asks, is_new, bidder)
   }
 
   claim every parts: List<Part> {
@@ -231,7 +231,7 @@ fn note_groups(edit largest: List<List<Ask>>, is_new: [Bool], asks: [Ask], total
 
     // Each new one could agree.
     invariant every bidder, group in largest {
-      group == (old largest)[bidder] or is_pairing(group, asks, is_new, bidder)
+      group == (old largest)[bidder] or is_group_for(group, asks, is_new, bidder)
     }
 
     // Those done so far can't do better here.
@@ -248,7 +248,7 @@ fn note_groups(edit largest: List<List<Ask>>, is_new: [Bool], asks: [Ask], total
     proof no_group_beats_a_lineup(found?.size() else 0, at, newcomer, asks, is_new, total_catch)
     if found is some(lineup) and lineup.size() > largest[ask.bidder].size {
       group = lineup.group(asks)
-      prove is_pairing(group, asks, is_new, ask.bidder)
+      prove is_group_for(group, asks, is_new, ask.bidder)
       largest[ask.bidder] = group
     }
   }
@@ -330,23 +330,22 @@ fn count_within(totals: [Int], limit: Int) -> Size {
   totals.partition_point(total => total <= limit)
 }
 
-// Takes each partner's group if it's a quorum, unless the partner is in one that's already taken.
-fn choose_groups(by_partner: [List<Ask>], quorum: Size) -> List<List<Ask>> {
-  claim every group in result { group.size >= quorum and by_partner.has(group) }
-  claim every partner in 0..by_partner.size { is_placed(partner, by_partner, result, quorum) }
+// Takes each bidder's group if it's a quorum, unless the bidder is in one that's already taken.
+fn choose_groups(largest: [List<Ask>], quorum: Size) -> List<List<Ask>> {
+  claim every group in result { group.size >= quorum and largest.has(group) }
+  claim every bidder in 0..largest.size { is_placed(bidder, largest, result, quorum) }
 
   var groups = List<List<Ask>>()
-  partners = List
-    .filled_by(by_partner.size, partner => partner)
-    .sorted_by(partner => -by_partner[partner].size)
-  for at, partner in partners {
-    invariant every done in partners[..at] { is_placed(done, by_partner, groups, quorum) }
+  bidders =
+    List.filled_by(largest.size, bidder => bidder).sorted_by(bidder => -largest[bidder].size)
+  for at, bidder in bidders {
+    invariant every done in bidders[..at] { is_placed(done, largest, groups, quorum) }
     invariant every group in groups {
-      every later in partners[at..] { group.size >= by_partner[later].size }
+      every later in bidders[at..] { group.size >= largest[later].size }
     }
 
-    is_in_one = groups.any(group => group.any(ask => ask.bidder == partner))
-    if by_partner[partner].size >= quorum and not is_in_one { groups.push(by_partner[partner]) }
+    is_in_one = groups.any(group => group.any(ask => ask.bidder == bidder))
+    if largest[bidder].size >= quorum and not is_in_one { groups.push(largest[bidder]) }
   }
 
   groups

@@ -128,7 +128,7 @@ spec fn is_backed(parts: [Part], asks: [Ask]) -> Bool {
   every part in parts { backs(asks, part.bidder, part.tonnes) }
 }
 
-// ## Each partner's largest group
+// ## Each bidder's largest group
 
 spec fn has_ask_of(group: [Ask], bidder: Int) -> Bool {
   any ask in group { ask.bidder == bidder }
@@ -148,24 +148,27 @@ spec fn could_strike_a_deal(group: [Ask]) -> Bool {
 }
 
 // True if this is a group of some of the asks that could agree, with a newcomer and this bidder.
-spec fn is_pairing(group: [Ask], asks: [Ask], is_new: [Bool], partner: Int) -> Bool {
+spec fn is_group_for(group: [Ask], asks: [Ask], is_new: [Bool], bidder: Int) -> Bool {
   could_strike_a_deal(group)
     and (any ask in group { is_new.get(ask.bidder) == true })
-    and has_ask_of(group, partner)
+    and has_ask_of(group, bidder)
     and every ask in group { asks.has(ask) }
 }
 
-spec fn are_pairings(largest: [List<Ask>], asks: [Ask], is_new: [Bool]) -> Bool {
-  every partner, group in largest { group.is_empty() or is_pairing(group, asks, is_new, partner) }
+// True if each bidder has such a group at its place in the list, or an empty one.
+spec fn are_groups_by_bidder(largest: [List<Ask>], asks: [Ask], is_new: [Bool]) -> Bool {
+  every bidder, group in largest {
+    group.is_empty() or is_group_for(group, asks, is_new, bidder)
+  }
 }
 
 spec fn has_grown(largest: [List<Ask>], before: [List<Ask>]) -> Bool {
   largest.size == before.size
-    and every partner, group in largest { group.size >= before[partner].size }
+    and every bidder, group in largest { group.size >= before[bidder].size }
 }
 
-spec fn has_group_of(largest: [List<Ask>], partner: Size, size: Int) -> Bool {
-  partner < largest.size and largest[partner].size >= size
+spec fn has_group_of(largest: [List<Ask>], bidder: Size, size: Int) -> Bool {
+  bidder < largest.size and largest[bidder].size >= size
 }
 
 // True if each party to a deal has a group that's at least as large as the deal's.
@@ -214,16 +217,11 @@ spec fn has_room_for(size: Int, low: Int, high: Int, asks: [Ask], total_catch: I
     and (low == high or (size >= 2 and asked(asks[..size - 2]) <= spare - share_at(asks, low)))
 }
 
-spec fn is_placed(
-  partner: Int,
-  by_partner: [List<Ask>],
-  groups: [List<Ask>],
-  quorum: Size,
-) -> Bool {
-  own = by_partner.get(partner) else return true
+spec fn is_placed(bidder: Int, largest: [List<Ask>], groups: [List<Ask>], quorum: Size) -> Bool {
+  own = largest.get(bidder) else return true
   own.size < quorum
-    or not has_ask_of(own, partner)
-    or any group in groups { group.size >= own.size and has_ask_of(group, partner) }
+    or not has_ask_of(own, bidder)
+    or any group in groups { group.size >= own.size and has_ask_of(group, bidder) }
 }
 
 spec fn are_bids_for(chosen: [Bid], group: [Ask], bids: [Bid]) -> Bool {
@@ -379,7 +377,7 @@ proof fn a_deal_is_served(
   }
 
   claim every share in terms.shares {
-    names.find(share.holder) is some(partner) and has_group_of(largest, partner, terms.shares.size)
+    names.find(share.holder) is some(bidder) and has_group_of(largest, bidder, terms.shares.size)
   }
 
   prove every share in terms.shares { names.has(share.holder) }
@@ -412,8 +410,7 @@ proof fn every_deal_is_served(
   claim every deal: Terms {
     if newcomers.are_party_to(deal) and is_met_by(deal, bids) {
       every share in deal.shares {
-        names.find(share.holder) is some(partner)
-          and has_group_of(largest, partner, deal.shares.size)
+        names.find(share.holder) is some(bidder) and has_group_of(largest, bidder, deal.shares.size)
       }
     }
   } by {
@@ -436,20 +433,18 @@ proof fn groups_carry_over(
   require are_asks_of(asks, bids, names) and are_their_bids(asks, bids)
   require newcomers.are_marked_in(is_new, names)
     and largest.size == names.size
-    and are_pairings(largest, asks, is_new)
+    and are_groups_by_bidder(largest, asks, is_new)
   require every group in chosen { largest.has(group) }
-  require every partner in 0..largest.size { is_placed(partner, largest, chosen, quorum) }
+  require every bidder in 0..largest.size { is_placed(bidder, largest, chosen, quorum) }
   require groups.size == chosen.size
     and every at, group in chosen { are_bids_for(groups[at], group, bids) }
   claim every group in groups {
     group.is_empty() or (newcomers.are_in(group) and can_be_met(group))
   }
 
-  claim every partner, best in largest {
+  claim every bidder, best in largest {
     if best.size >= max(quorum, 1) {
-      any group in groups {
-        group.size >= best.size and has_bidder(group, names[partner])
-      }
+      any group in groups { group.size >= best.size and has_bidder(group, names[bidder]) }
     }
   }
 }
