@@ -41,6 +41,8 @@ pub Venue is store.Tables
 
 pub fn Venue.new() -> Venue { Venue {} }
 
+// ## Finding rooms
+
 fn Venue.room_at(self, id: RoomId) -> Room { @rooms.get(id) else panic("no room is ever removed") }
 
 // Every request about a room goes through this.
@@ -58,8 +60,6 @@ fn Venue.find_room(self, name: Name, number: Size) -> RoomId {
   id
 }
 
-// ## Rooms
-
 pub fn Venue.room(self, name: Name, number: Size) -> Room { @room_at(@find_room(name, number)) }
 
 // This counts across all delegations, so package.stet keeps it for the mediator's requests.
@@ -71,6 +71,8 @@ fn Venue.room_ids(self, name: Name) -> List<RoomId> {
 
   @seats.all().under(name).keys().map(((_, id)) => id)
 }
+
+// ## Opening rooms
 
 // Opens a room for the parties to a text, unless they're all in an open one already. Each of them
 // knows of that room, so the missing invitation tells them nothing.
@@ -86,7 +88,7 @@ pub fn Venue.convene(edit self, terms: Terms) {
   // tell. Either way, they all sit in one open room afterward.
   claim if old @is_valid() {
     every watcher: Name {
-      if terms.share_of(watcher) is not none and not old @sits_with_all(watcher, terms) {
+      if terms.has_party(watcher) and not old @sits_with_all(watcher, terms) {
         @shows_invitation(old self, watcher, terms)
       } else {
         @shows_the_same(old self, watcher)
@@ -241,39 +243,6 @@ pub fn Venue.accept(edit self, name: Name, number: Size, draft: Size) {
   prove if old @is_valid() { @shows_agreement(old self, id, events, room.terms) }
 }
 
-// Closes the rooms that are still open among a treaty's parties. A room with anyone else in it has
-// to stay open, or that member would learn of a room that it isn't in.
-fn Venue.close_leftovers(edit self, treaty: Terms) {
-  claim if old @is_valid() { @is_valid() and @shows_leftovers_closed(old self, treaty) }
-  claim @has_only_told_members_of(old self, old self)
-  claim every id: RoomId {
-    if old @rooms.row(id) is some(was) and was.is_leftover_of(treaty) {
-      @rooms.row(id) is some(room) and room.is_closure_of(was)
-    } else {
-      identical(@rooms.row(id), old @rooms.row(id))
-    }
-  }
-
-  ids = @rooms.all().keys().filter(id => @room_at(id).is_leftover_of(treaty))
-  prove @are_leftovers(ids, treaty)
-  @close_each(ids)
-  prove every watcher: Name {
-    if old @is_valid() {
-      @shows_closings(
-        old self,
-        watcher,
-        (old self).leftovers_seen(watcher, treaty, old @seat_count(watcher)),
-      )
-    }
-  } by {
-    leftovers_come_in_order(old self, watcher, ids, treaty)
-  }
-
-  prove every watcher: Name {
-    if not treaty.has_party(watcher) { (old self).open_numbers(watcher, ids).is_empty() }
-  }
-}
-
 // The terms must have passed `Vault.test_amendment`.
 pub fn Venue.amend(edit self, name: Name, number: Size, draft: Size, terms: Terms) {
   claim if old @is_valid() { @is_valid() }
@@ -289,6 +258,8 @@ pub fn Venue.amend(edit self, name: Name, number: Size, draft: Size, terms: Term
   room.amend(draft, terms)
   @change_room(id, room, :amended(name, room.draft, room.terms), none)
 }
+
+// ## Departures
 
 pub fn Venue.leave(edit self, name: Name, number: Size, quorum: Quorum) {
   claim if old @is_valid() {
@@ -377,6 +348,41 @@ fn Venue.unseat(edit self, name: Name, id: RoomId, quorum: Quorum) {
   @change_room(id, room, :left(name), outcome)
 }
 
+// ## Closing rooms
+
+// Closes the rooms that are still open among a treaty's parties. A room with anyone else in it has
+// to stay open, or that member would learn of a room that it isn't in.
+fn Venue.close_leftovers(edit self, treaty: Terms) {
+  claim if old @is_valid() { @is_valid() and @shows_leftovers_closed(old self, treaty) }
+  claim @has_only_told_members_of(old self, old self)
+  claim every id: RoomId {
+    if old @rooms.row(id) is some(was) and was.is_leftover_of(treaty) {
+      @rooms.row(id) is some(room) and room.is_closure_of(was)
+    } else {
+      identical(@rooms.row(id), old @rooms.row(id))
+    }
+  }
+
+  ids = @rooms.all().keys().filter(id => @room_at(id).is_leftover_of(treaty))
+  prove @are_leftovers(ids, treaty)
+  @close_each(ids)
+  prove every watcher: Name {
+    if old @is_valid() {
+      @shows_closings(
+        old self,
+        watcher,
+        (old self).leftovers_seen(watcher, treaty, old @seat_count(watcher)),
+      )
+    }
+  } by {
+    leftovers_come_in_order(old self, watcher, ids, treaty)
+  }
+
+  prove every watcher: Name {
+    if not treaty.has_party(watcher) { (old self).open_numbers(watcher, ids).is_empty() }
+  }
+}
+
 // Closes every open room.
 pub fn Venue.close_rooms(edit self) {
   claim if old @is_valid() { @is_valid() }
@@ -463,6 +469,8 @@ fn Venue.close_if_open(edit self, id: RoomId) {
   room.close()
   @change_room(id, room, :closed, none)
 }
+
+// ## Changing a room
 
 // Tells the members what has happened, and saves the room. Any outcome is only told to those who
 // are still in it.

@@ -738,7 +738,7 @@ proof fn only_parties_see_a_new_room(before: Venue, after: Venue, id: RoomId, te
   require identical(after.inboxes, before.inboxes) and identical(after.entries, before.entries)
   claim after.is_valid()
   claim every watcher: Name {
-    if terms.share_of(watcher) is not none {
+    if terms.has_party(watcher) {
       after.shows_room(before, watcher, after.seat_count(watcher), Room(terms))
     } else {
       every number: Int {
@@ -755,7 +755,7 @@ proof fn only_parties_see_a_new_room(before: Venue, after: Venue, id: RoomId, te
 
   prove every watcher: Name {
     every number: Int {
-      if terms.share_of(watcher) is not none and number == after.seat_count(watcher) {
+      if terms.has_party(watcher) and number == after.seat_count(watcher) {
         after.id_of(watcher, number) == id
       } else {
         after.id_of(watcher, number) == before.id_of(watcher, number)
