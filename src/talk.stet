@@ -30,7 +30,9 @@ pub const options: listener.Options = listener.Options {
   shutdown_timeout: 4s,
 }
 
-// Both fields hold just the mediator's token.
+// The mediator's token, in two shapes. `tokens` is a table of just that token, which the throttle
+// on wrong tries needs. But it counts every miss, so `sign_in` can't try one table and then the
+// other, or a right token would count as a wrong try. `hash` tells it which table to try.
 pub data MediatorToken { hash: [u8; 32], tokens: config.Tokens }
 
 // `identity` is the relay's certificate, or none if the mediator has turned TLS off.
@@ -105,8 +107,6 @@ data Session { name: Name, role: Role, heard: Size }
 
 fn sign_in(socket: net.Conn, line: [u8], setup: Setup) -> Session {
   hello = protocol.parse_hello(line)
-
-  // Trying one table and then the other would count a right token as a wrong try.
   var role: Role = :delegation, tokens = setup.tokens
   if setup.mediator is some(mediator)
       and sha256.constant_time_eq(sha256.sha256(hello.token), mediator.hash) {
