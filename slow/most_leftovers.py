@@ -18,18 +18,8 @@ def start_relay():
     return Relay(NAMES, "--quorum", "2", "--margin", "0", "--revisions", str(REVISIONS))
 
 
-def ask_for(relay, name, share):
-    reply = relay.sign_in(name).ask(f"submit catch {CATCH} season 1 share {share}")
-    assert reply.startswith("ok"), reply
-
-
-def news_of(delegation):
-    assert delegation.ask("status").startswith("ok")
-    return delegation.unread_news
-
-
 def newest_room(delegation):
-    return sum(" invited " in line for line in news_of(delegation))
+    return sum(" invited " in line for line in delegation.news_so_far())
 
 
 def agree_in_newest_room(relay, parties):
@@ -44,29 +34,29 @@ def agree_in_newest_room(relay, parties):
 random.seed(1)
 with start_relay() as relay:
     # These are the submissions of most_rooms.py.
-    ask_for(relay, MODEST, 0)
+    relay.sign_in(MODEST).ask_ok(f"submit catch {CATCH} season 1 share 0")
     share = CATCH // 32
     for _ in range(REVISIONS - 1):
         for first in range(0, len(OTHERS), 9):
             for name in random.sample(OTHERS[first : first + 9], 9):
                 share -= 1
-                ask_for(relay, name, share)
+                relay.sign_in(name).ask_ok(f"submit catch {CATCH} season 1 share {share}")
 
     # Two step aside and agree, which closes hardly anything.
     modest = relay.sign_in(MODEST)
-    members = [word.split("=")[0] for word in news_of(modest)[-1].split() if "=" in word]
+    members = [word.split("=")[0] for word in modest.news_so_far()[-1].split() if "=" in word]
     left_out = " ".join(members[2:])
-    assert modest.ask(f"aside {newest_room(modest)} without {left_out}").startswith("ok")
+    modest.ask_ok(f"aside {newest_room(modest)} without {left_out}")
     agree_in_newest_room(relay, members[:2])
 
     # Asking for less rules out no text, and gets everyone into one room.
     for name in OTHERS:
-        ask_for(relay, name, 0)
+        relay.sign_in(name).ask_ok(f"submit catch {CATCH} season 1 share 0")
     agree_in_newest_room(relay, NAMES)
 
 # A change of that size can be read back, too.
 with start_relay() as relay:
     modest = relay.sign_in(MODEST)
-    closed = sum(line.endswith(" closed") for line in news_of(modest))
+    closed = sum(line.endswith(" closed") for line in modest.news_so_far())
     print(f"{closed} rooms closed")
     assert closed == newest_room(modest) - 2 > 13_000

@@ -31,21 +31,15 @@ def catch_up(relay, name):
     count = probe.ask(f"hello {token_of(name)}").split()[-1]
     probe.close()
     delegation = relay.dial()
-    assert delegation.ask(f"hello {token_of(name)} {count}").startswith("ok")
+    delegation.ask_ok(f"hello {token_of(name)} {count}")
     return delegation
-
-
-def ask(delegation, request):
-    reply = delegation.ask(request)
-    assert reply.startswith("ok"), (request, reply)
-    return reply
 
 
 def ask_all(delegation, requests):
     """Sends them in batches, without waiting for each reply."""
     for first in range(0, len(requests), 50):
         batch = requests[first : first + 50]
-        ask(delegation, "\n".join(batch))
+        delegation.ask_ok("\n".join(batch))
         while batch[1:]:
             if not (line := delegation.read_line()).startswith("news "):
                 assert line == "ok", line
@@ -53,8 +47,7 @@ def ask_all(delegation, requests):
 
 
 def report(relay, what, started):
-    status = pathlib.Path(f"/proc/{relay.process.pid}/status").read_text()
-    peak = int(status.split("VmHWM:")[1].split()[0]) // 1024
+    peak = relay.peak_megabytes()
     print(f"{what} took {time.monotonic() - started:.1f} s, with a peak of {peak} MB", flush=True)
 
 
@@ -62,7 +55,7 @@ def time_request(relay, name, request):
     connection = catch_up(relay, name)
     connection.connection.settimeout(600)
     started = time.monotonic()
-    ask(connection, request)
+    connection.ask_ok(request)
     report(relay, f"{request} by {name}", started)
     connection.close()
 
@@ -78,24 +71,23 @@ started = time.monotonic()
 with start_relay("data") as relay:
     # These are the submissions of most_rounds.py.
     mediator = relay.sign_in("mediator")
-    ask(catch_up(relay, MODEST), f"submit catch {CATCH} season 1 share 0")
+    catch_up(relay, MODEST).ask_ok(f"submit catch {CATCH} season 1 share 0")
     share, rounds = CATCH // 32, 0
     for _ in range(REVISIONS):
         for first in range(0, len(OTHERS), 9):
             for name in random.sample(OTHERS[first : first + 9], 9):
                 share, rounds = share - 1, rounds + 1
-                ask(catch_up(relay, name), f"submit catch {CATCH} season 1 share {share}")
-                ask(mediator, f"call {rounds}")
+                catch_up(relay, name).ask_ok(f"submit catch {CATCH} season 1 share {share}")
+                mediator.ask_ok(f"call {rounds}")
 
     for name in OTHERS:
-        ask(catch_up(relay, name), f"submit catch {CATCH} season 1 share 0")
-    ask(mediator, f"call {rounds + 1}")
+        catch_up(relay, name).ask_ok(f"submit catch {CATCH} season 1 share 0")
+    mediator.ask_ok(f"call {rounds + 1}")
 
     room_counts = {}
     for name in NAMES:
         delegation = relay.sign_in(name)
-        ask(delegation, "status")
-        room_counts[name] = sum(" invited " in line for line in delegation.unread_news)
+        room_counts[name] = sum(" invited " in line for line in delegation.news_so_far())
         delegation.close()
     assert room_counts[MODEST] > 10_000, room_counts
     report(relay, f"opening {room_counts[MODEST]} rooms", started)

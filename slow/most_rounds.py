@@ -3,15 +3,14 @@
 import pathlib
 import random
 import sys
-import time
 
 sys.path.insert(0, str(pathlib.Path(__file__).resolve().parents[1] / "test"))
-from support.relay import Relay
+from support.relay import Relay, Stopwatch
 
 MODEST, *OTHERS = [f"delegation-{number:021}" for number in range(64)]
 CATCH = 10**12
 REVISIONS = 8
-slowest = {}
+stopwatch = Stopwatch()
 
 
 def start_relay():
@@ -19,19 +18,10 @@ def start_relay():
     return Relay([MODEST, *OTHERS], *flags.split())
 
 
-def ask(connection, request):
-    started = time.monotonic()
-    reply = connection.ask(request)
-    verb = request.split()[0]
-    slowest[verb] = max(slowest.get(verb, 0), time.monotonic() - started)
-    assert reply.startswith("ok"), (request, reply)
-    return reply
-
-
 random.seed(1)
 with start_relay() as relay:
     mediator = relay.sign_in("mediator")
-    ask(relay.sign_in(MODEST), f"submit catch {CATCH} season 1 share 0")
+    stopwatch.ask_ok(relay.sign_in(MODEST), f"submit catch {CATCH} season 1 share 0")
 
     # These are the submissions of most_rooms.py, with a round after each.
     share, rounds, room_count = CATCH // 32, 0, 0
@@ -39,18 +29,17 @@ with start_relay() as relay:
         for first in range(0, len(OTHERS), 9):
             for name in random.sample(OTHERS[first : first + 9], 9):
                 share, rounds = share - 1, rounds + 1
-                ask(relay.sign_in(name), f"submit catch {CATCH} season 1 share {share}")
-                room_count += int(ask(mediator, f"call {rounds}").split()[-1])
+                stopwatch.ask_ok(relay.sign_in(name), f"submit catch {CATCH} season 1 share {share}")
+                room_count += int(stopwatch.ask_ok(mediator, f"call {rounds}").split()[-1])
 
     assert room_count > 13_000, room_count
-    ask(mediator, "adjourn")
-    ask(mediator, "treaties")
+    stopwatch.ask_ok(mediator, "adjourn")
+    stopwatch.ask_ok(mediator, "treaties")
 
 # A change of that size can be read back, too.
 with start_relay() as relay:
-    delegation = relay.sign_in(MODEST)
-    assert delegation.ask("status").startswith("ok")
-    assert sum(line.endswith(" closed") for line in delegation.unread_news) == room_count
+    news = relay.sign_in(MODEST).news_so_far()
+    assert sum(line.endswith(" closed") for line in news) == room_count
 
-for verb, seconds in slowest.items():
-    print(f"with up to {room_count} rooms, the slowest {verb} took {seconds:.2f} s")
+print(f"with up to {room_count} rooms:")
+stopwatch.report()

@@ -16,11 +16,9 @@ def lowest_shares_seen(data):
             reply = relay.sign_in(name).ask(f"submit catch 700000-1000000 season 30-80 share {share}")
             assert reply == "ok revisions 5", reply
 
-        # A new connection gets all of its news before its first reply.
-        x = relay.sign_in("x")
-        x.ask("status")
+        news = relay.sign_in("x").news_so_far()
 
-    shares = [word.split("=") for line in x.unread_news for word in line.split() if "=" in word]
+    shares = [word.split("=") for line in news for word in line.split() if "=" in word]
     return {
         name: min(int(tonnes) for holder, tonnes in shares if holder == name) for name in MINIMUMS
     }

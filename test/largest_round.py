@@ -33,8 +33,7 @@ with Relay(NAMES, "--quorum", "2", "--rounds") as relay:
 
     # The last round seated everyone in one room.
     for delegation in delegations:
-        while not delegation.next_news().endswith(" round 6 called"):
-            pass
+        delegation.skip_to_news(lambda line: line.endswith(" round 6 called"))
     invitations = [delegation.next_news() for delegation in delegations]
     for delegation, invitation in zip(delegations, invitations):
         assert delegation.ask(f"accept {invitation.split()[3]} draft 1") == "ok"
@@ -45,5 +44,4 @@ with Relay(NAMES, "--quorum", "2", "--rounds") as relay:
     assert treaty.count("=") == len(NAMES) and invitations[0].endswith(f"invited draft 1 {treaty}")
     assert not mediator.unread_news
     for delegation in delegations:
-        while not delegation.next_news().endswith(" adjourned"):
-            pass
+        delegation.skip_to_news(lambda line: line.endswith(" adjourned"))

@@ -20,8 +20,7 @@ with Relay(NAMES, "--quorum", "2", "--margin", "0") as relay:
     assert seconds < 10
 
     for delegation, last_room in zip(delegations, last_rooms):
-        while f" room {last_room} agreed " not in delegation.next_news():
-            pass
+        delegation.skip_to_news(lambda line: f" room {last_room} agreed " in line)
         for room in range(1, last_room):
             assert delegation.next_news().endswith(f" room {room} closed")
         assert delegation.ask("status") == "ok packages 1 revisions 5 messages 2000"

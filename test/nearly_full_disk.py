@@ -18,11 +18,6 @@ def ask_for(delegation, share):
     return delegation.ask(f"submit catch 100 season 1 share {share}")
 
 
-def news_of(delegation):
-    assert delegation.ask("status").startswith("ok")
-    return list(delegation.unread_news)
-
-
 def prepare(margin, shares):
     shutil.rmtree("before", ignore_errors=True)
     with start_relay(margin, "before") as relay:
@@ -51,7 +46,7 @@ def amend(room, share):
     text = f"catch 100 season 1 shares a={share} b={100 - share}"
     reply = send_to_copy("5", room, f"amend 1 draft 1 {text}")
     with start_relay("5", "copy") as relay:
-        heard = news_of(relay.sign_in("b"))[1:]
+        heard = relay.sign_in("b").news_so_far()[1:]
         assert heard == ([f"news 2 room 1 amended a draft 2 {text}"] if reply[:2] == "ok" else [])
         return reply, int(relay.sign_in("a").ask("status").split()[4])
 
@@ -64,11 +59,11 @@ def submit(room, share):
         _, _, packages, _, revisions, *_ = a.ask("status").split()
         assert packages == ("0" if reply == DOWN else "1"), (room, reply)
         if packages == "0":
-            assert news_of(a) == news_of(b) == []
+            assert a.news_so_far() == b.news_so_far() == []
             assert ask_for(a, share) == f"ok revisions {int(revisions) - 1}"
 
         invitation = "news 1 room 1 invited draft 1 catch 100 season 1 shares a=70 b=30"
-        assert news_of(a) == news_of(b) == ([invitation] if share == 70 else [])
+        assert a.news_so_far() == b.news_so_far() == ([invitation] if share == 70 else [])
         return reply, int(revisions)
 
 

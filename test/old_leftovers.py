@@ -10,22 +10,17 @@ from support.relay import Relay
 
 shutil.unpack_archive(pathlib.Path(__file__).parent / "support" / "before_closings.tar.gz")
 
-
-def last_news(delegation):
-    assert delegation.ask("status").startswith("ok")
-    return delegation.unread_news[-1]
-
-
 with Relay(["a", "b", "c", "d"], "--quorum", "2", "--margin", "0") as relay:
     a, b, c, d = [relay.sign_in(name) for name in "abcd"]
 
     # Neither the start nor another acceptance closes it.
     assert a.ask("accept 2 draft 1") == "ok"
-    assert last_news(a) == "news 6 room 2 agreed draft 1 catch 100 season 1 shares a=30 b=30 c=40"
+    agreed = "news 6 room 2 agreed draft 1 catch 100 season 1 shares a=30 b=30 c=40"
+    assert a.news_so_far()[-1] == agreed
     assert b.ask("say 1 hello") == "ok"
 
     # A new agreement does.
     assert d.ask("submit catch 100 season 1 share 0") == "ok revisions 5"
     for delegation, room in [(a, 3), (b, 3), (c, 2), (d, 1)]:
         assert delegation.ask(f"accept {room} draft 1") == "ok"
-    assert last_news(relay.sign_in("a")) == "news 14 room 1 closed"
+    assert relay.sign_in("a").news_so_far()[-1] == "news 14 room 1 closed"

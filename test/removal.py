@@ -16,11 +16,7 @@ with Relay(["a", "b", "c"], *FLAGS) as relay:
     assert relay.sign_in("a").ask("submit catch 100 season 1 share 30") == "ok revisions 5"
 
 with socket.create_server(("127.0.0.1", PORT)):
-    refused = Relay(["b", "c"], *FLAGS, "--remove", "a").process
-    try:
-        assert refused.wait(timeout=60) == 1
-    finally:
-        refused.kill()
+    Relay(["b", "c"], *FLAGS, "--remove", "a").expect_refusal(exit_code=1)
 assert status_of_a() == "ok packages 1 revisions 5 messages 2000"
 
 with Relay(["b", "c"], *FLAGS, "--remove", "a") as relay:
