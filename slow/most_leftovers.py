@@ -1,16 +1,13 @@
 #!/usr/bin/env python3
 """Checks that an agreement can close some 14,000 rooms at once. Run it like most_rooms.py."""
 import pathlib
-import random
 import sys
 import time
 
 sys.path.insert(0, str(pathlib.Path(__file__).resolve().parents[1] / "test"))
+from support.conference import MODEST, NAMES, OTHERS, asking_for, underbids
 from support.relay import Relay
 
-NAMES = [f"delegation-{number:021}" for number in range(64)]
-MODEST, *OTHERS = NAMES
-CATCH = 10**12
 REVISIONS = 9
 
 
@@ -31,16 +28,11 @@ def agree_in_newest_room(relay, parties):
     print(f"the last of {len(parties)} acceptances took {time.monotonic() - started:.3f} s")
 
 
-random.seed(1)
 with start_relay() as relay:
-    # These are the submissions of most_rooms.py.
-    relay.sign_in(MODEST).ask_ok(f"submit catch {CATCH} season 1 share 0")
-    share = CATCH // 32
-    for _ in range(REVISIONS - 1):
-        for first in range(0, len(OTHERS), 9):
-            for name in random.sample(OTHERS[first : first + 9], 9):
-                share -= 1
-                relay.sign_in(name).ask_ok(f"submit catch {CATCH} season 1 share {share}")
+    # The last revision is kept for a room with everyone in it.
+    relay.sign_in(MODEST).ask_ok(asking_for(0))
+    for name, submission in underbids(REVISIONS - 1):
+        relay.sign_in(name).ask_ok(submission)
 
     # Two step aside and agree, which closes hardly anything.
     modest = relay.sign_in(MODEST)
@@ -51,7 +43,7 @@ with start_relay() as relay:
 
     # Asking for less rules out no text, and gets everyone into one room.
     for name in OTHERS:
-        relay.sign_in(name).ask_ok(f"submit catch {CATCH} season 1 share 0")
+        relay.sign_in(name).ask_ok(asking_for(0))
     agree_in_newest_room(relay, NAMES)
 
 # A change of that size can be read back, too.

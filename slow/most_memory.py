@@ -3,19 +3,16 @@
 Run it like most_rooms.py. It takes about half an hour."""
 import os
 import pathlib
-import random
 import shutil
 import sys
 import time
 
 sys.path.insert(0, str(pathlib.Path(__file__).resolve().parents[1] / "test"))
+from support.conference import MODEST, NAMES, OTHERS, asking_for, underbids
 from support.relay import Relay, token_of
 
 os.environ.setdefault("STET_MEMORY", "2G")
 
-NAMES = [f"delegation-{number:021}" for number in range(64)]
-MODEST, *OTHERS = NAMES
-CATCH = 10**12
 REVISIONS, MESSAGES = 6, 2000
 
 
@@ -66,23 +63,18 @@ def start_on_copy():
     return start_relay("copy")
 
 
-random.seed(1)
 started = time.monotonic()
 with start_relay("data") as relay:
-    # These are the submissions of most_rounds.py.
+    # It takes rounds to have a mediator that can adjourn. One follows every submission.
     mediator = relay.sign_in("mediator")
-    catch_up(relay, MODEST).ask_ok(f"submit catch {CATCH} season 1 share 0")
-    share, rounds = CATCH // 32, 0
-    for _ in range(REVISIONS):
-        for first in range(0, len(OTHERS), 9):
-            for name in random.sample(OTHERS[first : first + 9], 9):
-                share, rounds = share - 1, rounds + 1
-                catch_up(relay, name).ask_ok(f"submit catch {CATCH} season 1 share {share}")
-                mediator.ask_ok(f"call {rounds}")
+    catch_up(relay, MODEST).ask_ok(asking_for(0))
+    for number, (name, submission) in enumerate(underbids(REVISIONS), start=1):
+        catch_up(relay, name).ask_ok(submission)
+        mediator.ask_ok(f"call {number}")
 
     for name in OTHERS:
-        catch_up(relay, name).ask_ok(f"submit catch {CATCH} season 1 share 0")
-    mediator.ask_ok(f"call {rounds + 1}")
+        catch_up(relay, name).ask_ok(asking_for(0))
+    mediator.ask_ok(f"call {number + 1}")
 
     room_counts = {}
     for name in NAMES:

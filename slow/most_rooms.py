@@ -4,37 +4,24 @@
 After `stet build`, run it in an empty folder, with PROGRAM set to tmp/main's path and PORT to a free
 port."""
 import pathlib
-import random
 import sys
 import time
 
 sys.path.insert(0, str(pathlib.Path(__file__).resolve().parents[1] / "test"))
+from support.conference import MODEST, NAMES, asking_for, underbids
 from support.relay import Relay
 
-MODEST, *OTHERS = [f"delegation-{number:021}" for number in range(64)]
-CATCH = 10**12
 REVISIONS = 8
 
 
 def start_relay():
-    # Margins would outweigh the steps by which the senders underbid each other.
-    return Relay([MODEST, *OTHERS], "--quorum", "2", "--margin", "0", "--revisions", str(REVISIONS))
+    return Relay(NAMES, "--quorum", "2", "--margin", "0", "--revisions", str(REVISIONS))
 
 
-random.seed(1)
 with start_relay() as relay:
-    # This one asks for nothing, so it's in every room.
-    assert relay.sign_in(MODEST).ask(f"submit catch {CATCH} season 1 share 0").startswith("ok")
-
-    # Half of the others fit, and each sender underbids them all. Shuffling them a little in each
-    # round makes every group a new one.
-    share = CATCH // 32
-    for _ in range(REVISIONS):
-        for first in range(0, len(OTHERS), 9):
-            for name in random.sample(OTHERS[first : first + 9], 9):
-                share -= 1
-                reply = relay.sign_in(name).ask(f"submit catch {CATCH} season 1 share {share}")
-                assert reply.startswith("ok"), reply
+    relay.sign_in(MODEST).ask_ok(asking_for(0))
+    for name, submission in underbids(REVISIONS):
+        relay.sign_in(name).ask_ok(submission)
 
     delegation = relay.sign_in(MODEST)
     assert delegation.ask("status").startswith("ok packages 1")

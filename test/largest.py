@@ -2,10 +2,9 @@
 """Takes the built relay through its largest conference: 64 delegations, with the longest names and
 four packages each. Every package overlaps every other, but with ends of its own, and only half of
 the shares fit in the catch, so that the search is at its slowest and opens the most rooms."""
+from support.conference import CATCH, NAMES
 from support.relay import Relay, Stopwatch
 
-NAMES = [f"delegation-{number:021}" for number in range(64)]
-CATCH = 10**12
 stopwatch = Stopwatch()
 
 

@@ -4,10 +4,8 @@ default margin and four packages each. Every package overlaps every other, but w
 From one round to the next, more of the shares fit in the catch."""
 import time
 
+from support.conference import CATCH, NAMES
 from support.relay import Relay
-
-NAMES = [f"delegation-{number:021}" for number in range(64)]
-CATCH = 10**12
 
 
 def submission(number, share):

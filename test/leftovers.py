@@ -2,9 +2,8 @@
 """Has 64 delegations agree in the last of 63 rooms, each of which has one more member."""
 import time
 
+from support.conference import NAMES
 from support.relay import Relay
-
-NAMES = [f"delegation-{number:021}" for number in range(64)]
 
 with Relay(NAMES, "--quorum", "2", "--margin", "0") as relay:
     delegations = [relay.sign_in(name) for name in NAMES]
