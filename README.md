@@ -1,98 +1,138 @@
 # Room When Terms Overlap
-A mediator's relay for a fisheries treaty. Each delegation dials in over TCP and privately submits
-a few packages that it could accept. When a quorum could all accept the same deal, the relay invites
-them into a private room with a proposed text, and carries their talks until they agree or leave.
+This is a mediator's relay for a fisheries treaty, whose delegations won't admit what they would settle
+for. Each one dials in over TCP and privately submits a few *packages* that it could accept. A package
+has a range for the total catch, a range for the season's length, and the least share that the delegation
+would take. When a *quorum* of them could all accept the same deal, the relay invites them into a private
+room with a proposed text, and carries their talks until they agree or leave.
 
-## Running it
-Build it with `stet build`, which writes tmp/main. Then give each delegation a token, and start it:
+The relay never shows anyone a package, and two things make packages hard to work out:
 
+- Each delegation has only a few *revisions*, and pays one whenever it submits or amends.
+- The relay adds a small secret *margin* to each delegation's minimum shares before it looks for deals.
+  So **a deal with less than the margins to spare may get no room.**
+
+## From the start to a treaty
+Build the relay, make a certificate, and start it with a token for each delegation:
+
+    stet build
     openssl req -x509 -newkey rsa:2048 -nodes -subj /CN=localhost -keyout tmp/key.pem -out tmp/cert.pem
-    export DELEGATIONS="faroes:$(openssl rand -hex 16),iceland:$(openssl rand -hex 16)"
-    echo "$DELEGATIONS"
-    TLS_CERT=tmp/cert.pem TLS_KEY=tmp/key.pem tmp/main --listen 127.0.0.1:7400 --quorum 2
+    export DELEGATIONS=faroes:the-secret-token-of-faroes,iceland:the-secret-token-of-iceland
+    export TLS_CERT=tmp/cert.pem TLS_KEY=tmp/key.pem
+    tmp/main --listen 127.0.0.1:7400 --quorum 2 --margin 0 --data tmp/example
 
-| Setting | Meaning |
-|-|-|
-| `DELEGATIONS` | Up to 64 of `name:token`. A name is 1 to 32 of `a-z`, `0-9` and `-` |
-| `TLS_CERT`, `TLS_KEY` | The relay's certificate and key. For plain TCP, set `NO_TLS=1` in their place |
-| `--quorum N` | How many delegations it takes to open a room. It's fixed at the first start |
-| `--margin P` | The most that a delegation's secret margin adds to its minimum shares, as a whole percentage from 0 to 50 (5). It's fixed at the first start |
-| `--rounds` | The mediator chairs the talks in rounds, as described below. It's fixed at the first start, and older data has no rounds |
-| `MEDIATOR` | With `--rounds`, the mediator's token. It can't be a delegation's, and no delegation may be named `mediator` |
-| `--revisions N` | How often each delegation may submit, amend or step aside, in all (6) |
-| `--messages N` | How many messages each delegation may send, in all (2,000) |
-| `--remove NAME` | Withdraws one delegation that's no longer in `DELEGATIONS`, as described below |
-| `--data DIR` | Where everything is saved (`data`). It holds the limits and margins unencrypted, so guard it |
-
-A token that has a space, or is over 4,000 bytes, stops the start with exit code 2. The message names
-the setting, and never shows the token.
-
-A delegation connects with any TLS client:
+Then open two more terminals, one for each delegation, and connect from both with any TLS client:
 
     openssl s_client -quiet -verify_return_error -CAfile tmp/cert.pem -connect localhost:7400
 
-Here the Faroes have already sent `submit catch 600-1000 season 30-80 share 300`, and go on to accept
-draft 2. Iceland's lines are marked `>`. The first draft's numbers are random.
+Each line below begins with the terminal that it belongs to. Type what follows `>`, and the relay sends
+what follows `<`. First, both delegations sign in and submit. A room's first text is drawn at random from
+the deals that fit, but here only one does.
 
-    > hello TOKEN
-    ok iceland news 0
-    > submit catch 900-1200 season 60-90 share 500; catch 2000 season 30 share 900
-    ok revisions 5
-    news 1 room 1 invited draft 1 catch 962 season 71 shares faroes=388 iceland=574
-    > say 1 We would like a longer season.
-    ok
-    news 2 room 1 said iceland We would like a longer season.
-    > amend 1 draft 1 catch 1000 season 90 shares faroes=400 iceland=600
-    declined revisions 4
-    > amend 1 draft 1 catch 1000 season 80 shares faroes=400 iceland=600
-    ok revisions 3
-    news 3 room 1 amended iceland draft 2 catch 1000 season 80 shares faroes=400 iceland=600
-    > accept 1 draft 2
-    ok
-    news 4 room 1 accepted iceland draft 2
-    news 5 room 1 accepted faroes draft 2
-    news 6 room 1 agreed draft 2 catch 1000 season 80 shares faroes=400 iceland=600
+    faroes  > hello the-secret-token-of-faroes
+    faroes  < ok faroes news 0
+    faroes  > submit catch 600-900 season 30-60 share 400
+    faroes  < ok revisions 5
+    iceland > hello the-secret-token-of-iceland
+    iceland < ok iceland news 0
+    iceland > submit catch 900-1200 season 60-90 share 500; catch 2000 season 30 share 900
+    iceland < ok revisions 5
+    iceland < news 1 room 1 invited draft 1 catch 900 season 60 shares faroes=400 iceland=500
+    faroes  < news 1 room 1 invited draft 1 catch 900 season 60 shares faroes=400 iceland=500
 
-## Memory
-The relay keeps everything in memory, and `STET_MEMORY` limits that. The default is the container's
-limit, or the machine's memory. **`STET_MEMORY=2G` is enough for the largest conference,** with the
-default allowances, to withdraw, adjourn or close its leftovers.
+Iceland tries for a longer season, which is outside the Faroes' package, and so is declined. It asks
+them, they widen their package, and the same amendment passes.
 
-That was measured with 64 delegations in 10,200 open rooms, the most found for six revisions
-each. They had sent all of their messages at full length, and all but one had accepted in every room
-(slow/most_memory.py). News is never dropped, so more rounds of departures and acceptances would add to this.
+    iceland > amend 1 draft 1 catch 900 season 70 shares faroes=400 iceland=500
+    iceland < declined revisions 4
+    iceland > say 1 Could you manage 70 days?
+    iceland < ok
+    iceland < news 2 room 1 said iceland Could you manage 70 days?
+    faroes  < news 2 room 1 said iceland Could you manage 70 days?
+    faroes  > submit catch 600-900 season 30-70 share 400
+    faroes  < ok revisions 4
+    iceland > amend 1 draft 1 catch 900 season 70 shares faroes=400 iceland=500
+    iceland < ok revisions 3
+    iceland < news 3 room 1 amended iceland draft 2 catch 900 season 70 shares faroes=400 iceland=500
+    faroes  < news 3 room 1 amended iceland draft 2 catch 900 season 70 shares faroes=400 iceland=500
 
-| What happened next | Time | Peak memory |
-|-|-|-|
-| An agreement closed every other room | 11 s | 0.9 GB |
-| The mediator adjourned | 11 s | 0.9 GB |
-| The delegation that was in every room withdrew | 30 s | 1.0 GB |
-| The other 63 then withdrew in turn | up to 12 s each | 1.2 GB |
-| The relay started with `--remove` for the one in every room | 52 s, with the start | 0.9 GB |
+Once both have accepted the new draft, it's a treaty.
 
-The relay only lets a change use about three quarters of the limit, so the first three all failed with `1G`.
-**With too little, such a request saves nothing.** It may hold up the others for as long as it would have
-taken, and then its connection is reset with no reply. Its rooms stay open, and a start with `--remove`
-exits with code 1 and removes nobody. Restart with a higher limit, and try again. Once the data alone
-takes three quarters of the limit, requests that add to it get `error down`, and if it takes the whole
-limit, the relay can't accept connections.
+    iceland > accept 1 draft 2
+    iceland < ok
+    iceland < news 4 room 1 accepted iceland draft 2
+    faroes  < news 4 room 1 accepted iceland draft 2
+    faroes  > accept 1 draft 2
+    faroes  < ok
+    faroes  < news 5 room 1 accepted faroes draft 2
+    faroes  < news 6 room 1 agreed draft 2 catch 900 season 70 shares faroes=400 iceland=500
+    iceland < news 5 room 1 accepted faroes draft 2
+    iceland < news 6 room 1 agreed draft 2 catch 900 season 70 shares faroes=400 iceland=500
+
+Ctrl-C stops the relay. To run the example again, remove tmp/example first.
+
+For real talks, make each token with `openssl rand -hex 16`, use a new data folder, and leave out
+`--margin 0`. The example turns margins off so that its numbers are exact, and its text shows both
+minimums as a result. With margins, its deal would have got no room.
+
+## What is proved, and what is only tested
+These rules are proved, for requests that don't panic and that the relay manages to save:
+
+- A text's shares add up exactly to its catch, and an open room's text lies within a package of each party.
+- When new packages let a quorum strike a deal with their margins to spare, each of them gets into an
+  open room, either at once or in the mediator's next round.
+- A text is agreed exactly when every party has accepted that draft, and it never changes after that.
+- A delegation's request only tests the others' limits once a revision has been charged for it on disk.
+- The reply to a delegation's request depends on no room that it isn't in, and on nobody else's limits,
+  apart from the paid answer to an amendment.
+
+The proofs of secrecy are each about one request. That a whole negotiation gives no other room away is
+only tested. So are exactly which groups and texts the search picks, reading and writing the lines,
+tokens, TLS, races, recovery from crashes and a failing disk, and the largest sizes.
+
+Nothing promises that limits can't be worked out from the texts and the paid answers, so read
+[What a delegation can learn](#what-a-delegation-can-learn) before real talks.
+[Proofs and tests in full](#proofs-and-tests-in-full) has the exact lists.
+
+# Reference
+
+## Settings
+| Setting | Meaning |
+|-|-|
+| `DELEGATIONS` | Up to 64 delegations, and at least a quorum, as `NAME:TOKEN,…` or as the JSON object `{"TOKEN": "NAME", …}`. Only JSON can hold a token with a comma or a quote. A name is 1 to 32 of `a-z`, `0-9` and `-` |
+| `MEDIATOR` | With `--rounds`, the mediator's token. It can't be a delegation's, and no delegation may be named `mediator` |
+| `TLS_CERT`, `TLS_KEY` | The relay's certificate and key. For plain TCP, set `NO_TLS=1` in their place |
+| `STET_MEMORY` | The limit on [memory](#memory-and-time). The default is the container's limit, or the machine's memory |
+| `--listen HOST:PORT` | Where delegations connect |
+| `--quorum N` | How many delegations it takes to open a room, from 2 to 64 |
+| `--margin P` | The largest [margin](#margins), as a whole percentage from 0 to 50 (5). With 0 there are none |
+| `--rounds` | The mediator chairs the talks in [rounds](#rounds) |
+| `--revisions N` | How often each delegation may submit, amend or step aside, in all (6) |
+| `--messages N` | How many messages each delegation may send, in all (2,000) |
+| `--remove NAME` | [Removes a delegation](#removing-a-delegation). A name that begins with a dash needs the form `--remove=NAME` |
+| `--data DIR` | Where everything is saved (`data`). It holds the limits and margins unencrypted, so guard it |
+
+`--quorum`, `--margin` and `--rounds` are fixed at the first start. A restart may raise or lower
+`--revisions` and `--messages`, and what was used still counts.
+
+A bad setting stops the start with exit code 2. That includes a token that has a space or is over 4,000
+bytes, for which the message names the setting and never shows the token.
 
 ## The protocol
-A request is one line of up to 4,096 bytes. Its reply begins with `ok`, `declined` or `error CODE:`.
-Catches and shares are whole tonnes, up to 10^12, and seasons are days, up to 366. Ranges include
-both ends.
+A request is one line of up to 4,096 bytes, which ends with LF or CR LF. Its reply begins with `ok`,
+`declined` or `error CODE:`. Catches and shares are whole tonnes, up to 10^12, and seasons are days, up
+to 366. A range includes both ends, and may be written as a single number.
 
 | Request | What it does |
 |-|-|
 | `hello TOKEN [N]` | Signs in, and says how much news there is. All news after number N follows, or all of it |
-| `submit PACKAGE; …` | Replaces your packages with one to four of `catch LOW-HIGH season LOW-HIGH share MIN`. **Costs a revision** |
+| `submit PACKAGE; …` | Replaces your packages with one to four of `catch LOW-HIGH season LOW-HIGH share MIN`. **Costs a revision,** even the first time. Sending your current packages again, in the same order, is free and does nothing |
 | `withdraw` | Removes your packages, and takes you out of your open rooms |
 | `status` | Counts your packages, and the revisions and messages that you have left |
-| `show ROOM` | Replies `ok lines N`, and then the text as articles, with who has accepted it |
-| `say ROOM MESSAGE` | Sends up to 1,000 bytes to the room |
-| `amend ROOM draft N catch C season S shares NAME=TONNES …` | Replaces draft N if that suits everyone, and is otherwise `declined`, with no reason given. **Costs a revision either way** |
-| `accept ROOM draft N` | Accepts that draft. It's agreed once every member has, and then the leftover rooms close, as described below |
-| `aside ROOM without NAME …` | Opens a new room for that open room's other members, as described below. **Costs a revision** |
+| `show ROOM` | Replies `ok lines N`, and then the text as articles, with who has accepted it. It still works once the room has agreed or closed |
+| `say ROOM MESSAGE` | Sends a message to the room |
+| `amend ROOM draft N catch C season S shares NAME=TONNES …` | Replaces draft N, with a draft that nobody has accepted yet, if that suits everyone. Otherwise it's `declined`, with no reason given, and the others aren't told. **Costs a revision either way** |
+| `accept ROOM draft N` | Accepts that draft. It's agreed once every member has, and then the [leftover rooms](#leftover-rooms) close |
+| `aside ROOM without NAME …` | [Steps aside](#stepping-aside) into a new room, with that open room's other members. **Costs a revision** |
 | `leave ROOM` | Leaves. If a quorum remains, they get a new draft with your share split evenly. If not, the room closes |
 | `quit` | Hangs up |
 
@@ -102,54 +142,72 @@ TEXT is `draft N catch C season S shares …`. Each delegation has its own numbe
     invited TEXT    said NAME MESSAGE    amended NAME TEXT    accepted NAME draft N
     agreed TEXT     left NAME            redrafted TEXT       closed
 
-## When the relay can't save
-After `error down` or no reply, a request may or may not have been saved. Sign in again, and look
-at `status` and your news.
+### Refusals
+A refusal costs nothing. After any of these, the relay hangs up:
 
-The relay puts a *hold* on a revision, and saves that, before it searches or tests an amendment. So a
-request that costs nothing shows nothing of the others' limits, whether disk or memory stops its save.
+| Code | Why |
+|-|-|
+| `bad-token` | The first line isn't `hello` with a listed token |
+| `try-later` | Too many wrong tokens have come from your address. A token of 16 bytes or more is always checked |
+| `no-news` | The N in `hello` is more news than you have. If it isn't a number, that's `bad-syntax` |
+| `no-connections` | You already have six connections, which is the most for a delegation or the mediator |
+| `full` | The relay has no room for another connection |
+| `too-long` | The line is over the limit |
 
-**A submission or an amendment that gets `error down`, or no reply, may cost its one revision and do
-nothing else.** You then keep your old packages and rooms, and nobody hears anything. Sending it again
-is a new request, which costs another. The mediator can make up for that afterward, by restarting with
-a higher `--revisions`. That raises everyone's allowance.
+After these, the connection stays open:
 
-A relay from before there were holds can't open data in which a request was left at its hold.
+| Code | Why |
+|-|-|
+| `unknown-command` | The first word isn't one of your requests, in lower case |
+| `bad-syntax` | The other words or numbers are wrong or missing |
+| `bad-package` | A range runs backward, or the share is more than the highest catch |
+| `too-many-packages` | A submission has more than four |
+| `bad-message` | The message is empty, is over 1,000 bytes or has a control character |
+| `no-room` | You aren't in a room with that number |
+| `room-over` | That room has agreed or closed |
+| `stale-draft` | That isn't the room's current draft |
+| `bad-shares` | An amendment doesn't give one share to each member and nobody else, or they don't add up to its catch |
+| `unchanged` | An amendment is the same as the current text |
+| `own-limits` | An amendment is outside your own packages |
+| `bad-names` | In an `aside`, a name is repeated, is your own or isn't a member's, or fewer than a quorum would remain |
+| `already-met` | An open room has exactly the members that an `aside` would leave |
+| `no-revisions`, `no-messages` | You have none left |
+| `talks-over` | The mediator has adjourned, so there's no more `submit` or `call` |
+| `wrong-round` | A `call` doesn't name the next round |
 
-## Removing a delegation
-The relay won't start if a delegation that has packages is missing from `DELEGATIONS`. To remove one,
-take it out of that list, and start with `--remove NAME`. Before it listens, the relay withdraws that
-delegation, just as its own `withdraw` would, and prints nothing of its talks. If it has no packages,
-nothing happens, so it's safe to start that way again. If it's listed again later, it has its old news,
-and what it had used of its allowances still counts.
+`error down` isn't a refusal. It means that [the relay can't save](#when-the-relay-cant-save).
 
-A name that's still listed, or that couldn't be a name, stops the start with exit code 2. A start
-that's refused for its settings, or that can't have its address, removes nobody.
+## How rooms open
+### Margins
+Each delegation has one secret margin, drawn evenly from above 0 up to `--margin` percent, in steps of
+a millionth of the share. It's never shown, even to its owner, and never changes. A package's *guarded
+share* is its minimum plus that margin, rounded up to a tonne.
 
-## Leftover rooms
-When a room agrees, **each other open room closes if all of its members are parties to that agreement,**
-with or without rounds. Each party hears `accepted` and `agreed`, and then `closed` for each of its own
-rooms that closes, in the order of its numbers. Nobody is said to have left. Such a room keeps its text
-and its acceptances. Its members can still `show` it, and their other requests to it get `room-over`.
+The search goes by guarded shares, in choosing groups and packages and in drawing first texts. So a
+package whose guarded share is more than its highest catch is taken, but opens no room. Everything else
+goes by the real minimums, so amendments can still bargain down to them.
 
-**A room with anyone else in it stays open, and can still agree.** Closing it would tell that member of
-a room that it isn't in, or that the others had stepped aside. So a delegation can still be a party to
-several treaties. If you don't want another, `leave` those rooms or `withdraw`, since any acceptances
-that you gave there still count.
+### The search
+The relay searches when a delegation pays for a submission, or with rounds when the mediator calls one,
+and at no other time. It looks for groups of at least a quorum that could all accept the same deal.
+Without rounds, it puts each possible partner in the largest group that it could share with the sender.
+That may open several rooms, but not one for every possible group.
 
-The closings are saved with the agreement, whole or not at all. They cost no revision, start no search,
-and leave the packages, the `roll` and earlier agreements as they are. They only happen at the moment of
-agreement. Accepting an agreed draft again closes nothing, nor does a start on older data, and rooms
-that open later go on as usual.
+A tie between groups of one size goes to the highest catch, the shortest season, the lowest guarded
+shares, and then earlier names. A group gets no new room while all of its members are in one open room.
+A larger group does, and the smaller group's room stays open. A room's first text is drawn at random from
+all of the deals that fit its group's guarded shares, so it isn't a midpoint or an even split.
 
-## Rounds
-Without `--rounds`, each submission is matched as it arrives. With it, a submission costs the same,
-and still takes its sender out of rooms that it rules out, but isn't matched until the mediator calls
-a round. A delegation is `none` if it has no packages, `new` if it has paid for a submission since the
-last round, and otherwise `standing`.
+With or without rounds, new packages take their sender out of each open room whose text they rule out.
+To the others, that looks like a `leave`.
 
-The mediator signs in by `hello`, may have six connections, and gets no news. Apart from `quit`, its
-requests and the delegations' are `unknown-command` to each other.
+### Rounds
+With `--rounds`, a submission costs the same, but isn't matched until the mediator calls a round. A
+delegation is `none` if it has no packages, `new` if it has paid for a submission since the last round,
+and otherwise `standing`.
+
+The mediator signs in by `hello`, and gets no news. It has `quit` and the requests below, and none of a
+delegation's others.
 
 | Request | What it does |
 |-|-|
@@ -158,57 +216,47 @@ requests and the delegations' are `unknown-command` to each other.
 | `treaties` | Replies `ok lines N`, and then `catch C season S shares …` for each agreed text, in the order agreed |
 | `adjourn` | Ends the talks for good, and replies `ok` |
 
-In a round, each listed delegation first hears `news NUMBER round N called`. Then everyone is matched
-at once, by guarded shares, and whoever was `new` becomes `standing`. Earlier rooms go on as they were.
+In a round, each delegation that's listed at the time first hears `news NUMBER round N called`. Then
+everyone is matched at once, and whoever was `new` becomes `standing`. Earlier rooms go on as they were.
 
 1. A delegation's *best group* is the largest that it could be in, of at least a quorum and with a
-   `new` member. A tie goes to the highest catch, the shortest season, the lowest guarded shares, and
-   then earlier names.
+   `new` member.
 2. The delegations take turns by the size of their best groups, largest first, and then by name. Each
    one's best group is taken, unless it's in a group that this round has already taken.
-3. Each group taken gets a room, in that order, unless all its members are in one open room.
+3. The groups that were taken get their rooms in that order. Ties, and groups that are already in one
+   open room, go as in any search.
 
-At an adjournment, every open room closes, and agreements stand. Each listed delegation hears `closed`
-for its own rooms, in order, and then `news NUMBER adjourned`. After that, a well-formed `submit` or
-`call` is refused for free with `talks-over`, and another `adjourn` tells nobody. So it's safe to send
-`call N` or `adjourn` again after a lost reply.
+At an adjournment, every open room closes, and agreements stand. Each delegation that's listed at the time
+hears `closed` for its own rooms, in order, and then `news NUMBER adjourned`. Another `adjourn` tells
+nobody, and no round is held twice, so it's safe to send either request again after a lost reply.
 
-A relay from before there were rounds can't open data that has them.
-
-## Stepping aside
+### Stepping aside
 A member that stays silent blocks its room's agreement, and one that would take any deal is put in
 every room. `aside` lets a quorum go on without it. The new room's first text has the old room's
 current catch and season, with the named delegations' shares added together and split as `leave`
 splits one. Nobody has accepted it yet. The old room goes on as it was, and those left out hear
-nothing, even if the new room agrees. The reply is `ok revisions N`, or else the first of these
-refusals, which are free:
+nothing, even if the new room agrees. The reply is `ok revisions N`, or else the first that applies of
+`bad-syntax`, `no-room`, `room-over`, `bad-names`, `already-met` and `no-revisions`.
 
-| Refusal | Why |
-|-|-|
-| `bad-syntax` | The line is malformed, or has no names |
-| `no-room`, `room-over` | You aren't in that room, or it has agreed or closed |
-| `bad-names` | A name is repeated, is your own or isn't a member's, or fewer than a quorum would remain |
-| `already-met` | An open room has exactly the remaining members |
-| `no-revisions` | You have none left |
+## Leftover rooms
+When a room agrees, **each other open room closes if all of its members are parties to that agreement,**
+with or without rounds. Each party hears `accepted` and `agreed`, and then `closed` for each of its own
+rooms that closes, in the order of its numbers. Nobody is said to have left. Such a room keeps its text
+and its acceptances.
 
-## Margins
-Each delegation has one secret margin, drawn evenly from above 0 up to `--margin` percent, in steps of
-a millionth of the share. It's never shown, even to its owner, and never changes. A package's *guarded
-share* is its minimum plus that margin, rounded up to a tonne.
+**A room with anyone else in it stays open, and can still agree.** Closing it would tell that member of
+a room that it isn't in, or that the others had stepped aside. So a delegation can still be a party to
+several treaties. If you don't want another, `leave` those rooms or `withdraw`, since any acceptances
+that you gave there still count.
 
-The search goes by guarded shares, in choosing groups and packages and in drawing first texts. So **a
-deal with less than the margin to spare may get no room,** and a package whose guarded share is more
-than its highest catch is taken, but opens none. Everything else goes by the real minimums, so
-amendments can still bargain down to them. With `--margin 0` there are no margins.
-
-Data from before there were margins keeps its rooms as they are, and gets its margins at its next
-start. An older relay can't open it after that.
+The closings are saved with the agreement, whole or not at all. They cost no revision, start no search,
+and leave the packages, the `roll` and earlier agreements as they are. They only happen at the moment of
+agreement. Accepting an agreed draft again closes nothing, and rooms that open later go on as usual.
 
 ## What a delegation can learn
 No limit is ever sent, but limits can be worked out. A text shows that its parties could accept it,
-and `declined` or a missing invitation shows that one of them couldn't. A room's first text is drawn
-at random from all of the deals that fit its group's guarded shares, so it isn't a midpoint or an
-even split. Even so:
+and `declined` or a missing invitation shows that one of them couldn't. Margins and random texts blur
+that, but only so far:
 
 - **Texts can still show a guarded share, and so a minimum to within the margin.** If the shares
   don't all fit in the catch, the texts come very close to them, and a delegation that's invited to
@@ -233,9 +281,83 @@ A delegation learns nothing about other rooms, with two limits:
 The mediator is never shown limits, margins, messages, or a text that isn't agreed. It does learn who
 has submitted and how many rooms each round opens, which can show that some delegations could deal.
 
-## How sure it is
-**Proved.** The proofs trust the store. Apart from *Holds*, they're about requests that don't panic and
-that it manages to save. For a request with a hold, they go by how things stand once that's been saved.
+## Looking after the relay
+### Removing a delegation
+The relay won't start if a delegation that has packages is missing from `DELEGATIONS`. To remove one,
+take it out of that list, and start with `--remove NAME`. Before it listens, the relay withdraws that
+delegation, just as its own `withdraw` would, and prints nothing of its talks. If it has no packages,
+nothing happens, so it's safe to start that way again. If it's listed again later, it has its old news,
+and what it had used of its allowances still counts.
+
+A name that's still listed, or that couldn't be a name, is a bad setting. A start that's refused for its
+settings, or that can't have its address, removes nobody.
+
+### When the relay can't save
+After `error down` or no reply, a request may or may not have been saved. Sign in again, and look
+at `status` and your news.
+
+The relay puts a *hold* on a revision, and saves that, before it searches or tests an amendment. So a
+request that costs nothing shows nothing of the others' limits, whether disk or memory stops its save.
+
+**A submission or an amendment that gets `error down`, or no reply, may cost its one revision and do
+nothing else.** You then keep your old packages and rooms, and nobody hears anything. Sending it again
+is a new request, which costs another. The mediator can make up for that afterward, by restarting with
+a higher `--revisions`. That raises everyone's allowance.
+
+### Memory and time
+The relay keeps everything in memory. **`STET_MEMORY=2G` is enough for the largest conference,** with the
+default allowances, to withdraw, adjourn or close its leftovers.
+
+That was measured with 64 delegations in 10,200 open rooms, the most found for six revisions
+each. They had sent all of their messages at full length, and all but one had accepted in every room
+(slow/most_memory.py). News is never dropped, so more rounds of departures and acceptances would add to this.
+
+| What happened next | Time | Peak memory |
+|-|-|-|
+| An agreement closed every other room | 11 s | 0.9 GB |
+| The mediator adjourned | 11 s | 0.9 GB |
+| The delegation that was in every room withdrew | 30 s | 1.0 GB |
+| The other 63 then withdrew in turn | up to 12 s each | 1.2 GB |
+| The relay started with `--remove` for the one in every room | 52 s, with the start | 0.9 GB |
+
+The relay only lets a change use about three quarters of the limit, so the first three all failed with `1G`.
+**With too little, such a request saves nothing.** It may hold up the others for as long as it would have
+taken, and then its connection is reset with no reply. Its rooms stay open, and a start with `--remove`
+exits with code 1 and removes nobody. Restart with a higher limit, and try again. Once the data alone
+takes three quarters of the limit, requests that add to it get `error down`, and if it takes the whole
+limit, the relay can't accept connections.
+
+Rooms pile up with each revision, and other commands wait while a delegation leaves all of its own. These
+are the slowest times found for 64 delegations with other allowances. Any of the times here can double on
+a busy machine.
+
+| Request | Time | Script |
+|-|-|-|
+| Any, after two revisions each | 0.9 s | test/largest.py |
+| A round of 64 | 0.4 s | test/largest_round.py |
+| A round, among the 14,000 open rooms of eight revisions each | 2.3 s | slow/most_rounds.py |
+| Adjourning those rooms | 16 to 17 s | slow/most_rounds.py |
+| Withdrawing from all of them | 37 s | slow/most_rooms.py |
+| An agreement that closes few of them | 0.02 s | slow/most_leftovers.py |
+| An agreement that closes them all | 18 s | slow/most_leftovers.py |
+
+### Older data
+The relay opens data that an earlier version saved, but an earlier version may not open it afterward.
+
+- Data from before there were margins keeps its rooms as they are, and gets its margins at its next
+  start. An older relay can't open it after that.
+- Data from before there were rounds can't take them up, and a relay from that time can't open data
+  that has them.
+- A start closes no leftover rooms, so one that an agreement left open under an older relay can still agree.
+- A relay from before there were holds can't open data in which a request was left at its hold.
+- The proofs start from an empty store, so older data has only the tests and the checks that are made
+  on every change.
+
+## Proofs and tests in full
+### Proved
+The proofs trust the store. Apart from *Holds*, they're about requests that don't panic and that it
+manages to save. For a request with a hold, they go by how things stand once that's been saved.
+
 - *Texts.* A text's shares add up exactly to its catch, and no party has two. Every room has at least
   a quorum. An open room's text lies within a current package of each party, and so does an agreed
   one at the moment that it's agreed.
@@ -263,10 +385,10 @@ that it manages to save. For a request with a hold, they go by how things stand 
   for `leave`. When the member goes by `withdraw` or by new packages, it's only tested that a quorum keeps
   its room. New packages never take their sender out of a room whose text they allow. A delegation that
   withdraws has no packages and no open rooms.
-- *Asides.* A well-formed `aside` is refused exactly for the reasons in the table above, in that order,
-  and then changes nothing. Otherwise it costs one revision, and invites just the remaining members, with
-  the same catch and season and no less of a share. It tests nobody's limits, the old room doesn't
-  change, and those left out see no change at all.
+- *Asides.* A well-formed `aside` is refused exactly for the reasons under [Stepping aside](#stepping-aside),
+  in that order, and then changes nothing. Otherwise it costs one revision, and invites just the remaining
+  members, with the same catch and season and no less of a share. It tests nobody's limits, the old room
+  doesn't change, and those left out see no change at all.
 - *Agreement.* A room is agreed exactly when every party has accepted. An acceptance only counts for
   its sender and for the draft that it names, and a new draft starts with none. No request changes an
   agreed or closed room.
@@ -300,19 +422,20 @@ shows that what's hidden from the delegation makes no difference to what it sees
 - what a whole round or adjournment shows
 - timing, or the fact that a partner can use up its allowances in another room
 
-**Enforced by the compiler:** once a submission has been parsed, code outside src/limits/ can't read its
-numbers, and it can never read a margin. It can only start a search by a submission or a round, and only
-test a text against the saved packages by an amendment or in the checks below. Only the mediator's
-requests can ask for the count of all rooms, or for the list of treaties. News and the replies to `show`
-are only read for a connection, so a removal can't print them.
+### Enforced by the compiler
+Once a submission has been parsed, code outside src/limits/ can't read its numbers, and it can never read
+a margin. It can only start a search by a submission or a round, and only test a text against the saved
+packages by an amendment or in the checks below. Only the mediator's requests can ask for the count of all
+rooms, or for the list of treaties. News and the replies to `show` are only read for a connection, so a
+removal can't print them.
 
-**Also checked on every change, before anything is saved or sent:** that texts fit the packages, a
-room's news goes only to members, ended rooms and margins don't change, no round or adjournment is
-undone, and submissions are paid for. The proofs start from an empty store, so data that an earlier
-version saved has only these checks and the tests. The check on texts reads their parties' packages even for a
-free request, but only for a text that's already known to fit.
+### Checked on every change
+Before anything is saved or sent, the relay also checks that texts fit the packages, a room's news goes
+only to members, ended rooms and margins don't change, no round or adjournment is undone, and submissions
+are paid for. The check on texts reads their parties' packages even for a free request, but only for a
+text that's already known to fit.
 
-**Only tested**
+### Only tested
 - That over a whole negotiation, each delegation hears exactly the same whether or not other rooms
   open, and whatever happens in them.
 - That the others hear exactly the same if a delegation's limits differ only where no deal is
@@ -343,10 +466,5 @@ free request, but only for a text that's already known to fit.
   tokens, TLS, races, and recovery from crashes and a failing disk, including that saved revisions
   stay spent.
 - That no delegation can keep another out by holding connections, given 1,024 file descriptors.
-- The largest conference, of 64 delegations. After two revisions each, the slowest request took about
-  0.9 s. Rooms pile up with more, and other commands wait while a delegation leaves all of its own.
-  In the worst case found, that took 30 s after six revisions each (slow/most_memory.py), and 37 s after
-  eight (slow/most_rooms.py). A round of 64 took about 0.4 s, or up to 2.3 s among 14,000 open rooms,
-  and adjourning those took 16 to 17 s (slow/most_rounds.py). An agreement among that many took 0.02 s if
-  it closed few, and 18 s if it closed them all (slow/most_leftovers.py). These times can double on a busy
-  machine. The gate doesn't run the scripts in slow/.
+- The largest conference, as under [Memory and time](#memory-and-time). The gate doesn't run the scripts
+  in slow/.
